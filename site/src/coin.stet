@@ -1,0 +1,139 @@
+// The metal between the dies. Other modules can only change a Coin through these methods, so its
+// rules hold whatever they do.
+import ./cell { Cell, Face, Thickness, outflow }
+import ./grid { Axis, Run, Spot, cell_count }
+
+const runs: List<List<Run>> = Axis.all.map(grid.runs_along)
+
+// The dies are stopped before they meet.
+pub const min_opening = 400_000
+
+// `opening` is the distance between the flat fields of the dies, and `blank_metal` is how much
+// metal there was before the first blow.
+pub type Coin {
+  pub readonly cells: List<Cell>,
+  pub readonly opening: Thickness,
+  pub readonly blank_metal: Int,
+} where cells.size == cell_count
+  // No metal is ever made or lost.
+  claim @cells.sum(metal_in) == @blank_metal
+
+fn metal_in(cell: Cell) -> Int { cell.metal }
+
+// The dies begin by resting on the thickest part of the blank.
+pub fn Coin.new(take blank: List<Cell>) -> Coin {
+  require blank.size == cell_count
+  claim result.cells == blank and result.blank_metal == blank.sum(metal_in)
+
+  var opening: Thickness = 0
+  for cell in blank { opening = max(opening, cell.metal) }
+  Coin { blank_metal: blank.sum(metal_in), cells: blank, opening }
+}
+
+// Closing the dies raises the pressure, but moves nothing by itself.
+pub fn Coin.close(edit self, distance: Thickness) {
+  claim identical(self, Coin { ..old self, opening: @opening })
+  claim @opening <= old @opening
+
+  @opening = max(@opening - distance, min(@opening, min_opening))
+}
+
+// Lets metal pass between every pair of neighbors along an axis. Metal travels more easily in the
+// direction of a sweep, so callers take turns at going backward.
+pub fn Coin.sweep(edit self, axis: Axis, is_backward: Bool) {
+  claim @blank_metal == old @blank_metal and @opening == old @opening
+  claim if is_at_rest(old @cells, @opening) { @cells == old @cells }
+  claim every spot in 0..cell_count { is_same_but_harder((old @cells)[spot], @cells[spot]) }
+
+  rows = runs[Int(axis)]
+  if is_backward {
+    for run in reverse rows {
+      for spot in reverse run.first..=run.last {
+        @exchange(spot, spot + run.step, axis.is_diagonal)
+      }
+    }
+  } else {
+    for run in rows {
+      for spot in run.first..=run.last { @exchange(spot, spot + run.step, axis.is_diagonal) }
+    }
+  }
+}
+
+spec fn is_at_rest(cells: [Cell], opening: Thickness) -> Bool {
+  every cell in cells { cell.pressure(opening) <= cell.hardness() }
+}
+
+spec fn is_same_but_harder(before: Cell, after: Cell) -> Bool {
+  after == Cell { ..before, metal: after.metal, work: after.work } and after.work >= before.work
+}
+
+fn Coin.exchange(edit self, a: Spot, b: Spot, is_diagonal: Bool) {
+  if @cells[a].pressure(@opening) > @cells[b].pressure(@opening) {
+    @push(a, b, is_diagonal)
+  } else {
+    @push(b, a, is_diagonal)
+  }
+}
+
+// This is the only code that moves metal.
+fn Coin.push(edit self, from: Spot, to: Spot, is_diagonal: Bool) {
+  spec giver = old @cells[from]
+
+  claim @cells[from].metal <= giver.metal
+  claim @cells[from].metal + @cells[to].metal == giver.metal + old @cells[to].metal
+  claim if giver.pressure(@opening) <= giver.hardness() { @cells == old @cells }
+  claim every spot in 0..cell_count {
+    spot == from or spot == to or @cells[spot] == (old @cells)[spot]
+  }
+
+  amount = outflow(@cells[from], @cells[to], @opening, is_diagonal)
+  if amount == 0 { return }
+  @cells[from].give(amount)
+  @cells[to].metal += amount
+}
+
+// Heat undoes `percent` of the work that has hardened each cell.
+pub fn Coin.anneal(edit self, percent: u8) {
+  require percent <= 100
+  claim @blank_metal == old @blank_metal and @opening == old @opening
+  claim every spot in 0..cell_count { is_same_but_harder(@cells[spot], (old @cells)[spot]) }
+  claim if percent == 100 {
+    every cell in @cells { cell.hardness() == cell.grain }
+  }
+
+  for edit cell in @cells { cell.work = cell.work * (100 - percent) / 100 }
+}
+
+// The metal under the design, and the metal that has been squeezed out around it.
+pub data Shares { coin: Int, rim: Int }
+
+pub fn Coin.shares(self) -> Shares {
+  claim result.coin + result.rim == @blank_metal
+  claim result.coin >= 0 and result.rim >= 0
+
+  var coin = 0, rim = 0
+  for spot, cell in @cells {
+    invariant coin + rim == @cells[..spot].sum(metal_in)
+
+    if grid.is_within(spot, grid.design_radius) { coin += cell.metal } else { rim += cell.metal }
+  }
+
+  Shares { coin, rim }
+}
+
+// How many cells of a face have some detail, and how many of those are unfilled.
+pub data Tally { details: Int, unfilled: Int }
+
+pub fn Coin.tally(self, face: Face) -> Tally {
+  Tally {
+    details: @cells.count(cell => cell.is_detail(face)),
+    unfilled: @cells.count(cell => cell.is_unfilled(face, @opening)),
+  }
+}
+
+// This rounds down, so it only reaches 100 when nothing is marked.
+pub fn Tally.percent_filled(self) -> Int {
+  claim if 0 <= @unfilled <= @details { (result == 100) == (@unfilled == 0) and 0 <= result <= 100 }
+
+  if @details == 0 { 100 } else { (@details - @unfilled) * 100 / @details }
+}

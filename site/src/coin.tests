@@ -1,0 +1,66 @@
+import ./cell { millimeter }
+
+// A blank of 2 mm between dies that are flat, apart from a round hollow in the obverse.
+pub fn sample(hollow: cell.Depth = 0, grain: cell.Grain = 1000) -> Coin {
+  Coin(List.filled_by(cell_count, spot => Cell {
+    metal: if grid.is_within(spot, grid.blank_radius) { 2 * millimeter } else { 0 },
+    obverse: if grid.is_within(spot, 8) { hollow } else { 0 },
+    grain,
+  }))
+}
+
+fn squeeze(edit coin: Coin, distance: Thickness, rounds: Int) {
+  coin.close(distance)
+  for round in 0..rounds {
+    for axis in Axis.all { coin.sweep(axis, round % 2 == 0) }
+  }
+}
+
+const middle = grid.spot_at(96, 96)
+
+test "squeezed metal flows into a hollow and fills it" {
+  var coin = sample(hollow: 300_000)
+  expect coin.tally(:obverse).percent_filled() == 0
+  squeeze(edit coin, 100_000, 40)
+  expect coin.cells[middle].metal >= 2_200_000
+  expect coin.tally(:obverse).percent_filled() == 100
+}
+
+test "a touch that's too light to pass the metal's hardness moves nothing" {
+  var coin = sample(hollow: 300_000)
+  squeeze(edit coin, 200, 2)
+  expect coin.cells == sample(hollow: 300_000).cells
+  squeeze(edit coin, 10, 2)
+  expect coin.cells != sample(hollow: 300_000).cells
+}
+
+test "metal is squeezed out into a rim, evenly all round, and stays inside the collar" {
+  var coin = sample()
+  expect coin.shares().rim == 0
+  squeeze(edit coin, 1_200_000, 40)
+  expect coin.shares().rim > coin.blank_metal / 10
+  expect coin.shares().coin + coin.shares().rim == sample().cells.sum(cell => cell.metal)
+  for spot, cell in coin.cells {
+    if grid.is_within(spot, 86) { expect cell.metal >= coin.opening }
+    if not grid.is_within(spot, grid.collar_radius) { expect cell.metal == 0 }
+  }
+}
+
+test "flowing hardens the metal, and heat softens it without moving any" {
+  var coin = sample()
+  squeeze(edit coin, 300_000, 20)
+  edge = grid.spot_at(170, 96)
+  worked = copy coin.cells[edge]
+  expect worked.hardness() > 1200
+
+  coin.anneal(50)
+  expect 1000 < coin.cells[edge].hardness() < worked.hardness()
+  coin.anneal(100)
+  expect coin.cells[edge] == Cell { ..worked, work: 0 }
+}
+
+test "the dies stop before they meet" {
+  var coin = sample()
+  coin.close(5 * millimeter)
+  expect coin.opening == min_opening
+}
