@@ -1,0 +1,50 @@
+// The disc of metal that a coin is struck from.
+import shading as s
+import ./cell { Cell, Depth, Grain, Thickness, millimeter }
+import ./coin { Coin }
+import ./grid { Spot, cell_count, side }
+
+// `density` is in milligrams for each cubic millimeter.
+pub table Alloy | label: Str | grain: Grain | density: F64 {
+  gold          | "Gold"     | 1300         | 19.3
+  silver        | "Silver"   | 1600         | 10.5
+  bronze        | "Bronze"   | 2100         | 8.8
+}
+
+pub type Tenths = Int where 8 <= it <= 32
+
+// `tenths` is the thickness, in tenths of a millimeter.
+pub data Blank { alloy: Alloy = :silver, tenths: Tenths = 20 }
+
+pub fn Blank.thickness(self) -> Thickness { @tenths * millimeter / 10 }
+
+pub fn Blank.grams(self, metal: Int) -> F64 {
+  F64(metal) / F64(millimeter) * grid.cell_millimeters.powi(2) * @alloy.density / 1000.0
+}
+
+// Lays a blank between two dies, given the depth of each over every cell. Blanks are cut and placed
+// by hand, so each `seed` gives another outline and another grain.
+pub fn Blank.place(self, obverse: [Depth], reverse: [Depth], seed: u16) -> Coin {
+  Coin(List.filled_by(cell_count, spot => Cell {
+    metal: (F32(@thickness()) * cover_at(spot, seed)).to_int_clamped(0, @thickness()),
+    obverse: obverse[spot],
+    reverse: reverse[spot],
+    grain: grain_at(spot, seed, @alloy),
+  }))
+}
+
+fn from_middle(spot: Spot) -> s.Vec2 {
+  s.vec2(F32(spot % side), F32(spot / side)) - F32(side - 1) / 2
+}
+
+// How much of a cell the blank covers, from 0.0 to 1.0.
+fn cover_at(spot: Spot, seed: u16) -> F32 {
+  at = from_middle(spot) - s.direction(F32(seed) * 2.4) * 0.9
+  wobble = s.noise(at.normalize_or_zero() * 1.3 + F32(seed) * 7.3) * 2
+  s.saturate(F32(grid.blank_radius) + 1 - wobble - at.length())
+}
+
+fn grain_at(spot: Spot, seed: u16, alloy: Alloy) -> Grain {
+  patchiness = s.noise(from_middle(spot) / 11 + F32(seed) * 3.1)
+  (F32(alloy.grain) * (0.85 + 0.3 * patchiness)).to_int_clamped(1, 10_000)
+}

@@ -1,0 +1,53 @@
+// A blow of the hammer, in slow motion.
+import ./cell { Thickness, millimeter }
+import ./coin { Coin }
+import ./grid { Axis }
+
+// `force` is in the units of `resistance`.
+pub table Swing | label: Str | force: Int {
+  light         | "Light"    | 3600
+  firm          | "Firm"     | 5200
+  heavy         | "Heavy"    | 6800
+}
+
+// The dies close during the first ticks of a blow, and the metal goes on flowing for the rest.
+pub const blow_ticks = 60
+const closing_ticks = 36
+const rounds_per_tick = 3
+
+// How far the dies would close in one tick if nothing resisted them.
+const free_travel = 9000
+
+// When the opening is this small, friction against the dies doubles the metal's resistance.
+const friction_opening = millimeter
+
+const blank_cells = 3 * grid.blank_radius * grid.blank_radius
+
+// The hammer has to move all the metal that touches both dies. So a coin resists more as it fills,
+// as it hardens, and as it gets thinner.
+pub fn resistance(coin: Coin) -> Int {
+  opening = max(coin.opening, 1)
+  touching = coin.cells.sum(cell => if cell.is_tight(coin.opening) { cell.hardness() } else { 0 })
+  touching / blank_cells * (opening + friction_opening) / opening
+}
+
+fn travel(force: Int, resistance: Size) -> Thickness {
+  claim if resistance >= force { result == 0 }
+
+  if resistance >= force { 0 } else { free_travel * (force - resistance) / force }
+}
+
+// Whether a swing is too weak to close the dies by enough to matter.
+pub fn Swing.is_spent_on(self, coin: Coin) -> Bool {
+  travel(@force, resistance(coin)) < free_travel / 8
+}
+
+// Plays one of a blow's ticks, which count from 0.
+pub fn Swing.drive(self, edit coin: Coin, tick: Size) {
+  claim coin.blank_metal == old coin.blank_metal
+
+  if tick < closing_ticks { coin.close(travel(@force, resistance(coin))) }
+  for round in 0..rounds_per_tick {
+    for axis in Axis.all { coin.sweep(axis, (tick + round) % 2 == 0) }
+  }
+}

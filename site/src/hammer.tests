@@ -1,0 +1,48 @@
+import ./blank { Alloy, Blank, Tenths }
+import ./cell { Depth }
+
+fn disc(radius: u8, depth: Depth) -> List<Depth> {
+  List.filled_by(grid.cell_count, spot => if grid.is_within(spot, radius) { depth } else { 0 })
+}
+
+fn sample(alloy: Alloy = :silver, tenths: Tenths = 20) -> Coin {
+  Blank { alloy, tenths }.place(disc(30, 400_000), disc(0, 0), 1)
+}
+
+// Returns how far the blow closed the dies.
+pub fn strike(edit coin: Coin, swing: Swing = :firm) -> Int {
+  before = coin.opening
+  for tick in 0..blow_ticks { swing.drive(edit coin, tick) }
+  before - coin.opening
+}
+
+fn first_blow(take coin: Coin, swing: Swing = :firm) -> Int { strike(edit coin, swing) }
+
+test "each blow does less than the last, until the coin is annealed" {
+  set_time_limit(2m)
+  var coin = sample()
+  (first, second, third) = (strike(edit coin), strike(edit coin), strike(edit coin))
+  expect first > second > third
+
+  coin.anneal(100)
+  expect strike(edit coin) > third * 3 / 2
+}
+
+test "a heavier swing, a softer alloy and a thicker blank each close the dies further" {
+  set_time_limit(2m)
+  usual = first_blow(sample())
+  expect first_blow(sample(), :heavy) > usual
+  expect first_blow(sample(alloy: :gold)) > usual
+  expect first_blow(sample(tenths: 30)) > usual
+}
+
+test "a light swing bounces off a thin bronze blank" {
+  coin = sample(alloy: :bronze, tenths: 8)
+  expect Swing.light.is_spent_on(coin) and not Swing.heavy.is_spent_on(coin)
+  expect first_blow(coin, :light) == 0
+}
+
+test "a silver blank of 2 mm weighs what a disc 31 mm across should, and has no rim" {
+  expect 15.0 < Blank {}.grams(sample().blank_metal) < 15.8
+  expect sample().shares().rim == 0
+}
