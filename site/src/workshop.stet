@@ -1,0 +1,123 @@
+// The dies, the coin between them, and whatever is being done to it. Nothing here draws.
+import ./blank { Blank }
+import ./cell { Face }
+import ./coin { Coin }
+import ./die { Design, Die }
+import ./hammer { Swing, blow_ticks }
+import ./plate { Plate }
+
+pub const ticks_per_second = 60
+pub const windup_ticks = 26
+pub const anneal_ticks = 170
+
+// The coin takes this long to get hot enough to soften, and as long again to cool.
+const warming_ticks = 50
+
+pub type Job = idle | windup | blow | anneal
+
+// One blank and its history. It keeps the steel that it was laid on, since the dies may be recut.
+pub data Trial {
+  number: u16,
+  blank: Blank,
+  coin: Coin,
+  steel: List<Plate>,
+  blows: Int = 0,
+  anneals: Int = 0,
+}
+
+// `tick` counts from the start of the job. The revisions go up at each change, so that a picture
+// can tell when it's out of date.
+pub type Workshop {
+  pub readonly dies: List<Die>,
+  pub readonly trial: Trial,
+  pub readonly are_dies_changed: Bool = false,
+  pub swing: Swing = :firm,
+  pub readonly job: Job = :idle,
+  pub readonly tick: Size = 0,
+  pub readonly coin_revision: Int = 0,
+  pub readonly die_revisions: [Int; 2] = [0, 0],
+}
+
+pub fn Workshop.new(obverse: Design, reverse: Design, blank: Blank) -> Workshop {
+  dies: List<Die> = [Die(obverse), Die(reverse)]
+  Workshop { trial: lay(blank, dies, 1), dies }
+}
+
+fn lay(blank: Blank, dies: [Die], number: u16) -> Trial {
+  coin = blank.place(dies[0].cell_depths(:obverse), dies[1].cell_depths(:reverse), number)
+  Trial { number, blank, coin, steel: dies.map(die => die.steel) }
+}
+
+pub fn Workshop.new_blank(edit self, blank: Blank) {
+  @trial = lay(blank, @dies, @trial.number +% 1)
+  @are_dies_changed = false
+  @coin_revision += 1
+  @begin(:idle)
+}
+
+pub fn Workshop.recut(edit self, face: Face, design: Design) {
+  if design == @dies[Int(face)].design { return }
+  @dies[Int(face)].recut(design)
+  @die_revisions[Int(face)] += 1
+  @are_dies_changed = true
+}
+
+// A coin only fits the dies that began it, so new dies get a new blank.
+pub fn Workshop.strike(edit self) {
+  if @job != :idle { return }
+  if @are_dies_changed { @new_blank(copy @trial.blank) }
+  @begin(:windup)
+}
+
+pub fn Workshop.anneal(edit self) {
+  if @job == :idle { @begin(:anneal) }
+}
+
+fn Workshop.begin(edit self, job: Job) { (@job, @tick) = (job, 0) }
+
+pub fn Workshop.step(edit self) {
+  match @job {
+    :idle => @tick += 1
+    :windup => @wind_up()
+    :blow => @drive()
+    :anneal => @heat()
+  }
+}
+
+fn Workshop.wind_up(edit self) {
+  @tick += 1
+  if @tick < windup_ticks { return }
+  @trial.blows += 1
+  @begin(:blow)
+}
+
+fn Workshop.drive(edit self) {
+  @swing.drive(edit @trial.coin, @tick)
+  @coin_revision += 1
+  @tick += 1
+  if @tick == blow_ticks { @begin(:idle) }
+}
+
+fn Workshop.heat(edit self) {
+  last_hot_tick = anneal_ticks - warming_ticks
+  if warming_ticks <= @tick <= last_hot_tick {
+    @trial.coin.anneal(if @tick == last_hot_tick { 100 } else { 4 })
+    @coin_revision += 1
+  }
+
+  @tick += 1
+  if @tick < anneal_ticks { return }
+  @trial.anneals += 1
+  @begin(:idle)
+}
+
+// How hot the coin is, from 0.0 to 1.0.
+pub fn Workshop.glow(self) -> F32 {
+  if @job != :anneal { return 0 }
+  min(F32(min(@tick, anneal_ticks - @tick)) / warming_ticks, 1)
+}
+
+// Skips to the end of the job.
+pub fn Workshop.finish(edit self) {
+  while @job != :idle { @step() }
+}
