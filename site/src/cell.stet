@@ -42,18 +42,18 @@ pub fn Cell.depth(self, face: Face) -> Depth {
 }
 
 // How much the cell holds when the flat fields of the dies are `opening` apart.
-pub fn Cell.room(self, opening: Thickness) -> Int { opening + @obverse + @reverse }
+pub inline fn Cell.room(self, opening: Thickness) -> Int { opening + @obverse + @reverse }
 
-pub fn Cell.is_tight(self, opening: Thickness) -> Bool { @metal >= @room(opening) }
+pub inline fn Cell.is_tight(self, opening: Thickness) -> Bool { @metal >= @room(opening) }
 
-pub fn Cell.hardness(self) -> Int {
+pub inline fn Cell.hardness(self) -> Int {
   claim result >= @grain
 
   @grain + @work / work_per_hardness
 }
 
 // Pressure builds slowly while the metal rises into the engraving, and quickly once that's full.
-pub fn Cell.pressure(self, opening: Thickness) -> Int {
+pub inline fn Cell.pressure(self, opening: Thickness) -> Int {
   claim result >= 0
   claim (result == 0) == (@metal <= opening)
 
@@ -62,7 +62,7 @@ pub fn Cell.pressure(self, opening: Thickness) -> Int {
 
 // How much metal leaves one cell for its neighbor. A diagonal neighbor is farther away, so it takes
 // more pressure to reach.
-pub fn outflow(from: Cell, to: Cell, opening: Thickness, is_diagonal: Bool) -> Thickness {
+pub inline fn outflow(from: Cell, to: Cell, opening: Thickness, is_diagonal: Bool) -> Thickness {
   spec drop = from.pressure(opening) - to.pressure(opening)
 
   claim if result > 0 {
@@ -93,7 +93,7 @@ pub fn outflow(from: Cell, to: Cell, opening: Thickness, is_diagonal: Bool) -> T
   min(amount, max_metal - to.metal)
 }
 
-pub fn Cell.give(edit self, amount: Thickness) {
+pub inline fn Cell.give(edit self, amount: Thickness) {
   require amount <= @metal
   claim identical(self, Cell { ..old self, metal: old @metal - amount, work: @work })
   claim @work == min(old @work + amount, max_work)

@@ -76,7 +76,7 @@ fn Coin.exchange(edit self, a: Spot, b: Spot, is_diagonal: Bool) {
 }
 
 // This is the only code that moves metal.
-fn Coin.push(edit self, from: Spot, to: Spot, is_diagonal: Bool) {
+inline fn Coin.push(edit self, from: Spot, to: Spot, is_diagonal: Bool) {
   spec giver = old @cells[from]
 
   claim @cells[from].metal <= giver.metal
