@@ -1,0 +1,120 @@
+// The coin as it turns under the lamp.
+import gpu
+import graphics as g
+import shading {
+  Quad, Rgb, Rgba, Vec2, Vec3, abs, black, cos, direction, noise, sin, smoothstep, vec2, vec3,
+}
+import ./light { Heights, Lamp, expose, lamplight, marking_blue }
+import ./relief { Surface }
+
+const edge_slices = 14
+
+// `radius` reaches the side of the grid. `yaw` turns the coin about its upright diameter, and is
+// less than a right angle. `roll` turns it in its own plane.
+pub data Pose { center: Vec2, radius: F32, yaw: F32 = 0, roll: F32 = 0 }
+
+// `thickness` is in millimeters, and `marks` fades the blue in from 0.0 to 1.0.
+pub data Look { color: Rgb, thickness: F32, marks: F32 = 0, pixel_ratio: F32 = 1 }
+
+fn Pose.quad(self, offset: Vec2) -> Quad {
+  squash = vec2(max(cos(@yaw), 0.03), 1) * @radius
+  across = direction(@roll)
+  Quad { center: @center + offset, across: across * squash, down: across.perpendicular() * squash }
+}
+
+// Turns a direction on the coin's face into one in the picture.
+fn Pose.to_picture(self, v: Vec3) -> Vec3 {
+  rolled = v.xy().rotate(direction(@roll))
+  turned = vec2(v.z, rolled.x).rotate(direction(@yaw))
+  vec3(turned.y, rolled.y, turned.x)
+}
+
+fn Pose.to_face(self, v: Vec3) -> Vec3 {
+  turned = vec2(v.z, v.x).rotate(direction(-@yaw))
+  Vec3.of(vec2(turned.y, v.y).rotate(direction(-@roll)), turned.x)
+}
+
+pub fn draw(edit pass: g.RenderPass, surface: g.Texture, pose: Pose, look: Look, lamp: Lamp) {
+  away = lamp.direction_from(pose.center).xy() * (pose.radius * -0.11)
+  pass.draw_quads(
+    gpu.Buffer.of([away]),
+    :alpha,
+    offset => pose.quad(offset),
+    (pixel, _) => black.with_alpha(smoothstep(0.1, 1, surface.sample(pixel.uv, 4.5).a) * 0.75),
+  )
+
+  // The edge is a stack of copies of the outline, from the back of the coin to the front.
+  depth = vec2(-sin(pose.yaw), 0.22) * (look.thickness / relief.width * 2 * pose.radius)
+  pass.draw_quads(
+    gpu.Buffer.filled_by(edge_slices, k => 0.5 - F32(k) / edge_slices),
+    :alpha,
+    share => pose.quad(depth * share),
+    (pixel, share) => edge_color(surface, pixel, share, pose, look, lamp),
+  )
+  pass.draw_quads(
+    gpu.Buffer.of([depth * -0.5]),
+    :alpha,
+    offset => pose.quad(offset),
+    (pixel, _) => face_color(surface, pixel, pose, look, lamp),
+  )
+}
+
+fn outline(cover: F32) -> F32 { smoothstep(0.42, 0.54, cover) }
+
+fn edge_color(
+  surface: g.Texture,
+  pixel: g.Fragment,
+  share: F32,
+  pose: Pose,
+  look: Look,
+  lamp: Lamp,
+) -> Rgba? {
+  outward = pixel.uv - 0.5
+  if outward.length() < 0.2 and cos(pose.yaw) > 0.2 { return none }
+  cover = outline(surface.sample(pixel.uv).a)
+  if cover == 0 { return none }
+
+  normal = pose.to_picture(Vec3.of(outward.normalize_or_zero(), 0.3 - share).normalize_or_zero())
+  streaks = 0.7 + 0.6 * noise(outward.normalize_or_zero() * 40)
+  color =
+    light.shine(look.color * streaks, normal, lamp.direction_from(pixel.position_2d()), 0.7, 1)
+  expose(color + look.color * 0.02).with_alpha(cover)
+}
+
+fn face_color(texture: g.Texture, pixel: g.Fragment, pose: Pose, look: Look, lamp: Lamp) -> Rgba? {
+  uv = pixel.uv
+  heights = Heights.for_width(pose.radius * 2 * look.pixel_ratio)
+  surface = Surface.of(texture.sample(uv, heights.level))
+  if outline(surface.cover) == 0 { return none }
+
+  toward_lamp = lamp.direction_from(pixel.position_2d())
+  on_face = pose.to_face(toward_lamp)
+  normal = pose.to_picture((heights.normal(texture, uv) + pitting(uv, surface)).normalize_or_zero())
+  lit = heights.lit(texture, uv, on_face)
+  metal = light.shine(look.color, normal, toward_lamp, lit, surface.roughness)
+    + look.color * lamplight * (luster(uv, on_face) * lit * (1 - surface.roughness))
+  color = marked(metal * heights.openness(texture, uv), uv, surface.mark * look.marks)
+  expose(color).with_alpha(outline(surface.cover))
+}
+
+// Metal that hasn't touched a die keeps the pitted skin that it was cast with.
+fn pitting(uv: Vec2, surface: Surface) -> Vec3 {
+  at = uv.rotate(vec2(170, 110))
+  vec3(noise(at) - 0.5, noise(at + 40.5) - 0.5, 0) * (0.03 + surface.roughness * 0.2)
+}
+
+// Flowing metal leaves fine lines that run outward. They catch the light in two spokes, which wheel
+// around as the coin turns.
+fn luster(uv: Vec2, toward_lamp: Vec3) -> F32 {
+  outward = (uv - 0.5).normalize_or_zero()
+  spokes = (1 - abs(outward.dot(toward_lamp.xy().normalize_or_zero()))).powi(3)
+  spokes * (0.16 + 0.1 * noise(outward * 90)) * smoothstep(0, 0.25, (uv - 0.5).length())
+}
+
+// A mark is a wash of blue, which is hatched, and stronger along its border.
+fn marked(metal: Rgb, uv: Vec2, mark: F32) -> Rgb {
+  hatching = smoothstep(0.2, 0.8, sin((uv.x + uv.y) * 420))
+  border = smoothstep(0.95, 0.6, mark)
+  strength = smoothstep(0.35, 0.6, mark) * max(0.4 + 0.35 * hatching, border * 0.9)
+  metal.mix(marking_blue * (0.3 + min(metal.r, 0.7)), strength)
+}

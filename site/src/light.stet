@@ -1,0 +1,83 @@
+// The one low lamp, and how metal looks under it. Places are in the page's pixels, and z points at
+// the viewer.
+import graphics as g
+import shading { Rgb, Vec2, Vec3, exp, log2, rgb, saturate, smoothstep, tanh, vec2, vec3 }
+import ./blank { Alloy }
+import ./plate
+import ./relief
+
+pub const lamplight = rgb(1, 0.88, 0.72)
+const skylight = rgb(0.5, 0.65, 0.95)
+
+// Gaps are marked in the blue that an engineer uses to see where two parts touch.
+pub const marking_blue = rgb(0.01, 0.3, 1.3)
+
+pub table color_of(alloy: Alloy) -> Rgb {
+  :gold   => rgb(1, 0.62, 0.17)
+  :silver => rgb(0.8, 0.82, 0.86)
+  :bronze => rgb(0.78, 0.36, 0.17)
+}
+
+// The color of hot metal, as `heat` goes from 0.0 to 1.0.
+pub fn embers(heat: F32) -> Rgb {
+  rgb(1.7 * heat, 0.3 * heat.powi(3), 0.03 * heat.powi(5)) * heat
+}
+
+// Lets bright colors fade gently to white.
+pub fn expose(color: Rgb) -> Rgb { color.map(tanh) }
+
+// `at` is above the bench, and `reach` is about how far the light carries.
+pub data Lamp { at: Vec3, reach: F32 }
+
+pub fn Lamp.direction_from(self, place: Vec2) -> Vec3 {
+  (@at - Vec3.of(place, 0)).normalize_or_zero()
+}
+
+// `normal` and `toward_lamp` are directions. `lit` is 0.0 in shadow and 1.0 in the open.
+pub fn shine(color: Rgb, normal: Vec3, toward_lamp: Vec3, lit: F32, roughness: F32) -> Rgb {
+  halfway = saturate(normal.dot((toward_lamp + vec3(0, 0, 1)).normalize_or_zero()))
+  satin = saturate(normal.dot(toward_lamp)).powi(2) * (0.75 + roughness * 0.5)
+  glint = (halfway.powi(14) * 0.9 + halfway.powi(70) * 2) * (1 - roughness * 0.7)
+
+  // A window on the far side of the room keeps the slopes that face away from being black.
+  window = smoothstep(0.72, 1, normal.dot(vec3(0.62, 0.3, 0.72)))
+  color * (lamplight * ((satin + glint) * lit) + skylight * (0.035 + window * 0.22))
+}
+
+// A texture of heights in millimeters, and how to read it. `level` is the mipmap that suits the
+// size that it's drawn at, and `sign` is -1.0 if it holds depths.
+pub data Heights { level: F32, sign: F32 }
+
+pub fn Heights.for_width(pixels: F32, sign: F32 = 1) -> Heights {
+  Heights { level: max(log2(F32(plate.side) / max(pixels, 1)) - 0.3, 0), sign }
+}
+
+fn Heights.at(self, texture: g.Texture, uv: Vec2) -> F32 { texture.sample(uv, @level).r * @sign }
+
+pub fn Heights.normal(self, texture: g.Texture, uv: Vec2) -> Vec3 {
+  step = exp(@level * 0.69) * 0.8 / plate.side
+  across = @at(texture, uv - vec2(step, 0)) - @at(texture, uv + vec2(step, 0))
+  down = @at(texture, uv - vec2(0, step)) - @at(texture, uv + vec2(0, step))
+
+  // The slopes are drawn steeper than they are, as an engraver's eye would see them.
+  vec3(across, down, step * relief.width * 1.1).normalize_or_zero()
+}
+
+// How much of the lamp gets past the relief, given its direction in the texture's own axes.
+pub fn Heights.lit(self, texture: g.Texture, uv: Vec2, toward_lamp: Vec3) -> F32 {
+  here = @at(texture, uv)
+  var lit: F32 = 1
+  for k in 1..=5 {
+    along = toward_lamp * (F32(k) * 0.2)
+    clearance = here + along.z * 0.7 - @at(texture, uv + along.xy() / relief.width)
+    lit = min(lit, smoothstep(-0.05, 0.04, clearance))
+  }
+
+  lit
+}
+
+// Crevices gather tarnish, and are darker.
+pub fn Heights.openness(self, texture: g.Texture, uv: Vec2) -> F32 {
+  sunk = texture.sample(uv, 3).r * @sign - @at(texture, uv)
+  1 - 0.72 * smoothstep(-0.02, 0.09, sunk)
+}

@@ -1,0 +1,79 @@
+// Everything that's kept on the GPU, and the order that it's drawn in.
+import browser
+import gpu
+import graphics as g
+import shading { Camera2d, Rgb, Vec2, black, exp, noise, rgb, sin, vec2, vec3 }
+import ./cell { Cell, Face }
+import ./coin_picture { Look, Pose }
+import ./layout { Layout }
+import ./light { Lamp }
+import ./relief
+import ./workshop { Workshop }
+
+// The GPU's copies of the coin's cells, and of the steel that strikes each face. The numbers say
+// what they were copied from.
+pub type Scene {
+  cells: gpu.Buffer<Cell>,
+  coin_revision: Int,
+  steel: List<g.Texture>,
+  trial_number: u16,
+}
+
+pub fn Scene.new(shop: Workshop) -> Scene {
+  Scene {
+    cells: gpu.Buffer.of(shop.trial.coin.cells),
+    coin_revision: shop.coin_revision,
+    steel: shop.trial.steel.map(steel => relief.steel_texture(steel)),
+    trial_number: shop.trial.number,
+  }
+}
+
+fn Scene.catch_up(edit self, shop: Workshop) {
+  if replace(edit @coin_revision, shop.coin_revision) != shop.coin_revision {
+    @cells = gpu.Buffer.of(shop.trial.coin.cells)
+  }
+
+  if replace(edit @trial_number, shop.trial.number) != shop.trial.number {
+    for k, texture in @steel { relief.redraw_steel(texture, shop.trial.steel[k]) }
+  }
+}
+
+pub fn Scene.draw(edit self, canvas: HTMLCanvasElement, layout: Layout, shop: Workshop, time: F32) {
+  @catch_up(shop)
+  var frame = g.Frame.new(canvas)
+  patches =
+    Face.all.map(face => relief.draw_patches(edit frame, @cells, face, shop.trial.coin.opening))
+  surfaces =
+    List.filled_by(2, k => relief.draw_surface(edit frame, patches[k], @steel[k], shop.trial))
+  lamp = lamp_over(layout)
+  look = Look {
+    color: light.color_of(shop.trial.blank.alloy),
+    thickness: relief.millimeters(shop.trial.coin.opening),
+    marks: 1,
+    pixel_ratio: F32(frame.width) / layout.size.x,
+  }
+
+  frame.render_to_screen(black, (edit pass) => {
+    pass.camera = Camera2d { top_left: Vec2.zero(), size: layout.size }
+    pass.fill(pixel => leather(pixel.position_2d(), lamp))
+    for k, slot in layout.large {
+      pose = Pose { center: slot.center, radius: slot.radius(), yaw: sin(time * 0.5) * 0.3 }
+      coin_picture.draw(edit pass, surfaces[k], pose, look, lamp)
+    }
+  })
+}
+
+fn lamp_over(layout: Layout) -> Lamp {
+  middle = layout.large[0].center.mix(layout.large[1].center, 0.5)
+  reach = layout.large[0].radius() * 5
+  Lamp { at: vec3(middle.x - reach * 0.8, middle.y - reach * 0.8, reach * 0.6), reach }
+}
+
+// The bench is covered in dark leather, whose grain shows in the low light.
+fn leather(at: Vec2, lamp: Lamp) -> Rgb {
+  from_pool = (at - lamp.at.xy()) / lamp.reach - vec2(0.72, 0.78)
+  pool = exp(from_pool.length_squared() * -3.2)
+  pebbles = at.rotate(vec2(0.26, 0.17))
+  grain = noise(pebbles) - noise(pebbles + vec2(0.1, 0.4))
+  rgb(0.036, 0.019, 0.012) * ((0.16 + pool) * (0.85 + grain * 0.5 + noise(at * 0.012) * 0.3))
+}
