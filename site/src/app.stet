@@ -29,8 +29,8 @@ task play {
   run while @has_gpu == true and @screen is some(canvas)
 
   var shop = Workshop(
-    Design { motif: :star, legend: "LIBERTY" },
-    Design { motif: :star, legend: "ONE CROWN * 2027", relief: 60 },
+    Design { motif: :portrait, legend: "LIBERTY" },
+    Design { motif: :owl, legend: "ONE CROWN * 2027", relief: 60 },
     Blank {},
   )
   var scene = Scene(shop)

@@ -13,7 +13,7 @@ pub table Swing | label: Str | force: Int {
 // The dies close during the first ticks of a blow, and the metal goes on flowing for the rest.
 pub const blow_ticks = 60
 const closing_ticks = 36
-const rounds_per_tick = 3
+const rounds_per_tick = 2
 
 // How far the dies would close in one tick if nothing resisted them.
 const free_travel = 9000

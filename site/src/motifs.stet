@@ -1,9 +1,13 @@
 // The pictures that a die can start from.
 import math { tau }
 import shading { Vec2, direction }
+import ./owl
 import ./plate { Pen, Plate }
+import ./portrait
 
 pub table Motif | label: Str {
+  portrait      | "Portrait"
+  owl           | "Owl"
   star          | "Star"
   plain         | "Nothing"
 }
@@ -12,6 +16,8 @@ pub table Motif | label: Str {
 pub fn Motif.draw(self) -> Plate {
   var plate = Plate {}
   match self {
+    :portrait => portrait.draw(edit plate)
+    :owl => owl.draw(edit plate)
     :star => draw_star(edit plate)
     :plain => {}
   }

@@ -75,6 +75,13 @@ pub fn Plate.line(edit self, points: [Vec2], pen: Pen) {
 
 pub fn Plate.bead(edit self, center: Vec2, pen: Pen) { @line([center, center], pen) }
 
+// A leaf is pointed at both ends, and has a vein down its middle.
+pub fn Plate.leaf(edit self, base: Vec2, tip: Vec2, pen: Pen) {
+  midrib = path.smooth([base, base.mix(tip, 0.5), tip])
+  @line(midrib, Pen { ..pen, taper: :leaf })
+  @line(midrib, Pen { width: 1.7, depth: -0.035, mode: :model, taper: :leaf })
+}
+
 // Models a soft oval swelling, or a hollow if `depth` is negative.
 pub fn Plate.swell(edit self, center: Vec2, radii: Vec2, depth: F32) {
   @rework(center - radii, center + radii, (at, before) => {
