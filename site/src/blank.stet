@@ -45,6 +45,6 @@ fn cover_at(spot: Spot, seed: u16) -> F32 {
 }
 
 fn grain_at(spot: Spot, seed: u16, alloy: Alloy) -> Grain {
-  patchiness = s.noise(from_middle(spot) / 11 + F32(seed) * 3.1)
-  (F32(alloy.grain) * (0.85 + 0.3 * patchiness)).to_int_clamped(1, 10_000)
+  patchiness = s.noise(from_middle(spot) / 17 + F32(seed) * 3.1)
+  (F32(alloy.grain) * (0.72 + 0.56 * patchiness)).to_int_clamped(1, 10_000)
 }

@@ -76,11 +76,11 @@ pub fn engrave(edit plate: Plate, legend: Str) {
   }
 
   for k in 0..bead_count {
-    plate.bead(direction(F32(k) * tau / bead_count) * 91.5, Pen { width: 4.2, depth: 0.22 })
+    plate.bead(direction(F32(k) * tau / bead_count) * 91.5, Pen { width: 4.2, depth: 0.18 })
   }
 
   plate.rework(vec2(-101, -101), vec2(101, 101), (at, before) => {
-    max(before, 0.2 * smoothstep(94.5, 96, at.length()) * smoothstep(100, 98.5, at.length()))
+    max(before, 0.13 * smoothstep(94.5, 96, at.length()) * smoothstep(100, 98.5, at.length()))
   })
 }
 

@@ -15,7 +15,7 @@ pub type Face = obverse | reverse
 const stiffness = 5
 
 // A cell gains one unit of hardness for each `work_per_hardness` of metal that's pushed out of it.
-const work_per_hardness = 2048
+const work_per_hardness = 4096
 const max_work = 8000 * work_per_hardness
 
 // Any gap that's smaller than this is too small to see, and isn't marked.
@@ -64,17 +64,17 @@ pub inline fn Cell.pressure(self, opening: Thickness) -> Int {
 // more pressure to reach.
 pub inline fn outflow(from: Cell, to: Cell, opening: Thickness, is_diagonal: Bool) -> Thickness {
   spec drop = from.pressure(opening) - to.pressure(opening)
+  spec is_crowded = from.metal > from.room(opening)
 
   claim if result > 0 {
     drop > from.hardness() and from.pressure(opening) > from.hardness()
   }
 
   claim if result > 0 and to.is_tight(opening) { from.is_tight(opening) }
-  claim if from.is_tight(opening) and drop > 2 * from.hardness() + 10 and to.metal < max_metal {
-    result > 0
-  }
+  claim if is_crowded and drop > 2 * from.hardness() + 10 and to.metal < max_metal { result > 0 }
 
-  // A blow never digs a hole below the fields of the dies.
+  // A blow never empties a detail that has filled, or digs a hole below the fields of the dies.
+  claim if from.is_tight(opening) { from.metal - result >= from.room(opening) }
   claim if result > 0 { from.metal - result >= opening }
   claim to.metal + result <= max_metal
 
@@ -83,9 +83,10 @@ pub inline fn outflow(from: Cell, to: Cell, opening: Thickness, is_diagonal: Boo
   if excess <= 0 { return 0 }
 
   // Each divisor moves about enough to bring the two cells to rest.
+  spare = from.metal - from.room(opening)
   amount = match (from.is_tight(opening), to.is_tight(opening)) {
-    (true, true) => excess / (stiffness + 2)
-    (true, false) => excess / (stiffness + 1)
+    (true, true) => min(excess / (stiffness + 2), spare)
+    (true, false) => min(excess / (stiffness + 1), spare)
     (false, false) => excess * 2 / 3
     (false, true) => 0
   }

@@ -9,16 +9,21 @@ test "metal moves once the pressure passes its hardness, and not before" {
 }
 
 test "metal that has been worked holds a pressure that soft metal gives way to" {
-  var cell = Cell { metal: 4 * millimeter + 200, grain: 400 }
-  expect outflow(Cell { ..cell, metal: opening + 200 }, Cell {}, opening, false) > 0
+  var cell = Cell { metal: 4 * millimeter + 150, grain: 400 }
+  expect outflow(Cell { ..cell, metal: opening + 150 }, Cell {}, opening, false) > 0
   cell.give(2 * millimeter)
-  expect cell.hardness() == 1376
+  expect cell.hardness() == 888
   expect outflow(cell, Cell {}, opening, false) == 0
 }
 
 test "metal that has risen into a hollow doesn't run back into a tight cell" {
   hollow = Cell { metal: opening + 300_000, obverse: 500_000 }
   expect outflow(hollow, Cell { metal: opening }, opening, false) == 0
+}
+
+test "a full detail only gives up what it has no room for" {
+  full = Cell { metal: opening + 300_010, obverse: 300_000 }
+  expect outflow(full, Cell {}, opening, false) == 10
 }
 
 test "a deep cut on the obverse starves a shallow one behind it" {

@@ -45,6 +45,11 @@ pub fn Coin.sweep(edit self, axis: Axis, is_backward: Bool) {
   claim if is_at_rest(old @cells, @opening) { @cells == old @cells }
   claim every spot in 0..cell_count { is_same_but_harder((old @cells)[spot], @cells[spot]) }
 
+  // A cell that has filled stays full.
+  claim every spot in 0..cell_count {
+    if (old @cells)[spot].is_tight(@opening) { @cells[spot].is_tight(@opening) }
+  }
+
   rows = runs[Int(axis)]
   if is_backward {
     for run in reverse rows {

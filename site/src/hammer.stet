@@ -16,7 +16,7 @@ const closing_ticks = 36
 const rounds_per_tick = 2
 
 // How far the dies would close in one tick if nothing resisted them.
-const free_travel = 9000
+const free_travel = 8000
 
 // When the opening is this small, friction against the dies doubles the metal's resistance.
 const friction_opening = millimeter
