@@ -1,3 +1,68 @@
-html, body { margin: 0; height: 100%; font: 16px/1.5 system-ui, sans-serif; color: white; background: black; }
-main { position: relative; isolation: isolate; height: 100%; display: grid; grid-template: 1fr auto / 1fr 1fr; }
+@import "stet/look";
+@palette { color: #e0a94a; gray: warm }
+
+:root {
+  --font-size: 14px;
+  --font-heading: "Iowan Old Style", "Palatino Linotype", Palatino, Georgia, "Liberation Serif", serif;
+  --radius: 6px;
+  --ink: #efe2cc;
+  --faint-ink: #bfae94;
+  --hairline: #efe2cc30;
+}
+
+body { margin: 0; background: #150d09; }
+
+.bench {
+  position: relative;
+  isolation: isolate;
+  display: grid;
+  grid-template:
+    "header      header        header        header" 4.6rem
+    "aside-front stage-front   stage-back    aside-back" minmax(0, 1fr)
+    "blank       section       section       ledger" clamp(11rem, 26dvh, 17rem)
+    "footer      footer        footer        footer" auto
+    / clamp(12.5rem, 16vw, 19rem) minmax(0, 1fr) minmax(0, 1fr) clamp(12.5rem, 16vw, 19rem);
+  box-sizing: border-box;
+  height: 100dvh;
+  min-height: 38rem;
+  max-width: none;
+  padding: 0 1.4rem 0.9rem;
+  color: var(--ink);
+  background: none;
+}
+
 canvas { position: absolute; inset: 0; z-index: -1; width: 100%; height: 100%; }
+
+.bench > header { grid-area: header; display: flex; align-items: center; gap: 2rem; }
+h1 { margin: 0; font-size: 1.75rem; font-weight: 400; letter-spacing: 0.01em; white-space: nowrap; }
+h2 { margin: 0; font-size: 1.15rem; font-weight: 400; }
+
+.aside-obverse { grid-area: aside-front; }
+.aside-reverse { grid-area: aside-back; }
+.stage-obverse { grid-area: stage-front; }
+.stage-reverse { grid-area: stage-back; }
+.aside, .stage { display: flex; flex-direction: column; justify-content: center; margin: 0; min-height: 0; }
+.slot { flex: 0 1 auto; width: 100%; min-height: 0; aspect-ratio: 1; }
+
+figcaption { font: 1.1rem var(--font-heading); text-align: center; color: var(--faint-ink); }
+figcaption b { margin-left: 0.3em; font-weight: 400; color: var(--ink); }
+
+.fields { display: grid; gap: 0.5rem; min-width: 0; margin: 0; padding: 0; border: 0; }
+.fields label { display: flex; align-items: center; gap: 0.5rem; font-weight: 400; }
+.fields label span { flex: 0 0 3.1rem; color: var(--faint-ink); }
+.fields label :is(select, input) { flex: 1; width: 0; }
+.fields output { flex: 0 0 3.3rem; text-align: right; white-space: nowrap; font-variant-numeric: tabular-nums; }
+.fields .segmented { display: flex; width: 100%; }
+.fields .segmented button { flex: 1; padding-inline: 0; }
+.legend { font-family: var(--font-heading); text-align: center; text-transform: uppercase; letter-spacing: 0.05em; }
+
+.blank { grid-area: blank; align-content: end; }
+.ledger { grid-area: ledger; display: grid; gap: 0.4rem; align-content: end; }
+.ledger dl { display: block; margin: 0; }
+.ledger dl div { display: flex; justify-content: space-between; }
+.ledger dt { font-weight: 400; color: var(--faint-ink); }
+.ledger dd { margin: 0; font-variant-numeric: tabular-nums; }
+.weights div:last-child { margin-top: 0.15rem; padding-top: 0.15rem; border-top: 1px solid var(--hairline); }
+
+.bench > footer { grid-area: footer; display: flex; flex-wrap: wrap; justify-content: center; gap: 0.6rem; padding-top: 0.6rem; }
+.bench .primary { min-width: 9rem; }

@@ -1,54 +1,52 @@
-// The page: it steps the workshop 60 times a second, and draws it on each frame.
+// The page. Its slots are empty, and the canvas behind them draws a coin or a die in each.
 import browser
-import gpu
-import graphics
-import ./blank { Blank }
-import ./die { Design }
-import ./layout
-import ./scene { Scene }
-import ./workshop { Workshop }
-
-var screen: HTMLCanvasElement? = none
-var has_gpu: Bool? = none
-var wants_blow = false
-
-// A browser may take its GPU away, as after a long sleep, and then have none for a while.
-task find_gpu {
-  loop {
-    @has_gpu = await gpu.start()
-    if @has_gpu == true {
-      await gpu.lost()
-      @has_gpu = none
-    }
-
-    await sleep(2s)
-  }
-}
-
-task play {
-  run while @has_gpu == true and @screen is some(canvas)
-
-  var shop = Workshop(
-    Design { motif: :portrait, legend: "LIBERTY" },
-    Design { motif: :owl, legend: "ONE CROWN * 2027", relief: 60 },
-    Blank {},
-  )
-  var scene = Scene(shop)
-  loop {
-    now = await Window.next_frame()
-    if replace(edit @wants_blow, false) { shop.strike() }
-    shop.step()
-    graphics.resize_to_display(canvas)
-    if layout.measure() is some(measured) { scene.draw(canvas, measured, shop, F32(now / 1000.0)) }
-  }
-}
+import icons { Icon }
+import ./cell { Face }
+import ./hammer { Swing }
+import ./panels { BlankFields, DieFields, Ledger, title_of }
+import ./studio
 
 view Page() {
-  <main>
-    <canvas aria-hidden="true" on.mount={@screen = element}></canvas>
-    <div class="large obverse"></div>
-    <div class="large reverse"></div>
-    <button on.click={@wants_blow = true}>"Strike"</button>
-    if @has_gpu == false { <p role="alert">"This page needs WebGPU."</p> }
+  <main class="bench dark">
+    <canvas aria-hidden="true" on.mount={await studio.play(element)}></canvas>
+    <header>
+      <h1>"Striking a Coin"</h1>
+      if studio.has_gpu == false { <p role="alert">"This page needs WebGPU."</p> }
+    </header>
+    for face in Face.all {
+      <Side face={face}/>
+    }
+    <BlankFields/>
+    <Ledger/>
+    <footer><HammerBar/></footer>
   </main>
+}
+
+view Side(face: Face) {
+  <section class="aside aside-{face.name}">
+    <div class="slot small-{face.name}"></div>
+    <DieFields face={face}/>
+  </section>
+  <figure class="stage stage-{face.name}">
+    <div class="slot large-{face.name}" role="img" aria-label="The coin's {face.name}"></div>
+    <figcaption>"{title_of(face)} "<b>"{studio.readout.filled[Int(face)]}% filled"</b></figcaption>
+  </figure>
+}
+
+view HammerBar() {
+  <div class="segmented" role="group" aria-label="Swing">
+    for swing in Swing.all {
+      <button
+        aria-pressed={swing == studio.settings.swing}
+        on.click={studio.adjust((edit it) => it.swing = swing)}
+      >
+        {swing.label}
+      </button>
+    }
+  </div>
+  <button class="primary" on.click={studio.order(:strike)}>
+    <Icon name={icons.hammer}/>
+    if studio.are_dies_changed { "Strike a new blank" } else { "Strike" }
+  </button>
+  <button on.click={studio.order(:anneal)}><Icon name={icons.flame}/>"Heat"</button>
 }

@@ -38,11 +38,61 @@ test "a blank lies on the bench, with the design that it has yet to take marked 
   set_time_limit(2m)
   tab = open_workshop()
   develop(tab)
-  for slot in [".large.obverse", ".large.reverse"] {
+  for slot in [".large-obverse", ".large-reverse"] {
     expect is_blue(color_in(tab, slot, 0.0, 0.0))
     expect is_silver(color_in(tab, slot, 0.0, 78.0))
+    expect is_leather(color_in(tab, slot, 0.0, -104.0))
     expect is_leather(color_in(tab, slot, 100.0, -100.0))
   }
+}
+
+fn press(tab: BrowserTab, button: Str, times: Int = 1) {
+  for _ in 0..times {
+    tab.click(button)
+    wait(if button == "Heat" { 3s } else { 1.5s })
+  }
+}
+
+fn ledger(tab: BrowserTab) -> List<F64> {
+  tab.texts(css(".ledger dd")).map(text => text.cut(' ').0.replace("%", "").to_float() else -1.0)
+}
+
+test "blows fill the design and harden the metal, heat softens it, and the weights add up" {
+  set_time_limit(3m)
+  tab = open_workshop()
+  expect tab.texts(css("figcaption")) == ["Obverse 0% filled", "Reverse 0% filled"]
+  expect ledger(tab) == [100.0, 2.4, 18.53, 0.0, 18.53]
+
+  tab.click("Heavy")
+  press(tab, "Strike", 3)
+  [hardness, field, coin, rim, blank] = ledger(tab) else panic("the ledger has five figures")
+  expect hardness > 150.0 and field < 2.0 and rim > 0.2
+  expect blank == 18.53 and (coin + rim - blank).abs() < 0.001
+
+  press(tab, "Heat")
+  expect ledger(tab) == [100.0, field, coin, rim, blank]
+  press(tab, "Strike", 3)
+  expect tab.texts(css(".ledger h2")) == ["6 blows, 1 heat"]
+  expect tab.texts(css("figcaption")) == ["Obverse 100% filled", "Reverse 100% filled"]
+
+  // The marks have gone, and the rim lies where there was bare leather.
+  develop(tab)
+  for slot in [".large-obverse", ".large-reverse"] {
+    expect not is_blue(color_in(tab, slot, 0.0, 0.0))
+    expect is_silver(color_in(tab, slot, 0.0, -104.0))
+  }
+}
+
+test "the blank can be another metal and another thickness" {
+  set_time_limit(2m)
+  tab = open_workshop()
+  tab.click("Gold")
+  tab.type("Thickness", "12")
+  develop(tab)
+  expect tab.texts(css(".blank output")) == ["1.2 mm"]
+  expect ledger(tab)[1] == 1.2 and 16.8 < ledger(tab)[4] < 17.3
+  field = color_in(tab, ".large-obverse", 0.0, 80.0)
+  expect field.r > field.g > field.b + 30
 }
 
 test "a browser with no GPU is told so" {

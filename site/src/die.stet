@@ -30,7 +30,7 @@ fn sink(drawing: Plate, design: Design) -> Plate {
     depths: drawing.depths.map(depth => min(depth * F32(design.relief) / 100, 1)),
   }
 
-  border.engrave(edit steel, design.legend)
+  border.engrave(edit steel, border.legend_of(design.legend))
   steel
 }
 

@@ -14,7 +14,7 @@ pub fn measure() -> Layout? {
   canvas = try page.rect("canvas")
   Layout {
     size: vec2(F32(canvas.width), F32(canvas.height)),
-    large: [try slot(".large.obverse", canvas), try slot(".large.reverse", canvas)],
+    large: [try slot(".large-obverse", canvas), try slot(".large-reverse", canvas)],
   }
 }
 

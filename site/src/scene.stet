@@ -9,6 +9,7 @@ import ./layout { Layout }
 import ./light { Lamp }
 import ./relief
 import ./workshop { Workshop }
+import ./world { World }
 
 // The GPU's copies of the coin's cells, and of the steel that strikes each face. The numbers say
 // what they were copied from.
@@ -38,7 +39,8 @@ fn Scene.catch_up(edit self, shop: Workshop) {
   }
 }
 
-pub fn Scene.draw(edit self, canvas: HTMLCanvasElement, layout: Layout, shop: Workshop, time: F32) {
+pub fn Scene.draw(edit self, canvas: HTMLCanvasElement, layout: Layout, world: World) {
+  (shop, time) = (world.shop, world.seconds())
   @catch_up(shop)
   var frame = g.Frame.new(canvas)
   patches =

@@ -1,0 +1,106 @@
+// The fields and the figures around the bench.
+import ./blank { Alloy, Tenths }
+import ./border
+import ./cell { Face, millimeter }
+import ./die { Relief }
+import ./motifs { Motif }
+import ./studio
+
+pub table title_of(face: Face) -> Str {
+  :obverse => "Obverse"
+  :reverse => "Reverse"
+}
+
+pub view DieFields(face: Face) {
+  live design = studio.settings.designs[Int(face)]
+
+  <fieldset class="fields">
+    <legend class="sr-only">"{title_of(face)} die"</legend>
+    <label>
+      <span>"Picture"</span>
+      <select
+        aria-label="{title_of(face)} picture"
+        value={@design.motif}
+        on.change={studio.adjust((edit it) => it.designs[Int(face)].motif = value)}
+      >
+        for motif in Motif.all {
+          <option value={motif.name}>{motif.label}</option>
+        }
+      </select>
+    </label>
+    <label>
+      <span>"Depth"</span>
+      <input
+        type="range"
+        aria-label="{title_of(face)} depth"
+        min="30"
+        max="180"
+        step="10"
+        value={@design.relief}
+        on.input={studio.adjust((edit it) => it.designs[Int(face)].relief = value)}
+      />
+      <output>"{@design.relief}%"</output>
+    </label>
+    <input
+      class="legend"
+      aria-label="{title_of(face)} lettering"
+      placeholder="Lettering"
+      maxlength={border.max_letters}
+      spellcheck="false"
+      value={@design.legend}
+      on.input={studio.adjust((edit it) => it.designs[Int(face)].legend = value)}
+    />
+  </fieldset>
+}
+
+pub view BlankFields() {
+  live blank = studio.settings.blank
+
+  <section class="blank fields">
+    <h2>"The blank"</h2>
+    <div class="segmented" role="group" aria-label="Metal">
+      for alloy in Alloy.all {
+        <button
+          aria-pressed={alloy == @blank.alloy}
+          on.click={studio.adjust((edit it) => it.blank.alloy = alloy)}
+        >
+          {alloy.label}
+        </button>
+      }
+    </div>
+    <label>
+      <span>"Thick"</span>
+      <input
+        type="range"
+        aria-label="Thickness"
+        min="8"
+        max="32"
+        value={@blank.tenths}
+        on.input={studio.adjust((edit it) => it.blank.tenths = value)}
+      />
+      <output>"{@blank.tenths / 10}.{@blank.tenths % 10} mm"</output>
+    </label>
+    <button on.click={studio.order(:new_blank)}>"New blank"</button>
+  </section>
+}
+
+fn grams(centigrams: Int) -> Text { "{centigrams / 100}.{(centigrams % 100).zero_pad(2)} g" }
+
+pub view Ledger() {
+  live readout = studio.readout
+
+  <section class="ledger">
+    <h2>
+      "{@readout.blows.with_noun("blow", "blows")}, {@readout.anneals.with_noun("heat", "heats")}"
+    </h2>
+    <dl>
+      <div><dt>"Hardness"</dt><dd>"{@readout.hardness}%"</dd></div>
+      <div><dt>"Field"</dt><dd>"{(F64(@readout.field) / millimeter).to_fixed(2)} mm"</dd></div>
+    </dl>
+    <dl class="weights">
+      <div><dt>"Coin"</dt><dd>{grams(@readout.weights.coin)}</dd></div>
+      <div><dt>"Squeezed-out rim"</dt><dd>{grams(@readout.weights.rim)}</dd></div>
+      <div><dt>"Blank"</dt><dd>{grams(@readout.weights.blank)}</dd></div>
+    </dl>
+  </section>
+}

@@ -1,0 +1,53 @@
+// The figures that the page shows about the coin.
+import ./cell { Face }
+import ./coin { Coin }
+import ./workshop { Trial }
+
+// Weights are in hundredths of a gram.
+pub data Weights { coin: Int = 0, rim: Int = 0, blank: Int = 0 }
+
+// `filled` is a percentage for each face, and `hardness` is a percentage of the annealed metal's.
+// `field` is the distance between the dies, in nanometers.
+pub data Readout {
+  filled: [Int; 2] = [0, 0],
+  weights: Weights = Weights {},
+  hardness: Int = 100,
+  field: Int = 0,
+  blows: Int = 0,
+  anneals: Int = 0,
+}
+
+pub fn Readout.of(trial: Trial) -> Readout {
+  Readout {
+    filled: [
+      trial.coin.tally(:obverse).percent_filled(),
+      trial.coin.tally(:reverse).percent_filled(),
+    ],
+    weights: weigh(trial),
+    hardness: hardness_of(trial.coin),
+    field: trial.coin.opening,
+    blows: trial.blows,
+    anneals: trial.anneals,
+  }
+}
+
+// The rim takes up the rounding, so that the figures add up as exactly as the metal does.
+fn weigh(trial: Trial) -> Weights {
+  shares = trial.coin.shares()
+  coin = centigrams(trial, shares.coin)
+  Weights {
+    coin,
+    rim: centigrams(trial, shares.coin + shares.rim) - coin,
+    blank: centigrams(trial, trial.coin.blank_metal),
+  }
+}
+
+fn centigrams(trial: Trial, metal: Int) -> Int {
+  (trial.blank.grams(metal) * 100.0).round().to_int_clamped()
+}
+
+fn hardness_of(coin: Coin) -> Int {
+  worked = coin.cells.sum(cell => if cell.metal > 0 { cell.hardness() } else { 0 })
+  annealed = coin.cells.sum(cell => if cell.metal > 0 { cell.grain } else { 0 })
+  worked * 100 / annealed
+}

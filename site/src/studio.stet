@@ -1,0 +1,77 @@
+// The page's state. The world is too large for a var, so a task owns it. The controls leave their
+// settings and orders here, and on each frame the task takes those and leaves a readout.
+import browser
+import gpu
+import graphics
+import ./cell { Face }
+import ./die { Design }
+import ./layout
+import ./readout { Readout }
+import ./scene { Scene }
+import ./settings { Settings }
+import ./workshop { ticks_per_second }
+import ./world { Order, World }
+
+const tick_ms = 1000.0 / ticks_per_second
+
+pub var has_gpu: Bool? = none
+pub var settings = Settings {}
+pub var readout = Readout {}
+pub var are_dies_changed = false
+var orders: List<Order> = []
+
+pub fn adjust(change: fn(edit Settings)) { change(edit @settings) }
+
+pub fn order(order: Order) { @orders.push(order) }
+
+// A browser may take its GPU away, as after a long sleep, and then have none for a while.
+task find_gpu {
+  loop {
+    @has_gpu = await gpu.start()
+    if @has_gpu == true {
+      await gpu.lost()
+      @has_gpu = none
+    }
+
+    await sleep(2s)
+  }
+}
+
+// The world lives on the CPU, so only its scene has to be made again after the GPU is lost.
+pub fn play(canvas: HTMLCanvasElement) {
+  var world = World(), scene: Scene? = none
+  var last_frame = await Window.next_frame(), unspent = tick_ms / 2.0
+  loop {
+    now = await Window.next_frame()
+
+    // A slow machine plays in slow motion, since catching up would only make it slower.
+    unspent = min(unspent + now - last_frame, 2.5 * tick_ms)
+    last_frame = now
+    pass_input(edit world)
+    while unspent >= tick_ms {
+      world.step()
+      unspent -= tick_ms
+    }
+
+    publish(world)
+    if @has_gpu == true { draw(edit scene, canvas, world) } else { scene = none }
+  }
+}
+
+fn pass_input(edit world: World) {
+  if @settings != world.settings { world.adjust(@settings) }
+  for next in replace(edit @orders, []) { world.obey(next) }
+}
+
+fn publish(world: World) {
+  if @readout != world.readout { @readout = world.readout }
+  @are_dies_changed = world.shop.are_dies_changed
+}
+
+fn draw(edit scene: Scene?, canvas: HTMLCanvasElement, world: World) {
+  if scene is none { scene = Scene(world.shop) }
+  graphics.resize_to_display(canvas)
+  if edit scene is some(shown) and layout.measure() is some(slots) {
+    shown.draw(canvas, slots, world)
+  }
+}
