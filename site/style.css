@@ -35,7 +35,7 @@ canvas { position: absolute; inset: 0; z-index: -1; width: 100%; height: 100%; }
 
 .bench > header { grid-area: header; display: flex; align-items: center; gap: 2rem; }
 h1 { margin: 0; font-size: 1.75rem; font-weight: 400; letter-spacing: 0.01em; white-space: nowrap; }
-h2 { margin: 0; font-size: 1.15rem; font-weight: 400; }
+h2 { margin: 0; font: 1.2rem var(--font-heading); }
 
 .aside-obverse { grid-area: aside-front; }
 .aside-reverse { grid-area: aside-back; }
@@ -43,6 +43,9 @@ h2 { margin: 0; font-size: 1.15rem; font-weight: 400; }
 .stage-reverse { grid-area: stage-back; }
 .aside, .stage { display: flex; flex-direction: column; justify-content: center; margin: 0; min-height: 0; }
 .slot { flex: 0 1 auto; width: 100%; min-height: 0; aspect-ratio: 1; }
+
+.large { cursor: grab; touch-action: pan-y; }
+.aside { gap: 0.7rem; }
 
 figcaption { font: 1.1rem var(--font-heading); text-align: center; color: var(--faint-ink); }
 figcaption b { margin-left: 0.3em; font-weight: 400; color: var(--ink); }
@@ -60,8 +63,8 @@ figcaption b { margin-left: 0.3em; font-weight: 400; color: var(--ink); }
 .ledger { grid-area: ledger; display: grid; gap: 0.4rem; align-content: end; }
 .ledger dl { display: block; margin: 0; }
 .ledger dl div { display: flex; justify-content: space-between; }
-.ledger dt { font-weight: 400; color: var(--faint-ink); }
-.ledger dd { margin: 0; font-variant-numeric: tabular-nums; }
+.ledger dt { font: inherit; color: var(--faint-ink); }
+.ledger dd { margin: 0; font: inherit; font-variant-numeric: tabular-nums; }
 .weights div:last-child { margin-top: 0.15rem; padding-top: 0.15rem; border-top: 1px solid var(--hairline); }
 
 .bench > footer { grid-area: footer; display: flex; flex-wrap: wrap; justify-content: center; gap: 0.6rem; padding-top: 0.6rem; }

@@ -28,9 +28,28 @@ view Side(face: Face) {
     <DieFields face={face}/>
   </section>
   <figure class="stage stage-{face.name}">
-    <div class="slot large-{face.name}" role="img" aria-label="The coin's {face.name}"></div>
+    <LargeSlot face={face}/>
     <figcaption>"{title_of(face)} "<b>"{studio.readout.filled[Int(face)]}% filled"</b></figcaption>
   </figure>
+}
+
+view LargeSlot(face: Face) {
+  var is_pressed = false
+
+  fn let_go() {
+    @is_pressed = false
+    studio.order(:let_go)
+  }
+
+  <div
+    class="slot large large-{face.name}"
+    role="img"
+    aria-label="The coin's {face.name}. Drag to turn it."
+    on.pointerdown={@is_pressed = true}
+    on.pointermove={if @is_pressed { studio.order(:turn(F32(event.dx / event.width * 4.0))) }}
+    on.pointerup={let_go()}
+    on.pointercancel={let_go()}
+  ></div>
 }
 
 view HammerBar() {

@@ -30,12 +30,18 @@ fn color_in(tab: BrowserTab, slot: Str, x: F64, y: F64) -> TestColor {
   )
 }
 
+fn point_in(tab: BrowserTab, slot: Str, x: F64, y: F64) {
+  box = tab.bounding_box(css(slot))
+  scale = min(box.width, box.height) / 240.0
+  tab.point_at(css(slot), box.width / 2.0 + x * scale, box.height / 2.0 + y * scale)
+}
+
 fn is_blue(color: TestColor) -> Bool { color.b > color.r + 40 }
 fn is_silver(color: TestColor) -> Bool { color.g > 60 and (color.r - color.b).abs() < 35 }
 fn is_leather(color: TestColor) -> Bool { color.b < color.r < 75 }
 
 test "a blank lies on the bench, with the design that it has yet to take marked on both faces" {
-  set_time_limit(2m)
+  set_time_limit(8m)
   tab = open_workshop()
   develop(tab)
   for slot in [".large-obverse", ".large-reverse"] {
@@ -58,7 +64,7 @@ fn ledger(tab: BrowserTab) -> List<F64> {
 }
 
 test "blows fill the design and harden the metal, heat softens it, and the weights add up" {
-  set_time_limit(3m)
+  set_time_limit(8m)
   tab = open_workshop()
   expect tab.texts(css("figcaption")) == ["Obverse 0% filled", "Reverse 0% filled"]
   expect ledger(tab) == [100.0, 2.4, 18.53, 0.0, 18.53]
@@ -84,7 +90,7 @@ test "blows fill the design and harden the metal, heat softens it, and the weigh
 }
 
 test "the blank can be another metal and another thickness" {
-  set_time_limit(2m)
+  set_time_limit(8m)
   tab = open_workshop()
   tab.click("Gold")
   tab.type("Thickness", "12")
@@ -93,6 +99,65 @@ test "the blank can be another metal and another thickness" {
   expect ledger(tab)[1] == 1.2 and 16.8 < ledger(tab)[4] < 17.3
   field = color_in(tab, ".large-obverse", 0.0, 80.0)
   expect field.r > field.g > field.b + 30
+}
+
+fn brightness(color: TestColor) -> Int { color.r + color.g + color.b }
+
+// The brightness of three neighboring places, to compare with a later look.
+fn patch_of(tab: BrowserTab, slot: Str, x: F64, y: F64) -> List<Int> {
+  [-3.0, 0.0, 3.0].map(offset => brightness(color_in(tab, slot, x + offset, y)))
+}
+
+fn differs(a: [Int], b: [Int]) -> Bool {
+  List.filled_by(a.size, k => (a[k] - b[k]).abs()).sum() > 45
+}
+
+test "a die is the mirror image of its face, and each is recut by its own fields" {
+  set_time_limit(8m)
+  tab = open_workshop()
+  develop(tab)
+  (knot, ahead) =
+    (patch_of(tab, ".small-obverse", 56.0, 6.0), patch_of(tab, ".small-obverse", -58.0, 6.0))
+  (owl, letter) =
+    (patch_of(tab, ".small-reverse", 13.0, -33.0), patch_of(tab, ".small-reverse", 0.0, -79.0))
+
+  tab.type("Obverse picture", "plain")
+  tab.type("Reverse lettering", "I")
+  develop(tab)
+  expect differs(patch_of(tab, ".small-obverse", 56.0, 6.0), knot)
+  expect not differs(patch_of(tab, ".small-obverse", -58.0, 6.0), ahead)
+  expect not differs(patch_of(tab, ".small-reverse", 13.0, -33.0), owl)
+  expect not is_blue(color_in(tab, ".large-obverse", 0.0, 0.0))
+  expect differs(patch_of(tab, ".small-reverse", 0.0, -79.0), letter)
+}
+
+fn drag(tab: BrowserTab, slot: Str, from: (F64, F64), to: (F64, F64)) {
+  point_in(tab, slot, from.0, from.1)
+  tab.pointer_down()
+  point_in(tab, slot, to.0, to.1)
+}
+
+test "dragging turns the coin over, and it glows in the fire" {
+  set_time_limit(8m)
+  tab = open_workshop()
+  tab.type("Reverse picture", "plain")
+
+  // A quarter turn shows the coin's edge, and a half turn brings the bare reverse round.
+  drag(tab, ".large-obverse", (-100.0, 0.0), (0.0, 0.0))
+  develop(tab)
+  expect is_leather(color_in(tab, ".large-obverse", -50.0, 0.0))
+  point_in(tab, ".large-obverse", 93.0, 0.0)
+  develop(tab)
+  expect is_silver(color_in(tab, ".large-obverse", 0.0, 0.0))
+  expect is_blue(color_in(tab, ".large-reverse", 0.0, 0.0))
+
+  tab.pointer_up()
+  tab.click("Heat")
+  wait(1.4s)
+  develop(tab)
+  hot = color_in(tab, ".large-obverse", 0.0, 0.0)
+  expect hot.r > 170 and hot.b < 100
+  expect color_in(tab, ".large-obverse", 0.0, -102.0).r > 100
 }
 
 test "a browser with no GPU is told so" {

@@ -4,6 +4,7 @@ import graphics as g
 import shading {
   Quad, Rgb, Rgba, Vec2, Vec3, abs, black, cos, direction, noise, sin, smoothstep, vec2, vec3,
 }
+import ./fire
 import ./light { Heights, Lamp, expose, lamplight, marking_blue }
 import ./relief { Surface }
 
@@ -13,8 +14,15 @@ const edge_slices = 14
 // less than a right angle. `roll` turns it in its own plane.
 pub data Pose { center: Vec2, radius: F32, yaw: F32 = 0, roll: F32 = 0 }
 
-// `thickness` is in millimeters, and `marks` fades the blue in from 0.0 to 1.0.
-pub data Look { color: Rgb, thickness: F32, marks: F32 = 0, pixel_ratio: F32 = 1 }
+// `thickness` is in millimeters, and `marks` and `heat` run from 0.0 to 1.0.
+pub data Look {
+  color: Rgb,
+  thickness: F32,
+  marks: F32 = 0,
+  heat: F32 = 0,
+  time: F32 = 0,
+  pixel_ratio: F32 = 1,
+}
 
 fn Pose.quad(self, offset: Vec2) -> Quad {
   squash = vec2(max(cos(@yaw), 0.03), 1) * @radius
@@ -42,6 +50,10 @@ pub fn draw(edit pass: g.RenderPass, surface: g.Texture, pose: Pose, look: Look,
     offset => pose.quad(offset),
     (pixel, _) => black.with_alpha(smoothstep(0.1, 1, surface.sample(pixel.uv, 4.5).a) * 0.75),
   )
+
+  if look.heat > 0 {
+    fire.draw(edit pass, pose.center, pose.radius, look.heat, look.time)
+  }
 
   // The edge is a stack of copies of the outline, from the back of the coin to the front.
   depth = vec2(-sin(pose.yaw), 0.22) * (look.thickness / relief.width * 2 * pose.radius)
@@ -78,7 +90,8 @@ fn edge_color(
   streaks = 0.7 + 0.6 * noise(outward.normalize_or_zero() * 40)
   color =
     light.shine(look.color * streaks, normal, lamp.direction_from(pixel.position_2d()), 0.7, 1)
-  expose(color + look.color * 0.02).with_alpha(cover)
+  expose(fire.heated(color + look.color * 0.02, pixel.uv, look.heat * 0.8, look.time))
+    .with_alpha(cover)
 }
 
 fn face_color(texture: g.Texture, pixel: g.Fragment, pose: Pose, look: Look, lamp: Lamp) -> Rgba? {
@@ -89,18 +102,23 @@ fn face_color(texture: g.Texture, pixel: g.Fragment, pose: Pose, look: Look, lam
 
   toward_lamp = lamp.direction_from(pixel.position_2d())
   on_face = pose.to_face(toward_lamp)
-  normal = pose.to_picture((heights.normal(texture, uv) + pitting(uv, surface)).normalize_or_zero())
+  dome = Vec3.of((uv - 0.5) * 0.3, 0)
+  normal =
+    pose.to_picture((heights.normal(texture, uv) + pitting(uv, surface) + dome).normalize_or_zero())
   lit = heights.lit(texture, uv, on_face)
-  metal = light.shine(look.color, normal, toward_lamp, lit, surface.roughness)
-    + look.color * lamplight * (luster(uv, on_face) * lit * (1 - surface.roughness))
+
+  // The fields of a die are polished, and its engraving is left frosted.
+  frost = max(surface.roughness, smoothstep(0.01, 0.08, surface.height) * 0.65)
+  metal = light.shine(look.color, normal, toward_lamp, lit, frost)
+    + look.color * lamplight * (luster(uv, on_face) * lit * (1 - frost))
   color = marked(metal * heights.openness(texture, uv), uv, surface.mark * look.marks)
-  expose(color).with_alpha(outline(surface.cover))
+  expose(fire.heated(color, uv, look.heat, look.time)).with_alpha(outline(surface.cover))
 }
 
 // Metal that hasn't touched a die keeps the pitted skin that it was cast with.
 fn pitting(uv: Vec2, surface: Surface) -> Vec3 {
   at = uv.rotate(vec2(170, 110))
-  vec3(noise(at) - 0.5, noise(at + 40.5) - 0.5, 0) * (0.03 + surface.roughness * 0.2)
+  vec3(noise(at) - 0.5, noise(at + 40.5) - 0.5, 0) * (0.02 + surface.roughness * 0.1)
 }
 
 // Flowing metal leaves fine lines that run outward. They catch the light in two spokes, which wheel
@@ -111,10 +129,10 @@ fn luster(uv: Vec2, toward_lamp: Vec3) -> F32 {
   spokes * (0.16 + 0.1 * noise(outward * 90)) * smoothstep(0, 0.25, (uv - 0.5).length())
 }
 
-// A mark is a wash of blue, which is hatched, and stronger along its border.
+// A mark is a stain of blue, which is hatched, and darker along its border.
 fn marked(metal: Rgb, uv: Vec2, mark: F32) -> Rgb {
-  hatching = smoothstep(0.2, 0.8, sin((uv.x + uv.y) * 420))
+  hatching = smoothstep(0.2, 0.8, sin((uv.x + uv.y) * 330))
   border = smoothstep(0.95, 0.6, mark)
-  strength = smoothstep(0.35, 0.6, mark) * max(0.4 + 0.35 * hatching, border * 0.9)
-  metal.mix(marking_blue * (0.3 + min(metal.r, 0.7)), strength)
+  stain = marking_blue * ((0.1 + min(metal.r, 1)) * (1 - max(hatching * 0.4, border * 0.5)))
+  metal.mix(stain, smoothstep(0.35, 0.6, mark) * 0.92)
 }

@@ -8,13 +8,14 @@ pub data Slot { center: Vec2, size: Vec2 }
 pub fn Slot.radius(self) -> F32 { min(@size.x, @size.y) / 2 }
 
 // Each pair is for the obverse and then the reverse.
-pub data Layout { size: Vec2, large: [Slot; 2] }
+pub data Layout { size: Vec2, large: [Slot; 2], small: [Slot; 2] }
 
 pub fn measure() -> Layout? {
   canvas = try page.rect("canvas")
   Layout {
     size: vec2(F32(canvas.width), F32(canvas.height)),
     large: [try slot(".large-obverse", canvas), try slot(".large-reverse", canvas)],
+    small: [try slot(".small-obverse", canvas), try slot(".small-reverse", canvas)],
   }
 }
 

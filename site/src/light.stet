@@ -6,21 +6,16 @@ import ./blank { Alloy }
 import ./plate
 import ./relief
 
-pub const lamplight = rgb(1, 0.88, 0.72)
-const skylight = rgb(0.5, 0.65, 0.95)
+pub const lamplight = rgb(1.35, 1.24, 1.08)
+const skylight = rgb(0.7, 0.75, 0.85)
 
 // Gaps are marked in the blue that an engineer uses to see where two parts touch.
-pub const marking_blue = rgb(0.01, 0.3, 1.3)
+pub const marking_blue = rgb(0.03, 0.33, 1.3)
 
 pub table color_of(alloy: Alloy) -> Rgb {
-  :gold   => rgb(1, 0.62, 0.17)
-  :silver => rgb(0.8, 0.82, 0.86)
+  :gold   => rgb(1, 0.56, 0.12)
+  :silver => rgb(0.88, 0.9, 0.94)
   :bronze => rgb(0.78, 0.36, 0.17)
-}
-
-// The color of hot metal, as `heat` goes from 0.0 to 1.0.
-pub fn embers(heat: F32) -> Rgb {
-  rgb(1.7 * heat, 0.3 * heat.powi(3), 0.03 * heat.powi(5)) * heat
 }
 
 // Lets bright colors fade gently to white.
@@ -36,12 +31,19 @@ pub fn Lamp.direction_from(self, place: Vec2) -> Vec3 {
 // `normal` and `toward_lamp` are directions. `lit` is 0.0 in shadow and 1.0 in the open.
 pub fn shine(color: Rgb, normal: Vec3, toward_lamp: Vec3, lit: F32, roughness: F32) -> Rgb {
   halfway = saturate(normal.dot((toward_lamp + vec3(0, 0, 1)).normalize_or_zero()))
-  satin = saturate(normal.dot(toward_lamp)).powi(2) * (0.75 + roughness * 0.5)
-  glint = (halfway.powi(14) * 0.9 + halfway.powi(70) * 2) * (1 - roughness * 0.7)
+  satin = saturate(normal.dot(toward_lamp)).powi(3) * (0.7 + roughness * 1.1)
+  glint = (halfway.powi(18) * 1.1 + halfway.powi(80) * 3) * (1 - roughness * 0.6)
+
+  // Polished metal mirrors the bright ceiling over the lamp, in a band that slides as it turns.
+  slant = normal.dot(vec3(-0.8, -0.6, 0)) - 0.07
+  sheen = exp(slant * slant * -70 / (1 + roughness * 5)) * (0.3 - roughness * 0.14)
 
   // A window on the far side of the room keeps the slopes that face away from being black.
-  window = smoothstep(0.72, 1, normal.dot(vec3(0.62, 0.3, 0.72)))
-  color * (lamplight * ((satin + glint) * lit) + skylight * (0.035 + window * 0.22))
+  window = smoothstep(0.8, 1, normal.dot(vec3(0.7, 0.35, 0.62)))
+  color * (
+    lamplight * ((satin + glint) * lit + sheen * (0.3 + lit * 0.7))
+      + skylight * (0.05 + window * 0.2)
+  )
 }
 
 // A texture of heights in millimeters, and how to read it. `level` is the mipmap that suits the
@@ -68,9 +70,9 @@ pub fn Heights.lit(self, texture: g.Texture, uv: Vec2, toward_lamp: Vec3) -> F32
   here = @at(texture, uv)
   var lit: F32 = 1
   for k in 1..=5 {
-    along = toward_lamp * (F32(k) * 0.2)
-    clearance = here + along.z * 0.7 - @at(texture, uv + along.xy() / relief.width)
-    lit = min(lit, smoothstep(-0.05, 0.04, clearance))
+    along = toward_lamp * (F32(k) * 0.14)
+    clearance = here + along.z * 0.9 - @at(texture, uv + along.xy() / relief.width)
+    lit = min(lit, smoothstep(-0.07, 0.04, clearance))
   }
 
   lit
@@ -79,5 +81,5 @@ pub fn Heights.lit(self, texture: g.Texture, uv: Vec2, toward_lamp: Vec3) -> F32
 // Crevices gather tarnish, and are darker.
 pub fn Heights.openness(self, texture: g.Texture, uv: Vec2) -> F32 {
   sunk = texture.sample(uv, 3).r * @sign - @at(texture, uv)
-  1 - 0.72 * smoothstep(-0.02, 0.09, sunk)
+  1 - 0.62 * smoothstep(-0.02, 0.09, sunk)
 }

@@ -39,7 +39,15 @@ pub fn between(from: [Vec2], to: [Vec2], share: F32) -> List<Vec2> {
   List.filled_by(from.size, k => from[k].mix(to[k], share))
 }
 
-// How far along a segment its nearest point to `at` is, from 0.0 to 1.0.
-pub fn share_along(at: Vec2, from: Vec2, to: Vec2) -> F32 {
-  ((at - from).dot(to - from) / max((to - from).length_squared(), 1e-6)).clamp(0, 1)
+// The distance to a line's nearest point, and how far along the line that is, from 0.0 to 1.0.
+pub fn nearest(line: [Vec2], at: Vec2) -> (F32, F32) {
+  var least: F32 = 1e9, progress: F32 = 0
+  for k in 1..line.size {
+    (offset, span) = (at - line[k - 1], line[k] - line[k - 1])
+    share = (offset.dot(span) / max(span.length_squared(), 1e-6)).clamp(0, 1)
+    squared = (offset - span * share).length_squared()
+    if squared < least { (least, progress) = (squared, F32(k - 1) + share) }
+  }
+
+  (least.sqrt(), progress / F32(line.size - 1))
 }

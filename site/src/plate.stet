@@ -56,20 +56,12 @@ pub fn Plate.line(edit self, points: [Vec2], pen: Pen) {
   var low = points[0], high = points[0]
   for point in points { (low, high) = (low.min(point), high.max(point)) }
 
-  last = points.size - 1
-  radii = List.filled_by(points.size, k => pen.taper.width_at(F32(k) / F32(last)) * pen.width / 2)
-  @rework(low - pen.width, high + pen.width, (at, before) => {
-    var fullness: F32 = 0
-    for k in 0..last {
-      share = path.share_along(at, points[k], points[k + 1])
-      radius = radii[k] + (radii[k + 1] - radii[k]) * share
-      off = (at - points[k].mix(points[k + 1], share)).length_squared() / (radius * radius)
-      if off < 1 {
-        fullness = max(fullness, (1 - off) * sqrt(radius * 2 / pen.width))
-      }
-    }
-
-    pen.mode.apply(before, fullness * pen.depth)
+  @rework(low - pen.width / 2, high + pen.width / 2, (at, before) => {
+    (distance, share) = path.nearest(points, at)
+    if distance * 2 >= pen.width { return before }
+    width = pen.taper.width_at(share)
+    fullness = max(1 - (distance * 2 / (width * pen.width)).powi(2), 0)
+    pen.mode.apply(before, fullness * sqrt(width) * pen.depth)
   })
 }
 

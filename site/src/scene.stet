@@ -2,22 +2,25 @@
 import browser
 import gpu
 import graphics as g
-import shading { Camera2d, Rgb, Vec2, black, exp, noise, rgb, sin, vec2, vec3 }
+import shading { Camera2d, Rgb, Vec2, black, exp, noise, rgb, vec2, vec3 }
 import ./cell { Cell, Face }
 import ./coin_picture { Look, Pose }
+import ./die_picture
 import ./layout { Layout }
 import ./light { Lamp }
 import ./relief
 import ./workshop { Workshop }
 import ./world { World }
 
-// The GPU's copies of the coin's cells, and of the steel that strikes each face. The numbers say
-// what they were copied from.
+// The GPU's copies of the coin's cells, of the steel that began it, and of the dies as they are
+// now. The numbers say what they were copied from.
 pub type Scene {
   cells: gpu.Buffer<Cell>,
   coin_revision: Int,
   steel: List<g.Texture>,
   trial_number: u16,
+  dies: List<g.Texture>,
+  die_revisions: [Int; 2],
 }
 
 pub fn Scene.new(shop: Workshop) -> Scene {
@@ -26,6 +29,8 @@ pub fn Scene.new(shop: Workshop) -> Scene {
     coin_revision: shop.coin_revision,
     steel: shop.trial.steel.map(steel => relief.steel_texture(steel)),
     trial_number: shop.trial.number,
+    dies: shop.dies.map(die => relief.steel_texture(die.steel)),
+    die_revisions: shop.die_revisions,
   }
 }
 
@@ -36,6 +41,12 @@ fn Scene.catch_up(edit self, shop: Workshop) {
 
   if replace(edit @trial_number, shop.trial.number) != shop.trial.number {
     for k, texture in @steel { relief.redraw_steel(texture, shop.trial.steel[k]) }
+  }
+
+  for k, revision in shop.die_revisions {
+    if replace(edit @die_revisions[k], revision) != revision {
+      relief.redraw_steel(@dies[k], shop.dies[k].steel)
+    }
   }
 }
 
@@ -51,16 +62,23 @@ pub fn Scene.draw(edit self, canvas: HTMLCanvasElement, layout: Layout, world: W
   look = Look {
     color: light.color_of(shop.trial.blank.alloy),
     thickness: relief.millimeters(shop.trial.coin.opening),
-    marks: 1,
+    marks: 1 - shop.glow(),
+    heat: shop.glow(),
+    time,
     pixel_ratio: F32(frame.width) / layout.size.x,
   }
 
   frame.render_to_screen(black, (edit pass) => {
     pass.camera = Camera2d { top_left: Vec2.zero(), size: layout.size }
     pass.fill(pixel => leather(pixel.position_2d(), lamp))
+    for k, slot in layout.small {
+      die_picture.draw(edit pass, @dies[k], slot, lamp, look.pixel_ratio)
+    }
+
     for k, slot in layout.large {
-      pose = Pose { center: slot.center, radius: slot.radius(), yaw: sin(time * 0.5) * 0.3 }
-      coin_picture.draw(edit pass, surfaces[k], pose, look, lamp)
+      (face, yaw) = world.turntable.showing(Face.all[k])
+      pose = Pose { center: slot.center, radius: slot.radius(), yaw, roll: world.turntable.roll() }
+      coin_picture.draw(edit pass, surfaces[Int(face)], pose, look, lamp)
     }
   })
 }
@@ -68,14 +86,14 @@ pub fn Scene.draw(edit self, canvas: HTMLCanvasElement, layout: Layout, world: W
 fn lamp_over(layout: Layout) -> Lamp {
   middle = layout.large[0].center.mix(layout.large[1].center, 0.5)
   reach = layout.large[0].radius() * 5
-  Lamp { at: vec3(middle.x - reach * 0.8, middle.y - reach * 0.8, reach * 0.6), reach }
+  Lamp { at: vec3(middle.x - reach * 1.6, middle.y - reach * 1.4, reach * 1.15), reach }
 }
 
 // The bench is covered in dark leather, whose grain shows in the low light.
 fn leather(at: Vec2, lamp: Lamp) -> Rgb {
-  from_pool = (at - lamp.at.xy()) / lamp.reach - vec2(0.72, 0.78)
+  from_pool = (at - lamp.at.xy()) / lamp.reach - vec2(1.55, 1.42)
   pool = exp(from_pool.length_squared() * -3.2)
   pebbles = at.rotate(vec2(0.26, 0.17))
   grain = noise(pebbles) - noise(pebbles + vec2(0.1, 0.4))
-  rgb(0.036, 0.019, 0.012) * ((0.16 + pool) * (0.85 + grain * 0.5 + noise(at * 0.012) * 0.3))
+  rgb(0.028, 0.013, 0.008) * ((0.16 + pool) * (0.85 + grain * 0.5 + noise(at * 0.012) * 0.3))
 }

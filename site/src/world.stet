@@ -2,15 +2,19 @@
 import ./cell { Face }
 import ./readout { Readout }
 import ./settings { Settings }
+import ./turntable { Turntable }
 import ./workshop { Workshop, ticks_per_second }
 
-pub type Order = strike | anneal | new_blank
+const ticks_per_hour = 3600 * ticks_per_second
+
+pub type Order = strike | anneal | new_blank | turn(radians: F32) | let_go
 
 // `waiting` is an order that came while the hammer or the fire was busy.
 pub type World {
   pub readonly shop: Workshop,
   pub readonly settings: Settings,
   pub readonly readout: Readout,
+  pub readonly turntable: Turntable = Turntable(),
   waiting: Order? = none,
   ticks: Int = 0,
 }
@@ -20,7 +24,8 @@ pub fn World.new(settings: Settings = Settings {}) -> World {
   World { readout: Readout.of(shop.trial), shop, settings }
 }
 
-pub fn World.seconds(self) -> F32 { F32(@ticks) / ticks_per_second }
+// This starts again each hour, since a shader can't count far.
+pub fn World.seconds(self) -> F32 { F32(@ticks % ticks_per_hour) / ticks_per_second }
 
 pub fn World.adjust(edit self, settings: Settings) {
   for face in Face.all { @shop.recut(face, settings.designs[Int(face)]) }
@@ -32,6 +37,8 @@ pub fn World.obey(edit self, order: Order) {
   match order {
     :strike | :anneal => @waiting = order
     :new_blank => @lay_blank(copy @settings)
+    :turn(radians) => @turntable.drag(radians)
+    :let_go => @turntable.release()
   }
 }
 
@@ -48,6 +55,7 @@ pub fn World.step(edit self) {
   // Reading the figures takes several looks at every cell, so it isn't done on each tick.
   was_busy = @shop.job != :idle
   @shop.step()
+  @turntable.step(1.0 / ticks_per_second, is_coin_in_use: was_busy)
   if was_busy and @shop.tick % 6 == 0 { @readout = Readout.of(@shop.trial) }
 }
 
