@@ -1,5 +1,6 @@
 // A die: the design that's wanted, and the depths that it comes to in steel.
 import ./border
+import ./carving { Dab }
 import ./cell { Depth, Face, max_depth, millimeter }
 import ./grid
 import ./motifs { Motif }
@@ -10,27 +11,44 @@ pub type Relief = Int where 30 <= it <= 180
 
 pub data Design { motif: Motif, legend: Text, relief: Relief = 100 }
 
-// `drawing` is the motif alone, which is slow to draw and so is kept. `steel` is the finished die,
-// laid out as it reads on the coin.
-pub type Die { pub readonly design: Design, drawing: Plate, pub readonly steel: Plate }
+// `dabs` are the cuts that were made by hand, on top of the design. `drawing` is the motif alone,
+// which is slow to draw and so is kept. `steel` is the finished die, laid out as it reads on the
+// coin.
+pub type Die {
+  pub readonly design: Design,
+  pub readonly dabs: List<Dab> = [],
+  drawing: Plate,
+  pub readonly steel: Plate,
+}
 
 pub fn Die.new(design: Design) -> Die {
   drawing = design.motif.draw()
-  Die { design, steel: sink(drawing, design), drawing }
+  Die { design, steel: sink(drawing, design, []), drawing }
 }
 
 pub fn Die.recut(edit self, design: Design) {
   if design.motif != @design.motif { @drawing = design.motif.draw() }
-  @steel = sink(@drawing, design)
+  @steel = sink(@drawing, design, @dabs)
   @design = design
 }
 
-fn sink(drawing: Plate, design: Design) -> Plate {
+pub fn Die.carve(edit self, dab: Dab) {
+  dab.cut(edit @steel)
+  @dabs.push(dab)
+}
+
+pub fn Die.replace_dabs(edit self, take dabs: List<Dab>) {
+  @steel = sink(@drawing, @design, dabs)
+  @dabs = dabs
+}
+
+fn sink(drawing: Plate, design: Design, dabs: [Dab]) -> Plate {
   var steel = Plate {
     depths: drawing.depths.map(depth => min(depth * F32(design.relief) / 100, 1)),
   }
 
   border.engrave(edit steel, border.legend_of(design.legend))
+  for dab in dabs { dab.cut(edit steel) }
   steel
 }
 

@@ -1,5 +1,6 @@
 // The dies, the coin between them, and whatever is being done to it. Nothing here draws.
 import ./blank { Blank }
+import ./carving { Dab }
 import ./cell { Face }
 import ./coin { Coin }
 import ./die { Design, Die }
@@ -58,6 +59,21 @@ pub fn Workshop.new_blank(edit self, blank: Blank) {
 pub fn Workshop.recut(edit self, face: Face, design: Design) {
   if design == @dies[Int(face)].design { return }
   @dies[Int(face)].recut(design)
+  @note_change(face)
+}
+
+pub fn Workshop.carve(edit self, face: Face, dab: Dab) {
+  @dies[Int(face)].carve(dab)
+  @note_change(face)
+}
+
+pub fn Workshop.replace_dabs(edit self, face: Face, dabs: List<Dab>) {
+  if dabs == @dies[Int(face)].dabs { return }
+  @dies[Int(face)].replace_dabs(dabs)
+  @note_change(face)
+}
+
+fn Workshop.note_change(edit self, face: Face) {
   @die_revisions[Int(face)] += 1
   @are_dies_changed = true
 }

@@ -1,0 +1,66 @@
+// The hand that holds a tool over the dies, and remembers how to take its strokes back.
+import shading { Vec2 }
+import extra/undo
+import ./carving { Dab, Stroke, Tool }
+import ./cell { Face }
+import ./workshop { Workshop }
+
+const ticks_per_dig = 3
+
+pub data Tip { face: Face, at: Vec2 }
+
+// Each step of the history has the dabs on both dies.
+pub type Engraver {
+  pub readonly tip: Tip? = none,
+  stroke: Stroke? = none,
+  ticks_held: Int = 0,
+  history: undo.History<List<List<Dab>>> = undo.History.new(max_steps: 100),
+}
+
+pub fn Engraver.new() -> Engraver { Engraver {} }
+
+pub fn Engraver.is_cutting(self) -> Bool { @stroke is not none }
+pub fn Engraver.can_undo(self) -> Bool { @history.can_undo() }
+
+fn dabs_in(shop: Workshop) -> List<List<Dab>> { shop.dies.map(die => die.dabs) }
+
+pub fn Engraver.press(edit self, edit shop: Workshop, tool: Tool, tip: Tip) {
+  @history.record(dabs_in(shop))
+  stroke = Stroke(tool, tip.at)
+  shop.carve(tip.face, stroke.dab())
+  (@tip, @stroke, @ticks_held) = (tip, stroke, 0)
+}
+
+// A stroke stays on the die that it began on, even if a second finger touches the other.
+pub fn Engraver.move_to(edit self, edit shop: Workshop, tip: Tip) {
+  if edit @stroke is some(stroke) {
+    if @tip?.face != tip.face { return }
+    for dab in stroke.move_to(tip.at) { shop.carve(tip.face, dab) }
+  }
+
+  @tip = tip
+}
+
+pub fn Engraver.lift(edit self) { (@tip, @stroke) = (none, none) }
+
+pub fn Engraver.step(edit self, edit shop: Workshop) {
+  (some(stroke), some(tip)) = (@stroke, @tip) else return
+  @ticks_held += 1
+  if stroke.dab().tool.digs and @ticks_held % ticks_per_dig == 0 {
+    shop.carve(tip.face, stroke.dab())
+  }
+}
+
+pub fn Engraver.undo(edit self, edit shop: Workshop) {
+  @stroke = none
+  var dabs = dabs_in(shop)
+  @history.undo(edit dabs)
+  for face in Face.all { shop.replace_dabs(face, dabs[Int(face)]) }
+}
+
+// Removes every cut that was made by hand. That can be undone too.
+pub fn Engraver.clear(edit self, edit shop: Workshop) {
+  if shop.dies.all(die => die.dabs.is_empty()) { return }
+  @history.record(dabs_in(shop))
+  for face in Face.all { shop.replace_dabs(face, []) }
+}
