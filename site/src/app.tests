@@ -160,6 +160,38 @@ test "dragging turns the coin over, and it glows in the fire" {
   expect color_in(tab, ".large-obverse", 0.0, -102.0).r > 100
 }
 
+test "a cut in a die shows there, and comes out mirrored on the coin" {
+  set_time_limit(8m)
+  tab = open_workshop()
+  tab.type("Reverse picture", "plain")
+  tab.click("Carve the reverse die")
+  tab.click("Gouge")
+  expect tab.is_disabled("Undo")
+  wait(500ms)
+  develop(tab)
+  uncut = patch_of(tab, ".large-reverse", -47.0, 0.0)
+  expect is_silver(color_in(tab, ".small-reverse", 40.0, 0.0))
+
+  drag(tab, ".large-reverse", (-40.0, -20.0), (-40.0, 20.0))
+  wait(200ms)
+  develop(tab)
+  ring = color_in(tab, ".large-reverse", -25.0, 20.0)
+  expect ring.r > ring.b + 60
+
+  tab.pointer_up()
+  develop(tab)
+  expect differs(patch_of(tab, ".large-reverse", -47.0, 0.0), uncut)
+  expect is_blue(color_in(tab, ".small-reverse", 40.0, 0.0))
+  expect is_silver(color_in(tab, ".small-reverse", -40.0, 0.0))
+
+  tab.click("Undo")
+  tab.click("Done")
+  wait(500ms)
+  develop(tab)
+  expect is_silver(color_in(tab, ".large-reverse", 40.0, 0.0))
+  expect is_blue(color_in(tab, ".large-obverse", 0.0, 0.0))
+}
+
 test "a browser with no GPU is told so" {
   tab = open_tab("/")
   wait(100ms)

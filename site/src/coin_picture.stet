@@ -15,14 +15,7 @@ const edge_slices = 14
 pub data Pose { center: Vec2, radius: F32, yaw: F32 = 0, roll: F32 = 0 }
 
 // `thickness` is in millimeters, and `marks` and `heat` run from 0.0 to 1.0.
-pub data Look {
-  color: Rgb,
-  thickness: F32,
-  marks: F32 = 0,
-  heat: F32 = 0,
-  time: F32 = 0,
-  pixel_ratio: F32 = 1,
-}
+pub data Look { color: Rgb, thickness: F32, marks: F32 = 0, heat: F32 = 0, time: F32 = 0 }
 
 fn Pose.quad(self, offset: Vec2) -> Quad {
   squash = vec2(max(cos(@yaw), 0.03), 1) * @radius
@@ -96,7 +89,7 @@ fn edge_color(
 
 fn face_color(texture: g.Texture, pixel: g.Fragment, pose: Pose, look: Look, lamp: Lamp) -> Rgba? {
   uv = pixel.uv
-  heights = Heights.for_width(pose.radius * 2 * look.pixel_ratio)
+  heights = Heights.for_width(pose.radius * 2 * lamp.pixel_ratio)
   surface = Surface.of(texture.sample(uv, heights.level))
   if outline(surface.cover) == 0 { return none }
 

@@ -2,6 +2,7 @@
 import gpu
 import graphics as g
 import shading { Quad, Rgb, Rgba, Vec2, Vec3, black, noise, rgb, smoothstep, vec2, vec3 }
+import ./carving { Tool }
 import ./layout { Slot }
 import ./light { Heights, Lamp, expose }
 import ./plate
@@ -13,9 +14,9 @@ const face_radius: F32 = 105
 const shank_radius: F32 = 112
 const shank_drop: F32 = 7
 
-pub fn draw(edit pass: g.RenderPass, depths: g.Texture, slot: Slot, lamp: Lamp, pixel_ratio: F32) {
+pub fn draw(edit pass: g.RenderPass, depths: g.Texture, slot: Slot, lamp: Lamp) {
   unit = slot.radius() * 2 / plate.span
-  heights = Heights.for_width(slot.radius() * 2 * pixel_ratio, sign: -1)
+  heights = Heights.for_width(slot.radius() * 2 * lamp.pixel_ratio, sign: -1)
   pass.draw_quads(
     gpu.Buffer.of([slot.center]),
     :alpha,
@@ -27,6 +28,21 @@ pub fn draw(edit pass: g.RenderPass, depths: g.Texture, slot: Slot, lamp: Lamp, 
       cover = smoothstep(0.6, -0.6, (at.length() - shank_radius) * unit)
       if cover == 0 { return below }
       below.mix(expose(top(depths, heights, at, toward_lamp)).opaque(), cover)
+    },
+  )
+}
+
+// Rings the part of the die that a tool would cut. `at` is as it reads on the coin.
+pub fn draw_tool(edit pass: g.RenderPass, slot: Slot, at: Vec2, tool: Tool) {
+  unit = slot.radius() * 2 / plate.span
+  radius = tool.radius * unit
+  pass.draw_quads(
+    gpu.Buffer.of([slot.center + vec2(-at.x, at.y) * unit]),
+    :alpha,
+    center => Quad.square(center, radius + 3),
+    (pixel, center) => {
+      off_ring = ((pixel.position_2d() - center).length() - radius).abs()
+      rgb(1, 0.5, 0.08).with_alpha(smoothstep(1.6, 0.6, off_ring))
     },
   )
 }

@@ -7,6 +7,10 @@ pub data Slot { center: Vec2, size: Vec2 }
 
 pub fn Slot.radius(self) -> F32 { min(@size.x, @size.y) / 2 }
 
+pub fn Slot.mix(self, other: Slot, share: F32) -> Slot {
+  Slot { center: @center.mix(other.center, share), size: @size.mix(other.size, share) }
+}
+
 // Each pair is for the obverse and then the reverse.
 pub data Layout { size: Vec2, large: [Slot; 2], small: [Slot; 2] }
 

@@ -21,8 +21,9 @@ pub table color_of(alloy: Alloy) -> Rgb {
 // Lets bright colors fade gently to white.
 pub fn expose(color: Rgb) -> Rgb { color.map(tanh) }
 
-// `at` is above the bench, and `reach` is about how far the light carries.
-pub data Lamp { at: Vec3, reach: F32 }
+// `at` is above the bench, and `reach` is about how far the light carries. The screen has
+// `pixel_ratio` pixels across each of the page's.
+pub data Lamp { at: Vec3, reach: F32, pixel_ratio: F32 }
 
 pub fn Lamp.direction_from(self, place: Vec2) -> Vec3 {
   (@at - Vec3.of(place, 0)).normalize_or_zero()

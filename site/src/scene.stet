@@ -2,7 +2,7 @@
 import browser
 import gpu
 import graphics as g
-import shading { Camera2d, Rgb, Vec2, black, exp, noise, rgb, vec2, vec3 }
+import shading { Camera2d, Rgb, Vec2, black, exp, noise, rgb, smoothstep, vec2, vec3 }
 import ./cell { Cell, Face }
 import ./coin_picture { Look, Pose }
 import ./die_picture
@@ -51,42 +51,63 @@ fn Scene.catch_up(edit self, shop: Workshop) {
 }
 
 pub fn Scene.draw(edit self, canvas: HTMLCanvasElement, layout: Layout, world: World) {
-  (shop, time) = (world.shop, world.seconds())
-  @catch_up(shop)
+  @catch_up(world.shop)
   var frame = g.Frame.new(canvas)
-  patches =
-    Face.all.map(face => relief.draw_patches(edit frame, @cells, face, shop.trial.coin.opening))
-  surfaces =
-    List.filled_by(2, k => relief.draw_surface(edit frame, patches[k], @steel[k], shop.trial))
-  lamp = lamp_over(layout)
+  trial = world.shop.trial
+  patches = Face.all.map(face => relief.draw_patches(edit frame, @cells, face, trial.coin.opening))
+  surfaces = List.filled_by(2, k => relief.draw_surface(edit frame, patches[k], @steel[k], trial))
+  lamp = lamp_over(layout, pixel_ratio: F32(frame.width) / layout.size.x)
+
+  frame.render_to_screen(black, (edit pass) => {
+    pass.camera = Camera2d { top_left: Vec2.zero(), size: layout.size }
+    pass.fill(pixel => leather(pixel.position_2d(), lamp))
+    @draw_dies(edit pass, layout, world, lamp)
+    draw_coin(edit pass, surfaces, layout, world, lamp)
+  })
+}
+
+fn Scene.draw_dies(self, edit pass: g.RenderPass, layout: Layout, world: World, lamp: Lamp) {
+  for k, depths in @dies {
+    slot = layout.small[k].mix(layout.large[k], smoothstep(0, 1, world.dies_forward))
+    die_picture.draw(edit pass, depths, slot, lamp)
+    if world.settings.is_engraving and world.engraver.tip is some(tip) and Int(tip.face) == k {
+      die_picture.draw_tool(edit pass, slot, tip.at, world.settings.tool)
+    }
+  }
+}
+
+fn draw_coin(
+  edit pass: g.RenderPass,
+  surfaces: [g.Texture],
+  layout: Layout,
+  world: World,
+  lamp: Lamp,
+) {
+  shop = world.shop
   look = Look {
     color: light.color_of(shop.trial.blank.alloy),
     thickness: relief.millimeters(shop.trial.coin.opening),
     marks: 1 - shop.glow(),
     heat: shop.glow(),
-    time,
-    pixel_ratio: F32(frame.width) / layout.size.x,
+    time: world.seconds(),
   }
 
-  frame.render_to_screen(black, (edit pass) => {
-    pass.camera = Camera2d { top_left: Vec2.zero(), size: layout.size }
-    pass.fill(pixel => leather(pixel.position_2d(), lamp))
-    for k, slot in layout.small {
-      die_picture.draw(edit pass, @dies[k], slot, lamp, look.pixel_ratio)
-    }
-
-    for k, slot in layout.large {
-      (face, yaw) = world.turntable.showing(Face.all[k])
-      pose = Pose { center: slot.center, radius: slot.radius(), yaw, roll: world.turntable.roll() }
-      coin_picture.draw(edit pass, surfaces[Int(face)], pose, look, lamp)
-    }
-  })
+  for k, home in Face.all {
+    slot = layout.large[k].mix(layout.small[k], smoothstep(0, 1, world.dies_forward))
+    (face, yaw) = world.turntable.showing(home)
+    pose = Pose { center: slot.center, radius: slot.radius(), yaw, roll: world.turntable.roll() }
+    coin_picture.draw(edit pass, surfaces[Int(face)], pose, look, lamp)
+  }
 }
 
-fn lamp_over(layout: Layout) -> Lamp {
+fn lamp_over(layout: Layout, pixel_ratio: F32 = 1) -> Lamp {
   middle = layout.large[0].center.mix(layout.large[1].center, 0.5)
   reach = layout.large[0].radius() * 5
-  Lamp { at: vec3(middle.x - reach * 1.6, middle.y - reach * 1.4, reach * 1.15), reach }
+  Lamp {
+    at: vec3(middle.x - reach * 1.6, middle.y - reach * 1.4, reach * 1.15),
+    reach,
+    pixel_ratio,
+  }
 }
 
 // The bench is covered in dark leather, whose grain shows in the low light.

@@ -1,5 +1,6 @@
 // What the page's fields are set to.
 import ./blank { Blank }
+import ./carving { Tool }
 import ./die { Design }
 import ./hammer { Swing }
 
@@ -11,4 +12,6 @@ pub data Settings {
   ],
   blank: Blank = Blank { tenths: 24 },
   swing: Swing = :firm,
+  is_engraving: Bool = false,
+  tool: Tool = :graver,
 }

@@ -3,8 +3,6 @@
 import browser
 import gpu
 import graphics
-import ./cell { Face }
-import ./die { Design }
 import ./layout
 import ./readout { Readout }
 import ./scene { Scene }
@@ -18,6 +16,7 @@ pub var has_gpu: Bool? = none
 pub var settings = Settings {}
 pub var readout = Readout {}
 pub var are_dies_changed = false
+pub var can_undo = false
 var orders: List<Order> = []
 
 pub fn adjust(change: fn(edit Settings)) { change(edit @settings) }
@@ -64,8 +63,10 @@ fn pass_input(edit world: World) {
 }
 
 fn publish(world: World) {
+  if @settings != world.settings { @settings = world.settings }
   if @readout != world.readout { @readout = world.readout }
   @are_dies_changed = world.shop.are_dies_changed
+  @can_undo = world.engraver.can_undo()
 }
 
 fn draw(edit scene: Scene?, canvas: HTMLCanvasElement, world: World) {

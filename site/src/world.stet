@@ -1,5 +1,7 @@
 // The workshop as a visitor meets it: what they've asked for, and what they're shown.
+import shading { saturate }
 import ./cell { Face }
+import ./engraver { Engraver, Tip }
 import ./readout { Readout }
 import ./settings { Settings }
 import ./turntable { Turntable }
@@ -7,14 +9,26 @@ import ./workshop { Workshop, ticks_per_second }
 
 const ticks_per_hour = 3600 * ticks_per_second
 
-pub type Order = strike | anneal | new_blank | turn(radians: F32) | let_go
+pub type Order =
+  | strike
+  | anneal
+  | new_blank
+  | turn(radians: F32)
+  | press(Tip)
+  | point(Tip)
+  | let_go
+  | undo
+  | clear_cuts
 
-// `waiting` is an order that came while the hammer or the fire was busy.
+// `dies_forward` goes from 0.0 to 1.0 as the dies change places with the coin. `waiting` is an
+// order that came while the hammer or the fire was busy.
 pub type World {
   pub readonly shop: Workshop,
   pub readonly settings: Settings,
   pub readonly readout: Readout,
   pub readonly turntable: Turntable = Turntable(),
+  pub readonly engraver: Engraver = Engraver(),
+  pub readonly dies_forward: F32 = 0,
   waiting: Order? = none,
   ticks: Int = 0,
 }
@@ -35,10 +49,17 @@ pub fn World.adjust(edit self, settings: Settings) {
 
 pub fn World.obey(edit self, order: Order) {
   match order {
-    :strike | :anneal => @waiting = order
+    :strike | :anneal => (@waiting, @settings.is_engraving) = (order, false)
     :new_blank => @lay_blank(copy @settings)
     :turn(radians) => @turntable.drag(radians)
-    :let_go => @turntable.release()
+    :press(tip) => @engraver.press(edit @shop, @settings.tool, tip)
+    :point(tip) => @engraver.move_to(edit @shop, tip)
+    :let_go => {
+      @turntable.release()
+      @engraver.lift()
+    }
+    :undo => @engraver.undo(edit @shop)
+    :clear_cuts => @engraver.clear(edit @shop)
   }
 }
 
@@ -50,7 +71,9 @@ fn World.lay_blank(edit self, settings: Settings) {
 
 pub fn World.step(edit self) {
   @ticks += 1
-  if @shop.job == :idle { @start_work() }
+  @dies_forward = saturate(@dies_forward + (if @settings.is_engraving { 0.04 } else { -0.04 }))
+  @engraver.step(edit @shop)
+  if @shop.job == :idle and not @engraver.is_cutting() { @start_work() }
 
   // Reading the figures takes several looks at every cell, so it isn't done on each tick.
   was_busy = @shop.job != :idle

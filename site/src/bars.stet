@@ -1,0 +1,43 @@
+// The row of buttons along the bottom, for striking or for carving.
+import icons { Icon }
+import ./carving { Tool }
+import ./hammer { Swing }
+import ./studio
+
+pub view HammerBar() {
+  <div class="segmented" role="group" aria-label="Swing">
+    for swing in Swing.all {
+      <button
+        aria-pressed={swing == studio.settings.swing}
+        on.click={studio.adjust((edit it) => it.swing = swing)}
+      >
+        {swing.label}
+      </button>
+    }
+  </div>
+  <button class="primary" on.click={studio.order(:strike)}>
+    <Icon name={icons.hammer}/>
+    if studio.are_dies_changed { "Strike a new blank" } else { "Strike" }
+  </button>
+  <button on.click={studio.order(:anneal)}><Icon name={icons.flame}/>"Heat"</button>
+}
+
+pub view ToolBar() {
+  <div class="segmented" role="group" aria-label="Tool">
+    for tool in Tool.all {
+      <button
+        aria-pressed={tool == studio.settings.tool}
+        on.click={studio.adjust((edit it) => it.tool = tool)}
+      >
+        {tool.label}
+      </button>
+    }
+  </div>
+  <button disabled={not studio.can_undo} on.click={studio.order(:undo)}>
+    <Icon name={icons.undo_2}/>"Undo"
+  </button>
+  <button on.click={studio.order(:clear_cuts)}>"Clear my cuts"</button>
+  <button class="primary" on.click={studio.adjust((edit it) => it.is_engraving = false)}>
+    "Done"
+  </button>
+}
