@@ -1,6 +1,6 @@
 // The page. Its slots are empty, and the canvas behind them draws a coin or a die in each.
 import browser
-import ./bars { HammerBar, ToolBar }
+import ./bars { HammerBar, LensBar, ToolBar }
 import ./cell { Face }
 import ./panels { BlankFields, Ledger }
 import ./sides { Side }
@@ -18,6 +18,7 @@ view Page() {
     }
     <BlankFields/>
     <Ledger/>
+    <LensBar/>
     <footer>
       if studio.settings.is_engraving { <ToolBar/> } else { <HammerBar/> }
     </footer>

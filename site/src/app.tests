@@ -192,6 +192,44 @@ test "a cut in a die shows there, and comes out mirrored on the coin" {
   expect is_blue(color_in(tab, ".large-obverse", 0.0, 0.0))
 }
 
+fn is_orange(color: TestColor) -> Bool { color.r > color.b + 50 and color.r > 140 }
+
+test "streaks show during a blow, and afterward the lenses show pressure and hardness" {
+  set_time_limit(8m)
+  tab = open_workshop()
+  tab.click("Bare")
+  develop(tab)
+  expect is_silver(color_in(tab, ".large-obverse", 0.0, 0.0))
+  expect count_streaks(tab) == 0
+
+  tab.click("Strike")
+  wait(900ms)
+  develop(tab)
+  expect count_streaks(tab) > 0
+
+  wait(1s)
+  press(tab, "Strike", 2)
+  tab.click("Pressure")
+  develop(tab)
+  (middle, edge) =
+    (color_in(tab, ".large-obverse", 0.0, 10.0), color_in(tab, ".large-obverse", 0.0, -96.0))
+  expect is_orange(middle) and edge.b > edge.g + 30
+
+  // The metal that has flowed most is near the edge, and heat takes its hardness away.
+  tab.click("Hardness")
+  develop(tab)
+  expect is_orange(color_in(tab, ".large-obverse", 0.0, 85.0))
+  press(tab, "Heat")
+  develop(tab)
+  expect not is_orange(color_in(tab, ".large-obverse", 0.0, 85.0))
+}
+
+fn count_streaks(tab: BrowserTab) -> Int {
+  List
+    .filled_by(60, k => color_in(tab, ".large-obverse", F64(k) * 2.0 - 60.0, 35.0))
+    .count(color => color.r > color.b + 40)
+}
+
 test "a browser with no GPU is told so" {
   tab = open_tab("/")
   wait(100ms)

@@ -2,6 +2,7 @@
 import icons { Icon }
 import ./carving { Tool }
 import ./hammer { Swing }
+import ./stress { Lens }
 import ./studio
 
 pub view HammerBar() {
@@ -20,6 +21,19 @@ pub view HammerBar() {
     if studio.are_dies_changed { "Strike a new blank" } else { "Strike" }
   </button>
   <button on.click={studio.order(:anneal)}><Icon name={icons.flame}/>"Heat"</button>
+}
+
+pub view LensBar() {
+  <div class="segmented lenses" role="group" aria-label="Show">
+    for lens in Lens.all {
+      <button
+        aria-pressed={lens == studio.settings.lens}
+        on.click={studio.adjust((edit it) => it.lens = lens)}
+      >
+        {lens.label}
+      </button>
+    }
+  </div>
 }
 
 pub view ToolBar() {

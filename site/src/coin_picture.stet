@@ -4,9 +4,12 @@ import graphics as g
 import shading {
   Quad, Rgb, Rgba, Vec2, Vec3, abs, black, cos, direction, noise, sin, smoothstep, vec2, vec3,
 }
+import ./cell { Face }
 import ./fire
 import ./light { Heights, Lamp, expose, lamplight, marking_blue }
+import ./maps { Maps }
 import ./relief { Surface }
+import ./stress { Lens, Stress }
 
 const edge_slices = 14
 
@@ -14,8 +17,21 @@ const edge_slices = 14
 // less than a right angle. `roll` turns it in its own plane.
 pub data Pose { center: Vec2, radius: F32, yaw: F32 = 0, roll: F32 = 0 }
 
-// `thickness` is in millimeters, and `marks` and `heat` run from 0.0 to 1.0.
-pub data Look { color: Rgb, thickness: F32, marks: F32 = 0, heat: F32 = 0, time: F32 = 0 }
+// `thickness` is in millimeters. `heat` and `flow` run from 0.0 to 1.0, in the fire and in a blow.
+pub data Look {
+  color: Rgb,
+  thickness: F32,
+  lens: Lens = :bare,
+  heat: F32 = 0,
+  flow: F32 = 0,
+  time: F32 = 0,
+}
+
+// Where a point on the face is in the picture.
+pub fn Pose.place(self, uv: Vec2) -> Vec2 {
+  quad = @quad(Vec2.zero())
+  quad.center + quad.across * (uv.x * 2 - 1) + quad.down * (uv.y * 2 - 1)
+}
 
 fn Pose.quad(self, offset: Vec2) -> Quad {
   squash = vec2(max(cos(@yaw), 0.03), 1) * @radius
@@ -35,7 +51,8 @@ fn Pose.to_face(self, v: Vec3) -> Vec3 {
   Vec3.of(vec2(turned.y, v.y).rotate(direction(-@roll)), turned.x)
 }
 
-pub fn draw(edit pass: g.RenderPass, surface: g.Texture, pose: Pose, look: Look, lamp: Lamp) {
+pub fn draw(edit pass: g.RenderPass, maps: Maps, face: Face, pose: Pose, look: Look, lamp: Lamp) {
+  (surface, inside) = (maps.surfaces[Int(face)], maps.stress)
   away = lamp.direction_from(pose.center).xy() * (pose.radius * -0.11)
   pass.draw_quads(
     gpu.Buffer.of([away]),
@@ -60,7 +77,7 @@ pub fn draw(edit pass: g.RenderPass, surface: g.Texture, pose: Pose, look: Look,
     gpu.Buffer.of([depth * -0.5]),
     :alpha,
     offset => pose.quad(offset),
-    (pixel, _) => face_color(surface, pixel, pose, look, lamp),
+    (pixel, _) => face_color(surface, Stress.at(inside, face, pixel.uv), pixel, pose, look, lamp),
   )
 }
 
@@ -87,7 +104,14 @@ fn edge_color(
     .with_alpha(cover)
 }
 
-fn face_color(texture: g.Texture, pixel: g.Fragment, pose: Pose, look: Look, lamp: Lamp) -> Rgba? {
+fn face_color(
+  texture: g.Texture,
+  inside: Stress,
+  pixel: g.Fragment,
+  pose: Pose,
+  look: Look,
+  lamp: Lamp,
+) -> Rgba? {
   uv = pixel.uv
   heights = Heights.for_width(pose.radius * 2 * lamp.pixel_ratio)
   surface = Surface.of(texture.sample(uv, heights.level))
@@ -104,8 +128,10 @@ fn face_color(texture: g.Texture, pixel: g.Fragment, pose: Pose, look: Look, lam
   frost = max(surface.roughness, smoothstep(0.01, 0.08, surface.height) * 0.65)
   metal = light.shine(look.color, normal, toward_lamp, lit, frost)
     + look.color * lamplight * (luster(uv, on_face) * lit * (1 - frost))
-  color = marked(metal * heights.openness(texture, uv), uv, surface.mark * look.marks)
-  expose(fire.heated(color, uv, look.heat, look.time)).with_alpha(outline(surface.cover))
+  color = colored_by(look, metal * heights.openness(texture, uv), uv, surface, inside)
+
+  // The coin darkens under a blow, so that the streaks of its flow stand out.
+  expose(fire.heated(color * (1 - look.flow * 0.55), uv, look.heat, look.time)).with_alpha(outline(surface.cover))
 }
 
 // Metal that hasn't touched a die keeps the pitted skin that it was cast with.
@@ -120,6 +146,16 @@ fn luster(uv: Vec2, toward_lamp: Vec3) -> F32 {
   outward = (uv - 0.5).normalize_or_zero()
   spokes = (1 - abs(outward.dot(toward_lamp.xy().normalize_or_zero()))).powi(3)
   spokes * (0.16 + 0.1 * noise(outward * 90)) * smoothstep(0, 0.25, (uv - 0.5).length())
+}
+
+fn colored_by(look: Look, metal: Rgb, uv: Vec2, surface: Surface, inside: Stress) -> Rgb {
+  shade = 0.15 + min(metal.r, 1)
+  match look.lens {
+    :gaps => marked(metal, uv, surface.mark * (1 - look.heat))
+    :pressure => stress.scale_color(inside.pressure) * shade
+    :hardness => stress.scale_color(inside.hardness) * shade
+    :bare => metal
+  }
 }
 
 // A mark is a stain of blue, which is hatched, and darker along its border.

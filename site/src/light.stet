@@ -6,7 +6,7 @@ import ./blank { Alloy }
 import ./plate
 import ./relief
 
-pub const lamplight = rgb(1.35, 1.24, 1.08)
+pub const lamplight = rgb(1.15, 1.06, 0.93)
 const skylight = rgb(0.7, 0.75, 0.85)
 
 // Gaps are marked in the blue that an engineer uses to see where two parts touch.

@@ -77,7 +77,7 @@ pub fn draw_surface(
   })
 }
 
-fn cell_at(cells: [Cell], column: Int, row: Int) -> Cell {
+pub fn cell_at(cells: [Cell], column: Int, row: Int) -> Cell {
   cells[row.clamp(0, grid.side - 1) * grid.side + column.clamp(0, grid.side - 1)]
 }
 

@@ -8,8 +8,11 @@ import ./coin_picture { Look, Pose }
 import ./die_picture
 import ./layout { Layout }
 import ./light { Lamp }
+import ./maps { Maps }
 import ./relief
-import ./workshop { Workshop }
+import ./streaks
+import ./stress
+import ./workshop { Trial, Workshop }
 import ./world { World }
 
 // The GPU's copies of the coin's cells, of the steel that began it, and of the dies as they are
@@ -53,17 +56,24 @@ fn Scene.catch_up(edit self, shop: Workshop) {
 pub fn Scene.draw(edit self, canvas: HTMLCanvasElement, layout: Layout, world: World) {
   @catch_up(world.shop)
   var frame = g.Frame.new(canvas)
-  trial = world.shop.trial
-  patches = Face.all.map(face => relief.draw_patches(edit frame, @cells, face, trial.coin.opening))
-  surfaces = List.filled_by(2, k => relief.draw_surface(edit frame, patches[k], @steel[k], trial))
+  maps = @draw_maps(edit frame, world.shop.trial)
   lamp = lamp_over(layout, pixel_ratio: F32(frame.width) / layout.size.x)
 
   frame.render_to_screen(black, (edit pass) => {
     pass.camera = Camera2d { top_left: Vec2.zero(), size: layout.size }
     pass.fill(pixel => leather(pixel.position_2d(), lamp))
     @draw_dies(edit pass, layout, world, lamp)
-    draw_coin(edit pass, surfaces, layout, world, lamp)
+    draw_coin(edit pass, maps, layout, world, lamp)
   })
+}
+
+fn Scene.draw_maps(self, edit frame: g.Frame, trial: Trial) -> Maps {
+  surfaces = Face.all.map(face => {
+    patches = relief.draw_patches(edit frame, @cells, face, trial.coin.opening)
+    relief.draw_surface(edit frame, patches, @steel[Int(face)], trial)
+  })
+
+  Maps { surfaces, steel: @steel, stress: stress.draw(edit frame, @cells, trial.coin.opening) }
 }
 
 fn Scene.draw_dies(self, edit pass: g.RenderPass, layout: Layout, world: World, lamp: Lamp) {
@@ -76,18 +86,13 @@ fn Scene.draw_dies(self, edit pass: g.RenderPass, layout: Layout, world: World, 
   }
 }
 
-fn draw_coin(
-  edit pass: g.RenderPass,
-  surfaces: [g.Texture],
-  layout: Layout,
-  world: World,
-  lamp: Lamp,
-) {
+fn draw_coin(edit pass: g.RenderPass, maps: Maps, layout: Layout, world: World, lamp: Lamp) {
   shop = world.shop
   look = Look {
     color: light.color_of(shop.trial.blank.alloy),
     thickness: relief.millimeters(shop.trial.coin.opening),
-    marks: 1 - shop.glow(),
+    lens: world.settings.lens,
+    flow: shop.flow(),
     heat: shop.glow(),
     time: world.seconds(),
   }
@@ -96,7 +101,8 @@ fn draw_coin(
     slot = layout.large[k].mix(layout.small[k], smoothstep(0, 1, world.dies_forward))
     (face, yaw) = world.turntable.showing(home)
     pose = Pose { center: slot.center, radius: slot.radius(), yaw, roll: world.turntable.roll() }
-    coin_picture.draw(edit pass, surfaces[Int(face)], pose, look, lamp)
+    coin_picture.draw(edit pass, maps, face, pose, look, lamp)
+    if look.flow > 0 { streaks.draw(edit pass, maps.stress, face, pose, look) }
   }
 }
 

@@ -3,6 +3,7 @@ import ./blank { Blank }
 import ./carving { Tool }
 import ./die { Design }
 import ./hammer { Swing }
+import ./stress { Lens }
 
 // The designs are for the obverse and then the reverse.
 pub data Settings {
@@ -12,6 +13,7 @@ pub data Settings {
   ],
   blank: Blank = Blank { tenths: 24 },
   swing: Swing = :firm,
+  lens: Lens = :gaps,
   is_engraving: Bool = false,
   tool: Tool = :graver,
 }

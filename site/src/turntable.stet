@@ -51,8 +51,7 @@ pub fn Turntable.step(edit self, seconds: F32, is_coin_in_use: Bool) {
 
 // The face that shows in the place where `home` rests, and how far it's turned from the viewer.
 pub fn Turntable.showing(self, home: Face) -> (Face, F32) {
-  // It rocks further toward the lamp than away from it.
-  angle = @angle - sin(@phase * 2) * 0.2 - 0.08
+  angle = @angle - sin(@phase * 2) * 0.19
   half_turns = round(angle / pi)
   is_home = cos(angle) >= 0
   (if (home == :obverse) == is_home { :obverse } else { :reverse }, angle - half_turns * pi)

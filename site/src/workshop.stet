@@ -133,6 +133,12 @@ pub fn Workshop.glow(self) -> F32 {
   min(F32(min(@tick, anneal_ticks - @tick)) / warming_ticks, 1)
 }
 
+// How far into a blow the coin is: 0.0 at each end, and 1.0 through its middle.
+pub fn Workshop.flow(self) -> F32 {
+  if @job != :blow { return 0 }
+  min(min(F32(@tick) / 4, F32(blow_ticks - @tick) / 16), 1)
+}
+
 // Skips to the end of the job.
 pub fn Workshop.finish(edit self) {
   while @job != :idle { @step() }
