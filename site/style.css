@@ -63,6 +63,7 @@ figcaption b { margin-left: 0.3em; font-weight: 400; color: var(--ink); }
 .fields .segmented button { flex: 1; padding-inline: 0; }
 .legend { font-family: var(--font-heading); text-align: center; text-transform: uppercase; letter-spacing: 0.05em; }
 
+.section { grid-area: section; }
 .blank { grid-area: blank; align-content: end; }
 .ledger { grid-area: ledger; display: grid; gap: 0.4rem; align-content: end; }
 .ledger dl { display: block; margin: 0; }

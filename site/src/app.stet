@@ -16,6 +16,11 @@ view Page() {
     for face in Face.all {
       <Side face={face}/>
     }
+    <div
+      class="section"
+      role="img"
+      aria-label="A slice through the hammer, the dies and the coin"
+    ></div>
     <BlankFields/>
     <Ledger/>
     <LensBar/>

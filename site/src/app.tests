@@ -230,6 +230,45 @@ fn count_streaks(tab: BrowserTab) -> Int {
     .count(color => color.r > color.b + 40)
 }
 
+// The colors down the middle of the section's slot, from its top.
+fn down_the_press(tab: BrowserTab) -> List<TestColor> {
+  box = tab.bounding_box(css(".section"))
+  List.filled_by(45, k => {
+    tab.color_at(css("canvas"), box.x + box.width / 2.0 - 6.0, box.y + box.height * F64(k) / 45.0)
+  })
+}
+
+fn is_gold(color: TestColor) -> Bool { color.r > color.b + 60 and color.g > 90 }
+
+test "the section shows the metal, the gaps where it's sliced, and the hammer" {
+  set_time_limit(8m)
+  tab = open_workshop()
+  tab.click("Gold")
+  tab.type("Reverse picture", "plain")
+  tab.type("Thickness", "30")
+  develop(tab)
+  thick = down_the_press(tab)
+  (some(gap), some(metal)) =
+    (thick.find_last_where(is_blue), thick.find_where(is_gold)) else panic("no coin")
+  expect gap + 1 == metal or gap + 2 == metal
+
+  // Below the portrait there's no detail to leave a gap.
+  tab.type("Thickness", "10")
+  point_in(tab, ".large-obverse", 0.0, 80.0)
+  develop(tab)
+  thin = down_the_press(tab)
+  expect (thick.count(is_gold) - 3 * thin.count(is_gold)).abs() <= 3
+  expect not thin.any(is_blue)
+
+  // The hammer's head hovers over the die, and is drawn back before a blow.
+  expect not is_leather(thin[9])
+  tab.click("Heavy")
+  tab.click("Strike")
+  wait(250ms)
+  develop(tab)
+  expect is_leather(down_the_press(tab)[9])
+}
+
 test "a browser with no GPU is told so" {
   tab = open_tab("/")
   wait(100ms)

@@ -131,7 +131,8 @@ fn face_color(
   color = colored_by(look, metal * heights.openness(texture, uv), uv, surface, inside)
 
   // The coin darkens under a blow, so that the streaks of its flow stand out.
-  expose(fire.heated(color * (1 - look.flow * 0.55), uv, look.heat, look.time)).with_alpha(outline(surface.cover))
+  expose(fire.heated(color * (1 - look.flow * 0.55), uv, look.heat, look.time))
+    .with_alpha(outline(surface.cover))
 }
 
 // Metal that hasn't touched a die keeps the pitted skin that it was cast with.

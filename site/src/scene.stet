@@ -6,10 +6,12 @@ import shading { Camera2d, Rgb, Vec2, black, exp, noise, rgb, smoothstep, vec2, 
 import ./cell { Cell, Face }
 import ./coin_picture { Look, Pose }
 import ./die_picture
-import ./layout { Layout }
+import ./hammer_picture
+import ./layout { Layout, Slot }
 import ./light { Lamp }
 import ./maps { Maps }
 import ./relief
+import ./section { Section }
 import ./streaks
 import ./stress
 import ./workshop { Trial, Workshop }
@@ -64,6 +66,7 @@ pub fn Scene.draw(edit self, canvas: HTMLCanvasElement, layout: Layout, world: W
     pass.fill(pixel => leather(pixel.position_2d(), lamp))
     @draw_dies(edit pass, layout, world, lamp)
     draw_coin(edit pass, maps, layout, world, lamp)
+    draw_press(edit pass, maps, layout.section, world)
   })
 }
 
@@ -87,22 +90,34 @@ fn Scene.draw_dies(self, edit pass: g.RenderPass, layout: Layout, world: World, 
 }
 
 fn draw_coin(edit pass: g.RenderPass, maps: Maps, layout: Layout, world: World, lamp: Lamp) {
-  shop = world.shop
-  look = Look {
-    color: light.color_of(shop.trial.blank.alloy),
-    thickness: relief.millimeters(shop.trial.coin.opening),
-    lens: world.settings.lens,
-    flow: shop.flow(),
-    heat: shop.glow(),
-    time: world.seconds(),
-  }
-
+  look = look_of(world)
   for k, home in Face.all {
     slot = layout.large[k].mix(layout.small[k], smoothstep(0, 1, world.dies_forward))
     (face, yaw) = world.turntable.showing(home)
     pose = Pose { center: slot.center, radius: slot.radius(), yaw, roll: world.turntable.roll() }
     coin_picture.draw(edit pass, maps, face, pose, look, lamp)
     if look.flow > 0 { streaks.draw(edit pass, maps.stress, face, pose, look) }
+    section.draw_ticks(edit pass, pose, world.slice)
+  }
+}
+
+fn draw_press(edit pass: g.RenderPass, maps: Maps, slot: Slot, world: World) {
+  look = look_of(world)
+  press = Section(slot, look.thickness, world.slice)
+  press.draw(edit pass, maps, look)
+  angle = hammer_picture.lift(world.shop.job, world.shop.tick, world.shop.swing)
+  hammer_picture.draw(edit pass, press.crown(), press.scale.x * 0.035, angle)
+}
+
+fn look_of(world: World) -> Look {
+  shop = world.shop
+  Look {
+    color: light.color_of(shop.trial.blank.alloy),
+    thickness: relief.millimeters(shop.trial.coin.opening),
+    lens: world.settings.lens,
+    flow: shop.flow(),
+    heat: shop.glow(),
+    time: world.seconds(),
   }
 }
 

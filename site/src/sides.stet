@@ -40,6 +40,14 @@ pub view Side(face: Face) {
 view CoinSlot(face: Face) {
   var is_pressed = false
 
+  fn follow(event: PointerEvent) {
+    if @is_pressed {
+      studio.order(:turn(F32(event.dx / event.width * 4.0)))
+    } else {
+      slice_at(event)
+    }
+  }
+
   fn let_go() {
     @is_pressed = false
     studio.order(:let_go)
@@ -49,11 +57,18 @@ view CoinSlot(face: Face) {
     class="slot large large-{face.name}"
     role="img"
     aria-label="The coin's {face.name}. Drag to turn it."
-    on.pointerdown={@is_pressed = true}
-    on.pointermove={if @is_pressed { studio.order(:turn(F32(event.dx / event.width * 4.0))) }}
+    on.pointerdown={
+      @is_pressed = true
+      slice_at(event)
+    }
+    on.pointermove={follow(event)}
     on.pointerup={let_go()}
     on.pointercancel={let_go()}
   ></div>
+}
+
+fn slice_at(event: PointerEvent) {
+  studio.order(:slice(0.5 + tip_at(event, :obverse).at.y / plate.span))
 }
 
 view DieSlot(face: Face) {

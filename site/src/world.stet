@@ -13,6 +13,7 @@ pub type Order =
   | strike
   | anneal
   | new_blank
+  | slice(row: F32)
   | turn(radians: F32)
   | press(Tip)
   | point(Tip)
@@ -20,8 +21,9 @@ pub type Order =
   | undo
   | clear_cuts
 
-// `dies_forward` goes from 0.0 to 1.0 as the dies change places with the coin. `waiting` is an
-// order that came while the hammer or the fire was busy.
+// `slice` is how far down the coin its section is taken. `dies_forward` goes from 0.0 to 1.0 as the
+// dies change places with the coin. `waiting` is an order that came while the hammer or the fire
+// was busy.
 pub type World {
   pub readonly shop: Workshop,
   pub readonly settings: Settings,
@@ -29,6 +31,7 @@ pub type World {
   pub readonly turntable: Turntable = Turntable(),
   pub readonly engraver: Engraver = Engraver(),
   pub readonly dies_forward: F32 = 0,
+  pub readonly slice: F32 = 0.42,
   waiting: Order? = none,
   ticks: Int = 0,
 }
@@ -51,6 +54,7 @@ pub fn World.obey(edit self, order: Order) {
   match order {
     :strike | :anneal => (@waiting, @settings.is_engraving) = (order, false)
     :new_blank => @lay_blank(copy @settings)
+    :slice(row) => @slice = row.clamp(0.08, 0.92)
     :turn(radians) => @turntable.drag(radians)
     :press(tip) => @engraver.press(edit @shop, @settings.tool, tip)
     :point(tip) => @engraver.move_to(edit @shop, tip)
