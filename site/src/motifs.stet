@@ -4,10 +4,14 @@ import shading { Vec2, direction }
 import ./owl
 import ./plate { Pen, Plate }
 import ./portrait
+import ./ship
+import ./wreath
 
 pub table Motif | label: Str {
   portrait      | "Portrait"
   owl           | "Owl"
+  ship          | "Ship"
+  wreath        | "Wreath"
   star          | "Star"
   plain         | "Nothing"
 }
@@ -18,6 +22,8 @@ pub fn Motif.draw(self) -> Plate {
   match self {
     :portrait => portrait.draw(edit plate)
     :owl => owl.draw(edit plate)
+    :ship => ship.draw(edit plate)
+    :wreath => wreath.draw(edit plate)
     :star => draw_star(edit plate)
     :plain => {}
   }

@@ -91,8 +91,11 @@ fn Section.color_at(self, column: Column, height: F32, look: Look) -> Rgba {
   in_metal = @cover(min(top - height, height - bottom)) * smoothstep(0.42, 0.5, column.top.cover)
   metal = metal_color(column, (height - bottom) / max(top - bottom, 0.01), look)
   upper = min(@depth_in_upper(column.x, height), height - column.ceiling)
-  lower = min(@depth_in_lower(column.x, height), max(column.floor - height, @past(collar, column.x)))
-  color = air.mix(metal, in_metal).mix(@steel_color(column.x, height, upper, lower), @cover(max(upper, lower)))
+  lower =
+    min(@depth_in_lower(column.x, height), max(column.floor - height, @past(collar, column.x)))
+  color = air
+    .mix(metal, in_metal)
+    .mix(@steel_color(column.x, height, upper, lower), @cover(max(upper, lower)))
   outline = max(@depth_in_upper(column.x, height), @depth_in_lower(column.x, height))
   expose(color).with_alpha(@cover(outline))
 }
@@ -133,7 +136,8 @@ fn metal_color(column: Column, share: F32, look: Look) -> Rgb {
 
   flow = column.inside.flow.x
   along = column.x * 34 * sign(flow) + abs(share - 0.5) * 1.1 - look.time * 2.5
-  arrows = fract(along).powi(6) * smoothstep(1, 0.94, fract(along)) * smoothstep(0.5, 0.25, abs(share - 0.5)) * smoothstep(0.03, 0.5, abs(flow)) * look.flow
+  arrows = fract(along).powi(6) * smoothstep(1, 0.94, fract(along))
+    * smoothstep(0.5, 0.25, abs(share - 0.5)) * smoothstep(0.03, 0.5, abs(flow)) * look.flow
   lit = (color * (1 - look.flow * 0.55)).mix(rgb(3, 0.9, 0.08), arrows)
   fire.heated(lit, vec2(column.x + 0.5, 0.4 + share * 0.1), look.heat, look.time)
 }
