@@ -35,6 +35,7 @@ canvas { position: absolute; inset: 0; z-index: -1; width: 100%; height: 100%; }
 
 .bench > header { grid-area: header; display: flex; align-items: center; gap: 2rem; }
 h1 { margin: 0; font-size: 1.75rem; font-weight: 400; letter-spacing: 0.01em; white-space: nowrap; }
+.bench > header p { flex: 1; margin: 0; font: italic 1.2rem/1.25 var(--font-heading); text-wrap: balance; }
 h2 { margin: 0; font: 1.2rem var(--font-heading); }
 
 .aside-obverse { grid-area: aside-front; }

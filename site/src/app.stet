@@ -11,7 +11,11 @@ view Page() {
     <canvas aria-hidden="true" on.mount={await studio.play(element)}></canvas>
     <header>
       <h1>"Striking a Coin"</h1>
-      if studio.has_gpu == false { <p role="alert">"This page needs WebGPU."</p> }
+      if studio.has_gpu == false {
+        <p role="alert">"This page needs WebGPU."</p>
+      } else {
+        <p class="words" role="status">{studio.words}</p>
+      }
     </header>
     for face in Face.all {
       <Side face={face}/>

@@ -68,6 +68,7 @@ test "blows fill the design and harden the metal, heat softens it, and the weigh
   tab = open_workshop()
   expect tab.texts(css("figcaption")) == ["Obverse 0% filled", "Reverse 0% filled"]
   expect ledger(tab) == [100.0, 2.4, 18.53, 0.0, 18.53]
+  expect tab.has_text(css(".words"), "Blue marks each detail")
 
   tab.click("Heavy")
   press(tab, "Strike", 3)
@@ -80,6 +81,7 @@ test "blows fill the design and harden the metal, heat softens it, and the weigh
   press(tab, "Strike", 3)
   expect tab.texts(css(".ledger h2")) == ["6 blows, 1 heat"]
   expect tab.texts(css("figcaption")) == ["Obverse 100% filled", "Reverse 100% filled"]
+  expect tab.has_text(css(".words"), "Every detail has filled")
 
   // The marks have gone, and the rim lies where there was bare leather.
   develop(tab)

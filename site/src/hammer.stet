@@ -25,7 +25,7 @@ const blank_cells = 3 * grid.blank_radius * grid.blank_radius
 
 // The hammer has to move all the metal that touches both dies. So a coin resists more as it fills,
 // as it hardens, and as it gets thinner.
-pub fn resistance(coin: Coin) -> Int {
+pub fn resistance(coin: Coin) -> Size {
   opening = max(coin.opening, 1)
   touching = coin.cells.sum(cell => if cell.is_tight(coin.opening) { cell.hardness() } else { 0 })
   touching / blank_cells * (opening + friction_opening) / opening
@@ -38,8 +38,8 @@ fn travel(force: Int, resistance: Size) -> Thickness {
 }
 
 // Whether a swing is too weak to close the dies by enough to matter.
-pub fn Swing.is_spent_on(self, coin: Coin) -> Bool {
-  travel(@force, resistance(coin)) < free_travel / 8
+pub fn Swing.is_spent_against(self, resistance: Size) -> Bool {
+  travel(@force, resistance) < free_travel / 8
 }
 
 // Plays one of a blow's ticks, which count from 0.

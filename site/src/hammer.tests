@@ -38,7 +38,8 @@ test "a heavier swing, a softer alloy and a thicker blank each close the dies fu
 
 test "a light swing bounces off a thin bronze blank" {
   coin = sample(alloy: :bronze, tenths: 8)
-  expect Swing.light.is_spent_on(coin) and not Swing.heavy.is_spent_on(coin)
+  expect Swing.light.is_spent_against(resistance(coin))
+  expect not Swing.heavy.is_spent_against(resistance(coin))
   expect first_blow(coin, :light) == 0
 }
 

@@ -1,7 +1,11 @@
 // The figures that the page shows about the coin.
-import ./cell { Face }
+import ./cell { Cell }
 import ./coin { Coin }
+import ./hammer
 import ./workshop { Trial }
+
+// This is deeper than the lip or the beads, in nanometers.
+const deep_cut = 180_000
 
 // Weights are in hundredths of a gram.
 pub data Weights { coin: Int = 0, rim: Int = 0, blank: Int = 0 }
@@ -13,6 +17,8 @@ pub data Readout {
   weights: Weights = Weights {},
   hardness: Int = 100,
   field: Int = 0,
+  resistance: Size = 0,
+  is_starved: Bool = false,
   blows: Int = 0,
   anneals: Int = 0,
 }
@@ -26,6 +32,8 @@ pub fn Readout.of(trial: Trial) -> Readout {
     weights: weigh(trial),
     hardness: hardness_of(trial.coin),
     field: trial.coin.opening,
+    resistance: hammer.resistance(trial.coin),
+    is_starved: is_starved(trial.coin),
     blows: trial.blows,
     anneals: trial.anneals,
   }
@@ -44,6 +52,18 @@ fn weigh(trial: Trial) -> Weights {
 
 fn centigrams(trial: Trial, metal: Int) -> Int {
   (trial.blank.grams(metal) * 100.0).round().to_int_clamped()
+}
+
+// Whether most of what's unfilled has a deep cut behind it.
+fn is_starved(coin: Coin) -> Bool {
+  unfilled = coin.cells.count(cell => is_short(cell, coin))
+  opposed =
+    coin.cells.count(cell => min(cell.obverse, cell.reverse) > deep_cut and is_short(cell, coin))
+  opposed * 2 > unfilled
+}
+
+fn is_short(cell: Cell, coin: Coin) -> Bool {
+  cell.is_unfilled(:obverse, coin.opening) or cell.is_unfilled(:reverse, coin.opening)
 }
 
 fn hardness_of(coin: Coin) -> Int {

@@ -17,6 +17,7 @@ pub var settings = Settings {}
 pub var readout = Readout {}
 pub var are_dies_changed = false
 pub var can_undo = false
+pub var words = ""
 var orders: List<Order> = []
 
 pub fn adjust(change: fn(edit Settings)) { change(edit @settings) }
@@ -66,6 +67,7 @@ fn publish(world: World) {
   if @settings != world.settings { @settings = world.settings }
   if @readout != world.readout { @readout = world.readout }
   @are_dies_changed = world.shop.are_dies_changed
+  @words = world.words()
   @can_undo = world.engraver.can_undo()
 }
 

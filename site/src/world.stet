@@ -1,5 +1,6 @@
 // The workshop as a visitor meets it: what they've asked for, and what they're shown.
 import shading { saturate }
+import ./advice { Advice, advise }
 import ./cell { Face }
 import ./engraver { Engraver, Tip }
 import ./readout { Readout }
@@ -32,6 +33,7 @@ pub type World {
   pub readonly engraver: Engraver = Engraver(),
   pub readonly dies_forward: F32 = 0,
   pub readonly slice: F32 = 0.42,
+  advice: Advice = :fresh,
   waiting: Order? = none,
   ticks: Int = 0,
 }
@@ -43,6 +45,20 @@ pub fn World.new(settings: Settings = Settings {}) -> World {
 
 // This starts again each hour, since a shader can't count far.
 pub fn World.seconds(self) -> F32 { F32(@ticks % ticks_per_hour) / ticks_per_second }
+
+// The line that's shown above the bench.
+pub fn World.words(self) -> Text {
+  if @settings.is_engraving { return @settings.tool.hint }
+  if @shop.job == :anneal {
+    return "At red heat the strained grains form afresh, and the metal is soft again."
+  }
+
+  if @shop.are_dies_changed and @shop.trial.blows > 0 {
+    return "The dies have changed, so the next blow will fall on a new blank."
+  }
+
+  @advice.words
+}
 
 pub fn World.adjust(edit self, settings: Settings) {
   for face in Face.all { @shop.recut(face, settings.designs[Int(face)]) }
@@ -84,6 +100,9 @@ pub fn World.step(edit self) {
   @shop.step()
   @turntable.step(1.0 / ticks_per_second, is_coin_in_use: was_busy)
   if was_busy and @shop.tick % 6 == 0 { @readout = Readout.of(@shop.trial) }
+
+  // Advice waits for the end of a blow, so that it doesn't flicker.
+  if @shop.job == :idle { @advice = advise(@readout, @settings.swing) }
 }
 
 fn World.start_work(edit self) {

@@ -1,0 +1,30 @@
+// What a moneyer would say on looking at the coin.
+import ./coin { min_opening }
+import ./hammer { Swing }
+import ./readout { Readout }
+
+pub table Advice | words: Str {
+  fresh          | "Blue marks each detail that the metal has yet to fill. Strike the blank, or carve the dies first."
+  flowing        | "Each blow squeezes metal from the tight, flat fields into the roomier hollows. Strike again."
+  starved        | "What's left is where both dies are deep. The two faces have to share the same metal there."
+  hard           | "The blows have hardened the metal, and the hammer is bouncing off. Heat it."
+  weak           | "The metal is soft, but it's too thin to give way to this swing. Swing harder."
+  thin           | "The blank is too thin to give any more. Try a thicker one, or cut the dies less deep."
+  full           | "Every detail has filled, on both faces. Drag the coin to turn it in the light."
+}
+
+// Heating isn't worth it until the hardness has passed this percentage.
+const worth_heating = 112
+
+pub fn advise(readout: Readout, swing: Swing) -> Advice {
+  claim if result == :full { readout.filled == [100, 100] }
+
+  if readout.blows == 0 { return :fresh }
+  if readout.filled == [100, 100] { return :full }
+  if readout.field <= min_opening { return :thin }
+  if not swing.is_spent_against(readout.resistance) {
+    return if readout.is_starved { :starved } else { :flowing }
+  }
+
+  if readout.hardness > worth_heating { :hard } else if swing == :heavy { :thin } else { :weak }
+}
