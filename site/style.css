@@ -20,7 +20,7 @@ body { margin: 0; background: #150d09; }
     "header      header        header        header" 4.6rem
     "aside-front stage-front   stage-back    aside-back" minmax(0, 1fr)
     "blank       section       section       ledger" clamp(11rem, 26dvh, 17rem)
-    ".           footer        footer        lenses" auto
+    "apprentice  footer        footer        lenses" auto
     / clamp(12.5rem, 16vw, 19rem) minmax(0, 1fr) minmax(0, 1fr) clamp(12.5rem, 16vw, 19rem);
   box-sizing: border-box;
   height: 100dvh;
@@ -73,6 +73,7 @@ figcaption b { margin-left: 0.3em; font-weight: 400; color: var(--ink); }
 .ledger dd { margin: 0; font: inherit; font-variant-numeric: tabular-nums; }
 .weights div:last-child { margin-top: 0.15rem; padding-top: 0.15rem; border-top: 1px solid var(--hairline); }
 
+.apprentice { grid-area: apprentice; align-self: end; }
 .lenses { grid-area: lenses; align-self: end; justify-self: end; }
 .lenses button { padding-inline: 0.5rem; }
 

@@ -1,6 +1,6 @@
 // The page. Its slots are empty, and the canvas behind them draws a coin or a die in each.
 import browser
-import ./bars { HammerBar, LensBar, ToolBar }
+import ./bars { ApprenticeButton, HammerBar, LensBar, ToolBar }
 import ./cell { Face }
 import ./panels { BlankFields, Ledger }
 import ./sides { Side }
@@ -28,6 +28,7 @@ view Page() {
     <BlankFields/>
     <Ledger/>
     <LensBar/>
+    <ApprenticeButton/>
     <footer>
       if studio.settings.is_engraving { <ToolBar/> } else { <HammerBar/> }
     </footer>

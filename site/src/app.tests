@@ -3,13 +3,22 @@ import test_tabs { BrowserTab, TestColor, css, open_blank_tab, open_tab, role, w
 with test_tabs
 
 // The GPU is drawn in software, which is slow, so it only draws when a test is about to look.
-fn open_workshop() -> BrowserTab {
+fn open_page() -> BrowserTab {
   tab = open_blank_tab()
   tab.add_gpu()
   tab.resize(1000, 700)
   tab.set_gpu_drawing(false)
   tab.visit("/")
   wait(100ms)
+  tab
+}
+
+// Sends the apprentice away, and starts from a new blank.
+fn open_workshop() -> BrowserTab {
+  tab = open_page()
+  tab.click("New blank")
+  tab.click("Firm")
+  wait(50ms)
   tab
 }
 
@@ -67,14 +76,14 @@ test "blows fill the design and harden the metal, heat softens it, and the weigh
   set_time_limit(8m)
   tab = open_workshop()
   expect tab.texts(css("figcaption")) == ["Obverse 0% filled", "Reverse 0% filled"]
-  expect ledger(tab) == [100.0, 2.4, 18.53, 0.0, 18.53]
+  expect ledger(tab) == [100.0, 2.4, 18.61, 0.0, 18.61]
   expect tab.has_text(css(".words"), "Blue marks each detail")
 
   tab.click("Heavy")
   press(tab, "Strike", 3)
   [hardness, field, coin, rim, blank] = ledger(tab) else panic("the ledger has five figures")
   expect hardness > 150.0 and field < 2.0 and rim > 0.2
-  expect blank == 18.53 and (coin + rim - blank).abs() < 0.001
+  expect blank == 18.61 and (coin + rim - blank).abs() < 0.001
 
   press(tab, "Heat")
   expect ledger(tab) == [100.0, field, coin, rim, blank]
@@ -269,6 +278,24 @@ test "the section shows the metal, the gaps where it's sliced, and the hammer" {
   wait(250ms)
   develop(tab)
   expect is_leather(down_the_press(tab)[9])
+}
+
+test "the apprentice works until a visitor does, and comes back when he's called" {
+  set_time_limit(8m)
+  tab = open_page()
+  expect tab.has_text(css(".words"), "The apprentice is striking")
+  expect tab.texts(css(".ledger h2")) == ["3 blows, 0 heats"]
+  tab.click("Pressure")
+  wait(100ms)
+  expect tab.is_visible("Stop the apprentice")
+
+  tab.click("Bronze")
+  wait(3s)
+  expect tab.texts(css(".ledger h2")) == ["0 blows, 0 heats"]
+  tab.click("Watch the apprentice")
+  wait(2.5s)
+  expect tab.texts(css(".ledger h2")) == ["1 blow, 0 heats"]
+  expect tab.attribute("Silver", "aria-pressed") == "true"
 }
 
 test "a browser with no GPU is told so" {

@@ -23,6 +23,16 @@ pub view HammerBar() {
   <button on.click={studio.order(:anneal)}><Icon name={icons.flame}/>"Heat"</button>
 }
 
+pub view ApprenticeButton() {
+  <button class="apprentice" on.click={studio.toggle_apprentice()}>
+    if studio.has_apprentice {
+      <Icon name={icons.pause}/>"Stop the apprentice"
+    } else {
+      <Icon name={icons.play}/>"Watch the apprentice"
+    }
+  </button>
+}
+
 pub view LensBar() {
   <div class="segmented lenses" role="group" aria-label="Show">
     for lens in Lens.all {

@@ -8,8 +8,8 @@ pub const max_letters = 30
 
 const baseline: F32 = 73.5
 const letter_scale: F32 = 1.55
-const stem = Pen { width: 3.7, depth: 0.28 }
-const serif = Pen { width: 2.4, depth: 0.15 }
+const stem = Pen { width: 4.1, depth: 0.35 }
+const serif = Pen { width: 2.6, depth: 0.17 }
 const bead_count = 84
 
 // A glyph's strokes are separated by spaces. Each pair of digits is a point, from 0 to 6 across and

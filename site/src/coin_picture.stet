@@ -119,7 +119,7 @@ fn face_color(
 
   toward_lamp = lamp.direction_from(pixel.position_2d())
   on_face = pose.to_face(toward_lamp)
-  dome = Vec3.of((uv - 0.5) * 0.3, 0)
+  dome = Vec3.of((uv - 0.5) * 0.38, 0)
   normal =
     pose.to_picture((heights.normal(texture, uv) + pitting(uv, surface) + dome).normalize_or_zero())
   lit = heights.lit(texture, uv, on_face)

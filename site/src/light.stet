@@ -15,7 +15,7 @@ pub const marking_blue = rgb(0.03, 0.33, 1.3)
 pub table color_of(alloy: Alloy) -> Rgb {
   :gold   => rgb(1, 0.56, 0.12)
   :silver => rgb(0.88, 0.9, 0.94)
-  :bronze => rgb(0.95, 0.42, 0.19)
+  :bronze => rgb(0.88, 0.35, 0.14)
 }
 
 // Lets bright colors fade gently to white.

@@ -93,9 +93,9 @@ fn Section.color_at(self, column: Column, height: F32, look: Look) -> Rgba {
   upper = min(@depth_in_upper(column.x, height), height - column.ceiling)
   lower =
     min(@depth_in_lower(column.x, height), max(column.floor - height, @past(collar, column.x)))
-  color = air
-    .mix(metal, in_metal)
-    .mix(@steel_color(column.x, height, upper, lower), @cover(max(upper, lower)))
+  in_steel = max(max(height - column.ceiling, column.floor - height), @past(collar, column.x))
+  color =
+    air.mix(metal, in_metal).mix(@steel_color(column.x, height, upper, lower), @cover(in_steel))
   outline = max(@depth_in_upper(column.x, height), @depth_in_lower(column.x, height))
   expose(color).with_alpha(@cover(outline))
 }

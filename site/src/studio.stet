@@ -4,16 +4,19 @@ import browser
 import gpu
 import graphics
 import ./layout
+import ./lessons { lessons }
+import ./order { Order }
 import ./readout { Readout }
 import ./scene { Scene }
 import ./settings { Settings }
 import ./workshop { ticks_per_second }
-import ./world { Order, World }
+import ./world { World }
 
 const tick_ms = 1000.0 / ticks_per_second
 
 pub var has_gpu: Bool? = none
-pub var settings = Settings {}
+pub var settings = lessons[0].settings
+pub var has_apprentice = true
 pub var readout = Readout {}
 pub var are_dies_changed = false
 pub var can_undo = false
@@ -21,6 +24,8 @@ pub var words = ""
 var orders: List<Order> = []
 
 pub fn adjust(change: fn(edit Settings)) { change(edit @settings) }
+
+pub fn toggle_apprentice() { @has_apprentice = not @has_apprentice }
 
 pub fn order(order: Order) { @orders.push(order) }
 
@@ -39,7 +44,7 @@ task find_gpu {
 
 // The world lives on the CPU, so only its scene has to be made again after the GPU is lost.
 pub fn play(canvas: HTMLCanvasElement) {
-  var world = World(), scene: Scene? = none
+  var world = World.under_way(), scene: Scene? = none
   var last_frame = await Window.next_frame(), unspent = tick_ms / 2.0
   loop {
     now = await Window.next_frame()
@@ -59,7 +64,8 @@ pub fn play(canvas: HTMLCanvasElement) {
 }
 
 fn pass_input(edit world: World) {
-  if @settings != world.settings { world.adjust(@settings) }
+  if @has_apprentice != world.has_apprentice() { world.call_apprentice(@has_apprentice) }
+  if @settings != world.settings { world.obey(:set(@settings)) }
   for next in replace(edit @orders, []) { world.obey(next) }
 }
 
@@ -67,6 +73,7 @@ fn publish(world: World) {
   if @settings != world.settings { @settings = world.settings }
   if @readout != world.readout { @readout = world.readout }
   @are_dies_changed = world.shop.are_dies_changed
+  @has_apprentice = world.has_apprentice()
   @words = world.words()
   @can_undo = world.engraver.can_undo()
 }

@@ -1,26 +1,17 @@
 // The workshop as a visitor meets it: what they've asked for, and what they're shown.
 import shading { saturate }
 import ./advice { Advice, advise }
+import ./apprentice { Apprentice }
 import ./cell { Face }
-import ./engraver { Engraver, Tip }
+import ./engraver { Engraver }
+import ./lessons { lessons }
+import ./order { Order }
 import ./readout { Readout }
 import ./settings { Settings }
 import ./turntable { Turntable }
 import ./workshop { Workshop, ticks_per_second }
 
 const ticks_per_hour = 3600 * ticks_per_second
-
-pub type Order =
-  | strike
-  | anneal
-  | new_blank
-  | slice(row: F32)
-  | turn(radians: F32)
-  | press(Tip)
-  | point(Tip)
-  | let_go
-  | undo
-  | clear_cuts
 
 // `slice` is how far down the coin its section is taken. `dies_forward` goes from 0.0 to 1.0 as the
 // dies change places with the coin. `waiting` is an order that came while the hammer or the fire
@@ -34,6 +25,7 @@ pub type World {
   pub readonly dies_forward: F32 = 0,
   pub readonly slice: F32 = 0.42,
   advice: Advice = :fresh,
+  apprentice: Apprentice? = none,
   waiting: Order? = none,
   ticks: Int = 0,
 }
@@ -43,11 +35,25 @@ pub fn World.new(settings: Settings = Settings {}) -> World {
   World { readout: Readout.of(shop.trial), shop, settings }
 }
 
+// The world as a visitor finds it, with the apprentice three blows into his first coin.
+pub fn World.under_way() -> World {
+  var world = World(lessons[0].settings)
+  for _ in 0..3 {
+    world.shop.strike()
+    world.shop.finish()
+  }
+
+  world.readout = Readout.of(world.shop.trial)
+  world.apprentice = Apprentice.at_work()
+  world
+}
+
 // This starts again each hour, since a shader can't count far.
 pub fn World.seconds(self) -> F32 { F32(@ticks % ticks_per_hour) / ticks_per_second }
 
 // The line that's shown above the bench.
 pub fn World.words(self) -> Text {
+  if @apprentice is some(apprentice) { return apprentice.words() }
   if @settings.is_engraving { return @settings.tool.hint }
   if @shop.job == :anneal {
     return "At red heat the strained grains form afresh, and the metal is soft again."
@@ -60,18 +66,32 @@ pub fn World.words(self) -> Text {
   @advice.words
 }
 
-pub fn World.adjust(edit self, settings: Settings) {
+// The apprentice stands aside as soon as a visitor does any work.
+pub fn World.obey(edit self, order: Order) {
+  if order.is_work(@settings) { @apprentice = none }
+  @carry_out(order)
+}
+
+pub fn World.has_apprentice(self) -> Bool { @apprentice is not none }
+
+pub fn World.call_apprentice(edit self, is_wanted: Bool) {
+  @apprentice = if is_wanted { Apprentice() } else { none }
+}
+
+fn World.adjust(edit self, settings: Settings) {
   for face in Face.all { @shop.recut(face, settings.designs[Int(face)]) }
   if settings.blank != @settings.blank { @lay_blank(settings) }
   @settings = settings
 }
 
-pub fn World.obey(edit self, order: Order) {
+fn World.carry_out(edit self, order: Order) {
   match order {
+    :set(settings) => @adjust(settings)
     :strike | :anneal => (@waiting, @settings.is_engraving) = (order, false)
     :new_blank => @lay_blank(copy @settings)
     :slice(row) => @slice = row.clamp(0.08, 0.92)
     :turn(radians) => @turntable.drag(radians)
+    :roll_over => @turntable.roll_over()
     :press(tip) => @engraver.press(edit @shop, @settings.tool, tip)
     :point(tip) => @engraver.move_to(edit @shop, tip)
     :let_go => {
@@ -106,6 +126,11 @@ pub fn World.step(edit self) {
 }
 
 fn World.start_work(edit self) {
+  if edit @apprentice is some(apprentice) {
+    orders = apprentice.act(@settings, @readout, @advice)
+    for order in orders { @carry_out(order) }
+  }
+
   @shop.swing = @settings.swing
   order = @waiting.take()
   if order == :strike { @shop.strike() }

@@ -1,0 +1,26 @@
+// Something that a visitor, or the apprentice, asks of the world.
+import ./engraver { Tip }
+import ./settings { Settings }
+
+pub type Order =
+  | set(Settings)
+  | strike
+  | anneal
+  | new_blank
+  | slice(row: F32)
+  | turn(radians: F32)
+  | roll_over
+  | press(Tip)
+  | point(Tip)
+  | let_go
+  | undo
+  | clear_cuts
+
+// Whether it changes the dies or the coin, and isn't only a way of looking at them.
+pub fn Order.is_work(self, before: Settings) -> Bool {
+  match self {
+    :set(settings) => settings != Settings { ..before, lens: settings.lens }
+    :strike | :anneal | :new_blank | :press(_) | :undo | :clear_cuts => true
+    :slice(_) | :turn(_) | :roll_over | :point(_) | :let_go => false
+  }
+}
