@@ -17,7 +17,7 @@ body { margin: 0; background: #150d09; }
   isolation: isolate;
   display: grid;
   grid-template:
-    "header      header        header        header" 4.6rem
+    "header      header        header        header" 6.4rem
     "aside-front stage-front   stage-back    aside-back" minmax(0, 1fr)
     "blank       section       section       ledger" clamp(11rem, 26dvh, 17rem)
     "apprentice  footer        footer        lenses" auto
@@ -37,6 +37,11 @@ canvas { position: absolute; inset: 0; z-index: -1; width: 100%; height: 100%; }
 h1 { margin: 0; font-size: 1.75rem; font-weight: 400; letter-spacing: 0.01em; white-space: nowrap; }
 .bench > header p { flex: 1; margin: 0; font: italic 1.2rem/1.25 var(--font-heading); text-wrap: balance; }
 h2 { margin: 0; font: 1.2rem var(--font-heading); }
+
+.tray { flex: 0 0 22.5rem; padding-top: 0.5rem; }
+.tray-slot { height: 4.7rem; }
+.tray ol { display: flex; flex-direction: row-reverse; height: 1.1rem; margin: 0; padding: 0; list-style: none; }
+.tray li { width: 25%; margin: 0; font-size: 0.75rem; text-align: center; white-space: nowrap; color: var(--faint-ink); }
 
 .aside-obverse { grid-area: aside-front; }
 .aside-reverse { grid-area: aside-back; }

@@ -2,7 +2,7 @@
 import browser
 import ./bars { ApprenticeButton, HammerBar, LensBar, ToolBar }
 import ./cell { Face }
-import ./panels { BlankFields, Ledger }
+import ./panels { BlankFields, Ledger, TrayList }
 import ./sides { Side }
 import ./studio
 
@@ -16,6 +16,7 @@ view Page() {
       } else {
         <p class="words" role="status">{studio.words}</p>
       }
+      <TrayList/>
     </header>
     for face in Face.all {
       <Side face={face}/>

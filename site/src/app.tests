@@ -298,6 +298,36 @@ test "the apprentice works until a visitor does, and comes back when he's called
   expect tab.attribute("Silver", "aria-pressed") == "true"
 }
 
+// The color of the newest coin in the tray, or of the one that's `older` places before it.
+fn color_in_tray(tab: BrowserTab, older: F64 = 0.0) -> TestColor {
+  box = tab.bounding_box(css(".tray-slot"))
+  tab.color_at(css("canvas"), box.x + box.width * (3.5 - older) / 4.0, box.y + box.height * 0.78)
+}
+
+test "a struck coin goes to the tray, and everything comes back after the GPU is lost" {
+  set_time_limit(8m)
+  tab = open_page()
+  develop(tab)
+  expect tab.count(css(".tray li")) == 0 and is_leather(color_in_tray(tab))
+
+  tab.click("Gold")
+  press(tab, "Strike")
+  expect tab.texts(css("figcaption"))[1] == "Reverse 28% filled"
+  tab.click("New blank")
+  tab.click("Bare")
+  wait(50ms)
+  tab.click("New blank")
+  tab.lose_gpu(missing_for: 1s)
+
+  // A coin in the tray is only drawn once, so the GPU has to be drawing when it comes back.
+  tab.set_frame_rate(2)
+  tab.set_gpu_drawing(true)
+  wait(3s)
+  expect tab.texts(css(".tray li")) == ["2.4 mm, 28%", "2.4 mm, 66%"]
+  expect is_gold(color_in_tray(tab)) and is_silver(color_in_tray(tab, older: 1.0))
+  expect is_gold(color_in(tab, ".large-obverse", 0.0, 0.0))
+}
+
 test "a browser with no GPU is told so" {
   tab = open_tab("/")
   wait(100ms)

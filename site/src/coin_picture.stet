@@ -10,6 +10,7 @@ import ./light { Heights, Lamp, expose, lamplight, marking_blue }
 import ./maps { Maps }
 import ./relief { Surface }
 import ./stress { Lens, Stress }
+import ./workshop { Trial }
 
 const edge_slices = 14
 
@@ -25,6 +26,10 @@ pub data Look {
   heat: F32 = 0,
   flow: F32 = 0,
   time: F32 = 0,
+}
+
+pub fn Look.of(trial: Trial) -> Look {
+  Look { color: light.color_of(trial.blank.alloy), thickness: relief.millimeters(trial.coin.opening) }
 }
 
 // Where a point on the face is in the picture.

@@ -12,7 +12,7 @@ pub fn Slot.mix(self, other: Slot, share: F32) -> Slot {
 }
 
 // Each pair is for the obverse and then the reverse.
-pub data Layout { size: Vec2, large: [Slot; 2], small: [Slot; 2], section: Slot }
+pub data Layout { size: Vec2, large: [Slot; 2], small: [Slot; 2], section: Slot, tray: Slot }
 
 pub fn measure() -> Layout? {
   canvas = try page.rect("canvas")
@@ -21,6 +21,7 @@ pub fn measure() -> Layout? {
     large: [try slot(".large-obverse", canvas), try slot(".large-reverse", canvas)],
     small: [try slot(".small-obverse", canvas), try slot(".small-reverse", canvas)],
     section: try slot(".section", canvas),
+    tray: try slot(".tray-slot", canvas),
   }
 }
 

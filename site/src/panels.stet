@@ -1,8 +1,7 @@
 // The fields and the figures around the bench.
-import ./blank { Alloy, Tenths }
+import ./blank { Alloy, Blank }
 import ./border
 import ./cell { Face, millimeter }
-import ./die { Relief }
 import ./motifs { Motif }
 import ./studio
 
@@ -78,10 +77,23 @@ pub view BlankFields() {
         value={@blank.tenths}
         on.input={studio.adjust((edit it) => it.blank.tenths = value)}
       />
-      <output>"{@blank.tenths / 10}.{@blank.tenths % 10} mm"</output>
+      <output>{thickness(@blank)}</output>
     </label>
     <button on.click={studio.order(:new_blank)}>"New blank"</button>
   </section>
+}
+
+fn thickness(blank: Blank) -> Text { "{blank.tenths / 10}.{blank.tenths % 10} mm" }
+
+pub view TrayList() {
+  <div class="tray">
+    <div class="tray-slot"></div>
+    <ol aria-label="Earlier coins">
+      for ticket in studio.tickets {
+        <li>"{thickness(ticket.blank)}, {ticket.filled}%"</li>
+      }
+    </ol>
+  </div>
 }
 
 fn grams(centigrams: Int) -> Text { "{centigrams / 100}.{(centigrams % 100).zero_pad(2)} g" }

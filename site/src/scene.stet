@@ -13,8 +13,8 @@ import ./maps { Maps }
 import ./relief
 import ./section { Section }
 import ./streaks
-import ./stress
-import ./workshop { Trial, Workshop }
+import ./tray_picture { Thumbnail }
+import ./workshop { Workshop }
 import ./world { World }
 
 // The GPU's copies of the coin's cells, of the steel that began it, and of the dies as they are
@@ -26,6 +26,7 @@ pub type Scene {
   trial_number: u16,
   dies: List<g.Texture>,
   die_revisions: [Int; 2],
+  thumbnails: List<Thumbnail> = [],
 }
 
 pub fn Scene.new(shop: Workshop) -> Scene {
@@ -58,25 +59,18 @@ fn Scene.catch_up(edit self, shop: Workshop) {
 pub fn Scene.draw(edit self, canvas: HTMLCanvasElement, layout: Layout, world: World) {
   @catch_up(world.shop)
   var frame = g.Frame.new(canvas)
-  maps = @draw_maps(edit frame, world.shop.trial)
+  maps = Maps.draw(edit frame, world.shop.trial, @cells, @steel)
+  tray_picture.catch_up(edit @thumbnails, edit frame, world.shop.tray)
   lamp = lamp_over(layout, pixel_ratio: F32(frame.width) / layout.size.x)
 
   frame.render_to_screen(black, (edit pass) => {
     pass.camera = Camera2d { top_left: Vec2.zero(), size: layout.size }
     pass.fill(pixel => leather(pixel.position_2d(), lamp))
+    tray_picture.draw(edit pass, @thumbnails, layout.tray)
     @draw_dies(edit pass, layout, world, lamp)
     draw_coin(edit pass, maps, layout, world, lamp)
     draw_press(edit pass, maps, layout.section, world)
   })
-}
-
-fn Scene.draw_maps(self, edit frame: g.Frame, trial: Trial) -> Maps {
-  surfaces = Face.all.map(face => {
-    patches = relief.draw_patches(edit frame, @cells, face, trial.coin.opening)
-    relief.draw_surface(edit frame, patches, @steel[Int(face)], trial)
-  })
-
-  Maps { surfaces, steel: @steel, stress: stress.draw(edit frame, @cells, trial.coin.opening) }
 }
 
 fn Scene.draw_dies(self, edit pass: g.RenderPass, layout: Layout, world: World, lamp: Lamp) {
@@ -112,8 +106,7 @@ fn draw_press(edit pass: g.RenderPass, maps: Maps, slot: Slot, world: World) {
 fn look_of(world: World) -> Look {
   shop = world.shop
   Look {
-    color: light.color_of(shop.trial.blank.alloy),
-    thickness: relief.millimeters(shop.trial.coin.opening),
+    ..Look.of(shop.trial),
     lens: world.settings.lens,
     flow: shop.flow(),
     heat: shop.glow(),

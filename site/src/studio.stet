@@ -9,6 +9,7 @@ import ./order { Order }
 import ./readout { Readout }
 import ./scene { Scene }
 import ./settings { Settings }
+import ./tray { Ticket }
 import ./workshop { ticks_per_second }
 import ./world { World }
 
@@ -21,6 +22,7 @@ pub var readout = Readout {}
 pub var are_dies_changed = false
 pub var can_undo = false
 pub var words = ""
+pub var tickets: List<Ticket> = []
 var orders: List<Order> = []
 
 pub fn adjust(change: fn(edit Settings)) { change(edit @settings) }
@@ -74,6 +76,7 @@ fn publish(world: World) {
   if @readout != world.readout { @readout = world.readout }
   @are_dies_changed = world.shop.are_dies_changed
   @has_apprentice = world.has_apprentice()
+  if @tickets != world.shop.tray.tickets() { @tickets = world.shop.tray.tickets() }
   @words = world.words()
   @can_undo = world.engraver.can_undo()
 }

@@ -6,6 +6,7 @@ import ./coin { Coin }
 import ./die { Design, Die }
 import ./hammer { Swing, blow_ticks }
 import ./plate { Plate }
+import ./tray { Tray }
 
 pub const ticks_per_second = 60
 pub const windup_ticks = 26
@@ -31,6 +32,7 @@ pub data Trial {
 pub type Workshop {
   pub readonly dies: List<Die>,
   pub readonly trial: Trial,
+  pub readonly tray: Tray = Tray(),
   pub readonly are_dies_changed: Bool = false,
   pub swing: Swing = :firm,
   pub readonly job: Job = :idle,
@@ -50,7 +52,8 @@ fn lay(blank: Blank, dies: [Die], number: u16) -> Trial {
 }
 
 pub fn Workshop.new_blank(edit self, blank: Blank) {
-  @trial = lay(blank, @dies, @trial.number +% 1)
+  next = lay(blank, @dies, @trial.number +% 1)
+  @tray.keep(replace(edit @trial, next))
   @are_dies_changed = false
   @coin_revision += 1
   @begin(:idle)

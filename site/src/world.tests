@@ -77,6 +77,8 @@ test "each lesson turns out as the apprentice says, twice over" {
     watch_lesson(edit world, 4)
     expect world.readout.filled == [100, 100] and world.shop.dies[1].dabs.size == 13
   }
+
+  expect world.shop.tray.tickets().map(ticket => ticket.blank.tenths) == [30, 12, 9, 24]
 }
 
 test "the crown that a deep portrait starves does fill behind a shallow one" {

@@ -1,0 +1,27 @@
+// The last few coins to have been struck, which are kept for comparison.
+import ./blank { Blank }
+import ./workshop { Trial }
+
+pub const capacity = 4
+
+// `filled` is the percentage of the emptier face.
+pub data Ticket { key number: u16, blank: Blank, filled: Int }
+
+pub data Keepsake { ticket: Ticket, trial: Trial }
+
+// The newest comes first.
+pub type Tray { pub readonly keepsakes: List<Keepsake> = [] }
+  claim @keepsakes.size <= capacity
+
+pub fn Tray.new() -> Tray { Tray {} }
+
+// A blank that was never struck isn't worth keeping.
+pub fn Tray.keep(edit self, take trial: Trial) {
+  if trial.blows == 0 { return }
+  filled = min(trial.coin.tally(:obverse).percent_filled(), trial.coin.tally(:reverse).percent_filled())
+  ticket = Ticket { number: trial.number, blank: trial.blank, filled }
+  @keepsakes.insert(0, Keepsake { ticket, trial })
+  @keepsakes.truncate(capacity)
+}
+
+pub fn Tray.tickets(self) -> List<Ticket> { @keepsakes.map(kept => kept.ticket) }
