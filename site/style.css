@@ -78,7 +78,8 @@ figcaption b { margin-left: 0.3em; font-weight: 400; color: var(--ink); }
 .ledger dd { margin: 0; font: inherit; font-variant-numeric: tabular-nums; }
 .weights div:last-child { margin-top: 0.15rem; padding-top: 0.15rem; border-top: 1px solid var(--hairline); }
 
-.apprentice { grid-area: apprentice; align-self: end; }
+.apprentice { grid-area: apprentice; align-self: end; display: flex; gap: 0.4rem; }
+.apprentice button:first-child { flex: 1; padding-inline: 0; }
 .lenses { grid-area: lenses; align-self: end; justify-self: end; }
 .lenses button { padding-inline: 0.5rem; }
 

@@ -1,13 +1,35 @@
 // The page. Its slots are empty, and the canvas behind them draws a coin or a die in each.
 import browser
-import ./bars { ApprenticeButton, HammerBar, LensBar, ToolBar }
+import widgets/shortcuts { Command }
+import widgets/tooltips
+import ./bars { ApprenticeBar, HammerBar, LensBar, ToolBar }
 import ./cell { Face }
+import ./order { Order }
 import ./panels { BlankFields, Ledger, TrayList }
 import ./sides { Side }
+import ./sound
 import ./studio
 
+const commands = [
+  Command { id: Order.strike, label: "Strike", keys: "s" },
+  Command { id: Order.anneal, label: "Heat", keys: "h" },
+  Command { id: Order.new_blank, label: "New blank", keys: "n" },
+  Command { id: Order.undo, label: "Undo a cut", keys: "mod+z" },
+]
+
 view Page() {
-  <main class="bench dark">
+  var listener = shortcuts.Listener()
+
+  <main
+    class="bench dark"
+    on.click={sound.wake()}
+    on.keydown={
+      if @listener.press(event, commands) is some(order) {
+        sound.wake()
+        studio.order(order)
+      }
+    }
+  >
     <canvas aria-hidden="true" on.mount={await studio.play(element)}></canvas>
     <header>
       <h1>"Striking a Coin"</h1>
@@ -29,9 +51,10 @@ view Page() {
     <BlankFields/>
     <Ledger/>
     <LensBar/>
-    <ApprenticeButton/>
+    <ApprenticeBar/>
     <footer>
       if studio.settings.is_engraving { <ToolBar/> } else { <HammerBar/> }
     </footer>
+    <tooltips.Tooltips/>
   </main>
 }

@@ -328,6 +328,24 @@ test "a struck coin goes to the tray, and everything comes back after the GPU is
   expect is_gold(color_in(tab, ".large-obverse", 0.0, 0.0))
 }
 
+test "the keys strike and heat, except while lettering is being typed" {
+  set_time_limit(8m)
+  tab = open_tab("/")
+  wait(50ms)
+  tab.press("n")
+  tab.press("s")
+  wait(1.5s)
+  tab.press("h")
+  wait(3s)
+  expect tab.texts(css(".ledger h2")) == ["1 blow, 1 heat"]
+
+  tab.type("Obverse lettering", "hush now")
+  wait(100ms)
+  expect tab.value("Obverse lettering") == "hush now"
+  expect tab.texts(css(".ledger h2")) == ["1 blow, 1 heat"]
+  expect tab.is_visible("Strike a new blank")
+}
+
 test "a browser with no GPU is told so" {
   tab = open_tab("/")
   wait(100ms)

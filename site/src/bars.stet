@@ -2,6 +2,7 @@
 import icons { Icon }
 import ./carving { Tool }
 import ./hammer { Swing }
+import ./sound
 import ./stress { Lens }
 import ./studio
 
@@ -16,27 +17,29 @@ pub view HammerBar() {
       </button>
     }
   </div>
-  <button class="primary" on.click={studio.order(:strike)}>
+  <button class="primary" data-tip="Hammer the upper die" data-tip-keys="S" on.click={studio.order(:strike)}>
     <Icon name={icons.hammer}/>
     if studio.are_dies_changed { "Strike a new blank" } else { "Strike" }
   </button>
-  <button on.click={studio.order(:anneal)}><Icon name={icons.flame}/>"Heat"</button>
+  <button data-tip="Soften the metal again" data-tip-keys="H" on.click={studio.order(:anneal)}><Icon name={icons.flame}/>"Heat"</button>
 }
 
-pub view ApprenticeButton() {
-  <button class="apprentice" on.click={studio.toggle_apprentice()}>
-    if studio.has_apprentice {
-      <Icon name={icons.pause}/>"Stop the apprentice"
-    } else {
-      <Icon name={icons.play}/>"Watch the apprentice"
-    }
-  </button>
+pub view ApprenticeBar() {
+  <div class="apprentice">
+    <button on.click={studio.toggle_apprentice()}>
+      if studio.has_apprentice { "Stop the apprentice" } else { "Watch the apprentice" }
+    </button>
+    <button class="icon" aria-label="Sound" aria-pressed={sound.is_on} on.click={sound.toggle()}>
+      <Icon name={if sound.is_on { icons.volume_2 } else { icons.volume_x }}/>
+    </button>
+  </div>
 }
 
 pub view LensBar() {
   <div class="segmented lenses" role="group" aria-label="Show">
     for lens in Lens.all {
       <button
+        data-tip={lens.hint}
         aria-pressed={lens == studio.settings.lens}
         on.click={studio.adjust((edit it) => it.lens = lens)}
       >

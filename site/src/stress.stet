@@ -8,11 +8,11 @@ import ./grid
 import ./relief { cell_at, millimeters }
 
 // What the faces of the coin are colored by.
-pub table Lens | label: Str {
-  gaps         | "Gaps"
-  pressure     | "Pressure"
-  hardness     | "Hardness"
-  bare         | "Bare"
+pub table Lens | label: Str | hint: Str {
+  gaps         | "Gaps"     | "Blue where a detail hasn't filled"
+  pressure     | "Pressure" | "From violet, where the metal is slack, to yellow"
+  hardness     | "Hardness" | "From violet, where the metal is soft, to yellow"
+  bare         | "Bare"     | "Just the metal"
 }
 
 // `flow` is less than 1.0 each way, and the others are 1.0 when they're about as high as they get.

@@ -9,6 +9,7 @@ import ./order { Order }
 import ./readout { Readout }
 import ./scene { Scene }
 import ./settings { Settings }
+import ./sound
 import ./tray { Ticket }
 import ./workshop { ticks_per_second }
 import ./world { World }
@@ -57,6 +58,7 @@ pub fn play(canvas: HTMLCanvasElement) {
     pass_input(edit world)
     while unspent >= tick_ms {
       world.step()
+      if world.shop.is_landing() { sound.clang(world.readout.hardness) }
       unspent -= tick_ms
     }
 

@@ -130,6 +130,9 @@ fn Workshop.heat(edit self) {
   @begin(:idle)
 }
 
+// This is true for the one tick in which the hammer meets the die.
+pub fn Workshop.is_landing(self) -> Bool { @job == :blow and @tick == 0 }
+
 // How hot the coin is, from 0.0 to 1.0.
 pub fn Workshop.glow(self) -> F32 {
   if @job != :anneal { return 0 }
