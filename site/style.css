@@ -5,6 +5,7 @@
   --font-size: 14px;
   --font-heading: "Iowan Old Style", "Palatino Linotype", Palatino, Georgia, "Liberation Serif", serif;
   --radius: 6px;
+  --tray-width: 22.5rem;
   --ink: #efe2cc;
   --faint-ink: #bfae94;
   --hairline: #efe2cc30;
@@ -33,12 +34,12 @@ body { margin: 0; background: #150d09; }
 
 canvas { position: absolute; inset: 0; z-index: -1; width: 100%; height: 100%; }
 
-.bench > header { grid-area: header; display: flex; align-items: center; gap: 2rem; }
+.bench > header { grid-area: header; display: flex; align-items: center; gap: 2rem; margin-right: var(--tray-width); }
 h1 { margin: 0; font-size: 1.75rem; font-weight: 400; letter-spacing: 0.01em; white-space: nowrap; }
 .bench > header p { flex: 1; margin: 0; font: italic 1.2rem/1.25 var(--font-heading); text-wrap: balance; }
 h2 { margin: 0; font: 1.2rem var(--font-heading); }
 
-.tray { flex: 0 0 22.5rem; padding-top: 0.5rem; }
+.tray { grid-area: header; justify-self: end; width: var(--tray-width); padding-top: 0.5rem; }
 .tray-slot { height: 4.7rem; }
 .tray ol { display: flex; flex-direction: row-reverse; height: 1.1rem; margin: 0; padding: 0; list-style: none; }
 .tray li { width: 25%; margin: 0; font-size: 0.75rem; text-align: center; white-space: nowrap; color: var(--faint-ink); }
@@ -85,3 +86,55 @@ figcaption b { margin-left: 0.3em; font-weight: 400; color: var(--ink); }
 
 .bench > footer { grid-area: footer; display: flex; flex-wrap: wrap; justify-content: center; gap: 0.6rem; padding-top: 0.6rem; }
 .bench .primary { min-width: 9rem; }
+
+/* A narrow window keeps the coin and the hammer in view, and scrolls to the rest. */
+@media (max-width: 60rem) {
+  .bench {
+    grid-template:
+      "header      header"
+      "stage-front stage-back"
+      "section     section" clamp(9.5rem, 32vw, 15rem)
+      "footer      footer"
+      "lenses      lenses"
+      "aside-front aside-back"
+      "blank       ledger"
+      "apprentice  apprentice"
+      "tray        tray"
+      / minmax(0, 1fr) minmax(0, 1fr);
+    gap: 0.7rem;
+    height: auto;
+    min-height: 100dvh;
+    padding: 0.8rem 0.7rem;
+    align-content: start;
+  }
+
+  .bench > header { display: block; margin: 0; }
+  .bench > header p { min-height: 3.8em; margin-top: 0.3rem; font-size: 1.05rem; }
+  .bench > footer { padding: 0; }
+  .bench .primary { min-width: 0; }
+  .section { margin-top: 1.5rem; }
+  .lenses, .tray { justify-self: center; }
+  .tray { grid-area: tray; max-width: 100%; }
+  .aside .slot { align-self: center; max-width: 13rem; }
+}
+
+/* A finger needs a larger die to carve, so on a phone they go one above the other. */
+@media (max-width: 34rem) {
+  .bench:has(.engraving) {
+    grid-template-areas:
+      "header      header"
+      "footer      footer"
+      "stage-front stage-front"
+      "stage-back  stage-back"
+      "aside-front aside-back"
+      "section     section"
+      "lenses      lenses"
+      "blank       ledger"
+      "apprentice  apprentice"
+      "tray        tray";
+    grid-template-rows: none;
+  }
+
+  .bench:has(.engraving) .section { height: 9.5rem; }
+  .large.engraving { align-self: center; width: 80%; }
+}

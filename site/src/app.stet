@@ -38,8 +38,8 @@ view Page() {
       } else {
         <p class="words" role="status">{studio.words}</p>
       }
-      <TrayList/>
     </header>
+    <TrayList/>
     for face in Face.all {
       <Side face={face}/>
     }

@@ -346,6 +346,17 @@ test "the keys strike and heat, except while lettering is being typed" {
   expect tab.is_visible("Strike a new blank")
 }
 
+test "on a phone nothing spills sideways, and the picture follows the layout" {
+  set_time_limit(8m)
+  tab = open_workshop()
+  tab.resize(390, 800)
+  develop(tab)
+  expect not tab.overflows_horizontally(css("html"))
+  expect tab.bounding_box("Strike").y < 700.0
+  expect is_blue(color_in(tab, ".large-reverse", 0.0, 0.0))
+  expect is_leather(color_in(tab, ".large-reverse", 100.0, -100.0))
+}
+
 test "a browser with no GPU is told so" {
   tab = open_tab("/")
   wait(100ms)

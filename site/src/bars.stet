@@ -17,11 +17,18 @@ pub view HammerBar() {
       </button>
     }
   </div>
-  <button class="primary" data-tip="Hammer the upper die" data-tip-keys="S" on.click={studio.order(:strike)}>
+  <button
+    class="primary"
+    data-tip="Hammer the upper die"
+    data-tip-keys="S"
+    on.click={studio.order(:strike)}
+  >
     <Icon name={icons.hammer}/>
     if studio.are_dies_changed { "Strike a new blank" } else { "Strike" }
   </button>
-  <button data-tip="Soften the metal again" data-tip-keys="H" on.click={studio.order(:anneal)}><Icon name={icons.flame}/>"Heat"</button>
+  <button data-tip="Soften the metal again" data-tip-keys="H" on.click={studio.order(:anneal)}>
+    <Icon name={icons.flame}/>"Heat"
+  </button>
 }
 
 pub view ApprenticeBar() {

@@ -29,7 +29,10 @@ pub data Look {
 }
 
 pub fn Look.of(trial: Trial) -> Look {
-  Look { color: light.color_of(trial.blank.alloy), thickness: relief.millimeters(trial.coin.opening) }
+  Look {
+    color: light.color_of(trial.blank.alloy),
+    thickness: relief.millimeters(trial.coin.opening),
+  }
 }
 
 // Where a point on the face is in the picture.

@@ -79,7 +79,13 @@ pub view BlankFields() {
       />
       <output>{thickness(@blank)}</output>
     </label>
-    <button data-tip="Put this coin in the tray, and start again" data-tip-keys="N" on.click={studio.order(:new_blank)}>"New blank"</button>
+    <button
+      data-tip="Put this coin in the tray, and start again"
+      data-tip-keys="N"
+      on.click={studio.order(:new_blank)}
+    >
+      "New blank"
+    </button>
   </section>
 }
 

@@ -127,7 +127,8 @@ fn Section.steel_color(self, x: F32, height: F32, upper: F32, lower: F32) -> Rgb
 // in a forging that has been sawn and etched, and arrowheads run along them during a blow.
 fn metal_color(column: Column, share: F32, look: Look) -> Rgb {
   fibers = noise(vec2(column.x * 9, share * 22))
-  shade = (0.3 + fibers * 0.2 + share * 0.25) / (1 + column.inside.hardness * 0.5)
+  sheen = smoothstep(-0.2, 1, share) * (0.65 + 0.35 * sin(column.x * 13 - share * 1.2))
+  shade = (0.16 + fibers * 0.09 + sheen * 0.55) / (1 + column.inside.hardness * 0.5)
   color = match look.lens {
     :pressure => stress.scale_color(column.inside.pressure) * (shade * 1.6)
     :hardness => stress.scale_color(column.inside.hardness) * (shade * 1.6)

@@ -18,7 +18,8 @@ pub fn Tray.new() -> Tray { Tray {} }
 // A blank that was never struck isn't worth keeping.
 pub fn Tray.keep(edit self, take trial: Trial) {
   if trial.blows == 0 { return }
-  filled = min(trial.coin.tally(:obverse).percent_filled(), trial.coin.tally(:reverse).percent_filled())
+  filled =
+    min(trial.coin.tally(:obverse).percent_filled(), trial.coin.tally(:reverse).percent_filled())
   ticket = Ticket { number: trial.number, blank: trial.blank, filled }
   @keepsakes.insert(0, Keepsake { ticket, trial })
   @keepsakes.truncate(capacity)

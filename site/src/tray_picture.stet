@@ -28,9 +28,15 @@ fn portray(edit frame: g.Frame, trial: Trial) -> g.Texture {
   pose = Pose { center: vec2(0.5, 0.48) * pixels, radius: pixels * 0.48, yaw: -0.1 }
   lamp = Lamp { at: vec3(-700, -600, 560), reach: 1, pixel_ratio: 1 }
   look = Look { ..Look.of(trial), lens: :gaps }
-  g.create_texture_by_drawing(pixels, pixels, transparent, sampler: g.Sampler { repeats: false }, (edit pass) => {
-    coin_picture.draw(edit pass, maps, :obverse, pose, look, lamp)
-  })
+  g.create_texture_by_drawing(
+    pixels,
+    pixels,
+    transparent,
+    sampler: g.Sampler { repeats: false },
+    (edit pass) => {
+      coin_picture.draw(edit pass, maps, :obverse, pose, look, lamp)
+    },
+  )
 }
 
 // The places run from right to left, as the captions do.
