@@ -7,11 +7,11 @@ import ./cell { Face }
 // The coin rolls over once it has been left alone for this many seconds.
 const patience: F32 = 14
 
-// `angle` leaves out the rocking, and `goal` is the whole number of turns that it's heading for.
+// `angle` leaves out the rocking. The coin always heads for an angle of 0.0, so whole turns are
+// added or taken off to send it the long way round.
 pub type Turntable {
   angle: F32 = 0,
   speed: F32 = 0,
-  goal: F32 = 0,
   is_held: Bool = false,
   left_alone: F32 = 0,
   phase: F32 = 0,
@@ -26,12 +26,12 @@ pub fn Turntable.drag(edit self, radians: F32) {
 }
 
 pub fn Turntable.release(edit self) {
-  if @is_held { @goal = round((@angle + @speed * 0.6) / tau) * tau }
+  if @is_held { @angle -= round((@angle + @speed * 0.6) / tau) * tau }
   @is_held = false
 }
 
 pub fn Turntable.roll_over(edit self) {
-  @goal += tau
+  @angle -= tau
   @left_alone = 0
 }
 
@@ -44,7 +44,7 @@ pub fn Turntable.step(edit self, seconds: F32, is_coin_in_use: Bool) {
     return
   }
 
-  wanted = ((@goal - @angle) * 1.6).clamp(-2.2, 2.2)
+  wanted = (@angle * -1.6).clamp(-2.2, 2.2)
   @speed += (wanted - @speed) * seconds * 3.5
   @angle += @speed * seconds
 }

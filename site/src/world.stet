@@ -112,6 +112,9 @@ fn World.lay_blank(edit self, settings: Settings) {
 pub fn World.step(edit self) {
   @ticks += 1
   @dies_forward = saturate(@dies_forward + (if @settings.is_engraving { 0.04 } else { -0.04 }))
+
+  // Whatever has left the middle of the bench can't hear that the pointer has let go of it.
+  if @settings.is_engraving { @turntable.release() } else { @engraver.lift() }
   @engraver.step(edit @shop)
   if @shop.job == :idle and not @engraver.is_cutting() { @start_work() }
 

@@ -1,5 +1,10 @@
-import ./blank { Blank }
+import random
+import shading { vec2 }
+import ./blank { Alloy, Blank }
+import ./carving { Tool }
+import ./engraver { Tip }
 import ./grid
+import ./motifs { Motif }
 
 pub fn run_for(edit world: World, seconds: F64) {
   for _ in 0..(seconds * 60.0).to_int_clamped() { world.step() }
@@ -92,4 +97,50 @@ test "the crown that a deep portrait starves does fill behind a shallow one" {
   }
 
   expect unfilled_between(world, :reverse, 0, 20) == 0
+}
+
+test "striking by a key while a tool is held lifts the tool" {
+  var world = World(Settings { is_engraving: true, tool: :gouge })
+  world.obey(:press(Tip { face: :obverse, at: vec2(0, 0) }))
+  world.obey(:strike)
+  run_for(edit world, 2.0)
+  expect world.readout.blows == 1 and world.shop.dies[0].dabs.size == 1
+}
+
+test "a coin that's being turned is let go when the dies come forward" {
+  var world = World()
+  world.obey(:turn(3.0))
+  world.obey(:set(Settings { is_engraving: true }))
+  run_for(edit world, 10.0)
+  expect world.turntable.showing(:obverse).0 == :obverse
+}
+
+fn random_order(edit dice: random.Rng, take settings: Settings) -> Order {
+  face = Face.all[dice.below(2)]
+  tip = Tip { face, at: vec2(F32(dice.below(300) - 150), F32(dice.below(300) - 150)) }
+  match dice.below(12) {
+    0 | 1 | 2 => return :strike
+    3 => return :anneal
+    4 => return :press(tip)
+    5 => return :point(tip)
+    6 => return :let_go
+    7 => return :undo
+    8 => settings.blank = Blank { alloy: Alloy.all[dice.below(3)], tenths: 8 + dice.below(25) }
+    9 => settings.designs[Int(face)].relief = 30 + dice.below(151)
+    10 => settings.designs[Int(face)].motif = Motif.all[dice.below(Motif.all.size)]
+    else => (settings.is_engraving, settings.tool) = (true, Tool.all[dice.below(Tool.all.size)])
+  }
+
+  :set(settings)
+}
+
+test "whatever a visitor does, and whenever, the weights add up to the blank's" {
+  set_time_limit(4m)
+  var dice = random.new(each(1, 2, 3)), world = World()
+  for _ in 0..80 {
+    world.obey(random_order(edit dice, world.settings))
+    for _ in 0..dice.below(70) { world.step() }
+    weights = world.readout.weights
+    expect weights.coin + weights.rim == weights.blank and weights.rim >= 0
+  }
 }
