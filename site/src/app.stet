@@ -7,7 +7,6 @@ import ./cell { Face }
 import ./order { Order }
 import ./panels { BlankFields, Ledger, TrayList }
 import ./sides { Side }
-import ./sound
 import ./studio
 
 const commands = [
@@ -22,13 +21,7 @@ view Page() {
 
   <main
     class="bench dark"
-    on.click={sound.wake()}
-    on.keydown={
-      if @listener.press(event, commands) is some(order) {
-        sound.wake()
-        studio.order(order)
-      }
-    }
+    on.keydown={if @listener.press(event, commands) is some(order) { studio.order(order) }}
   >
     <canvas aria-hidden="true" on.mount={await studio.play(element)}></canvas>
     <header>

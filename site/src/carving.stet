@@ -6,7 +6,7 @@ import ./plate { Plate }
 // A tool leaves a dab each time that it has moved by `spacing`. One that `digs` also leaves dabs
 // while it's held still. Distances are in a design's units.
 pub table Tool | label: Str | radius: F32 | spacing: F32 | digs: Bool | hint: Str {
-  graver       | "Graver"   | 2.4         | 0.6          | false      | "The graver cuts a fine line."
+  graver       | "Graver"   | 2.4         | 0.6          | false      | "Drag on either die to carve it. The graver cuts a fine line."
   gouge        | "Gouge"    | 15          | 3            | true       | "The gouge scoops a hollow, and digs deeper while you hold it."
   beads        | "Beads"    | 3.4         | 7.5          | false      | "The beading punch leaves a row of pellets."
   stars        | "Stars"    | 9           | 19           | false      | "The star punch leaves a star wherever you tap."

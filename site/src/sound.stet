@@ -7,9 +7,12 @@ const overtones: [F64; 4] = [1.0, 2.76, 5.4, 8.93]
 pub var is_on = true
 var audio: AudioContext? = none
 
-pub fn toggle() { @is_on = not @is_on }
+pub fn toggle() {
+  wake()
+  @is_on = not @is_on
+}
 
-// A browser only allows sound after a click or a key press, so the page calls this at each.
+// A browser only allows sound after a click or a key press, so call this from a handler of one.
 pub fn wake() {
   if @audio is none and window.supports("AudioContext") { @audio = AudioContext() }
 }

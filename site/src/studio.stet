@@ -28,9 +28,15 @@ var orders: List<Order> = []
 
 pub fn adjust(change: fn(edit Settings)) { change(edit @settings) }
 
-pub fn toggle_apprentice() { @has_apprentice = not @has_apprentice }
+pub fn toggle_apprentice() {
+  sound.wake()
+  @has_apprentice = not @has_apprentice
+}
 
-pub fn order(order: Order) { @orders.push(order) }
+pub fn order(order: Order) {
+  if order == :strike { sound.wake() }
+  @orders.push(order)
+}
 
 // A browser may take its GPU away, as after a long sleep, and then have none for a while.
 task find_gpu {
