@@ -16,7 +16,7 @@ const stiffness = 5
 
 // A cell gains one unit of hardness for each `work_per_hardness` of metal that's pushed out of it.
 const work_per_hardness = 4096
-const max_work = 8000 * work_per_hardness
+pub const max_work = 8000 * work_per_hardness
 
 // Any gap that's smaller than this is too small to see, and isn't marked.
 pub const visible_gap = 20_000
@@ -48,6 +48,7 @@ pub inline fn Cell.is_tight(self, opening: Thickness) -> Bool { @metal >= @room(
 
 pub inline fn Cell.hardness(self) -> Int {
   claim result >= @grain
+  claim (result == @grain) == (@work < work_per_hardness)
 
   @grain + @work / work_per_hardness
 }

@@ -1,6 +1,6 @@
 // The metal between the dies. Other modules can only change a Coin through these methods, so its
 // rules hold whatever they do.
-import ./cell { Cell, Face, Thickness, outflow }
+import ./cell { Cell, Face, Thickness, max_work, outflow }
 import ./grid { Axis, Run, Spot, cell_count }
 
 const runs: List<List<Run>> = Axis.all.map(grid.runs_along)
@@ -43,7 +43,7 @@ pub fn Coin.close(edit self, distance: Thickness) {
 pub fn Coin.sweep(edit self, axis: Axis, is_backward: Bool) {
   claim @blank_metal == old @blank_metal and @opening == old @opening
   claim if is_at_rest(old @cells, @opening) { @cells == old @cells }
-  claim every spot in 0..cell_count { is_same_but_harder((old @cells)[spot], @cells[spot]) }
+  claim every spot in 0..cell_count { is_no_softer((old @cells)[spot], @cells[spot]) }
 
   // A cell that has filled stays full.
   claim every spot in 0..cell_count {
@@ -68,7 +68,8 @@ spec fn is_at_rest(cells: [Cell], opening: Thickness) -> Bool {
   every cell in cells { cell.pressure(opening) <= cell.hardness() }
 }
 
-spec fn is_same_but_harder(before: Cell, after: Cell) -> Bool {
+// The dies and the grain are as they were, and the metal is no softer.
+spec fn is_no_softer(before: Cell, after: Cell) -> Bool {
   after == Cell { ..before, metal: after.metal, work: after.work } and after.work >= before.work
 }
 
@@ -84,7 +85,8 @@ fn Coin.exchange(edit self, a: Spot, b: Spot, is_diagonal: Bool) {
 inline fn Coin.push(edit self, from: Spot, to: Spot, is_diagonal: Bool) {
   spec giver = old @cells[from]
 
-  claim @cells[from].metal <= giver.metal
+  claim @cells[from].metal == giver.metal - outflow(giver, (old @cells)[to], @opening, is_diagonal)
+  claim @cells[from].work == min(giver.work + giver.metal - @cells[from].metal, max_work)
   claim @cells[from].metal + @cells[to].metal == giver.metal + old @cells[to].metal
   claim if giver.pressure(@opening) <= giver.hardness() { @cells == old @cells }
   claim every spot in 0..cell_count {
@@ -101,7 +103,8 @@ inline fn Coin.push(edit self, from: Spot, to: Spot, is_diagonal: Bool) {
 pub fn Coin.anneal(edit self, percent: u8) {
   require percent <= 100
   claim @blank_metal == old @blank_metal and @opening == old @opening
-  claim every spot in 0..cell_count { is_same_but_harder(@cells[spot], (old @cells)[spot]) }
+  claim every spot in 0..cell_count { is_no_softer(@cells[spot], (old @cells)[spot]) }
+  claim every spot in 0..cell_count { @cells[spot].metal == (old @cells)[spot].metal }
   claim if percent == 100 {
     every cell in @cells { cell.hardness() == cell.grain }
   }
@@ -130,6 +133,9 @@ pub fn Coin.shares(self) -> Shares {
 pub data Tally { details: Int, unfilled: Int }
 
 pub fn Coin.tally(self, face: Face) -> Tally {
+  claim (result.unfilled == 0) == (every cell in @cells { not cell.is_unfilled(face, @opening) })
+  claim 0 <= result.unfilled <= result.details
+
   Tally {
     details: @cells.count(cell => cell.is_detail(face)),
     unfilled: @cells.count(cell => cell.is_unfilled(face, @opening)),

@@ -41,6 +41,8 @@ pub fn Readout.of(trial: Trial) -> Readout {
 
 // The rim takes up the rounding, so that the figures add up as exactly as the metal does.
 fn weigh(trial: Trial) -> Weights {
+  claim result.coin + result.rim == result.blank
+
   shares = trial.coin.shares()
   coin = centigrams(trial, shares.coin)
   Weights {
