@@ -53,8 +53,10 @@ task find_gpu {
 
 // The world lives on the CPU, so only its scene has to be made again after the GPU is lost.
 pub fn play(canvas: HTMLCanvasElement) {
-  var world = World.under_way(), scene: Scene? = none
+  // Cutting the first dies takes a moment, so the page is shown before that begins.
   var last_frame = await Window.next_frame(), unspent = tick_ms / 2.0
+  await sleep(1ms)
+  var world = World.under_way(), scene: Scene? = none
   loop {
     now = await Window.next_frame()
 
