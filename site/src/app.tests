@@ -72,6 +72,12 @@ fn ledger(tab: BrowserTab) -> List<F64> {
   tab.texts(css(".ledger dd")).map(text => text.cut(' ').0.replace("%", "").to_float() else -1.0)
 }
 
+// The range of brightness along a short line that runs to the right.
+fn contrast_along(tab: BrowserTab, slot: Str, x: F64, y: F64) -> Int {
+  levels = List.filled_by(16, k => brightness(color_in(tab, slot, x + F64(k), y))).sorted()
+  levels[15] - levels[0]
+}
+
 test "blows fill the design and harden the metal, heat softens it, and the weights add up" {
   set_time_limit(8m)
   tab = open_workshop()
@@ -98,6 +104,10 @@ test "blows fill the design and harden the metal, heat softens it, and the weigh
     expect not is_blue(color_in(tab, slot, 0.0, 0.0))
     expect is_silver(color_in(tab, slot, 0.0, -104.0))
   }
+
+  // The lamp picks out the locks of her hair, and the field below her is smooth.
+  expect contrast_along(tab, ".large-obverse", -40.0, -35.0) > 200
+  expect contrast_along(tab, ".large-obverse", -10.0, 80.0) < 90
 }
 
 test "the blank can be another metal and another thickness" {
@@ -224,7 +234,7 @@ test "streaks show during a blow, and afterward the lenses show pressure and har
   develop(tab)
   (middle, edge) =
     (color_in(tab, ".large-obverse", 0.0, 10.0), color_in(tab, ".large-obverse", 0.0, -96.0))
-  expect is_orange(middle) and edge.b > edge.g + 30
+  expect is_orange(middle) and edge.b > 2 * edge.g
 
   // The metal that has flowed most is near the edge, and heat takes its hardness away.
   tab.click("Hardness")
@@ -241,11 +251,11 @@ fn count_streaks(tab: BrowserTab) -> Int {
     .count(color => color.r > color.b + 40)
 }
 
-// The colors down the middle of the section's slot, from its top.
-fn down_the_press(tab: BrowserTab) -> List<TestColor> {
+// The colors down the section's slot, from its top.
+fn down_the_press(tab: BrowserTab, across: F64 = 0.49) -> List<TestColor> {
   box = tab.bounding_box(css(".section"))
   List.filled_by(45, k => {
-    tab.color_at(css("canvas"), box.x + box.width / 2.0 - 6.0, box.y + box.height * F64(k) / 45.0)
+    tab.color_at(css("canvas"), box.x + box.width * across, box.y + box.height * F64(k) / 45.0)
   })
 }
 
@@ -278,6 +288,22 @@ test "the section shows the metal, the gaps where it's sliced, and the hammer" {
   wait(250ms)
   develop(tab)
   expect is_leather(down_the_press(tab)[9])
+}
+
+test "in the section the reverse lies underneath and mirrored, and pointers show where it's cut" {
+  set_time_limit(8m)
+  tab = open_workshop()
+  tab.click("Gold")
+  tab.type("Obverse picture", "plain")
+  tab.type("Reverse picture", "portrait")
+  point_in(tab, ".large-obverse", 0.0, 6.0)
+  develop(tab)
+
+  // Her knot of hair is on the left of the reverse, so it's on the right when seen from above.
+  knot = down_the_press(tab, across: 0.7)
+  expect (knot.find_where(is_blue) else 0) > (knot.find_last_where(is_gold) else 99)
+  expect not down_the_press(tab, across: 0.3).any(is_blue)
+  expect List.filled_by(14, k => color_in(tab, ".large-obverse", 116.0, F64(k))).any(is_gold)
 }
 
 test "the apprentice works until a visitor does, and comes back when he's called" {
