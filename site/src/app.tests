@@ -167,6 +167,7 @@ test "dragging turns the coin over, and it glows in the fire" {
   drag(tab, ".large-obverse", (-100.0, 0.0), (0.0, 0.0))
   develop(tab)
   expect is_leather(color_in(tab, ".large-obverse", -50.0, 0.0))
+  expect [-7.0, 7.0].all(x => color_in(tab, ".large-obverse", x, -40.0).b > 35)
   point_in(tab, ".large-obverse", 93.0, 0.0)
   develop(tab)
   expect is_silver(color_in(tab, ".large-obverse", 0.0, 0.0))

@@ -20,9 +20,16 @@ pub data Stress { flow: Vec2, pressure: F32, hardness: F32 }
 
 // `uv` is a place on a face, as that face reads.
 pub fn Stress.at(texture: g.Texture, face: Face, uv: Vec2) -> Stress {
-  flip = vec2(if face == :obverse { 1 } else { -1 }, 1)
-  texel = texture.sample((uv - 0.5) * flip + 0.5)
-  Stress { flow: texel.rg() * flip, pressure: texel.b, hardness: texel.a }
+  Stress.of(texture.sample((uv - 0.5) * flip(face) + 0.5), face)
+}
+
+fn Stress.of(texel: Rgba, face: Face) -> Stress {
+  Stress { flow: texel.rg() * flip(face), pressure: texel.b, hardness: texel.a }
+}
+
+// The texture is laid out as the obverse is, so the reverse sees it in a mirror.
+fn flip(face: Face) -> Vec2 {
+  vec2(if face == :obverse { 1 } else { -1 }, 1)
 }
 
 pub fn draw(edit frame: g.Frame, cells: gpu.Buffer<Cell>, opening: Thickness) -> g.Texture {

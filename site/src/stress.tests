@@ -14,3 +14,9 @@ test "during a blow the flow points into a hollow, and out toward the rim" {
   expect texel_at(coin.cells, 96, 96 - 32, coin.opening).g > 0.1
   expect texel_at(coin.cells, 2, 2, coin.opening) == transparent
 }
+
+test "what flows to the right on the obverse flows to the left on the reverse" {
+  texel = rgba(0.5, 0.25, 0, 0)
+  expect Stress.of(texel, :obverse).flow == vec2(0.5, 0.25)
+  expect Stress.of(texel, :reverse).flow == vec2(-0.5, 0.25)
+}
