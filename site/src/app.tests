@@ -1,53 +1,11 @@
-import test_tabs { BrowserTab, TestColor, css, open_blank_tab, open_tab, role, wait }
+import test_tabs { css, open_tab, role, wait }
+import ./helpers {
+  brightness, color_in, color_in_tray, contrast_along, count_streaks, develop, differs,
+  down_the_press, drag, is_blue, is_gold, is_leather, is_orange, is_silver, ledger, open_page,
+  open_workshop, patch_of, point_in, press,
+}
 
 with test_tabs
-
-// The GPU is drawn in software, which is slow, so it only draws when a test is about to look.
-fn open_page() -> BrowserTab {
-  tab = open_blank_tab()
-  tab.add_gpu()
-  tab.resize(1000, 700)
-  tab.set_gpu_drawing(false)
-  tab.visit("/")
-  wait(100ms)
-  tab
-}
-
-// Sends the apprentice away, and starts from a new blank.
-fn open_workshop() -> BrowserTab {
-  tab = open_page()
-  tab.click("New blank")
-  tab.click("Firm")
-  wait(50ms)
-  tab
-}
-
-fn develop(tab: BrowserTab) {
-  tab.set_gpu_drawing(true)
-  wait(34ms)
-  tab.set_gpu_drawing(false)
-}
-
-// The color at a place in a slot, in a design's units.
-fn color_in(tab: BrowserTab, slot: Str, x: F64, y: F64) -> TestColor {
-  box = tab.bounding_box(css(slot))
-  scale = min(box.width, box.height) / 240.0
-  tab.color_at(
-    css("canvas"),
-    box.x + box.width / 2.0 + x * scale,
-    box.y + box.height / 2.0 + y * scale,
-  )
-}
-
-fn point_in(tab: BrowserTab, slot: Str, x: F64, y: F64) {
-  box = tab.bounding_box(css(slot))
-  scale = min(box.width, box.height) / 240.0
-  tab.point_at(css(slot), box.width / 2.0 + x * scale, box.height / 2.0 + y * scale)
-}
-
-fn is_blue(color: TestColor) -> Bool { color.b > color.r + 40 }
-fn is_silver(color: TestColor) -> Bool { color.g > 60 and (color.r - color.b).abs() < 35 }
-fn is_leather(color: TestColor) -> Bool { color.b < color.r < 75 }
 
 test "a blank lies on the bench, with the design that it has yet to take marked on both faces" {
   set_time_limit(8m)
@@ -59,23 +17,6 @@ test "a blank lies on the bench, with the design that it has yet to take marked 
     expect is_leather(color_in(tab, slot, 0.0, -104.0))
     expect is_leather(color_in(tab, slot, 100.0, -100.0))
   }
-}
-
-fn press(tab: BrowserTab, button: Str, times: Int = 1) {
-  for _ in 0..times {
-    tab.click(button)
-    wait(if button == "Heat" { 3s } else { 1.5s })
-  }
-}
-
-fn ledger(tab: BrowserTab) -> List<F64> {
-  tab.texts(css(".ledger dd")).map(text => text.cut(' ').0.replace("%", "").to_float() else -1.0)
-}
-
-// The range of brightness along a short line that runs to the right.
-fn contrast_along(tab: BrowserTab, slot: Str, x: F64, y: F64) -> Int {
-  levels = List.filled_by(16, k => brightness(color_in(tab, slot, x + F64(k), y))).sorted()
-  levels[15] - levels[0]
 }
 
 test "blows fill the design and harden the metal, heat softens it, and the weights add up" {
@@ -122,17 +63,6 @@ test "the blank can be another metal and another thickness" {
   expect field.r > field.g > field.b + 30
 }
 
-fn brightness(color: TestColor) -> Int { color.r + color.g + color.b }
-
-// The brightness of three neighboring places, to compare with a later look.
-fn patch_of(tab: BrowserTab, slot: Str, x: F64, y: F64) -> List<Int> {
-  [-3.0, 0.0, 3.0].map(offset => brightness(color_in(tab, slot, x + offset, y)))
-}
-
-fn differs(a: [Int], b: [Int]) -> Bool {
-  List.filled_by(a.size, k => (a[k] - b[k]).abs()).sum() > 45
-}
-
 test "a die is the mirror image of its face, and each is recut by its own fields" {
   set_time_limit(8m)
   tab = open_workshop()
@@ -150,12 +80,6 @@ test "a die is the mirror image of its face, and each is recut by its own fields
   expect not differs(patch_of(tab, ".small-reverse", 13.0, -33.0), owl)
   expect not is_blue(color_in(tab, ".large-obverse", 0.0, 0.0))
   expect differs(patch_of(tab, ".small-reverse", 0.0, -79.0), letter)
-}
-
-fn drag(tab: BrowserTab, slot: Str, from: (F64, F64), to: (F64, F64)) {
-  point_in(tab, slot, from.0, from.1)
-  tab.pointer_down()
-  point_in(tab, slot, to.0, to.1)
 }
 
 test "dragging turns the coin over, and it glows in the fire" {
@@ -214,8 +138,6 @@ test "a cut in a die shows there, and comes out mirrored on the coin" {
   expect is_blue(color_in(tab, ".large-obverse", 0.0, 0.0))
 }
 
-fn is_orange(color: TestColor) -> Bool { color.r > color.b + 50 and color.r > 140 }
-
 test "streaks show during a blow, and afterward the lenses show pressure and hardness" {
   set_time_limit(8m)
   tab = open_workshop()
@@ -245,22 +167,6 @@ test "streaks show during a blow, and afterward the lenses show pressure and har
   develop(tab)
   expect not is_orange(color_in(tab, ".large-obverse", 0.0, 85.0))
 }
-
-fn count_streaks(tab: BrowserTab) -> Int {
-  List
-    .filled_by(60, k => color_in(tab, ".large-obverse", F64(k) * 2.0 - 60.0, 35.0))
-    .count(color => color.r > color.b + 40)
-}
-
-// The colors down the section's slot, from its top.
-fn down_the_press(tab: BrowserTab, across: F64 = 0.49) -> List<TestColor> {
-  box = tab.bounding_box(css(".section"))
-  List.filled_by(45, k => {
-    tab.color_at(css("canvas"), box.x + box.width * across, box.y + box.height * F64(k) / 45.0)
-  })
-}
-
-fn is_gold(color: TestColor) -> Bool { color.r > color.b + 60 and color.g > 90 }
 
 test "the section shows the metal, the gaps where it's sliced, and the hammer" {
   set_time_limit(8m)
@@ -323,12 +229,6 @@ test "the apprentice works until a visitor does, and comes back when he's called
   wait(2.5s)
   expect tab.texts(css(".ledger h2")) == ["1 blow, 0 heats"]
   expect tab.attribute("Silver", "aria-pressed") == "true"
-}
-
-// The color of the newest coin in the tray, or of the one that's `older` places before it.
-fn color_in_tray(tab: BrowserTab, older: F64 = 0.0) -> TestColor {
-  box = tab.bounding_box(css(".tray-slot"))
-  tab.color_at(css("canvas"), box.x + box.width * (3.5 - older) / 4.0, box.y + box.height * 0.78)
 }
 
 test "a struck coin goes to the tray, and everything comes back after the GPU is lost" {

@@ -1,0 +1,104 @@
+// How the page's tests open it, work it and look at its picture.
+import test_tabs { BrowserTab, TestColor, css, open_blank_tab, wait }
+
+// The GPU is drawn in software, which is slow, so it only draws when a test is about to look.
+pub fn open_page() -> BrowserTab {
+  tab = open_blank_tab()
+  tab.add_gpu()
+  tab.resize(1000, 700)
+  tab.set_gpu_drawing(false)
+  tab.visit("/")
+  wait(100ms)
+  tab
+}
+
+// Sends the apprentice away, and starts from a new blank.
+pub fn open_workshop() -> BrowserTab {
+  tab = open_page()
+  tab.click("New blank")
+  tab.click("Firm")
+  wait(50ms)
+  tab
+}
+
+pub fn develop(tab: BrowserTab) {
+  tab.set_gpu_drawing(true)
+  wait(34ms)
+  tab.set_gpu_drawing(false)
+}
+
+// The color at a place in a slot, in a design's units.
+pub fn color_in(tab: BrowserTab, slot: Str, x: F64, y: F64) -> TestColor {
+  box = tab.bounding_box(css(slot))
+  scale = min(box.width, box.height) / 240.0
+  tab.color_at(
+    css("canvas"),
+    box.x + box.width / 2.0 + x * scale,
+    box.y + box.height / 2.0 + y * scale,
+  )
+}
+
+pub fn point_in(tab: BrowserTab, slot: Str, x: F64, y: F64) {
+  box = tab.bounding_box(css(slot))
+  scale = min(box.width, box.height) / 240.0
+  tab.point_at(css(slot), box.width / 2.0 + x * scale, box.height / 2.0 + y * scale)
+}
+
+pub fn press(tab: BrowserTab, button: Str, times: Int = 1) {
+  for _ in 0..times {
+    tab.click(button)
+    wait(if button == "Heat" { 3s } else { 1.5s })
+  }
+}
+
+pub fn ledger(tab: BrowserTab) -> List<F64> {
+  tab.texts(css(".ledger dd")).map(text => text.cut(' ').0.replace("%", "").to_float() else -1.0)
+}
+
+// The range of brightness along a short line that runs to the right.
+pub fn contrast_along(tab: BrowserTab, slot: Str, x: F64, y: F64) -> Int {
+  levels = List.filled_by(16, k => brightness(color_in(tab, slot, x + F64(k), y))).sorted()
+  levels[15] - levels[0]
+}
+
+// The brightness of three neighboring places, to compare with a later look.
+pub fn patch_of(tab: BrowserTab, slot: Str, x: F64, y: F64) -> List<Int> {
+  [-3.0, 0.0, 3.0].map(offset => brightness(color_in(tab, slot, x + offset, y)))
+}
+
+pub fn differs(a: [Int], b: [Int]) -> Bool {
+  List.filled_by(a.size, k => (a[k] - b[k]).abs()).sum() > 45
+}
+
+pub fn drag(tab: BrowserTab, slot: Str, from: (F64, F64), to: (F64, F64)) {
+  point_in(tab, slot, from.0, from.1)
+  tab.pointer_down()
+  point_in(tab, slot, to.0, to.1)
+}
+
+pub fn count_streaks(tab: BrowserTab) -> Int {
+  List
+    .filled_by(60, k => color_in(tab, ".large-obverse", F64(k) * 2.0 - 60.0, 35.0))
+    .count(color => color.r > color.b + 40)
+}
+
+// The colors down the section's slot, from its top.
+pub fn down_the_press(tab: BrowserTab, across: F64 = 0.49) -> List<TestColor> {
+  box = tab.bounding_box(css(".section"))
+  List.filled_by(45, k => {
+    tab.color_at(css("canvas"), box.x + box.width * across, box.y + box.height * F64(k) / 45.0)
+  })
+}
+
+// The color of the newest coin in the tray, or of the one that's `older` places before it.
+pub fn color_in_tray(tab: BrowserTab, older: F64 = 0.0) -> TestColor {
+  box = tab.bounding_box(css(".tray-slot"))
+  tab.color_at(css("canvas"), box.x + box.width * (3.5 - older) / 4.0, box.y + box.height * 0.78)
+}
+
+pub fn is_blue(color: TestColor) -> Bool { color.b > color.r + 40 }
+pub fn is_silver(color: TestColor) -> Bool { color.g > 60 and (color.r - color.b).abs() < 35 }
+pub fn is_leather(color: TestColor) -> Bool { color.b < color.r < 75 }
+pub fn brightness(color: TestColor) -> Int { color.r + color.g + color.b }
+pub fn is_orange(color: TestColor) -> Bool { color.r > color.b + 50 and color.r > 140 }
+pub fn is_gold(color: TestColor) -> Bool { color.r > color.b + 60 and color.g > 90 }
