@@ -144,3 +144,38 @@ test "whatever a visitor does, and whenever, the weights add up to the blank's" 
     expect weights.coin + weights.rim == weights.blank and weights.rim >= 0
   }
 }
+
+fn do_job(edit world: World, order: Order) {
+  world.obey(order)
+  world.step()
+  while world.shop.job != :idle { world.step() }
+}
+
+// A round is three blows and a heat.
+fn do_rounds(edit world: World, rounds: Int) {
+  for _ in 0..rounds {
+    for order in [Order.strike, :strike, :strike, :anneal] { do_job(edit world, order) }
+  }
+}
+
+// A newly opened page, on which a visitor has chosen a gold blank.
+fn with_gold(tenths: blank.Tenths = 24) -> World {
+  var world = World.under_way()
+  world.obey(:set(Settings { ..world.settings, blank: Blank { alloy: :gold, tenths } }))
+  world
+}
+
+fn field_of(world: World) -> Text { (F64(world.readout.field) / 1e6).to_fixed(2) }
+
+test "34.20 g of gold stops the dies at 1.42 mm, however long it's struck and heated" {
+  set_time_limit(2m)
+  var world = with_gold()
+  do_rounds(edit world, 4)
+  for _ in 0..6 { do_job(edit world, :strike) }
+  expect field_of(world) == "1.42" and world.readout.filled == [100, 100]
+  expect world.readout.weights.coin + world.readout.weights.rim == 3420
+
+  stop = world.readout.field
+  do_rounds(edit world, 2)
+  expect world.readout.field == stop
+}
