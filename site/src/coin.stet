@@ -17,8 +17,21 @@ pub type Coin {
 } where cells.size == cell_count
   // No metal is ever made or lost.
   claim @cells.sum(metal_in) == @blank_metal
+  // There's always space for all of it, though a single cell may have more than its room.
+  claim space_between(@cells, @opening) >= @blank_metal
 
 fn metal_in(cell: Cell) -> Int { cell.metal }
+
+// All the space inside the collar, with both engravings, when the fields are `opening` apart.
+spec fn space_between(cells: [Cell], opening: Int) -> Int {
+  range_list(0, cell_count).sum(spot => {
+    if grid.is_within(spot, grid.collar_radius) {
+      opening + cells[spot].obverse + cells[spot].reverse
+    } else {
+      0
+    }
+  })
+}
 
 // The dies begin by resting on the thickest part of the blank.
 pub fn Coin.new(take blank: List<Cell>) -> Coin {
