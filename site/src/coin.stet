@@ -9,22 +9,24 @@ const runs: List<List<Run>> = Axis.all.map(grid.runs_along)
 pub const min_opening = 400_000
 
 // `opening` is the distance between the flat fields of the dies, and `blank_metal` is how much
-// metal there was before the first blow.
+// metal there was before the first blow. `packed_opening` is the least opening with space for it.
 pub type Coin {
   pub readonly cells: List<Cell>,
   pub readonly opening: Thickness,
   pub readonly blank_metal: Int,
+  pub readonly packed_opening: Thickness,
 } where cells.size == cell_count
   // No metal is ever made or lost.
   claim @cells.sum(metal_in) == @blank_metal
   // There's always space for all of it, though a single cell may have more than its room.
   claim space_between(@cells, @opening) >= @blank_metal
+  claim is_just_enough(@packed_opening, @cells, @blank_metal)
 
 fn metal_in(cell: Cell) -> Int { cell.metal }
 
 // All the space inside the collar, with both engravings, when the fields are `opening` apart.
 spec fn space_between(cells: [Cell], opening: Int) -> Int {
-  range_list(0, cell_count).sum(spot => {
+  range_list(0, cells.size).sum(spot => {
     if grid.is_within(spot, grid.collar_radius) {
       opening + cells[spot].obverse + cells[spot].reverse
     } else {
@@ -33,22 +35,57 @@ spec fn space_between(cells: [Cell], opening: Int) -> Int {
   })
 }
 
+spec fn is_just_enough(least: Thickness, cells: [Cell], metal: Int) -> Bool {
+  every opening: Thickness {
+    (space_between(cells, opening) >= metal) == (opening >= least)
+  }
+}
+
+// What the engravings can't hold has to lie between the fields, spread over the whole collar.
+fn opening_to_hold(metal: Int, cells: [Cell]) -> Thickness {
+  require cells.size == cell_count
+  claim is_just_enough(result, cells, metal)
+
+  var area = 0, engraved = 0
+  for spot, cell in cells {
+    invariant area >= 0
+    invariant every opening: Thickness {
+      space_between(cells[..spot], opening) == area * opening + engraved
+    }
+
+    if not grid.is_within(spot, grid.collar_radius) { continue }
+    area += 1
+    engraved += cell.obverse + cell.reverse
+  }
+
+  max(metal - engraved, 0).ceil_div(area)
+}
+
 // The dies begin by resting on the thickest part of the blank.
 pub fn Coin.new(take blank: List<Cell>) -> Coin {
   require blank.size == cell_count
   claim result.cells == blank and result.blank_metal == blank.sum(metal_in)
 
-  var opening: Thickness = 0
+  blank_metal = blank.sum(metal_in)
+  packed_opening = opening_to_hold(blank_metal, blank)
+  var opening = packed_opening
   for cell in blank { opening = max(opening, cell.metal) }
-  Coin { blank_metal: blank.sum(metal_in), cells: blank, opening }
+  Coin { cells: blank, opening, blank_metal, packed_opening }
 }
 
 // Closing the dies raises the pressure, but moves nothing by itself.
 pub fn Coin.close(edit self, distance: Thickness) {
   claim identical(self, Coin { ..old self, opening: @opening })
   claim @opening <= old @opening
+  claim @opening >= min(old @opening, min_opening)
 
-  @opening = max(@opening - distance, min(@opening, min_opening))
+  // They go the whole distance, unless they reach their stop or the metal leaves them no space.
+  claim @opening >= old @opening - distance
+  claim if @opening > old @opening - distance {
+    @opening <= min_opening or space_between(@cells, @opening - 1) < @blank_metal
+  }
+
+  @opening = max(@opening - distance, min(@opening, max(min_opening, @packed_opening)))
 }
 
 // Lets metal pass between every pair of neighbors along an axis. Metal travels more easily in the

@@ -1,9 +1,15 @@
-import ./cell { millimeter }
+import math { pi }
+import ./blank { Blank, Tenths }
+import ./cell { Depth, millimeter }
 
-// A blank of 2 mm between dies that are flat, apart from a round hollow in the obverse.
-pub fn sample(hollow: cell.Depth = 0, grain: cell.Grain = 1000) -> Coin {
+// A blank between dies that are flat, apart from a round hollow in the obverse.
+pub fn sample(
+  hollow: Depth = 0,
+  grain: cell.Grain = 1000,
+  metal: Thickness = 2 * millimeter,
+) -> Coin {
   Coin(List.filled_by(cell_count, spot => Cell {
-    metal: if grid.is_within(spot, grid.blank_radius) { 2 * millimeter } else { 0 },
+    metal: if grid.is_within(spot, grid.blank_radius) { metal } else { 0 },
     obverse: if grid.is_within(spot, 8) { hollow } else { 0 },
     grain,
   }))
@@ -37,7 +43,7 @@ test "a touch that's too light to pass the metal's hardness moves nothing" {
 test "metal is squeezed out into a rim, evenly all round, and stays inside the collar" {
   var coin = sample()
   expect coin.shares().rim == 0
-  squeeze(edit coin, 1_200_000, 40)
+  squeeze(edit coin, 650_000, 120)
   expect coin.shares().rim > coin.blank_metal / 10
   expect coin.shares().coin + coin.shares().rim == sample().cells.sum(cell => cell.metal)
   for spot, cell in coin.cells {
@@ -60,7 +66,36 @@ test "flowing hardens the metal, and heat softens it without moving any" {
 }
 
 test "the dies stop before they meet" {
-  var coin = sample()
+  var coin = sample(metal: 500_000)
   coin.close(5 * millimeter)
   expect coin.opening == min_opening
+}
+
+// A round recess with a flat bottom. Its radius is in cells, and may be wider than the collar.
+data Recess { radius: u8, depth: Depth }
+
+fn Recess.depths(self) -> List<Depth> {
+  List.filled_by(cell_count, spot => if grid.is_within(spot, @radius) { @depth } else { 0 })
+}
+
+fn area_within(radius: F64) -> F64 { pi * radius * radius }
+
+// The part that's inside the collar, in cubic millimeters.
+fn Recess.volume(self) -> F64 {
+  area_within(min(F64(@radius) * 0.2, 18.8)) * F64(@depth) / 1e6
+}
+
+test "the dies stop where plain geometry says that the collar is full" (
+  tenths: Tenths,
+  above: Recess,
+  below: Recess,
+  seed: u16,
+) {
+  blank = Blank { alloy: :gold, tenths }
+  var coin = blank.place(above.depths(), below.depths(), seed)
+  expect coin.opening == blank.thickness()
+
+  coin.close(5 * millimeter)
+  between_fields = blank.grams(coin.blank_metal) / 0.0193 - above.volume() - below.volume()
+  expect (F64(coin.opening) / 1e6 - max(between_fields / area_within(18.8), 0.4)).abs() < 0.01
 }

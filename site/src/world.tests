@@ -64,6 +64,7 @@ fn unfilled_between(world: World, face: Face, inner: u8, outer: u8) -> Int {
 test "each lesson turns out as the apprentice says, twice over" {
   set_time_limit(8m)
   var world = World.under_way()
+  expect (world.readout.blows, field_of(world), world.readout.filled) == (3, "1.91", [70, 66])
   for _ in 0..2 {
     watch_lesson(edit world, 0)
     expect world.readout.filled == [100, 100]
@@ -178,4 +179,49 @@ test "34.20 g of gold stops the dies at 1.42 mm, however long it's struck and he
   stop = world.readout.field
   do_rounds(edit world, 2)
   expect world.readout.field == stop
+}
+
+test "a thicker blank stops the dies sooner" {
+  set_time_limit(2m)
+  var world = with_gold(tenths: 32)
+  do_rounds(edit world, 8)
+  expect field_of(world) is "1.94" | "1.95"
+}
+
+test "a blank that leaves them space still lets the dies reach their stop" {
+  set_time_limit(2m)
+  var world = with_gold(tenths: 8)
+  do_rounds(edit world, 3)
+  expect (world.readout.field, world.advice) == (400_000, :thin)
+}
+
+// In cubic millimeters.
+fn engraved_volume(world: World) -> F64 {
+  var depths = 0.0
+  for depth in world.shop.dies[1].steel.depths { depths += F64(depth) }
+  depths * (0.2 / 3.0).powi(2)
+}
+
+test "a hollow that's scooped by hand lets the dies close further, by what it holds" {
+  set_time_limit(2m)
+  var plain = with_gold(), scooped = with_gold()
+  scooped.obey(:set(Settings { ..scooped.settings, is_engraving: true, tool: :gouge }))
+  scooped.obey(:press(Tip { face: :reverse, at: vec2(-55, -30) }))
+  for k in 0..8 {
+    scooped.obey(:point(Tip {
+      face: :reverse,
+      at: vec2(-55 + F32(k), if k % 2 == 0 { 30 } else { -30 }),
+    }))
+  }
+
+  scooped.obey(:let_go)
+  hollow = engraved_volume(scooped) - engraved_volume(plain)
+  expect hollow > 15.0
+
+  // The changed die gets a new blank, so the other coin needs one for their outlines to match.
+  scooped.step()
+  plain.obey(:new_blank)
+  do_rounds(edit plain, 6)
+  do_rounds(edit scooped, 6)
+  expect (F64(plain.readout.field - scooped.readout.field) / 1e6 - hollow / 1111.0).abs() < 0.0001
 }
