@@ -10,17 +10,32 @@ pub table Advice | words: Str {
   hard           | "The blows have hardened the metal, and the hammer is bouncing off. Heat it."
   weak           | "The metal is soft, but it's too thin to give way to this swing. Swing harder."
   thin           | "The blank is too thin to give any more. Try a thicker one, or cut the dies less deep."
+  packed         | "The dies can close no further, since the metal needs all the space between them. Try shallower dies."
   full           | "Every detail has filled, on both faces. Drag the coin to turn it in the light."
 }
+
+// Whether it says that there's no more to be done with this blank and these dies.
+pub fn Advice.is_final(self) -> Bool { self is :thin | :packed | :full }
 
 // Heating isn't worth it until the hardness has passed this percentage.
 const worth_heating = 112
 
 pub fn advise(readout: Readout, swing: Swing) -> Advice {
+  spec is_stopped = readout.is_packed or readout.field <= min_opening
+  spec has_blue = readout.filled != [100, 100]
+
   claim if result == :full { readout.filled == [100, 100] }
+  claim (result == :packed) == (readout.blows != 0 and has_blue and readout.is_packed)
+
+  // Nobody is sent to do what can't help.
+  claim if readout.blows != 0 and is_stopped { result.is_final() }
+  claim if result is :flowing | :starved { not swing.is_spent_against(readout.resistance) }
+  claim if result == :hard { readout.hardness > 100 }
+  claim if result == :weak { swing != :heavy }
 
   if readout.blows == 0 { return :fresh }
   if readout.filled == [100, 100] { return :full }
+  if readout.is_packed { return :packed }
   if readout.field <= min_opening { return :thin }
   if not swing.is_spent_against(readout.resistance) {
     return if readout.is_starved { :starved } else { :flowing }

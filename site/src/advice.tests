@@ -16,3 +16,16 @@ test "a coin isn't finished until both faces are" {
 test "dies that have reached their stop can't be driven further" {
   expect advise(Readout { ..half_struck, field: min_opening }, :heavy) == :thin
 }
+
+test "dies that the metal has stopped call for no more blows, heat or harder swings" {
+  packed = Readout {
+    ..half_struck,
+    is_packed: true,
+    hardness: each(100, 180),
+    resistance: each(3000, 9000),
+  }
+
+  swing = each(Swing.all)
+  expect advise(packed, swing) == :packed
+  expect advise(Readout { ..packed, filled: [100, 100] }, swing) == :full
+}

@@ -2,7 +2,7 @@ import test_tabs { css, open_tab, role, wait }
 import ./helpers {
   brightness, color_in, color_in_tray, contrast_along, count_streaks, develop, differs,
   down_the_press, drag, is_blue, is_gold, is_leather, is_orange, is_silver, ledger, open_page,
-  open_workshop, patch_of, point_in, press,
+  open_workshop, patch_of, play_rounds, point_in, press,
 }
 
 with test_tabs
@@ -211,6 +211,49 @@ test "in the section the reverse lies underneath and mirrored, and pointers show
   expect (knot.find_where(is_blue) else 0) > (knot.find_last_where(is_gold) else 99)
   expect not down_the_press(tab, across: 0.3).any(is_blue)
   expect List.filled_by(14, k => color_in(tab, ".large-obverse", 116.0, F64(k))).any(is_gold)
+}
+
+test "Field, the slice and the edge all show the thickness at which the metal stopped the dies" {
+  set_time_limit(8m)
+  tab = open_page()
+  tab.click("Gold")
+  play_rounds(tab, 4)
+  press(tab, "Strike", 6)
+  expect ledger(tab)[1..] == [1.42, 26.25, 7.95, 34.2]
+  expect tab.texts(css("figcaption")) == ["Obverse 100% filled", "Reverse 100% filled"]
+
+  // This slice is through the bare fields, and the colors down it are 0.142 mm apart.
+  point_in(tab, ".large-obverse", 0.0, 80.0)
+  develop(tab)
+  expect down_the_press(tab).count(is_gold) == 10
+
+  play_rounds(tab, 2)
+  develop(tab)
+  expect ledger(tab)[1] == 1.42 and down_the_press(tab).count(is_gold) == 10
+
+  // The lens turns the face violet, and leaves the edge gold. 1.42 mm is 8.9 of a design's units.
+  tab.click("Hardness")
+  drag(tab, ".large-obverse", (-100.0, 0.0), (-6.0, 0.0))
+  develop(tab)
+  across = List.filled_by(40, k => color_in(tab, ".large-obverse", F64(-k), -20.0))
+  expect 8 <= across.count(color => color.g > 2 * color.b) <= 9
+}
+
+test "dies that are too deep for their blank stop with blue showing, and the advice says so" {
+  set_time_limit(8m)
+  tab = open_page()
+  tab.click("New blank")
+  tab.type("Obverse depth", "180")
+  tab.type("Reverse depth", "180")
+  play_rounds(tab, 6)
+  expect ledger(tab)[1] == 1.28
+  expect tab.has_text(css(".words"), "The dies can close no further")
+  expect tab.has_text(css(".words"), "Try shallower dies")
+
+  develop(tab)
+  expect is_blue(color_in(tab, ".large-obverse", 0.0, -25.0))
+  expect is_blue(color_in(tab, ".large-reverse", 0.0, -25.0))
+  expect down_the_press(tab).any(is_blue)
 }
 
 test "the apprentice works until a visitor does, and comes back when he's called" {

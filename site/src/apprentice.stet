@@ -77,7 +77,7 @@ fn Apprentice.punch(edit self, star: Int) -> List<Order> {
 }
 
 fn Apprentice.work(edit self, readout: Readout, advice: Advice) -> List<Order> {
-  if advice is :full | :thin or readout.blows >= @lesson().most_blows {
+  if advice.is_final() or readout.blows >= @lesson().most_blows {
     (@stage, @pause) = (:admiring, to_admire)
     return [:roll_over]
   }

@@ -88,6 +88,13 @@ pub fn Coin.close(edit self, distance: Thickness) {
   @opening = max(@opening - distance, min(@opening, max(min_opening, @packed_opening)))
 }
 
+// Whether the dies can close no further without leaving too little space for the metal.
+pub fn Coin.is_packed(self) -> Bool {
+  claim if @opening > 0 { result == (space_between(@cells, @opening - 1) < @blank_metal) }
+
+  @opening == @packed_opening
+}
+
 // Lets metal pass between every pair of neighbors along an axis. Metal travels more easily in the
 // direction of a sweep, so callers take turns at going backward.
 pub fn Coin.sweep(edit self, axis: Axis, is_backward: Bool) {

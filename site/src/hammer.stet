@@ -1,6 +1,6 @@
 // A blow of the hammer, in slow motion.
 import ./cell { Thickness, millimeter }
-import ./coin { Coin }
+import ./coin { Coin, min_opening }
 import ./grid { Axis }
 
 // `force` is in the units of `resistance`.
@@ -45,6 +45,12 @@ pub fn Swing.is_spent_against(self, resistance: Size) -> Bool {
 // Plays one of a blow's ticks, which count from 0.
 pub fn Swing.drive(self, edit coin: Coin, tick: Size) {
   claim coin.blank_metal == old coin.blank_metal
+  claim coin.opening <= old coin.opening
+
+  // Unless the dies have stopped, a swing that isn't spent closes them from its first tick.
+  claim if tick == 0 and not @is_spent_against(resistance(old coin)) {
+    coin.opening < old coin.opening or (old coin).is_packed() or old coin.opening <= min_opening
+  }
 
   if tick < closing_ticks { coin.close(travel(@force, resistance(coin))) }
   for round in 0..rounds_per_tick {

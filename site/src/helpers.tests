@@ -51,6 +51,13 @@ pub fn press(tab: BrowserTab, button: Str, times: Int = 1) {
   }
 }
 
+pub fn play_rounds(tab: BrowserTab, rounds: Int) {
+  for _ in 0..rounds {
+    press(tab, "Strike", 3)
+    press(tab, "Heat")
+  }
+}
+
 pub fn ledger(tab: BrowserTab) -> List<F64> {
   tab.texts(css(".ledger dd")).map(text => text.cut(' ').0.replace("%", "").to_float() else -1.0)
 }

@@ -11,13 +11,15 @@ const deep_cut = 180_000
 pub data Weights { coin: Int = 0, rim: Int = 0, blank: Int = 0 }
 
 // `filled` is a percentage for each face, and `hardness` is a percentage of the annealed metal's.
-// `field` is the distance between the dies, in nanometers.
+// `field` is the distance between the dies, in nanometers. `is_packed` is whether the metal needs
+// all the space between them.
 pub data Readout {
   filled: [Int; 2] = [0, 0],
   weights: Weights = Weights {},
   hardness: Int = 100,
   field: Int = 0,
   resistance: Size = 0,
+  is_packed: Bool = false,
   is_starved: Bool = false,
   blows: Int = 0,
   anneals: Int = 0,
@@ -33,6 +35,7 @@ pub fn Readout.of(trial: Trial) -> Readout {
     hardness: hardness_of(trial.coin),
     field: trial.coin.opening,
     resistance: hammer.resistance(trial.coin),
+    is_packed: trial.coin.is_packed(),
     is_starved: is_starved(trial.coin),
     blows: trial.blows,
     anneals: trial.anneals,
