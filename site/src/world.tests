@@ -2,8 +2,10 @@ import random
 import shading { vec2 }
 import ./blank { Alloy, Blank }
 import ./carving { Tool }
+import ./die { Design }
 import ./engraver { Tip }
 import ./grid
+import ./hammer { Swing }
 import ./motifs { Motif }
 
 pub fn run_for(edit world: World, seconds: F64) {
@@ -224,4 +226,51 @@ test "a hollow that's scooped by hand lets the dies close further, by what it ho
   do_rounds(edit plain, 6)
   do_rounds(edit scooped, 6)
   expect (F64(plain.readout.field - scooped.readout.field) / 1e6 - hollow / 1111.0).abs() < 0.0001
+}
+
+// Does what the words above the bench say, and returns false if they ask for nothing more.
+fn follow_advice(edit world: World) -> Bool {
+  words = world.words()
+  if words.contains("Strike") {
+    before = world.readout.field
+    do_job(edit world, :strike)
+
+    // Only the first blow, which is advised before the swing is judged, may bounce off.
+    expect world.readout.field < before or world.readout.blows == 1
+  } else if words.contains("Heat it") {
+    do_job(edit world, :anneal)
+  } else if words.contains("Swing harder") {
+    do_job(edit world, :set(Settings {
+      ..world.settings,
+      swing: Swing.all[Int(world.settings.swing) + 1],
+    }))
+  } else {
+    return false
+  }
+
+  true
+}
+
+test "doing what the advice says ends in a full coin, or in advice to change the blank or the dies" (
+  blank: Blank,
+  swing: Swing,
+  above: Design,
+  below: Design,
+) {
+  set_time_limit(4m)
+  var world = World(Settings { designs: [above, below], blank, swing }), steps = 0
+  while follow_advice(edit world) {
+    steps += 1
+    expect steps < 100
+  }
+
+  expect world.readout.filled == [100, 100] or world.advice is :thin | :packed
+}
+
+test "the advice says what to do next while one face starves the other" {
+  var world = World.under_way()
+  world.call_apprentice(false)
+  world.step()
+  expect world.advice == :starved
+  expect follow_advice(edit world)
 }
