@@ -6,7 +6,7 @@ import ./readout { Readout }
 pub table Advice | words: Str {
   fresh          | "Blue marks each detail that the metal has yet to fill. Strike the blank, or carve the dies first."
   flowing        | "Each blow squeezes metal from the tight, flat fields into the roomier hollows. Strike again."
-  starved        | "Most of what's left is where both dies are deep. The two faces have to share the same metal there."
+  starved        | "Most of what's left is where both dies are deep. The two faces share the metal there. Strike again."
   hard           | "The blows have hardened the metal, and the hammer is bouncing off. Heat it."
   weak           | "The metal is soft, but it's too thin to give way to this swing. Swing harder."
   thin           | "The blank is too thin to give any more. Try a thicker one, or cut the dies less deep."

@@ -90,7 +90,9 @@ pub fn Coin.close(edit self, distance: Thickness) {
 
 // Whether the dies can close no further without leaving too little space for the metal.
 pub fn Coin.is_packed(self) -> Bool {
-  claim if @opening > 0 { result == (space_between(@cells, @opening - 1) < @blank_metal) }
+  claim if @opening > 0 {
+    result == (space_between(@cells, @opening - 1) < @blank_metal)
+  }
 
   @opening == @packed_opening
 }

@@ -257,7 +257,7 @@ test "doing what the advice says ends in a full coin, or in advice to change the
   above: Design,
   below: Design,
 ) {
-  set_time_limit(4m)
+  set_time_limit(8m)
   var world = World(Settings { designs: [above, below], blank, swing }), steps = 0
   while follow_advice(edit world) {
     steps += 1
