@@ -43,7 +43,7 @@ pub fn World.under_way() -> World {
     world.shop.finish()
   }
 
-  world.readout = Readout.of(world.shop.trial)
+  world.take_stock()
   world.apprentice = Apprentice.at_work()
   world
 }
@@ -82,6 +82,7 @@ fn World.adjust(edit self, settings: Settings) {
   for face in Face.all { @shop.recut(face, settings.designs[Int(face)]) }
   if settings.blank != @settings.blank { @lay_blank(settings) }
   @settings = settings
+  if @shop.job == :idle { @advice = advise(@readout, @settings.swing) }
 }
 
 fn World.carry_out(edit self, order: Order) {
@@ -106,7 +107,13 @@ fn World.carry_out(edit self, order: Order) {
 fn World.lay_blank(edit self, settings: Settings) {
   @shop.new_blank(settings.blank)
   @waiting = none
+  @take_stock()
+}
+
+// Advice waits for the end of a blow, so that it doesn't flicker.
+fn World.take_stock(edit self) {
   @readout = Readout.of(@shop.trial)
+  if @shop.job == :idle { @advice = advise(@readout, @settings.swing) }
 }
 
 pub fn World.step(edit self) {
@@ -122,10 +129,7 @@ pub fn World.step(edit self) {
   was_busy = @shop.job != :idle
   @shop.step()
   @turntable.step(1.0 / ticks_per_second, is_coin_in_use: was_busy)
-  if was_busy and @shop.tick % 6 == 0 { @readout = Readout.of(@shop.trial) }
-
-  // Advice waits for the end of a blow, so that it doesn't flicker.
-  if @shop.job == :idle { @advice = advise(@readout, @settings.swing) }
+  if was_busy and @shop.tick % 6 == 0 { @take_stock() }
 }
 
 fn World.start_work(edit self) {
@@ -136,11 +140,14 @@ fn World.start_work(edit self) {
 
   @shop.swing = @settings.swing
   order = @waiting.take()
-  if order == :strike { @shop.strike() }
   if order == :anneal { @shop.anneal() }
 
-  // A blank that hasn't been struck loses nothing by being laid on the new dies.
-  if @shop.job == :idle and @shop.are_dies_changed and @shop.trial.blows == 0 {
+  // Changed dies get a new blank before a blow, or at once if the old one hasn't been struck.
+  if @shop.job == :idle
+      and @shop.are_dies_changed
+      and (order == :strike or @shop.trial.blows == 0) {
     @lay_blank(copy @settings)
   }
+
+  if order == :strike { @shop.strike() }
 }

@@ -8,6 +8,8 @@ import ./grid
 import ./hammer { Swing }
 import ./motifs { Motif }
 
+const bare = Design { motif: :plain, legend: "" }
+
 pub fn run_for(edit world: World, seconds: F64) {
   for _ in 0..(seconds * 60.0).to_int_clamped() { world.step() }
 }
@@ -38,6 +40,36 @@ test "a blank that hasn't been struck follows the dies" {
   world.obey(:set(settings))
   world.step()
   expect world.shop.trial.coin.cells[96 * 192 + 96].obverse == 0
+}
+
+test "a blow on changed dies shows nothing of the last coin, even for a tick" {
+  set_time_limit(2m)
+  var world = World(Settings { designs: [bare, bare], swing: :heavy })
+  do_rounds(edit world, 1)
+  expect world.words().starts_with("Every detail has filled")
+
+  world.obey(:set(Settings { swing: :heavy }))
+  world.obey(:strike)
+  world.step()
+  expect (world.readout.blows, world.readout.field, world.readout.filled) == (0, 2_400_000, [0, 0])
+  while world.shop.job != :idle {
+    expect world.words().starts_with("Blue marks each detail")
+    world.step()
+  }
+}
+
+test "the advice follows a new blank or another swing at once, even if a blow comes next" {
+  blank = Blank { alloy: :bronze, tenths: 8 }
+  var world = World(Settings { designs: [bare, bare], blank, swing: :light })
+  do_job(edit world, :strike)
+  expect world.advice == :weak
+  world.obey(:set(Settings { ..world.settings, swing: :heavy }))
+  expect world.advice == :flowing
+  world.obey(:new_blank)
+  expect world.advice == :fresh
+  world.obey(:strike)
+  run_for(edit world, 1.0)
+  expect world.advice == :fresh
 }
 
 // Lets the apprentice work until he has something to say about the result.
@@ -270,6 +302,7 @@ test "doing what the advice says ends in a full coin, or in advice to change the
 test "the advice says what to do next while one face starves the other" {
   var world = World.under_way()
   world.call_apprentice(false)
+  expect world.advice == :starved
   world.step()
   expect world.advice == :starved
   expect follow_advice(edit world)
