@@ -26,11 +26,20 @@ pub fn Blank.grams(self, metal: Int) -> F64 {
 // by hand, so each `seed` gives another outline and another grain.
 pub fn Blank.place(self, obverse: [Depth], reverse: [Depth], seed: u16) -> Coin {
   Coin(List.filled_by(cell_count, spot => Cell {
-    metal: (F32(@thickness()) * cover_at(spot, seed)).to_int_clamped(0, @thickness()),
+    metal: @metal_at(spot, seed),
     obverse: obverse[spot],
     reverse: reverse[spot],
     grain: grain_at(spot, seed, @alloy),
   }))
+}
+
+// A blank lies wholly under the design, so it has no rim until it's struck.
+fn Blank.metal_at(self, spot: Spot, seed: u16) -> Thickness {
+  claim result <= @thickness()
+  claim if result > 0 { grid.is_within(spot, grid.design_radius) }
+
+  if not grid.is_within(spot, grid.design_radius) { return 0 }
+  (F32(@thickness()) * cover_at(spot, seed)).to_int_clamped(0, @thickness())
 }
 
 fn from_middle(spot: Spot) -> s.Vec2 {

@@ -18,11 +18,19 @@ pub type Coin {
 } where cells.size == cell_count
   // No metal is ever made or lost.
   claim @cells.sum(metal_in) == @blank_metal
+  // None of it ever gets past the collar.
+  claim is_inside_collar(@cells)
   // There's always space for all of it, though a single cell may have more than its room.
   claim space_between(@cells, @opening) >= @blank_metal
   claim is_just_enough(@packed_opening, @cells, @blank_metal)
 
 fn metal_in(cell: Cell) -> Int { cell.metal }
+
+spec fn is_inside_collar(cells: [Cell]) -> Bool {
+  cells.size == cell_count and every spot in 0..cell_count {
+    grid.is_within(spot, grid.collar_radius) or cells[spot].metal == 0
+  }
+}
 
 // All the space inside the collar, with both engravings, when the fields are `opening` apart.
 spec fn space_between(cells: [Cell], opening: Int) -> Int {
@@ -64,6 +72,7 @@ fn opening_to_hold(metal: Int, cells: [Cell]) -> Thickness {
 // The dies begin by resting on the thickest part of the blank.
 pub fn Coin.new(take blank: List<Cell>) -> Coin {
   require blank.size == cell_count
+  proved require is_inside_collar(blank)
   claim result.cells == blank and result.blank_metal == blank.sum(metal_in)
 
   blank_metal = blank.sum(metal_in)
@@ -133,6 +142,14 @@ spec fn is_no_softer(before: Cell, after: Cell) -> Bool {
 }
 
 fn Coin.exchange(edit self, a: Spot, b: Spot, is_diagonal: Bool) {
+  proved require grid.is_pair(a, b)
+  claim @blank_metal == old @blank_metal and @opening == old @opening
+  claim if is_at_rest(old @cells, @opening) { @cells == old @cells }
+  claim every spot in 0..cell_count { is_no_softer((old @cells)[spot], @cells[spot]) }
+  claim every spot in 0..cell_count {
+    if (old @cells)[spot].is_tight(@opening) { @cells[spot].is_tight(@opening) }
+  }
+
   if @cells[a].pressure(@opening) > @cells[b].pressure(@opening) {
     @push(a, b, is_diagonal)
   } else {
@@ -142,6 +159,7 @@ fn Coin.exchange(edit self, a: Spot, b: Spot, is_diagonal: Bool) {
 
 // This is the only code that moves metal.
 inline fn Coin.push(edit self, from: Spot, to: Spot, is_diagonal: Bool) {
+  proved require grid.is_pair(from, to)
   spec giver = old @cells[from]
 
   claim @cells[from].metal == giver.metal - outflow(giver, (old @cells)[to], @opening, is_diagonal)

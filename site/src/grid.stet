@@ -21,7 +21,19 @@ pub fn is_within(spot: Spot, radius: u8) -> Bool {
 }
 
 // A row of cells inside the collar, each of which has a neighbor there, `step` cells further on.
-pub data Run { first: Spot, last: Spot, step: u8 }
+pub type Run { pub readonly first: Spot, pub readonly last: Spot, pub readonly step: u8 }
+  claim every spot in @first..=@last { is_pair(spot, spot + @step) }
+
+// Two cells inside the collar that touch, at a side or at a corner.
+pub spec fn is_pair(a: Int, b: Int) -> Bool {
+  0 <= a < cell_count
+    and 0 <= b < cell_count
+    and a != b
+    and is_within(a, collar_radius)
+    and is_within(b, collar_radius)
+    and (a % side - b % side).abs() <= 1
+    and (a / side - b / side).abs() <= 1
+}
 
 pub table Axis | step: u8 | is_diagonal: Bool {
   across       | 1        | false
@@ -39,9 +51,32 @@ pub fn runs_along(axis: Axis) -> List<Run> {
     })
 
     if spots.first() is some(first) and spots.last() is some(last) {
+      proof clears_the_sides(first)
+      proof clears_the_sides(last)
+      prove first / side == row and last / side == row
+      prove every spot in first..=last { is_pair(spot, spot + axis.step) } by {
+        stays_inside(first, spot, last)
+        stays_inside(first + axis.step, spot + axis.step, last + axis.step)
+      }
+
       runs.push(Run { first, last, step: axis.step })
     }
   }
 
   runs
+}
+
+// The collar is round, so a row only crosses it once.
+proof fn stays_inside(first: Spot, spot: Spot, last: Spot) {
+  require first <= spot <= last and first / side == last / side
+  require is_within(first, collar_radius) and is_within(last, collar_radius)
+  claim is_within(spot, collar_radius)
+
+  prove spot / side == first / side
+  prove first % side <= spot % side <= last % side
+}
+
+proof fn clears_the_sides(spot: Spot) {
+  require is_within(spot, collar_radius)
+  claim 1 <= spot % side <= side - 2
 }
