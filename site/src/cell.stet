@@ -57,6 +57,10 @@ pub inline fn Cell.hardness(self) -> Int {
 pub inline fn Cell.pressure(self, opening: Thickness) -> Int {
   claim result >= 0
   claim (result == 0) == (@metal <= opening)
+  claim if opening <= @metal <= @room(opening) { result == @metal - opening }
+  claim if @is_tight(opening) {
+    result == @obverse + @reverse + stiffness * (@metal - @room(opening))
+  }
 
   max(@metal - opening, 0) + max(@metal - @room(opening), 0) * (stiffness - 1)
 }
@@ -69,6 +73,11 @@ pub inline fn outflow(from: Cell, to: Cell, opening: Thickness, is_diagonal: Boo
 
   claim if result > 0 {
     drop > from.hardness() and from.pressure(opening) > from.hardness()
+  }
+
+  // It stops short of relieving the pressure that moved it.
+  claim if result > 0 {
+    Cell { ..from, metal: from.metal - result }.pressure(opening) > from.hardness()
   }
 
   claim if result > 0 and to.is_tight(opening) { from.is_tight(opening) }

@@ -1,6 +1,7 @@
 // The metal between the dies. Other modules can only change a Coin through these methods, so its
 // rules hold whatever they do.
 import ./cell { Cell, Face, Thickness, max_work, outflow }
+import ./flow { has_flowed, is_no_softer }
 import ./grid { Axis, Run, Spot, cell_count }
 
 const runs: List<List<Run>> = Axis.all.map(grid.runs_along)
@@ -110,14 +111,11 @@ pub fn Coin.is_packed(self) -> Bool {
 // direction of a sweep, so callers take turns at going backward.
 pub fn Coin.sweep(edit self, axis: Axis, is_backward: Bool) {
   claim @blank_metal == old @blank_metal and @opening == old @opening
+  claim has_flowed(old @cells, @cells, @opening)
   claim if is_at_rest(old @cells, @opening) { @cells == old @cells }
-  claim every spot in 0..cell_count { is_no_softer((old @cells)[spot], @cells[spot]) }
+  claim stays_full(old @cells, @cells, @opening)
 
-  // A cell that has filled stays full.
-  claim every spot in 0..cell_count {
-    if (old @cells)[spot].is_tight(@opening) { @cells[spot].is_tight(@opening) }
-  }
-
+  proof flow.no_flow(@cells, @opening)
   rows = runs[Int(axis)]
   if is_backward {
     for run in reverse rows {
@@ -136,19 +134,19 @@ spec fn is_at_rest(cells: [Cell], opening: Thickness) -> Bool {
   every cell in cells { cell.pressure(opening) <= cell.hardness() }
 }
 
-// The dies and the grain are as they were, and the metal is no softer.
-spec fn is_no_softer(before: Cell, after: Cell) -> Bool {
-  after == Cell { ..before, metal: after.metal, work: after.work } and after.work >= before.work
+// A cell that has filled stays full.
+spec fn stays_full(before: [Cell], after: [Cell], opening: Thickness) -> Bool {
+  before.size == after.size and every spot in 0..before.size {
+    if before[spot].is_tight(opening) { after[spot].is_tight(opening) }
+  }
 }
 
 fn Coin.exchange(edit self, a: Spot, b: Spot, is_diagonal: Bool) {
   proved require grid.is_pair(a, b)
   claim @blank_metal == old @blank_metal and @opening == old @opening
   claim if is_at_rest(old @cells, @opening) { @cells == old @cells }
-  claim every spot in 0..cell_count { is_no_softer((old @cells)[spot], @cells[spot]) }
-  claim every spot in 0..cell_count {
-    if (old @cells)[spot].is_tight(@opening) { @cells[spot].is_tight(@opening) }
-  }
+  claim has_flowed(old @cells, @cells, @opening)
+  claim stays_full(old @cells, @cells, @opening)
 
   if @cells[a].pressure(@opening) > @cells[b].pressure(@opening) {
     @push(a, b, is_diagonal)
@@ -165,6 +163,7 @@ inline fn Coin.push(edit self, from: Spot, to: Spot, is_diagonal: Bool) {
   claim @cells[from].metal == giver.metal - outflow(giver, (old @cells)[to], @opening, is_diagonal)
   claim @cells[from].work == min(giver.work + giver.metal - @cells[from].metal, max_work)
   claim @cells[from].metal + @cells[to].metal == giver.metal + old @cells[to].metal
+  claim has_flowed(old @cells, @cells, @opening)
   claim if giver.pressure(@opening) <= giver.hardness() { @cells == old @cells }
   claim every spot in 0..cell_count {
     spot == from or spot == to or @cells[spot] == (old @cells)[spot]

@@ -1,6 +1,7 @@
 // A blow of the hammer, in slow motion.
 import ./cell { Thickness, millimeter }
 import ./coin { Coin, min_opening }
+import ./flow { has_flowed }
 import ./grid { Axis }
 
 // `force` is in the units of `resistance`.
@@ -46,6 +47,7 @@ pub fn Swing.is_spent_against(self, resistance: Size) -> Bool {
 pub fn Swing.drive(self, edit coin: Coin, tick: Size) {
   claim coin.blank_metal == old coin.blank_metal
   claim coin.opening <= old coin.opening
+  claim has_flowed(old coin.cells, coin.cells, coin.opening)
 
   // Unless the dies have stopped, a swing that isn't spent closes them from its first tick.
   claim if tick == 0 and not @is_spent_against(resistance(old coin)) {
@@ -53,6 +55,7 @@ pub fn Swing.drive(self, edit coin: Coin, tick: Size) {
   }
 
   if tick < closing_ticks { coin.close(travel(@force, resistance(coin))) }
+  proof flow.no_flow(coin.cells, coin.opening)
   for round in 0..rounds_per_tick {
     for axis in Axis.all { coin.sweep(axis, (tick + round) % 2 == 0) }
   }

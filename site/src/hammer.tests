@@ -47,3 +47,27 @@ test "a silver blank of 2 mm weighs what a disc 31 mm across should, and has no 
   expect 15.0 < Blank {}.grams(sample().blank_metal) < 15.8
   expect sample().shares().rim == 0
 }
+
+test "a blow moves the metal that the dies squeeze, and leaves the rest where it lies" {
+  // The dies rest on a boss in the middle of a thinner blank.
+  before = List.filled_by(grid.cell_count, spot => cell.Cell {
+    metal: if grid.is_within(spot, 20) {
+      2_000_000
+    } else if grid.is_within(spot, 70) {
+      1_500_000
+    } else {
+      0
+    },
+    grain: 1000,
+  })
+
+  var coin = Coin(before)
+  expect strike(edit coin) > 200_000
+  for spot, cell in coin.cells {
+    if grid.is_within(spot, 20) {
+      expect coin.opening < cell.metal < 2_000_000 and cell.work > 0
+    }
+
+    if not grid.is_within(spot, 32) { expect cell == before[spot] }
+  }
+}

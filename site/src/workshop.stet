@@ -4,6 +4,8 @@ import ./carving { Dab }
 import ./cell { Face }
 import ./coin { Coin }
 import ./die { Design, Die }
+import ./flow { has_flowed }
+import ./grid
 import ./hammer { Swing, blow_ticks }
 import ./plate { Plate }
 import ./tray { Tray }
@@ -14,6 +16,7 @@ pub const anneal_ticks = 170
 
 // The coin takes this long to get hot enough to soften, and as long again to cool.
 const warming_ticks = 50
+const last_hot_tick = anneal_ticks - warming_ticks
 
 pub type Job = idle | windup | blow | anneal
 
@@ -39,6 +42,26 @@ pub type Workshop {
   pub readonly tick: Size = 0,
   pub readonly coin_revision: Int = 0,
   pub readonly die_revisions: [Int; 2] = [0, 0],
+}
+  // A coin that has begun to cool is as soft as it was when it was new.
+  claim if @job == :anneal and @tick > last_hot_tick { is_annealed(@trial.coin) }
+
+pub spec fn is_annealed(coin: Coin) -> Bool {
+  every cell in coin.cells { cell.hardness() == cell.grain }
+}
+
+// What a job may do to the coin, in any number of ticks. Only the hammer moves metal or the dies,
+// and only the fire softens it.
+pub spec fn is_work_of(job: Job, before: Coin, after: Coin) -> Bool {
+  after.blank_metal == before.blank_metal and match job {
+    :idle => after == before
+    :windup | :blow =>
+      after.opening <= before.opening and has_flowed(before.cells, after.cells, after.opening)
+    :anneal => after.opening == before.opening and every spot in 0..grid.cell_count {
+      after.cells[spot].metal == before.cells[spot].metal
+        and flow.is_no_softer(after.cells[spot], before.cells[spot])
+    }
+  }
 }
 
 pub fn Workshop.new(obverse: Design, reverse: Design, blank: Blank) -> Workshop {
@@ -95,6 +118,11 @@ pub fn Workshop.anneal(edit self) {
 fn Workshop.begin(edit self, job: Job) { (@job, @tick) = (job, 0) }
 
 pub fn Workshop.step(edit self) {
+  claim is_work_of(old @job, old @trial.coin, @trial.coin)
+  claim @job is :idle or @job == old @job or (old @job, @job) == (:windup, :blow)
+  claim if old @job == :anneal and @job == :idle { is_annealed(@trial.coin) }
+
+  proof flow.no_flow(@trial.coin.cells, @trial.coin.opening)
   match @job {
     :idle => @tick += 1
     :windup => @wind_up()
@@ -104,6 +132,8 @@ pub fn Workshop.step(edit self) {
 }
 
 fn Workshop.wind_up(edit self) {
+  proved require @job == :windup
+
   @tick += 1
   if @tick < windup_ticks { return }
   @trial.blows += 1
@@ -111,6 +141,8 @@ fn Workshop.wind_up(edit self) {
 }
 
 fn Workshop.drive(edit self) {
+  proved require @job == :blow
+
   @swing.drive(edit @trial.coin, @tick)
   @coin_revision += 1
   @tick += 1
@@ -118,7 +150,8 @@ fn Workshop.drive(edit self) {
 }
 
 fn Workshop.heat(edit self) {
-  last_hot_tick = anneal_ticks - warming_ticks
+  proved require @job == :anneal
+
   if warming_ticks <= @tick <= last_hot_tick {
     @trial.coin.anneal(if @tick == last_hot_tick { 100 } else { 4 })
     @coin_revision += 1
@@ -147,5 +180,9 @@ pub fn Workshop.flow(self) -> F32 {
 
 // Skips to the end of the job.
 pub fn Workshop.finish(edit self) {
+  claim is_work_of(old @job, old @trial.coin, @trial.coin)
+  claim if old @job == :anneal { is_annealed(@trial.coin) }
+
+  proof flow.no_flow(@trial.coin.cells, @trial.coin.opening)
   while @job != :idle { @step() }
 }
