@@ -4,11 +4,11 @@ import ./cell { Cell, Depth, Grain, Thickness, millimeter }
 import ./coin { Coin }
 import ./grid { Spot, cell_count, side }
 
-// `density` is in milligrams for each cubic millimeter.
-pub table Alloy | label: Str | grain: Grain | density: F64 {
-  gold          | "Gold"     | 1300         | 19.3
-  silver        | "Silver"   | 1600         | 10.5
-  bronze        | "Bronze"   | 2100         | 8.8
+// `density` is in micrograms for each cubic millimeter.
+pub table Alloy | label: Str | grain: Grain | density: Int {
+  gold          | "Gold"     | 1300         | 19_300
+  silver        | "Silver"   | 1600         | 10_500
+  bronze        | "Bronze"   | 2100         | 8_800
 }
 
 pub type Tenths = Int where 8 <= it <= 32
@@ -18,8 +18,20 @@ pub data Blank { alloy: Alloy = :silver, tenths: Tenths = 20 }
 
 pub fn Blank.thickness(self) -> Thickness { @tenths * millimeter / 10 }
 
-pub fn Blank.grams(self, metal: Int) -> F64 {
-  F64(metal) / F64(millimeter) * grid.cell_millimeters.powi(2) * @alloy.density / 1000.0
+// The weight of some of this blank's metal, to the nearest hundredth of a gram.
+pub fn Blank.centigrams(self, metal: Int) -> Int {
+  require metal >= 0
+  claim is_weight(result, metal, @alloy, 1)
+
+  cubic_millimeter = millimeter * grid.cells_per_millimeter * grid.cells_per_millimeter
+  centigram = cubic_millimeter * 10_000
+  (metal * @alloy.density + centigram / 2) / centigram
+}
+
+// Whether a weight is right to within some `halves` of a centigram. A nanometer of metal over one
+// cell is 4e-8 cubic millimeters, so both sides are in 1e-8 micrograms.
+pub spec fn is_weight(centigrams: Int, metal: Int, alloy: Alloy, halves: Int) -> Bool {
+  (centigrams * 1_000_000_000_000 - metal * 4 * alloy.density).abs() <= halves * 500_000_000_000
 }
 
 // Lays a blank between two dies, given the depth of each over every cell. Blanks are cut and placed

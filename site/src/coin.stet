@@ -194,15 +194,32 @@ pub data Shares { coin: Int, rim: Int }
 pub fn Coin.shares(self) -> Shares {
   claim result.coin + result.rim == @blank_metal
   claim result.coin >= 0 and result.rim >= 0
+  claim result.coin == metal_under_design(@cells) and result.rim == metal_in_rim(@cells)
 
   var coin = 0, rim = 0
   for spot, cell in @cells {
     invariant coin + rim == @cells[..spot].sum(metal_in)
+    invariant coin == metal_under_design(@cells[..spot]) and rim == metal_in_rim(@cells[..spot])
 
     if grid.is_within(spot, grid.design_radius) { coin += cell.metal } else { rim += cell.metal }
   }
 
   Shares { coin, rim }
+}
+
+pub spec fn metal_under_design(cells: [Cell]) -> Int {
+  range_list(0, min(cells.size, cell_count)).sum(spot => {
+    if grid.is_within(spot, grid.design_radius) { cells[spot].metal } else { 0 }
+  })
+}
+
+// The rim lies between the design and the collar.
+pub spec fn metal_in_rim(cells: [Cell]) -> Int {
+  range_list(0, min(cells.size, cell_count)).sum(spot => {
+    is_rim =
+      grid.is_within(spot, grid.collar_radius) and not grid.is_within(spot, grid.design_radius)
+    if is_rim { cells[spot].metal } else { 0 }
+  })
 }
 
 // How many cells of a face have some detail, and how many of those are unfilled.

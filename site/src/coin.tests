@@ -96,6 +96,6 @@ test "the dies stop where plain geometry says that the collar is full" (
   expect coin.opening == blank.thickness()
 
   coin.close(5 * millimeter)
-  between_fields = blank.grams(coin.blank_metal) / 0.0193 - above.volume() - below.volume()
+  between_fields = F64(blank.centigrams(coin.blank_metal)) / 1.93 - above.volume() - below.volume()
   expect (F64(coin.opening) / 1e6 - max(between_fields / area_within(18.8), 0.4)).abs() < 0.01
 }

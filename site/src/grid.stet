@@ -2,7 +2,8 @@
 
 pub const side = 192
 pub const cell_count = side * side
-pub const cell_millimeters = 0.2
+pub const cells_per_millimeter = 5
+pub const cell_millimeters = 1.0 / cells_per_millimeter
 
 // These are measured in cells. Metal beyond the design is the squeezed-out rim, and none of it can
 // pass the collar.

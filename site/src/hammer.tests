@@ -44,7 +44,7 @@ test "a light swing bounces off a thin bronze blank" {
 }
 
 test "a silver blank of 2 mm weighs what a disc 31 mm across should, and has no rim" {
-  expect 15.0 < Blank {}.grams(sample().blank_metal) < 15.8
+  expect 1500 < Blank {}.centigrams(sample().blank_metal) < 1580
   expect sample().shares().rim == 0
 }
 

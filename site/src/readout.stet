@@ -1,6 +1,7 @@
 // The figures that the page shows about the coin.
+import ./blank { is_weight }
 import ./cell { Cell }
-import ./coin { Coin }
+import ./coin { Coin, metal_in_rim, metal_under_design }
 import ./hammer
 import ./workshop { Trial }
 
@@ -26,6 +27,8 @@ pub data Readout {
 }
 
 pub fn Readout.of(trial: Trial) -> Readout {
+  claim are_weights_of(result.weights, trial)
+
   Readout {
     filled: [
       trial.coin.tally(:obverse).percent_filled(),
@@ -44,19 +47,26 @@ pub fn Readout.of(trial: Trial) -> Readout {
 
 // The rim takes up the rounding, so that the figures add up as exactly as the metal does.
 fn weigh(trial: Trial) -> Weights {
-  claim result.coin + result.rim == result.blank
+  claim are_weights_of(result, trial)
 
   shares = trial.coin.shares()
-  coin = centigrams(trial, shares.coin)
+  coin = trial.blank.centigrams(shares.coin)
   Weights {
     coin,
-    rim: centigrams(trial, shares.coin + shares.rim) - coin,
-    blank: centigrams(trial, trial.coin.blank_metal),
+    rim: trial.blank.centigrams(shares.coin + shares.rim) - coin,
+    blank: trial.blank.centigrams(trial.coin.blank_metal),
   }
 }
 
-fn centigrams(trial: Trial, metal: Int) -> Int {
-  (trial.blank.grams(metal) * 100.0).round().to_int_clamped()
+// Each is the weight of its own metal, and they add up. A coin with no rim is never shown one.
+spec fn are_weights_of(weights: Weights, trial: Trial) -> Bool {
+  (cells, alloy) = (trial.coin.cells, trial.blank.alloy)
+  is_weight(weights.coin, metal_under_design(cells), alloy, 1)
+    and is_weight(weights.rim, metal_in_rim(cells), alloy, 2)
+    and is_weight(weights.blank, trial.coin.blank_metal, alloy, 1)
+    and weights.coin + weights.rim == weights.blank
+    and weights.rim >= 0
+    and if metal_in_rim(cells) == 0 { weights.rim == 0 }
 }
 
 // Whether most of what's unfilled has a deep cut behind it.
