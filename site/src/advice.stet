@@ -2,6 +2,7 @@
 import ./coin { min_opening }
 import ./hammer { Swing }
 import ./readout { Readout }
+import ./workshop { Trial, is_annealed }
 
 pub table Advice | words: Str {
   fresh          | "Blue marks each detail that the metal has yet to fill. Strike the blank, or carve the dies first."
@@ -24,8 +25,16 @@ pub fn advise(readout: Readout, swing: Swing) -> Advice {
   spec is_stopped = readout.is_packed or readout.field <= min_opening
   spec has_blue = readout.filled != [100, 100]
 
-  claim if result == :full { readout.filled == [100, 100] }
+  claim (result == :fresh) == (readout.blows == 0)
+  claim (result == :full) == (readout.blows != 0 and not has_blue)
   claim (result == :packed) == (readout.blows != 0 and has_blue and readout.is_packed)
+
+  claim if result is :flowing | :starved { (result == :starved) == readout.is_starved }
+
+  // Nobody is told to give up while this swing still works, or there's a harder one.
+  claim if result == :thin {
+    readout.field <= min_opening or (swing == :heavy and swing.is_spent_against(readout.resistance))
+  }
 
   // Nobody is sent to do what can't help.
   claim if readout.blows != 0 and is_stopped { result.is_final() }
@@ -42,4 +51,21 @@ pub fn advise(readout: Readout, swing: Swing) -> Advice {
   }
 
   if readout.hardness > worth_heating { :hard } else if swing == :heavy { :thin } else { :weak }
+}
+
+// The advice is true of the coin itself, and not only of the figures that it's given.
+pub proof fn is_true_of_the_coin(figures: Readout, trial: Trial, swing: Swing) {
+  require readout.is_readout_of(figures, trial)
+
+  spec coin = trial.coin
+  spec advice = advise(figures, swing)
+
+  claim (advice == :full) == (trial.blows != 0 and not readout.has_blue(coin))
+  claim (advice == :packed) == (trial.blows != 0 and readout.has_blue(coin) and coin.is_packed())
+  claim if advice == :hard { not is_annealed(coin) }
+  claim if advice is :flowing | :starved {
+    not swing.is_spent_against(hammer.resistance(coin))
+      and not coin.is_packed()
+      and coin.opening > min_opening
+  }
 }

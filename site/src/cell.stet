@@ -128,7 +128,11 @@ pub fn Cell.gap(self, face: Face, opening: Thickness) -> Int {
   if face == :obverse { above } else { shortage - above }
 }
 
-pub fn Cell.is_detail(self, face: Face) -> Bool { @depth(face) >= detail_depth }
+pub fn Cell.is_detail(self, face: Face) -> Bool {
+  claim result == if face == :obverse { @obverse >= detail_depth } else { @reverse >= detail_depth }
+
+  @depth(face) >= detail_depth
+}
 
 pub fn Cell.is_unfilled(self, face: Face, opening: Thickness) -> Bool {
   claim result == (@depth(face) >= detail_depth and @gap(face, opening) >= visible_gap)
@@ -149,4 +153,16 @@ pub proof fn gaps_add_up(cell: Cell, opening: Thickness) {
 
   claim above >= 0 and below >= 0
   claim above + below == max(opening + cell.obverse + cell.reverse - cell.metal, 0)
+}
+
+// Once the metal has reached the fields, each face takes the share of the shortage that its depth
+// is of the two, to the nanometer. So a shallow cut is never blamed for a deep one's gap.
+pub proof fn gaps_are_shared(cell: Cell, face: Face, opening: Thickness) {
+  require opening <= cell.metal < cell.room(opening)
+
+  spec gap = cell.gap(face, opening)
+  spec depths = cell.obverse + cell.reverse
+
+  claim (gap * depths - (cell.room(opening) - cell.metal) * cell.depth(face)).abs() < depths
+  claim gap <= cell.depth(face)
 }

@@ -223,11 +223,12 @@ pub spec fn metal_in_rim(cells: [Cell]) -> Int {
 }
 
 // How many cells of a face have some detail, and how many of those are unfilled.
-pub data Tally { details: Int, unfilled: Int }
+pub data Tally { details: Size, unfilled: Size }
 
 pub fn Coin.tally(self, face: Face) -> Tally {
   claim (result.unfilled == 0) == (every cell in @cells { not cell.is_unfilled(face, @opening) })
   claim 0 <= result.unfilled <= result.details
+  claim is_percent_filled(result.percent_filled(), self, face)
 
   Tally {
     details: @cells.count(cell => cell.is_detail(face)),
@@ -235,8 +236,20 @@ pub fn Coin.tally(self, face: Face) -> Tally {
   }
 }
 
+// Whether this is the share of a face's details that aren't marked, rounded down.
+pub spec fn is_percent_filled(percent: Int, coin: Coin, face: Face) -> Bool {
+  details = coin.cells.count(cell => cell.is_detail(face))
+  marked = coin.cells.count(cell => cell.is_unfilled(face, coin.opening))
+  if details == 0 { percent == 100 } else { is_percentage(percent, details - marked, details) }
+}
+
+pub spec fn is_percentage(percent: Int, part: Int, whole: Int) -> Bool {
+  percent * whole <= 100 * part < (percent + 1) * whole
+}
+
 // This rounds down, so it only reaches 100 when nothing is marked.
 pub fn Tally.percent_filled(self) -> Int {
+  claim never panics
   claim if 0 <= @unfilled <= @details { (result == 100) == (@unfilled == 0) and 0 <= result <= 100 }
 
   if @details == 0 { 100 } else { (@details - @unfilled) * 100 / @details }

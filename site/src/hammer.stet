@@ -27,8 +27,13 @@ const blank_cells = 3 * grid.blank_radius * grid.blank_radius
 // The hammer has to move all the metal that touches both dies. So a coin resists more as it fills,
 // as it hardens, and as it gets thinner.
 pub fn resistance(coin: Coin) -> Size {
+  claim never panics
+
   opening = max(coin.opening, 1)
   touching = coin.cells.sum(cell => if cell.is_tight(coin.opening) { cell.hardness() } else { 0 })
+
+  // This bound spares the prover a long search for why nothing overflows.
+  prove 0 <= touching <= 18_000 * grid.cell_count
   touching / blank_cells * (opening + friction_opening) / opening
 }
 

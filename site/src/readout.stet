@@ -1,9 +1,9 @@
 // The figures that the page shows about the coin.
 import ./blank { is_weight }
 import ./cell { Cell }
-import ./coin { Coin, metal_in_rim, metal_under_design }
+import ./coin { Coin, is_percent_filled, is_percentage, metal_in_rim, metal_under_design }
 import ./hammer
-import ./workshop { Trial }
+import ./workshop { Trial, is_annealed }
 
 // This is deeper than the lip or the beads, in nanometers.
 const deep_cut = 180_000
@@ -27,7 +27,7 @@ pub data Readout {
 }
 
 pub fn Readout.of(trial: Trial) -> Readout {
-  claim are_weights_of(result.weights, trial)
+  claim is_readout_of(result, trial)
 
   Readout {
     filled: [
@@ -42,6 +42,28 @@ pub fn Readout.of(trial: Trial) -> Readout {
     is_starved: is_starved(trial.coin),
     blows: trial.blows,
     anneals: trial.anneals,
+  }
+}
+
+// Whether every figure is this coin's own.
+pub spec fn is_readout_of(readout: Readout, trial: Trial) -> Bool {
+  coin = trial.coin
+  is_percent_filled(readout.filled[0], coin, :obverse)
+    and is_percent_filled(readout.filled[1], coin, :reverse)
+    and (readout.filled == [100, 100]) == not has_blue(coin)
+    and are_weights_of(readout.weights, trial)
+    and is_hardness_of(readout.hardness, coin)
+    and readout.field == coin.opening
+    and readout.resistance == hammer.resistance(coin)
+    and readout.is_packed == coin.is_packed()
+    and readout.is_starved == is_mostly_opposed(coin)
+    and readout.blows == trial.blows
+    and readout.anneals == trial.anneals
+}
+
+pub spec fn has_blue(coin: Coin) -> Bool {
+  any cell in coin.cells {
+    cell.is_unfilled(:obverse, coin.opening) or cell.is_unfilled(:reverse, coin.opening)
   }
 }
 
@@ -71,17 +93,39 @@ spec fn are_weights_of(weights: Weights, trial: Trial) -> Bool {
 
 // Whether most of what's unfilled has a deep cut behind it.
 fn is_starved(coin: Coin) -> Bool {
+  claim result == is_mostly_opposed(coin)
+
   unfilled = coin.cells.count(cell => is_short(cell, coin))
   opposed =
     coin.cells.count(cell => min(cell.obverse, cell.reverse) > deep_cut and is_short(cell, coin))
   opposed * 2 > unfilled
 }
 
+spec fn is_mostly_opposed(coin: Coin) -> Bool {
+  opposed = coin.cells.count(
+    cell => is_short(cell, coin) and cell.obverse > deep_cut and cell.reverse > deep_cut
+  )
+  opposed > coin.cells.count(cell => is_short(cell, coin)) - opposed
+}
+
 fn is_short(cell: Cell, coin: Coin) -> Bool {
   cell.is_unfilled(:obverse, coin.opening) or cell.is_unfilled(:reverse, coin.opening)
 }
 
+// The hardness of all the cells that have metal, as a percentage of what heat would bring them to.
+spec fn is_hardness_of(percent: Int, coin: Coin) -> Bool {
+  is_percentage(
+    percent,
+    coin.cells.sum(cell => if cell.metal > 0 { cell.hardness() } else { 0 }),
+    coin.cells.sum(cell => if cell.metal > 0 { cell.grain } else { 0 }),
+  )
+    and percent >= 100
+    and if is_annealed(coin) { percent == 100 }
+}
+
 fn hardness_of(coin: Coin) -> Int {
+  claim is_hardness_of(result, coin)
+
   worked = coin.cells.sum(cell => if cell.metal > 0 { cell.hardness() } else { 0 })
   annealed = coin.cells.sum(cell => if cell.metal > 0 { cell.grain } else { 0 })
   worked * 100 / annealed

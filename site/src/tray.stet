@@ -12,6 +12,14 @@ pub data Keepsake { ticket: Ticket, trial: Trial }
 // The newest comes first.
 pub type Tray { pub readonly keepsakes: List<Keepsake> = [] }
   claim @keepsakes.size <= capacity
+  claim every kept in @keepsakes { is_ticket_of(kept.ticket, kept.trial) }
+
+spec fn is_ticket_of(ticket: Ticket, trial: Trial) -> Bool {
+  (obverse, reverse) = (trial.coin.tally(:obverse), trial.coin.tally(:reverse))
+  ticket.number == trial.number
+    and ticket.blank == trial.blank
+    and ticket.filled == min(obverse.percent_filled(), reverse.percent_filled())
+}
 
 pub fn Tray.new() -> Tray { Tray {} }
 
