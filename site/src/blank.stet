@@ -37,6 +37,11 @@ pub spec fn is_weight(centigrams: Int, metal: Int, alloy: Alloy, halves: Int) ->
 // Lays a blank between two dies, given the depth of each over every cell. Blanks are cut and placed
 // by hand, so each `seed` gives another outline and another grain.
 pub fn Blank.place(self, obverse: [Depth], reverse: [Depth], seed: u16) -> Coin {
+  require obverse.size == cell_count and reverse.size == cell_count
+  claim every spot in 0..cell_count {
+    result.cells[spot].obverse == obverse[spot] and result.cells[spot].reverse == reverse[spot]
+  }
+
   Coin(List.filled_by(cell_count, spot => Cell {
     metal: @metal_at(spot, seed),
     obverse: obverse[spot],

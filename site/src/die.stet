@@ -2,7 +2,7 @@
 import ./border
 import ./carving { Dab }
 import ./cell { Depth, Face, max_depth, millimeter }
-import ./grid
+import ./grid { Spot }
 import ./motifs { Motif }
 import ./plate { Plate, dots_per_cell }
 
@@ -12,23 +12,30 @@ pub type Relief = Int where 30 <= it <= 180
 pub data Design { motif: Motif, legend: Text, relief: Relief = 100 }
 
 // `dabs` are the cuts that were made by hand, on top of the design. `drawing` is the motif alone,
-// which is slow to draw and so is kept. `steel` is the finished die, laid out as it reads on the
-// coin.
+// which is slow to draw and so is kept, and `uncut` is the whole design. `steel` is the finished
+// die, laid out as it reads on the coin.
 pub type Die {
   pub readonly design: Design,
   pub readonly dabs: List<Dab> = [],
   drawing: Plate,
+  uncut: Plate,
   pub readonly steel: Plate,
 }
+  // However it got here, the steel is what its design and its cuts would make afresh.
+  claim identical(@drawing, @design.motif.draw())
+  claim identical(@uncut, engrave(@drawing, @design))
+  claim identical(@steel, carved(@uncut, @dabs))
 
 pub fn Die.new(design: Design) -> Die {
   drawing = design.motif.draw()
-  Die { design, steel: sink(drawing, design, []), drawing }
+  uncut = engrave(drawing, design)
+  Die { design, drawing, steel: uncut, uncut }
 }
 
 pub fn Die.recut(edit self, design: Design) {
   if design.motif != @design.motif { @drawing = design.motif.draw() }
-  @steel = sink(@drawing, design, @dabs)
+  @uncut = engrave(@drawing, design)
+  @steel = sink(@uncut, @dabs)
   @design = design
 }
 
@@ -38,34 +45,62 @@ pub fn Die.carve(edit self, dab: Dab) {
 }
 
 pub fn Die.replace_dabs(edit self, take dabs: List<Dab>) {
-  @steel = sink(@drawing, @design, dabs)
+  @steel = sink(@uncut, dabs)
   @dabs = dabs
 }
 
-fn sink(drawing: Plate, design: Design, dabs: [Dab]) -> Plate {
+fn sink(take steel: Plate, dabs: [Dab]) -> Plate {
+  claim identical(result, carved(old steel, dabs))
+
+  for k, dab in dabs {
+    invariant identical(steel, carved(old steel, dabs[..k]))
+
+    dab.cut(edit steel)
+  }
+
+  steel
+}
+
+// The steel after each of these cuts in turn.
+spec fn carved(steel: Plate, dabs: [Dab]) -> Plate {
+  last = dabs.last() else return steel
+  with_cut(carved(steel, dabs[..dabs.size - 1]), last)
+}
+
+fn with_cut(take steel: Plate, dab: Dab) -> Plate {
+  claim never panics
+
+  dab.cut(edit steel)
+  steel
+}
+
+fn engrave(drawing: Plate, design: Design) -> Plate {
   var steel = Plate {
     depths: drawing.depths.map(depth => min(depth * F32(design.relief) / 100, 1)),
   }
 
   border.engrave(edit steel, border.legend_of(design.legend))
-  for dab in dabs { dab.cut(edit steel) }
   steel
 }
 
-// The mean depth over each cell of metal. The reverse is struck from below, so what's on its left
-// lies behind the right of the obverse.
 pub fn Die.cell_depths(self, face: Face) -> List<Depth> {
-  List.filled_by(grid.cell_count, spot => {
-    (column, row) = (spot % grid.side, spot / grid.side)
-    @mean_depth(if face == :obverse { column } else { grid.side - 1 - column }, row)
-  })
+  claim result.size == grid.cell_count
+  claim every spot in 0..grid.cell_count { result[spot] == depth_over(@steel, face, spot) }
+
+  List.filled_by(grid.cell_count, spot => depth_over(@steel, face, spot))
 }
 
-fn Die.mean_depth(self, column: Int, row: Int) -> Depth {
+// The mean depth over one cell of metal. The reverse is struck from below, so what's on its left
+// lies behind the right of the obverse.
+pub fn depth_over(steel: Plate, face: Face, spot: Spot) -> Depth {
+  claim never panics
+
+  column = if face == :obverse { spot % grid.side } else { grid.side - 1 - spot % grid.side }
+  row = spot / grid.side
   var sum: F32 = 0
   for y in row * dots_per_cell..(row + 1) * dots_per_cell {
     for x in column * dots_per_cell..(column + 1) * dots_per_cell {
-      sum += @steel.depths[y * plate.side + x]
+      sum += steel.depths[y * plate.side + x]
     }
   }
 

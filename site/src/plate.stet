@@ -12,7 +12,7 @@ const dots_per_unit: F32 = F32(grid.design_radius * dots_per_cell) / 100
 // How many of a design's units the plate is across.
 pub const span: F32 = F32(side) / dots_per_unit
 
-pub data Plate { depths: List<F32> = List.filled(side * side, 0) }
+pub data Plate { depths: List<F32> = List.filled(side * side, 0) } where depths.size == side * side
 
 // :cut goes down to a depth, and :model adds a depth to whatever has been cut already. That may be
 // negative, for a groove in the finished relief.

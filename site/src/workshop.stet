@@ -43,8 +43,22 @@ pub type Workshop {
   pub readonly coin_revision: Int = 0,
   pub readonly die_revisions: [Int; 2] = [0, 0],
 }
+  // The cells have the depths of the steel that's drawn with them.
+  claim is_laid_on_its_steel(@trial)
+  // That's the steel of the dies on the bench, unless they're known to have changed.
+  claim @dies.size == 2
+  claim if not @are_dies_changed {
+    identical(@trial.steel[0], @dies[0].steel) and identical(@trial.steel[1], @dies[1].steel)
+  }
   // A coin that has begun to cool is as soft as it was when it was new.
   claim if @job == :anneal and @tick > last_hot_tick { is_annealed(@trial.coin) }
+
+spec fn is_laid_on_its_steel(trial: Trial) -> Bool {
+  trial.steel.size == 2 and every spot in 0..grid.cell_count {
+    trial.coin.cells[spot].obverse == die.depth_over(trial.steel[0], :obverse, spot)
+      and trial.coin.cells[spot].reverse == die.depth_over(trial.steel[1], :reverse, spot)
+  }
+}
 
 pub spec fn is_annealed(coin: Coin) -> Bool {
   every cell in coin.cells { cell.hardness() == cell.grain }
@@ -70,33 +84,36 @@ pub fn Workshop.new(obverse: Design, reverse: Design, blank: Blank) -> Workshop 
 }
 
 fn lay(blank: Blank, dies: [Die], number: u16) -> Trial {
+  proved require dies.size == 2
+  claim is_laid_on_its_steel(result)
+
   coin = blank.place(dies[0].cell_depths(:obverse), dies[1].cell_depths(:reverse), number)
   Trial { number, blank, coin, steel: dies.map(die => die.steel) }
 }
 
 pub fn Workshop.new_blank(edit self, blank: Blank) {
   next = lay(blank, @dies, @trial.number +% 1)
+  @begin(:idle)
   @tray.keep(replace(edit @trial, next))
   @are_dies_changed = false
   @coin_revision += 1
-  @begin(:idle)
 }
 
 pub fn Workshop.recut(edit self, face: Face, design: Design) {
   if design == @dies[Int(face)].design { return }
-  @dies[Int(face)].recut(design)
   @note_change(face)
+  @dies[Int(face)].recut(design)
 }
 
 pub fn Workshop.carve(edit self, face: Face, dab: Dab) {
-  @dies[Int(face)].carve(dab)
   @note_change(face)
+  @dies[Int(face)].carve(dab)
 }
 
 pub fn Workshop.replace_dabs(edit self, face: Face, dabs: List<Dab>) {
   if dabs == @dies[Int(face)].dabs { return }
-  @dies[Int(face)].replace_dabs(dabs)
   @note_change(face)
+  @dies[Int(face)].replace_dabs(dabs)
 }
 
 fn Workshop.note_change(edit self, face: Face) {
@@ -106,6 +123,8 @@ fn Workshop.note_change(edit self, face: Face) {
 
 // A coin only fits the dies that began it, so new dies get a new blank.
 pub fn Workshop.strike(edit self) {
+  claim if old @job == :idle { @job == :windup and not @are_dies_changed }
+
   if @job != :idle { return }
   if @are_dies_changed { @new_blank(copy @trial.blank) }
   @begin(:windup)
