@@ -26,7 +26,7 @@ pub data Trial {
   blank: Blank,
   coin: Coin,
   steel: List<Plate>,
-  blows: Int = 0,
+  blows: Size = 0,
   anneals: Int = 0,
 }
 
@@ -79,6 +79,9 @@ pub spec fn is_work_of(job: Job, before: Coin, after: Coin) -> Bool {
 }
 
 pub fn Workshop.new(obverse: Design, reverse: Design, blank: Blank) -> Workshop {
+  claim result.dies[0].design == obverse and result.dies[1].design == reverse
+  claim result.trial.blank == blank and result.trial.blows == 0 and not result.are_dies_changed
+
   dies: List<Die> = [Die(obverse), Die(reverse)]
   Workshop { trial: lay(blank, dies, 1), dies }
 }
@@ -86,12 +89,15 @@ pub fn Workshop.new(obverse: Design, reverse: Design, blank: Blank) -> Workshop 
 fn lay(blank: Blank, dies: [Die], number: u16) -> Trial {
   proved require dies.size == 2
   claim is_laid_on_its_steel(result)
+  claim result.blank == blank and result.blows == 0
 
   coin = blank.place(dies[0].cell_depths(:obverse), dies[1].cell_depths(:reverse), number)
   Trial { number, blank, coin, steel: dies.map(die => die.steel) }
 }
 
 pub fn Workshop.new_blank(edit self, blank: Blank) {
+  claim @trial.blank == blank and @trial.blows == 0 and @job == :idle and not @are_dies_changed
+
   next = lay(blank, @dies, @trial.number +% 1)
   @begin(:idle)
   @tray.keep(replace(edit @trial, next))
@@ -124,6 +130,8 @@ fn Workshop.note_change(edit self, face: Face) {
 // A coin only fits the dies that began it, so new dies get a new blank.
 pub fn Workshop.strike(edit self) {
   claim if old @job == :idle { @job == :windup and not @are_dies_changed }
+  claim @trial.blank == old @trial.blank
+  claim if not old @are_dies_changed { identical(@trial, old @trial) }
 
   if @job != :idle { return }
   if @are_dies_changed { @new_blank(copy @trial.blank) }
@@ -138,6 +146,9 @@ fn Workshop.begin(edit self, job: Job) { (@job, @tick) = (job, 0) }
 
 pub fn Workshop.step(edit self) {
   claim is_work_of(old @job, old @trial.coin, @trial.coin)
+  claim @trial.blank == old @trial.blank and @trial.blows >= old @trial.blows
+  claim if old @job == :idle { identical(@trial, old @trial) }
+  claim if @job != old @job { @tick == 0 }
   claim @job is :idle or @job == old @job or (old @job, @job) == (:windup, :blow)
   claim if old @job == :anneal and @job == :idle { is_annealed(@trial.coin) }
 
@@ -200,6 +211,7 @@ pub fn Workshop.flow(self) -> F32 {
 // Skips to the end of the job.
 pub fn Workshop.finish(edit self) {
   claim is_work_of(old @job, old @trial.coin, @trial.coin)
+  claim @trial.blank == old @trial.blank
   claim if old @job == :anneal { is_annealed(@trial.coin) }
 
   proof flow.no_flow(@trial.coin.cells, @trial.coin.opening)

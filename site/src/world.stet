@@ -2,11 +2,12 @@
 import shading { saturate }
 import ./advice { Advice, advise }
 import ./apprentice { Apprentice }
+import ./blank { Blank, is_weight }
 import ./cell { Face }
 import ./engraver { Engraver }
 import ./lessons { lessons }
 import ./order { Order }
-import ./readout { Readout }
+import ./readout { Readout, is_readout_of }
 import ./settings { Settings }
 import ./turntable { Turntable }
 import ./workshop { Workshop, ticks_per_second }
@@ -29,6 +30,17 @@ pub type World {
   waiting: Order? = none,
   ticks: Int = 0,
 }
+  // The fields on the page describe the dies and the blank on the bench.
+  claim @shop.dies[0].design == @settings.designs[0]
+    and @shop.dies[1].design == @settings.designs[1]
+  claim @shop.trial.blank == @settings.blank
+  // The figures are the coin's own between jobs, and on every sixth tick of one.
+  claim if @shop.job == :idle or @shop.tick % 6 == 0 { is_readout_of(@readout, @shop.trial) }
+  claim if @shop.job == :idle { @advice == advise(@readout, @settings.swing) }
+  // Even while they lag, neither they nor the advice are left over from another coin.
+  claim is_weight(@readout.weights.blank, @shop.trial.coin.blank_metal, @settings.blank.alloy, 1)
+  claim @readout.weights.coin + @readout.weights.rim == @readout.weights.blank
+  claim if @shop.trial.blows == 0 { @advice == :fresh }
 
 pub fn World.new(settings: Settings = Settings {}) -> World {
   shop = Workshop(settings.designs[0], settings.designs[1], settings.blank)
@@ -37,15 +49,16 @@ pub fn World.new(settings: Settings = Settings {}) -> World {
 
 // The world as a visitor finds it, with the apprentice three blows into his first coin.
 pub fn World.under_way() -> World {
-  var world = World(lessons[0].settings)
+  settings = lessons[0].settings
+  var shop = Workshop(settings.designs[0], settings.designs[1], settings.blank)
   for _ in 0..3 {
-    world.shop.strike()
-    world.shop.finish()
+    shop.strike()
+    shop.finish()
   }
 
-  world.take_stock()
-  world.apprentice = Apprentice.at_work()
-  world
+  readout = Readout.of(shop.trial)
+  advice = advise(readout, settings.swing)
+  World { shop, settings, readout, advice, apprentice: Apprentice.at_work() }
 }
 
 // This starts again each hour, since a shader can't count far.
@@ -53,6 +66,10 @@ pub fn World.seconds(self) -> F32 { F32(@ticks % ticks_per_hour) / ticks_per_sec
 
 // The line that's shown above the bench.
 pub fn World.words(self) -> Text {
+  claim if not (@has_apprentice() or @settings.is_engraving or @shop.are_dies_changed) {
+    @shop.job != :idle or result == advise(@readout, @settings.swing).words
+  }
+
   if @apprentice is some(apprentice) { return apprentice.words() }
   if @settings.is_engraving { return @settings.tool.hint }
   if @shop.job == :anneal {
@@ -79,17 +96,21 @@ pub fn World.call_apprentice(edit self, is_wanted: Bool) {
 }
 
 fn World.adjust(edit self, settings: Settings) {
+  claim @settings == settings
+
   for face in Face.all { @shop.recut(face, settings.designs[Int(face)]) }
-  if settings.blank != @settings.blank { @lay_blank(settings) }
-  @settings = settings
+  @settings = Settings { ..settings, blank: @settings.blank }
   if @shop.job == :idle { @advice = advise(@readout, @settings.swing) }
+  if settings.blank != @settings.blank { @lay_blank(settings.blank) }
 }
 
 fn World.carry_out(edit self, order: Order) {
+  claim if old @shop.job == :idle { @shop.job == :idle }
+
   match order {
     :set(settings) => @adjust(settings)
     :strike | :anneal => (@waiting, @settings.is_engraving) = (order, false)
-    :new_blank => @lay_blank(copy @settings)
+    :new_blank => @lay_blank(copy @settings.blank)
     :slice(row) => @slice = row.clamp(0.08, 0.92)
     :turn(radians) => @turntable.drag(radians)
     :roll_over => @turntable.roll_over()
@@ -104,16 +125,11 @@ fn World.carry_out(edit self, order: Order) {
   }
 }
 
-fn World.lay_blank(edit self, settings: Settings) {
-  @shop.new_blank(settings.blank)
-  @waiting = none
-  @take_stock()
-}
-
-// Advice waits for the end of a blow, so that it doesn't flicker.
-fn World.take_stock(edit self) {
+fn World.lay_blank(edit self, blank: Blank) {
+  @shop.new_blank(blank)
+  (@settings.blank, @waiting) = (blank, none)
   @readout = Readout.of(@shop.trial)
-  if @shop.job == :idle { @advice = advise(@readout, @settings.swing) }
+  @advice = :fresh
 }
 
 pub fn World.step(edit self) {
@@ -129,10 +145,16 @@ pub fn World.step(edit self) {
   was_busy = @shop.job != :idle
   @shop.step()
   @turntable.step(1.0 / ticks_per_second, is_coin_in_use: was_busy)
-  if was_busy and @shop.tick % 6 == 0 { @take_stock() }
+  if was_busy and @shop.tick % 6 == 0 { @readout = Readout.of(@shop.trial) }
+
+  // Advice waits for the end of a blow, so that it doesn't flicker.
+  if @shop.job == :idle { @advice = advise(@readout, @settings.swing) }
 }
 
 fn World.start_work(edit self) {
+  proved require @shop.job == :idle
+  claim @shop.swing == @settings.swing
+
   if edit @apprentice is some(apprentice) {
     orders = apprentice.act(@settings, @readout, @advice)
     for order in orders { @carry_out(order) }
@@ -146,7 +168,7 @@ fn World.start_work(edit self) {
   if @shop.job == :idle
       and @shop.are_dies_changed
       and (order == :strike or @shop.trial.blows == 0) {
-    @lay_blank(copy @settings)
+    @lay_blank(copy @settings.blank)
   }
 
   if order == :strike { @shop.strike() }
