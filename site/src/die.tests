@@ -1,4 +1,5 @@
 import shading { vec2 }
+import ./audit { expect_depths }
 import ./carving { Tool }
 
 fn lettered(legend: Str) -> Die { Die(Design { motif: :plain, legend }) }
@@ -42,17 +43,6 @@ test "relief deepens the motif, and leaves the border as it was" {
   expect die.steel.depth_at(vec2(0, -78)) == letter
 }
 
-// The depth in nanometers of each cell's share of a die, from adding up its dots in reading order.
-pub fn plain_depths(steel: Plate, face: Face) -> List<F64> {
-  var depths = List.filled(192 * 192, 0.0)
-  for dot, depth in steel.depths {
-    x = if face == :obverse { dot % 576 } else { 575 - dot % 576 }
-    depths[dot / 576 / 3 * 192 + x / 3] += F64(depth) * 1e6 / 9.0
-  }
-
-  depths
-}
-
 test "each cell is as deep as the steel over it, to 2 nanometers" {
   set_time_limit(2m)
   var die = Die(Design { motif: each(Motif.all), legend: "LEFT * 19", relief: 180 })
@@ -60,8 +50,5 @@ test "each cell is as deep as the steel over it, to 2 nanometers" {
     die.carve(Dab { tool, at: vec2(F32(k) * 31 - 95, F32(k) * 9) })
   }
 
-  for face in Face.all {
-    wanted = plain_depths(die.steel, face)
-    for spot, depth in die.cell_depths(face) { expect (F64(depth) - wanted[spot]).abs() < 2.0 }
-  }
+  for face in Face.all { expect_depths(die.cell_depths(face), die.steel, face) }
 }

@@ -1,10 +1,5 @@
 import math { pi }
-
-// How far a cell's center is from the middle of the grid, in millimeters.
-pub fn from_center(spot: Int) -> F64 {
-  (x, y) = (F64(spot % 192) - 95.5, F64(spot / 192) - 95.5)
-  (x * x + y * y).sqrt() * 0.2
-}
+import ./audit { from_center }
 
 test "the coin is 32 mm across and the collar 37.6 mm, around the middle of the grid" {
   for spot in 0..cell_count {

@@ -1,5 +1,6 @@
 import random
 import shading { vec2 }
+import ./audit
 import ./blank { Alloy, Blank }
 import ./carving { Tool }
 import ./die { Design }
@@ -153,31 +154,65 @@ test "a coin that's being turned is let go when the dies come forward" {
 fn random_order(edit dice: random.Rng, take settings: Settings) -> Order {
   face = Face.all[dice.below(2)]
   tip = Tip { face, at: vec2(F32(dice.below(300) - 150), F32(dice.below(300) - 150)) }
-  match dice.below(12) {
-    0 | 1 | 2 => return :strike
-    3 => return :anneal
-    4 => return :press(tip)
-    5 => return :point(tip)
-    6 => return :let_go
-    7 => return :undo
-    8 => settings.blank = Blank { alloy: Alloy.all[dice.below(3)], tenths: 8 + dice.below(25) }
-    9 => settings.designs[Int(face)].relief = 30 + dice.below(151)
-    10 => settings.designs[Int(face)].motif = Motif.all[dice.below(Motif.all.size)]
+  match dice.below(19) {
+    0..=4 => return :strike
+    5 => return :anneal
+    6 => return :press(tip)
+    7 => return :point(tip)
+    8 => return :let_go
+    9 => return :undo
+    10 => return :clear_cuts
+    11 => return :new_blank
+    12 => settings.blank = Blank { alloy: Alloy.all[dice.below(3)], tenths: 8 + dice.below(25) }
+    13 => settings.designs[Int(face)].relief = 30 + dice.below(151)
+    14 => settings.designs[Int(face)].motif = Motif.all[dice.below(Motif.all.size)]
+    15 => settings.swing = Swing.all[dice.below(3)]
+    16 => settings.designs[Int(face)].legend = "A*".repeat(dice.below(20))
+    17 => settings.is_engraving = false
     else => (settings.is_engraving, settings.tool) = (true, Tool.all[dice.below(Tool.all.size)])
   }
 
   :set(settings)
 }
 
-test "whatever a visitor does, and whenever, the weights add up to the blank's" {
-  set_time_limit(4m)
-  var dice = random.new(each(1, 2, 3)), world = World()
-  for _ in 0..80 {
-    world.obey(random_order(edit dice, world.settings))
-    for _ in 0..dice.below(70) { world.step() }
-    weights = world.readout.weights
-    expect weights.coin + weights.rim == weights.blank and weights.rim >= 0
+fn audited(edit world: World, change: fn(edit World)) {
+  before = copy world.shop
+  change(edit world)
+  audit.expect_changes_noted(before, world.shop)
+  audit.expect_coin_kept(before, world.shop)
+  weights = world.readout.weights
+  expect weights.coin + weights.rim == weights.blank and weights.rim >= 0
+  if world.shop.trial.blows == 0 {
+    expect world.readout.filled == [0, 0] and world.advice == :fresh
   }
+}
+
+test "whatever a visitor does, and whenever, the coin, the dies and the figures agree" {
+  set_time_limit(8m)
+  var dice = random.new(each(1, 2, 3)), world = World(), struck_coins_read = 0
+  for _ in 0..100 {
+    // Most orders lead to a new blank, so he sometimes works at one coin for a while.
+    if dice.below(12) == 0 { do_rounds(edit world, 1) }
+    if dice.below(12) == 0 {
+      world.call_apprentice(true)
+    } else {
+      order = random_order(edit dice, world.settings)
+      audited(edit world, (edit it) => it.obey(order))
+    }
+
+    // An audit costs more than a tick, so only some ticks get one.
+    for tick in 0..dice.below(70) {
+      if tick % 7 == 0 { audited(edit world, (edit it) => it.step()) } else { world.step() }
+    }
+
+    audit.expect_dies_fit(world)
+    if world.shop.job == :idle or world.shop.tick % 6 == 0 {
+      audit.expect_figures_fit(world)
+      if world.readout.blows > 0 { struck_coins_read += 1 }
+    }
+  }
+
+  expect struck_coins_read >= 10
 }
 
 fn do_job(edit world: World, order: Order) {

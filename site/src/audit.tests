@@ -1,0 +1,117 @@
+// A slow, plain account of what the world should be showing. It's written from README.md, and calls
+// none of the rules that it checks.
+import math { pi }
+import ./cell { Cell, Face }
+import ./die { Die }
+import ./plate { Plate }
+import ./workshop { Trial, Workshop }
+import ./world { World }
+
+// How far a cell's center is from the middle of the grid, in millimeters.
+pub fn from_center(spot: Int) -> F64 {
+  (x, y) = (F64(spot % 192) - 95.5, F64(spot / 192) - 95.5)
+  (x * x + y * y).sqrt() * 0.2
+}
+
+// Each cell is as deep as the mean of its nine dots, to 2 nanometers.
+pub fn expect_depths(depths: [cell.Depth], steel: Plate, face: Face) {
+  var wanted = List.filled(192 * 192, 0.0)
+  for dot, depth in steel.depths {
+    x = if face == :obverse { dot % 576 } else { 575 - dot % 576 }
+    wanted[dot / 576 / 3 * 192 + x / 3] += F64(depth) * 1e6 / 9.0
+  }
+
+  for spot, depth in wanted { expect (F64(depths[spot]) - depth).abs() < 2.0 }
+}
+
+// The coin lies on the steel that's drawn with it, which is what the page's fields describe.
+pub fn expect_dies_fit(world: World) {
+  trial = world.shop.trial
+  expect_depths(trial.coin.cells.map(cell => cell.obverse), trial.steel[0], :obverse)
+  expect_depths(trial.coin.cells.map(cell => cell.reverse), trial.steel[1], :reverse)
+  for k, design in world.settings.designs {
+    var afresh = Die(design)
+    for dab in world.shop.dies[k].dabs { afresh.carve(dab) }
+    expect world.shop.dies[k].steel == afresh.steel
+    expect world.shop.are_dies_changed or trial.steel[k] == afresh.steel
+  }
+}
+
+// The gap against one die, in nanometers. `other` is the depth of the die behind it.
+fn gap_in(cell: Cell, depth: F64, other: F64, field: Int) -> F64 {
+  risen = F64(cell.metal - field)
+  if risen < 0.0 { depth - risen / 2.0 } else { depth * max(1.0 - risen / (depth + other), 0.0) }
+}
+
+// The share of a face's details whose gap is less than `gap` nanometers, rounded down.
+fn percent_within(trial: Trial, face: Face, gap: F64) -> Int {
+  var details = 0, filled = 0
+  for cell in trial.coin.cells {
+    (depth, other) = if face == :obverse { (cell.obverse, cell.reverse) } else { (cell.reverse, cell.obverse) }
+    if depth < 30_000 { continue }
+    details += 1
+    if gap_in(cell, F64(depth), F64(other), trial.coin.opening) < gap { filled += 1 }
+  }
+
+  filled * 100 / details
+}
+
+pub fn expect_figures_fit(world: World) {
+  (trial, readout) = (world.shop.trial, world.readout)
+  density = [19.3, 10.5, 8.8][Int(world.settings.blank.alloy)]
+  var coin = 0.0, rim = 0.0, space = 0.0
+  for spot, cell in trial.coin.cells {
+    centigrams = F64(cell.metal) / 1e6 * 0.04 * density / 10.0
+    if from_center(spot) <= 16.0 { coin += centigrams } else { rim += centigrams }
+    if from_center(spot) <= 18.8 {
+      space += F64(readout.field + cell.obverse + cell.reverse)
+    } else {
+      expect cell.metal == 0
+    }
+  }
+
+  weights = readout.weights
+  expect (F64(weights.coin) - coin).abs() < 0.501 and (F64(weights.rim) - rim).abs() < 1.001
+  expect (F64(weights.blank) - coin - rim).abs() < 0.501
+  expect space >= F64(trial.coin.blank_metal) and readout.field >= 400_000
+
+  // A blank is a disc of about 30.6 mm, and as thick as it was asked to be.
+  disc = pi * 15.3 * 15.3 * F64(world.settings.blank.tenths) / 10.0 * density / 10.0
+  expect 0.97 < F64(weights.blank) / disc < 1.03
+
+  // A gap is a whole number of nanometers, so one that's within 1 of the limit may go either way.
+  for k, face in Face.all {
+    expect percent_within(trial, face, 19_999.0) <= readout.filled[k] <= percent_within(trial, face, 20_001.0)
+  }
+}
+
+// A Scene only copies the cells or the steel again when their numbers change.
+pub fn expect_changes_noted(before: Workshop, after: Workshop) {
+  if after.coin_revision == before.coin_revision { expect after.trial.coin == before.trial.coin }
+  if after.trial.number == before.trial.number { expect after.trial.steel == before.trial.steel }
+  for k, revision in after.die_revisions {
+    if revision == before.die_revisions[k] { expect after.dies[k].steel == before.dies[k].steel }
+  }
+}
+
+// A coin stays on the bench with all its metal, or makes way for a new blank. If it had been
+// struck, it's then in the tray.
+pub fn expect_coin_kept(before: Workshop, after: Workshop) {
+  (was, now) = (before.trial, after.trial)
+  if now.number != was.number {
+    expect now.blows == 0 and now.coin.opening == now.blank.tenths * 100_000
+    expect was.blows == 0 or after.tray.keepsakes[0].trial == was
+    return
+  }
+
+  expect now.coin.cells.sum(cell => cell.metal) == was.coin.cells.sum(cell => cell.metal)
+  for spot, cell in now.coin.cells {
+    earlier = was.coin.cells[spot]
+    if cell.work < earlier.work { expect before.job == :anneal }
+    if cell.metal != earlier.metal { expect before.job == :blow }
+    if cell.metal < earlier.metal {
+      overfull = max(earlier.metal - now.coin.opening - cell.obverse - cell.reverse, 0)
+      expect earlier.metal - now.coin.opening + 4 * overfull > earlier.grain + earlier.work / 4096
+    }
+  }
+}
