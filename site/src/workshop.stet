@@ -78,12 +78,13 @@ pub spec fn is_work_of(job: Job, before: Coin, after: Coin) -> Bool {
   }
 }
 
-pub fn Workshop.new(obverse: Design, reverse: Design, blank: Blank) -> Workshop {
+// Blanks are counted from `number`, which gives each its outline and its grain.
+pub fn Workshop.new(obverse: Design, reverse: Design, blank: Blank, number: u16 = 1) -> Workshop {
   claim result.dies[0].design == obverse and result.dies[1].design == reverse
   claim result.trial.blank == blank and result.trial.blows == 0 and not result.are_dies_changed
 
   dies: List<Die> = [Die(obverse), Die(reverse)]
-  Workshop { trial: lay(blank, dies, 1), dies }
+  Workshop { trial: lay(blank, dies, number), dies }
 }
 
 fn lay(blank: Blank, dies: [Die], number: u16) -> Trial {

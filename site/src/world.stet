@@ -42,8 +42,8 @@ pub type World {
   claim @readout.weights.coin + @readout.weights.rim == @readout.weights.blank
   claim if @shop.trial.blows == 0 { @advice == :fresh }
 
-pub fn World.new(settings: Settings = Settings {}) -> World {
-  shop = Workshop(settings.designs[0], settings.designs[1], settings.blank)
+pub fn World.new(settings: Settings = Settings {}, first_blank: u16 = 1) -> World {
+  shop = Workshop(settings.designs[0], settings.designs[1], settings.blank, first_blank)
   World { readout: Readout.of(shop.trial), shop, settings }
 }
 
