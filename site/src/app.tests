@@ -51,6 +51,32 @@ test "blows fill the design and harden the metal, heat softens it, and the weigh
   expect contrast_along(tab, ".large-obverse", -10.0, 80.0) < 90
 }
 
+test "each of the coin's figures stands beside its own name" {
+  set_time_limit(8m)
+  tab = open_page()
+  tab.click("Stop the apprentice")
+  wait(50ms)
+  expect tab.texts(css("figcaption")) == ["Obverse 70% filled", "Reverse 66% filled"]
+  expect tab.texts(css(".ledger dt")) == ["Hardness", "Field", "Coin", "Squeezed-out rim", "Blank"]
+  expect tab.texts(css(".ledger dd")) == ["159%", "1.91 mm", "18.25 g", "0.28 g", "18.53 g"]
+  expect tab.has_text(css(".words"), "Most of what's left is where both dies are deep")
+}
+
+test "the page doesn't call a new blank full because the last coin was" {
+  set_time_limit(8m)
+  tab = open_page()
+  press(tab, "Heat")
+  press(tab, "Strike", 3)
+  expect tab.has_text(css(".words"), "Every detail has filled")
+
+  tab.type("Obverse depth", "180")
+  tab.click("Strike a new blank")
+  wait(50ms)
+  expect tab.texts(css("figcaption")) == ["Obverse 0% filled", "Reverse 0% filled"]
+  expect tab.texts(css(".ledger h2")) == ["0 blows, 0 heats"]
+  expect tab.has_text(css(".words"), "Blue marks each detail")
+}
+
 test "the blank can be another metal and another thickness" {
   set_time_limit(8m)
   tab = open_workshop()
