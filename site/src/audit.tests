@@ -47,7 +47,12 @@ fn gap_in(cell: Cell, depth: F64, other: F64, field: Int) -> F64 {
 fn percent_within(trial: Trial, face: Face, gap: F64) -> Int {
   var details = 0, filled = 0
   for cell in trial.coin.cells {
-    (depth, other) = if face == :obverse { (cell.obverse, cell.reverse) } else { (cell.reverse, cell.obverse) }
+    (depth, other) = if face == :obverse {
+      (cell.obverse, cell.reverse)
+    } else {
+      (cell.reverse, cell.obverse)
+    }
+
     if depth < 30_000 { continue }
     details += 1
     if gap_in(cell, F64(depth), F64(other), trial.coin.opening) < gap { filled += 1 }
@@ -81,7 +86,9 @@ pub fn expect_figures_fit(world: World) {
 
   // A gap is a whole number of nanometers, so one that's within 1 of the limit may go either way.
   for k, face in Face.all {
-    expect percent_within(trial, face, 19_999.0) <= readout.filled[k] <= percent_within(trial, face, 20_001.0)
+    expect percent_within(trial, face, 19_999.0)
+      <= readout.filled[k]
+      <= percent_within(trial, face, 20_001.0)
   }
 }
 

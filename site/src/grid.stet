@@ -45,6 +45,8 @@ pub table Axis | step: u8 | is_diagonal: Bool {
 
 // All the pairs of neighbors along one axis.
 pub fn runs_along(axis: Axis) -> List<Run> {
+  claim every run in result { run.step == axis.step }
+
   var runs = List<Run>()
   for row in 0..side - 2 {
     spots = List.filled_by(side, column => spot_at(column, row)).filter(spot => {
