@@ -115,7 +115,6 @@ pub fn Coin.sweep(edit self, axis: Axis, is_backward: Bool) {
   claim if is_at_rest(old @cells, @opening) { @cells == old @cells }
   claim stays_full(old @cells, @cells, @opening)
 
-  proof flow.no_flow(@cells, @opening)
   rows = runs[Int(axis)]
   if is_backward {
     for run in reverse rows {

@@ -52,12 +52,7 @@ pub fn Die.replace_dabs(edit self, take dabs: List<Dab>) {
 fn sink(take steel: Plate, dabs: [Dab]) -> Plate {
   claim identical(result, carved(old steel, dabs))
 
-  for k, dab in dabs {
-    invariant identical(steel, carved(old steel, dabs[..k]))
-
-    dab.cut(edit steel)
-  }
-
+  for dab in dabs { dab.cut(edit steel) }
   steel
 }
 

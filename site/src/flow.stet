@@ -43,11 +43,6 @@ pub spec fn is_gain_earned(before: [Cell], after: [Cell], spot: Spot, opening: T
     }
 }
 
-pub proof fn no_flow(cells: [Cell], opening: Thickness) {
-  require cells.size == cell_count
-  claim has_flowed(cells, cells, opening)
-}
-
 // One flow and then another, with the dies no further apart, make a flow.
 pub proof fn flows_add_up(
   first: [Cell],
@@ -62,6 +57,8 @@ pub proof fn flows_add_up(
 
   claim has_flowed(first, third, narrow)
 
+  // A cell that has yielded goes on yielding: gaining metal or closing the dies only raises its
+  // pressure, and a loss stops short of its hardness.
   prove every spot in 0..cell_count {
     if is_yielding(first[spot], second[spot], wide)
         or is_yielding(second[spot], third[spot], narrow) {

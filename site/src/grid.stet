@@ -56,7 +56,6 @@ pub fn runs_along(axis: Axis) -> List<Run> {
     if spots.first() is some(first) and spots.last() is some(last) {
       proof clears_the_sides(first)
       proof clears_the_sides(last)
-      prove first / side == row and last / side == row
       prove every spot in first..=last { is_pair(spot, spot + axis.step) } by {
         stays_inside(first, spot, last)
         stays_inside(first + axis.step, spot + axis.step, last + axis.step)

@@ -60,7 +60,6 @@ pub fn Swing.drive(self, edit coin: Coin, tick: Size) {
   }
 
   if tick < closing_ticks { coin.close(travel(@force, resistance(coin))) }
-  proof flow.no_flow(coin.cells, coin.opening)
   for round in 0..rounds_per_tick {
     for axis in Axis.all { coin.sweep(axis, (tick + round) % 2 == 0) }
   }

@@ -153,7 +153,6 @@ pub fn Workshop.step(edit self) {
   claim @job is :idle or @job == old @job or (old @job, @job) == (:windup, :blow)
   claim if old @job == :anneal and @job == :idle { is_annealed(@trial.coin) }
 
-  proof flow.no_flow(@trial.coin.cells, @trial.coin.opening)
   match @job {
     :idle => @tick += 1
     :windup => @wind_up()
@@ -215,6 +214,5 @@ pub fn Workshop.finish(edit self) {
   claim @trial.blank == old @trial.blank
   claim if old @job == :anneal { is_annealed(@trial.coin) }
 
-  proof flow.no_flow(@trial.coin.cells, @trial.coin.opening)
   while @job != :idle { @step() }
 }
