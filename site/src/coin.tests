@@ -1,4 +1,6 @@
 import math { pi }
+import random
+import ./audit { from_center }
 import ./blank { Blank, Tenths }
 import ./cell { Depth, millimeter }
 
@@ -98,4 +100,55 @@ test "the dies stop where plain geometry says that the collar is full" (
   coin.close(5 * millimeter)
   between_fields = F64(blank.centigrams(coin.blank_metal)) / 1.93 - above.volume() - below.volume()
   expect (F64(coin.opening) / 1e6 - max(between_fields / area_within(18.8), 0.4)).abs() < 0.01
+}
+
+// Offers metal each way between every cell and its neighbor, in reading order or its reverse.
+fn plain_sweep(
+  edit cells: List<Cell>,
+  opening: Thickness,
+  right: Int,
+  down: Int,
+  is_backward: Bool,
+) {
+  for k in 0..cell_count {
+    a = if is_backward { cell_count - 1 - k } else { k }
+    b = a + down * 192 + right
+    if from_center(a) > 18.8 or from_center(b) > 18.8 { continue }
+    is_diagonal = right != 0 and down != 0
+    onward = outflow(cells[a], cells[b], opening, is_diagonal)
+    back = outflow(cells[b], cells[a], opening, is_diagonal)
+    cells[a] = Cell {
+      ..cells[a],
+      metal: cells[a].metal - onward + back,
+      work: cells[a].work + onward,
+    }
+
+    cells[b] = Cell {
+      ..cells[b],
+      metal: cells[b].metal + onward - back,
+      work: cells[b].work + back,
+    }
+  }
+}
+
+test "a sweep makes every move that a plain one does, right up to the collar" {
+  (axis, right, down) = each((Axis.across, 1, 0), (:falling, 1, 1), (:down, 0, 1), (:rising, -1, 1))
+  is_backward = each(false, true)
+  var dice = random.new(1), cells = List.filled(cell_count, Cell {})
+  for spot, edit cell in cells {
+    if from_center(spot) > 18.8 { continue }
+    cell = Cell {
+      metal: millimeter + dice.below(400_000),
+      obverse: dice.below(200_000),
+      reverse: dice.below(200_000),
+      grain: 1 + dice.below(10_000),
+    }
+  }
+
+  var coin = Coin(cells)
+  coin.close(millimeter)
+  coin.sweep(axis, is_backward)
+  expect coin.cells.count(cell => cell.work > 0) > 10_000
+  plain_sweep(edit cells, coin.opening, right, down, is_backward)
+  expect coin.cells == cells
 }

@@ -85,6 +85,8 @@ pub fn World.words(self) -> Text {
 
 // The apprentice stands aside as soon as a visitor does any work.
 pub fn World.obey(edit self, order: Order) {
+  claim if @shop.job != :idle { @advice == old @advice }
+
   if order.is_work(@settings) { @apprentice = none }
   @carry_out(order)
 }
@@ -97,6 +99,7 @@ pub fn World.call_apprentice(edit self, is_wanted: Bool) {
 
 fn World.adjust(edit self, settings: Settings) {
   claim @settings == settings
+  claim if @shop.job != :idle { @advice == old @advice }
 
   for face in Face.all { @shop.recut(face, settings.designs[Int(face)]) }
   @settings = Settings { ..settings, blank: @settings.blank }
@@ -133,6 +136,8 @@ fn World.lay_blank(edit self, blank: Blank) {
 }
 
 pub fn World.step(edit self) {
+  claim if old @shop.job != :idle and @shop.job != :idle { @advice == old @advice }
+
   @ticks += 1
   @dies_forward = saturate(@dies_forward + (if @settings.is_engraving { 0.04 } else { -0.04 }))
 
