@@ -31,9 +31,6 @@ pub fn resistance(coin: Coin) -> Size {
 
   opening = max(coin.opening, 1)
   touching = coin.cells.sum(cell => if cell.is_tight(coin.opening) { cell.hardness() } else { 0 })
-
-  // This bound spares the prover a long search for why nothing overflows.
-  prove 0 <= touching <= 18_000 * grid.cell_count
   touching / blank_cells * (opening + friction_opening) / opening
 }
 
