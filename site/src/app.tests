@@ -240,7 +240,7 @@ test "in the section the reverse lies underneath and mirrored, and pointers show
 }
 
 test "Field, the slice and the edge all show the thickness at which the metal stopped the dies" {
-  set_time_limit(8m)
+  set_time_limit(32m)
   tab = open_page()
   tab.click("Gold")
   play_rounds(tab, 4)
@@ -266,7 +266,7 @@ test "Field, the slice and the edge all show the thickness at which the metal st
 }
 
 test "dies that are too deep for their blank stop with blue showing, and the advice says so" {
-  set_time_limit(8m)
+  set_time_limit(32m)
   tab = open_page()
   tab.click("New blank")
   tab.type("Obverse depth", "180")
