@@ -324,6 +324,18 @@ test "a struck coin goes to the tray, and everything comes back after the GPU is
   expect is_gold(color_in(tab, ".large-obverse", 0.0, 0.0))
 }
 
+test "the bench is still there after the GPU is lost and found while the tab is hidden" {
+  set_time_limit(8m)
+  tab = open_page()
+  tab.click("Stop the apprentice")
+  tab.hide()
+  tab.lose_gpu(missing_for: 1s)
+  wait(5s)
+  tab.show()
+  press(tab, "Strike")
+  expect tab.texts(css(".ledger h2")) == ["4 blows, 0 heats"]
+}
+
 test "the keys strike and heat, except while lettering is being typed" {
   set_time_limit(8m)
   tab = open_tab("/")
