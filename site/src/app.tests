@@ -1,3 +1,4 @@
+import random
 import test_tabs { css, open_tab, role, wait }
 import ./helpers {
   brightness, color_in, color_in_tray, contrast_along, count_streaks, develop, differs,
@@ -334,6 +335,30 @@ test "the bench is still there after the GPU is lost and found while the tab is 
   tab.show()
   press(tab, "Strike")
   expect tab.texts(css(".ledger h2")) == ["4 blows, 0 heats"]
+}
+
+test "whenever the GPU goes, and whenever the tab is hidden, the same coin is drawn afterward" {
+  set_time_limit(8m)
+  tab = open_workshop()
+  tab.click("Gold")
+  tab.set_frame_rate(2)
+  var dice = random.new(1)
+  for _ in 0..8 {
+    // The GPU goes at some moment of these six seconds, and the tab is hidden for some of them.
+    (lost, hidden, shown) = (dice.below(3), dice.below(3), 3 + dice.below(4))
+    for second in 0..=6 {
+      if second == hidden { tab.hide() }
+      if second == lost { tab.lose_gpu(missing_for: 1s * dice.below(3)) }
+      if second == shown { tab.show() }
+      wait(1s)
+    }
+
+    tab.set_gpu_drawing(true)
+    wait(1s)
+    tab.set_gpu_drawing(false)
+    expect is_blue(color_in(tab, ".large-obverse", 0.0, 0.0))
+    expect is_gold(color_in(tab, ".large-obverse", 0.0, 80.0))
+  }
 }
 
 test "the keys strike and heat, except while lettering is being typed" {
