@@ -26,6 +26,9 @@ pub var words = ""
 pub var tickets: List<Ticket> = []
 var orders: List<Order> = []
 
+// A hidden tab has no frames, so the GPU may go and come back between one and the next.
+var is_scene_lost = false
+
 pub fn adjust(change: fn(edit Settings)) { change(edit @settings) }
 
 pub fn toggle_apprentice() {
@@ -44,7 +47,7 @@ task find_gpu {
     @has_gpu = await gpu.start()
     if @has_gpu == true {
       await gpu.lost()
-      @has_gpu = none
+      (@has_gpu, @is_scene_lost) = (none, true)
     }
 
     await sleep(2s)
@@ -71,7 +74,8 @@ pub fn play(canvas: HTMLCanvasElement) {
     }
 
     publish(world)
-    if @has_gpu == true { draw(edit scene, canvas, world) } else { scene = none }
+    if replace(edit @is_scene_lost, false) { scene = none }
+    if @has_gpu == true { draw(edit scene, canvas, world) }
   }
 }
 
