@@ -177,6 +177,20 @@ test "the crown that a deep portrait starves does fill behind a shallow one" {
   expect unfilled_between(world, :reverse, 0, 20) == 0
 }
 
+test "one Undo brings back a visitor's cuts, even after the apprentice has made his own" {
+  set_time_limit(4m)
+  var world = World(Settings { is_engraving: true })
+  world.obey(:press(Tip { face: :obverse, at: vec2(10, 0) }))
+  world.obey(:point(Tip { face: :obverse, at: vec2(40, 0) }))
+  world.obey(:let_go)
+  cuts = world.shop.dies.map(die => die.dabs)
+
+  world.call_apprentice(true)
+  for number in 0..lessons.size { watch_lesson(edit world, number) }
+  world.obey(:undo)
+  expect world.shop.dies.map(die => die.dabs) == cuts
+}
+
 test "striking by a key while a tool is held lifts the tool" {
   var world = World(Settings { is_engraving: true, tool: :gouge })
   world.obey(:press(Tip { face: :obverse, at: vec2(0, 0) }))
