@@ -14,7 +14,7 @@ pub type Engraver {
   pub readonly tip: Tip? = none,
   stroke: Stroke? = none,
   ticks_held: Int = 0,
-  history: undo.History<List<List<Dab>>> = undo.History.new(max_steps: 100),
+  pub readonly history: undo.History<List<List<Dab>>> = undo.History.new(max_steps: 100),
 }
 
 pub fn Engraver.new() -> Engraver { Engraver {} }

@@ -138,6 +138,9 @@ fn World.lay_blank(edit self, blank: Blank) {
 pub fn World.step(edit self) {
   claim if old @shop.job != :idle and @shop.job != :idle { @advice == old @advice }
 
+  // However long the page is left to itself, Undo has just the steps that the visitor left it.
+  claim identical(@engraver.history, old @engraver.history)
+
   @ticks += 1
   @dies_forward = saturate(@dies_forward + (if @settings.is_engraving { 0.04 } else { -0.04 }))
 
