@@ -93,8 +93,12 @@ pub fn World.obey(edit self, order: Order) {
 
 pub fn World.has_apprentice(self) -> Bool { @apprentice is not none }
 
+// The visitor's cuts are cleared here, as a step of his own that he can undo.
 pub fn World.call_apprentice(edit self, is_wanted: Bool) {
   @apprentice = if is_wanted { Apprentice() } else { none }
+  if not is_wanted { return }
+  @engraver.lift()
+  @engraver.clear(edit @shop)
 }
 
 fn World.adjust(edit self, settings: Settings) {
@@ -162,10 +166,15 @@ pub fn World.step(edit self) {
 fn World.start_work(edit self) {
   proved require @shop.job == :idle
   claim @shop.swing == @settings.swing
+  claim identical(@engraver, old @engraver)
 
   if edit @apprentice is some(apprentice) {
     orders = apprentice.act(@settings, @readout, @advice)
+
+    // He has a hand of his own, so that his cuts don't crowd the visitor's out of Undo.
+    visitors_hand = replace(edit @engraver, Engraver())
     for order in orders { @carry_out(order) }
+    @engraver = visitors_hand
   }
 
   @shop.swing = @settings.swing
