@@ -43,6 +43,34 @@ test "a blank that hasn't been struck follows the dies" {
   expect world.shop.trial.coin.cells[96 * 192 + 96].obverse == 0
 }
 
+test "a half-struck coin can still be struck after a slip of the graver is undone" {
+  set_time_limit(2m)
+  var world = World.under_way()
+  world.obey(:set(Settings { ..world.settings, is_engraving: true }))
+  world.obey(:press(Tip { face: :reverse, at: vec2(50, 20) }))
+  world.obey(:let_go)
+  world.obey(:undo)
+  world.obey(:set(Settings { ..world.settings, is_engraving: false }))
+  expect world.words().ends_with("Strike again.")
+  do_job(edit world, :strike)
+  expect world.readout.blows == 4
+}
+
+test "a change that leaves the steel as it was doesn't cost a blank" {
+  set_time_limit(2m)
+  var world = World(Settings { designs: [bare, bare], is_engraving: true })
+  do_job(edit world, :strike)
+  world.obey(
+    each(
+      Order.press(Tip { face: :obverse, at: vec2(115, 115) }),  // This misses the die.
+      :set(Settings { designs: [Design { ..bare, legend: "!" }, bare] }),
+      :set(Settings { designs: [bare, Design { ..bare, relief: 180 }] }),
+    )
+  )
+  do_job(edit world, :strike)
+  expect world.readout.blows == 2
+}
+
 test "a blow on changed dies shows nothing of the last coin, even for a tick" {
   set_time_limit(2m)
   var world = World(Settings { designs: [bare, bare], swing: :heavy })
