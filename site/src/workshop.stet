@@ -45,11 +45,10 @@ pub type Workshop {
 }
   // The cells have the depths of the steel that's drawn with them.
   claim is_laid_on_its_steel(@trial)
-  // That's the steel of the dies on the bench, unless they're known to have changed.
+  // The dies count as changed exactly when that isn't the steel on the bench.
   claim @dies.size == 2
-  claim if not @are_dies_changed {
-    identical(@trial.steel[0], @dies[0].steel) and identical(@trial.steel[1], @dies[1].steel)
-  }
+  claim @are_dies_changed
+    != (identical(@trial.steel[0], @dies[0].steel) and identical(@trial.steel[1], @dies[1].steel))
   // A coin that has begun to cool is as soft as it was when it was new.
   claim if @job == :anneal and @tick > last_hot_tick { is_annealed(@trial.coin) }
 
