@@ -33,8 +33,9 @@ pub fn expect_dies_fit(world: World) {
     var afresh = Die(design)
     for dab in world.shop.dies[k].dabs { afresh.carve(dab) }
     expect world.shop.dies[k].steel == afresh.steel
-    expect world.shop.are_dies_changed or trial.steel[k] == afresh.steel
   }
+
+  expect world.shop.are_dies_changed == (trial.steel != world.shop.dies.map(die => die.steel))
 }
 
 // The gap against one die, in nanometers. `other` is the depth of the die behind it.

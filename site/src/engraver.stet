@@ -27,7 +27,7 @@ fn dabs_in(shop: Workshop) -> List<List<Dab>> { shop.dies.map(die => die.dabs) }
 pub fn Engraver.press(edit self, edit shop: Workshop, tool: Tool, tip: Tip) {
   @history.record(dabs_in(shop))
   stroke = Stroke(tool, tip.at)
-  shop.carve(tip.face, stroke.dab())
+  shop.carve(tip.face, [stroke.dab()])
   (@tip, @stroke, @ticks_held) = (tip, stroke, 0)
 }
 
@@ -35,7 +35,7 @@ pub fn Engraver.press(edit self, edit shop: Workshop, tool: Tool, tip: Tip) {
 pub fn Engraver.move_to(edit self, edit shop: Workshop, tip: Tip) {
   if edit @stroke is some(stroke) {
     if @tip?.face != tip.face { return }
-    for dab in stroke.move_to(tip.at) { shop.carve(tip.face, dab) }
+    shop.carve(tip.face, stroke.move_to(tip.at))
   }
 
   @tip = tip
@@ -47,7 +47,7 @@ pub fn Engraver.step(edit self, edit shop: Workshop) {
   (some(stroke), some(tip)) = (@stroke, @tip) else return
   @ticks_held += 1
   if stroke.dab().tool.digs and @ticks_held % ticks_per_dig == 0 {
-    shop.carve(tip.face, stroke.dab())
+    shop.carve(tip.face, [stroke.dab()])
   }
 }
 

@@ -29,6 +29,18 @@ fn dot_at(coordinate: F32) -> Int { to_dots(coordinate).to_int_clamped(0, side -
 
 pub fn Plate.depth_at(self, at: Vec2) -> F32 { @depths[dot_at(at.y) * side + dot_at(at.x)] }
 
+pub fn Plate.is_same_as(self, other: Plate) -> Bool {
+  claim result == identical(self, other)
+
+  for dot, depth in @depths {
+    invariant every earlier in 0..dot { identical(@depths[earlier], other.depths[earlier]) }
+
+    if depth.bits() != other.depths[dot].bits() { return false }
+  }
+
+  true
+}
+
 // Gives each dot in a rectangle the depth that `change` works out from its place and its old depth.
 pub fn Plate.rework(edit self, low: Vec2, high: Vec2, change: fn(Vec2, F32) -> F32) {
   for row in dot_at(low.y)..=dot_at(high.y) {

@@ -107,24 +107,30 @@ pub fn Workshop.new_blank(edit self, blank: Blank) {
 
 pub fn Workshop.recut(edit self, face: Face, design: Design) {
   if design == @dies[Int(face)].design { return }
-  @note_change(face)
+  @die_revisions[Int(face)] += 1
   @dies[Int(face)].recut(design)
+  @are_dies_changed = not is_begun_by(@trial, @dies)
 }
 
-pub fn Workshop.carve(edit self, face: Face, dab: Dab) {
-  @note_change(face)
-  @dies[Int(face)].carve(dab)
+pub fn Workshop.carve(edit self, face: Face, dabs: [Dab]) {
+  if dabs.is_empty() { return }
+  @die_revisions[Int(face)] += 1
+  for dab in dabs { @dies[Int(face)].carve(dab) }
+  @are_dies_changed = not is_begun_by(@trial, @dies)
 }
 
 pub fn Workshop.replace_dabs(edit self, face: Face, dabs: List<Dab>) {
   if dabs == @dies[Int(face)].dabs { return }
-  @note_change(face)
+  @die_revisions[Int(face)] += 1
   @dies[Int(face)].replace_dabs(dabs)
+  @are_dies_changed = not is_begun_by(@trial, @dies)
 }
 
-fn Workshop.note_change(edit self, face: Face) {
-  @die_revisions[Int(face)] += 1
-  @are_dies_changed = true
+// A cut may miss the steel or be undone, so this compares the steel itself.
+fn is_begun_by(trial: Trial, dies: [Die]) -> Bool {
+  proved require trial.steel.size == 2 and dies.size == 2
+
+  trial.steel[0].is_same_as(dies[0].steel) and trial.steel[1].is_same_as(dies[1].steel)
 }
 
 // A coin only fits the dies that began it, so new dies get a new blank.
