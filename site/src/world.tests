@@ -423,6 +423,15 @@ test "doing what the advice says ends in a full coin, or in advice to change the
   expect world.readout.filled == [100, 100] or world.advice is :thin | :packed
 }
 
+test "a thin blank that more heats and blows would fill isn't given up on" {
+  set_time_limit(2m)
+  shallow = Settings {}.designs.map(design => Design { ..design, relief: 40 })
+  (designs, tenths) = each(([bare, bare], 8), ([shallow[0], shallow[1]], 13))
+  var world = World(Settings { designs, blank: Blank { alloy: :bronze, tenths } })
+  while follow_advice(edit world) {}
+  expect world.readout.filled == [100, 100]
+}
+
 test "the advice says what to do next while one face starves the other" {
   var world = World.under_way()
   world.call_apprentice(false)
