@@ -31,9 +31,10 @@ pub fn advise(readout: Readout, swing: Swing) -> Advice {
 
   claim if result is :flowing | :starved { (result == :starved) == readout.is_starved }
 
-  // Nobody is told to give up while this swing still works, or there's a harder one.
-  claim if result == :thin {
-    readout.field <= min_opening or (swing == :heavy and swing.is_spent_against(readout.resistance))
+  // Short of the dies' stop, nobody is told to give up until the metal is soft, and the hardest
+  // swing can't close them by 0.005 mm.
+  claim if result == :thin and readout.field > min_opening {
+    readout.hardness <= 100 and swing == :heavy and swing.reach_against(readout.resistance) < 5000
   }
 
   // Nobody is sent to do what can't help.

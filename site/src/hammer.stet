@@ -40,6 +40,11 @@ fn travel(force: Int, resistance: Size) -> Thickness {
   if resistance >= force { 0 } else { free_travel * (force - resistance) / force }
 }
 
+// How far a whole blow would close the dies, if the resistance didn't grow as they did.
+pub spec fn Swing.reach_against(self, resistance: Size) -> Int {
+  closing_ticks * travel(@force, resistance)
+}
+
 // Whether a swing is too weak to close the dies by enough to matter.
 pub fn Swing.is_spent_against(self, resistance: Size) -> Bool {
   travel(@force, resistance) < free_travel / 8

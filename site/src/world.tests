@@ -421,6 +421,14 @@ test "doing what the advice says ends in a full coin, or in advice to change the
   }
 
   expect world.readout.filled == [100, 100] or world.advice is :thin | :packed
+
+  // A blank that's too thin to give any more doesn't, to the 0.01 mm that Field shows.
+  if world.advice == :thin {
+    field = world.readout.field
+    world.obey(:set(Settings { ..world.settings, swing: :heavy }))
+    for order in [Order.anneal, :strike] { do_job(edit world, order) }
+    expect field - world.readout.field < 10_000
+  }
 }
 
 test "a thin blank that more heats and blows would fill isn't given up on" {
