@@ -18,7 +18,7 @@ pub table Advice | words: Str {
 // Whether it says that there's no more to be done with this blank and these dies.
 pub fn Advice.is_final(self) -> Bool { self is :thin | :packed | :full }
 
-// Heating isn't worth it until the hardness has passed this percentage.
+// Until the hardness has passed this percentage, a heat is the last thing to try.
 const worth_heating = 112
 
 pub fn advise(readout: Readout, swing: Swing) -> Advice {
@@ -40,6 +40,10 @@ pub fn advise(readout: Readout, swing: Swing) -> Advice {
   // Nobody is sent to do what can't help.
   claim if readout.blows != 0 and is_stopped { result.is_final() }
   claim if result is :flowing | :starved { not swing.is_spent_against(readout.resistance) }
+  claim if result is :flowing | :starved and swing.is_flagging_against(readout.resistance) {
+    swing == :heavy and readout.hardness <= worth_heating
+  }
+
   claim if result == :hard { readout.hardness > 100 }
   claim if result == :weak { swing != :heavy }
 
@@ -47,11 +51,16 @@ pub fn advise(readout: Readout, swing: Swing) -> Advice {
   if readout.filled == [100, 100] { return :full }
   if readout.is_packed { return :packed }
   if readout.field <= min_opening { return :thin }
+  if swing.is_flagging_against(readout.resistance) {
+    if readout.hardness > worth_heating { return :hard }
+    if swing != :heavy { return :weak }
+  }
+
   if not swing.is_spent_against(readout.resistance) {
     return if readout.is_starved { :starved } else { :flowing }
   }
 
-  if readout.hardness > worth_heating { :hard } else if swing == :heavy { :thin } else { :weak }
+  if readout.hardness > 100 { :hard } else { :thin }
 }
 
 // The advice is true of the coin itself, and not only of the figures that it's given.

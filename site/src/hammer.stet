@@ -45,9 +45,14 @@ pub spec fn Swing.reach_against(self, resistance: Size) -> Int {
   closing_ticks * travel(@force, resistance)
 }
 
+// Whether a swing closes the dies so slowly that a heat or a harder swing would be quicker.
+pub fn Swing.is_flagging_against(self, resistance: Size) -> Bool {
+  travel(@force, resistance) < free_travel / 8
+}
+
 // Whether a swing is too weak to close the dies by enough to matter.
 pub fn Swing.is_spent_against(self, resistance: Size) -> Bool {
-  travel(@force, resistance) < free_travel / 8
+  travel(@force, resistance) < free_travel / 64
 }
 
 // Plays one of a blow's ticks, which count from 0.

@@ -39,7 +39,7 @@ test "a heavier swing, a softer alloy and a thicker blank each close the dies fu
 test "a light swing bounces off a thin bronze blank" {
   coin = sample(alloy: :bronze, tenths: 8)
   expect Swing.light.is_spent_against(resistance(coin))
-  expect not Swing.heavy.is_spent_against(resistance(coin))
+  expect not Swing.heavy.is_flagging_against(resistance(coin))
   expect first_blow(coin, :light) == 0
 }
 
