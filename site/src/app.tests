@@ -3,7 +3,7 @@ import test_tabs { css, open_tab, role, wait }
 import ./helpers {
   brightness, color_in, color_in_tray, contrast_along, count_streaks, develop, differs,
   down_the_press, drag, is_blue, is_gold, is_leather, is_orange, is_silver, ledger, open_page,
-  open_workshop, patch_of, play_rounds, point_in, press,
+  open_workshop, patch_of, pixels_in, play_rounds, point_in, press,
 }
 
 with test_tabs
@@ -163,6 +163,29 @@ test "a cut in a die shows there, and comes out mirrored on the coin" {
   develop(tab)
   expect is_silver(color_in(tab, ".large-reverse", 40.0, 0.0))
   expect is_blue(color_in(tab, ".large-obverse", 0.0, 0.0))
+}
+
+test "a second finger on a die neither drags the tool to itself nor lifts it" {
+  set_time_limit(8m)
+  tab = open_workshop()
+  tab.type("Reverse picture", "plain")
+  tab.click("Carve the reverse die")
+  tab.click("Gouge")
+  die = css(".large-reverse")
+  (left, top) = pixels_in(tab, ".large-reverse", -45.0, -30.0)
+  (right, bottom) = pixels_in(tab, ".large-reverse", 45.0, 30.0)
+  tab.finger_down(die, left, top)
+  tab.finger_down(die, right, top, finger: 2)
+  tab.finger_move(die, left, top + 4.0)
+  tab.finger_move(die, right, top + 4.0, finger: 2)
+  tab.finger_up(finger: 2)
+  tab.finger_move(die, left, bottom)
+  tab.finger_up()
+  tab.click("Done")
+  wait(500ms)
+  develop(tab)
+  expect is_silver(color_in(tab, ".large-reverse", 0.0, -30.0))
+  expect is_blue(color_in(tab, ".large-reverse", 45.0, 10.0))
 }
 
 test "streaks show during a blow, and afterward the lenses show pressure and hardness" {

@@ -38,10 +38,16 @@ pub fn color_in(tab: BrowserTab, slot: Str, x: F64, y: F64) -> TestColor {
   )
 }
 
-pub fn point_in(tab: BrowserTab, slot: Str, x: F64, y: F64) {
+// Turns a design's units into pixels from the corner of a slot.
+pub fn pixels_in(tab: BrowserTab, slot: Str, x: F64, y: F64) -> (F64, F64) {
   box = tab.bounding_box(css(slot))
   scale = min(box.width, box.height) / 240.0
-  tab.point_at(css(slot), box.width / 2.0 + x * scale, box.height / 2.0 + y * scale)
+  (box.width / 2.0 + x * scale, box.height / 2.0 + y * scale)
+}
+
+pub fn point_in(tab: BrowserTab, slot: Str, x: F64, y: F64) {
+  (left, top) = pixels_in(tab, slot, x, y)
+  tab.point_at(css(slot), left, top)
 }
 
 pub fn press(tab: BrowserTab, button: Str, times: Int = 1) {
