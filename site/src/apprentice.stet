@@ -73,7 +73,7 @@ fn Apprentice.punch(edit self, star: Int) -> List<Order> {
   at = if is_last { Vec2.zero() } else { direction(F32(star) * tau / ring_stars - pi / 2) * 48 }
   @stage = if is_last { :working } else { :punching(star + 1) }
   @pause = if is_last { to_read } else { between_stars }
-  [:press(Tip { face: :reverse, at }), :let_go]
+  [:press(Tip { face: :reverse, at }), :let_go(0)]
 }
 
 fn Apprentice.work(edit self, readout: Readout, advice: Advice) -> List<Order> {

@@ -7,7 +7,8 @@ import ./workshop { Workshop }
 
 const ticks_per_dig = 3
 
-pub data Tip { face: Face, at: Vec2 }
+// `pointer` tells apart the mouse, the pen and the fingers that may be on the dies at once.
+pub data Tip { face: Face, at: Vec2, pointer: Int = 0 }
 
 // Each step of the history has the dabs on both dies.
 pub type Engraver {
@@ -40,6 +41,8 @@ pub fn Engraver.move_to(edit self, edit shop: Workshop, tip: Tip) {
 
   @tip = tip
 }
+
+pub fn Engraver.let_go(edit self, pointer: Int) { @lift() }
 
 pub fn Engraver.lift(edit self) { (@tip, @stroke) = (none, none) }
 

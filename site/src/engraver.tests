@@ -45,3 +45,31 @@ test "a gouge digs while it's held, and a second finger doesn't drag it to the o
   expect 0.45 < depth_at(shop, :obverse, 0) < 0.55 and depth_at(shop, :obverse, 25) == 0
   expect shop.dies[1].dabs.is_empty()
 }
+
+type Gesture = press | move | let_go
+
+test "a stroke is what its own pointer drew, whatever the others do meanwhile" (
+  tool: Tool,
+  moves: List<(i8, i8, Gesture, Face)>,
+) {
+  var shop = Workshop(plain, plain, Blank {}), hand = Engraver()
+  hand.press(edit shop, tool, Tip { face: :obverse, at: vec2(0, 0) })
+  var quiet_shop = copy shop, quiet_hand = copy hand
+  for (x, y, gesture, face) in moves {
+    other = Tip { face, at: vec2(F32(y), F32(x)), pointer: 1 }
+    match gesture {
+      :press => hand.press(edit shop, tool, other)
+      :move => hand.move_to(edit shop, other)
+      :let_go => hand.let_go(other.pointer)
+    }
+
+    own = Tip { face: :obverse, at: vec2(F32(x), F32(y)) }
+    hand.move_to(edit shop, own)
+    quiet_hand.move_to(edit quiet_shop, own)
+    expect hand.is_cutting()
+    expect dabs_in(shop) == dabs_in(quiet_shop)
+  }
+
+  hand.let_go(0)
+  expect not hand.is_cutting()
+}

@@ -12,7 +12,7 @@ pub type Order =
   | roll_over
   | press(Tip)
   | point(Tip)
-  | let_go
+  | let_go(pointer: Int)
   | undo
   | clear_cuts
 
@@ -21,6 +21,6 @@ pub fn Order.is_work(self, before: Settings) -> Bool {
   match self {
     :set(settings) => settings != Settings { ..before, lens: settings.lens }
     :strike | :anneal | :new_blank | :press(_) | :undo | :clear_cuts => true
-    :slice(_) | :turn(_) | :roll_over | :point(_) | :let_go => false
+    :slice(_) | :turn(_) | :roll_over | :point(_) | :let_go(_) => false
   }
 }

@@ -48,9 +48,9 @@ view CoinSlot(face: Face) {
     }
   }
 
-  fn let_go() {
+  fn let_go(event: PointerEvent) {
     @is_pressed = false
-    studio.order(:let_go)
+    studio.order(:let_go(event.id))
   }
 
   <div
@@ -62,8 +62,8 @@ view CoinSlot(face: Face) {
       slice_at(event)
     }
     on.pointermove={follow(event)}
-    on.pointerup={let_go()}
-    on.pointercancel={let_go()}
+    on.pointerup={let_go(event)}
+    on.pointercancel={let_go(event)}
   ></div>
 }
 
@@ -78,14 +78,15 @@ view DieSlot(face: Face) {
     aria-label="The {face.name} die. Drag to carve it."
     on.pointerdown={if event.button == 0 { studio.order(:press(tip_at(event, face))) }}
     on.pointermove={studio.order(:point(tip_at(event, face)))}
-    on.pointerup={studio.order(:let_go)}
-    on.pointercancel={studio.order(:let_go)}
-    on.pointerleave={studio.order(:let_go)}
+    on.pointerup={studio.order(:let_go(event.id))}
+    on.pointercancel={studio.order(:let_go(event.id))}
+    on.pointerleave={studio.order(:let_go(event.id))}
   ></div>
 }
 
 // A die is the mirror image of its design, so x is reversed.
 fn tip_at(event: PointerEvent, face: Face) -> Tip {
   from_middle = vec2(F32(event.width / 2.0 - event.x), F32(event.y - event.height / 2.0))
-  Tip { face, at: from_middle * plate.span / F32(max(min(event.width, event.height), 1.0)) }
+  at = from_middle * plate.span / F32(max(min(event.width, event.height), 1.0))
+  Tip { face, at, pointer: event.id }
 }

@@ -123,9 +123,9 @@ fn World.carry_out(edit self, order: Order) {
     :roll_over => @turntable.roll_over()
     :press(tip) => @engraver.press(edit @shop, @settings.tool, tip)
     :point(tip) => @engraver.move_to(edit @shop, tip)
-    :let_go => {
+    :let_go(pointer) => {
       @turntable.release()
-      @engraver.lift()
+      @engraver.let_go(pointer)
     }
     :undo => @engraver.undo(edit @shop)
     :clear_cuts => @engraver.clear(edit @shop)

@@ -48,7 +48,7 @@ test "a half-struck coin can still be struck after a slip of the graver is undon
   var world = World.under_way()
   world.obey(:set(Settings { ..world.settings, is_engraving: true }))
   world.obey(:press(Tip { face: :reverse, at: vec2(50, 20) }))
-  world.obey(:let_go)
+  world.obey(:let_go(0))
   world.obey(:undo)
   world.obey(:set(Settings { ..world.settings, is_engraving: false }))
   expect world.words().ends_with("Strike again.")
@@ -210,7 +210,7 @@ test "one Undo brings back a visitor's cuts, even after the apprentice has made 
   var world = World(Settings { is_engraving: true })
   world.obey(:press(Tip { face: :obverse, at: vec2(10, 0) }))
   world.obey(:point(Tip { face: :obverse, at: vec2(40, 0) }))
-  world.obey(:let_go)
+  world.obey(:let_go(0))
   cuts = world.shop.dies.map(die => die.dabs)
 
   world.call_apprentice(true)
@@ -243,7 +243,7 @@ fn random_order(edit dice: random.Rng, take settings: Settings) -> Order {
     5 => return :anneal
     6 => return :press(tip)
     7 => return :point(tip)
-    8 => return :let_go
+    8 => return :let_go(0)
     9 => return :undo
     10 => return :clear_cuts
     11 => return :new_blank
@@ -372,7 +372,7 @@ test "a hollow that's scooped by hand lets the dies close further, by what it ho
     }))
   }
 
-  scooped.obey(:let_go)
+  scooped.obey(:let_go(0))
   hollow = engraved_volume(scooped) - engraved_volume(plain)
   expect hollow > 15.0
 
