@@ -25,15 +25,20 @@ pub fn Engraver.can_undo(self) -> Bool { @history.can_undo() }
 
 fn dabs_in(shop: Workshop) -> List<List<Dab>> { shop.dies.map(die => die.dabs) }
 
+// A stroke belongs to the pointer that began it, until that one lets go.
+fn Engraver.ignores(self, pointer: Int) -> Bool { @is_cutting() and @tip?.pointer != pointer }
+
 pub fn Engraver.press(edit self, edit shop: Workshop, tool: Tool, tip: Tip) {
+  if @ignores(tip.pointer) { return }
   @history.record(dabs_in(shop))
   stroke = Stroke(tool, tip.at)
   shop.carve(tip.face, [stroke.dab()])
   (@tip, @stroke, @ticks_held) = (tip, stroke, 0)
 }
 
-// A stroke stays on the die that it began on, even if a second finger touches the other.
+// A stroke stays on the die that it began on.
 pub fn Engraver.move_to(edit self, edit shop: Workshop, tip: Tip) {
+  if @ignores(tip.pointer) { return }
   if edit @stroke is some(stroke) {
     if @tip?.face != tip.face { return }
     shop.carve(tip.face, stroke.move_to(tip.at))
@@ -42,7 +47,9 @@ pub fn Engraver.move_to(edit self, edit shop: Workshop, tip: Tip) {
   @tip = tip
 }
 
-pub fn Engraver.let_go(edit self, pointer: Int) { @lift() }
+pub fn Engraver.let_go(edit self, pointer: Int) {
+  if not @ignores(pointer) { @lift() }
+}
 
 pub fn Engraver.lift(edit self) { (@tip, @stroke) = (none, none) }
 
