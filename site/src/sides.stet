@@ -81,6 +81,8 @@ view DieSlot(face: Face) {
     on.pointerup={studio.order(:let_go(event.id))}
     on.pointercancel={studio.order(:let_go(event.id))}
     on.pointerleave={studio.order(:let_go(event.id))}
+    // Without this, Chromium may take a second finger for a gesture, and cancel the first.
+    on.touchstart.prevent={}
   ></div>
 }
 
