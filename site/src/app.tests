@@ -402,6 +402,60 @@ test "the keys strike and heat, except while lettering is being typed" {
   expect tab.is_visible("Strike a new blank")
 }
 
+test "a die can be carved with the keys alone" {
+  set_time_limit(8m)
+  tab = open_workshop()
+  tab.type("Reverse picture", "plain")
+  tab.press_in("Carve the reverse die", "enter")
+  tab.press_in("Gouge", "enter")
+  tab.press_in("Reverse lettering", "tab")
+  expect tab.is_focused(css(".large-reverse"))
+
+  // The tool starts in the middle, and only cuts while Space is down.
+  for _ in 0..20 { tab.press("left") }
+  tab.key_down("space")
+  for _ in 0..15 { tab.press("down") }
+  tab.key_up("space")
+  for _ in 0..40 { tab.press("right") }
+
+  // Leaving the die lifts the tool too, or no blank would be laid on the new cuts.
+  tab.key_down("space")
+  wait(300ms)
+  tab.press("tab")
+  tab.key_up("space")
+  wait(500ms)
+  develop(tab)
+  expect is_blue(color_in(tab, ".small-reverse", 40.0, 15.0))
+  expect is_blue(color_in(tab, ".small-reverse", -40.0, 30.0))
+  expect is_silver(color_in(tab, ".small-reverse", 0.0, 0.0))
+  expect is_silver(color_in(tab, ".small-reverse", 0.0, 30.0))
+}
+
+test "the keys move the slice and turn the coin" {
+  set_time_limit(8m)
+  tab = open_workshop()
+  tab.type("Reverse picture", "plain")
+  tab.press_in("Obverse lettering", "tab")
+  expect tab.is_focused(css(".large-obverse"))
+  develop(tab)
+  expect down_the_press(tab).any(is_blue)
+
+  // Below the portrait there's no detail to leave a gap.
+  for _ in 0..20 { tab.press("down") }
+  develop(tab)
+  expect not down_the_press(tab).any(is_blue)
+
+  // A half turn brings the bare reverse round, and it goes back once the key is up.
+  tab.key_down("right")
+  for _ in 0..30 { tab.key_repeat("right") }
+  develop(tab)
+  expect is_silver(color_in(tab, ".large-obverse", 0.0, 0.0))
+  tab.key_up("right")
+  wait(5s)
+  develop(tab)
+  expect is_blue(color_in(tab, ".large-obverse", 0.0, 0.0))
+}
+
 test "on a phone nothing spills sideways, and the picture follows the layout" {
   set_time_limit(8m)
   tab = open_workshop()
