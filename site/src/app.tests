@@ -456,6 +456,23 @@ test "the keys move the slice and turn the coin" {
   expect is_blue(color_in(tab, ".large-obverse", 0.0, 0.0))
 }
 
+test "Tab stops at everything that can be pressed or dragged" {
+  set_time_limit(8m)
+  tab = open_workshop()
+  if each(false, true) { tab.click("Carve the obverse die") }
+  controls = ":is(button:enabled, input, select, .slot)"
+  var stops = Set<Text>()
+  for _ in 0..2 * tab.count(css(controls)) {
+    tab.press("tab")
+    focused = css("{controls}:focus")
+    if tab.count(focused) == 1 {
+      stops.add(tab.attribute(focused, "aria-label") else tab.texts(focused)[0])
+    }
+  }
+
+  expect stops.size == tab.count(css(controls))
+}
+
 test "on a phone nothing spills sideways, and the picture follows the layout" {
   set_time_limit(8m)
   tab = open_workshop()
