@@ -51,11 +51,13 @@ h2 { margin: 0; font: 1.2rem var(--font-heading); }
 .aside, .stage { display: flex; flex-direction: column; justify-content: center; margin: 0; min-height: 0; }
 .slot { flex: 0 1 auto; width: 100%; min-height: 0; aspect-ratio: 1; }
 
-.large { cursor: grab; touch-action: pan-y; }
+.large { position: relative; cursor: grab; touch-action: pan-y; }
+.large:focus-visible { outline-offset: -2px; border-radius: var(--radius); }
 .large.engraving { cursor: crosshair; touch-action: none; }
 button.slot { position: relative; height: auto; padding: 0; border-radius: 50%; background: none; cursor: pointer; }
 .slot .badge { position: absolute; inset: auto auto 0 50%; translate: -50%; color: var(--ink); background: #000c; }
-.slot:hover .badge { color: var(--primary-foreground); background: var(--primary); }
+.large:not(:focus-visible) .key-hint { display: none; }
+button.slot:hover .badge { color: var(--primary-foreground); background: var(--primary); }
 .aside { gap: 0.7rem; }
 
 figcaption { font: 1.1rem var(--font-heading); text-align: center; color: var(--faint-ink); }

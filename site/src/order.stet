@@ -8,6 +8,7 @@ pub type Order =
   | anneal
   | new_blank
   | slice(row: F32)
+  | move_slice(rows: F32)
   | turn(radians: F32)
   | roll_over
   | press(Tip)
@@ -21,6 +22,6 @@ pub fn Order.is_work(self, before: Settings) -> Bool {
   match self {
     :set(settings) => settings != Settings { ..before, lens: settings.lens }
     :strike | :anneal | :new_blank | :press(_) | :undo | :clear_cuts => true
-    :slice(_) | :turn(_) | :roll_over | :point(_) | :let_go(_) => false
+    :slice(_) | :move_slice(_) | :turn(_) | :roll_over | :point(_) | :let_go(_) => false
   }
 }

@@ -1,11 +1,19 @@
 // One side of the bench, for one face. The coin and the die change places between its two slots.
 import icons { Icon }
-import shading { vec2 }
+import shading { Vec2, vec2 }
 import ./cell { Face }
 import ./engraver { Tip }
 import ./panels { DieFields, title_of }
 import ./plate
 import ./studio
+
+// The keys count as one more pointer.
+const keyboard = -1
+
+// How far an arrow key moves the tool, in a design's units, moves the slice, and turns the coin.
+const key_step: F32 = 2
+const key_rows: F32 = 0.02
+const key_radians: F32 = 0.1
 
 live is_engraving = studio.settings.is_engraving
 
@@ -53,10 +61,21 @@ view CoinSlot(face: Face) {
     studio.order(:let_go(event.id))
   }
 
+  fn follow_key(event: KeyEvent) {
+    arrow = arrow_of(event) else return
+    event.prevent_default()
+    if arrow.x != 0 { studio.order(:turn(arrow.x * key_radians)) }
+    if arrow.y != 0 { studio.order(:move_slice(arrow.y * key_rows)) }
+  }
+
   <div
     class="slot large large-{face.name}"
-    role="img"
-    aria-label="The coin's {face.name}. Drag to turn it."
+    role="application"
+    tabindex="0"
+    aria-label="The coin's {face.name}. Drag to turn it, or use the arrow keys."
+    on.keydown={follow_key(event)}
+    on.keyup={studio.order(:let_go(keyboard))}
+    on.blur={studio.order(:let_go(keyboard))}
     on.pointerdown={
       @is_pressed = true
       slice_at(event)
@@ -64,7 +83,9 @@ view CoinSlot(face: Face) {
     on.pointermove={follow(event)}
     on.pointerup={let_go(event)}
     on.pointercancel={let_go(event)}
-  ></div>
+  >
+    <span class="badge key-hint">"← → turn it, and ↑ ↓ move the slice"</span>
+  </div>
 }
 
 fn slice_at(event: PointerEvent) {
@@ -72,10 +93,35 @@ fn slice_at(event: PointerEvent) {
 }
 
 view DieSlot(face: Face) {
+  // This is where the keys have taken the tool.
+  var at = Vec2.zero()
+  live tip = Tip { face, at: @at, pointer: keyboard }
+
+  fn follow_key(event: KeyEvent) {
+    if event.key == " " {
+      if not event.repeat { studio.order(:press(@tip)) }
+    } else {
+      arrow = arrow_of(event) else return
+      @at = (@at + arrow * vec2(-key_step, key_step)).map(it => it.clamp(-100, 100))
+      studio.order(:point(@tip))
+    }
+
+    event.prevent_default()
+  }
+
+  fn lift_key(event: KeyEvent) {
+    if event.key == " " { studio.order(:let_go(keyboard)) }
+    if event.key is " " | "Tab" { studio.order(:point(@tip)) }
+  }
+
   <div
     class="slot large engraving large-{face.name}"
-    role="img"
-    aria-label="The {face.name} die. Drag to carve it."
+    role="application"
+    tabindex="0"
+    aria-label="The {face.name} die. Drag to carve it, or hold Space and use the arrow keys."
+    on.keydown={follow_key(event)}
+    on.keyup={lift_key(event)}
+    on.blur={studio.order(:let_go(keyboard))}
     on.pointerdown={if event.button == 0 { studio.order(:press(tip_at(event, face))) }}
     on.pointermove={studio.order(:point(tip_at(event, face)))}
     on.pointerup={studio.order(:let_go(event.id))}
@@ -83,7 +129,21 @@ view DieSlot(face: Face) {
     on.pointerleave={studio.order(:let_go(event.id))}
     // Without this, Chromium may take a second finger for a gesture, and cancel the first.
     on.touchstart.prevent={}
-  ></div>
+  >
+    <span class="badge key-hint">"Arrows move the tool. Hold Space to cut"</span>
+  </div>
+}
+
+// The way that an arrow key points on the screen. With Alt and its like, it's the browser's.
+fn arrow_of(event: KeyEvent) -> Vec2? {
+  if event.alt or event.ctrl or event.meta { return none }
+  match event.key {
+    "ArrowLeft" => vec2(-1, 0)
+    "ArrowRight" => vec2(1, 0)
+    "ArrowUp" => vec2(0, -1)
+    "ArrowDown" => vec2(0, 1)
+    else => none
+  }
 }
 
 // A die is the mirror image of its design, so x is reversed.

@@ -118,7 +118,8 @@ fn World.carry_out(edit self, order: Order) {
     :set(settings) => @adjust(settings)
     :strike | :anneal => (@waiting, @settings.is_engraving) = (order, false)
     :new_blank => @lay_blank(copy @settings.blank)
-    :slice(row) => @slice = row.clamp(0.08, 0.92)
+    :slice(row) => @slice = within_coin(row)
+    :move_slice(rows) => @slice = within_coin(@slice + rows)
     :turn(radians) => @turntable.drag(radians)
     :roll_over => @turntable.roll_over()
     :press(tip) => @engraver.press(edit @shop, @settings.tool, tip)
@@ -131,6 +132,8 @@ fn World.carry_out(edit self, order: Order) {
     :clear_cuts => @engraver.clear(edit @shop)
   }
 }
+
+fn within_coin(row: F32) -> F32 { row.clamp(0.08, 0.92) }
 
 fn World.lay_blank(edit self, blank: Blank) {
   @shop.new_blank(blank)
