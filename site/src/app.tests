@@ -133,6 +133,15 @@ test "dragging turns the coin over, and it glows in the fire" {
   expect color_in(tab, ".large-obverse", 0.0, -102.0).r > 100
 }
 
+test "a coin that's held turned over has each face's name and figure under that face" {
+  set_time_limit(8m)
+  tab = open_page()
+  tab.click("Stop the apprentice")
+  drag(tab, ".large-obverse", (-100.0, 0.0), (93.0, 0.0))
+  wait(50ms)
+  expect tab.texts(css("figcaption")) == ["Reverse 66% filled", "Obverse 70% filled"]
+}
+
 test "a cut in a die shows there, and comes out mirrored on the coin" {
   set_time_limit(8m)
   tab = open_workshop()
