@@ -1,3 +1,4 @@
+import math { pi }
 import random
 import test_tabs { css, open_tab, role, wait }
 import ./helpers {
@@ -140,6 +141,24 @@ test "a coin that's held turned over has each face's name and figure under that 
   drag(tab, ".large-obverse", (-100.0, 0.0), (93.0, 0.0))
   wait(50ms)
   expect tab.texts(css("figcaption")) == ["Reverse 66% filled", "Obverse 70% filled"]
+}
+
+test "however far the coin is turned, each caption names the face that's drawn above it" {
+  set_time_limit(8m)
+  tab = open_workshop()
+  tab.type("Reverse picture", "plain")
+  point_in(tab, ".large-obverse", 0.0, 0.0)
+  tab.pointer_down()
+  var dice = random.new(1)
+  for half_turns in -1..=3 {
+    // A drag of 60 units turns it by a radian. It's kept off its edge, where no face shows.
+    point_in(tab, ".large-obverse", (F64(half_turns) * pi + dice.float() * 1.6 - 0.8) * 60.0, 0.0)
+    develop(tab)
+    for k, slot in [".large-obverse", ".large-reverse"] {
+      has_portrait = is_blue(color_in(tab, slot, 0.0, 0.0))
+      expect tab.texts(css("figcaption"))[k].starts_with("Obverse") == has_portrait
+    }
+  }
 }
 
 test "a cut in a die shows there, and comes out mirrored on the coin" {
