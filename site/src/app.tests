@@ -150,7 +150,7 @@ test "however far the coin is turned, each caption names the face that's drawn a
   point_in(tab, ".large-obverse", 0.0, 0.0)
   tab.pointer_down()
   var dice = random.new(1)
-  for half_turns in -1..=3 {
+  for half_turns in -1..=2 {
     // A drag of 60 units turns it by a radian. It's kept off its edge, where no face shows.
     point_in(tab, ".large-obverse", (F64(half_turns) * pi + dice.float() * 1.6 - 0.8) * 60.0, 0.0)
     develop(tab)

@@ -38,8 +38,9 @@ pub view Side(face: Face) {
       <figcaption>"{title_of(face)} die "<b>"in mirror image"</b></figcaption>
     } else {
       <CoinSlot face={face}/>
+      shown = studio.showing[Int(face)]
       <figcaption>
-        "{title_of(face)} "<b>"{studio.readout.filled[Int(face)]}% filled"</b>
+        "{title_of(shown)} "<b>"{studio.readout.filled[Int(shown)]}% filled"</b>
       </figcaption>
     }
   </figure>

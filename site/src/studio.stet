@@ -3,6 +3,7 @@
 import browser
 import gpu
 import graphics
+import ./cell { Face }
 import ./layout
 import ./lessons { lessons }
 import ./order { Order }
@@ -25,6 +26,9 @@ pub var can_undo = false
 pub var words = ""
 pub var tickets: List<Ticket> = []
 var orders: List<Order> = []
+
+// The faces that show where the obverse and the reverse rest, which change as the coin turns over.
+pub var showing: [Face; 2] = [:obverse, :reverse]
 
 // A hidden tab has no frames, so the GPU may go and come back between one and the next.
 var is_scene_lost = false
@@ -88,6 +92,8 @@ fn pass_input(edit world: World) {
 fn publish(world: World) {
   if @settings != world.settings { @settings = world.settings }
   if @readout != world.readout { @readout = world.readout }
+  showing_now = [world.turntable.showing(:obverse).0, world.turntable.showing(:reverse).0]
+  if @showing != showing_now { @showing = showing_now }
   @are_dies_changed = world.shop.are_dies_changed
   @has_apprentice = world.has_apprentice()
   if @tickets != world.shop.tray.tickets() { @tickets = world.shop.tray.tickets() }
