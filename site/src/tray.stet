@@ -25,6 +25,17 @@ pub fn Tray.new() -> Tray { Tray {} }
 
 // A blank that was never struck isn't worth keeping.
 pub fn Tray.keep(edit self, take trial: Trial) {
+  spec before = old @keepsakes
+
+  claim if old trial.blows == 0 { identical(self, old self) }
+
+  // A struck coin goes in first, and only the oldest makes way for it.
+  claim if old trial.blows > 0 {
+    @keepsakes.size == min(before.size + 1, 4)
+      and identical(@keepsakes[0].trial, old trial)
+      and every k in 1..@keepsakes.size { identical(@keepsakes[k], before[k - 1]) }
+  }
+
   if trial.blows == 0 { return }
   filled =
     min(trial.coin.tally(:obverse).percent_filled(), trial.coin.tally(:reverse).percent_filled())
