@@ -7,7 +7,10 @@ import ./cell { Face }
 import ./order { Order }
 import ./panels { BlankFields, Ledger, TrayList }
 import ./sides { Side }
+import ./sound { Speaker, WebAudio }
 import ./studio
+
+with Speaker = WebAudio {}
 
 const commands = [
   Command { id: Order.strike, label: "Strike", keys: "s" },

@@ -1,0 +1,24 @@
+import test_tabs { css }
+import ./helpers { open_workshop, press }
+
+shared type Ear {}
+
+Ear is Speaker {
+  fn play(self, _tones: [Tone]) {}
+}
+
+test "a blow sounds once, unless Sound is off" with test_tabs, Speaker = Ear {} {
+  set_time_limit(8m)
+  tab = open_workshop()
+  press(tab, "Strike")
+  expect Speaker.play.calls.size == 1
+
+  tab.click("Sound")
+  press(tab, "Strike")
+  expect Speaker.play.calls.size == 1
+
+  tab.click("Sound")
+  press(tab, "Strike")
+  expect Speaker.play.calls.size == 2
+  expect tab.texts(css(".ledger h2")) == ["3 blows, 0 heats"]
+}
