@@ -448,3 +448,29 @@ test "the advice says what to do next while one face starves the other" {
   expect world.advice == :starved
   expect follow_advice(edit world)
 }
+
+// A first visit, on which a blank and one depth for both dies have been chosen, with Heavy.
+fn with_dies_at(relief: die.Relief, blank: Blank) -> World {
+  var world = World.under_way()
+  world.obey(:new_blank)
+  var settings = Settings { blank, swing: :heavy }
+  for edit design in settings.designs { design.relief = relief }
+  world.obey(:set(settings))
+  world
+}
+
+test "a coin that can go no further is sent for a thicker blank or shallower dies, if there are any" {
+  set_time_limit(4m)
+  (blank, relief, rounds, is_told_thicker, is_told_shallower) = each(
+    (Blank { alloy: :gold, tenths: 8 }, 30, 4, true, false),
+    (Blank { alloy: :bronze, tenths: 8 }, 30, 8, true, false),
+    (Blank { alloy: :gold, tenths: 16 }, 180, 4, true, true),
+    (Blank { alloy: :gold, tenths: 32 }, 180, 5, false, true),
+  )
+
+  var world = with_dies_at(relief, blank)
+  do_rounds(edit world, rounds)
+  expect world.words().contains("thicker") == is_told_thicker
+  expect (world.words().contains("shallower") or world.words().contains("less deep"))
+    == is_told_shallower
+}
