@@ -66,8 +66,26 @@ pub fn World.seconds(self) -> F32 { F32(@ticks % ticks_per_hour) / ticks_per_sec
 
 // The line that's shown above the bench.
 pub fn World.words(self) -> Text {
-  claim if not (@has_apprentice() or @settings.is_engraving or @shop.are_dies_changed) {
-    @shop.job != :idle or result == advise(@readout, @settings.swing).words
+  spec is_advice = not (@has_apprentice() or @settings.is_engraving)
+  spec can_be_thicker = @settings.blank.tenths < 32
+  spec can_be_shallower = any die in @shop.dies { die.design.relief > 30 or die.dabs.size > 0 }
+
+  // The advice never suggests a change that the page doesn't allow, even during a blow.
+  claim if is_advice and result.contains("thicker") { can_be_thicker }
+  claim if is_advice and result.contains("shallower") { can_be_shallower }
+  claim if is_advice and result.contains("harder") { @settings.swing != :heavy }
+
+  claim if is_advice and @shop.job == :idle and not @shop.are_dies_changed {
+    result == advise(@readout, @settings.swing).words
+  }
+
+  // A coin that can go no further is sent for every change that might help.
+  claim if is_advice
+      and @shop.job == :idle
+      and not @shop.are_dies_changed
+      and @advice is :thin | :packed {
+    result.contains("thicker") == can_be_thicker
+      and result.contains("shallower") == can_be_shallower
   }
 
   if @apprentice is some(apprentice) { return apprentice.words() }

@@ -474,3 +474,18 @@ test "a coin that can go no further is sent for a thicker blank or shallower die
   expect (world.words().contains("shallower") or world.words().contains("less deep"))
     == is_told_shallower
 }
+
+test "the advice stops asking for a harder swing as soon as the hardest is chosen" {
+  var world = World(Settings {
+    designs: [bare, bare],
+    blank: Blank { alloy: :bronze, tenths: 8 },
+    swing: :light,
+  })
+
+  do_job(edit world, :strike)
+  world.obey(:strike)
+  world.step()
+  expect world.words().ends_with("Swing harder.")
+  world.obey(:set(Settings { ..world.settings, swing: :heavy }))
+  expect world.words() == "The metal is soft, but it's too thin to give way to this swing."
+}
