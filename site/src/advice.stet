@@ -1,18 +1,48 @@
 // What a moneyer would say on looking at the coin.
+import ./blank { Blank, max_tenths }
 import ./coin { min_opening }
+import ./die { Die, min_relief }
 import ./hammer { Swing }
 import ./readout { Readout }
 import ./workshop { Trial, is_annealed }
 
-pub table Advice | words: Str {
+pub table Advice | remark: Str {
   fresh          | "Blue marks each detail that the metal has yet to fill. Strike the blank, or carve the dies first."
   flowing        | "Each blow squeezes metal from the tight, flat fields into the roomier hollows. Strike again."
   starved        | "Most of what's left is where both dies are deep. The two faces share the metal there. Strike again."
   hard           | "The blows have hardened the metal, and the hammer is bouncing off. Heat it."
-  weak           | "The metal is soft, but it's too thin to give way to this swing. Swing harder."
-  thin           | "The blank is too thin to give any more. Try a thicker one, or cut the dies less deep."
-  packed         | "The dies can close no further, since the metal needs all the space between them. Try shallower dies."
+  weak           | "The metal is soft, but it's too thin to give way to this swing."
+  thin           | "The blank is too thin to give any more."
+  packed         | "The dies can close no further, since the metal needs all the space between them."
   full           | "Every detail has filled, on both faces. Drag the coin to turn it in the light."
+}
+
+// Which changes the page still allows.
+pub data Leeway { can_swing_harder: Bool, can_be_thicker: Bool, can_be_shallower: Bool }
+
+pub fn Leeway.of(swing: Swing, blank: Blank, dies: [Die]) -> Leeway {
+  Leeway {
+    can_swing_harder: swing != :heavy,
+    can_be_thicker: blank.tenths < max_tenths,
+    can_be_shallower: dies.any(die => die.design.relief > min_relief or not die.dabs.is_empty()),
+  }
+}
+
+pub fn Advice.words(self, leeway: Leeway) -> Text {
+  spec is_stuck = self is :thin | :packed
+
+  claim result.contains("thicker") == (is_stuck and leeway.can_be_thicker)
+  claim result.contains("shallower") == (is_stuck and leeway.can_be_shallower)
+  claim result.contains("harder") == (self == :weak and leeway.can_swing_harder)
+
+  match self {
+    :weak if leeway.can_swing_harder => "{@remark} Swing harder."
+    :thin | :packed if leeway.can_be_thicker and leeway.can_be_shallower =>
+      "{@remark} Try shallower dies, or a thicker blank."
+    :thin | :packed if leeway.can_be_thicker => "{@remark} Try a thicker blank."
+    :thin | :packed if leeway.can_be_shallower => "{@remark} Try shallower dies."
+    else => @remark
+  }
 }
 
 // Whether it says that there's no more to be done with this blank and these dies.

@@ -29,3 +29,9 @@ test "dies that the metal has stopped call for no more blows, heat or harder swi
   expect advise(packed, swing) == :packed
   expect advise(Readout { ..packed, filled: [100, 100] }, swing) == :full
 }
+
+test "with the thickest blank and the shallowest dies, only the reason is given" {
+  cornered = Leeway { can_swing_harder: true, can_be_thicker: false, can_be_shallower: false }
+  expect Advice.thin.words(cornered) == "The blank is too thin to give any more."
+  expect Advice.packed.words(cornered).ends_with("needs all the space between them.")
+}

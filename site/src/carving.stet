@@ -16,6 +16,9 @@ pub table Tool | label: Str | radius: F32 | spacing: F32 | digs: Bool | hint: St
 // `at` is a place in the design, as it reads on the coin.
 pub data Dab { tool: Tool, at: Vec2 }
 
+// Whether any part of the tool is over the design.
+pub fn Dab.is_on_die(self) -> Bool { @at.length() < 100 + @tool.radius }
+
 // No cut goes deeper than a cell can hold, or strays beyond the design.
 pub fn Dab.cut(self, edit steel: Plate) {
   radius = @tool.radius

@@ -34,3 +34,13 @@ test "no tool cuts too deep, or outside the design" {
   expect steel.depths.all(depth => 0 <= depth <= 1)
   expect steel.depth_at(vec2(101, 0)) == 0
 }
+
+test "a tool that isn't on the die can't change it" {
+  (tool, angle) = (each(Tool.all), each(0, 1, 2, 4))
+  dab = Dab { tool, at: direction(F32(angle)) * (100.01 + tool.radius) }
+  level = Plate { depths: List.filled(plate.side * plate.side, 0.5) }
+  var steel = copy level
+  dab.cut(edit steel)
+  expect not dab.is_on_die() and steel == level
+  expect Dab { ..dab, at: dab.at * 0.99 }.is_on_die()
+}

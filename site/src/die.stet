@@ -6,8 +6,10 @@ import ./grid { Spot }
 import ./motifs { Motif }
 import ./plate { Plate, dots_per_cell }
 
+pub const min_relief = 30
+
 // How deep a motif is cut, as a percentage of the depth that it was drawn at.
-pub type Relief = Int where 30 <= it <= 180
+pub type Relief = Int where min_relief <= it <= 180
 
 pub data Design { motif: Motif, legend: Text, relief: Relief = 100 }
 

@@ -25,6 +25,11 @@ pub fn Engraver.can_undo(self) -> Bool { @history.can_undo() }
 
 fn dabs_in(shop: Workshop) -> List<List<Dab>> { shop.dies.map(die => die.dabs) }
 
+// A tool that misses the die leaves no cut, so there's none to clear.
+fn cut(edit shop: Workshop, face: Face, dabs: [Dab]) {
+  shop.carve(face, dabs.filter(dab => dab.is_on_die()))
+}
+
 // A stroke belongs to the pointer that began it, until that one lets go.
 fn Engraver.ignores(self, pointer: Int) -> Bool { @is_cutting() and @tip?.pointer != pointer }
 
@@ -32,7 +37,7 @@ pub fn Engraver.press(edit self, edit shop: Workshop, tool: Tool, tip: Tip) {
   if @ignores(tip.pointer) { return }
   @history.record(dabs_in(shop))
   stroke = Stroke(tool, tip.at)
-  shop.carve(tip.face, [stroke.dab()])
+  cut(edit shop, tip.face, [stroke.dab()])
   (@tip, @stroke, @ticks_held) = (tip, stroke, 0)
 }
 
@@ -41,7 +46,7 @@ pub fn Engraver.move_to(edit self, edit shop: Workshop, tip: Tip) {
   if @ignores(tip.pointer) { return }
   if edit @stroke is some(stroke) {
     if @tip?.face != tip.face { return }
-    shop.carve(tip.face, stroke.move_to(tip.at))
+    cut(edit shop, tip.face, stroke.move_to(tip.at))
   }
 
   @tip = tip
@@ -57,7 +62,7 @@ pub fn Engraver.step(edit self, edit shop: Workshop) {
   (some(stroke), some(tip)) = (@stroke, @tip) else return
   @ticks_held += 1
   if stroke.dab().tool.digs and @ticks_held % ticks_per_dig == 0 {
-    shop.carve(tip.face, [stroke.dab()])
+    cut(edit shop, tip.face, [stroke.dab()])
   }
 }
 

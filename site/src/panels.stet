@@ -1,7 +1,8 @@
 // The fields and the figures around the bench.
-import ./blank { Alloy, Blank }
+import ./blank { Alloy, Blank, max_tenths }
 import ./border
 import ./cell { Face, millimeter }
+import ./die { min_relief }
 import ./motifs { Motif }
 import ./studio
 
@@ -32,7 +33,7 @@ pub view DieFields(face: Face) {
       <input
         type="range"
         aria-label="{title_of(face)} depth"
-        min="30"
+        min={min_relief}
         max="180"
         step="10"
         value={@design.relief}
@@ -73,7 +74,7 @@ pub view BlankFields() {
         type="range"
         aria-label="Thickness"
         min="8"
-        max="32"
+        max={max_tenths}
         value={@blank.tenths}
         on.input={studio.adjust((edit it) => it.blank.tenths = value)}
       />

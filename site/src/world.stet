@@ -1,6 +1,6 @@
 // The workshop as a visitor meets it: what they've asked for, and what they're shown.
 import shading { saturate }
-import ./advice { Advice, advise }
+import ./advice { Advice, Leeway, advise }
 import ./apprentice { Apprentice }
 import ./blank { Blank, is_weight }
 import ./cell { Face }
@@ -76,7 +76,7 @@ pub fn World.words(self) -> Text {
   claim if is_advice and result.contains("harder") { @settings.swing != :heavy }
 
   claim if is_advice and @shop.job == :idle and not @shop.are_dies_changed {
-    result == advise(@readout, @settings.swing).words
+    result == advise(@readout, @settings.swing).words(@leeway())
   }
 
   // A coin that can go no further is sent for every change that might help.
@@ -98,8 +98,10 @@ pub fn World.words(self) -> Text {
     return "The dies have changed, so the next blow will fall on a new blank."
   }
 
-  @advice.words
+  @advice.words(@leeway())
 }
+
+fn World.leeway(self) -> Leeway { Leeway.of(@settings.swing, @settings.blank, @shop.dies) }
 
 // The apprentice stands aside as soon as a visitor does any work.
 pub fn World.obey(edit self, order: Order) {

@@ -471,8 +471,7 @@ test "a coin that can go no further is sent for a thicker blank or shallower die
   var world = with_dies_at(relief, blank)
   do_rounds(edit world, rounds)
   expect world.words().contains("thicker") == is_told_thicker
-  expect (world.words().contains("shallower") or world.words().contains("less deep"))
-    == is_told_shallower
+  expect world.words().contains("shallower") == is_told_shallower
 }
 
 test "the advice stops asking for a harder swing as soon as the hardest is chosen" {
@@ -488,4 +487,16 @@ test "the advice stops asking for a harder swing as soon as the hardest is chose
   expect world.words().ends_with("Swing harder.")
   world.obey(:set(Settings { ..world.settings, swing: :heavy }))
   expect world.words() == "The metal is soft, but it's too thin to give way to this swing."
+}
+
+test "dies at their least depth can be made shallower only if they have hand cuts" {
+  set_time_limit(4m)
+  (at, is_cut) = each((vec2(20, 20), true), (vec2(115, 115), false))
+  var world = with_dies_at(30, Blank { alloy: :gold, tenths: 8 })
+  world.obey(:press(Tip { face: :reverse, at }))
+  world.obey(:let_go(0))
+  do_rounds(edit world, 4)
+  expect world.words().ends_with(
+    if is_cut { "Try shallower dies, or a thicker blank." } else { "Try a thicker blank." }
+  )
 }
