@@ -1,5 +1,5 @@
 // How the page's tests open it, work it and look at its picture.
-import test_tabs { BrowserTab, TestColor, css, open_blank_tab, wait }
+import test_tabs { BrowserTab, TestColor, css, open_blank_tab, open_tab, wait }
 
 // The GPU is drawn in software, which is slow, so it only draws when a test is about to look.
 pub fn open_page() -> BrowserTab {
@@ -15,6 +15,16 @@ pub fn open_page() -> BrowserTab {
 // Sends the apprentice away, and starts from a new blank.
 pub fn open_workshop() -> BrowserTab {
   tab = open_page()
+  tab.click("New blank")
+  tab.click("Firm")
+  wait(50ms)
+  tab
+}
+
+// The same with no GPU. That's quicker, and does for a test that needs no picture and no advice.
+pub fn open_dark_workshop() -> BrowserTab {
+  tab = open_tab("/")
+  wait(100ms)
   tab.click("New blank")
   tab.click("Firm")
   wait(50ms)

@@ -304,7 +304,7 @@ test "whatever a visitor does, and whenever, the coin, the dies and the figures 
   expect world.readout.filled == [100, 100] and world.shop.dies.all(die => die.dabs.is_empty())
 }
 
-fn do_job(edit world: World, order: Order) {
+pub fn do_job(edit world: World, order: Order) {
   world.obey(order)
   world.step()
   while world.shop.job != :idle { world.step() }
@@ -449,11 +449,17 @@ test "the advice says what to do next while one face starves the other" {
   expect follow_advice(edit world)
 }
 
-// A first visit, on which a blank and one depth for both dies have been chosen, with Heavy.
-fn with_dies_at(relief: die.Relief, blank: Blank) -> World {
+// A first visit, with New blank and Firm pressed.
+pub fn first_visit() -> World {
   var world = World.under_way()
   world.obey(:new_blank)
-  var settings = Settings { blank, swing: :heavy }
+  world.obey(:set(Settings { ..world.settings, swing: :firm }))
+  world
+}
+
+// One on which a blank and a depth for both dies have then been chosen, with Heavy.
+pub fn with_dies_at(relief: die.Relief, blank: Blank) -> World {
+  var world = first_visit(), settings = Settings { blank, swing: :heavy }
   for edit design in settings.designs { design.relief = relief }
   world.obey(:set(settings))
   world
