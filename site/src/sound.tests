@@ -1,5 +1,5 @@
 import test_tabs { css }
-import ./helpers { open_workshop, press }
+import ./helpers { open_dark_workshop, press }
 
 shared type Ear {}
 
@@ -9,7 +9,7 @@ Ear is Speaker {
 
 test "a blow sounds once, unless Sound is off" with test_tabs, Speaker = Ear {} {
   set_time_limit(8m)
-  tab = open_workshop()
+  tab = open_dark_workshop()
   press(tab, "Strike")
   expect Speaker.play.calls.size == 1
 
