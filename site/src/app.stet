@@ -22,10 +22,13 @@ const commands = [
 view Page() {
   var listener = shortcuts.Listener()
 
-  <main
-    class="bench dark"
-    on.keydown={if @listener.press(event, commands) is some(order) { studio.order(order) }}
-  >
+  // A key that's held down is one order. Enter would otherwise go on pressing a button.
+  fn follow_key(event: KeyEvent) {
+    if event.repeat and event.key == "Enter" { event.prevent_default() }
+    if @listener.press(event, commands) is some(order) and not event.repeat { studio.order(order) }
+  }
+
+  <main class="bench dark" on.keydown={follow_key(event)}>
     <canvas aria-hidden="true" on.mount={await studio.play(element)}></canvas>
     <header>
       <h1>"Striking a Coin"</h1>

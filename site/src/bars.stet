@@ -11,7 +11,7 @@ pub view HammerBar() {
     for swing in Swing.all {
       <button
         aria-pressed={swing == studio.settings.swing}
-        on.click={studio.adjust((edit it) => it.swing = swing)}
+        on.click={studio.choose(:swing(swing))}
       >
         {swing.label}
       </button>
@@ -48,7 +48,7 @@ pub view LensBar() {
       <button
         data-tip={lens.hint}
         aria-pressed={lens == studio.settings.lens}
-        on.click={studio.adjust((edit it) => it.lens = lens)}
+        on.click={studio.choose(:lens(lens))}
       >
         {lens.label}
       </button>
@@ -61,7 +61,7 @@ pub view ToolBar() {
     for tool in Tool.all {
       <button
         aria-pressed={tool == studio.settings.tool}
-        on.click={studio.adjust((edit it) => it.tool = tool)}
+        on.click={studio.choose(:tool(tool))}
       >
         {tool.label}
       </button>
@@ -71,7 +71,7 @@ pub view ToolBar() {
     <Icon name={icons.undo_2}/>"Undo"
   </button>
   <button on.click={studio.order(:clear_cuts)}>"Clear my cuts"</button>
-  <button class="primary" on.click={studio.adjust((edit it) => it.is_engraving = false)}>
+  <button class="primary" on.click={studio.choose(:is_engraving(false))}>
     "Done"
   </button>
 }

@@ -1,7 +1,9 @@
 import random
+import shading { vec2 }
 import test_tabs { css, wait }
 import ./hammer { Swing }
 import ./helpers { ledger, open_dark_workshop }
+import ./settings { Choice }
 import ./world { World, do_job, first_visit, run_for }
 
 test "five quick strikes are five blows" {
@@ -38,7 +40,7 @@ test "Strike, Heat and Strike within a second are all carried out" with test_tab
 
   wait(5s)
   expect tab.texts(css(".ledger h2")) == ["2 blows, 1 heat"]
-  expect tab.count(css(".tray li")) == 1
+  expect tab.texts(css(".tray li")) == ["2.4 mm, 42%", "2.4 mm, 66%"]
 }
 
 test "a coin comes out the same whether its orders are given quickly or one at a time" {
@@ -100,4 +102,64 @@ test "a key that's held down is one order" with test_tabs {
   tab.key_up(key)
   wait(6s)
   expect tab.texts(css(".ledger h2")) == [jobs]
+}
+
+// A world in the middle of a heat, with a strike and another heat waiting.
+fn busy() -> World {
+  var world = World()
+  world.obey(:press(Tip { face: :reverse, at: vec2(0, 0) }))
+  world.obey(:let_go(0))
+  for order in [Order.anneal, :strike, :anneal] { world.obey(order) }
+  run_for(edit world, 0.2)
+  world
+}
+
+fn choosing(choice: Choice) -> Order { :set(Settings {}.after(choice)) }
+
+test "what waits is cancelled by another blank, a change to a die, or the apprentice" {
+  set_time_limit(2m)
+  var world = busy()
+  expect world.waiting == [:strike(:firm), :anneal]
+  order = each(
+    some(Order.new_blank),
+    choosing(:alloy(:gold)),
+    choosing(:tenths(10)),
+    choosing(:motif(:obverse, :star)),
+    choosing(:relief(:reverse, 30)),
+    choosing(:legend(:reverse, "")),
+    Order.press(Tip { face: :obverse, at: vec2(0, 0) }),
+    Order.undo,
+    Order.clear_cuts,
+    none,
+  )
+
+  if order is some(given) { world.obey(given) } else { world.call_apprentice(true) }
+  expect world.waiting.is_empty()
+}
+
+test "nothing else cancels it" {
+  set_time_limit(2m)
+  var world = busy()
+  world.obey(
+    each(
+      choosing(:swing(:heavy)),
+      choosing(:lens(:bare)),
+      choosing(:is_engraving(true)),
+      choosing(:tool(:gouge)),
+      Order.turn(1.0),
+      Order.slice(0.3),
+      Order.point(Tip { face: :obverse, at: vec2(0, 0) }),
+      Order.press(Tip { face: :obverse, at: vec2(115, 115) }),  // This misses the die.
+    )
+  )
+  expect world.waiting == [:strike(:firm), :anneal]
+}
+
+test "a strike that's given in the middle of a stroke isn't cancelled by the rest of it" {
+  var world = World(Settings { is_engraving: true })
+  world.obey(:anneal)
+  world.obey(:press(Tip { face: :obverse, at: vec2(0, 0) }))
+  world.obey(:strike)
+  world.obey(:point(Tip { face: :obverse, at: vec2(20, 0) }))
+  expect world.waiting == [:strike(:firm)]
 }

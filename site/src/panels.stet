@@ -21,7 +21,7 @@ pub view DieFields(face: Face) {
       <select
         aria-label="{title_of(face)} picture"
         value={@design.motif}
-        on.change={studio.adjust((edit it) => it.designs[Int(face)].motif = value)}
+        on.change={studio.choose(:motif(face, value))}
       >
         for motif in Motif.all {
           <option value={motif.name}>{motif.label}</option>
@@ -37,7 +37,7 @@ pub view DieFields(face: Face) {
         max="180"
         step="10"
         value={@design.relief}
-        on.input={studio.adjust((edit it) => it.designs[Int(face)].relief = value)}
+        on.input={studio.choose(:relief(face, value))}
       />
       <output>"{@design.relief}%"</output>
     </label>
@@ -48,7 +48,7 @@ pub view DieFields(face: Face) {
       maxlength={border.max_letters}
       spellcheck="false"
       value={@design.legend}
-      on.input={studio.adjust((edit it) => it.designs[Int(face)].legend = value)}
+      on.input={studio.choose(:legend(face, value))}
     />
   </fieldset>
 }
@@ -62,7 +62,7 @@ pub view BlankFields() {
       for alloy in Alloy.all {
         <button
           aria-pressed={alloy == @blank.alloy}
-          on.click={studio.adjust((edit it) => it.blank.alloy = alloy)}
+          on.click={studio.choose(:alloy(alloy))}
         >
           {alloy.label}
         </button>
@@ -76,7 +76,7 @@ pub view BlankFields() {
         min="8"
         max={max_tenths}
         value={@blank.tenths}
-        on.input={studio.adjust((edit it) => it.blank.tenths = value)}
+        on.input={studio.choose(:tenths(value))}
       />
       <output>{thickness(@blank)}</output>
     </label>

@@ -1,8 +1,10 @@
 // What the page's fields are set to.
-import ./blank { Blank }
+import ./blank { Alloy, Blank, Tenths }
 import ./carving { Tool }
-import ./die { Design }
+import ./cell { Face }
+import ./die { Design, Relief }
 import ./hammer { Swing }
+import ./motifs { Motif }
 import ./stress { Lens }
 
 // The designs are for the obverse and then the reverse.
@@ -16,4 +18,33 @@ pub data Settings {
   lens: Lens = :gaps,
   is_engraving: Bool = false,
   tool: Tool = :graver,
+}
+
+// A new value for one field.
+pub type Choice =
+  | motif(Face, Motif)
+  | relief(Face, Relief)
+  | legend(Face, Text)
+  | alloy(Alloy)
+  | tenths(Tenths)
+  | swing(Swing)
+  | lens(Lens)
+  | is_engraving(Bool)
+  | tool(Tool)
+
+pub fn Settings.after(self, choice: Choice) -> Settings {
+  var settings = self
+  match choice {
+    :motif(face, motif) => settings.designs[Int(face)].motif = motif
+    :relief(face, relief) => settings.designs[Int(face)].relief = relief
+    :legend(face, legend) => settings.designs[Int(face)].legend = legend
+    :alloy(alloy) => settings.blank.alloy = alloy
+    :tenths(tenths) => settings.blank.tenths = tenths
+    :swing(swing) => settings.swing = swing
+    :lens(lens) => settings.lens = lens
+    :is_engraving(is_engraving) => settings.is_engraving = is_engraving
+    :tool(tool) => settings.tool = tool
+  }
+
+  settings
 }

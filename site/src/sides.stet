@@ -24,7 +24,7 @@ pub view Side(face: Face) {
       aria-label={
         if @is_engraving { "Look at the coin's {face.name}" } else { "Carve the {face.name} die" }
       }
-      on.click={studio.adjust((edit it) => it.is_engraving = not it.is_engraving)}
+      on.click={studio.choose(:is_engraving(not @is_engraving))}
     >
       if not @is_engraving {
         <span class="badge"><Icon name={icons.pen_tool}/>"Carve"</span>

@@ -1,5 +1,5 @@
 // The page's state. The world is too large for a var, so a task owns it. The controls leave their
-// settings and orders here, and on each frame the task takes those and leaves a readout.
+// inputs here, and on each frame the task takes those in turn and leaves a readout.
 import browser
 import gpu
 import graphics
@@ -9,13 +9,15 @@ import ./lessons { lessons }
 import ./order { Order }
 import ./readout { Readout }
 import ./scene { Scene }
-import ./settings { Settings }
+import ./settings { Choice }
 import ./sound
 import ./tray { Ticket }
 import ./workshop { ticks_per_second }
 import ./world { World }
 
 const tick_ms = 1000.0 / ticks_per_second
+
+type Input = order(Order) | choice(Choice) | apprentice(is_wanted: Bool)
 
 pub var has_gpu: Bool? = none
 pub var settings = lessons[0].settings
@@ -25,7 +27,7 @@ pub var are_dies_changed = false
 pub var can_undo = false
 pub var words = ""
 pub var tickets: List<Ticket> = []
-var orders: List<Order> = []
+var inputs: List<Input> = []
 
 // The faces that show where the obverse and the reverse rest, which change as the coin turns over.
 pub var showing: [Face; 2] = [:obverse, :reverse]
@@ -33,16 +35,20 @@ pub var showing: [Face; 2] = [:obverse, :reverse]
 // A hidden tab has no frames, so the GPU may go and come back between one and the next.
 var is_scene_lost = false
 
-pub fn adjust(change: fn(edit Settings)) { change(edit @settings) }
+pub fn choose(choice: Choice) {
+  @settings = @settings.after(choice)
+  @inputs.push(:choice(choice))
+}
 
 pub fn toggle_apprentice() {
   sound.wake()
   @has_apprentice = not @has_apprentice
+  @inputs.push(:apprentice(@has_apprentice))
 }
 
 pub fn order(order: Order) {
   if order == :strike { sound.wake() }
-  @orders.push(order)
+  @inputs.push(:order(order))
 }
 
 // A browser may take its GPU away, as after a long sleep, and then have none for a while.
@@ -84,9 +90,19 @@ pub fn play(canvas: HTMLCanvasElement) {
 }
 
 fn pass_input(edit world: World) {
-  if @has_apprentice != world.has_apprentice() { world.call_apprentice(@has_apprentice) }
-  if @settings != world.settings { world.obey(:set(@settings)) }
-  for next in replace(edit @orders, []) { world.obey(next) }
+  given = replace(edit @inputs, [])
+  for k, input in given {
+    match input {
+      :order(next) => world.obey(next)
+      :apprentice(is_wanted) => world.call_apprentice(is_wanted)
+      :choice(choice) => {
+        // Recutting a die is slow, so a value is skipped if the next input replaces it.
+        chosen = world.settings.after(choice)
+        is_replaced = given.get(k + 1) is some(:choice(next)) and chosen.after(next) == world.settings.after(next)
+        if not is_replaced { world.obey(:set(chosen)) }
+      }
+    }
+  }
 }
 
 fn publish(world: World) {

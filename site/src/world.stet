@@ -5,6 +5,7 @@ import ./apprentice { Apprentice }
 import ./blank { Blank, is_weight }
 import ./cell { Face }
 import ./engraver { Engraver }
+import ./hammer { Swing }
 import ./lessons { lessons }
 import ./order { Order }
 import ./readout { Readout, is_readout_of }
@@ -14,9 +15,14 @@ import ./workshop { Workshop, ticks_per_second }
 
 const ticks_per_hour = 3600 * ticks_per_second
 
+pub const max_waiting = 8
+
+// A blow keeps the swing that was chosen when it was asked for.
+pub type Request = strike(Swing) | anneal
+
 // `slice` is how far down the coin its section is taken. `dies_forward` goes from 0.0 to 1.0 as the
-// dies change places with the coin. `waiting` is an order that came while the hammer or the fire
-// was busy.
+// dies change places with the coin. `waiting` is what was asked for while the hammer or the fire was
+// busy, with the oldest first.
 pub type World {
   pub readonly shop: Workshop,
   pub readonly settings: Settings,
@@ -25,9 +31,9 @@ pub type World {
   pub readonly engraver: Engraver = Engraver(),
   pub readonly dies_forward: F32 = 0,
   pub readonly slice: F32 = 0.42,
+  pub readonly waiting: List<Request> = [],
   advice: Advice = :fresh,
   apprentice: Apprentice? = none,
-  waiting: Order? = none,
   ticks: Int = 0,
 }
   // The fields on the page describe the dies and the blank on the bench.
@@ -41,6 +47,7 @@ pub type World {
   claim is_weight(@readout.weights.blank, @shop.trial.coin.blank_metal, @settings.blank.alloy, 1)
   claim @readout.weights.coin + @readout.weights.rim == @readout.weights.blank
   claim if @shop.trial.blows == 0 { @advice == :fresh }
+  claim @waiting.size <= 8
 
 pub fn World.new(settings: Settings = Settings {}, first_blank: u16 = 1) -> World {
   shop = Workshop(settings.designs[0], settings.designs[1], settings.blank, first_blank)
@@ -103,12 +110,22 @@ pub fn World.words(self) -> Text {
 
 fn World.leeway(self) -> Leeway { Leeway.of(@settings.swing, @settings.blank, @shop.dies) }
 
+pub fn World.refuses(self, order: Order) -> Bool {
+  order is :strike | :anneal and @waiting.size == max_waiting
+}
+
 // The apprentice stands aside as soon as a visitor does any work.
 pub fn World.obey(edit self, order: Order) {
-  claim if @shop.job != :idle { @advice == old @advice }
+  claim if old @shop.job != :idle and @shop.job != :idle { @advice == old @advice }
 
+  if @refuses(order) { return }
   if order.is_work(@settings) { @apprentice = none }
+  (blank_number, die_revisions) = (@shop.trial.number, @shop.die_revisions)
   @carry_out(order)
+  if @shop.trial.number != blank_number or @shop.die_revisions != die_revisions { @waiting.clear() }
+
+  // An order to an idle bench doesn't wait, even for a tick.
+  if order is :strike | :anneal and @shop.job == :idle { @start_work() }
 }
 
 pub fn World.has_apprentice(self) -> Bool { @apprentice is not none }
@@ -117,6 +134,7 @@ pub fn World.has_apprentice(self) -> Bool { @apprentice is not none }
 pub fn World.call_apprentice(edit self, is_wanted: Bool) {
   @apprentice = if is_wanted { Apprentice() } else { none }
   if not is_wanted { return }
+  @waiting.clear()
   @engraver.lift()
   @engraver.clear(edit @shop)
 }
@@ -136,7 +154,8 @@ fn World.carry_out(edit self, order: Order) {
 
   match order {
     :set(settings) => @adjust(settings)
-    :strike | :anneal => (@waiting, @settings.is_engraving) = (order, false)
+    :strike => @ask_for(:strike(@settings.swing))
+    :anneal => @ask_for(:anneal)
     :new_blank => @lay_blank(copy @settings.blank)
     :slice(row) => @slice = within_coin(row)
     :move_slice(rows) => @slice = within_coin(@slice + rows)
@@ -153,11 +172,19 @@ fn World.carry_out(edit self, order: Order) {
   }
 }
 
+fn World.ask_for(edit self, request: Request) {
+  require @waiting.size < max_waiting
+
+  @waiting.push(request)
+  @settings.is_engraving = false
+  @engraver.lift()
+}
+
 fn within_coin(row: F32) -> F32 { row.clamp(0.08, 0.92) }
 
 fn World.lay_blank(edit self, blank: Blank) {
   @shop.new_blank(blank)
-  (@settings.blank, @waiting) = (blank, none)
+  @settings.blank = blank
   @readout = Readout.of(@shop.trial)
   @advice = :fresh
 }
@@ -188,7 +215,6 @@ pub fn World.step(edit self) {
 
 fn World.start_work(edit self) {
   proved require @shop.job == :idle
-  claim @shop.swing == @settings.swing
   claim identical(@engraver, old @engraver)
 
   if edit @apprentice is some(apprentice) {
@@ -200,16 +226,17 @@ fn World.start_work(edit self) {
     @engraver = visitors_hand
   }
 
-  @shop.swing = @settings.swing
-  order = @waiting.take()
-  if order == :anneal { @shop.anneal() }
+  request = if @waiting.is_empty() { none } else { some(@waiting.remove(0)) }
+  @shop.swing = if request is some(:strike(swing)) { swing } else { @settings.swing }
 
   // Changed dies get a new blank before a blow, or at once if the old one hasn't been struck.
-  if @shop.job == :idle
-      and @shop.are_dies_changed
-      and (order == :strike or @shop.trial.blows == 0) {
+  if @shop.are_dies_changed and (request is some(:strike(_)) or @shop.trial.blows == 0) {
     @lay_blank(copy @settings.blank)
   }
 
-  if order == :strike { @shop.strike() }
+  match request {
+    some(:strike(_)) => @shop.strike()
+    some(:anneal) => @shop.anneal()
+    none => {}
+  }
 }
