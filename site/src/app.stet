@@ -1,6 +1,7 @@
 // The page. Its slots are empty, and the canvas behind them draws a coin or a die in each.
 import browser
 import widgets/shortcuts { Command }
+import widgets/toasts
 import widgets/tooltips
 import ./bars { ApprenticeBar, HammerBar, LensBar, ToolBar }
 import ./cell { Face }
@@ -47,6 +48,11 @@ view Page() {
       role="img"
       aria-label="A slice through the hammer, the dies and the coin"
     ></div>
+    <p class="waiting" role="status">
+      if studio.orders_waiting > 0 {
+        <span class="badge">"{studio.orders_waiting.with_noun("order", "orders")} waiting"</span>
+      }
+    </p>
     <BlankFields/>
     <Ledger/>
     <LensBar/>
@@ -54,6 +60,7 @@ view Page() {
     <footer>
       if studio.settings.is_engraving { <ToolBar/> } else { <HammerBar/> }
     </footer>
+    <toasts.ToastList/>
     <tooltips.Tooltips/>
   </main>
 }

@@ -26,7 +26,11 @@ test "Strike, Heat and Strike within a second are all carried out" with test_tab
     wait(300ms)
   }
 
-  wait(5s)
+  expect tab.texts(css(".waiting")) == ["2 orders waiting"]
+  wait(1s)
+  expect tab.texts(css(".waiting")) == ["1 order waiting"]
+  wait(4s)
+  expect tab.texts(css(".waiting .badge")) == []
   expect tab.texts(css(".ledger h2")) == ["2 blows, 1 heat"]
   expect ledger(tab)[..2] == [126.0, 2.0]
   expect tab.texts(css("figcaption")) == ["Obverse 45% filled", "Reverse 42% filled"]
@@ -162,4 +166,33 @@ test "a strike that's given in the middle of a stroke isn't cancelled by the res
   world.obey(:strike)
   world.obey(:point(Tip { face: :obverse, at: vec2(20, 0) }))
   expect world.waiting == [:strike(:firm)]
+}
+
+test "eight orders wait, a ninth is refused, and a new blank cancels them" with test_tabs {
+  set_time_limit(8m)
+  refusal = "That order was refused, since 8 are already waiting."
+  tab = open_dark_workshop()
+  tab.click("Heat")
+  for _ in 0..8 { tab.click("Strike") }
+  wait(50ms)
+  expect tab.texts(css(".waiting")) == ["8 orders waiting"] and not tab.is_visible(refusal)
+
+  tab.click("Strike")
+  wait(50ms)
+  expect tab.texts(css(".waiting")) == ["8 orders waiting"] and tab.is_visible(refusal)
+
+  tab.click("New blank")
+  wait(5s)
+  expect tab.texts(css(".waiting .badge")) == []
+  expect tab.texts(css(".ledger h2")) == ["0 blows, 0 heats"]
+}
+
+test "a refused order is never carried out, and the eight before it all are" {
+  set_time_limit(2m)
+  var world = World()
+  world.obey(:anneal)
+  for _ in 0..8 { world.obey(:strike) }
+  world.obey(each(Order.strike, :anneal))
+  run_for(edit world, 20.0)
+  expect (world.readout.blows, world.readout.anneals) == (8, 1)
 }

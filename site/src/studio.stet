@@ -3,6 +3,7 @@
 import browser
 import gpu
 import graphics
+import widgets/toasts
 import ./cell { Face }
 import ./layout
 import ./lessons { lessons }
@@ -13,7 +14,7 @@ import ./settings { Choice }
 import ./sound
 import ./tray { Ticket }
 import ./workshop { ticks_per_second }
-import ./world { World }
+import ./world { World, max_waiting }
 
 const tick_ms = 1000.0 / ticks_per_second
 
@@ -25,6 +26,7 @@ pub var has_apprentice = true
 pub var readout = Readout {}
 pub var are_dies_changed = false
 pub var can_undo = false
+pub var orders_waiting = 0
 pub var words = ""
 pub var tickets: List<Ticket> = []
 var inputs: List<Input> = []
@@ -93,6 +95,7 @@ fn pass_input(edit world: World) {
   given = replace(edit @inputs, [])
   for k, input in given {
     match input {
+      :order(next) if world.refuses(next) => say_refused()
       :order(next) => world.obey(next)
       :apprentice(is_wanted) => world.call_apprentice(is_wanted)
       :choice(choice) => {
@@ -105,6 +108,14 @@ fn pass_input(edit world: World) {
   }
 }
 
+// One toast does for a run of refusals, since a stack of them would hide the bench.
+action say_refused() {
+  skip if running
+
+  toasts.show("That order was refused, since {max_waiting} are already waiting.", duration: 4s)
+  await sleep(4s)
+}
+
 fn publish(world: World) {
   if @settings != world.settings { @settings = world.settings }
   if @readout != world.readout { @readout = world.readout }
@@ -113,6 +124,7 @@ fn publish(world: World) {
   @are_dies_changed = world.shop.are_dies_changed
   @has_apprentice = world.has_apprentice()
   if @tickets != world.shop.tray.tickets() { @tickets = world.shop.tray.tickets() }
+  @orders_waiting = world.waiting.size
   @words = world.words()
   @can_undo = world.engraver.can_undo()
 }
