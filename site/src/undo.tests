@@ -1,8 +1,19 @@
 // What Undo does with the visitor's dies, and what the apprentice can't do to them.
+import random
+import shading { vec2 }
+import ./cell { Face }
+import ./die { Die }
+import ./engraver { Tip }
 import ./settings { Choice }
 import ./world { World, first_visit, run_for }
 
 fn choose(edit world: World, choice: Choice) { world.obey(:set(world.settings.after(choice))) }
+
+fn cut_line(edit world: World, face: Face, y: F32) {
+  world.obey(:press(Tip { face, at: vec2(-20, y) }))
+  world.obey(:point(Tip { face, at: vec2(20, y) }))
+  world.obey(:let_go(0))
+}
 
 test "one Undo brings back a depth and lettering that the apprentice replaced" {
   set_time_limit(2m)
@@ -16,4 +27,63 @@ test "one Undo brings back a depth and lettering that the apprentice replaced" {
   expect world.settings.designs != designs
   world.obey(:undo)
   expect world.settings.designs == designs
+}
+
+// A plain account of Undo, from README.md. `made` is the dies as the visitor last made them, and
+// `field` is the one that the newest step changed.
+data Model { steps: List<List<Die>> = [], made: List<Die>? = none, field: Int? = none }
+
+fn Model.add(edit self, before: List<Die>, field: Int?) {
+  if field is none or field != @field { @steps.push(before) }
+  @field = field
+}
+
+// Fields 0 to 2 are the obverse's, and 3 to 5 the reverse's. The value may be the one that it has.
+fn random_choice(edit dice: random.Rng, field: Int) -> Choice {
+  face = Face.all[field / 3]
+  match field % 3 {
+    0 => :motif(face, if dice.below(2) == 0 { :star } else { :plain })
+    1 => :relief(face, 100 + 10 * dice.below(3))
+    else => :legend(face, "I".repeat(dice.below(3)))
+  }
+}
+
+test "whatever a visitor and the apprentice do, each Undo brings back just the dies that it should" {
+  set_time_limit(8m)
+  var dice = random.new(each(1, 2, 3, 4)), world = first_visit(), model = Model {}, field = 0
+  for turn in 0..60 {
+    before = copy world.shop.dies
+    match dice.below(12) {
+      0..=3 => {
+        if dice.below(2) == 0 { field = dice.below(6) }
+        choose(edit world, random_choice(edit dice, field))
+        if world.shop.dies != before { model.add(before, field) }
+      }
+      4 => {
+        cut_line(edit world, Face.all[dice.below(2)], F32(turn))
+        model.add(before, none)
+      }
+      5 => {
+        world.obey(:clear_cuts)
+        if world.shop.dies != before { model.add(before, none) }
+      }
+      6 | 7 => {
+        world.call_apprentice(true)
+        model.add(model.made else before, none)
+        run_for(edit world, F64(dice.below(4)) * 0.5)
+        if dice.below(2) == 0 { world.call_apprentice(false) }
+        continue
+      }
+      8 => world.obey(:strike)
+      else => {
+        world.obey(:undo)
+        model.field = none
+        expect world.shop.dies == (model.steps.pop() else before) and not world.has_apprentice()
+      }
+    }
+
+    if world.shop.dies != before { model.made = world.shop.dies }
+    expect world.engraver.can_undo() == not model.steps.is_empty()
+    expect world.settings.designs[..] == world.shop.dies.map(die => die.design)
+  }
 }
