@@ -17,7 +17,7 @@ const commands = [
   Command { id: Order.strike, label: "Strike", keys: "s" },
   Command { id: Order.anneal, label: "Heat", keys: "h" },
   Command { id: Order.new_blank, label: "New blank", keys: "n" },
-  Command { id: Order.undo, label: "Undo a cut", keys: "mod+z" },
+  Command { id: Order.undo, label: "Undo", keys: "mod+z" },
 ]
 
 view Page() {

@@ -13,6 +13,12 @@ pub type Relief = Int where min_relief <= it <= 180
 
 pub data Design { motif: Motif, legend: Text, relief: Relief = 100 }
 
+// All that it takes to make a die again.
+pub data Pattern { design: Design, dabs: List<Dab> = [] }
+
+// These are for the obverse and then the reverse.
+pub type Patterns = [Pattern; 2]
+
 // `dabs` are the cuts that were made by hand, on top of the design. `drawing` is the motif alone,
 // which is slow to draw and so is kept, and `uncut` is the whole design. `steel` is the finished
 // die, laid out as it reads on the coin.
@@ -33,6 +39,8 @@ pub fn Die.new(design: Design) -> Die {
   uncut = engrave(drawing, design)
   Die { design, drawing, steel: uncut, uncut }
 }
+
+pub fn Die.pattern(self) -> Pattern { Pattern { design: @design, dabs: @dabs } }
 
 pub fn Die.recut(edit self, design: Design) {
   if design.motif != @design.motif { @drawing = design.motif.draw() }

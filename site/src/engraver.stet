@@ -1,8 +1,9 @@
-// The hand that holds a tool over the dies, and remembers how to take its strokes back.
+// The hand that changes the dies, and remembers how to take its changes back.
 import shading { Vec2 }
 import extra/undo
 import ./carving { Dab, Stroke, Tool }
 import ./cell { Face }
+import ./die { Design, Patterns }
 import ./workshop { Workshop }
 
 const ticks_per_dig = 3
@@ -10,12 +11,15 @@ const ticks_per_dig = 3
 // `pointer` tells apart the mouse, the pen and the fingers that may be on the dies at once.
 pub data Tip { face: Face, at: Vec2, pointer: Int = 0 }
 
-// Each step of the history has the dabs on both dies.
+type Field = picture(Face) | depth(Face) | lettering(Face)
+
+// Each step of the history has both dies. `last_fields` are those that the newest step changed.
 pub type Engraver {
   pub readonly tip: Tip? = none,
   stroke: Stroke? = none,
   ticks_held: Int = 0,
-  pub readonly history: undo.History<List<List<Dab>>> = undo.History.new(max_steps: 100),
+  pub readonly history: undo.History<Patterns> = undo.History.new(max_steps: 100),
+  last_fields: List<Field> = [],
 }
 
 pub fn Engraver.new() -> Engraver { Engraver {} }
@@ -23,7 +27,31 @@ pub fn Engraver.new() -> Engraver { Engraver {} }
 pub fn Engraver.is_cutting(self) -> Bool { @stroke is not none }
 pub fn Engraver.can_undo(self) -> Bool { @history.can_undo() }
 
-fn dabs_in(shop: Workshop) -> List<List<Dab>> { shop.dies.map(die => die.dabs) }
+// Adds a step, which Undo will take back by restoring `before`.
+pub fn Engraver.record(edit self, take before: Patterns) {
+  @history.record(before)
+  @last_fields = []
+}
+
+// Changes in a row to one field are one step.
+pub fn Engraver.redesign(edit self, edit shop: Workshop, designs: [Design; 2]) {
+  fields =
+    Face.all.flat_map(face => changed_fields(face, shop.dies[Int(face)].design, designs[Int(face)]))
+  if not fields.is_empty() and fields != @last_fields {
+    @record(shop.patterns())
+    @last_fields = fields
+  }
+
+  for face in Face.all { shop.recut(face, designs[Int(face)]) }
+}
+
+fn changed_fields(face: Face, before: Design, after: Design) -> List<Field> {
+  var fields = List<Field>()
+  if after.motif != before.motif { fields.push(:picture(face)) }
+  if after.relief != before.relief { fields.push(:depth(face)) }
+  if after.legend != before.legend { fields.push(:lettering(face)) }
+  fields
+}
 
 // A tool that misses the die leaves no cut, so there's none to clear.
 fn cut(edit shop: Workshop, face: Face, dabs: [Dab]) {
@@ -35,7 +63,7 @@ fn Engraver.ignores(self, pointer: Int) -> Bool { @is_cutting() and @tip?.pointe
 
 pub fn Engraver.press(edit self, edit shop: Workshop, tool: Tool, tip: Tip) {
   if @ignores(tip.pointer) { return }
-  @history.record(dabs_in(shop))
+  @record(shop.patterns())
   stroke = Stroke(tool, tip.at)
   cut(edit shop, tip.face, [stroke.dab()])
   (@tip, @stroke, @ticks_held) = (tip, stroke, 0)
@@ -67,15 +95,15 @@ pub fn Engraver.step(edit self, edit shop: Workshop) {
 }
 
 pub fn Engraver.undo(edit self, edit shop: Workshop) {
-  @stroke = none
-  var dabs = dabs_in(shop)
-  @history.undo(edit dabs)
-  for face in Face.all { shop.replace_dabs(face, dabs[Int(face)]) }
+  (@stroke, @last_fields) = (none, [])
+  var patterns = shop.patterns()
+  @history.undo(edit patterns)
+  shop.restore(patterns)
 }
 
 // Removes every cut that was made by hand. That can be undone too.
 pub fn Engraver.clear(edit self, edit shop: Workshop) {
   if shop.dies.all(die => die.dabs.is_empty()) { return }
-  @history.record(dabs_in(shop))
+  @record(shop.patterns())
   for face in Face.all { shop.replace_dabs(face, []) }
 }

@@ -67,7 +67,7 @@ test "a stroke is what its own pointer drew, whatever the others do meanwhile" (
     hand.move_to(edit shop, own)
     quiet_hand.move_to(edit quiet_shop, own)
     expect hand.is_cutting()
-    expect dabs_in(shop) == dabs_in(quiet_shop)
+    expect shop.patterns() == quiet_shop.patterns()
   }
 
   hand.let_go(0)

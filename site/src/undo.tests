@@ -87,3 +87,18 @@ test "whatever a visitor and the apprentice do, each Undo brings back just the d
     expect world.settings.designs[..] == world.shop.dies.map(die => die.design)
   }
 }
+
+test "calling him a second time doesn't put his dies in place of the visitor's" {
+  set_time_limit(2m)
+  var world = first_visit()
+  cut_line(edit world, :reverse, 0)
+  mine = copy world.shop.dies
+  for is_wanted in [true, false, true] {
+    world.call_apprentice(is_wanted)
+    run_for(edit world, 0.1)
+  }
+
+  expect world.shop.dies != mine
+  world.obey(:undo)
+  expect world.shop.dies == mine
+}

@@ -3,7 +3,7 @@ import ./blank { Blank }
 import ./carving { Dab }
 import ./cell { Face }
 import ./coin { Coin }
-import ./die { Design, Die }
+import ./die { Design, Die, Patterns }
 import ./flow { has_flowed }
 import ./grid
 import ./hammer { Swing, blow_ticks }
@@ -124,6 +124,15 @@ pub fn Workshop.replace_dabs(edit self, face: Face, dabs: List<Dab>) {
   @die_revisions[Int(face)] += 1
   @dies[Int(face)].replace_dabs(dabs)
   @are_dies_changed = not is_begun_by(@trial, @dies)
+}
+
+pub fn Workshop.patterns(self) -> Patterns { [@dies[0].pattern(), @dies[1].pattern()] }
+
+pub fn Workshop.restore(edit self, patterns: Patterns) {
+  for face in Face.all {
+    @recut(face, patterns[Int(face)].design)
+    @replace_dabs(face, patterns[Int(face)].dabs)
+  }
 }
 
 // A cut may miss the steel or be undone, so this compares the steel itself.

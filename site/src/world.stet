@@ -4,6 +4,7 @@ import ./advice { Advice, Leeway, advise }
 import ./apprentice { Apprentice }
 import ./blank { Blank, is_weight }
 import ./cell { Face }
+import ./die { Patterns }
 import ./engraver { Engraver }
 import ./hammer { Swing }
 import ./lessons { lessons }
@@ -20,6 +21,10 @@ pub const max_waiting = 8
 // A blow keeps the swing that was chosen when it was asked for.
 pub type Request = strike(Swing) | anneal
 
+// Where the dies are that the visitor last made. They're set aside when the apprentice is called,
+// and stay so until the visitor changes a die or undoes a change.
+type OwnDies = unmade | on_bench | set_aside(Patterns)
+
 // `slice` is how far down the coin its section is taken. `dies_forward` goes from 0.0 to 1.0 as the
 // dies change places with the coin. `waiting` is what was asked for while the hammer or the fire was
 // busy, with the oldest first.
@@ -34,6 +39,7 @@ pub type World {
   pub readonly waiting: List<Request> = [],
   advice: Advice = :fresh,
   apprentice: Apprentice? = none,
+  own: OwnDies = :unmade,
   ticks: Int = 0,
 }
   // The fields on the page describe the dies and the blank on the bench.
@@ -122,6 +128,7 @@ pub fn World.obey(edit self, order: Order) {
   if order.is_work(@settings) { @apprentice = none }
   (blank_number, die_revisions) = (@shop.trial.number, @shop.die_revisions)
   @carry_out(order)
+  if @shop.die_revisions != die_revisions { @own = :on_bench }
   if @shop.trial.number != blank_number or @shop.die_revisions != die_revisions { @waiting.clear() }
 
   // An order to an idle bench doesn't wait, even for a tick.
@@ -130,20 +137,30 @@ pub fn World.obey(edit self, order: Order) {
 
 pub fn World.has_apprentice(self) -> Bool { @apprentice is not none }
 
-// The visitor's cuts are cleared here, as a step of his own that he can undo.
+pub fn World.own_dies(self) -> Patterns? {
+  match @own {
+    :unmade => none
+    :on_bench => @shop.patterns()
+    :set_aside(patterns) => patterns
+  }
+}
+
+// Calling him is a step of Undo. It goes back to the visitor's own dies, even if he has been called
+// before and his are still on the bench.
 pub fn World.call_apprentice(edit self, is_wanted: Bool) {
   @apprentice = if is_wanted { Apprentice() } else { none }
   if not is_wanted { return }
   @waiting.clear()
   @engraver.lift()
-  @engraver.clear(edit @shop)
+  @engraver.record(@own_dies() else @shop.patterns())
+  if @own == :on_bench { @own = :set_aside(@shop.patterns()) }
 }
 
 fn World.adjust(edit self, settings: Settings) {
   claim @settings == settings
   claim if @shop.job != :idle { @advice == old @advice }
 
-  for face in Face.all { @shop.recut(face, settings.designs[Int(face)]) }
+  @engraver.redesign(edit @shop, settings.designs)
   @settings = Settings { ..settings, blank: @settings.blank }
   if @shop.job == :idle { @advice = advise(@readout, @settings.swing) }
   if settings.blank != @settings.blank { @lay_blank(settings.blank) }
@@ -167,7 +184,10 @@ fn World.carry_out(edit self, order: Order) {
       @turntable.release()
       @engraver.let_go(pointer)
     }
-    :undo => @engraver.undo(edit @shop)
+    :undo => {
+      @engraver.undo(edit @shop)
+      @settings.designs = [@shop.dies[0].design, @shop.dies[1].design]
+    }
     :clear_cuts => @engraver.clear(edit @shop)
   }
 }
@@ -220,7 +240,7 @@ fn World.start_work(edit self) {
   if edit @apprentice is some(apprentice) {
     orders = apprentice.act(@settings, @readout, @advice)
 
-    // He has a hand of his own, so that his cuts don't crowd the visitor's out of Undo.
+    // He has a hand of his own, so that his changes don't crowd the visitor's out of Undo.
     visitors_hand = replace(edit @engraver, Engraver())
     for order in orders { @carry_out(order) }
     @engraver = visitors_hand

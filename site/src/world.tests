@@ -205,18 +205,20 @@ test "the crown that a deep portrait starves does fill behind a shallow one" {
   expect unfilled_between(world, :reverse, 0, 20) == 0
 }
 
-test "one Undo brings back a visitor's cuts, even after the apprentice has made his own" {
+test "one Undo brings back a visitor's dies, even after the apprentice has carved his own" {
   set_time_limit(4m)
   var world = World(Settings { is_engraving: true })
+  world.obey(:set(world.settings.after(:relief(:obverse, 140))))
+  world.obey(:set(world.settings.after(:legend(:obverse, "FOR VALOUR"))))
   world.obey(:press(Tip { face: :obverse, at: vec2(10, 0) }))
   world.obey(:point(Tip { face: :obverse, at: vec2(40, 0) }))
   world.obey(:let_go(0))
-  cuts = world.shop.dies.map(die => die.dabs)
+  dies = copy world.shop.dies
 
   world.call_apprentice(true)
   for number in 0..lessons.size { watch_lesson(edit world, number) }
   world.obey(:undo)
-  expect world.shop.dies.map(die => die.dabs) == cuts
+  expect world.shop.dies == dies and not world.has_apprentice()
 }
 
 test "striking by a key while a tool is held lifts the tool" {
