@@ -5,7 +5,6 @@
   --font-size: 14px;
   --font-heading: "Iowan Old Style", "Palatino Linotype", Palatino, Georgia, "Liberation Serif", serif;
   --radius: 6px;
-  --toasts-inset: 1rem 1rem auto auto;
   --tray-width: 22.5rem;
   --ink: #efe2cc;
   --faint-ink: #bfae94;
@@ -76,6 +75,7 @@ figcaption b { margin-left: 0.3em; font-weight: 400; color: var(--ink); }
 .section { grid-area: section; }
 .waiting { grid-area: section; place-self: start; margin: 1.5rem 0 0 1.5rem; }
 .waiting .badge { font-size: 0.95rem; color: var(--primary-foreground); background: var(--primary); }
+.toasts { --toasts-inset: 1rem 1rem auto auto; }
 .blank { grid-area: blank; align-content: end; }
 .ledger { grid-area: ledger; display: grid; gap: 0.4rem; align-content: end; }
 .ledger dl { display: block; margin: 0; }

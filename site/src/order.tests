@@ -180,6 +180,7 @@ test "eight orders wait, a ninth is refused, and a new blank cancels them" with 
   tab.click("Strike")
   wait(50ms)
   expect tab.texts(css(".waiting")) == ["8 orders waiting"] and tab.is_visible(refusal)
+  expect not tab.bounding_box(css(".toasts")).overlaps(tab.bounding_box(css(".bench > footer")))
 
   tab.click("New blank")
   wait(5s)
