@@ -29,6 +29,13 @@ pub view HammerBar() {
   <button data-tip="Soften the metal again" data-tip-keys="H" on.click={studio.order(:anneal)}>
     <Icon name={icons.flame}/>"Heat"
   </button>
+  <UndoButton/>
+}
+
+view UndoButton() {
+  <button disabled={not studio.can_undo} on.click={studio.order(:undo)}>
+    <Icon name={icons.undo_2}/>"Undo"
+  </button>
 }
 
 pub view ApprenticeBar() {
@@ -67,9 +74,7 @@ pub view ToolBar() {
       </button>
     }
   </div>
-  <button disabled={not studio.can_undo} on.click={studio.order(:undo)}>
-    <Icon name={icons.undo_2}/>"Undo"
-  </button>
+  <UndoButton/>
   <button on.click={studio.order(:clear_cuts)}>"Clear my cuts"</button>
   <button class="primary" on.click={studio.choose(:is_engraving(false))}>
     "Done"

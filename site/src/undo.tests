@@ -1,9 +1,11 @@
 // What Undo does with the visitor's dies, and what the apprentice can't do to them.
 import random
 import shading { vec2 }
+import test_tabs { wait }
 import ./cell { Face }
 import ./die { Die }
 import ./engraver { Tip }
+import ./helpers { color_in, develop, is_blue, open_dark_workshop, open_workshop, point_in }
 import ./settings { Choice }
 import ./world { World, first_visit, run_for }
 
@@ -101,4 +103,47 @@ test "calling him a second time doesn't put his dies in place of the visitor's" 
   expect world.shop.dies != mine
   world.obey(:undo)
   expect world.shop.dies == mine
+}
+
+test "Undo takes back lettering, a star and a drag of the depth, each as one step" with test_tabs {
+  set_time_limit(8m)
+  tab = open_workshop()
+  expect tab.is_disabled("Undo")
+  for depth in ["110", "120", "130", "140"] {
+    tab.type("Obverse depth", depth)
+    wait(34ms)
+  }
+
+  tab.click("Carve the reverse die")
+  tab.click("Stars")
+  point_in(tab, ".large-reverse", 0.0, 81.0)
+  tab.pointer_down()
+  tab.pointer_up()
+  tab.click("Done")
+  for letters in 1..=10 {
+    tab.type("Obverse lettering", "FOR VALOUR".first_bytes(letters))
+    wait(34ms)
+  }
+
+  for (depth, has_star) in [("140", true), ("140", false), ("100", false)] {
+    tab.click("Undo")
+    wait(200ms)
+    develop(tab)
+    expect tab.value("Obverse lettering") == "LIBERTY AND PLENTY"
+    expect tab.value("Obverse depth") == depth
+    expect is_blue(color_in(tab, ".large-reverse", 0.0, 81.0)) == has_star
+  }
+
+  expect tab.is_disabled("Undo")
+}
+
+test "a choice that's made straight after Undo doesn't bring back what was undone" with test_tabs {
+  set_time_limit(8m)
+  tab = open_dark_workshop()
+  tab.type("Obverse picture", "ship")
+  wait(34ms)
+  tab.click("Undo")
+  tab.click("Heavy")
+  wait(34ms)
+  expect tab.value("Obverse picture") == "portrait" and tab.is_disabled("Undo")
 }
