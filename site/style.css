@@ -75,6 +75,19 @@ figcaption b { margin-left: 0.3em; font-weight: 400; color: var(--ink); }
 .section { grid-area: section; }
 .waiting { grid-area: section; place-self: start; margin: 1.5rem 0 0 1.5rem; }
 .waiting .badge { font-size: 0.95rem; color: var(--primary-foreground); background: var(--primary); }
+.notice {
+  position: fixed;
+  inset: 0 auto auto 50%;
+  z-index: 1;
+  translate: -50%;
+  margin: 0;
+  padding: 0.2rem 0.8rem;
+  border-radius: 0 0 var(--radius) var(--radius);
+  white-space: nowrap;
+  background: #8c2a1c;
+  pointer-events: none;
+}
+
 .toasts { --toasts-inset: 1rem 1rem auto auto; }
 .blank { grid-area: blank; align-content: end; }
 .ledger { grid-area: ledger; display: grid; gap: 0.4rem; align-content: end; }

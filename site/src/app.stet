@@ -39,6 +39,11 @@ view Page() {
         <p class="words" role="status">{studio.words}</p>
       }
     </header>
+    if studio.has_saving_failed {
+      <p class="notice" role="alert">"The dies couldn't be saved in this browser."</p>
+    } else if studio.are_saved_dies_unreadable {
+      <p class="notice" role="alert">"The saved dies couldn't be read."</p>
+    }
     <TrayList/>
     for face in Face.all {
       <Side face={face}/>

@@ -9,10 +9,7 @@ import ./studio
 pub view HammerBar() {
   <div class="segmented" role="group" aria-label="Swing">
     for swing in Swing.all {
-      <button
-        aria-pressed={swing == studio.settings.swing}
-        on.click={studio.choose(:swing(swing))}
-      >
+      <button aria-pressed={swing == studio.settings.swing} on.click={studio.choose(:swing(swing))}>
         {swing.label}
       </button>
     }
@@ -66,17 +63,12 @@ pub view LensBar() {
 pub view ToolBar() {
   <div class="segmented" role="group" aria-label="Tool">
     for tool in Tool.all {
-      <button
-        aria-pressed={tool == studio.settings.tool}
-        on.click={studio.choose(:tool(tool))}
-      >
+      <button aria-pressed={tool == studio.settings.tool} on.click={studio.choose(:tool(tool))}>
         {tool.label}
       </button>
     }
   </div>
   <UndoButton/>
   <button on.click={studio.order(:clear_cuts)}>"Clear my cuts"</button>
-  <button class="primary" on.click={studio.choose(:is_engraving(false))}>
-    "Done"
-  </button>
+  <button class="primary" on.click={studio.choose(:is_engraving(false))}>"Done"</button>
 }

@@ -60,10 +60,7 @@ pub view BlankFields() {
     <h2>"The blank"</h2>
     <div class="segmented" role="group" aria-label="Metal">
       for alloy in Alloy.all {
-        <button
-          aria-pressed={alloy == @blank.alloy}
-          on.click={studio.choose(:alloy(alloy))}
-        >
+        <button aria-pressed={alloy == @blank.alloy} on.click={studio.choose(:alloy(alloy))}>
           {alloy.label}
         </button>
       }

@@ -3,26 +3,41 @@
 import browser
 import gpu
 import graphics
+import storage
 import widgets/toasts
 import ./cell { Face }
+import ./die { Pattern }
 import ./layout
 import ./lessons { lessons }
 import ./order { Order }
 import ./readout { Readout }
+import ./saved { SavedDies }
 import ./scene { Scene }
 import ./settings { Choice }
 import ./sound
 import ./tray { Ticket }
 import ./workshop { ticks_per_second }
-import ./world { World, max_waiting }
+import ./world { World, max_waiting, opening_settings }
 
 const tick_ms = 1000.0 / ticks_per_second
 
 type Input = order(Order) | choice(Choice) | apprentice(is_wanted: Bool)
 
+// Saving takes a moment, so a stroke that's under way is only saved this often.
+const stroke_saving_ms = 250.0
+
+const first_dies = SavedDies.of([
+  Pattern { design: lessons[0].settings.designs[0] },
+  Pattern { design: lessons[0].settings.designs[1] },
+])
+
+live saved_dies = storage.slot("dies", first_dies, shows_notice: false)
+pub live has_saving_failed = @saved_dies.has_failed
+pub live are_saved_dies_unreadable = @saved_dies.is_unreadable
+
 pub var has_gpu: Bool? = none
-pub var settings = lessons[0].settings
-pub var has_apprentice = true
+pub var settings = opening_settings(@saved_dies.value.patterns())
+pub var has_apprentice = @saved_dies.found is none
 pub var readout = Readout {}
 pub var are_dies_changed = false
 pub var can_undo = false
@@ -71,7 +86,8 @@ pub fn play(canvas: HTMLCanvasElement) {
   // Cutting the first dies takes a moment, so the page is shown before that begins.
   var last_frame = await Window.next_frame(), unspent = tick_ms / 2.0
   await sleep(1ms)
-  var world = World.under_way(), scene: Scene? = none
+  var world = @saved_dies.found.map(dies => World.resumed(dies.patterns())) else World.under_way()
+  var scene: Scene? = none, saved_revision = world.own_revision, saved_at = last_frame
   loop {
     now = await Window.next_frame()
 
@@ -83,6 +99,12 @@ pub fn play(canvas: HTMLCanvasElement) {
       world.step()
       if world.shop.is_landing() { sound.clang(world.readout.hardness) }
       unspent -= tick_ms
+    }
+
+    is_due = not world.engraver.is_cutting() or now - saved_at >= stroke_saving_ms
+    if world.own_revision != saved_revision and is_due and world.own_dies() is some(patterns) {
+      @saved_dies.set(SavedDies.of(patterns))
+      (saved_revision, saved_at) = (world.own_revision, now)
     }
 
     publish(world)
@@ -101,7 +123,8 @@ fn pass_input(edit world: World) {
       :choice(choice) => {
         // Recutting a die is slow, so a value is skipped if the next input replaces it.
         chosen = world.settings.after(choice)
-        is_replaced = given.get(k + 1) is some(:choice(next)) and chosen.after(next) == world.settings.after(next)
+        is_replaced = given.get(k + 1) is some(:choice(next))
+          and chosen.after(next) == world.settings.after(next)
         if not is_replaced { world.obey(:set(chosen)) }
       }
     }

@@ -6,7 +6,7 @@ import ./cell { Face }
 import ./die { Die }
 import ./engraver { Tip }
 import ./helpers { color_in, develop, is_blue, open_dark_workshop, open_workshop, point_in }
-import ./settings { Choice }
+import ./settings { Choice, Settings }
 import ./world { World, first_visit, run_for }
 
 fn choose(edit world: World, choice: Choice) { world.obey(:set(world.settings.after(choice))) }
@@ -85,6 +85,7 @@ test "whatever a visitor and the apprentice do, each Undo brings back just the d
     }
 
     if world.shop.dies != before { model.made = world.shop.dies }
+    expect world.own_dies() == model.made.map(dies => [dies[0].pattern(), dies[1].pattern()])
     expect world.engraver.can_undo() == not model.steps.is_empty()
     expect world.settings.designs[..] == world.shop.dies.map(die => die.design)
   }
@@ -146,4 +147,12 @@ test "a choice that's made straight after Undo doesn't bring back what was undon
   tab.click("Heavy")
   wait(34ms)
   expect tab.value("Obverse picture") == "portrait" and tab.is_disabled("Undo")
+}
+
+test "a gouge that's held still goes on changing the dies that are to be saved" {
+  var world = World(Settings { is_engraving: true, tool: :gouge })
+  world.obey(:press(Tip { face: :obverse, at: vec2(0, 0) }))
+  revision = world.own_revision
+  run_for(edit world, 0.1)
+  expect world.own_revision > revision
 }

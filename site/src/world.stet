@@ -26,8 +26,8 @@ pub type Request = strike(Swing) | anneal
 type OwnDies = unmade | on_bench | set_aside(Patterns)
 
 // `slice` is how far down the coin its section is taken. `dies_forward` goes from 0.0 to 1.0 as the
-// dies change places with the coin. `waiting` is what was asked for while the hammer or the fire was
-// busy, with the oldest first.
+// dies change places with the coin. `waiting` is what was asked for while the hammer or the fire
+// was busy, with the oldest first. `own_revision` goes up whenever the visitor changes a die.
 pub type World {
   pub readonly shop: Workshop,
   pub readonly settings: Settings,
@@ -37,6 +37,7 @@ pub type World {
   pub readonly dies_forward: F32 = 0,
   pub readonly slice: F32 = 0.42,
   pub readonly waiting: List<Request> = [],
+  pub readonly own_revision: Int = 0,
   advice: Advice = :fresh,
   apprentice: Apprentice? = none,
   own: OwnDies = :unmade,
@@ -72,6 +73,19 @@ pub fn World.under_way() -> World {
   readout = Readout.of(shop.trial)
   advice = advise(readout, settings.swing)
   World { shop, settings, readout, advice, apprentice: Apprentice.at_work() }
+}
+
+// The world as a visitor finds it who has made dies before.
+pub fn World.resumed(patterns: Patterns) -> World {
+  settings = opening_settings(patterns)
+  var shop = Workshop(settings.designs[0], settings.designs[1], settings.blank)
+  shop.restore(patterns)
+  if shop.are_dies_changed { shop.new_blank(settings.blank) }
+  World { readout: Readout.of(shop.trial), shop, settings, own: :on_bench }
+}
+
+pub fn opening_settings(patterns: Patterns) -> Settings {
+  Settings { ..lessons[0].settings, designs: [patterns[0].design, patterns[1].design] }
 }
 
 // This starts again each hour, since a shader can't count far.
@@ -128,7 +142,7 @@ pub fn World.obey(edit self, order: Order) {
   if order.is_work(@settings) { @apprentice = none }
   (blank_number, die_revisions) = (@shop.trial.number, @shop.die_revisions)
   @carry_out(order)
-  if @shop.die_revisions != die_revisions { @own = :on_bench }
+  if @shop.die_revisions != die_revisions { @own_the_dies() }
   if @shop.trial.number != blank_number or @shop.die_revisions != die_revisions { @waiting.clear() }
 
   // An order to an idle bench doesn't wait, even for a tick.
@@ -136,6 +150,8 @@ pub fn World.obey(edit self, order: Order) {
 }
 
 pub fn World.has_apprentice(self) -> Bool { @apprentice is not none }
+
+fn World.own_the_dies(edit self) { (@own, @own_revision) = (:on_bench, @own_revision + 1) }
 
 pub fn World.own_dies(self) -> Patterns? {
   match @own {
@@ -220,7 +236,9 @@ pub fn World.step(edit self) {
 
   // Whatever has left the middle of the bench can't hear that the pointer has let go of it.
   if @settings.is_engraving { @turntable.release() } else { @engraver.lift() }
+  die_revisions = @shop.die_revisions
   @engraver.step(edit @shop)
+  if @shop.die_revisions != die_revisions { @own_the_dies() }
   if @shop.job == :idle and not @engraver.is_cutting() { @start_work() }
 
   // Reading the figures takes several looks at every cell, so it isn't done on each tick.

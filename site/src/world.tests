@@ -205,7 +205,7 @@ test "the crown that a deep portrait starves does fill behind a shallow one" {
   expect unfilled_between(world, :reverse, 0, 20) == 0
 }
 
-test "one Undo brings back a visitor's dies, even after the apprentice has carved his own" {
+test "one Undo or a reload brings back a visitor's dies, even after the apprentice has carved his own" {
   set_time_limit(4m)
   var world = World(Settings { is_engraving: true })
   world.obey(:set(world.settings.after(:relief(:obverse, 140))))
@@ -216,7 +216,10 @@ test "one Undo brings back a visitor's dies, even after the apprentice has carve
   dies = copy world.shop.dies
 
   world.call_apprentice(true)
+  revision = world.own_revision
   for number in 0..lessons.size { watch_lesson(edit world, number) }
+  expect world.own_revision == revision
+  expect world.own_dies().map(patterns => World.resumed(patterns).shop.dies) == dies
   world.obey(:undo)
   expect world.shop.dies == dies and not world.has_apprentice()
 }
