@@ -5,6 +5,7 @@
   --font-size: 14px;
   --font-heading: "Iowan Old Style", "Palatino Linotype", Palatino, Georgia, "Liberation Serif", serif;
   --radius: 6px;
+  --side-width: clamp(12.5rem, 16vw, 19rem);
   --tray-width: 22.5rem;
   --ink: #efe2cc;
   --faint-ink: #bfae94;
@@ -22,7 +23,7 @@ body { margin: 0; background: #150d09; }
     "aside-front stage-front   stage-back    aside-back" minmax(0, 1fr)
     "blank       section       section       ledger" clamp(11rem, 26dvh, 17rem)
     "apprentice  footer        footer        lenses" auto
-    / clamp(12.5rem, 16vw, 19rem) minmax(0, 1fr) minmax(0, 1fr) clamp(12.5rem, 16vw, 19rem);
+    / var(--side-width) minmax(0, 1fr) minmax(0, 1fr) var(--side-width);
   box-sizing: border-box;
   height: 100dvh;
   min-height: 38rem;
@@ -104,6 +105,16 @@ figcaption b { margin-left: 0.3em; font-weight: 400; color: var(--ink); }
 
 .bench > footer { grid-area: footer; display: flex; flex-wrap: wrap; justify-content: center; gap: 0.6rem; padding-top: 0.6rem; }
 .bench .primary { min-width: 9rem; }
+
+/* The lenses may be wider than their column, and the footer makes way for them. */
+@media (width > 60rem) {
+  .bench > footer { margin-right: max(16rem - var(--side-width), 0rem); }
+}
+
+@media (60rem < width < 66rem) {
+  .bench > footer { gap: 0.4rem; }
+  .undo span { display: none; }
+}
 
 /* A narrow window keeps the coin and the hammer in view, and scrolls to the rest. */
 @media (max-width: 60rem) {

@@ -512,6 +512,20 @@ test "on a phone nothing spills sideways, and the picture follows the layout" {
   expect is_leather(color_in(tab, ".large-reverse", 100.0, -100.0))
 }
 
+test "the buttons along the bottom never cover each other" {
+  set_time_limit(8m)
+  tab = open_tab("/")
+  wait(100ms)
+  tab.type("Obverse depth", "140")
+  if each(false, true) { tab.click("Carve the obverse die") }
+  wait(50ms)
+  for width in [390, 961, 1000, 1056, 1280, 1920] {
+    tab.resize(width, 700)
+    footer = tab.bounding_box(css(".bench > footer"))
+    for bar in [".lenses", ".apprentice"] { expect not footer.overlaps(tab.bounding_box(css(bar))) }
+  }
+}
+
 test "a browser with no GPU is told so" {
   tab = open_tab("/")
   wait(100ms)

@@ -30,8 +30,8 @@ pub view HammerBar() {
 }
 
 view UndoButton() {
-  <button disabled={not studio.can_undo} on.click={studio.order(:undo)}>
-    <Icon name={icons.undo_2}/>"Undo"
+  <button class="undo" aria-label="Undo" disabled={not studio.can_undo} on.click={studio.order(:undo)}>
+    <Icon name={icons.undo_2}/><span>"Undo"</span>
   </button>
 }
 
