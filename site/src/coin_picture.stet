@@ -2,17 +2,22 @@
 import gpu
 import graphics as g
 import shading {
-  Quad, Rgb, Rgba, Vec2, Vec3, abs, black, cos, direction, noise, sin, smoothstep, vec2, vec3,
+  Quad, Rgb, Rgba, Vec2, Vec3, abs, black, cos, direction, noise, rgb, sin, smoothstep, vec2, vec3,
 }
 import ./cell { Face }
 import ./fire
+import ./grid { Spot }
 import ./light { Heights, Lamp, expose, lamplight, marking_blue }
 import ./maps { Maps }
 import ./relief { Surface }
+import ./rings
 import ./stress { Lens, Stress }
 import ./workshop { Trial }
 
 const edge_slices = 14
+
+// No metal is this color, and nor is a mark.
+const ring_green = rgb(0.12, 1, 0.1)
 
 // `radius` reaches the side of the grid. `yaw` turns the coin about its upright diameter, and is
 // less than a right angle. `roll` turns it in its own plane.
@@ -47,6 +52,11 @@ fn Pose.quad(self, offset: Vec2) -> Quad {
   Quad { center: @center + offset, across: across * squash, down: across.perpendicular() * squash }
 }
 
+// How far the back of the coin lies from its front, in the picture.
+fn Pose.depth(self, look: Look) -> Vec2 {
+  vec2(-sin(@yaw), 0.22) * (look.thickness / relief.width * 2 * @radius)
+}
+
 // Turns a direction on the coin's face into one in the picture.
 fn Pose.to_picture(self, v: Vec3) -> Vec3 {
   rolled = v.xy().rotate(direction(@roll))
@@ -74,7 +84,7 @@ pub fn draw(edit pass: g.RenderPass, maps: Maps, face: Face, pose: Pose, look: L
   }
 
   // The edge is a stack of copies of the outline, from the back of the coin to the front.
-  depth = vec2(-sin(pose.yaw), 0.22) * (look.thickness / relief.width * 2 * pose.radius)
+  depth = pose.depth(look)
   pass.draw_quads(
     gpu.Buffer.filled_by(edge_slices, k => 0.5 - F32(k) / edge_slices),
     :alpha,
@@ -87,6 +97,34 @@ pub fn draw(edit pass: g.RenderPass, maps: Maps, face: Face, pose: Pose, look: L
     offset => pose.quad(offset),
     (pixel, _) => face_color(surface, Stress.at(inside, face, pixel.uv), pixel, pose, look, lamp),
   )
+}
+
+// A ring's line is as wide at any size of coin, and has a dark edge so that it shows on any metal.
+pub fn draw_rings(edit pass: g.RenderPass, centers: [Spot], face: Face, pose: Pose, look: Look) {
+  if centers.is_empty() { return }
+  (front, shift) = (pose.quad(Vec2.zero()), pose.depth(look) * -0.5)
+  radius = pose.radius * 2 * rings.radius / grid.side
+  extent = radius + 3
+  pass.draw_quads(
+    gpu.Buffer.of(centers.map(spot => pose.place(uv_of(spot, face)) + shift)),
+    :alpha,
+    center => Quad {
+      center,
+      across: front.across * (extent / pose.radius),
+      down: front.down * (extent / pose.radius),
+    },
+    (pixel, _) => {
+      off_line = abs((pixel.uv - 0.5).length() * 2 * extent - radius)
+      black.mix(ring_green, smoothstep(1.4, 0.7, off_line))
+        .with_alpha(smoothstep(2.3, 1.3, off_line))
+    },
+  )
+}
+
+// The reverse reads as the mirror image of the grid.
+fn uv_of(spot: Spot, face: Face) -> Vec2 {
+  uv = (vec2(F32(spot % grid.side), F32(spot / grid.side)) + 0.5) / grid.side
+  if face == :obverse { uv } else { vec2(1 - uv.x, uv.y) }
 }
 
 fn outline(cover: F32) -> F32 { smoothstep(0.42, 0.54, cover) }

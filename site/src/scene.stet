@@ -91,6 +91,7 @@ fn draw_coin(edit pass: g.RenderPass, maps: Maps, layout: Layout, world: World, 
     pose = Pose { center: slot.center, radius: slot.radius(), yaw, roll: world.turntable.roll() }
     coin_picture.draw(edit pass, maps, face, pose, look, lamp)
     if look.flow > 0 { streaks.draw(edit pass, maps.stress, face, pose, look) }
+    coin_picture.draw_rings(edit pass, world.rings(face), face, pose, look)
     section.draw_ticks(edit pass, pose, world.slice)
   }
 }

@@ -6,10 +6,12 @@ import ./blank { Blank, is_weight }
 import ./cell { Face }
 import ./die { Patterns }
 import ./engraver { Engraver }
+import ./grid { Spot }
 import ./hammer { Swing }
 import ./lessons { lessons }
 import ./order { Order }
 import ./readout { Readout, is_readout_of }
+import ./rings
 import ./settings { Settings }
 import ./turntable { Turntable }
 import ./workshop { Workshop, ticks_per_second }
@@ -129,6 +131,16 @@ pub fn World.words(self) -> Text {
 }
 
 fn World.leeway(self) -> Leeway { Leeway.of(@settings.swing, @settings.blank, @shop.dies) }
+
+// The center of each ring that's drawn on a face.
+pub fn World.rings(self, face: Face) -> List<Spot> {
+  spec is_wanted = @settings.lens == :gaps and @readout.filled[Int(face)] == 99
+
+  claim if is_wanted { rings.is_ringed(@shop.trial.coin, face, result) } else { result.is_empty() }
+
+  if @settings.lens != :gaps or @readout.filled[Int(face)] != 99 { return [] }
+  rings.centers(@shop.trial.coin, face)
+}
 
 pub fn World.refuses(self, order: Order) -> Bool {
   order is :strike | :anneal and @waiting.size == max_waiting

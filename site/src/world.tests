@@ -316,7 +316,7 @@ pub fn do_job(edit world: World, order: Order) {
 }
 
 // A round is three blows and a heat.
-fn do_rounds(edit world: World, rounds: Int) {
+pub fn do_rounds(edit world: World, rounds: Int) {
   for _ in 0..rounds {
     for order in [Order.strike, :strike, :strike, :anneal] { do_job(edit world, order) }
   }
