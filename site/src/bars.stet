@@ -30,7 +30,12 @@ pub view HammerBar() {
 }
 
 view UndoButton() {
-  <button class="undo" aria-label="Undo" disabled={not studio.can_undo} on.click={studio.order(:undo)}>
+  <button
+    class="undo"
+    aria-label="Undo"
+    disabled={not studio.can_undo}
+    on.click={studio.order(:undo)}
+  >
     <Icon name={icons.undo_2}/><span>"Undo"</span>
   </button>
 }

@@ -87,6 +87,9 @@ pub fn Engraver.let_go(edit self, pointer: Int) {
 pub fn Engraver.lift(edit self) { (@tip, @stroke) = (none, none) }
 
 pub fn Engraver.step(edit self, edit shop: Workshop) {
+  claim if not old @is_cutting() { identical(shop, old shop) }
+  claim @is_cutting() == old @is_cutting()
+
   (some(stroke), some(tip)) = (@stroke, @tip) else return
   @ticks_held += 1
   if stroke.dab().tool.digs and @ticks_held % ticks_per_dig == 0 {

@@ -57,6 +57,15 @@ pub type World {
   claim @readout.weights.coin + @readout.weights.rim == @readout.weights.blank
   claim if @shop.trial.blows == 0 { @advice == :fresh }
   claim @waiting.size <= 8
+  // The apprentice never works on the only copy of a visitor's dies.
+  claim @apprentice is none or @own is not :on_bench
+
+spec fn is_carrying_out(shop: Workshop, request: Request) -> Bool {
+  match request {
+    :strike(swing) => shop.job == :windup and shop.swing == swing
+    :anneal => shop.job == :anneal
+  }
+}
 
 pub fn World.new(settings: Settings = Settings {}, first_blank: u16 = 1) -> World {
   shop = Workshop(settings.designs[0], settings.designs[1], settings.blank, first_blank)
@@ -148,7 +157,37 @@ pub fn World.refuses(self, order: Order) -> Bool {
 
 // The apprentice stands aside as soon as a visitor does any work.
 pub fn World.obey(edit self, order: Order) {
+  spec is_request = order is :strike | :anneal
+  spec request = if order is :strike { Request.strike(old @settings.swing) } else { Request.anneal }
+  spec queue = old @waiting + [request]
+
   claim if old @shop.job != :idle and @shop.job != :idle { @advice == old @advice }
+
+  // A strike or a heat goes to the end of the queue, unless eight are waiting.
+  claim if is_request and old @waiting.size == 8 { identical(self, old self) }
+  claim if is_request and old @waiting.size < 8 {
+    if old @shop.job == :idle {
+      is_carrying_out(@shop, queue[0]) and @waiting == queue[1..]
+    } else {
+      identical(@shop, old @shop) and @waiting == queue
+    }
+  }
+
+  // Only another blank or a change to a die cancels what waits.
+  claim if not is_request {
+    if order is :new_blank
+        or @settings.blank != old @settings.blank
+        or @own_revision != old @own_revision {
+      @waiting.is_empty()
+    } else {
+      @waiting == old @waiting
+    }
+  }
+
+  // No change to a die goes unnoticed, and the changed dies are the visitor's own.
+  claim if not identical(@shop.dies, old @shop.dies) {
+    @own_revision > old @own_revision and @own is :on_bench
+  }
 
   if @refuses(order) { return }
   if order.is_work(@settings) { @apprentice = none }
@@ -163,7 +202,10 @@ pub fn World.obey(edit self, order: Order) {
 
 pub fn World.has_apprentice(self) -> Bool { @apprentice is not none }
 
-fn World.own_the_dies(edit self) { (@own, @own_revision) = (:on_bench, @own_revision + 1) }
+fn World.own_the_dies(edit self) {
+  (@apprentice, @own) = (none, :on_bench)
+  @own_revision += 1
+}
 
 pub fn World.own_dies(self) -> Patterns? {
   match @own {
@@ -176,16 +218,26 @@ pub fn World.own_dies(self) -> Patterns? {
 // Calling him is a step of Undo. It goes back to the visitor's own dies, even if he has been called
 // before and his are still on the bench.
 pub fn World.call_apprentice(edit self, is_wanted: Bool) {
-  @apprentice = if is_wanted { Apprentice() } else { none }
+  claim identical(@own_dies(), old @own_dies()) and @own_revision == old @own_revision
+  claim if is_wanted {
+    @waiting.is_empty() and not @engraver.is_cutting()
+  } else {
+    @waiting == old @waiting
+  }
+
+  @apprentice = none
   if not is_wanted { return }
   @waiting.clear()
   @engraver.lift()
   @engraver.record(@own_dies() else @shop.patterns())
   if @own == :on_bench { @own = :set_aside(@shop.patterns()) }
+  @apprentice = Apprentice()
 }
 
 fn World.adjust(edit self, settings: Settings) {
   claim @settings == settings
+  claim (@shop.trial.number != old @shop.trial.number) == (settings.blank != old @settings.blank)
+  claim if @shop.die_revisions == old @shop.die_revisions { identical(@shop.dies, old @shop.dies) }
   claim if @shop.job != :idle { @advice == old @advice }
 
   @engraver.redesign(edit @shop, settings.designs)
@@ -196,6 +248,16 @@ fn World.adjust(edit self, settings: Settings) {
 
 fn World.carry_out(edit self, order: Order) {
   claim if old @shop.job == :idle { @shop.job == :idle }
+  claim if @shop.job != :idle { @advice == old @advice }
+  claim (@shop.trial.number != old @shop.trial.number)
+    == (order is :new_blank or @settings.blank != old @settings.blank)
+  claim if @shop.die_revisions == old @shop.die_revisions { identical(@shop.dies, old @shop.dies) }
+  claim if order is :strike | :anneal { identical(@shop, old @shop) }
+  claim match order {
+    :strike => @waiting == old @waiting + [Request.strike(old @settings.swing)]
+    :anneal => @waiting == old @waiting + [Request.anneal]
+    else => @waiting == old @waiting
+  }
 
   match order {
     :set(settings) => @adjust(settings)
@@ -243,6 +305,21 @@ pub fn World.step(edit self) {
   // However long the page is left to itself, Undo has just the steps that the visitor left it.
   claim identical(@engraver.history, old @engraver.history)
 
+  // The visitor's own dies only change under a tool that he's holding down.
+  claim if not old @engraver.is_cutting() {
+    identical(@own_dies(), old @own_dies()) and @own_revision == old @own_revision
+  }
+
+  // An order only leaves the queue to be carried out, which it is once the bench is free.
+  claim if old @shop.job != :idle { @waiting == old @waiting and @shop.swing == old @shop.swing }
+  claim if old @shop.job == :idle and not @has_apprentice() and old @waiting.size > 0 {
+    if @engraver.is_cutting() {
+      @waiting == old @waiting and @shop.job == :idle
+    } else {
+      is_carrying_out(@shop, (old @waiting)[0]) and @waiting == (old @waiting)[1..]
+    }
+  }
+
   @ticks += 1
   @dies_forward = saturate(@dies_forward + (if @settings.is_engraving { 0.04 } else { -0.04 }))
 
@@ -266,6 +343,13 @@ pub fn World.step(edit self) {
 fn World.start_work(edit self) {
   proved require @shop.job == :idle
   claim identical(@engraver, old @engraver)
+  claim @has_apprentice() == old @has_apprentice()
+  claim if not @has_apprentice() { identical(@shop.dies, old @shop.dies) }
+  claim if not @has_apprentice() and old @waiting.size > 0 {
+    is_carrying_out(@shop, (old @waiting)[0])
+      and @shop.tick == 0
+      and @waiting == (old @waiting)[1..]
+  }
 
   if edit @apprentice is some(apprentice) {
     orders = apprentice.act(@settings, @readout, @advice)
