@@ -21,6 +21,14 @@ pub type Engraver {
   pub readonly history: undo.History<Patterns> = undo.History.new(max_steps: 100),
   last_fields: List<Field> = [],
 }
+  claim @history.max_steps == 100
+
+// The dies that Undo would put in place of these.
+pub fn Engraver.undone(self, take patterns: Patterns) -> Patterns {
+  var history = @history
+  history.undo(edit patterns)
+  patterns
+}
 
 pub fn Engraver.new() -> Engraver { Engraver {} }
 
@@ -29,6 +37,8 @@ pub fn Engraver.can_undo(self) -> Bool { @history.can_undo() }
 
 // Adds a step, which Undo will take back by restoring `before`.
 pub fn Engraver.record(edit self, take before: Patterns) {
+  claim every now: Patterns { identical(@undone(now), old before) }
+
   @history.record(before)
   @last_fields = []
 }
@@ -98,6 +108,8 @@ pub fn Engraver.step(edit self, edit shop: Workshop) {
 }
 
 pub fn Engraver.undo(edit self, edit shop: Workshop) {
+  claim shop.is_cut_to((old self).undone(old shop.patterns()))
+
   (@stroke, @last_fields) = (none, [])
   var patterns = shop.patterns()
   @history.undo(edit patterns)

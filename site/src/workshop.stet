@@ -128,11 +128,21 @@ pub fn Workshop.replace_dabs(edit self, face: Face, dabs: List<Dab>) {
 
 pub fn Workshop.patterns(self) -> Patterns { [@dies[0].pattern(), @dies[1].pattern()] }
 
-pub fn Workshop.restore(edit self, patterns: Patterns) {
-  for face in Face.all {
-    @recut(face, patterns[Int(face)].design)
-    @replace_dabs(face, patterns[Int(face)].dabs)
+// A list with a NaN in it isn't equal to itself.
+pub spec fn Workshop.is_cut_to(self, patterns: Patterns) -> Bool {
+  every k, pattern in patterns {
+    @dies[k].design == pattern.design
+      and (@dies[k].dabs == pattern.dabs or identical(@dies[k].dabs, pattern.dabs))
   }
+}
+
+pub fn Workshop.restore(edit self, patterns: Patterns) {
+  claim @is_cut_to(patterns)
+
+  @recut(:obverse, patterns[0].design)
+  @replace_dabs(:obverse, patterns[0].dabs)
+  @recut(:reverse, patterns[1].design)
+  @replace_dabs(:reverse, patterns[1].dabs)
 }
 
 // A cut may miss the steel or be undone, so this compares the steel itself.

@@ -88,6 +88,9 @@ pub fn World.under_way() -> World {
 
 // The world as a visitor finds it who has made dies before.
 pub fn World.resumed(patterns: Patterns) -> World {
+  claim result.shop.is_cut_to(patterns) and not result.shop.are_dies_changed
+  claim result.shop.trial.blows == 0 and not result.has_apprentice()
+
   settings = opening_settings(patterns)
   var shop = Workshop(settings.designs[0], settings.designs[1], settings.blank)
   shop.restore(patterns)
@@ -184,6 +187,10 @@ pub fn World.obey(edit self, order: Order) {
     }
   }
 
+  claim if order is :undo {
+    @shop.is_cut_to((old @engraver).undone(old @shop.patterns())) and not @has_apprentice()
+  }
+
   // No change to a die goes unnoticed, and the changed dies are the visitor's own.
   claim if not identical(@shop.dies, old @shop.dies) {
     @own_revision > old @own_revision and @own is :on_bench
@@ -219,6 +226,10 @@ pub fn World.own_dies(self) -> Patterns? {
 // before and his are still on the bench.
 pub fn World.call_apprentice(edit self, is_wanted: Bool) {
   claim identical(@own_dies(), old @own_dies()) and @own_revision == old @own_revision
+  claim if is_wanted and old @own_dies() is some(own) {
+    every now: Patterns { identical(@engraver.undone(now), own) }
+  }
+
   claim if is_wanted {
     @waiting.is_empty() and not @engraver.is_cutting()
   } else {
@@ -252,6 +263,10 @@ fn World.carry_out(edit self, order: Order) {
   claim (@shop.trial.number != old @shop.trial.number)
     == (order is :new_blank or @settings.blank != old @settings.blank)
   claim if @shop.die_revisions == old @shop.die_revisions { identical(@shop.dies, old @shop.dies) }
+  claim if order is :undo {
+    @shop.is_cut_to((old @engraver).undone(old @shop.patterns()))
+  }
+
   claim if order is :strike | :anneal { identical(@shop, old @shop) }
   claim match order {
     :strike => @waiting == old @waiting + [Request.strike(old @settings.swing)]
