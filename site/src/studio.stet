@@ -24,7 +24,7 @@ const tick_ms = 1000.0 / ticks_per_second
 type Input = order(Order) | choice(Choice) | apprentice(is_wanted: Bool)
 
 // Saving takes a moment, so a stroke that's under way is only saved this often.
-const stroke_saving_ms = 250.0
+const stroke_saving_ms = 1000.0
 
 const first_dies = SavedDies.of([
   Pattern { design: lessons[0].settings.designs[0] },
@@ -101,9 +101,11 @@ pub fn play(canvas: HTMLCanvasElement) {
       unspent -= tick_ms
     }
 
-    is_due = not world.engraver.is_cutting() or now - saved_at >= stroke_saving_ms
-    if world.own_revision != saved_revision and is_due and world.own_dies() is some(patterns) {
-      @saved_dies.set(SavedDies.of(patterns))
+    if not world.engraver.is_cutting() or now - saved_at >= stroke_saving_ms {
+      if world.own_revision != saved_revision and world.own_dies() is some(patterns) {
+        @saved_dies.set(SavedDies.of(patterns))
+      }
+
       (saved_revision, saved_at) = (world.own_revision, now)
     }
 

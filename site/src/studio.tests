@@ -89,7 +89,7 @@ test "an Undo is saved, and so is a stroke that hasn't ended" {
 
   tab.click("Carve the reverse die")
   drag(tab, ".large-reverse", (-30.0, 0.0), (30.3, 0.0))
-  wait(300ms)
+  wait(1.1s)
   saved = json.decode<SavedDies>(tab.stored(:local, "dies") else "")
   expect saved.patterns()[1].dabs.size == 101
 }
