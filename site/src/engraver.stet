@@ -65,6 +65,8 @@ fn changed_fields(face: Face, before: Design, after: Design) -> List<Field> {
 
 // A tool that misses the die leaves no cut, so there's none to clear.
 fn cut(edit shop: Workshop, face: Face, dabs: [Dab]) {
+  claim if shop.die_revisions == old shop.die_revisions { identical(shop.dies, old shop.dies) }
+
   shop.carve(face, dabs.filter(dab => dab.is_on_die()))
 }
 
@@ -109,6 +111,7 @@ pub fn Engraver.step(edit self, edit shop: Workshop) {
 
 pub fn Engraver.undo(edit self, edit shop: Workshop) {
   claim shop.is_cut_to((old self).undone(old shop.patterns()))
+  claim if shop.die_revisions == old shop.die_revisions { identical(shop.dies, old shop.dies) }
 
   (@stroke, @last_fields) = (none, [])
   var patterns = shop.patterns()
@@ -118,6 +121,8 @@ pub fn Engraver.undo(edit self, edit shop: Workshop) {
 
 // Removes every cut that was made by hand. That can be undone too.
 pub fn Engraver.clear(edit self, edit shop: Workshop) {
+  claim if shop.die_revisions == old shop.die_revisions { identical(shop.dies, old shop.dies) }
+
   if shop.dies.all(die => die.dabs.is_empty()) { return }
   @record(shop.patterns())
   for face in Face.all { shop.replace_dabs(face, []) }

@@ -138,6 +138,7 @@ pub spec fn Workshop.is_cut_to(self, patterns: Patterns) -> Bool {
 
 pub fn Workshop.restore(edit self, patterns: Patterns) {
   claim @is_cut_to(patterns)
+  claim if @die_revisions == old @die_revisions { identical(@dies, old @dies) }
 
   @recut(:obverse, patterns[0].design)
   @replace_dabs(:obverse, patterns[0].dabs)
