@@ -164,10 +164,11 @@ test "however far the coin is turned, each caption names the face that's drawn a
 test "a cut in a die shows there, and comes out mirrored on the coin" {
   set_time_limit(8m)
   tab = open_workshop()
-  tab.type("Reverse picture", "plain")
   tab.click("Carve the reverse die")
   tab.click("Gouge")
+  wait(50ms)
   expect tab.is_disabled("Undo")
+  tab.type("Reverse picture", "plain")
   wait(500ms)
   develop(tab)
   uncut = patch_of(tab, ".large-reverse", -47.0, 0.0)
