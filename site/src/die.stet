@@ -88,11 +88,11 @@ fn engrave(drawing: Plate, design: Design) -> Plate {
   steel
 }
 
-pub fn Die.cell_depths(self, face: Face) -> List<Depth> {
+pub fn cell_depths(steel: Plate, face: Face) -> List<Depth> {
   claim result.size == grid.cell_count
-  claim every spot in 0..grid.cell_count { result[spot] == depth_over(@steel, face, spot) }
+  claim every spot in 0..grid.cell_count { result[spot] == depth_over(steel, face, spot) }
 
-  List.filled_by(grid.cell_count, spot => depth_over(@steel, face, spot))
+  List.filled_by(grid.cell_count, spot => depth_over(steel, face, spot))
 }
 
 // The mean depth over one cell of metal. The reverse is struck from below, so what's on its left

@@ -27,7 +27,7 @@ test "every letter that's accepted has a punch" {
 
 test "the reverse lies mirrored behind the obverse" {
   die = lettered("L")
-  (above, below) = (die.cell_depths(:obverse), die.cell_depths(:reverse))
+  (above, below) = (cell_depths(die.steel, :obverse), cell_depths(die.steel, :reverse))
   expect above != below
   for spot, depth in above {
     expect depth == below[grid.spot_at(grid.side - 1 - spot % grid.side, spot / grid.side)]
@@ -39,7 +39,7 @@ test "relief deepens the motif, and leaves the border as it was" {
   letter = die.steel.depth_at(vec2(0, -78))
   die.recut(Design { ..die.design, relief: 160 })
   expect 0.79 < die.steel.depth_at(vec2(0, 0)) <= 0.8
-  expect 780_000 < die.cell_depths(:obverse)[grid.spot_at(96, 96)] <= 800_000
+  expect 780_000 < cell_depths(die.steel, :obverse)[grid.spot_at(96, 96)] <= 800_000
   expect die.steel.depth_at(vec2(0, -78)) == letter
 }
 
@@ -50,5 +50,5 @@ test "each cell is as deep as the steel over it, to 2 nanometers" {
     die.carve(Dab { tool, at: vec2(F32(k) * 31 - 95, F32(k) * 9) })
   }
 
-  for face in Face.all { expect_depths(die.cell_depths(face), die.steel, face) }
+  for face in Face.all { expect_depths(cell_depths(die.steel, face), die.steel, face) }
 }

@@ -1,5 +1,6 @@
 // Something that a visitor, or the apprentice, asks of the world.
 import ./engraver { Tip }
+import ./hammer { Swing }
 import ./settings { Settings }
 
 pub type Order =
@@ -16,6 +17,9 @@ pub type Order =
   | let_go(pointer: Int)
   | undo
   | clear_cuts
+
+// A blow keeps the swing that was chosen when it was asked for.
+pub type Request = strike(Swing) | anneal
 
 // Whether it changes the dies or the coin, and isn't only a way of looking at them.
 pub fn Order.is_work(self, before: Settings) -> Bool {

@@ -3,7 +3,7 @@ import ./blank { Blank }
 import ./carving { Dab }
 import ./cell { Face }
 import ./coin { Coin }
-import ./die { Design, Die, Patterns }
+import ./die { Design, Die, Patterns, cell_depths }
 import ./flow { has_flowed }
 import ./grid
 import ./hammer { Swing, blow_ticks }
@@ -83,22 +83,24 @@ pub fn Workshop.new(obverse: Design, reverse: Design, blank: Blank, number: u16 
   claim result.trial.blank == blank and result.trial.blows == 0 and not result.are_dies_changed
 
   dies: List<Die> = [Die(obverse), Die(reverse)]
-  Workshop { trial: lay(blank, dies, number), dies }
+  Workshop { trial: lay(blank, steel_of(dies), number), dies }
 }
 
-fn lay(blank: Blank, dies: [Die], number: u16) -> Trial {
-  proved require dies.size == 2
+pub fn steel_of(dies: [Die]) -> List<Plate> { dies.map(die => die.steel) }
+
+pub fn lay(blank: Blank, take steel: List<Plate>, number: u16) -> Trial {
+  require steel.size == 2
   claim is_laid_on_its_steel(result)
   claim result.blank == blank and result.blows == 0
 
-  coin = blank.place(dies[0].cell_depths(:obverse), dies[1].cell_depths(:reverse), number)
-  Trial { number, blank, coin, steel: dies.map(die => die.steel) }
+  coin = blank.place(cell_depths(steel[0], :obverse), cell_depths(steel[1], :reverse), number)
+  Trial { number, blank, coin, steel }
 }
 
 pub fn Workshop.new_blank(edit self, blank: Blank) {
   claim @trial.blank == blank and @trial.blows == 0 and @job == :idle and not @are_dies_changed
 
-  next = lay(blank, @dies, @trial.number +% 1)
+  next = lay(blank, steel_of(@dies), @trial.number +% 1)
   @begin(:idle)
   @tray.keep(replace(edit @trial, next))
   @are_dies_changed = false

@@ -7,9 +7,8 @@ import ./cell { Face }
 import ./die { Patterns }
 import ./engraver { Engraver }
 import ./grid { Spot }
-import ./hammer { Swing }
 import ./lessons { lessons }
-import ./order { Order }
+import ./order { Order, Request }
 import ./readout { Readout, is_readout_of }
 import ./rings
 import ./settings { Settings }
@@ -19,9 +18,6 @@ import ./workshop { Workshop, ticks_per_second }
 const ticks_per_hour = 3600 * ticks_per_second
 
 pub const max_waiting = 8
-
-// A blow keeps the swing that was chosen when it was asked for.
-pub type Request = strike(Swing) | anneal
 
 // Where the dies are that the visitor last made. They're set aside when the apprentice is called,
 // and stay so until the visitor changes a die or undoes a change.

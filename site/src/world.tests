@@ -390,7 +390,7 @@ test "a hollow that's scooped by hand lets the dies close further, by what it ho
 }
 
 // Does what the words above the bench say, and returns false if they ask for nothing more.
-fn follow_advice(edit world: World) -> Bool {
+pub fn follow_advice(edit world: World) -> Bool {
   words = world.words()
   if words.contains("Strike") {
     before = world.readout.field
