@@ -11,8 +11,9 @@ pub table Alloy | label: Str | grain: Grain | density: Int {
   bronze        | "Bronze"   | 2100         | 8_800
 }
 
+pub const min_tenths = 8
 pub const max_tenths = 32
-pub type Tenths = Int where 8 <= it <= max_tenths
+pub type Tenths = Int where min_tenths <= it <= max_tenths
 
 // `tenths` is the thickness, in tenths of a millimeter.
 pub data Blank { alloy: Alloy = :silver, tenths: Tenths = 20 }

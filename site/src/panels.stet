@@ -1,5 +1,5 @@
 // The fields and the figures around the bench.
-import ./blank { Alloy, Blank, max_tenths }
+import ./blank { Alloy, Blank, max_tenths, min_tenths }
 import ./border
 import ./cell { Face, millimeter }
 import ./die { min_relief }
@@ -70,7 +70,7 @@ pub view BlankFields() {
       <input
         type="range"
         aria-label="Thickness"
-        min="8"
+        min={min_tenths}
         max={max_tenths}
         value={@blank.tenths}
         on.input={studio.choose(:tenths(value))}
