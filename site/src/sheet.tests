@@ -1,5 +1,10 @@
 import random
+import shading { vec2 }
+import ./engraver { Tip }
+import ./order { Order }
 import ./readout { Readout }
+import ./settings { Choice }
+import ./world { World, do_job, first_visit, run_for }
 
 fn outcome(seed: u16, filled: [Int; 2], jobs: Int = 1) -> Outcome {
   Outcome { seed, jobs: List.filled(jobs, :strike(:heavy)), readout: Readout { filled } }
@@ -58,4 +63,89 @@ test "a stopped sheet keeps its rows and takes no more, and an ended one keeps i
   sheet = search(_ => true)
   sheet.stop()
   expect sheet.finding == :thinnest(8)
+}
+
+fn choose(edit world: World, choice: Choice) { world.obey(:set(world.settings.after(choice))) }
+
+// A first visit, on which trials are running and have given one row.
+fn searching() -> World {
+  var world = first_visit()
+  world.find_blank()
+  world.add_row(world.sheet_number, made_up_row(32, true))
+  world
+}
+
+test "other steel or another metal stops the trials, and the sheet is good once both are back" {
+  set_time_limit(2m)
+  var world = searching()
+  world.obey(
+    each(
+      Order.set(world.settings.after(:relief(:obverse, 140))),
+      :set(world.settings.after(:motif(:reverse, :ship))),
+      :set(world.settings.after(:legend(:reverse, ""))),
+      :press(Tip { face: :reverse, at: vec2(0, 0) }),
+    )
+  )
+  expect not world.is_sheet_current() and not world.are_trials_running()
+
+  choose(edit world, :alloy(:gold))
+  world.obey(:undo)
+  expect not world.is_sheet_current()
+  choose(edit world, :alloy(:silver))
+  expect world.is_sheet_current()
+
+  world.add_row(world.sheet_number, made_up_row(19, true))
+  expect world.sheet?.finding == :stopped and world.sheet?.rows == [made_up_row(32, true)]
+}
+
+test "nothing else stops them, even a change to a die that leaves its steel as it was" {
+  set_time_limit(2m)
+  var world = searching()
+  do_job(
+    edit world,
+    each(
+      Order.set(world.settings.after(:tenths(8))),
+      :set(world.settings.after(:swing(:light))),
+      :set(world.settings.after(:lens(:bare))),
+      :set(world.settings.after(:is_engraving(true))),
+      :set(world.settings.after(:legend(:obverse, "Liberty and plenty!"))),
+      :strike,
+      :new_blank,
+    ),
+  )
+  world.find_blank()
+  expect world.is_sheet_current() and world.sheet?.finding == :trying(19)
+}
+
+test "a gouge that goes on digging after Find a blank stops the trials" {
+  var world = first_visit()
+  choose(edit world, :is_engraving(true))
+  choose(edit world, :tool(:gouge))
+  world.obey(:press(Tip { face: :reverse, at: vec2(0, 0) }))
+  world.find_blank()
+  expect world.is_sheet_current()
+  run_for(edit world, 0.1)
+  expect not world.is_sheet_current() and not world.are_trials_running()
+}
+
+test "the apprentice stops them when he changes the metal, and not before" {
+  var world = first_visit()
+  alloy = each(Alloy.silver, :gold)
+  choose(edit world, :alloy(alloy))
+  world.find_blank()
+  world.call_apprentice(true)
+  expect world.are_trials_running()
+  world.step()
+  expect world.is_sheet_current() == (alloy == :silver)
+  expect world.are_trials_running() == (alloy == :silver)
+}
+
+test "a late row of one sheet is never written on the next" {
+  var world = first_visit()
+  world.find_blank()
+  earlier = world.sheet_number
+  choose(edit world, :alloy(:gold))
+  world.find_blank()
+  world.add_row(earlier, made_up_row(32, true))
+  expect world.sheet == Sheet(:gold)
 }

@@ -31,12 +31,14 @@ pub data Trial {
 }
 
 // `tick` counts from the start of the job. The revisions go up at each change, so that a picture
-// can tell when it's out of date.
+// can tell when it's out of date. `sample` is the steel that trials were last begun on, if any were.
 pub type Workshop {
   pub readonly dies: List<Die>,
   pub readonly trial: Trial,
   pub readonly tray: Tray = Tray(),
   pub readonly are_dies_changed: Bool = false,
+  pub readonly sample: List<Plate> = [],
+  pub readonly do_dies_match_sample: Bool = false,
   pub swing: Swing = :firm,
   pub readonly job: Job = :idle,
   pub readonly tick: Size = 0,
@@ -111,21 +113,24 @@ pub fn Workshop.recut(edit self, face: Face, design: Design) {
   if design == @dies[Int(face)].design { return }
   @die_revisions[Int(face)] += 1
   @dies[Int(face)].recut(design)
-  @are_dies_changed = not is_begun_by(@trial, @dies)
+  @are_dies_changed = not is_steel_of(@trial.steel, @dies)
+  @do_dies_match_sample = is_steel_of(@sample, @dies)
 }
 
 pub fn Workshop.carve(edit self, face: Face, dabs: [Dab]) {
   if dabs.is_empty() { return }
   @die_revisions[Int(face)] += 1
   for dab in dabs { @dies[Int(face)].carve(dab) }
-  @are_dies_changed = not is_begun_by(@trial, @dies)
+  @are_dies_changed = not is_steel_of(@trial.steel, @dies)
+  @do_dies_match_sample = is_steel_of(@sample, @dies)
 }
 
 pub fn Workshop.replace_dabs(edit self, face: Face, dabs: List<Dab>) {
   if dabs == @dies[Int(face)].dabs { return }
   @die_revisions[Int(face)] += 1
   @dies[Int(face)].replace_dabs(dabs)
-  @are_dies_changed = not is_begun_by(@trial, @dies)
+  @are_dies_changed = not is_steel_of(@trial.steel, @dies)
+  @do_dies_match_sample = is_steel_of(@sample, @dies)
 }
 
 pub fn Workshop.patterns(self) -> Patterns { [@dies[0].pattern(), @dies[1].pattern()] }
@@ -149,11 +154,13 @@ pub fn Workshop.restore(edit self, patterns: Patterns) {
 }
 
 // A cut may miss the steel or be undone, so this compares the steel itself.
-fn is_begun_by(trial: Trial, dies: [Die]) -> Bool {
-  proved require trial.steel.size == 2 and dies.size == 2
+fn is_steel_of(steel: [Plate], dies: [Die]) -> Bool {
+  proved require dies.size == 2
 
-  trial.steel[0].is_same_as(dies[0].steel) and trial.steel[1].is_same_as(dies[1].steel)
+  steel.size == 2 and steel[0].is_same_as(dies[0].steel) and steel[1].is_same_as(dies[1].steel)
 }
+
+pub fn Workshop.take_sample(edit self) { (@sample, @do_dies_match_sample) = (steel_of(@dies), true) }
 
 // A coin only fits the dies that began it, so new dies get a new blank.
 pub fn Workshop.strike(edit self) {

@@ -12,6 +12,7 @@ import ./order { Order, Request }
 import ./readout { Readout, is_readout_of }
 import ./rings
 import ./settings { Settings }
+import ./sheet { Row, Sheet }
 import ./turntable { Turntable }
 import ./workshop { Workshop, ticks_per_second }
 
@@ -26,6 +27,7 @@ type OwnDies = unmade | on_bench | set_aside(Patterns)
 // `slice` is how far down the coin its section is taken. `dies_forward` goes from 0.0 to 1.0 as the
 // dies change places with the coin. `waiting` is what was asked for while the hammer or the fire
 // was busy, with the oldest first. `own_revision` goes up whenever the visitor changes a die.
+// `sheet` is for the shop's sample of steel, and `sheet_number` goes up with each new one.
 pub type World {
   pub readonly shop: Workshop,
   pub readonly settings: Settings,
@@ -36,6 +38,8 @@ pub type World {
   pub readonly slice: F32 = 0.42,
   pub readonly waiting: List<Request> = [],
   pub readonly own_revision: Int = 0,
+  pub readonly sheet: Sheet? = none,
+  pub readonly sheet_number: Int = 0,
   advice: Advice = :fresh,
   apprentice: Apprentice? = none,
   own: OwnDies = :unmade,
@@ -198,6 +202,7 @@ pub fn World.obey(edit self, order: Order) {
   @carry_out(order)
   if @shop.die_revisions != die_revisions { @own_the_dies() }
   if @shop.trial.number != blank_number or @shop.die_revisions != die_revisions { @waiting.clear() }
+  if not @is_sheet_current() { @stop_trials() }
 
   // An order to an idle bench doesn't wait, even for a tick.
   if order is :strike | :anneal and @shop.job == :idle { @start_work() }
@@ -239,6 +244,31 @@ pub fn World.call_apprentice(edit self, is_wanted: Bool) {
   @engraver.record(@own_dies() else @shop.patterns())
   if @own == :on_bench { @own = :set_aside(@shop.patterns()) }
   @apprentice = Apprentice()
+}
+
+// Whether the bench has the steel and the metal that the sheet is for.
+pub fn World.is_sheet_current(self) -> Bool {
+  @shop.do_dies_match_sample and @sheet?.alloy == @settings.blank.alloy
+}
+
+pub fn World.are_trials_running(self) -> Bool { @sheet is some(sheet) and sheet.is_running() }
+
+// Starts a new sheet. The caller runs its trials on the shop's sample, and brings back each row.
+pub fn World.find_blank(edit self) {
+  if @are_trials_running() { return }
+  @apprentice = none
+  @shop.take_sample()
+  @sheet = Sheet(@settings.blank.alloy)
+  @sheet_number += 1
+}
+
+// A row may arrive after its sheet has been stopped or replaced.
+pub fn World.add_row(edit self, sheet_number: Int, row: Row) {
+  if sheet_number == @sheet_number and edit @sheet is some(sheet) { sheet.add(row) }
+}
+
+pub fn World.stop_trials(edit self) {
+  if edit @sheet is some(sheet) { sheet.stop() }
 }
 
 fn World.adjust(edit self, settings: Settings) {
@@ -340,6 +370,7 @@ pub fn World.step(edit self) {
   @engraver.step(edit @shop)
   if @shop.die_revisions != die_revisions { @own_the_dies() }
   if @shop.job == :idle and not @engraver.is_cutting() { @start_work() }
+  if not @is_sheet_current() { @stop_trials() }
 
   // Reading the figures takes several looks at every cell, so it isn't done on each tick.
   was_busy = @shop.job != :idle
