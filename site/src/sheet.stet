@@ -47,6 +47,8 @@ pub fn Sheet.next_blank(self) -> Blank? {
   Blank { alloy: @alloy, tenths }
 }
 
+pub fn Sheet.row_at(self, tenths: Tenths) -> Row? { @rows.first_where(row => row.tenths == tenths) }
+
 // It takes only the row that it's waiting for.
 pub fn Sheet.add(edit self, row: Row) {
   if @finding != :trying(row.tenths) { return }

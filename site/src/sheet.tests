@@ -1,9 +1,11 @@
 import random
 import shading { vec2 }
 import ./engraver { Tip }
+import ./hammer { Swing }
 import ./order { Order }
 import ./readout { Readout }
 import ./settings { Choice }
+import ./trials { try_blank }
 import ./world { World, do_job, first_visit, run_for }
 
 fn outcome(seed: u16, filled: [Int; 2], jobs: Int = 1) -> Outcome {
@@ -65,7 +67,7 @@ test "a stopped sheet keeps its rows and takes no more, and an ended one keeps i
   expect sheet.finding == :thinnest(8)
 }
 
-fn choose(edit world: World, choice: Choice) { world.obey(:set(world.settings.after(choice))) }
+pub fn choose(edit world: World, choice: Choice) { world.obey(:set(world.settings.after(choice))) }
 
 // A first visit, on which trials are running and have given one row.
 fn searching() -> World {
@@ -148,4 +150,116 @@ test "a late row of one sheet is never written on the next" {
   world.find_blank()
   world.add_row(earlier, made_up_row(32, true))
   expect world.sheet == Sheet(:gold)
+}
+
+// A first visit, whose sheet has a true row for 3.2 mm of gold. One die has a cut that was made by
+// hand.
+fn with_true_row(seed: u16) -> (World, Outcome) {
+  var world = first_visit()
+  choose(edit world, :alloy(:gold))
+  world.obey(:press(Tip { face: :obverse, at: vec2(40, 0) }))
+  world.obey(:let_go(0))
+  world.find_blank()
+  worst = try_blank(Blank { alloy: :gold, tenths: 32 }, world.shop.sample, seed)
+  world.add_row(world.sheet_number, Row { tenths: 32, full_count: 3, worst })
+  (world, worst)
+}
+
+fn random_glance(edit dice: random.Rng, world: World) -> Order {
+  match dice.below(5) {
+    0 => :set(world.settings.after(:swing(Swing.all[dice.below(3)])))
+    1 => :set(world.settings.after(:is_engraving(dice.below(2) == 0)))
+    2 => :press(Tip { face: :obverse, at: vec2(115, 115) })  // This misses the die.
+    3 => :let_go(0)
+    else => :turn(0.3)
+  }
+}
+
+test "Strike this ends on its row's figures, whatever the bench was doing and is then asked" {
+  set_time_limit(2m)
+  seed = each(u16(1), 2, 3)
+  (opened, worst) = with_true_row(seed)
+  var world = opened, dice = random.new(seed)
+  for order in [Order.strike, :anneal, :strike] { world.obey(order) }
+  run_for(edit world, F64(seed) * 0.7)
+  if seed == 2 { world.call_apprentice(true) }
+  if seed == 3 {
+    world.strike_row(32)
+    run_for(edit world, 2.0)
+  }
+
+  world.strike_row(32)
+  expect world.settings.blank.tenths == 32 and world.settings.swing == :heavy
+  expect not world.has_apprentice() and world.replay == worst.jobs
+  while not world.replay.is_empty() or world.shop.job != :idle {
+    if dice.below(10) == 0 { world.obey(random_glance(edit dice, world)) }
+    if dice.below(200) == 0 { world.find_blank() }
+    if dice.below(200) == 0 { world.stop_trials() }
+    world.step()
+  }
+
+  expect world.readout == worst.readout
+}
+
+// A world that's about to play two blows and a heat, having had orders of its own.
+fn replaying() -> World {
+  var world = first_visit()
+  for _ in 0..3 { world.obey(:strike) }
+  world.find_blank()
+  worst = Outcome { ..outcome(1, [0, 0]), jobs: [:strike(:heavy), :anneal, :strike(:heavy)] }
+  world.add_row(world.sheet_number, Row { tenths: 32, full_count: 3, worst })
+  world.strike_row(32)
+  world
+}
+
+test "eight orders may wait behind a row's jobs, and keep their own swing" {
+  set_time_limit(2m)
+  var world = replaying()
+  choose(edit world, :swing(:light))
+  for _ in 0..9 { world.obey(:strike) }
+  expect world.replay == [:anneal, :strike(:heavy)]
+  expect world.waiting == List.filled(8, :strike(:light))
+
+  var swings = List<Swing>()
+  for _ in 0..60 * 20 {
+    world.step()
+    if world.shop.is_landing() { swings.push(world.shop.swing) }
+  }
+
+  expect swings == List.filled(2, Swing.heavy) + List.filled(8, Swing.light)
+  expect world.readout.anneals == 1
+}
+
+test "a row's jobs are cancelled by all that cancels waiting orders" {
+  set_time_limit(2m)
+  var world = replaying()
+  order = each(
+    some(Order.new_blank),
+    Order.set(world.settings.after(:alloy(:gold))),
+    Order.set(world.settings.after(:tenths(10))),
+    Order.set(world.settings.after(:legend(:obverse, "Liberty and plenty!"))),
+    Order.press(Tip { face: :obverse, at: vec2(0, 0) }),
+    none,
+  )
+
+  expect world.replay.size == 3
+  if order is some(given) { world.obey(given) } else { world.call_apprentice(true) }
+  expect world.replay.is_empty()
+}
+
+test "Strike this does nothing on a sheet that's out of date, or for a row that it hasn't" {
+  var world = searching()
+  (alloy, tenths) = each((Alloy.gold, 32), (:silver, 19))
+  choose(edit world, :alloy(alloy))
+  before = copy world
+  world.strike_row(tenths)
+  expect world == before
+}
+
+test "a row's blank takes the place of the next one, and no more" {
+  var world = replaying(), plain = first_visit()
+  choose(edit plain, :tenths(32))
+  world.obey(:new_blank)
+  plain.obey(:new_blank)
+  expect world.shop.trial == plain.shop.trial
 }

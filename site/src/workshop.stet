@@ -99,10 +99,12 @@ pub fn lay(blank: Blank, take steel: List<Plate>, number: u16) -> Trial {
   Trial { number, blank, coin, steel }
 }
 
-pub fn Workshop.new_blank(edit self, blank: Blank) {
+// With a `seed`, it has the outline and the grain of the blank of that number, in place of its own.
+pub fn Workshop.new_blank(edit self, blank: Blank, seed: u16? = none) {
   claim @trial.blank == blank and @trial.blows == 0 and @job == :idle and not @are_dies_changed
 
-  next = lay(blank, steel_of(@dies), @trial.number +% 1)
+  number = @trial.number +% 1
+  next = Trial { ..lay(blank, steel_of(@dies), seed else number), number }
   @begin(:idle)
   @tray.keep(replace(edit @trial, next))
   @are_dies_changed = false

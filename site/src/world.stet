@@ -2,7 +2,7 @@
 import shading { saturate }
 import ./advice { Advice, Leeway, advise }
 import ./apprentice { Apprentice }
-import ./blank { Blank, is_weight }
+import ./blank { Blank, Tenths, is_weight }
 import ./cell { Face }
 import ./die { Patterns }
 import ./engraver { Engraver }
@@ -27,7 +27,8 @@ type OwnDies = unmade | on_bench | set_aside(Patterns)
 // `slice` is how far down the coin its section is taken. `dies_forward` goes from 0.0 to 1.0 as the
 // dies change places with the coin. `waiting` is what was asked for while the hammer or the fire
 // was busy, with the oldest first. `own_revision` goes up whenever the visitor changes a die.
-// `sheet` is for the shop's sample of steel, and `sheet_number` goes up with each new one.
+// `sheet` is for the shop's sample of steel, and `sheet_number` goes up with each new one. `replay`
+// has the jobs of one of its rows that have yet to begin, which go ahead of all that's waiting.
 pub type World {
   pub readonly shop: Workshop,
   pub readonly settings: Settings,
@@ -40,6 +41,7 @@ pub type World {
   pub readonly own_revision: Int = 0,
   pub readonly sheet: Sheet? = none,
   pub readonly sheet_number: Int = 0,
+  pub readonly replay: List<Request> = [],
   advice: Advice = :fresh,
   apprentice: Apprentice? = none,
   own: OwnDies = :unmade,
@@ -201,12 +203,14 @@ pub fn World.obey(edit self, order: Order) {
   (blank_number, die_revisions) = (@shop.trial.number, @shop.die_revisions)
   @carry_out(order)
   if @shop.die_revisions != die_revisions { @own_the_dies() }
-  if @shop.trial.number != blank_number or @shop.die_revisions != die_revisions { @waiting.clear() }
+  if @shop.trial.number != blank_number or @shop.die_revisions != die_revisions { @cancel_jobs() }
   if not @is_sheet_current() { @stop_trials() }
 
   // An order to an idle bench doesn't wait, even for a tick.
   if order is :strike | :anneal and @shop.job == :idle { @start_work() }
 }
+
+fn World.cancel_jobs(edit self) { (@replay, @waiting) = ([], []) }
 
 pub fn World.has_apprentice(self) -> Bool { @apprentice is not none }
 
@@ -239,7 +243,7 @@ pub fn World.call_apprentice(edit self, is_wanted: Bool) {
 
   @apprentice = none
   if not is_wanted { return }
-  @waiting.clear()
+  @cancel_jobs()
   @engraver.lift()
   @engraver.record(@own_dies() else @shop.patterns())
   if @own == :on_bench { @own = :set_aside(@shop.patterns()) }
@@ -269,6 +273,17 @@ pub fn World.add_row(edit self, sheet_number: Int, row: Row) {
 
 pub fn World.stop_trials(edit self) {
   if edit @sheet is some(sheet) { sheet.stop() }
+}
+
+// Takes the worst blank of a row, and plays what its trial did.
+pub fn World.strike_row(edit self, tenths: Tenths) {
+  if not @is_sheet_current() { return }
+  row = @sheet?.row_at(tenths) else return
+  @apprentice = none
+  @lay_blank(Blank { ..@settings.blank, tenths }, seed: row.worst.seed)
+  (@settings.swing, @settings.is_engraving) = (:heavy, false)
+  @engraver.lift()
+  (@replay, @waiting) = (row.worst.jobs, [])
 }
 
 fn World.adjust(edit self, settings: Settings) {
@@ -333,8 +348,8 @@ fn World.ask_for(edit self, request: Request) {
 
 fn within_coin(row: F32) -> F32 { row.clamp(0.08, 0.92) }
 
-fn World.lay_blank(edit self, blank: Blank) {
-  @shop.new_blank(blank)
+fn World.lay_blank(edit self, blank: Blank, seed: u16? = none) {
+  @shop.new_blank(blank, seed)
   @settings.blank = blank
   @readout = Readout.of(@shop.trial)
   @advice = :fresh
@@ -402,7 +417,8 @@ fn World.start_work(edit self) {
     @engraver = visitors_hand
   }
 
-  request = if @waiting.is_empty() { none } else { some(@waiting.remove(0)) }
+  edit queue = if @replay.is_empty() { @waiting } else { @replay }
+  request = if queue.is_empty() { none } else { some(queue.remove(0)) }
   @shop.swing = if request is some(:strike(swing)) { swing } else { @settings.swing }
 
   // Changed dies get a new blank before a blow, or at once if the old one hasn't been struck.
