@@ -7,6 +7,7 @@
   --radius: 6px;
   --side-width: clamp(12.5rem, 16vw, 19rem);
   --tray-width: 22.5rem;
+  --sheet-width: clamp(20rem, 25vw, 24rem);
   --ink: #efe2cc;
   --faint-ink: #bfae94;
   --hairline: #efe2cc30;
@@ -74,8 +75,9 @@ figcaption b { margin-left: 0.3em; font-weight: 400; color: var(--ink); }
 .legend { font-family: var(--font-heading); text-align: center; text-transform: uppercase; letter-spacing: 0.05em; }
 
 .section { grid-area: section; }
-.waiting { grid-area: section; place-self: start; margin: 1.5rem 0 0 1.5rem; }
+.waiting { grid-area: section; place-self: start; display: grid; justify-items: start; gap: 0.3rem; margin: 1.5rem 0 0 1.5rem; }
 .waiting .badge { font-size: 0.95rem; color: var(--primary-foreground); background: var(--primary); }
+.waiting .replay { color: var(--ink); background: #000c; }
 .notice {
   position: fixed;
   inset: 0 auto auto 50%;
@@ -98,13 +100,54 @@ figcaption b { margin-left: 0.3em; font-weight: 400; color: var(--ink); }
 .ledger dd { margin: 0; font: inherit; font-variant-numeric: tabular-nums; }
 .weights div:last-child { margin-top: 0.15rem; padding-top: 0.15rem; border-top: 1px solid var(--hairline); }
 
-.apprentice { grid-area: apprentice; align-self: end; display: flex; gap: 0.4rem; }
-.apprentice button:first-child { flex: 1; padding-inline: 0; }
+.apprentice { grid-area: apprentice; align-self: end; }
+.apprentice, .find { display: flex; gap: 0.4rem; }
+:is(.apprentice, .find) button:first-child { flex: 1; padding-inline: 0; }
 .lenses { grid-area: lenses; align-self: end; justify-self: end; }
 .lenses button { padding-inline: 0.5rem; }
 
 .bench > footer { grid-area: footer; display: flex; flex-wrap: wrap; justify-content: center; gap: 0.6rem; padding-top: 0.6rem; }
 .bench .primary { min-width: 9rem; }
+
+/* The sheet never covers the bench. It goes below it, or beside it where there's room. */
+.sheet {
+  position: absolute;
+  inset: 100% 0 auto;
+  container: sheet / inline-size;
+  display: grid;
+  grid-template: none / minmax(0, 1fr);
+  grid-auto-rows: max-content;
+  gap: 0.5rem;
+  box-sizing: border-box;
+  min-height: 26rem;
+  padding: 0.8rem;
+  outline: none;
+  background: #150d09;
+}
+
+.sheet header { display: flex; align-items: center; gap: 0.4rem; }
+.sheet h2 { flex: 1; }
+.sheet p { margin: 0; }
+.sheet .finding { font: italic 1.1rem/1.25 var(--font-heading); }
+.sheet .small-print { font-size: 0.8rem; color: var(--faint-ink); }
+.sheet.out-of-date td { color: var(--faint-ink); }
+.sheet tr:has(.answer) { --row-background: #e0a94a26; }
+
+/* A card has its six figures side by side, so that the rows can still be compared. */
+@container sheet (width < 30rem) {
+  .sheet tbody tr { display: grid; grid-template-columns: 6fr 6fr 4fr 4fr 6fr 5fr; gap: 0.2rem 0; padding: 0.5rem; }
+  .sheet td { grid-row: 1; width: auto; margin: 0; padding: 0; white-space: nowrap; }
+  .sheet td:first-child { grid-column: 1; }
+  .sheet td.card-top { grid-column: 2 / span 2; }
+  .sheet td:last-child { grid-column: 4 / -1; justify-self: end; }
+  .sheet td.figure { grid-area: 2 / auto; display: block; text-align: left; }
+  .sheet td.figure::before { position: static; float: none; display: block; width: auto; margin: 0; font-size: 0.75rem; }
+}
+
+@media (width >= 80rem) {
+  .bench:has(.sheet) { --side-width: clamp(12.5rem, 14vw, 19rem); margin-right: var(--sheet-width); }
+  .sheet { position: fixed; inset: 0 0 0 auto; min-height: 0; width: var(--sheet-width); overflow-y: auto; border-left: 1px solid var(--hairline); }
+}
 
 /* The lenses may be wider than their column, and the footer makes way for them. */
 @media (width > 60rem) {
@@ -142,6 +185,7 @@ figcaption b { margin-left: 0.3em; font-weight: 400; color: var(--ink); }
   .bench > footer { padding: 0; }
   .bench .primary { min-width: 0; }
   .section { margin-top: 1.5rem; }
+  .waiting { margin: 0.8rem 0 0; }
   .lenses, .tray { justify-self: center; }
   .tray { grid-area: tray; max-width: 100%; }
   .aside .slot { align-self: center; max-width: 13rem; }

@@ -6,7 +6,8 @@ import widgets/tooltips
 import ./bars { ApprenticeBar, HammerBar, LensBar, ToolBar }
 import ./cell { Face }
 import ./order { Order }
-import ./panels { BlankFields, Ledger, TrayList }
+import ./panels { BlankFields, Ledger, TrayList, jobs }
+import ./sheet_panel { SheetPanel }
 import ./sides { Side }
 import ./sound { Speaker, WebAudio }
 import ./studio
@@ -54,12 +55,17 @@ view Page() {
       aria-label="A slice through the hammer, the dies and the coin"
     ></div>
     <p class="waiting" role="status">
+      if not studio.replay.is_empty() {
+        heats = studio.replay.count(job => job == :anneal)
+        <span class="badge replay">"{jobs(studio.replay.size - heats, heats)} left"</span>
+      }
       if studio.orders_waiting > 0 {
         <span class="badge">"{studio.orders_waiting.with_noun("order", "orders")} waiting"</span>
       }
     </p>
     <BlankFields/>
     <Ledger/>
+    <SheetPanel/>
     <LensBar/>
     <ApprenticeBar/>
     <footer>

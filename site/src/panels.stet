@@ -1,9 +1,10 @@
 // The fields and the figures around the bench.
-import ./blank { Alloy, Blank, max_tenths, min_tenths }
+import ./blank { Alloy, Tenths, max_tenths, min_tenths }
 import ./border
 import ./cell { Face, millimeter }
 import ./die { min_relief }
 import ./motifs { Motif }
+import ./sheet_panel { FindBar }
 import ./studio
 
 pub table title_of(face: Face) -> Str {
@@ -75,7 +76,7 @@ pub view BlankFields() {
         value={@blank.tenths}
         on.input={studio.choose(:tenths(value))}
       />
-      <output>{thickness(@blank)}</output>
+      <output>{thickness(@blank.tenths)}</output>
     </label>
     <button
       data-tip="Put this coin in the tray, and start again"
@@ -84,31 +85,34 @@ pub view BlankFields() {
     >
       "New blank"
     </button>
+    <FindBar/>
   </section>
 }
 
-fn thickness(blank: Blank) -> Text { "{blank.tenths / 10}.{blank.tenths % 10} mm" }
+pub fn thickness(tenths: Tenths) -> Text { "{tenths / 10}.{tenths % 10} mm" }
 
 pub view TrayList() {
   <div class="tray">
     <div class="tray-slot"></div>
     <ol aria-label="Earlier coins">
       for ticket in studio.tickets {
-        <li>"{thickness(ticket.blank)}, {ticket.filled}%"</li>
+        <li>"{thickness(ticket.blank.tenths)}, {ticket.filled}%"</li>
       }
     </ol>
   </div>
 }
 
-fn grams(centigrams: Int) -> Text { "{centigrams / 100}.{(centigrams % 100).zero_pad(2)} g" }
+pub fn jobs(blows: Int, heats: Int) -> Text {
+  "{blows.with_noun("blow", "blows")}, {heats.with_noun("heat", "heats")}"
+}
+
+pub fn grams(centigrams: Int) -> Text { "{centigrams / 100}.{(centigrams % 100).zero_pad(2)} g" }
 
 pub view Ledger() {
   live readout = studio.readout
 
   <section class="ledger">
-    <h2>
-      "{@readout.blows.with_noun("blow", "blows")}, {@readout.anneals.with_noun("heat", "heats")}"
-    </h2>
+    <h2>{jobs(@readout.blows, @readout.anneals)}</h2>
     <dl>
       <div><dt>"Hardness"</dt><dd>"{@readout.hardness}%"</dd></div>
       <div><dt>"Field"</dt><dd>"{(F64(@readout.field) / millimeter).to_fixed(2)} mm"</dd></div>

@@ -32,7 +32,7 @@ pub view Side(face: Face) {
     </button>
     <DieFields face={face}/>
   </section>
-  <figure class="stage stage-{face.name}">
+  <figure id="stage-{face.name}" class="stage stage-{face.name}">
     if @is_engraving {
       <DieSlot face={face}/>
       <figcaption>"{title_of(face)} die "<b>"in mirror image"</b></figcaption>

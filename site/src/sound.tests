@@ -1,9 +1,9 @@
 import test_tabs { css }
 import ./helpers { open_dark_workshop, press }
 
-shared type Ear {}
+pub shared data Ear {}
 
-Ear is Speaker {
+pub Ear is Speaker {
   fn play(self, _tones: [Tone]) {}
 }
 

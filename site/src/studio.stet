@@ -4,24 +4,36 @@ import browser
 import gpu
 import graphics
 import storage
+import worker
 import widgets/toasts
+import ./blank { Tenths }
 import ./cell { Face }
 import ./die { Pattern }
 import ./layout
 import ./lessons { lessons }
-import ./order { Order }
+import ./order { Order, Request }
+import ./plate { Plate }
 import ./readout { Readout }
 import ./saved { SavedDies }
 import ./scene { Scene }
 import ./settings { Choice }
+import ./sheet { Row, Sheet, seeds }
 import ./sound
 import ./tray { Ticket }
+import ./trials { try_blank }
 import ./workshop { ticks_per_second }
 import ./world { World, max_waiting, opening_settings }
 
 const tick_ms = 1000.0 / ticks_per_second
 
-type Input = order(Order) | choice(Choice) | apprentice(is_wanted: Bool)
+type Input =
+  | order(Order)
+  | choice(Choice)
+  | apprentice(is_wanted: Bool)
+  | find_blank
+  | stop_trials
+  | row(sheet_number: Int, row: Row)
+  | strike_row(Tenths)
 
 // Saving takes a moment, so a stroke that's under way is only saved this often.
 const stroke_saving_ms = 1000.0
@@ -44,6 +56,10 @@ pub var can_undo = false
 pub var orders_waiting = 0
 pub var words = ""
 pub var tickets: List<Ticket> = []
+pub var sheet: Sheet? = none
+pub var sheet_number = 0
+pub var is_sheet_current = false
+pub var replay: List<Request> = []
 var inputs: List<Input> = []
 
 // The faces that show where the obverse and the reverse rest, which change as the coin turns over.
@@ -66,6 +82,33 @@ pub fn toggle_apprentice() {
 pub fn order(order: Order) {
   if order == :strike { sound.wake() }
   @inputs.push(:order(order))
+}
+
+pub fn find_blank() { @inputs.push(:find_blank) }
+pub fn stop_trials() { @inputs.push(:stop_trials) }
+
+pub fn strike_row(tenths: Tenths) {
+  sound.wake()
+  @inputs.push(:strike_row(tenths))
+}
+
+// Each blank is tried in a worker, so the bench isn't held up. This has its own copy of the sheet,
+// so that it goes on in a hidden tab, which has no frames.
+action run_trials(number: Int, first: Sheet, steel: List<Plate>) {
+  restart if running
+
+  var search = first
+  while search.next_blank() is some(blank) {
+    answers = await all_of(seeds, seed => await worker.run(() => try_blank(blank, steel, seed)))
+    if answers.has(none) {
+      toasts.show("The trials couldn't be run in this browser.")
+      return stop_trials()
+    }
+
+    row = Row.of(blank.tenths, answers.filter_map(answer => answer))
+    search.add(row)
+    @inputs.push(:row(number, row))
+  }
 }
 
 // A browser may take its GPU away, as after a long sleep, and then have none for a while.
@@ -109,6 +152,12 @@ pub fn play(canvas: HTMLCanvasElement) {
       (saved_revision, saved_at) = (world.own_revision, now)
     }
 
+    if not world.are_trials_running() {
+      run_trials.stop()
+    } else if world.sheet_number != @sheet_number and world.sheet is some(fresh) {
+      run_trials(world.sheet_number, fresh, world.shop.sample)
+    }
+
     publish(world)
     if replace(edit @is_scene_lost, false) { scene = none }
     if @has_gpu == true { draw(edit scene, canvas, world) }
@@ -122,6 +171,10 @@ fn pass_input(edit world: World) {
       :order(next) if world.refuses(next) => say_refused()
       :order(next) => world.obey(next)
       :apprentice(is_wanted) => world.call_apprentice(is_wanted)
+      :find_blank => world.find_blank()
+      :stop_trials => world.stop_trials()
+      :row(number, row) => world.add_row(number, row)
+      :strike_row(tenths) => world.strike_row(tenths)
       :choice(choice) => {
         // Recutting a die is slow, so a value is skipped if the next input replaces it.
         chosen = world.settings.after(choice)
@@ -150,6 +203,9 @@ fn publish(world: World) {
   @has_apprentice = world.has_apprentice()
   if @tickets != world.shop.tray.tickets() { @tickets = world.shop.tray.tickets() }
   @orders_waiting = world.waiting.size
+  if @replay != world.replay { @replay = world.replay }
+  if @sheet != world.sheet { @sheet = world.sheet }
+  (@sheet_number, @is_sheet_current) = (world.sheet_number, world.is_sheet_current())
   @words = world.words()
   @can_undo = world.engraver.can_undo()
 }

@@ -31,7 +31,8 @@ pub data Trial {
 }
 
 // `tick` counts from the start of the job. The revisions go up at each change, so that a picture
-// can tell when it's out of date. `sample` is the steel that trials were last begun on, if any were.
+// can tell when it's out of date. `sample` is the steel that trials were last begun on, if any
+// were.
 pub type Workshop {
   pub readonly dies: List<Die>,
   pub readonly trial: Trial,
@@ -162,7 +163,9 @@ fn is_steel_of(steel: [Plate], dies: [Die]) -> Bool {
   steel.size == 2 and steel[0].is_same_as(dies[0].steel) and steel[1].is_same_as(dies[1].steel)
 }
 
-pub fn Workshop.take_sample(edit self) { (@sample, @do_dies_match_sample) = (steel_of(@dies), true) }
+pub fn Workshop.take_sample(edit self) {
+  (@sample, @do_dies_match_sample) = (steel_of(@dies), true)
+}
 
 // A coin only fits the dies that began it, so new dies get a new blank.
 pub fn Workshop.strike(edit self) {
