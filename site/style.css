@@ -51,6 +51,9 @@ h2 { margin: 0; font: 1.2rem var(--font-heading); }
 .stage-obverse { grid-area: stage-front; }
 .stage-reverse { grid-area: stage-back; }
 .aside, .stage { display: flex; flex-direction: column; justify-content: center; margin: 0; min-height: 0; }
+
+/* A caption goes above its face, where the hammer never reaches. */
+.stage { flex-direction: column-reverse; }
 .slot { flex: 0 1 auto; width: 100%; min-height: 0; aspect-ratio: 1; }
 
 .large { position: relative; cursor: grab; touch-action: pan-y; }

@@ -134,7 +134,7 @@ test "dragging turns the coin over, and it glows in the fire" {
   expect color_in(tab, ".large-obverse", 0.0, -102.0).r > 100
 }
 
-test "a coin that's held turned over has each face's name and figure under that face" {
+test "a coin that's held turned over has each face's name and figure with that face" {
   set_time_limit(8m)
   tab = open_page()
   tab.click("Stop the apprentice")
@@ -143,7 +143,7 @@ test "a coin that's held turned over has each face's name and figure under that 
   expect tab.texts(css("figcaption")) == ["Reverse 66% filled", "Obverse 70% filled"]
 }
 
-test "however far the coin is turned, each caption names the face that's drawn above it" {
+test "however far the coin is turned, each caption names the face that's drawn with it" {
   set_time_limit(8m)
   tab = open_workshop()
   tab.type("Reverse picture", "plain")
@@ -524,6 +524,27 @@ test "the buttons along the bottom never cover each other" {
     tab.resize(width, 700)
     footer = tab.bounding_box(css(".bench > footer"))
     for bar in [".lenses", ".apprentice"] { expect not footer.overlaps(tab.bounding_box(css(bar))) }
+  }
+}
+
+test "the hammer keeps clear of the captions, at rest and when it's drawn back" {
+  set_time_limit(8m)
+  tab = open_workshop()
+  tab.resize(1400, 860)
+  if each(false, true) {
+    tab.type("Thickness", "32")
+    for button in ["Heavy", "Strike"] { tab.click(button) }
+    wait(250ms)
+  }
+
+  develop(tab)
+  for box in tab.bounding_boxes(css("figcaption")) {
+    for x in 0..=12 {
+      for y in 0..=2 {
+        (left, top) = (box.x + box.width * F64(x) / 12.0, box.y + box.height * F64(y) / 3.0)
+        expect is_leather(tab.color_at(css("canvas"), left, top))
+      }
+    }
   }
 }
 
