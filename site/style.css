@@ -162,6 +162,12 @@ figcaption b { margin-left: 0.3em; font-weight: 400; color: var(--ink); }
   .undo span { display: none; }
 }
 
+/* The sheet leaves the bench that narrow in a wider window. */
+@media (80rem <= width < 90rem) {
+  .bench:has(.sheet) > footer { gap: 0.4rem; }
+  .bench:has(.sheet) .undo span { display: none; }
+}
+
 /* A narrow window keeps the coin and the hammer in view, and scrolls to the rest. */
 @media (max-width: 60rem) {
   .bench {
@@ -194,8 +200,12 @@ figcaption b { margin-left: 0.3em; font-weight: 400; color: var(--ink); }
   .aside .slot { align-self: center; max-width: 13rem; }
 }
 
-/* A finger needs a larger die to carve, so on a phone they go one above the other. */
 @media (max-width: 34rem) {
+  /* The swings or the tools take one row, and Undo shares the next. */
+  .bench > footer .segmented { flex-basis: 100%; }
+  .bench > footer button { flex: 1 1 auto; }
+
+  /* A finger needs a larger die to carve, so on a phone they go one above the other. */
   .bench:has(.engraving) {
     grid-template-areas:
       "header      header"
@@ -213,4 +223,8 @@ figcaption b { margin-left: 0.3em; font-weight: 400; color: var(--ink); }
 
   .bench:has(.engraving) .section { height: 9.5rem; }
   .large.engraving { align-self: center; width: 80%; }
+}
+
+@media (max-width: 22rem) {
+  .undo span { display: none; }
 }

@@ -527,6 +527,19 @@ test "the buttons along the bottom never cover each other" {
   }
 }
 
+test "on a phone Undo shares its row, whatever the other buttons say" {
+  set_time_limit(8m)
+  tab = open_tab("/")
+  wait(100ms)
+  if each(false, true) { tab.type("Obverse depth", "140") }
+  if each(false, true) { tab.click("Carve the obverse die") }
+  wait(50ms)
+  for width in [320, 360, 390, 430, 544] {
+    tab.resize(width, 800)
+    expect tab.bounding_box("Undo").y == tab.bounding_box(css("footer .primary")).y
+  }
+}
+
 test "the hammer keeps clear of the captions, at rest and when it's drawn back" {
   set_time_limit(8m)
   tab = open_workshop()
