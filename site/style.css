@@ -61,6 +61,9 @@ h2 { margin: 0; font: 1.2rem var(--font-heading); }
 .large.engraving { cursor: crosshair; touch-action: none; }
 button.slot { position: relative; height: auto; padding: 0; border-radius: 50%; background: none; cursor: pointer; }
 .slot .badge { position: absolute; inset: auto auto 0 50%; translate: -50%; color: var(--ink); background: #000c; }
+.slot .rings-note { inset: 92% auto auto 50%; width: max-content; max-width: 100%; height: auto; font-size: 0.75rem; white-space: normal; pointer-events: none; }
+.rings-note svg { color: #61ff59; }
+.rings-note + .key-hint { inset: 0 auto auto 50%; }
 .large:not(:focus-visible) .key-hint { display: none; }
 button.slot:hover .badge { color: var(--primary-foreground); background: var(--primary); }
 .aside { gap: 0.7rem; }

@@ -2,10 +2,13 @@
 import ./cell { Face }
 import ./coin { Coin }
 import ./grid { Spot, side }
+import ./stress { Lens }
 
 // In cells, a ring holds what's within `reach` of its center, and is drawn a little wider.
 pub const reach = 6
 pub const radius = 8
+
+pub fn are_shown(lens: Lens, percent_filled: Int) -> Bool { lens == :gaps and percent_filled == 99 }
 
 // Whether a ring that's centered on one cell holds another.
 pub fn holds(center: Spot, spot: Spot) -> Bool {

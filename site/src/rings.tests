@@ -59,6 +59,9 @@ fn expect_crossings(tab: BrowserTab, world: World, turntable: Turntable, crossin
     for cells in unfilled(world, face).chunks(3) {
       expect count_crossings(tab, face, cells[0], turntable) == crossings
     }
+
+    notes = tab.texts(css(".large-{face.name} .rings-note"))
+    expect notes == if crossings == 0 { [] } else { ["Rings mark unfilled details"] }
   }
 }
 

@@ -65,6 +65,7 @@ test "Strike this ends on its row's figures each time, and every such coin goes 
   expect jobs_done(tab) == "7 blows, 2 heats"
   expect faces(tab) == "Obverse 99% filled, Reverse 100% filled"
   expect ledger(tab) == [121.0, 0.95, 10.55, 2.63, 13.18]
+  expect tab.count(css(".rings-note")) == 1 and tab.is_visible(css(".large-obverse .rings-note"))
 
   for _ in 0..2 {
     tab.click(strike_this("1.8"))

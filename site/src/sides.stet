@@ -5,6 +5,7 @@ import ./cell { Face }
 import ./engraver { Tip }
 import ./panels { DieFields, title_of }
 import ./plate
+import ./rings
 import ./studio
 
 // The keys count as one more pointer.
@@ -26,7 +27,9 @@ pub view Side(face: Face) {
       }
       on.click={studio.choose(:is_engraving(not @is_engraving))}
     >
-      if not @is_engraving {
+      if @is_engraving {
+        <RingsNote home={face}/>
+      } else {
         <span class="badge"><Icon name={icons.pen_tool}/>"Carve"</span>
       }
     </button>
@@ -44,6 +47,13 @@ pub view Side(face: Face) {
       </figcaption>
     }
   </figure>
+}
+
+// `home` is the face that rests in the slot, which shows the other while the coin is turned over.
+view RingsNote(home: Face) {
+  if rings.are_shown(studio.settings.lens, studio.readout.filled[Int(studio.showing[Int(home)])]) {
+    <span class="badge rings-note"><Icon name={icons.circle}/>"Rings mark unfilled details"</span>
+  }
 }
 
 view CoinSlot(face: Face) {
@@ -85,6 +95,7 @@ view CoinSlot(face: Face) {
     on.pointerup={let_go(event)}
     on.pointercancel={let_go(event)}
   >
+    <RingsNote home={face}/>
     <span class="badge key-hint">"← → turn it, and ↑ ↓ move the slice"</span>
   </div>
 }

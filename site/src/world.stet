@@ -152,7 +152,7 @@ pub fn World.rings(self, face: Face) -> List<Spot> {
 
   claim if is_wanted { rings.is_ringed(@shop.trial.coin, face, result) } else { result.is_empty() }
 
-  if @settings.lens != :gaps or @readout.filled[Int(face)] != 99 { return [] }
+  if not rings.are_shown(@settings.lens, @readout.filled[Int(face)]) { return [] }
   rings.centers(@shop.trial.coin, face)
 }
 
