@@ -109,6 +109,9 @@ figcaption b { margin-left: 0.3em; font-weight: 400; color: var(--ink); }
 .apprentice { grid-area: apprentice; align-self: end; }
 .apprentice, .find { display: flex; gap: 0.4rem; }
 :is(.apprentice, .find) button:first-child { flex: 1; padding-inline: 0; }
+.find button { gap: 0.3rem; }
+.find button:disabled { opacity: 1; }
+#sheet-button { padding-inline: 0.5rem; }
 .lenses { grid-area: lenses; align-self: end; justify-self: end; }
 .lenses button { padding-inline: 0.5rem; }
 

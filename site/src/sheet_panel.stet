@@ -29,7 +29,7 @@ pub view FindBar() {
         data-tip="Stop the trials"
         on.click={studio.stop_trials()}
       >
-        <Icon name={icons.square}/>
+        <Icon name={icons.circle_stop}/>
       </button>
     }
     if studio.sheet is not none {
