@@ -1,5 +1,6 @@
 // The page. Its slots are empty, and the canvas behind them draws a coin or a die in each.
 import browser
+import site
 import widgets/shortcuts { Command }
 import widgets/toasts
 import widgets/tooltips
@@ -13,6 +14,9 @@ import ./sound { Speaker, WebAudio }
 import ./studio
 
 with Speaker = WebAudio {}
+
+// Trials take a third of the time as Wasm. Only the workers load it.
+const config = site.Config { wasm: ["site/src/trials"] }
 
 const commands = [
   Command { id: Order.strike, label: "Strike", keys: "s" },

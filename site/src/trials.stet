@@ -13,7 +13,7 @@ pub data Outcome { seed: u16, jobs: List<Request>, readout: Readout }
 pub fn Outcome.is_full(self) -> Bool { @readout.filled == [100, 100] }
 
 // Does what the advice says, always with Heavy, until the coin is full or can go no further.
-pub fn try_blank(blank: Blank, steel: List<Plate>, seed: u16) -> Outcome {
+export fn try_blank(blank: Blank, steel: List<Plate>, seed: u16) -> Outcome {
   var trial = lay(blank, steel, seed), jobs = List<Request>()
   loop {
     readout = Readout.of(trial)
