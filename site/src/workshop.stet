@@ -52,8 +52,17 @@ pub type Workshop {
   claim @dies.size == 2
   claim @are_dies_changed
     != (identical(@trial.steel[0], @dies[0].steel) and identical(@trial.steel[1], @dies[1].steel))
+  // They match the sample exactly when they have its steel.
+  claim @do_dies_match_sample == has_steel(@dies, @sample)
   // A coin that has begun to cool is as soft as it was when it was new.
   claim if @job == :anneal and @tick > last_hot_tick { is_annealed(@trial.coin) }
+
+pub spec fn has_steel(dies: [Die], steel: [Plate]) -> Bool {
+  dies.size == 2
+    and steel.size == 2
+    and identical(steel[0], dies[0].steel)
+    and identical(steel[1], dies[1].steel)
+}
 
 spec fn is_laid_on_its_steel(trial: Trial) -> Bool {
   trial.steel.size == 2 and every spot in 0..grid.cell_count {
@@ -163,7 +172,17 @@ fn is_steel_of(steel: [Plate], dies: [Die]) -> Bool {
   steel.size == 2 and steel[0].is_same_as(dies[0].steel) and steel[1].is_same_as(dies[1].steel)
 }
 
+pub spec fn Workshop.is_only_sampled_since(self, before: Workshop) -> Bool {
+  identical(self, Workshop {
+    ..before,
+    sample: @sample,
+    do_dies_match_sample: @do_dies_match_sample,
+  })
+}
+
 pub fn Workshop.take_sample(edit self) {
+  claim has_steel(@dies, @sample) and @is_only_sampled_since(old self)
+
   (@sample, @do_dies_match_sample) = (steel_of(@dies), true)
 }
 

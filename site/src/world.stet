@@ -14,7 +14,7 @@ import ./rings
 import ./settings { Settings }
 import ./sheet { Row, Sheet }
 import ./turntable { Turntable }
-import ./workshop { Workshop, ticks_per_second }
+import ./workshop { Workshop, has_steel, ticks_per_second }
 
 const ticks_per_hour = 3600 * ticks_per_second
 
@@ -67,6 +67,31 @@ spec fn is_carrying_out(shop: Workshop, request: Request) -> Bool {
     :strike(swing) => shop.job == :windup and shop.swing == swing
     :anneal => shop.job == :anneal
   }
+}
+
+// Every job that has yet to begin, in the order that they will.
+spec fn World.queue(self) -> List<Request> { @replay + @waiting }
+
+// A row's jobs go first, and then the oldest order.
+spec fn World.has_begun_next_since(self, before: World) -> Bool {
+  if before.replay.first() is some(next) {
+    is_carrying_out(@shop, next) and @replay == before.replay[1..] and @waiting == before.waiting
+  } else {
+    before.waiting.first() is some(next)
+      and is_carrying_out(@shop, next)
+      and @replay.is_empty()
+      and @waiting == before.waiting[1..]
+  }
+}
+
+// The sheet is for the same steel and metal, and has the same rows. Its trials have been stopped
+// exactly if the bench has others.
+spec fn World.is_sheet_kept_since(self, before: World) -> Bool {
+  identical(@shop.sample, before.shop.sample)
+    and @sheet_number == before.sheet_number
+    and @sheet?.alloy == before.sheet?.alloy
+    and @sheet?.rows == before.sheet?.rows
+    and if @is_sheet_current() { @sheet == before.sheet } else { not @are_trials_running() }
 }
 
 pub fn World.new(settings: Settings = Settings {}, first_blank: u16 = 1) -> World {
@@ -164,7 +189,7 @@ pub fn World.refuses(self, order: Order) -> Bool {
 pub fn World.obey(edit self, order: Order) {
   spec is_request = order is :strike | :anneal
   spec request = if order is :strike { Request.strike(old @settings.swing) } else { Request.anneal }
-  spec queue = old @waiting + [request]
+  spec queue = old @queue() + [request]
 
   claim if old @shop.job != :idle and @shop.job != :idle { @advice == old @advice }
 
@@ -172,9 +197,11 @@ pub fn World.obey(edit self, order: Order) {
   claim if is_request and old @waiting.size == 8 { identical(self, old self) }
   claim if is_request and old @waiting.size < 8 {
     if old @shop.job == :idle {
-      is_carrying_out(@shop, queue[0]) and @waiting == queue[1..]
+      is_carrying_out(@shop, queue[0])
+        and @queue() == queue[1..]
+        and @replay.size == max(old @replay.size - 1, 0)
     } else {
-      identical(@shop, old @shop) and @waiting == queue
+      identical(@shop, old @shop) and @queue() == queue and @replay == old @replay
     }
   }
 
@@ -183,11 +210,13 @@ pub fn World.obey(edit self, order: Order) {
     if order is :new_blank
         or @settings.blank != old @settings.blank
         or @own_revision != old @own_revision {
-      @waiting.is_empty()
+      @queue().is_empty()
     } else {
-      @waiting == old @waiting
+      @waiting == old @waiting and @replay == old @replay
     }
   }
+
+  claim if not (old self).refuses(order) { @is_sheet_kept_since(old self) }
 
   claim if order is :undo {
     @shop.is_cut_to((old @engraver).undone(old @shop.patterns())) and not @has_apprentice()
@@ -236,9 +265,9 @@ pub fn World.call_apprentice(edit self, is_wanted: Bool) {
   }
 
   claim if is_wanted {
-    @waiting.is_empty() and not @engraver.is_cutting()
+    @queue().is_empty() and not @engraver.is_cutting()
   } else {
-    @waiting == old @waiting
+    @waiting == old @waiting and @replay == old @replay
   }
 
   @apprentice = none
@@ -252,6 +281,8 @@ pub fn World.call_apprentice(edit self, is_wanted: Bool) {
 
 // Whether the bench has the steel and the metal that the sheet is for.
 pub fn World.is_sheet_current(self) -> Bool {
+  claim result == (@sheet?.alloy == @shop.trial.blank.alloy and has_steel(@shop.dies, @shop.sample))
+
   @shop.do_dies_match_sample and @sheet?.alloy == @settings.blank.alloy
 }
 
@@ -259,6 +290,25 @@ pub fn World.are_trials_running(self) -> Bool { @sheet is some(sheet) and sheet.
 
 // Starts a new sheet. The caller runs its trials on the shop's sample, and brings back each row.
 pub fn World.find_blank(edit self) {
+  claim if old @are_trials_running() {
+    identical(self, old self)
+  } else {
+    @sheet == Sheet(@settings.blank.alloy)
+      and @sheet_number > old @sheet_number
+      and @is_sheet_current()
+      and not @has_apprentice()
+  }
+
+  // Nothing of the visitor's changes.
+  claim @shop.is_only_sampled_since(old @shop)
+  claim identical(self, World {
+    ..old self,
+    shop: @shop,
+    sheet: @sheet,
+    sheet_number: @sheet_number,
+    apprentice: @apprentice,
+  })
+
   if @are_trials_running() { return }
   @apprentice = none
   @shop.take_sample()
@@ -268,15 +318,38 @@ pub fn World.find_blank(edit self) {
 
 // A row may arrive after its sheet has been stopped or replaced.
 pub fn World.add_row(edit self, sheet_number: Int, row: Row) {
+  claim identical(self, World { ..old self, sheet: @sheet })
+  claim @sheet?.alloy == old @sheet?.alloy
+  claim if sheet_number != @sheet_number or not old @are_trials_running() { @sheet == old @sheet }
+
   if sheet_number == @sheet_number and edit @sheet is some(sheet) { sheet.add(row) }
 }
 
 pub fn World.stop_trials(edit self) {
+  claim identical(self, World { ..old self, sheet: @sheet })
+  claim @sheet?.alloy == old @sheet?.alloy and @sheet?.rows == old @sheet?.rows
+  claim if old @are_trials_running() { @sheet?.finding == :stopped } else { @sheet == old @sheet }
+
   if edit @sheet is some(sheet) { sheet.stop() }
 }
 
 // Takes the worst blank of a row, and plays what its trial did.
 pub fn World.strike_row(edit self, tenths: Tenths) {
+  claim if old @is_sheet_current() and (old @sheet)?.row_at(tenths) is some(row) {
+    @settings.blank == Blank { ..old @settings.blank, tenths }
+      and @settings.swing == :heavy
+      and @shop.trial.blows == 0
+      and @shop.job == :idle
+      and @replay == row.worst.jobs
+      and @waiting.is_empty()
+      and not @has_apprentice()
+  } else {
+    identical(self, old self)
+  }
+
+  claim identical(@shop.dies, old @shop.dies) and identical(@shop.sample, old @shop.sample)
+  claim @sheet == old @sheet
+
   if not @is_sheet_current() { return }
   row = @sheet?.row_at(tenths) else return
   @apprentice = none
@@ -367,14 +440,19 @@ pub fn World.step(edit self) {
   }
 
   // An order only leaves the queue to be carried out, which it is once the bench is free.
-  claim if old @shop.job != :idle { @waiting == old @waiting and @shop.swing == old @shop.swing }
-  claim if old @shop.job == :idle and not @has_apprentice() and old @waiting.size > 0 {
+  claim if old @shop.job != :idle {
+    @waiting == old @waiting and @replay == old @replay and @shop.swing == old @shop.swing
+  }
+
+  claim if old @shop.job == :idle and not @has_apprentice() and old @queue().size > 0 {
     if @engraver.is_cutting() {
-      @waiting == old @waiting and @shop.job == :idle
+      @waiting == old @waiting and @replay == old @replay and @shop.job == :idle
     } else {
-      is_carrying_out(@shop, (old @waiting)[0]) and @waiting == (old @waiting)[1..]
+      @has_begun_next_since(old self)
     }
   }
+
+  claim @is_sheet_kept_since(old self)
 
   @ticks += 1
   @dies_forward = saturate(@dies_forward + (if @settings.is_engraving { 0.04 } else { -0.04 }))
@@ -402,11 +480,12 @@ fn World.start_work(edit self) {
   claim identical(@engraver, old @engraver)
   claim @has_apprentice() == old @has_apprentice()
   claim if not @has_apprentice() { identical(@shop.dies, old @shop.dies) }
-  claim if not @has_apprentice() and old @waiting.size > 0 {
-    is_carrying_out(@shop, (old @waiting)[0])
-      and @shop.tick == 0
-      and @waiting == (old @waiting)[1..]
+  claim if not @has_apprentice() and old @queue().size > 0 {
+    @has_begun_next_since(old self) and @shop.tick == 0
   }
+
+  claim identical(@shop.sample, old @shop.sample)
+  claim @sheet == old @sheet and @sheet_number == old @sheet_number
 
   if edit @apprentice is some(apprentice) {
     orders = apprentice.act(@settings, @readout, @advice)
