@@ -110,6 +110,7 @@ pub fn Coin.is_packed(self) -> Bool {
 // Lets metal pass between every pair of neighbors along an axis. Metal travels more easily in the
 // direction of a sweep, so callers take turns at going backward.
 pub fn Coin.sweep(edit self, axis: Axis, is_backward: Bool) {
+  claim never panics
   claim @blank_metal == old @blank_metal and @opening == old @opening
   claim has_flowed(old @cells, @cells, @opening)
   claim if is_at_rest(old @cells, @opening) { @cells == old @cells }
@@ -119,12 +120,16 @@ pub fn Coin.sweep(edit self, axis: Axis, is_backward: Bool) {
   if is_backward {
     for run in reverse rows {
       for spot in reverse run.first..=run.last {
+        prove 0 <= spot < cell_count and 0 <= spot + run.step < cell_count
         @exchange(spot, spot + run.step, axis.is_diagonal)
       }
     }
   } else {
     for run in rows {
-      for spot in run.first..=run.last { @exchange(spot, spot + run.step, axis.is_diagonal) }
+      for spot in run.first..=run.last {
+        prove 0 <= spot < cell_count and 0 <= spot + run.step < cell_count
+        @exchange(spot, spot + run.step, axis.is_diagonal)
+      }
     }
   }
 }
@@ -142,6 +147,7 @@ spec fn stays_full(before: [Cell], after: [Cell], opening: Thickness) -> Bool {
 
 fn Coin.exchange(edit self, a: Spot, b: Spot, is_diagonal: Bool) {
   proved require grid.is_pair(a, b)
+  claim never panics
   claim @blank_metal == old @blank_metal and @opening == old @opening
   claim if is_at_rest(old @cells, @opening) { @cells == old @cells }
   claim has_flowed(old @cells, @cells, @opening)
@@ -177,11 +183,12 @@ inline fn Coin.push(edit self, from: Spot, to: Spot, is_diagonal: Bool) {
 // Heat undoes `percent` of the work that has hardened each cell.
 pub fn Coin.anneal(edit self, percent: u8) {
   require percent <= 100
+  claim @packed_opening == old @packed_opening
   claim @blank_metal == old @blank_metal and @opening == old @opening
   claim every spot in 0..cell_count { is_no_softer(@cells[spot], (old @cells)[spot]) }
   claim every spot in 0..cell_count { @cells[spot].metal == (old @cells)[spot].metal }
   claim if percent == 100 {
-    every cell in @cells { cell.hardness() == cell.grain }
+    every cell in @cells { cell.hardness() == cell.grain and cell.work == 0 }
   }
 
   for edit cell in @cells { cell.work = cell.work * (100 - percent) / 100 }

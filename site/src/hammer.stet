@@ -35,6 +35,8 @@ pub fn resistance(coin: Coin) -> Size {
 }
 
 fn travel(force: Int, resistance: Size) -> Thickness {
+  proved require force <= Swing.heavy.force
+  claim never panics
   claim if resistance >= force { result == 0 }
 
   if resistance >= force { 0 } else { free_travel * (force - resistance) / force }

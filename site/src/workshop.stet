@@ -4,6 +4,7 @@ import ./carving { Dab }
 import ./cell { Face }
 import ./coin { Coin }
 import ./die { Design, Die, Patterns, cell_depths }
+import ./ending { Ending, annealed, driven, heat_leaves_no_trace }
 import ./flow { has_flowed }
 import ./grid
 import ./hammer { Swing, blow_ticks }
@@ -30,6 +31,8 @@ pub data Trial {
   anneals: Int = 0,
 }
 
+pub spec fn Trial.so_far(self) -> Ending { Ending { coin: @coin, blows: @blows, heats: @anneals } }
+
 // `tick` counts from the start of the job. The revisions go up at each change, so that a picture
 // can tell when it's out of date. `sample` is the steel that trials were last begun on, if any
 // were.
@@ -54,6 +57,7 @@ pub type Workshop {
     != (identical(@trial.steel[0], @dies[0].steel) and identical(@trial.steel[1], @dies[1].steel))
   // They match the sample exactly when they have its steel.
   claim @do_dies_match_sample == has_steel(@dies, @sample)
+  claim if @job == :blow { @tick < blow_ticks }
   // A coin that has begun to cool is as soft as it was when it was new.
   claim if @job == :anneal and @tick > last_hot_tick { is_annealed(@trial.coin) }
 
@@ -89,6 +93,18 @@ pub spec fn is_work_of(job: Job, before: Coin, after: Coin) -> Bool {
   }
 }
 
+// Where the job that's under way will leave the coin.
+pub spec fn Workshop.ending(self) -> Ending {
+  now = @trial.so_far()
+  match @job {
+    :idle => now
+    :windup => now.after(:strike(@swing))
+    :blow => Ending { ..now, coin: driven(now.coin, @swing, @tick) }
+    :anneal if @tick > last_hot_tick => Ending { ..now, heats: now.heats + 1 }
+    :anneal => now.after(:anneal)
+  }
+}
+
 // Blanks are counted from `number`, which gives each its outline and its grain.
 pub fn Workshop.new(obverse: Design, reverse: Design, blank: Blank, number: u16 = 1) -> Workshop {
   claim result.dies[0].design == obverse and result.dies[1].design == reverse
@@ -105,13 +121,19 @@ pub fn lay(blank: Blank, take steel: List<Plate>, number: u16) -> Trial {
   claim is_laid_on_its_steel(result)
   claim result.blank == blank and result.blows == 0
 
-  coin = blank.place(cell_depths(steel[0], :obverse), cell_depths(steel[1], :reverse), number)
-  Trial { number, blank, coin, steel }
+  Trial { number, blank, coin: unstruck(blank, steel[0], steel[1], number), steel }
+}
+
+pub fn unstruck(blank: Blank, obverse: Plate, reverse: Plate, seed: u16) -> Coin {
+  blank.place(cell_depths(obverse, :obverse), cell_depths(reverse, :reverse), seed)
 }
 
 // With a `seed`, it has the outline and the grain of the blank of that number, in place of its own.
 pub fn Workshop.new_blank(edit self, blank: Blank, seed: u16? = none) {
   claim @trial.blank == blank and @trial.blows == 0 and @job == :idle and not @are_dies_changed
+  claim if seed is some(given) {
+    @trial.coin == unstruck(blank, @dies[0].steel, @dies[1].steel, given) and @trial.anneals == 0
+  }
 
   number = @trial.number +% 1
   next = Trial { ..lay(blank, steel_of(@dies), seed else number), number }
@@ -204,6 +226,7 @@ pub fn Workshop.anneal(edit self) {
 fn Workshop.begin(edit self, job: Job) { (@job, @tick) = (job, 0) }
 
 pub fn Workshop.step(edit self) {
+  claim @ending() == old @ending()
   claim is_work_of(old @job, old @trial.coin, @trial.coin)
   claim @trial.blank == old @trial.blank and @trial.blows >= old @trial.blows
   claim if old @job == :idle { identical(@trial, old @trial) }
@@ -230,18 +253,20 @@ fn Workshop.wind_up(edit self) {
 
 fn Workshop.drive(edit self) {
   proved require @job == :blow
+  claim @ending() == old @ending()
 
   @swing.drive(edit @trial.coin, @tick)
   @coin_revision += 1
-  @tick += 1
-  if @tick == blow_ticks { @begin(:idle) }
+  if @tick + 1 == blow_ticks { @begin(:idle) } else { @tick += 1 }
 }
 
 fn Workshop.heat(edit self) {
   proved require @job == :anneal
+  claim @ending() == old @ending()
 
   if warming_ticks <= @tick <= last_hot_tick {
     @trial.coin.anneal(if @tick == last_hot_tick { 100 } else { 4 })
+    proof heat_leaves_no_trace(old @trial.coin, @trial.coin)
     @coin_revision += 1
   }
 

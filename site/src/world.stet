@@ -5,6 +5,7 @@ import ./apprentice { Apprentice }
 import ./blank { Blank, Tenths, is_weight }
 import ./cell { Face }
 import ./die { Patterns }
+import ./ending { Ending }
 import ./engraver { Engraver }
 import ./grid { Spot }
 import ./lessons { lessons }
@@ -81,6 +82,21 @@ spec fn World.has_begun_next_since(self, before: World) -> Bool {
       and is_carrying_out(@shop, next)
       and @replay.is_empty()
       and @waiting == before.waiting[1..]
+  }
+}
+
+// Where the coin will be once a row's jobs are done.
+spec fn World.ending(self) -> Ending { @shop.ending().then(@replay) }
+
+// Nobody but the visitor is at the bench, and the next blow falls on the coin that's there.
+spec fn World.is_settled(self) -> Bool { not @has_apprentice() and not @shop.are_dies_changed }
+
+// Unless a die was changed, a row's jobs will end where they would have.
+spec fn World.is_on_course_since(self, before: World) -> Bool {
+  if before.is_settled()
+      and (before.replay.size > 0 or before.shop.job != :idle)
+      and @own_revision == before.own_revision {
+    @is_settled() and @ending() == before.ending()
   }
 }
 
@@ -217,6 +233,9 @@ pub fn World.obey(edit self, order: Order) {
   }
 
   claim if not (old self).refuses(order) { @is_sheet_kept_since(old self) }
+  claim if order is not :new_blank and @settings.blank == old @settings.blank {
+    @is_on_course_since(old self)
+  }
 
   claim if order is :undo {
     @shop.is_cut_to((old @engraver).undone(old @shop.patterns())) and not @has_apprentice()
@@ -342,7 +361,8 @@ pub fn World.strike_row(edit self, tenths: Tenths) {
       and @shop.job == :idle
       and @replay == row.worst.jobs
       and @waiting.is_empty()
-      and not @has_apprentice()
+      and @is_settled()
+      and @ending() == row.worst.ending(@settings.blank, @shop.sample[0], @shop.sample[1])
   } else {
     identical(self, old self)
   }
@@ -453,6 +473,7 @@ pub fn World.step(edit self) {
   }
 
   claim @is_sheet_kept_since(old self)
+  claim @is_on_course_since(old self)
 
   @ticks += 1
   @dies_forward = saturate(@dies_forward + (if @settings.is_engraving { 0.04 } else { -0.04 }))
@@ -482,6 +503,10 @@ fn World.start_work(edit self) {
   claim if not @has_apprentice() { identical(@shop.dies, old @shop.dies) }
   claim if not @has_apprentice() and old @queue().size > 0 {
     @has_begun_next_since(old self) and @shop.tick == 0
+  }
+
+  claim if old @is_settled() and old @replay.size > 0 {
+    @is_settled() and @ending() == old @ending()
   }
 
   claim identical(@shop.sample, old @shop.sample)
