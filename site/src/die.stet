@@ -54,6 +54,10 @@ pub fn Die.carve(edit self, dab: Dab) {
   @dabs.push(dab)
 }
 
+pub fn Die.carve_each(edit self, dabs: [Dab]) {
+  for dab in dabs { @carve(dab) }
+}
+
 pub fn Die.replace_dabs(edit self, take dabs: List<Dab>) {
   @steel = sink(@uncut, dabs)
   @dabs = dabs

@@ -154,7 +154,7 @@ pub fn Workshop.recut(edit self, face: Face, design: Design) {
 pub fn Workshop.carve(edit self, face: Face, dabs: [Dab]) {
   if dabs.is_empty() { return }
   @die_revisions[Int(face)] += 1
-  for dab in dabs { @dies[Int(face)].carve(dab) }
+  @dies[Int(face)].carve_each(dabs)
   @are_dies_changed = not is_steel_of(@trial.steel, @dies)
   @do_dies_match_sample = is_steel_of(@sample, @dies)
 }
@@ -190,6 +190,7 @@ pub fn Workshop.restore(edit self, patterns: Patterns) {
 // A cut may miss the steel or be undone, so this compares the steel itself.
 fn is_steel_of(steel: [Plate], dies: [Die]) -> Bool {
   proved require dies.size == 2
+  claim result == has_steel(dies, steel)
 
   steel.size == 2 and steel[0].is_same_as(dies[0].steel) and steel[1].is_same_as(dies[1].steel)
 }

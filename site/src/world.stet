@@ -401,6 +401,11 @@ fn World.carry_out(edit self, order: Order) {
     @shop.is_cut_to((old @engraver).undone(old @shop.patterns()))
   }
 
+  claim if @shop.die_revisions == old @shop.die_revisions
+      and @shop.trial.number == old @shop.trial.number {
+    identical(@shop, old @shop)
+  }
+
   claim if order is :strike | :anneal { identical(@shop, old @shop) }
   claim match order {
     :strike => @waiting == old @waiting + [Request.strike(old @settings.swing)]
