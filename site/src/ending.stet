@@ -56,6 +56,4 @@ pub proof fn heat_leaves_no_trace(cold: Coin, warm: Coin) {
   }
 
   claim annealed(warm) == annealed(cold)
-
-  prove every spot in 0..cell_count { annealed(warm).cells[spot] == annealed(cold).cells[spot] }
 }

@@ -53,6 +53,7 @@ fn do_at_once(edit trial: Trial, job: Request) {
   match job {
     :strike(swing) => {
       for tick in 0..blow_ticks {
+        // What's left of the blow always leads to the same coin.
         invariant driven(trial.coin, swing, tick) == driven(old trial.coin, swing, 0)
 
         swing.drive(edit trial.coin, tick)

@@ -406,6 +406,8 @@ fn World.carry_out(edit self, order: Order) {
     identical(@shop, old @shop)
   }
 
+  claim identical(@shop.sample, old @shop.sample)
+  claim @sheet == old @sheet and @sheet_number == old @sheet_number
   claim if order is :strike | :anneal { identical(@shop, old @shop) }
   claim match order {
     :strike => @waiting == old @waiting + [Request.strike(old @settings.swing)]
