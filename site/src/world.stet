@@ -253,6 +253,7 @@ pub fn World.obey(edit self, order: Order) {
   if @shop.die_revisions != die_revisions { @own_the_dies() }
   if @shop.trial.number != blank_number or @shop.die_revisions != die_revisions { @cancel_jobs() }
   if not @is_sheet_current() { @stop_trials() }
+  prove @is_sheet_kept_since(old self)
 
   // An order to an idle bench doesn't wait, even for a tick.
   if order is :strike | :anneal and @shop.job == :idle { @start_work() }
@@ -278,6 +279,7 @@ pub fn World.own_dies(self) -> Patterns? {
 // Calling him is a step of Undo. It goes back to the visitor's own dies, even if he has been called
 // before and his are still on the bench.
 pub fn World.call_apprentice(edit self, is_wanted: Bool) {
+  claim identical(@shop, old @shop) and @sheet == old @sheet
   claim identical(@own_dies(), old @own_dies()) and @own_revision == old @own_revision
   claim if is_wanted and old @own_dies() is some(own) {
     every now: Patterns { identical(@engraver.undone(now), own) }
@@ -508,6 +510,7 @@ fn World.start_work(edit self) {
   claim identical(@engraver, old @engraver)
   claim @has_apprentice() == old @has_apprentice()
   claim if not @has_apprentice() { identical(@shop.dies, old @shop.dies) }
+  claim if not @has_apprentice() { @is_sheet_current() == old @is_sheet_current() }
   claim if not @has_apprentice() and old @queue().size > 0 {
     @has_begun_next_since(old self) and @shop.tick == 0
   }
