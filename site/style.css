@@ -142,8 +142,8 @@ figcaption b { margin-left: 0.3em; font-weight: 400; color: var(--ink); }
 .sheet.out-of-date td { color: var(--faint-ink); }
 .sheet tr:has(.answer) { --row-background: #e0a94a26; }
 
-/* A card has its six figures side by side, so that the rows can still be compared. */
-@container sheet (width < 30rem) {
+/* At these widths the rows become cards. Their figures go side by side, to be easier to compare. */
+@container sheet (width < 48rem) {
   .sheet tbody tr { display: grid; grid-template-columns: 6fr 6fr 4fr 4fr 6fr 5fr; gap: 0.2rem 0; padding: 0.5rem; }
   .sheet td { grid-row: 1; width: auto; margin: 0; padding: 0; white-space: nowrap; }
   .sheet td:first-child { grid-column: 1; }

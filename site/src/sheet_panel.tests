@@ -255,10 +255,11 @@ test "at any width the sheet comes into view, covers none of the bench, and has 
   wait(1s)
   expect tab.bounding_box(css(".large-obverse")).y.round() >= 0.0
 
-  for width in [320, 390, 600, 1000, 1280, 1400] {
+  for width in [320, 390, 793, 794, 1280, 1400] {
     tab.resize(width, 800)
     expect not tab.overflows_horizontally(css("html"))
     expect not tab.bounding_box(css(".sheet")).overlaps(tab.bounding_box(css("canvas")))
+    expect tab.bounding_box(css(".sheet tbody tr:last-child")).height < 100.0
     for cell in 3..=8 {
       expect not tab.overflows_horizontally(css(".sheet tr:last-child td:nth-child({cell})"))
     }
