@@ -10,20 +10,22 @@ const runs: List<List<Run>> = Axis.all.map(grid.runs_along)
 pub const min_opening = 400_000
 
 // `opening` is the distance between the flat fields of the dies, and `blank_metal` is how much
-// metal there was before the first blow. `packed_opening` is the least opening with space for it.
+// metal there was before the first blow. `trimmed_metal` is how much of that has been cut off, and
+// `packed_opening` is the least opening with space for the rest.
 pub type Coin {
   pub readonly cells: List<Cell>,
   pub readonly opening: Thickness,
   pub readonly blank_metal: Int,
+  pub readonly trimmed_metal: Int = 0,
   pub readonly packed_opening: Thickness,
 } where cells.size == cell_count
   // No metal is ever made or lost.
-  claim @cells.sum(metal_in) == @blank_metal
+  claim @cells.sum(metal_in) + @trimmed_metal == @blank_metal and @trimmed_metal >= 0
   // None of it ever gets past the collar.
   claim is_inside_collar(@cells)
   // There's always space for all of it, though a single cell may have more than its room.
-  claim space_between(@cells, @opening) >= @blank_metal
-  claim is_just_enough(@packed_opening, @cells, @blank_metal)
+  claim space_between(@cells, @opening) >= @blank_metal - @trimmed_metal
+  claim is_just_enough(@packed_opening, @cells, @blank_metal - @trimmed_metal)
 
 fn metal_in(cell: Cell) -> Int { cell.metal }
 
@@ -75,6 +77,7 @@ pub fn Coin.new(take blank: List<Cell>) -> Coin {
   require blank.size == cell_count
   proved require is_inside_collar(blank)
   claim result.cells == blank and result.blank_metal == blank.sum(metal_in)
+  claim result.trimmed_metal == 0
 
   blank_metal = blank.sum(metal_in)
   packed_opening = opening_to_hold(blank_metal, blank)
@@ -92,7 +95,7 @@ pub fn Coin.close(edit self, distance: Thickness) {
   // They go the whole distance, unless they reach their stop or the metal leaves them no space.
   claim @opening >= old @opening - distance
   claim if @opening > old @opening - distance {
-    @opening <= min_opening or space_between(@cells, @opening - 1) < @blank_metal
+    @opening <= min_opening or space_between(@cells, @opening - 1) < @blank_metal - @trimmed_metal
   }
 
   @opening = max(@opening - distance, min(@opening, max(min_opening, @packed_opening)))
@@ -101,7 +104,7 @@ pub fn Coin.close(edit self, distance: Thickness) {
 // Whether the dies can close no further without leaving too little space for the metal.
 pub fn Coin.is_packed(self) -> Bool {
   claim if @opening > 0 {
-    result == (space_between(@cells, @opening - 1) < @blank_metal)
+    result == (space_between(@cells, @opening - 1) < @blank_metal - @trimmed_metal)
   }
 
   @opening == @packed_opening
@@ -112,6 +115,7 @@ pub fn Coin.is_packed(self) -> Bool {
 pub fn Coin.sweep(edit self, axis: Axis, is_backward: Bool) {
   claim never panics
   claim @blank_metal == old @blank_metal and @opening == old @opening
+  claim @trimmed_metal == old @trimmed_metal
   claim has_flowed(old @cells, @cells, @opening)
   claim if is_at_rest(old @cells, @opening) { @cells == old @cells }
   claim stays_full(old @cells, @cells, @opening)
@@ -149,6 +153,7 @@ fn Coin.exchange(edit self, a: Spot, b: Spot, is_diagonal: Bool) {
   proved require grid.is_pair(a, b)
   claim never panics
   claim @blank_metal == old @blank_metal and @opening == old @opening
+  claim @trimmed_metal == old @trimmed_metal
   claim if is_at_rest(old @cells, @opening) { @cells == old @cells }
   claim has_flowed(old @cells, @cells, @opening)
   claim stays_full(old @cells, @cells, @opening)
@@ -185,6 +190,7 @@ pub fn Coin.anneal(edit self, percent: u8) {
   require percent <= 100
   claim @packed_opening == old @packed_opening
   claim @blank_metal == old @blank_metal and @opening == old @opening
+  claim @trimmed_metal == old @trimmed_metal
   claim every spot in 0..cell_count { is_no_softer(@cells[spot], (old @cells)[spot]) }
   claim every spot in 0..cell_count { @cells[spot].metal == (old @cells)[spot].metal }
   claim if percent == 100 {
@@ -194,11 +200,31 @@ pub fn Coin.anneal(edit self, percent: u8) {
   for edit cell in @cells { cell.work = cell.work * (100 - percent) / 100 }
 }
 
-// The metal under the design, and the metal that has been squeezed out around it.
+// Cuts off the rim, which makes space for the dies to close further.
+pub fn Coin.trim(edit self) {
+  for spot, edit cell in @cells {
+    if is_spare(cell, spot) {
+      @trimmed_metal += cell.metal
+      (cell.metal, cell.work) = (0, 0)
+    }
+  }
+
+  @packed_opening = opening_to_hold(@blank_metal - @trimmed_metal, @cells)
+}
+
+// The design's edge runs through some cells of the rim, and a hand cut can make details of those.
+// They'd be marked unfilled if they were emptied.
+fn is_spare(cell: Cell, spot: Spot) -> Bool {
+  cell.metal > 0
+    and not grid.is_within(spot, grid.design_radius)
+    and not (cell.is_detail(:obverse) or cell.is_detail(:reverse))
+}
+
+// The metal under the design, and the metal that has been squeezed out around it and is still on.
 pub data Shares { coin: Int, rim: Int }
 
 pub fn Coin.shares(self) -> Shares {
-  claim result.coin + result.rim == @blank_metal
+  claim result.coin + result.rim + @trimmed_metal == @blank_metal
   claim result.coin >= 0 and result.rim >= 0
   claim result.coin == metal_under_design(@cells) and result.rim == metal_in_rim(@cells)
 

@@ -67,6 +67,45 @@ test "flowing hardens the metal, and heat softens it without moving any" {
   expect coin.cells[edge] == Cell { ..worked, work: 0 }
 }
 
+test "a trim empties the cells outside the 32 mm design, hardness and all, and touches no other" {
+  var coin = sample(hollow: 300_000)
+  squeeze(edit coin, 650_000, 40)
+  before = copy coin
+  coin.trim()
+  for spot, cell in before.cells {
+    expect coin.cells[spot] == if from_center(spot) <= 16.0 { cell } else { Cell { grain: 1000 } }
+  }
+
+  expect coin.trimmed_metal == before.shares().rim > 0
+  expect (coin.opening, coin.blank_metal) == (before.opening, before.blank_metal)
+}
+
+test "a trim changes nothing where there's no rim" {
+  var coin = sample()
+  if each(false, true) {
+    squeeze(edit coin, 650_000, 40)
+    coin.trim()
+  }
+
+  before = copy coin
+  coin.trim()
+  expect coin == before
+}
+
+test "dies that the metal has stopped close again after a trim, until a new rim fills the collar" {
+  var coin = sample()
+  for _ in 0..2 {
+    squeeze(edit coin, 2 * millimeter, 200)
+    expect coin.is_packed() and coin.shares().rim > coin.blank_metal / 10
+    coin.trim()
+    expect not coin.is_packed()
+  }
+
+  coin.close(2 * millimeter)
+  volume = F64(coin.shares().coin) / 1e6 * 0.04
+  expect (F64(coin.opening) / 1e6 - volume / area_within(18.8)).abs() < 0.01
+}
+
 test "the dies stop before they meet" {
   var coin = sample(metal: 500_000)
   coin.close(5 * millimeter)

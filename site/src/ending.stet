@@ -48,8 +48,8 @@ pub proof fn one_more_job(start: Ending, jobs: [Request], job: Request) {
 
 // A coin that has been warmed comes out of the fire as it would have anyway.
 pub proof fn heat_leaves_no_trace(cold: Coin, warm: Coin) {
-  require (warm.opening, warm.blank_metal, warm.packed_opening)
-    == (cold.opening, cold.blank_metal, cold.packed_opening)
+  require (warm.opening, warm.blank_metal, warm.trimmed_metal, warm.packed_opening)
+    == (cold.opening, cold.blank_metal, cold.trimmed_metal, cold.packed_opening)
   require every spot in 0..cell_count {
     warm.cells[spot].metal == cold.cells[spot].metal
       and is_no_softer(warm.cells[spot], cold.cells[spot])

@@ -59,7 +59,7 @@ pub fn Swing.is_spent_against(self, resistance: Size) -> Bool {
 
 // Plays one of a blow's ticks, which count from 0.
 pub fn Swing.drive(self, edit coin: Coin, tick: Size) {
-  claim coin.blank_metal == old coin.blank_metal
+  claim coin.blank_metal == old coin.blank_metal and coin.trimmed_metal == old coin.trimmed_metal
   claim coin.opening <= old coin.opening
   claim has_flowed(old coin.cells, coin.cells, coin.opening)
 

@@ -8,8 +8,8 @@ import ./workshop { Trial, is_annealed }
 // This is deeper than the lip or the beads, in nanometers.
 const deep_cut = 180_000
 
-// Weights are in hundredths of a gram.
-pub data Weights { coin: Int = 0, rim: Int = 0, blank: Int = 0 }
+// Weights are in hundredths of a gram. `rim` is what's on the coin, and `trimmed` has been cut off.
+pub data Weights { coin: Int = 0, rim: Int = 0, trimmed: Int = 0, blank: Int = 0 }
 
 // `filled` is a percentage for each face, and `hardness` is a percentage of the annealed metal's.
 // `field` is the distance between the dies, in nanometers. `is_packed` is whether the metal needs
@@ -67,17 +67,15 @@ pub spec fn has_blue(coin: Coin) -> Bool {
   }
 }
 
-// The rim takes up the rounding, so that the figures add up as exactly as the metal does.
+// The two rims take up the rounding, so that the figures add up as exactly as the metal does.
 fn weigh(trial: Trial) -> Weights {
   claim are_weights_of(result, trial)
 
   shares = trial.coin.shares()
   coin = trial.blank.centigrams(shares.coin)
-  Weights {
-    coin,
-    rim: trial.blank.centigrams(shares.coin + shares.rim) - coin,
-    blank: trial.blank.centigrams(trial.coin.blank_metal),
-  }
+  with_rim = trial.blank.centigrams(shares.coin + shares.rim)
+  blank = trial.blank.centigrams(trial.coin.blank_metal)
+  Weights { coin, rim: with_rim - coin, trimmed: blank - with_rim, blank }
 }
 
 // Each is the weight of its own metal, and they add up. A coin with no rim is never shown one.
@@ -85,10 +83,13 @@ spec fn are_weights_of(weights: Weights, trial: Trial) -> Bool {
   (cells, alloy) = (trial.coin.cells, trial.blank.alloy)
   is_weight(weights.coin, metal_under_design(cells), alloy, 1)
     and is_weight(weights.rim, metal_in_rim(cells), alloy, 2)
+    and is_weight(weights.trimmed, trial.coin.trimmed_metal, alloy, 2)
     and is_weight(weights.blank, trial.coin.blank_metal, alloy, 1)
-    and weights.coin + weights.rim == weights.blank
+    and weights.coin + weights.rim + weights.trimmed == weights.blank
     and weights.rim >= 0
-    and if metal_in_rim(cells) == 0 { weights.rim == 0 }
+    and weights.trimmed >= 0
+    and (if metal_in_rim(cells) == 0 { weights.rim == 0 })
+    and if trial.coin.trimmed_metal == 0 { weights.trimmed == 0 }
 }
 
 // Whether most of what's unfilled has a deep cut behind it.

@@ -18,9 +18,10 @@ fn engrave(edit cells: List<Cell>, face: cell.Face, row: Int, cut: Int = 0, fill
   }
 }
 
-fn read_off(cells: List<Cell>) -> Readout {
+fn read_off(cells: List<Cell>, is_trimmed: Bool = false) -> Readout {
   var coin = Coin(cells)
   coin.close(coin.opening - 1_000_000)
+  if is_trimmed { coin.trim() }
   Readout.of(Trial {
     number: 1,
     blank: Blank { alloy: :gold },
@@ -43,6 +44,15 @@ test "the figures for a coin that's laid by hand are those that are worked out b
   expect figures.weights == Weights { coin: 387, rim: 7, blank: 394 }
   expect (figures.hardness, figures.field, figures.blows, figures.anneals) == (110, 1_000_000, 5, 2)
   expect not figures.is_packed and not figures.is_starved
+}
+
+test "a rim that's trimmed off is still weighed, and its hardness no longer counts" {
+  var cells = slab()
+  for k in 0..100 { cells[spot_at(180 + k % 10, 91 + k / 10)].work = 5100 * 4096 }
+  (whole, trimmed) = (read_off(cells), read_off(cells, is_trimmed: true))
+  expect whole.weights == Weights { coin: 386, rim: 8, trimmed: 0, blank: 394 }
+  expect trimmed.weights == Weights { coin: 386, rim: 0, trimmed: 8, blank: 394 }
+  expect (whole.hardness, trimmed.hardness) == (110, 100)
 }
 
 test "one face starves the other only if more than half of what's left is deep on both" {

@@ -82,15 +82,17 @@ pub spec fn is_annealed(coin: Coin) -> Bool {
 // What a job may do to the coin, in any number of ticks. Only the hammer moves metal or the dies,
 // and only the fire softens it.
 pub spec fn is_work_of(job: Job, before: Coin, after: Coin) -> Bool {
-  after.blank_metal == before.blank_metal and match job {
-    :idle => after == before
-    :windup | :blow =>
-      after.opening <= before.opening and has_flowed(before.cells, after.cells, after.opening)
-    :anneal => after.opening == before.opening and every spot in 0..grid.cell_count {
-      after.cells[spot].metal == before.cells[spot].metal
-        and flow.is_no_softer(after.cells[spot], before.cells[spot])
+  after.blank_metal == before.blank_metal
+    and after.trimmed_metal == before.trimmed_metal
+    and match job {
+      :idle => after == before
+      :windup | :blow =>
+        after.opening <= before.opening and has_flowed(before.cells, after.cells, after.opening)
+      :anneal => after.opening == before.opening and every spot in 0..grid.cell_count {
+        after.cells[spot].metal == before.cells[spot].metal
+          and flow.is_no_softer(after.cells[spot], before.cells[spot])
+      }
     }
-  }
 }
 
 // Where the job that's under way will leave the coin.

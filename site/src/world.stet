@@ -57,7 +57,7 @@ pub type World {
   claim if @shop.job == :idle { @advice == advise(@readout, @settings.swing) }
   // Even while they lag, neither they nor the advice are left over from another coin.
   claim is_weight(@readout.weights.blank, @shop.trial.coin.blank_metal, @settings.blank.alloy, 1)
-  claim @readout.weights.coin + @readout.weights.rim == @readout.weights.blank
+  claim @readout.weights.coin + @readout.weights.rim + @readout.weights.trimmed == @readout.weights.blank
   claim if @shop.trial.blows == 0 { @advice == :fresh }
   claim @waiting.size <= 8
   // The apprentice never works on the only copy of a visitor's dies.
