@@ -78,8 +78,10 @@ pub fn expect_figures_fit(world: World) {
 
   weights = readout.weights
   expect (F64(weights.coin) - coin).abs() < 0.501 and (F64(weights.rim) - rim).abs() < 1.001
-  expect (F64(weights.blank) - coin - rim).abs() < 0.501
-  expect space >= F64(trial.coin.blank_metal) and readout.field >= 400_000
+  trimmed = F64(trial.coin.trimmed_metal) / 1e6 * 0.04 * density / 10.0
+  expect (F64(weights.trimmed) - trimmed).abs() < 1.001
+  expect (F64(weights.blank) - coin - rim - trimmed).abs() < 0.501
+  expect space >= F64(trial.coin.cells.sum(cell => cell.metal)) and readout.field >= 400_000
 
   // A blank is a disc of about 30.6 mm, and as thick as it was asked to be.
   disc = pi * 15.3 * 15.3 * F64(world.settings.blank.tenths) / 10.0 * density / 10.0
@@ -102,9 +104,27 @@ pub fn expect_changes_noted(before: Workshop, after: Workshop) {
   }
 }
 
-// A coin stays on the bench with all its metal, or makes way for a new blank. If it had been
-// struck, it's then in the tray.
-pub fn expect_coin_kept(before: Workshop, after: Workshop) {
+// All the metal outside the 32 mm design has gone with its hardness, unless a detail needs it, and
+// has been counted. Nothing else has changed.
+pub fn expect_trimmed(was: Trial, now: Trial) {
+  var cut_off = 0
+  for spot, cell in was.coin.cells {
+    if from_center(spot) <= 16.0 or max(cell.obverse, cell.reverse) >= 30_000 {
+      expect now.coin.cells[spot] == cell
+    } else {
+      expect now.coin.cells[spot] == Cell { ..cell, metal: 0, work: 0 }
+      cut_off += cell.metal
+    }
+  }
+
+  expect now.coin.trimmed_metal == was.coin.trimmed_metal + cut_off
+  expect (now.coin.opening, now.coin.blank_metal) == (was.coin.opening, was.coin.blank_metal)
+  expect now == Trial { ..was, coin: now.coin }
+}
+
+// A coin stays on the bench with all its metal unless it's due to be trimmed, or makes way for a
+// new blank. If it had been struck, it's then in the tray.
+pub fn expect_coin_kept(before: Workshop, after: Workshop, is_trim_due: Bool) {
   (was, now) = (before.trial, after.trial)
   if now.number != was.number {
     expect now.blows == 0 and now.coin.opening == now.blank.tenths * 100_000
@@ -112,6 +132,7 @@ pub fn expect_coin_kept(before: Workshop, after: Workshop) {
     return
   }
 
+  if is_trim_due { return expect_trimmed(was, now) }
   expect now.coin.cells.sum(cell => cell.metal) == was.coin.cells.sum(cell => cell.metal)
   for spot, cell in now.coin.cells {
     earlier = was.coin.cells[spot]

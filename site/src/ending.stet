@@ -17,6 +17,7 @@ pub spec fn Ending.after(self, job: Request) -> Ending {
   match job {
     :strike(swing) => Ending { coin: driven(@coin, swing, 0), blows: @blows + 1, heats: @heats }
     :anneal => Ending { coin: annealed(@coin), blows: @blows, heats: @heats + 1 }
+    :trim => Ending { ..self, coin: trimmed(@coin) }
   }
 }
 
@@ -37,6 +38,13 @@ pub fn annealed(take coin: Coin) -> Coin {
   claim never panics
 
   coin.anneal(100)
+  coin
+}
+
+pub fn trimmed(take coin: Coin) -> Coin {
+  claim never panics
+
+  coin.trim()
   coin
 }
 

@@ -7,6 +7,7 @@ pub type Order =
   | set(Settings)
   | strike
   | anneal
+  | trim
   | new_blank
   | slice(row: F32)
   | move_slice(rows: F32)
@@ -19,13 +20,13 @@ pub type Order =
   | clear_cuts
 
 // A blow keeps the swing that was chosen when it was asked for.
-pub type Request = strike(Swing) | anneal
+pub type Request = strike(Swing) | anneal | trim
 
 // Whether it changes the dies or the coin, and isn't only a way of looking at them.
 pub fn Order.is_work(self, before: Settings) -> Bool {
   match self {
     :set(settings) => settings != Settings { ..before, lens: settings.lens }
-    :strike | :anneal | :new_blank | :press(_) | :undo | :clear_cuts => true
+    :strike | :anneal | :trim | :new_blank | :press(_) | :undo | :clear_cuts => true
     :slice(_) | :move_slice(_) | :turn(_) | :roll_over | :point(_) | :let_go(_) => false
   }
 }

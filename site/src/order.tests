@@ -67,6 +67,11 @@ test "a coin comes out the same whether its orders are given quickly or one at a
     do_job(edit slow, order)
     quick.obey(choice)
     quick.obey(order)
+    if k == seed + 1 {
+      do_job(edit slow, :trim)
+      quick.obey(:trim)
+    }
+
     run_for(edit quick, F64(dice.below(3)) * 0.4)
   }
 
@@ -108,12 +113,12 @@ test "a key that's held down is one order" with test_tabs {
   expect tab.texts(css(".ledger h2")) == [jobs]
 }
 
-// A world in the middle of a heat, with a strike and another heat waiting.
+// A world in the middle of a heat, with a strike, another heat and a trim waiting.
 fn busy() -> World {
   var world = World()
   world.obey(:press(Tip { face: :reverse, at: vec2(0, 0) }))
   world.obey(:let_go(0))
-  for order in [Order.anneal, :strike, :anneal] { world.obey(order) }
+  for order in [Order.anneal, :strike, :anneal, :trim] { world.obey(order) }
   run_for(edit world, 0.2)
   world
 }
@@ -123,7 +128,7 @@ fn choosing(choice: Choice) -> Order { :set(Settings {}.after(choice)) }
 test "what waits is cancelled by another blank, a change to a die, or the apprentice" {
   set_time_limit(2m)
   var world = busy()
-  expect world.waiting == [:strike(:firm), :anneal]
+  expect world.waiting == [:strike(:firm), :anneal, :trim]
   order = each(
     some(Order.new_blank),
     choosing(:alloy(:gold)),
@@ -156,7 +161,7 @@ test "nothing else cancels it" {
       Order.press(Tip { face: :obverse, at: vec2(115, 115) }),  // This misses the die.
     )
   )
-  expect world.waiting == [:strike(:firm), :anneal]
+  expect world.waiting == [:strike(:firm), :anneal, :trim]
 }
 
 test "a strike that's given in the middle of a stroke isn't cancelled by the rest of it" {
@@ -193,7 +198,7 @@ test "a refused order is never carried out, and the eight before it all are" {
   var world = World()
   world.obey(:anneal)
   for _ in 0..8 { world.obey(:strike) }
-  world.obey(each(Order.strike, :anneal))
+  world.obey(each(Order.strike, :anneal, :trim))
   run_for(edit world, 20.0)
-  expect (world.readout.blows, world.readout.anneals) == (8, 1)
+  expect (world.readout.blows, world.readout.anneals, world.readout.weights.trimmed) == (8, 1, 0)
 }

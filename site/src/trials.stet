@@ -65,5 +65,6 @@ fn do_at_once(edit trial: Trial, job: Request) {
       trial.coin.anneal(100)
       trial.anneals += 1
     }
+    :trim => trial.coin.trim()
   }
 }

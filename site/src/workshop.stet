@@ -226,6 +226,14 @@ pub fn Workshop.anneal(edit self) {
   if @job == :idle { @begin(:anneal) }
 }
 
+// A trim takes no time, so the bench is still idle afterward.
+pub fn Workshop.trim(edit self) {
+  proved require @job == :idle
+
+  @trial.coin.trim()
+  @coin_revision += 1
+}
+
 fn Workshop.begin(edit self, job: Job) { (@job, @tick) = (job, 0) }
 
 pub fn Workshop.step(edit self) {

@@ -57,7 +57,8 @@ pub type World {
   claim if @shop.job == :idle { @advice == advise(@readout, @settings.swing) }
   // Even while they lag, neither they nor the advice are left over from another coin.
   claim is_weight(@readout.weights.blank, @shop.trial.coin.blank_metal, @settings.blank.alloy, 1)
-  claim @readout.weights.coin + @readout.weights.rim + @readout.weights.trimmed == @readout.weights.blank
+  claim @readout.weights.coin + @readout.weights.rim + @readout.weights.trimmed
+    == @readout.weights.blank
   claim if @shop.trial.blows == 0 { @advice == :fresh }
   claim @waiting.size <= 8
   // The apprentice never works on the only copy of a visitor's dies.
@@ -67,6 +68,7 @@ spec fn is_carrying_out(shop: Workshop, request: Request) -> Bool {
   match request {
     :strike(swing) => shop.job == :windup and shop.swing == swing
     :anneal => shop.job == :anneal
+    :trim => shop.job == :idle
   }
 }
 
@@ -198,18 +200,23 @@ pub fn World.rings(self, face: Face) -> List<Spot> {
 }
 
 pub fn World.refuses(self, order: Order) -> Bool {
-  order is :strike | :anneal and @waiting.size == max_waiting
+  order is :strike | :anneal | :trim and @waiting.size == max_waiting
 }
 
 // The apprentice stands aside as soon as a visitor does any work.
 pub fn World.obey(edit self, order: Order) {
-  spec is_request = order is :strike | :anneal
-  spec request = if order is :strike { Request.strike(old @settings.swing) } else { Request.anneal }
+  spec is_request = order is :strike | :anneal | :trim
+  spec request = match order {
+    :strike => Request.strike(old @settings.swing)
+    :anneal => Request.anneal
+    else => Request.trim
+  }
+
   spec queue = old @queue() + [request]
 
   claim if old @shop.job != :idle and @shop.job != :idle { @advice == old @advice }
 
-  // A strike or a heat goes to the end of the queue, unless eight are waiting.
+  // A strike, a heat or a trim goes to the end of the queue, unless eight are waiting.
   claim if is_request and old @waiting.size == 8 { identical(self, old self) }
   claim if is_request and old @waiting.size < 8 {
     if old @shop.job == :idle {
@@ -256,7 +263,7 @@ pub fn World.obey(edit self, order: Order) {
   prove @is_sheet_kept_since(old self)
 
   // An order to an idle bench doesn't wait, even for a tick.
-  if order is :strike | :anneal and @shop.job == :idle { @start_work() }
+  if order is :strike | :anneal | :trim and @shop.job == :idle { @start_work() }
 }
 
 fn World.cancel_jobs(edit self) { (@replay, @waiting) = ([], []) }
@@ -410,10 +417,11 @@ fn World.carry_out(edit self, order: Order) {
 
   claim identical(@shop.sample, old @shop.sample)
   claim @sheet == old @sheet and @sheet_number == old @sheet_number
-  claim if order is :strike | :anneal { identical(@shop, old @shop) }
+  claim if order is :strike | :anneal | :trim { identical(@shop, old @shop) }
   claim match order {
     :strike => @waiting == old @waiting + [Request.strike(old @settings.swing)]
     :anneal => @waiting == old @waiting + [Request.anneal]
+    :trim => @waiting == old @waiting + [Request.trim]
     else => @waiting == old @waiting
   }
 
@@ -421,6 +429,7 @@ fn World.carry_out(edit self, order: Order) {
     :set(settings) => @adjust(settings)
     :strike => @ask_for(:strike(@settings.swing))
     :anneal => @ask_for(:anneal)
+    :trim => @ask_for(:trim)
     :new_blank => @lay_blank(copy @settings.blank)
     :slice(row) => @slice = within_coin(row)
     :move_slice(rows) => @slice = within_coin(@slice + rows)
@@ -455,6 +464,14 @@ fn World.lay_blank(edit self, blank: Blank, seed: u16? = none) {
   @settings.blank = blank
   @readout = Readout.of(@shop.trial)
   @advice = :fresh
+}
+
+fn World.trim(edit self) {
+  proved require @shop.job == :idle
+
+  @shop.trim()
+  @readout = Readout.of(@shop.trial)
+  @advice = advise(@readout, @settings.swing)
 }
 
 pub fn World.step(edit self) {
@@ -543,6 +560,7 @@ fn World.start_work(edit self) {
   match request {
     some(:strike(_)) => @shop.strike()
     some(:anneal) => @shop.anneal()
+    some(:trim) => @trim()
     none => {}
   }
 }

@@ -243,7 +243,7 @@ test "a coin that's being turned is let go when the dies come forward" {
 fn random_order(edit dice: random.Rng, take settings: Settings) -> Order {
   face = Face.all[dice.below(2)]
   tip = Tip { face, at: vec2(F32(dice.below(300) - 150), F32(dice.below(300) - 150)) }
-  match dice.below(19) {
+  match dice.below(22) {
     0..=4 => return :strike
     5 => return :anneal
     6 => return :press(tip)
@@ -258,19 +258,29 @@ fn random_order(edit dice: random.Rng, take settings: Settings) -> Order {
     15 => settings.swing = Swing.all[dice.below(3)]
     16 => settings.designs[Int(face)].legend = "A*".repeat(dice.below(20))
     17 => settings.is_engraving = false
+    18..=20 => return :trim
     else => (settings.is_engraving, settings.tool) = (true, Tool.all[dice.below(Tool.all.size)])
   }
 
   :set(settings)
 }
 
-fn audited(edit world: World, change: fn(edit World)) {
+// Gives an order, or else lets a tick pass.
+fn audited(edit world: World, order: Order? = none) {
   before = copy world.shop
-  change(edit world)
+  is_trim_next = match order {
+    none => world.waiting.first() == :trim
+    some(:strike | :anneal | :trim) if not world.waiting.is_empty() => world.waiting[0] == :trim
+    some(given) => given == :trim
+  }
+
+  if order is some(given) { world.obey(given) } else { world.step() }
   audit.expect_changes_noted(before, world.shop)
-  audit.expect_coin_kept(before, world.shop)
+  is_bench_free = before.job == :idle and not world.engraver.is_cutting()
+  audit.expect_coin_kept(before, world.shop, is_trim_next and is_bench_free)
   weights = world.readout.weights
-  expect weights.coin + weights.rim == weights.blank and weights.rim >= 0
+  expect weights.coin + weights.rim + weights.trimmed == weights.blank
+  expect weights.rim >= 0 and weights.trimmed >= 0
   if world.shop.trial.blows == 0 {
     expect world.readout.filled == [0, 0] and world.advice == :fresh
   }
@@ -279,6 +289,7 @@ fn audited(edit world: World, change: fn(edit World)) {
 test "whatever a visitor does, and whenever, the coin, the dies and the figures agree" {
   set_time_limit(8m)
   var dice = random.new(each(1, 2, 3)), world = World(), struck_coins_read = 0
+  var trimmed_coins_read = 0
   for _ in 0..100 {
     // Most orders lead to a new blank, so he sometimes works at one coin for a while.
     if dice.below(12) == 0 { do_rounds(edit world, 1) }
@@ -286,22 +297,23 @@ test "whatever a visitor does, and whenever, the coin, the dies and the figures 
       world.call_apprentice(true)
     } else {
       order = random_order(edit dice, world.settings)
-      audited(edit world, (edit it) => it.obey(order))
+      audited(edit world, order)
     }
 
     // An audit costs more than a tick, so only some ticks get one.
     for tick in 0..dice.below(70) {
-      if tick % 7 == 0 { audited(edit world, (edit it) => it.step()) } else { world.step() }
+      if tick % 7 == 0 { audited(edit world) } else { world.step() }
     }
 
     audit.expect_dies_fit(world)
     if world.shop.job == :idle or world.shop.tick % 6 == 0 {
       audit.expect_figures_fit(world)
       if world.readout.blows > 0 { struck_coins_read += 1 }
+      if world.readout.weights.trimmed > 0 { trimmed_coins_read += 1 }
     }
   }
 
-  expect struck_coins_read >= 10
+  expect struck_coins_read >= 10 and trimmed_coins_read >= 1
 
   // However he has left the bench, the apprentice can strike his first coin there.
   world.call_apprentice(true)
