@@ -118,6 +118,17 @@ figcaption b { margin-left: 0.3em; font-weight: 400; color: var(--ink); }
 .bench > footer { grid-area: footer; display: flex; flex-wrap: wrap; justify-content: center; gap: 0.6rem; padding-top: 0.6rem; }
 .bench .primary { min-width: 9rem; }
 
+/* To stay on one row, the buttons for striking close up, and then do without their icons. */
+.bench > footer:has(.trim) { container: striking / inline-size; }
+
+@container striking (width < 38rem) {
+  .bench > footer button { padding-inline: 0.5rem; }
+}
+
+@container striking (width < 34rem) {
+  .bench > footer button:not(.undo) svg { display: none; }
+}
+
 /* The sheet never covers the bench. It goes below it, or beside it where there's room. */
 .sheet {
   position: absolute;

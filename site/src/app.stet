@@ -21,6 +21,7 @@ const config = site.Config { wasm: ["site/src/trials"] }
 const commands = [
   Command { id: Order.strike, label: "Strike", keys: "s" },
   Command { id: Order.anneal, label: "Heat", keys: "h" },
+  Command { id: Order.trim, label: "Trim", keys: "t" },
   Command { id: Order.new_blank, label: "New blank", keys: "n" },
   Command { id: Order.undo, label: "Undo", keys: "mod+z" },
 ]

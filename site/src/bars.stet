@@ -26,6 +26,14 @@ pub view HammerBar() {
   <button data-tip="Soften the metal again" data-tip-keys="H" on.click={studio.order(:anneal)}>
     <Icon name={icons.flame}/>"Heat"
   </button>
+  <button
+    class="trim"
+    data-tip="Cut off the rim, which also makes room for more blows"
+    data-tip-keys="T"
+    on.click={studio.order(:trim)}
+  >
+    <Icon name={icons.scissors}/>"Trim"
+  </button>
   <UndoButton/>
 }
 

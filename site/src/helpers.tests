@@ -74,6 +74,24 @@ pub fn play_rounds(tab: BrowserTab, rounds: Int) {
   }
 }
 
+// Presses them all before the next frame.
+pub fn press_at_once(tab: BrowserTab, buttons: [Str]) {
+  for button in buttons { tab.click(button) }
+  wait(50ms)
+}
+
+// On a workshop that has just been opened, this ends on a full coin with a wide rim.
+pub fn strike_until_full(tab: BrowserTab) {
+  press_at_once(tab, ["Heavy", "Strike", "Strike", "Strike", "Strike", "Strike", "Heat", "Strike"])
+  wait(12s)
+}
+
+pub fn jobs_done(tab: BrowserTab) -> Text { tab.texts(css(".ledger h2")).join("") }
+
+pub fn faces(tab: BrowserTab) -> Text { tab.texts(css("figcaption")).join(", ") }
+
+pub const both_full = "Obverse 100% filled, Reverse 100% filled"
+
 pub fn ledger(tab: BrowserTab) -> List<F64> {
   tab.texts(css(".ledger dd")).map(text => text.cut(' ').0.replace("%", "").to_float() else -1.0)
 }

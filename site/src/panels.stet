@@ -120,6 +120,9 @@ pub view Ledger() {
     <dl class="weights">
       <div><dt>"Coin"</dt><dd>{grams(@readout.weights.coin)}</dd></div>
       <div><dt>"Squeezed-out rim"</dt><dd>{grams(@readout.weights.rim)}</dd></div>
+      if @readout.weights.trimmed > 0 {
+        <div><dt>"Trimmed-off rim"</dt><dd>{grams(@readout.weights.trimmed)}</dd></div>
+      }
       <div><dt>"Blank"</dt><dd>{grams(@readout.weights.blank)}</dd></div>
     </dl>
   </section>

@@ -1,5 +1,5 @@
 import test_tabs { BrowserTab, becomes_true, css, wait }
-import ./helpers { ledger, open_dark_workshop }
+import ./helpers { both_full, faces, jobs_done, ledger, open_dark_workshop }
 import ./sound { Ear, Speaker }
 
 with test_tabs
@@ -26,12 +26,6 @@ fn find_blank(tab: BrowserTab) {
 }
 
 fn strike_this(thickness: Str) -> Text { "Strike this {thickness} mm blank" }
-
-fn jobs_done(tab: BrowserTab) -> Text { tab.texts(css(".ledger h2")).join("") }
-
-fn faces(tab: BrowserTab) -> Text { tab.texts(css("figcaption")).join(", ") }
-
-const both_full = "Obverse 100% filled, Reverse 100% filled"
 
 test "the opening dies need 1.8 mm of silver, whichever blank is on the bench" {
   set_time_limit(16m)
