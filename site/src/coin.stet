@@ -212,6 +212,11 @@ pub fn Coin.trim(edit self) {
   @packed_opening = opening_to_hold(@blank_metal - @trimmed_metal, @cells)
 }
 
+// Whether it has been trimmed, and no blow has squeezed out a rim since.
+pub fn Coin.has_cut_edge(self) -> Bool {
+  @trimmed_metal > 0 and not any spot in 0..cell_count { is_spare(@cells[spot], spot) }
+}
+
 // The design's edge runs through some cells of the rim, and a hand cut can make details of those.
 // They'd be marked unfilled if they were emptied.
 fn is_spare(cell: Cell, spot: Spot) -> Bool {

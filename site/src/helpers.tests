@@ -1,4 +1,5 @@
 // How the page's tests open it, work it and look at its picture.
+import math { tau }
 import test_tabs { BrowserTab, TestColor, css, open_blank_tab, open_tab, wait }
 
 // The GPU is drawn in software, which is slow, so it only draws when a test is about to look.
@@ -135,6 +136,25 @@ pub fn down_the_press(tab: BrowserTab, across: F64 = 0.49) -> List<TestColor> {
 pub fn color_in_tray(tab: BrowserTab, older: F64 = 0.0) -> TestColor {
   box = tab.bounding_box(css(".tray-slot"))
   tab.color_at(css("canvas"), box.x + box.width * (3.5 - older) / 4.0, box.y + box.height * 0.78)
+}
+
+// A coin in the tray is only drawn once, so the GPU has to be drawing when it arrives.
+pub fn put_in_tray(tab: BrowserTab) {
+  tab.set_gpu_drawing(true)
+  tab.click("New blank")
+  develop(tab)
+}
+
+// Whether the newest coin in the tray reaches a pixel past its design, most of the way round.
+pub fn has_rim_in_tray(tab: BrowserTab) -> Bool {
+  box = tab.bounding_box(css(".tray-slot"))
+  (x, y) = (box.x + box.width * 3.5 / 4.0, box.y + box.height * 0.48)
+  reach = box.height * 0.48 * 104.0 / 120.0
+  covered = List.filled_by(24, k => F64(k) * tau / 24.0).count(angle => {
+    not is_leather(tab.color_at(css("canvas"), x + angle.cos() * reach, y + angle.sin() * reach))
+  })
+
+  covered > 12
 }
 
 pub fn is_blue(color: TestColor) -> Bool { color.b > color.r + 40 }

@@ -2,23 +2,31 @@
 import gpu
 import graphics as g
 import ./cell { Cell, Face }
+import ./coin { Coin }
+import ./cut_edge
 import ./relief
 import ./stress
 import ./workshop { Trial }
 
+// A coin's cells, as the GPU draws them.
+pub type Metal { cells: gpu.Buffer<Cell>, has_cut_edge: Bool }
+
+pub fn Metal.of(coin: Coin) -> Metal {
+  if not coin.has_cut_edge() {
+    return Metal { cells: gpu.Buffer.of(coin.cells), has_cut_edge: false }
+  }
+
+  Metal { cells: gpu.Buffer.of(cut_edge.carried_outward(coin.cells)), has_cut_edge: true }
+}
+
 // The lists are for the obverse and then the reverse. `steel` is that of the dies that began it.
 pub data Maps { surfaces: List<g.Texture>, steel: List<g.Texture>, stress: g.Texture }
 
-pub fn Maps.draw(
-  edit frame: g.Frame,
-  trial: Trial,
-  cells: gpu.Buffer<Cell>,
-  steel: List<g.Texture>,
-) -> Maps {
+pub fn Maps.draw(edit frame: g.Frame, trial: Trial, metal: Metal, steel: List<g.Texture>) -> Maps {
   surfaces = Face.all.map(face => {
-    patches = relief.draw_patches(edit frame, cells, face, trial.coin.opening)
-    relief.draw_surface(edit frame, patches, steel[Int(face)], trial)
+    patches = relief.draw_patches(edit frame, metal.cells, face, trial.coin.opening)
+    relief.draw_surface(edit frame, patches, steel[Int(face)], trial, metal.has_cut_edge)
   })
 
-  Maps { surfaces, steel, stress: stress.draw(edit frame, cells, trial.coin.opening) }
+  Maps { surfaces, steel, stress: stress.draw(edit frame, metal.cells, trial.coin.opening) }
 }

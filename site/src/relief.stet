@@ -3,6 +3,7 @@ import gpu
 import graphics as g
 import shading { Rgba, Vec2, exp, rgba, saturate, smoothstep, sqrt, transparent, vec2 }
 import ./cell { Cell, Face, Thickness, millimeter }
+import ./cut_edge
 import ./grid
 import ./plate { Plate }
 import ./workshop { Trial }
@@ -64,15 +65,17 @@ pub fn draw_surface(
   patches: g.Texture,
   steel: g.Texture,
   trial: Trial,
+  has_cut_edge: Bool,
 ) -> g.Texture {
   polish = saturate(millimeters(trial.blank.thickness() - trial.coin.opening) * 12)
   frame.render_to_texture(plate.side, plate.side, transparent, sampler: sampler, (edit pass) => {
     pass.fill_with_alpha(:replace, pixel => {
-      surface_at(
+      surface = surface_at(
         Patch.of(smoothly(patches, pixel.uv)),
         steel.load(pixel.column(), pixel.row()).r,
         polish,
       )
+      if has_cut_edge { cut_edge.cut(surface, pixel.uv) } else { surface }
     })
   })
 }

@@ -1,15 +1,14 @@
 // Everything that's kept on the GPU, and the order that it's drawn in.
 import browser
-import gpu
 import graphics as g
 import shading { Camera2d, Rgb, Vec2, black, exp, noise, rgb, smoothstep, vec2, vec3 }
-import ./cell { Cell, Face }
+import ./cell { Face }
 import ./coin_picture { Look, Pose }
 import ./die_picture
 import ./hammer_picture
 import ./layout { Layout, Slot }
 import ./light { Lamp }
-import ./maps { Maps }
+import ./maps { Maps, Metal }
 import ./relief
 import ./section { Section }
 import ./streaks
@@ -20,7 +19,7 @@ import ./world { World }
 // The GPU's copies of the coin's cells, of the steel that began it, and of the dies as they are
 // now. The numbers say what they were copied from.
 pub type Scene {
-  cells: gpu.Buffer<Cell>,
+  metal: Metal,
   coin_revision: Int,
   steel: List<g.Texture>,
   trial_number: u16,
@@ -31,7 +30,7 @@ pub type Scene {
 
 pub fn Scene.new(shop: Workshop) -> Scene {
   Scene {
-    cells: gpu.Buffer.of(shop.trial.coin.cells),
+    metal: Metal.of(shop.trial.coin),
     coin_revision: shop.coin_revision,
     steel: shop.trial.steel.map(steel => relief.steel_texture(steel)),
     trial_number: shop.trial.number,
@@ -42,7 +41,7 @@ pub fn Scene.new(shop: Workshop) -> Scene {
 
 fn Scene.catch_up(edit self, shop: Workshop) {
   if replace(edit @coin_revision, shop.coin_revision) != shop.coin_revision {
-    @cells = gpu.Buffer.of(shop.trial.coin.cells)
+    @metal = Metal.of(shop.trial.coin)
   }
 
   if replace(edit @trial_number, shop.trial.number) != shop.trial.number {
@@ -59,7 +58,7 @@ fn Scene.catch_up(edit self, shop: Workshop) {
 pub fn Scene.draw(edit self, canvas: HTMLCanvasElement, layout: Layout, world: World) {
   @catch_up(world.shop)
   var frame = g.Frame.new(canvas)
-  maps = Maps.draw(edit frame, world.shop.trial, @cells, @steel)
+  maps = Maps.draw(edit frame, world.shop.trial, @metal, @steel)
   tray_picture.catch_up(edit @thumbnails, edit frame, world.shop.tray)
   lamp = lamp_over(layout, pixel_ratio: F32(frame.width) / layout.size.x)
 

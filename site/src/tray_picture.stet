@@ -5,7 +5,7 @@ import shading { Quad, transparent, vec2, vec3 }
 import ./coin_picture { Look, Pose }
 import ./layout { Slot }
 import ./light { Lamp }
-import ./maps { Maps }
+import ./maps { Maps, Metal }
 import ./relief
 import ./tray { Tray }
 import ./workshop { Trial }
@@ -24,7 +24,7 @@ pub fn catch_up(edit thumbnails: List<Thumbnail>, edit frame: g.Frame, tray: Tra
 
 fn portray(edit frame: g.Frame, trial: Trial) -> g.Texture {
   steel = trial.steel.map(plate => relief.steel_texture(plate))
-  maps = Maps.draw(edit frame, trial, gpu.Buffer.of(trial.coin.cells), steel)
+  maps = Maps.draw(edit frame, trial, Metal.of(trial.coin), steel)
   pose = Pose { center: vec2(0.5, 0.48) * pixels, radius: pixels * 0.48, yaw: -0.1 }
   lamp = Lamp { at: vec3(-700, -600, 560), reach: 1, pixel_ratio: 1 }
   look = Look { ..Look.of(trial), lens: :gaps }
