@@ -34,6 +34,7 @@ pub fn Advice.words(self, leeway: Leeway) -> Text {
   claim result.contains("thicker") == (is_stuck and leeway.can_be_thicker)
   claim result.contains("shallower") == (is_stuck and leeway.can_be_shallower)
   claim result.contains("harder") == (self == :weak and leeway.can_swing_harder)
+  claim not result.contains("trim") and not result.contains("Trim")
 
   match self {
     :weak if leeway.can_swing_harder => "{@remark} Swing harder."

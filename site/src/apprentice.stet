@@ -40,6 +40,8 @@ pub fn Apprentice.act(
   readout: Readout,
   advice: Advice,
 ) -> List<Order> {
+  claim not result.has(:trim)
+
   @pause -= 1
   if @pause > 0 { return [] }
   match @stage {

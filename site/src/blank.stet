@@ -23,7 +23,7 @@ pub fn Blank.thickness(self) -> Thickness { @tenths * millimeter / 10 }
 // The weight of some of this blank's metal, to the nearest hundredth of a gram.
 pub fn Blank.centigrams(self, metal: Int) -> Int {
   require metal >= 0
-  claim is_weight(result, metal, @alloy, 1)
+  claim is_weight(result, metal, @alloy, 1) and is_rounded_weight(result, metal, @alloy)
 
   cubic_millimeter = millimeter * grid.cells_per_millimeter * grid.cells_per_millimeter
   centigram = cubic_millimeter * 10_000
@@ -36,10 +36,16 @@ pub spec fn is_weight(centigrams: Int, metal: Int, alloy: Alloy, halves: Int) ->
   (centigrams * 1_000_000_000_000 - metal * 4 * alloy.density).abs() <= halves * 500_000_000_000
 }
 
+// The nearest weight, with a half rounded up. So the same metal always has the same figure.
+pub spec fn is_rounded_weight(centigrams: Int, metal: Int, alloy: Alloy) -> Bool {
+  -500_000_000_000 < centigrams * 1_000_000_000_000 - metal * 4 * alloy.density <= 500_000_000_000
+}
+
 // Lays a blank between two dies, given the depth of each over every cell. Blanks are cut and placed
 // by hand, so each `seed` gives another outline and another grain.
 pub fn Blank.place(self, obverse: [Depth], reverse: [Depth], seed: u16) -> Coin {
   require obverse.size == cell_count and reverse.size == cell_count
+  claim result.trimmed_metal == 0
   claim every spot in 0..cell_count {
     result.cells[spot].obverse == obverse[spot] and result.cells[spot].reverse == reverse[spot]
   }

@@ -1,6 +1,6 @@
 // The metal between the dies. Other modules can only change a Coin through these methods, so its
 // rules hold whatever they do.
-import ./cell { Cell, Face, Thickness, max_work, outflow }
+import ./cell { Cell, Face, Thickness, max_metal, max_work, outflow }
 import ./flow { has_flowed, is_no_softer }
 import ./grid { Axis, Run, Spot, cell_count }
 
@@ -55,11 +55,14 @@ spec fn is_just_enough(least: Thickness, cells: [Cell], metal: Int) -> Bool {
 // What the engravings can't hold has to lie between the fields, spread over the whole collar.
 fn opening_to_hold(metal: Int, cells: [Cell]) -> Thickness {
   require cells.size == cell_count
+  proved require is_inside_collar(cells) and metal == cells.sum(metal_in)
+  claim never panics
   claim is_just_enough(result, cells, metal)
 
   var area = 0, engraved = 0
   for spot, cell in cells {
-    invariant area >= 0
+    invariant area >= 0 and if spot > grid.spot_at(96, 96) { area > 0 }
+    invariant engraved >= 0 and 0 <= cells[..spot].sum(metal_in) <= area * max_metal
     invariant every opening: Thickness {
       space_between(cells[..spot], opening) == area * opening + engraved
     }
@@ -202,6 +205,34 @@ pub fn Coin.anneal(edit self, percent: u8) {
 
 // Cuts off the rim, which makes space for the dies to close further.
 pub fn Coin.trim(edit self) {
+  spec before = old @cells
+
+  claim never panics
+  claim @blank_metal == old @blank_metal and @opening == old @opening
+
+  // Only metal outside the design goes, and its hardness goes with it.
+  claim every spot, was in before {
+    if was.metal == 0
+        or grid.is_within(spot, grid.design_radius)
+        or max(was.obverse, was.reverse) >= cell.detail_depth {
+      @cells[spot] == was
+    } else {
+      @cells[spot] == Cell { ..was, metal: 0, work: 0 }
+    }
+  }
+
+  // The medal is none the worse for it.
+  claim metal_under_design(@cells) == metal_under_design(before)
+  claim every face: Face {
+    @tally(face) == (old self).tally(face) and every spot, was in before {
+      @cells[spot].is_unfilled(face, @opening) == was.is_unfilled(face, @opening)
+    }
+  }
+
+  claim if not (old self).has_spare_metal() { self == old self }
+  claim not @has_spare_metal()
+
+  if not @has_spare_metal() { return }
   for spot, edit cell in @cells {
     if is_spare(cell, spot) {
       @trimmed_metal += cell.metal
@@ -213,8 +244,10 @@ pub fn Coin.trim(edit self) {
 }
 
 // Whether it has been trimmed, and no blow has squeezed out a rim since.
-pub fn Coin.has_cut_edge(self) -> Bool {
-  @trimmed_metal > 0 and not any spot in 0..cell_count { is_spare(@cells[spot], spot) }
+pub fn Coin.has_cut_edge(self) -> Bool { @trimmed_metal > 0 and not @has_spare_metal() }
+
+fn Coin.has_spare_metal(self) -> Bool {
+  any spot in 0..cell_count { is_spare(@cells[spot], spot) }
 }
 
 // The design's edge runs through some cells of the rim, and a hand cut can make details of those.
@@ -278,6 +311,12 @@ pub spec fn is_percent_filled(percent: Int, coin: Coin, face: Face) -> Bool {
   details = coin.cells.count(cell => cell.is_detail(face))
   marked = coin.cells.count(cell => cell.is_unfilled(face, coin.opening))
   if details == 0 { percent == 100 } else { is_percentage(percent, details - marked, details) }
+}
+
+// Only one percentage is.
+pub proof fn is_tallied(percent: Int, coin: Coin, face: Face) {
+  require is_percent_filled(percent, coin, face)
+  claim percent == coin.tally(face).percent_filled()
 }
 
 pub spec fn is_percentage(percent: Int, part: Int, whole: Int) -> Bool {

@@ -1,5 +1,5 @@
 // The figures that the page shows about the coin.
-import ./blank { is_weight }
+import ./blank { is_rounded_weight, is_weight }
 import ./cell { Cell }
 import ./coin { Coin, is_percent_filled, is_percentage, metal_in_rim, metal_under_design }
 import ./hammer
@@ -81,7 +81,7 @@ fn weigh(trial: Trial) -> Weights {
 // Each is the weight of its own metal, and they add up. A coin with no rim is never shown one.
 spec fn are_weights_of(weights: Weights, trial: Trial) -> Bool {
   (cells, alloy) = (trial.coin.cells, trial.blank.alloy)
-  is_weight(weights.coin, metal_under_design(cells), alloy, 1)
+  is_rounded_weight(weights.coin, metal_under_design(cells), alloy)
     and is_weight(weights.rim, metal_in_rim(cells), alloy, 2)
     and is_weight(weights.trimmed, trial.coin.trimmed_metal, alloy, 2)
     and is_weight(weights.blank, trial.coin.blank_metal, alloy, 1)

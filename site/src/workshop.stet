@@ -4,7 +4,7 @@ import ./carving { Dab }
 import ./cell { Face }
 import ./coin { Coin }
 import ./die { Design, Die, Patterns, cell_depths }
-import ./ending { Ending, annealed, driven, heat_leaves_no_trace }
+import ./ending { Ending, annealed, driven, heat_leaves_no_trace, trimmed }
 import ./flow { has_flowed }
 import ./grid
 import ./hammer { Swing, blow_ticks }
@@ -121,7 +121,7 @@ pub fn steel_of(dies: [Die]) -> List<Plate> { dies.map(die => die.steel) }
 pub fn lay(blank: Blank, take steel: List<Plate>, number: u16) -> Trial {
   require steel.size == 2
   claim is_laid_on_its_steel(result)
-  claim result.blank == blank and result.blows == 0
+  claim result.blank == blank and result.blows == 0 and result.coin.trimmed_metal == 0
 
   Trial { number, blank, coin: unstruck(blank, steel[0], steel[1], number), steel }
 }
@@ -226,12 +226,19 @@ pub fn Workshop.anneal(edit self) {
   if @job == :idle { @begin(:anneal) }
 }
 
+// The same coin is on the bench, with as many blows and heats.
+pub spec fn Workshop.is_only_trimmed_since(self, before: Workshop) -> Bool {
+  @job == :idle and identical(@trial, Trial { ..before.trial, coin: trimmed(before.trial.coin) })
+}
+
 // A trim takes no time, so the bench is still idle afterward.
 pub fn Workshop.trim(edit self) {
   proved require @job == :idle
+  claim @is_only_trimmed_since(old self)
 
   @trial.coin.trim()
   @coin_revision += 1
+  @begin(:idle)
 }
 
 fn Workshop.begin(edit self, job: Job) { (@job, @tick) = (job, 0) }

@@ -4,6 +4,7 @@ import ./advice { Advice, Leeway, advise }
 import ./apprentice { Apprentice }
 import ./blank { Blank, Tenths, is_weight }
 import ./cell { Face }
+import ./coin { is_tallied }
 import ./die { Patterns }
 import ./ending { Ending }
 import ./engraver { Engraver }
@@ -64,11 +65,13 @@ pub type World {
   // The apprentice never works on the only copy of a visitor's dies.
   claim @apprentice is none or @own is not :on_bench
 
-spec fn is_carrying_out(shop: Workshop, request: Request) -> Bool {
+// A trim is done at once. An unstruck blank has no rim, and follows the dies if they've changed.
+spec fn is_carrying_out(shop: Workshop, before: Workshop, request: Request) -> Bool {
   match request {
     :strike(swing) => shop.job == :windup and shop.swing == swing
     :anneal => shop.job == :anneal
-    :trim => shop.job == :idle
+    :trim if before.are_dies_changed and before.trial.blows == 0 => shop.job == :idle
+    :trim => shop.is_only_trimmed_since(before)
   }
 }
 
@@ -78,13 +81,20 @@ spec fn World.queue(self) -> List<Request> { @replay + @waiting }
 // A row's jobs go first, and then the oldest order.
 spec fn World.has_begun_next_since(self, before: World) -> Bool {
   if before.replay.first() is some(next) {
-    is_carrying_out(@shop, next) and @replay == before.replay[1..] and @waiting == before.waiting
+    is_carrying_out(@shop, before.shop, next)
+      and @replay == before.replay[1..]
+      and @waiting == before.waiting
   } else {
     before.waiting.first() is some(next)
-      and is_carrying_out(@shop, next)
+      and is_carrying_out(@shop, before.shop, next)
       and @replay.is_empty()
       and @waiting == before.waiting[1..]
   }
+}
+
+// The coin has all the metal of its blank, and no trim is on its way.
+spec fn World.is_untrimmed(self) -> Bool {
+  @shop.trial.coin.trimmed_metal == 0 and not @replay.has(:trim) and not @waiting.has(:trim)
 }
 
 // Where the coin will be once a row's jobs are done.
@@ -220,7 +230,7 @@ pub fn World.obey(edit self, order: Order) {
   claim if is_request and old @waiting.size == 8 { identical(self, old self) }
   claim if is_request and old @waiting.size < 8 {
     if old @shop.job == :idle {
-      is_carrying_out(@shop, queue[0])
+      is_carrying_out(@shop, old @shop, queue[0])
         and @queue() == queue[1..]
         and @replay.size == max(old @replay.size - 1, 0)
     } else {
@@ -244,6 +254,7 @@ pub fn World.obey(edit self, order: Order) {
     @is_on_course_since(old self)
   }
 
+  claim if order is not :trim and old @is_untrimmed() { @is_untrimmed() }
   claim if order is :undo {
     @shop.is_cut_to((old @engraver).undone(old @shop.patterns())) and not @has_apprentice()
   }
@@ -417,6 +428,7 @@ fn World.carry_out(edit self, order: Order) {
 
   claim identical(@shop.sample, old @shop.sample)
   claim @sheet == old @sheet and @sheet_number == old @sheet_number
+  claim if order is not :trim and old @is_untrimmed() { @is_untrimmed() }
   claim if order is :strike | :anneal | :trim { identical(@shop, old @shop) }
   claim match order {
     :strike => @waiting == old @waiting + [Request.strike(old @settings.swing)]
@@ -468,10 +480,18 @@ fn World.lay_blank(edit self, blank: Blank, seed: u16? = none) {
 
 fn World.trim(edit self) {
   proved require @shop.job == :idle
+  spec was = old @readout
+
+  claim @readout.weights.coin == was.weights.coin and @readout.field == was.field
+  claim @readout.filled == was.filled
 
   @shop.trim()
   @readout = Readout.of(@shop.trial)
   @advice = advise(@readout, @settings.swing)
+  prove every face: Face { @readout.filled[Int(face)] == was.filled[Int(face)] } by {
+    is_tallied(was.filled[Int(face)], old @shop.trial.coin, face)
+    is_tallied(@readout.filled[Int(face)], @shop.trial.coin, face)
+  }
 }
 
 pub fn World.step(edit self) {
@@ -500,6 +520,9 @@ pub fn World.step(edit self) {
 
   claim @is_sheet_kept_since(old self)
   claim @is_on_course_since(old self)
+
+  // Nothing is trimmed unless the visitor asks, whatever the apprentice does.
+  claim if old @is_untrimmed() { @is_untrimmed() }
 
   @ticks += 1
   @dies_forward = saturate(@dies_forward + (if @settings.is_engraving { 0.04 } else { -0.04 }))
@@ -538,6 +561,7 @@ fn World.start_work(edit self) {
 
   claim identical(@shop.sample, old @shop.sample)
   claim @sheet == old @sheet and @sheet_number == old @sheet_number
+  claim if old @is_untrimmed() { @is_untrimmed() }
 
   if edit @apprentice is some(apprentice) {
     orders = apprentice.act(@settings, @readout, @advice)
