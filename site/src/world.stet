@@ -488,6 +488,8 @@ fn World.trim(edit self) {
   @shop.trim()
   @readout = Readout.of(@shop.trial)
   @advice = advise(@readout, @settings.swing)
+
+  // The old figure and the new are each the tally of their coin, and the tallies are the same.
   prove every face: Face { @readout.filled[Int(face)] == was.filled[Int(face)] } by {
     is_tallied(was.filled[Int(face)], old @shop.trial.coin, face)
     is_tallied(@readout.filled[Int(face)], @shop.trial.coin, face)
