@@ -1,7 +1,9 @@
 import json
-import test_tabs { BrowserTab, css, wait }
+import test_tabs { BrowserTab, becomes_true, css, wait }
+import ./die { Patterns }
 import ./helpers {
-  color_in, develop, drag, is_blue, is_silver, ledger, open_dark_workshop, open_workshop, press,
+  color_in, develop, drag, is_blue, is_silver, jobs_done, ledger, open_dark_workshop, open_workshop,
+  press, press_at_once,
 }
 
 with test_tabs
@@ -66,6 +68,58 @@ test "the apprentice never writes over the saved dies, and an Undo or a reload b
   expect tab.is_visible("Watch the apprentice")
 }
 
+fn saved_patterns(tab: BrowserTab) -> Patterns {
+  json.decode<SavedDies>(tab.stored(:local, "dies") else "").patterns()
+}
+
+fn set(tab: BrowserTab, field: Str, value: Str) {
+  tab.type(field, value)
+  wait(50ms)
+}
+
+// Letters the obverse MINE and cuts a line in it, and then stops the apprentice after two seconds.
+fn open_on_his_dies() -> BrowserTab {
+  tab = open_dark_workshop()
+  set(tab, "Obverse lettering", "MINE")
+  tab.click("Carve the obverse die")
+  tab.focus(css(".large-obverse"))
+  tab.key_down("space")
+  for _ in 0..5 { tab.press("left") }
+  tab.key_up("space")
+  press_at_once(tab, ["Done", "Watch the apprentice"])
+  wait(2s)
+  press_at_once(tab, ["Stop the apprentice"])
+  tab
+}
+
+test "a change to the apprentice's dies can be struck, and leaves the saved ones alone" {
+  set_time_limit(8m)
+  tab = open_on_his_dies()
+  set(tab, "Reverse depth", "120")
+  press(tab, "Strike a new blank")
+  expect jobs_done(tab) == "1 blow, 0 heats" and tab.value("Reverse depth") == "120"
+  reload(tab)
+  expect (tab.value("Obverse lettering"), tab.value("Reverse depth")) == ("MINE", "70")
+  expect saved_patterns(tab)[0].dabs.size == 17
+}
+
+test "on a phone, a swipe over the die of his fifth lesson leaves the saved ones alone" {
+  set_time_limit(16m)
+  tab = open_dark_workshop()
+  tab.resize(390, 844)
+  set(tab, "Obverse lettering", "MINE")
+  tab.click("Watch the apprentice")
+  tab.set_frame_rate(24)
+  expect becomes_true(2m, () => tab.is_visible("Done"))
+  wait(1s)
+  tab.finger_down(css(".large-reverse"), 150.0, 200.0)
+  tab.finger_move(css(".large-reverse"), 150.0, 50.0)
+  tab.finger_up()
+  wait(100ms)
+  reload(tab)
+  expect tab.value("Obverse lettering") == "MINE" and saved_patterns(tab)[1].dabs.is_empty()
+}
+
 test "a visitor who has changed no die finds the apprentice at his first coin again" {
   set_time_limit(8m)
   tab = open_dark_workshop()
@@ -90,8 +144,7 @@ test "an Undo is saved, and so is a stroke that hasn't ended" {
   tab.click("Carve the reverse die")
   drag(tab, ".large-reverse", (-30.0, 0.0), (30.3, 0.0))
   wait(1.1s)
-  saved = json.decode<SavedDies>(tab.stored(:local, "dies") else "")
-  expect saved.patterns()[1].dabs.size == 101
+  expect saved_patterns(tab)[1].dabs.size == 101
 }
 
 test "between tabs, the latest change wins" {
