@@ -89,6 +89,10 @@ pub fn strike_until_full(tab: BrowserTab) {
 
 pub fn jobs_done(tab: BrowserTab) -> Text { tab.texts(css(".ledger h2")).join("") }
 
+pub const unsaved_words = "These dies aren't saved, since that would replace your saved ones."
+
+pub fn is_notice_shown(tab: BrowserTab) -> Bool { tab.is_visible(unsaved_words) }
+
 pub fn faces(tab: BrowserTab) -> Text { tab.texts(css("figcaption")).join(", ") }
 
 pub const both_full = "Obverse 100% filled, Reverse 100% filled"
