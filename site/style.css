@@ -97,6 +97,26 @@ figcaption b { margin-left: 0.3em; font-weight: 400; color: var(--ink); }
   pointer-events: none;
 }
 
+/* It lies in the header's own space, so that no die moves under a tool when it appears. */
+.unsaved {
+  grid-area: header;
+  place-self: start;
+  display: flex;
+  align-items: center;
+  gap: 0.6rem;
+  margin-right: var(--tray-width);
+  padding: 0.15rem 0.3rem 0.15rem 0.7rem;
+  border-radius: var(--radius);
+  font-size: 0.85rem;
+  line-height: 1.2;
+  background: #8c2a1c;
+}
+
+.unsaved p { flex: 1; margin: 0; }
+.unsaved button { flex: none; }
+.notice + .unsaved { margin-top: 1.7rem; }
+.bench:has(.unsaved) > header { padding-top: 1.9rem; }
+
 .toasts { --toasts-inset: 1rem 1rem auto auto; }
 .blank { grid-area: blank; align-content: end; }
 .ledger { grid-area: ledger; display: grid; gap: 0.4rem; align-content: end; }
@@ -195,6 +215,7 @@ figcaption b { margin-left: 0.3em; font-weight: 400; color: var(--ink); }
       "footer      footer"
       "lenses      lenses"
       "aside-front aside-back"
+      "unsaved     unsaved"
       "blank       ledger"
       "apprentice  apprentice"
       "tray        tray"
@@ -215,6 +236,12 @@ figcaption b { margin-left: 0.3em; font-weight: 400; color: var(--ink); }
   .lenses, .tray { justify-self: center; }
   .tray { grid-area: tray; max-width: 100%; }
   .aside .slot { align-self: center; max-width: 13rem; }
+
+  /* The notice goes under the dies' fields, or in the title's place while they're being carved. */
+  .unsaved { justify-self: stretch; margin-right: 0; font-size: 0.78rem; }
+  .bench:has(.unsaved) > header { padding-top: 0; }
+  .bench:has(.unsaved):has(.engraving) h1 { opacity: 0; }
+  .bench:not(:has(.engraving)) .unsaved { grid-area: unsaved; margin: 0; }
 }
 
 @media (max-width: 34rem) {

@@ -50,6 +50,12 @@ view Page() {
     } else if studio.are_saved_dies_unreadable {
       <p class="notice" role="alert">"The saved dies couldn't be read."</p>
     }
+    if studio.are_dies_unsaved and not studio.has_apprentice {
+      <div class="unsaved">
+        <p role="alert">"These dies aren't saved, since that would replace your saved ones."</p>
+        <button class="small" on.click={studio.save_instead()}>"Save these instead"</button>
+      </div>
+    }
     <TrayList/>
     for face in Face.all {
       <Side face={face}/>

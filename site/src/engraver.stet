@@ -13,21 +13,30 @@ pub data Tip { face: Face, at: Vec2, pointer: Int = 0 }
 
 type Field = picture(Face) | depth(Face) | lettering(Face)
 
-// Each step of the history has both dies. `last_fields` are those that the newest step changed.
+// Both dies. `origin` is the tick at which the apprentice last changed them, or 0 if he never has.
+// The visitor's changes keep it, so it tells which pairs were made from which.
+pub data Pair { patterns: Patterns, origin: Int }
+
+// `origin` is that of the dies on the bench. `last_fields` are those that the newest step changed.
 pub type Engraver {
+  pub origin: Int = 0,
   pub readonly tip: Tip? = none,
   stroke: Stroke? = none,
   ticks_held: Int = 0,
-  pub readonly history: undo.History<Patterns> = undo.History.new(max_steps: 100),
+  pub readonly history: undo.History<Pair> = undo.History.new(max_steps: 100),
   last_fields: List<Field> = [],
 }
   claim @history.max_steps == 100
 
 // The dies that Undo would put in place of these.
-pub fn Engraver.undone(self, take patterns: Patterns) -> Patterns {
+pub fn Engraver.undone(self, take pair: Pair) -> Pair {
   var history = @history
-  history.undo(edit patterns)
-  patterns
+  history.undo(edit pair)
+  pair
+}
+
+pub fn Engraver.pair(self, shop: Workshop) -> Pair {
+  Pair { patterns: shop.patterns(), origin: @origin }
 }
 
 pub fn Engraver.new() -> Engraver { Engraver {} }
@@ -36,8 +45,8 @@ pub fn Engraver.is_cutting(self) -> Bool { @stroke is not none }
 pub fn Engraver.can_undo(self) -> Bool { @history.can_undo() }
 
 // Adds a step, which Undo will take back by restoring `before`.
-pub fn Engraver.record(edit self, take before: Patterns) {
-  claim every now: Patterns { identical(@undone(now), old before) }
+pub fn Engraver.record(edit self, take before: Pair) {
+  claim every now: Pair { identical(@undone(now), old before) }
 
   @history.record(before)
   @last_fields = []
@@ -48,7 +57,7 @@ pub fn Engraver.redesign(edit self, edit shop: Workshop, designs: [Design; 2]) {
   fields =
     Face.all.flat_map(face => changed_fields(face, shop.dies[Int(face)].design, designs[Int(face)]))
   if not fields.is_empty() and fields != @last_fields {
-    @record(shop.patterns())
+    @record(@pair(shop))
     @last_fields = fields
   }
 
@@ -75,7 +84,7 @@ fn Engraver.ignores(self, pointer: Int) -> Bool { @is_cutting() and @tip?.pointe
 
 pub fn Engraver.press(edit self, edit shop: Workshop, tool: Tool, tip: Tip) {
   if @ignores(tip.pointer) { return }
-  @record(shop.patterns())
+  @record(@pair(shop))
   stroke = Stroke(tool, tip.at)
   cut(edit shop, tip.face, [stroke.dab()])
   (@tip, @stroke, @ticks_held) = (tip, stroke, 0)
@@ -110,13 +119,16 @@ pub fn Engraver.step(edit self, edit shop: Workshop) {
 }
 
 pub fn Engraver.undo(edit self, edit shop: Workshop) {
-  claim shop.is_cut_to((old self).undone(old shop.patterns()))
+  spec undone = (old self).undone(old @pair(shop))
+
+  claim shop.is_cut_to(undone.patterns) and @origin == undone.origin
   claim if shop.die_revisions == old shop.die_revisions { identical(shop.dies, old shop.dies) }
 
   (@stroke, @last_fields) = (none, [])
-  var patterns = shop.patterns()
-  @history.undo(edit patterns)
-  shop.restore(patterns)
+  var pair = @pair(shop)
+  @history.undo(edit pair)
+  shop.restore(pair.patterns)
+  @origin = pair.origin
 }
 
 // Removes every cut that was made by hand. That can be undone too.
@@ -124,6 +136,6 @@ pub fn Engraver.clear(edit self, edit shop: Workshop) {
   claim if shop.die_revisions == old shop.die_revisions { identical(shop.dies, old shop.dies) }
 
   if shop.dies.all(die => die.dabs.is_empty()) { return }
-  @record(shop.patterns())
+  @record(@pair(shop))
   for face in Face.all { shop.replace_dabs(face, []) }
 }

@@ -93,6 +93,17 @@ pub const unsaved_words = "These dies aren't saved, since that would replace you
 
 pub fn is_notice_shown(tab: BrowserTab) -> Bool { tab.is_visible(unsaved_words) }
 
+// Its own controls don't count, and it mustn't spill out of the window either.
+pub fn expect_no_control_under(tab: BrowserTab, selector: Str) {
+  expect not tab.overflows_horizontally(css("html"))
+    and not tab.overflows_horizontally(css(selector))
+  for box in tab.bounding_boxes(css(selector)) {
+    for control in tab.bounding_boxes(css(":is(button, input, select, .slot):not({selector} *)")) {
+      expect not box.overlaps(control)
+    }
+  }
+}
+
 pub fn faces(tab: BrowserTab) -> Text { tab.texts(css("figcaption")).join(", ") }
 
 pub const both_full = "Obverse 100% filled, Reverse 100% filled"

@@ -3,12 +3,15 @@
 import browser
 import gpu
 import graphics
+import page { Storage }
 import storage
 import worker
 import widgets/toasts
 import ./blank { Tenths }
 import ./cell { Face }
 import ./die { Pattern }
+import ./engraver { Pair }
+import ./keeper { Keeper }
 import ./layout
 import ./lessons { lessons }
 import ./order { Order, Request }
@@ -34,6 +37,7 @@ type Input =
   | stop_trials
   | row(sheet_number: Int, row: Row)
   | strike_row(Tenths)
+  | save_instead
 
 // Saving takes a moment, so a stroke that's under way is only saved this often.
 const stroke_saving_ms = 1000.0
@@ -43,7 +47,9 @@ const first_dies = SavedDies.of([
   Pattern { design: lessons[0].settings.designs[1] },
 ])
 
-live saved_dies = storage.slot("dies", first_dies, shows_notice: false)
+const dies_key = "dies"
+
+live saved_dies = storage.slot(dies_key, first_dies, shows_notice: false)
 pub live has_saving_failed = @saved_dies.has_failed
 pub live are_saved_dies_unreadable = @saved_dies.is_unreadable
 
@@ -52,6 +58,7 @@ pub var settings = opening_settings(@saved_dies.value.patterns())
 pub var has_apprentice = @saved_dies.found is none
 pub var readout = Readout {}
 pub var are_dies_changed = false
+pub var are_dies_unsaved = false
 pub var can_undo = false
 pub var orders_waiting = 0
 pub var words = ""
@@ -86,6 +93,7 @@ pub fn order(order: Order) {
 
 pub fn find_blank() { @inputs.push(:find_blank) }
 pub fn stop_trials() { @inputs.push(:stop_trials) }
+pub fn save_instead() { @inputs.push(:save_instead) }
 
 pub fn strike_row(tenths: Tenths) {
   sound.wake()
@@ -130,6 +138,7 @@ pub fn play(canvas: HTMLCanvasElement) {
   var last_frame = await Window.next_frame(), unspent = tick_ms / 2.0
   await sleep(1ms)
   var world = @saved_dies.found.map(dies => World.resumed(dies.patterns())) else World.under_way()
+  var keeper = Keeper {}
   var scene: Scene? = none, saved_revision = world.own_revision, saved_at = last_frame
   loop {
     now = await Window.next_frame()
@@ -137,7 +146,7 @@ pub fn play(canvas: HTMLCanvasElement) {
     // A slow machine plays in slow motion, since catching up would only make it slower.
     unspent = min(unspent + now - last_frame, 2.5 * tick_ms)
     last_frame = now
-    pass_input(edit world)
+    pass_input(edit world, edit keeper)
     while unspent >= tick_ms {
       world.step()
       if world.shop.is_landing() { sound.clang(world.readout.hardness) }
@@ -145,8 +154,8 @@ pub fn play(canvas: HTMLCanvasElement) {
     }
 
     if not world.engraver.is_cutting() or now - saved_at >= stroke_saving_ms {
-      if world.own_revision != saved_revision and world.own_dies() is some(patterns) {
-        @saved_dies.set(SavedDies.of(patterns))
+      if world.own_revision != saved_revision and world.own_dies() is some(dies) {
+        save_if_allowed(edit keeper, dies)
       }
 
       (saved_revision, saved_at) = (world.own_revision, now)
@@ -164,7 +173,25 @@ pub fn play(canvas: HTMLCanvasElement) {
   }
 }
 
-fn pass_input(edit world: World) {
+// After a save has failed, the slot has the dies that the browser doesn't, so this asks the
+// browser.
+fn stored_text() -> Text? { Storage.get(:local, dies_key) }
+
+fn save_if_allowed(edit keeper: Keeper, dies: Pair) {
+  if keeper.allows(dies, stored_text()) {
+    save(edit keeper, dies)
+  } else {
+    @are_dies_unsaved = true
+  }
+}
+
+fn save(edit keeper: Keeper, dies: Pair) {
+  @saved_dies.set(SavedDies.of(dies.patterns))
+  keeper = Keeper { origin: dies.origin }
+  @are_dies_unsaved = false
+}
+
+fn pass_input(edit world: World, edit keeper: Keeper) {
   given = replace(edit @inputs, [])
   for k, input in given {
     match input {
@@ -175,6 +202,7 @@ fn pass_input(edit world: World) {
       :stop_trials => world.stop_trials()
       :row(number, row) => world.add_row(number, row)
       :strike_row(tenths) => world.strike_row(tenths)
+      :save_instead => save(edit keeper, world.adopt_dies())
       :choice(choice) => {
         // Recutting a die is slow, so a value is skipped if the next input replaces it.
         chosen = world.settings.after(choice)

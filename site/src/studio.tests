@@ -1,9 +1,9 @@
 import json
-import test_tabs { BrowserTab, becomes_true, css, wait }
+import test_tabs { BoundingBox, BrowserTab, role, becomes_true, css, wait }
 import ./die { Patterns }
 import ./helpers {
   color_in, develop, drag, is_blue, is_silver, jobs_done, ledger, open_dark_workshop, open_workshop,
-  press, press_at_once,
+  press, press_at_once, expect_no_control_under, is_notice_shown, unsaved_words,
 }
 
 with test_tabs
@@ -72,6 +72,11 @@ fn saved_patterns(tab: BrowserTab) -> Patterns {
   json.decode<SavedDies>(tab.stored(:local, "dies") else "").patterns()
 }
 
+// The obverse's lettering, and both depths.
+fn shown_dies(tab: BrowserTab) -> List<Text> {
+  ["Obverse lettering", "Obverse depth", "Reverse depth"].map(field => tab.value(field))
+}
+
 fn set(tab: BrowserTab, field: Str, value: Str) {
   tab.type(field, value)
   wait(50ms)
@@ -95,12 +100,122 @@ fn open_on_his_dies() -> BrowserTab {
 test "a change to the apprentice's dies can be struck, and leaves the saved ones alone" {
   set_time_limit(8m)
   tab = open_on_his_dies()
+  expect not is_notice_shown(tab)
   set(tab, "Reverse depth", "120")
+  expect tab.texts(role(:alert)).has(unsaved_words)
   press(tab, "Strike a new blank")
   expect jobs_done(tab) == "1 blow, 0 heats" and tab.value("Reverse depth") == "120"
   reload(tab)
-  expect (tab.value("Obverse lettering"), tab.value("Reverse depth")) == ("MINE", "70")
-  expect saved_patterns(tab)[0].dabs.size == 17
+  expect shown_dies(tab) == ["MINE", "100", "70"]
+  expect saved_patterns(tab)[0].dabs.size == 17 and not is_notice_shown(tab)
+}
+
+test "the notice stays until Undo brings back the saved pair, whose changes are saved again" {
+  set_time_limit(8m)
+  tab = open_on_his_dies()
+  set(tab, "Reverse depth", "120")
+  press_at_once(tab, ["Undo"])
+  expect shown_dies(tab) == ["LIBERTY AND PLENTY", "100", "70"] and is_notice_shown(tab)
+  press_at_once(tab, ["Undo"])
+  expect shown_dies(tab) == ["MINE", "100", "70"] and not is_notice_shown(tab)
+  set(tab, "Obverse depth", "140")
+  reload(tab)
+  expect shown_dies(tab) == ["MINE", "140", "70"] and saved_patterns(tab)[0].dabs.size == 17
+}
+
+test "Save these instead makes them the saved pair, and leaves the coin, the orders and Undo alone" {
+  set_time_limit(8m)
+  tab = open_on_his_dies()
+  set(tab, "Reverse depth", "120")
+  wait(2s)  // His last blow ends.
+  press_at_once(tab, ["Strike a new blank", "Heat", "Heat"])
+  figures = ledger(tab)
+  press_at_once(tab, ["Save these instead"])
+  expect not is_notice_shown(tab) and saved_patterns(tab)[1].design.relief == 120
+  expect ledger(tab) == figures and tab.texts(css(".waiting")) == ["2 orders waiting"]
+
+  set(tab, "Obverse depth", "60")
+  if each(false, true) {
+    reload(tab)
+    expect shown_dies(tab) == ["LIBERTY AND PLENTY", "60", "120"]
+    expect saved_patterns(tab)[0].dabs.is_empty()
+  } else {
+    press_at_once(tab, ["Undo", "Undo"])
+    expect shown_dies(tab) == ["LIBERTY AND PLENTY", "100", "70"] and not is_notice_shown(tab)
+    expect saved_patterns(tab)[1].design.relief == 70
+  }
+}
+
+test "with no readable pair saved, a change to the apprentice's dies is saved with no notice" {
+  set_time_limit(8m)
+  tab = open_dark_workshop()
+  set(tab, "Obverse depth", "140")
+  press_at_once(tab, ["Watch the apprentice"])
+  tab.store(:local, "dies", each(none, some("nonsense")))
+  wait(1s)
+  set(tab, "Reverse depth", "120")
+  expect not is_notice_shown(tab)
+    and saved_patterns(tab).map(die => die.design.relief) == [100, 120]
+}
+
+test "his dies don't become the saved pair by being changed to look like it" {
+  set_time_limit(8m)
+  tab = open_dark_workshop()
+  set(tab, "Obverse depth", "140")
+  press_at_once(tab, ["Watch the apprentice"])
+  for (field, depth) in [("Obverse", "130"), ("Obverse", "140"), ("Reverse", "120")] {
+    set(tab, "{field} depth", depth)
+    expect is_notice_shown(tab)
+  }
+
+  for is_mine in [false, false, true] {
+    press_at_once(tab, ["Undo"])
+    expect is_notice_shown(tab) != is_mine
+    expect saved_patterns(tab).map(die => die.design.relief) == [140, 70]
+  }
+}
+
+test "if storage is too full for Save these instead, the page says so and the next change is saved" {
+  set_time_limit(8m)
+  tab = open_on_his_dies()
+  set(tab, "Reverse depth", "120")
+  tab.set_storage_full(true)
+  press_at_once(tab, ["Save these instead"])
+  expect tab.texts(css(".notice")) == ["The dies couldn't be saved in this browser."]
+  expect not is_notice_shown(tab) and saved_patterns(tab)[0].design.legend == "MINE"
+
+  tab.set_storage_full(false)
+  set(tab, "Reverse depth", "130")
+  expect tab.count(css(".notice")) == 0 and saved_patterns(tab)[1].design.relief == 130
+}
+
+test "the notice covers no control and moves no die, with the sheet open or on a phone" {
+  set_time_limit(16m)
+  tab = open_on_his_dies()
+  press_at_once(tab, ["Find a blank"])
+  sizes = [(1400, 860), (961, 700), (700, 900), (390, 844), (320, 568)]
+  var places = List<BoundingBox>()
+  for is_shown in [false, true] {
+    if is_shown { set(tab, "Reverse depth", "120") }
+    var k = 0
+    for button in ["Carve the obverse die", "Done"] {
+      press_at_once(tab, [button])
+      for (width, height) in sizes {
+        tab.resize(width, height)
+        top = tab.bounding_box(css(".bench")).y
+        die = tab.bounding_box(css(".large-reverse"))
+        place = BoundingBox { ..die, y: (die.y - top).round() }
+        if not is_shown {
+          places.push(place)
+          continue
+        }
+
+        expect place == places[k]
+        k += 1
+        expect_no_control_under(tab, ".unsaved")
+      }
+    }
+  }
 }
 
 test "on a phone, a swipe over the die of his fifth lesson leaves the saved ones alone" {
@@ -116,6 +231,7 @@ test "on a phone, a swipe over the die of his fifth lesson leaves the saved ones
   tab.finger_move(css(".large-reverse"), 150.0, 50.0)
   tab.finger_up()
   wait(100ms)
+  expect is_notice_shown(tab)
   reload(tab)
   expect tab.value("Obverse lettering") == "MINE" and saved_patterns(tab)[1].dabs.is_empty()
 }
@@ -129,6 +245,9 @@ test "a visitor who has changed no die finds the apprentice at his first coin ag
   reload(tab)
   expect tab.texts(css(".ledger h2")) == ["3 blows, 0 heats"]
   expect tab.is_visible("Stop the apprentice") and tab.stored(:local, "dies") is none
+
+  set(tab, "Reverse depth", "120")
+  expect not is_notice_shown(tab) and saved_patterns(tab)[1].design.relief == 120
 }
 
 test "an Undo is saved, and so is a stroke that hasn't ended" {

@@ -85,7 +85,8 @@ test "whatever a visitor and the apprentice do, each Undo brings back just the d
     }
 
     if world.shop.dies != before { model.made = world.shop.dies }
-    expect world.own_dies() == model.made.map(dies => [dies[0].pattern(), dies[1].pattern()])
+    expect world.own_dies()?.patterns
+      == model.made.map(dies => [dies[0].pattern(), dies[1].pattern()])
     expect world.engraver.can_undo() == not model.steps.is_empty()
     expect world.settings.designs[..] == world.shop.dies.map(die => die.design)
   }

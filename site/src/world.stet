@@ -7,7 +7,7 @@ import ./cell { Face }
 import ./coin { is_tallied }
 import ./die { Patterns }
 import ./ending { Ending }
-import ./engraver { Engraver }
+import ./engraver { Engraver, Pair }
 import ./grid { Spot }
 import ./lessons { lessons }
 import ./order { Order, Request }
@@ -24,7 +24,7 @@ pub const max_waiting = 8
 
 // Where the dies are that the visitor last made. They're set aside when the apprentice is called,
 // and stay so until the visitor changes a die or undoes a change.
-type OwnDies = unmade | on_bench | set_aside(Patterns)
+type OwnDies = unmade | on_bench | set_aside(Pair)
 
 // `slice` is how far down the coin its section is taken. `dies_forward` goes from 0.0 to 1.0 as the
 // dies change places with the coin. `waiting` is what was asked for while the hammer or the fire
@@ -90,6 +90,12 @@ spec fn World.has_begun_next_since(self, before: World) -> Bool {
       and @replay.is_empty()
       and @waiting == before.waiting[1..]
   }
+}
+
+// The dies are those of Undo's newest step, and have the origin that they had then.
+spec fn World.is_undone_since(self, before: World) -> Bool {
+  undone = before.engraver.undone(before.pair())
+  @shop.is_cut_to(undone.patterns) and @engraver.origin == undone.origin
 }
 
 // The coin has all the metal of its blank, and no trim is on its way.
@@ -256,7 +262,9 @@ pub fn World.obey(edit self, order: Order) {
 
   claim if order is not :trim and old @is_untrimmed() { @is_untrimmed() }
   claim if order is :undo {
-    @shop.is_cut_to((old @engraver).undone(old @shop.patterns())) and not @has_apprentice()
+    @is_undone_since(old self) and not @has_apprentice()
+  } else {
+    @engraver.origin == old @engraver.origin
   }
 
   // No change to a die goes unnoticed, and the changed dies are the visitor's own.
@@ -267,9 +275,13 @@ pub fn World.obey(edit self, order: Order) {
   if @refuses(order) { return }
   if order.is_work(@settings) { @apprentice = none }
   (blank_number, die_revisions) = (@shop.trial.number, @shop.die_revisions)
+  origin = @engraver.origin
   @carry_out(order)
-  if @shop.die_revisions != die_revisions { @own_the_dies() }
-  if @shop.trial.number != blank_number or @shop.die_revisions != die_revisions { @cancel_jobs() }
+
+  // An Undo may bring back other dies that look the same.
+  has_other_dies = @shop.die_revisions != die_revisions or @engraver.origin != origin
+  if has_other_dies { @own_the_dies() }
+  if has_other_dies or @shop.trial.number != blank_number { @cancel_jobs() }
   if not @is_sheet_current() { @stop_trials() }
   prove @is_sheet_kept_since(old self)
 
@@ -286,11 +298,22 @@ fn World.own_the_dies(edit self) {
   @own_revision += 1
 }
 
-pub fn World.own_dies(self) -> Patterns? {
+// Makes the dies on the bench the visitor's own, just as they are, and returns them.
+pub fn World.adopt_dies(edit self) -> Pair {
+  claim identical(self, World { ..old self, apprentice: none, own: :on_bench })
+  claim identical(result, @pair())
+
+  (@apprentice, @own) = (none, :on_bench)
+  @pair()
+}
+
+fn World.pair(self) -> Pair { @engraver.pair(@shop) }
+
+pub fn World.own_dies(self) -> Pair? {
   match @own {
     :unmade => none
-    :on_bench => @shop.patterns()
-    :set_aside(patterns) => patterns
+    :on_bench => @pair()
+    :set_aside(pair) => pair
   }
 }
 
@@ -300,7 +323,7 @@ pub fn World.call_apprentice(edit self, is_wanted: Bool) {
   claim identical(@shop, old @shop) and @sheet == old @sheet
   claim identical(@own_dies(), old @own_dies()) and @own_revision == old @own_revision
   claim if is_wanted and old @own_dies() is some(own) {
-    every now: Patterns { identical(@engraver.undone(now), own) }
+    every now: Pair { identical(@engraver.undone(now), own) }
   }
 
   claim if is_wanted {
@@ -313,8 +336,8 @@ pub fn World.call_apprentice(edit self, is_wanted: Bool) {
   if not is_wanted { return }
   @cancel_jobs()
   @engraver.lift()
-  @engraver.record(@own_dies() else @shop.patterns())
-  if @own == :on_bench { @own = :set_aside(@shop.patterns()) }
+  @engraver.record(@own_dies() else @pair())
+  if @own == :on_bench { @own = :set_aside(@pair()) }
   @apprentice = Apprentice()
 }
 
@@ -418,7 +441,9 @@ fn World.carry_out(edit self, order: Order) {
     == (order is :new_blank or @settings.blank != old @settings.blank)
   claim if @shop.die_revisions == old @shop.die_revisions { identical(@shop.dies, old @shop.dies) }
   claim if order is :undo {
-    @shop.is_cut_to((old @engraver).undone(old @shop.patterns()))
+    @is_undone_since(old self)
+  } else {
+    @engraver.origin == old @engraver.origin
   }
 
   claim if @shop.die_revisions == old @shop.die_revisions
@@ -507,6 +532,13 @@ pub fn World.step(edit self) {
     identical(@own_dies(), old @own_dies()) and @own_revision == old @own_revision
   }
 
+  // Dies that the apprentice has changed never pass for those that were there before.
+  claim if @own_revision == old @own_revision and not identical(@shop.dies, old @shop.dies) {
+    @engraver.origin == @ticks and @ticks > old @ticks
+  }
+
+  claim if not old @has_apprentice() { @engraver.origin == old @engraver.origin }
+
   // An order only leaves the queue to be carried out, which it is once the bench is free.
   claim if old @shop.job != :idle {
     @waiting == old @waiting and @replay == old @replay and @shop.swing == old @shop.swing
@@ -549,7 +581,10 @@ pub fn World.step(edit self) {
 
 fn World.start_work(edit self) {
   proved require @shop.job == :idle
-  claim identical(@engraver, old @engraver)
+  claim identical(@engraver.history, old @engraver.history)
+  claim @engraver.is_cutting() == old @engraver.is_cutting()
+  claim if not identical(@shop.dies, old @shop.dies) { @engraver.origin == @ticks }
+  claim if not @has_apprentice() { @engraver.origin == old @engraver.origin }
   claim @has_apprentice() == old @has_apprentice()
   claim if not @has_apprentice() { identical(@shop.dies, old @shop.dies) }
   claim if not @has_apprentice() { @is_sheet_current() == old @is_sheet_current() }
@@ -570,8 +605,10 @@ fn World.start_work(edit self) {
 
     // He has a hand of his own, so that his changes don't crowd the visitor's out of Undo.
     visitors_hand = replace(edit @engraver, Engraver())
+    die_revisions = @shop.die_revisions
     for order in orders { @carry_out(order) }
     @engraver = visitors_hand
+    if @shop.die_revisions != die_revisions { @engraver.origin = @ticks }
   }
 
   edit queue = if @replay.is_empty() { @waiting } else { @replay }

@@ -219,7 +219,7 @@ test "one Undo or a reload brings back a visitor's dies, even after the apprenti
   revision = world.own_revision
   for number in 0..lessons.size { watch_lesson(edit world, number) }
   expect world.own_revision == revision
-  expect world.own_dies().map(patterns => World.resumed(patterns).shop.dies) == dies
+  expect world.own_dies().map(own => World.resumed(own.patterns).shop.dies) == dies
   world.obey(:undo)
   expect world.shop.dies == dies and not world.has_apprentice()
 }
