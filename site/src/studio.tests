@@ -1,5 +1,5 @@
 import json
-import test_tabs { BoundingBox, BrowserTab, role, becomes_true, css, wait }
+import test_tabs { BoundingBox, BrowserTab, open_tab, role, becomes_true, css, wait }
 import ./die { Patterns }
 import ./helpers {
   color_in, develop, drag, is_blue, is_silver, jobs_done, ledger, open_dark_workshop, open_workshop,
@@ -266,23 +266,34 @@ test "an Undo is saved, and so is a stroke that hasn't ended" {
   expect saved_patterns(tab)[1].dabs.size == 101
 }
 
-test "between tabs, the latest change wins" {
-  set_time_limit(8m)
-  (first, second) = (open_dark_workshop(), open_dark_workshop())
-  first.type("Reverse depth", "50")
-  wait(50ms)
-  second.type("Obverse depth", "150")
-  wait(50ms)
-  first.click("Gold")
-  first.click("Watch the apprentice")
-  wait(500ms)
-  reload(first)
-  expect (first.value("Obverse depth"), first.value("Reverse depth")) == ("150", "70")
+// What a new tab opens on.
+fn opening_dies() -> List<Text> {
+  tab = open_tab("/")
+  wait(100ms)
+  dies = shown_dies(tab)
+  tab.close()
+  dies
+}
 
-  first.type("Obverse depth", "60")
-  wait(50ms)
-  reload(second)
-  expect second.value("Obverse depth") == "60"
+test "a tab that another has overtaken doesn't save its dies, until the visitor says so" {
+  set_time_limit(16m)
+  (first, second) = (open_dark_workshop(), open_dark_workshop())
+  set(first, "Obverse lettering", "MINE")
+  set(second, "Reverse depth", "120")
+  press_at_once(second, ["Undo"])
+  expect opening_dies() == ["MINE", "100", "70"] and is_notice_shown(second)
+
+  set(first, "Obverse depth", "140")
+  expect not is_notice_shown(first) and saved_patterns(first)[0].design.relief == 140
+  set(second, "Reverse depth", "120")
+  press_at_once(second, ["Save these instead"])
+  expect opening_dies() == ["LIBERTY AND PLENTY", "100", "120"] and not is_notice_shown(second)
+
+  expect not is_notice_shown(first)
+  set(first, "Obverse depth", "150")
+  expect is_notice_shown(first)
+  reload(first)
+  expect shown_dies(first) == ["LIBERTY AND PLENTY", "100", "120"]
 }
 
 test "a browser that won't keep the dies is told of, and the bench goes on working" {
