@@ -60,53 +60,61 @@ fn Model.save(edit self, saved: Dies) -> Dies {
   if @has_notice { saved } else { @bench.dies }
 }
 
+// The visitor does one thing in a tab. Returns the pair that should be saved afterward.
+fn act(tab: BrowserTab, edit model: Model, edit dice: random.Rng, turn: Int, saved: Dies) -> Dies {
+  before = model.bench.dies
+  match dice.below(10) {
+    0..=2 => {
+      (field, value) = if dice.below(2) == 0 {
+        ("Obverse lettering", "{turn}")
+      } else {
+        ("Reverse depth", if before.1 == "120" { "130" } else { "120" })
+      }
+
+      tab.type(field, value)
+      wait(50ms)
+      model.change(field, shown_dies(tab))
+    }
+    3 | 4 => {
+      press_at_once(tab, ["Watch the apprentice"])
+      expect not is_notice_shown(tab)
+      press_at_once(tab, ["Stop the apprentice"])
+      model.watch(shown_dies(tab))
+      return saved
+    }
+    5 | 6 if model.has_notice => {
+      press_at_once(tab, ["Save these instead"])
+      model.bench.source = saved
+    }
+    else => {
+      if model.steps.is_empty() { return saved }
+      press_at_once(tab, ["Undo"])
+      model.undo(saved)
+      if model.bench.dies == before { return saved }
+    }
+  }
+
+  model.save(saved)
+}
+
 test "only dies that came from the saved pair replace it unasked, and the page tells of any others" {
   set_time_limit(16m)
-  tab = open_blank_tab()
+  (seed, tab_count) = each((1, 1), (2, 1), (3, 2), (4, 2))
+  tabs = List.filled_by(tab_count, _ => open_blank_tab())
   mine = Pattern { design: Design { motif: :star, legend: "MINE" } }
-  tab.store(:local, "dies", json.encode(SavedDies.of([mine, mine])))
-  tab.visit("/")
+  tabs[0].store(:local, "dies", json.encode(SavedDies.of([mine, mine])))
+  for tab in tabs { tab.visit("/") }
   wait(100ms)
 
-  var saved = stored_dies(tab), dice = random.new(each(1, 2))
+  var saved = stored_dies(tabs[0]), dice = random.new(seed)
   opened = Traced { dies: saved, source: saved }
-  var model = Model { bench: opened, own: opened }
+  var models = List.filled(tab_count, Model { bench: opened, own: opened })
   for turn in 0..40 {
-    before = model.bench.dies
-    match dice.below(10) {
-      0..=2 => {
-        (field, value) = if dice.below(2) == 0 {
-          ("Obverse lettering", "{turn}")
-        } else {
-          ("Reverse depth", if before.1 == "120" { "130" } else { "120" })
-        }
-
-        tab.type(field, value)
-        wait(50ms)
-        model.change(field, shown_dies(tab))
-      }
-      3 | 4 => {
-        press_at_once(tab, ["Watch the apprentice"])
-        expect not is_notice_shown(tab)
-        press_at_once(tab, ["Stop the apprentice"])
-        model.watch(shown_dies(tab))
-        expect stored_dies(tab) == saved and is_notice_shown(tab) == model.has_notice
-        continue
-      }
-      5 | 6 if model.has_notice => {
-        press_at_once(tab, ["Save these instead"])
-        model.bench.source = saved
-      }
-      else => {
-        if model.steps.is_empty() { continue }
-        press_at_once(tab, ["Undo"])
-        model.undo(saved)
-        if model.bench.dies == before { continue }
-      }
+    chosen = if tab_count == 1 { 0 } else { dice.below(tab_count) }
+    saved = act(tabs[chosen], edit models[chosen], edit dice, turn, copy saved)
+    for k, tab in tabs {
+      expect shown_dies(tab) == models[k].bench.dies
+      expect stored_dies(tab) == saved and is_notice_shown(tab) == models[k].has_notice
     }
-
-    saved = model.save(saved)
-    expect shown_dies(tab) == model.bench.dies
-    expect stored_dies(tab) == saved and is_notice_shown(tab) == model.has_notice
   }
 }
