@@ -3,15 +3,32 @@ import json
 import ./engraver { Pair }
 import ./saved { SavedDies }
 
-// `origin` is that of the dies that this tab opened on, or last saved.
-pub data Keeper { origin: Int = 0 }
+// The saved pair as one tab knows it. `text` is what the browser had when the tab opened or last
+// saved, and `origin` is that of the dies on its bench then.
+pub data Keeper { text: Text?, origin: Int = 0 }
 
-// `stored` is the text that the browser has now. Dies came from the saved pair, through changes and
-// Undos, unless the apprentice has had a hand in them since.
+// Whether these dies came from the saved pair, through changes and Undos, or there's none to lose.
+// `stored` is the text that the browser has now.
 pub fn Keeper.allows(self, dies: Pair, stored: Str?) -> Bool {
-  claim if read(stored) is none { result } else { result == (dies.origin <= @origin) }
+  spec is_any_saved = read(stored) is not none
 
-  dies.origin <= @origin or read(stored) is none
+  // Neither the apprentice's work nor an overtaken tab's ever costs the visitor a saved pair.
+  claim if is_any_saved and (dies.origin > @origin or stored != @text) { not result }
+  claim if not is_any_saved or (dies.origin <= @origin and stored == @text) { result }
+
+  (stored == @text and dies.origin <= @origin) or read(stored) is none
+}
+
+// A tab that has been overtaken catches up if Undo brings back the very dies that are saved.
+pub fn Keeper.follow_undo(edit self, dies: Pair, stored: Str?) {
+  claim identical(self, old self) or read(stored) == SavedDies.of(dies.patterns)
+  claim if old @text != stored and read(stored) == SavedDies.of(dies.patterns) {
+    @allows(dies, stored)
+  }
+
+  if stored != @text and read(stored) == SavedDies.of(dies.patterns) {
+    (@text, @origin) = (stored, dies.origin)
+  }
 }
 
 fn read(stored: Str?) -> SavedDies? { json.try_decode<SavedDies>(try stored) }

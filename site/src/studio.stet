@@ -137,8 +137,11 @@ pub fn play(canvas: HTMLCanvasElement) {
   // Cutting the first dies takes a moment, so the page is shown before that begins.
   var last_frame = await Window.next_frame(), unspent = tick_ms / 2.0
   await sleep(1ms)
+
+  // Another tab may have saved since this one was opened, and the two have to agree.
+  @saved_dies.read_again()
+  var keeper = Keeper { text: stored_text() }
   var world = @saved_dies.found.map(dies => World.resumed(dies.patterns())) else World.under_way()
-  var keeper = Keeper {}
   var scene: Scene? = none, saved_revision = world.own_revision, saved_at = last_frame
   loop {
     now = await Window.next_frame()
@@ -187,7 +190,7 @@ fn save_if_allowed(edit keeper: Keeper, dies: Pair) {
 
 fn save(edit keeper: Keeper, dies: Pair) {
   @saved_dies.set(SavedDies.of(dies.patterns))
-  keeper = Keeper { origin: dies.origin }
+  keeper = Keeper { text: stored_text(), origin: dies.origin }
   @are_dies_unsaved = false
 }
 
@@ -196,6 +199,10 @@ fn pass_input(edit world: World, edit keeper: Keeper) {
   for k, input in given {
     match input {
       :order(next) if world.refuses(next) => say_refused()
+      :order(:undo) => {
+        world.obey(:undo)
+        if world.own_dies() is some(dies) { keeper.follow_undo(dies, stored_text()) }
+      }
       :order(next) => world.obey(next)
       :apprentice(is_wanted) => world.call_apprentice(is_wanted)
       :find_blank => world.find_blank()

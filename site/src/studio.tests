@@ -296,6 +296,39 @@ test "a tab that another has overtaken doesn't save its dies, until the visitor 
   expect shown_dies(first) == ["LIBERTY AND PLENTY", "100", "120"]
 }
 
+test "an overtaken tab saves again once Undo brings back the very dies that are saved" {
+  set_time_limit(16m)
+  (first, second) = (open_dark_workshop(), open_dark_workshop())
+  set(first, "Obverse depth", "140")
+
+  // Passing through them on the way to others doesn't count.
+  for depth in ["140", "150"] { set(second, "Obverse depth", depth) }
+  expect is_notice_shown(second) and saved_patterns(second)[0].design.relief == 140
+
+  for tab in [first, second] { press_at_once(tab, ["Undo"]) }
+  expect not is_notice_shown(second)
+  set(second, "Reverse depth", "120")
+  expect not is_notice_shown(second) and saved_patterns(second)[1].design.relief == 120
+}
+
+test "a tab doesn't write over a save that it never heard of, even after one of its own has failed" {
+  set_time_limit(8m)
+  tab = open_dark_workshop()
+  set(tab, "Obverse lettering", "MINE")
+  newer = (tab.stored(:local, "dies") else "").replace("MINE", "NEWER")
+  if each(false, true) {
+    tab.set_storage_full(true)
+    set(tab, "Obverse depth", "140")
+    tab.set_storage_full(false)
+  }
+
+  tab.store(:local, "dies", newer, is_heard: false)
+  set(tab, "Reverse depth", "120")
+  expect is_notice_shown(tab) and tab.stored(:local, "dies") == newer
+  press_at_once(tab, ["Save these instead"])
+  expect saved_patterns(tab)[1].design.relief == 120 and tab.count(css(".notice, .unsaved")) == 0
+}
+
 test "a browser that won't keep the dies is told of, and the bench goes on working" {
   set_time_limit(8m)
   tab = open_dark_workshop()
