@@ -226,7 +226,11 @@ test "on a phone, a swipe over the die of his fifth lesson leaves the saved ones
   tab.click("Watch the apprentice")
   tab.set_frame_rate(24)
   expect becomes_true(2m, () => tab.is_visible("Done"))
+
+  // A touch just as he brings them forward isn't even a change.
+  tab.tap(css(".large-reverse"))
   wait(1s)
+  expect tab.is_visible("Stop the apprentice")
   tab.finger_down(css(".large-reverse"), 150.0, 200.0)
   tab.finger_move(css(".large-reverse"), 150.0, 50.0)
   tab.finger_up()
