@@ -2,9 +2,9 @@ import math { pi }
 import random
 import test_tabs { css, open_tab, role, wait }
 import ./helpers {
-  brightness, color_in, color_in_tray, contrast_along, count_streaks, develop, differs,
-  down_the_press, drag, is_blue, is_gold, is_leather, is_orange, is_silver, ledger, open_page,
-  open_workshop, patch_of, pixels_in, play_rounds, point_in, press,
+  begin_carving, brightness, color_in, color_in_tray, contrast_along, count_streaks, develop,
+  differs, down_the_press, drag, is_blue, is_gold, is_leather, is_orange, is_silver, ledger,
+  open_page, open_workshop, patch_of, pixels_in, play_rounds, point_in, press,
 }
 
 with test_tabs
@@ -198,8 +198,7 @@ test "a second finger on a die neither drags the tool to itself nor lifts it" {
   set_time_limit(8m)
   tab = open_workshop()
   tab.type("Reverse picture", "plain")
-  tab.click("Carve the reverse die")
-  tab.click("Gouge")
+  begin_carving(tab, "Gouge")
   die = css(".large-reverse")
   (left, top) = pixels_in(tab, ".large-reverse", -45.0, -30.0)
   (right, bottom) = pixels_in(tab, ".large-reverse", 45.0, 30.0)

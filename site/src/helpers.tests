@@ -32,6 +32,13 @@ pub fn open_dark_workshop() -> BrowserTab {
   tab
 }
 
+// Brings the dies to the middle, and waits until they'll take a press.
+pub fn begin_carving(tab: BrowserTab, tool: Str) {
+  tab.click("Carve the reverse die")
+  tab.click(tool)
+  wait(550ms)
+}
+
 pub fn develop(tab: BrowserTab) {
   tab.set_gpu_drawing(true)
   wait(34ms)

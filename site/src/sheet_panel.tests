@@ -1,6 +1,6 @@
 import test_tabs { BrowserTab, becomes_true, css, wait }
 import ./helpers {
-  both_full, color_in_tray, faces, has_rim_in_tray, is_silver, jobs_done, ledger,
+  begin_carving, both_full, color_in_tray, faces, has_rim_in_tray, is_silver, jobs_done, ledger,
   open_dark_workshop, open_workshop, put_in_tray,
 }
 import ./sound { Ear, Speaker }
@@ -170,8 +170,7 @@ test "a sheet is out of date while the bench has other steel or another metal" {
   tab = open_with_bare_gold()
   find_blank(tab)
   expect rows(tab)[0] == "0.8 mm, 3 of 3 filled, 100%, 100%, 2, 0, 11.35 g, 0.66 g"
-  for button in ["Carve the reverse die", "Stars"] { tab.click(button) }
-  wait(50ms)
+  begin_carving(tab, "Stars")
   expect finding(tab) == answer("0.8")
 
   steps = [(css(".large-reverse"), false), ("Undo", true), ("Silver", false), ("Gold", true)]

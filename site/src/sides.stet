@@ -1,4 +1,5 @@
 // One side of the bench, for one face. The coin and the die change places between its two slots.
+import browser
 import icons { Icon }
 import shading { Vec2, vec2 }
 import ./cell { Face }
@@ -15,6 +16,9 @@ const keyboard = -1
 const key_step: F32 = 2
 const key_rows: F32 = 0.02
 const key_radians: F32 = 0.1
+
+// The dies may come to lie where Carve was, so a press this soon afterward wasn't meant for them.
+const settling_ms = 500.0
 
 live is_engraving = studio.settings.is_engraving
 
@@ -107,7 +111,15 @@ fn slice_at(event: PointerEvent) {
 view DieSlot(face: Face) {
   // This is where the keys have taken the tool.
   var at = Vec2.zero()
+  var called_at = window.performance.now()
   live tip = Tip { face, at: @at, pointer: keyboard }
+
+  // This goes by when the press began, since a busy page may hear of it much later.
+  fn press(event: PointerEvent) {
+    if event.button == 0 and event.time_stamp - @called_at >= settling_ms {
+      studio.order(:press(tip_at(event, face)))
+    }
+  }
 
   fn follow_key(event: KeyEvent) {
     if event.key == " " {
@@ -134,7 +146,7 @@ view DieSlot(face: Face) {
     on.keydown={follow_key(event)}
     on.keyup={lift_key(event)}
     on.blur={studio.order(:let_go(keyboard))}
-    on.pointerdown={if event.button == 0 { studio.order(:press(tip_at(event, face))) }}
+    on.pointerdown={press(event)}
     on.pointermove={studio.order(:point(tip_at(event, face)))}
     on.pointerup={studio.order(:let_go(event.id))}
     on.pointercancel={studio.order(:let_go(event.id))}

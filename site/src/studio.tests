@@ -2,8 +2,8 @@ import json
 import test_tabs { BoundingBox, BrowserTab, open_tab, role, becomes_true, css, wait }
 import ./die { Patterns }
 import ./helpers {
-  color_in, develop, drag, is_blue, is_silver, jobs_done, ledger, open_dark_workshop, open_workshop,
-  press, press_at_once, expect_no_control_under, is_notice_shown, unsaved_words,
+  begin_carving, color_in, develop, drag, is_blue, is_silver, jobs_done, ledger, open_dark_workshop,
+  open_workshop, press, press_at_once, expect_no_control_under, is_notice_shown, unsaved_words,
 }
 
 with test_tabs
@@ -21,8 +21,7 @@ fn design_of(tab: BrowserTab, face: Str) -> List<Text> {
 fn make_dies(tab: BrowserTab) {
   tab.type("Obverse depth", "140")
   tab.type("Obverse lettering", "FOR VALOUR")
-  tab.click("Carve the reverse die")
-  tab.click("Gouge")
+  begin_carving(tab, "Gouge")
   drag(tab, ".large-reverse", (-40.0, 80.0), (40.0, 80.0))
   tab.pointer_up()
   tab.click("Done")
@@ -264,7 +263,7 @@ test "an Undo is saved, and so is a stroke that hasn't ended" {
   reload(tab)
   expect tab.value("Obverse depth") == "100" and tab.is_visible("Watch the apprentice")
 
-  tab.click("Carve the reverse die")
+  begin_carving(tab, "Graver")
   drag(tab, ".large-reverse", (-30.0, 0.0), (30.3, 0.0))
   wait(1.1s)
   expect saved_patterns(tab)[1].dabs.size == 101

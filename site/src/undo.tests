@@ -5,7 +5,9 @@ import test_tabs { wait }
 import ./cell { Face }
 import ./die { Die }
 import ./engraver { Tip }
-import ./helpers { color_in, develop, is_blue, open_dark_workshop, open_workshop, point_in }
+import ./helpers {
+  begin_carving, color_in, develop, is_blue, open_dark_workshop, open_workshop, point_in,
+}
 import ./settings { Choice, Settings }
 import ./world { World, first_visit, run_for }
 
@@ -116,8 +118,7 @@ test "Undo takes back lettering, a star and a drag of the depth, each as one ste
     wait(34ms)
   }
 
-  tab.click("Carve the reverse die")
-  tab.click("Stars")
+  begin_carving(tab, "Stars")
   point_in(tab, ".large-reverse", 0.0, 81.0)
   tab.pointer_down()
   tab.pointer_up()
