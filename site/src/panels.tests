@@ -1,6 +1,30 @@
+import test_tabs { wait }
+import ./helpers { jobs_done, ledger, open_dark_workshop, press_at_once }
+
 test grams {
   0    => "0.00 g"
   7    => "0.07 g"
   1805 => "18.05 g"
   3420 => "34.20 g"
+}
+
+test "the keys give orders while a picture's list has the focus, and the arrows still choose"
+    with test_tabs {
+  set_time_limit(8m)
+  tab = open_dark_workshop()
+  tab.type("Obverse picture", "owl")
+  tab.focus("Obverse picture")
+  for key in ["s", "h", "t"] { tab.press(key) }
+  wait(5s)
+  expect jobs_done(tab) == "1 blow, 1 heat" and tab.value("Obverse picture") == "owl"
+  expect ledger(tab)[3] == 0.0
+
+  tab.press("n")
+  wait(50ms)
+  expect jobs_done(tab) == "0 blows, 0 heats" and tab.value("Obverse picture") == "owl"
+  press_at_once(tab, ["Undo"])
+  expect tab.value("Obverse picture") == "portrait" and tab.is_disabled("Undo")
+  tab.press_in("Obverse picture", "down")
+  wait(50ms)
+  expect tab.value("Obverse picture") == "owl"
 }
