@@ -4,7 +4,7 @@ import test_tabs { css, open_tab, role, wait }
 import ./helpers {
   begin_carving, brightness, color_in, color_in_tray, contrast_along, count_streaks, develop,
   differs, down_the_press, drag, is_blue, is_gold, is_leather, is_orange, is_silver, ledger,
-  open_page, open_workshop, patch_of, pixels_in, play_rounds, point_in, press,
+  open_dark_workshop, open_page, open_workshop, patch_of, pixels_in, play_rounds, point_in, press,
 }
 
 with test_tabs
@@ -428,6 +428,31 @@ test "the keys strike and heat, except while lettering is being typed" {
   expect tab.value("Obverse lettering") == "hush now"
   expect tab.texts(css(".ledger h2")) == ["1 blow, 1 heat"]
   expect tab.is_visible("Strike a new blank")
+}
+
+test "wherever the focus is, but for a lettering field, each key gives its order and changes no die" {
+  set_time_limit(16m)
+  tab = open_dark_workshop()
+  controls = ":is(button:enabled, input:not(.legend), select, .slot)"
+  var tried = Set<Text>()
+  for _ in 0..2 * tab.count(css(controls)) {
+    tab.press("tab")
+    focused = css("{controls}:focus")
+    if tab.count(focused) == 0 { continue }
+    name = tab.name_of(focused)
+    if tried.has(name) { continue }
+    tried.add(name)
+
+    // The heat begins, the other two wait behind it, and a new blank cancels them.
+    for key in ["h", "s", "t"] { tab.press(key) }
+    wait(34ms)
+    expect tab.texts(css(".waiting")) == ["2 orders waiting"]
+    tab.press("n")
+    wait(34ms)
+    expect tab.count(css(".waiting .badge")) == 0 and tab.is_disabled("Undo")
+  }
+
+  expect tried.size == tab.count(css(controls))
 }
 
 test "a die can be carved with the keys alone" {
