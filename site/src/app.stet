@@ -32,7 +32,10 @@ view Page() {
   // A key that's held down is one order. Enter would otherwise go on pressing a button.
   fn follow_key(event: KeyEvent) {
     if event.repeat and event.key == "Enter" { event.prevent_default() }
-    if @listener.press(event, commands) is some(order) and not event.repeat { studio.order(order) }
+
+    // A closed list counts as a text field, but only a field that has a caret needs letters.
+    key = KeyEvent { ..event, in_text_field: event.selection is not none }
+    if @listener.press(key, commands) is some(order) and not event.repeat { studio.order(order) }
   }
 
   <main class="bench dark" on.keydown={follow_key(event)}>
