@@ -1,4 +1,4 @@
-import test_tabs { wait }
+import test_tabs { BrowserTab, css, wait }
 import ./helpers { jobs_done, ledger, open_dark_workshop, press_at_once }
 
 test grams {
@@ -27,4 +27,29 @@ test "the keys give orders while a picture's list has the focus, and the arrows 
   tab.press_in("Obverse picture", "down")
   wait(50ms)
   expect tab.value("Obverse picture") == "owl"
+}
+
+// The note that's by a face's lettering, as a screen reader is told of it.
+fn note(tab: BrowserTab, face: Str) -> Text {
+  tab.texts(css(".aside-{face} [role=status]")).join("")
+}
+
+test "a note by each lettering names what has no punch, for as long as it's there" with test_tabs {
+  set_time_limit(8m)
+  tab = open_dark_workshop()
+  tab.type("Obverse lettering", "RÉPUBLIQUE D'HAÏTI")
+  tab.type("Reverse lettering", "LIBERTÉ & ÉGALITÉ")
+  for _ in 0..2 {
+    wait(100ms)
+    expect (note(tab, "obverse"), note(tab, "reverse"))
+      == ("No punch for É ' Ï", "No punch for É &")
+    tab.reload()
+  }
+
+  wait(100ms)
+  tab.type("Obverse lettering", "Republique d-Haiti * 1804.")
+  wait(50ms)
+  expect (note(tab, "obverse"), note(tab, "reverse")) == ("", "No punch for É &")
+  press_at_once(tab, ["Undo"])
+  expect note(tab, "obverse") == "No punch for É ' Ï"
 }
