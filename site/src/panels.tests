@@ -1,3 +1,4 @@
+import random
 import test_tabs { BrowserTab, css, wait }
 import ./helpers { jobs_done, ledger, open_dark_workshop, press_at_once }
 
@@ -52,4 +53,28 @@ test "a note by each lettering names what has no punch, for as long as it's ther
   expect (note(tab, "obverse"), note(tab, "reverse")) == ("", "No punch for É &")
   press_at_once(tab, ["Undo"])
   expect note(tab, "obverse") == "No punch for É ' Ï"
+}
+
+test "whatever is typed, the note names just what's left off the die, but for spaces"
+    with test_tabs {
+  set_time_limit(8m)
+  tab = open_dark_workshop()
+
+  // The last are an E with its accent typed apart, and a flag, which is two code points.
+  keys = "A|z|7|-|.|*| |\u{a0}|é|É|ß|'|<|@|[|`|/|:|王|🪙|E\u{300}|🇭🇹".split('|').list()
+  var dice = random.new(1)
+  for _ in 0..24 {
+    typed = List.filled_by(dice.below(8), _ => keys[dice.below(keys.size)])
+    var missing = List<Text>()
+    for key in typed {
+      is_on_die = border.legend_of(key) == key.upper_ascii()
+      if not (is_on_die or key is " " | "\u{a0}" or missing.has(key)) { missing.push(key) }
+    }
+
+    face = Face.all[dice.below(2)]
+    tab.type("{title_of(face)} lettering", typed.join(""))
+    wait(34ms)
+    expect note(tab, face.name)
+      == if missing.is_empty() { "" } else { "No punch for {missing.join(" ")}" }
+  }
 }
