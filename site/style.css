@@ -79,6 +79,10 @@ figcaption b { margin-left: 0.3em; font-weight: 400; color: var(--ink); }
 .fields .segmented { display: flex; width: 100%; }
 .fields .segmented button { flex: 1; padding-inline: 0; }
 .legend { font-family: var(--font-heading); text-align: center; text-transform: uppercase; letter-spacing: 0.05em; }
+.unpunched { margin: 0; font-size: 0.85rem; line-height: 1.2; text-align: center; color: var(--primary); }
+
+/* It takes no room, but stays on the page so that a screen reader hears of its first words. */
+.unpunched:empty { position: absolute; }
 
 .section { grid-area: section; }
 .waiting { grid-area: section; place-self: start; display: grid; justify-items: start; gap: 0.3rem; margin: 1.5rem 0 0 1.5rem; }

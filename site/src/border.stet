@@ -1,6 +1,7 @@
 // What runs around the edge of a design: its lettering, a ring of beads and a raised lip.
 import math { tau }
 import shading { Vec2, direction, smoothstep, vec2 }
+import unicode
 import ./path
 import ./plate { Pen, Plate }
 
@@ -57,14 +58,31 @@ table glyph(letter: Char) -> Str {
   else => ""
 }
 
+// A small letter is punched as its capital, and a space leaves a gap.
+fn is_accepted(letter: Char) -> Bool {
+  letter is 'A'..='Z' | 'a'..='z' | '0'..='9' | '-' | '.' | '*' | ' '
+}
+
 // The part of some typed text that there are punches for, in capitals.
 pub fn legend_of(typed: Str) -> Text {
   var legend = ""
   for letter in typed.upper_ascii().chars {
-    if letter is 'A'..='Z' | '0'..='9' | '-' | '.' | '*' | ' ' { legend.push_char(letter) }
+    if is_accepted(letter) { legend.push_char(letter) }
   }
 
   legend.trim().first_bytes(max_letters)
+}
+
+// What there's no punch for in some typed text, each once and in order, apart from spaces. An accent
+// that was typed by itself stays with its letter.
+pub fn unpunched(typed: Str) -> List<Text> {
+  var missing = List<Text>()
+  for character in unicode.graphemes(typed) {
+    is_lost = character.chars.any(part => not is_accepted(part) and not part.is_space())
+    if is_lost and not missing.has(character) { missing.push(character) }
+  }
+
+  missing
 }
 
 pub fn engrave(edit plate: Plate, legend: Str) {

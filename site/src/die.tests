@@ -18,6 +18,10 @@ test "typed text is cut down to the letters that there are punches for" {
   expect border.legend_of("x".repeat(50)) == "X".repeat(30)
 }
 
+test "lettering that has no punch makes the same steel as if it had been left out" {
+  expect lettered("RÉPUBLIQUE D'HAÏTI").steel == lettered("RPUBLIQUE DHATI").steel
+}
+
 test "every letter that's accepted has a punch" {
   bare = lettered("").steel
   for letter in "ABCDEFGHIJKLMNOPQRSTUVWXYZ0123456789-.*".chars {

@@ -14,6 +14,7 @@ pub table title_of(face: Face) -> Str {
 
 pub view DieFields(face: Face) {
   live design = studio.settings.designs[Int(face)]
+  live unpunched = border.unpunched(@design.legend)
 
   <fieldset class="fields">
     <legend class="sr-only">"{title_of(face)} die"</legend>
@@ -45,12 +46,16 @@ pub view DieFields(face: Face) {
     <input
       class="legend"
       aria-label="{title_of(face)} lettering"
+      aria-describedby="unpunched-{face.name}"
       placeholder="Lettering"
       maxlength={border.max_letters}
       spellcheck="false"
       value={@design.legend}
       on.input={studio.choose(:legend(face, value))}
     />
+    <p id="unpunched-{face.name}" class="unpunched" role="status">
+      if not @unpunched.is_empty() { "No punch for {@unpunched.join(" ")}" }
+    </p>
   </fieldset>
 }
 

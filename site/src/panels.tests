@@ -1,6 +1,6 @@
 import random
 import test_tabs { BrowserTab, css, wait }
-import ./helpers { jobs_done, ledger, open_dark_workshop, press_at_once }
+import ./helpers { expect_no_control_under, jobs_done, ledger, open_dark_workshop, press_at_once }
 
 test grams {
   0    => "0.00 g"
@@ -76,5 +76,20 @@ test "whatever is typed, the note names just what's left off the die, but for sp
     wait(34ms)
     expect note(tab, face.name)
       == if missing.is_empty() { "" } else { "No punch for {missing.join(" ")}" }
+  }
+}
+
+test "the longest notes cover no control, with the sheet open or on a phone" with test_tabs {
+  set_time_limit(16m)
+  tab = open_dark_workshop()
+  for face in Face.all {
+    tab.type("{title_of(face)} lettering", "АБВГДЕЖЗИЙКЛМНОПРСТУФХЦЧШЩЪЫЬЭ")
+  }
+
+  press_at_once(tab, ["Find a blank"])
+  for (width, height) in [(1400, 860), (390, 844)] {
+    tab.resize(width, height)
+    expect tab.bounding_boxes(css(".unpunched")).all(box => box.height > 20.0)
+    expect_no_control_under(tab, ".unpunched")
   }
 }
