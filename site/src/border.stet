@@ -73,8 +73,8 @@ pub fn legend_of(typed: Str) -> Text {
   legend.trim().first_bytes(max_letters)
 }
 
-// What there's no punch for in some typed text, each once and in order, apart from spaces. An accent
-// that was typed by itself stays with its letter.
+// What there's no punch for in some typed text, each once and in order, apart from spaces. An
+// accent that was typed by itself stays with its letter.
 pub fn unpunched(typed: Str) -> List<Text> {
   var missing = List<Text>()
   for character in unicode.graphemes(typed) {

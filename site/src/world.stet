@@ -604,11 +604,16 @@ fn World.start_work(edit self) {
     orders = apprentice.act(@settings, @readout, @advice)
 
     // He has a hand of his own, so that his changes don't crowd the visitor's out of Undo.
-    visitors_hand = replace(edit @engraver, Engraver())
-    die_revisions = @shop.die_revisions
-    for order in orders { @carry_out(order) }
+    var visitors_hand = replace(edit @engraver, Engraver())
+    for order in orders {
+      invariant identical(@shop.dies, old @shop.dies) or visitors_hand.origin == @ticks
+
+      die_revisions = @shop.die_revisions
+      @carry_out(order)
+      if @shop.die_revisions != die_revisions { visitors_hand.origin = @ticks }
+    }
+
     @engraver = visitors_hand
-    if @shop.die_revisions != die_revisions { @engraver.origin = @ticks }
   }
 
   edit queue = if @replay.is_empty() { @waiting } else { @replay }
