@@ -239,6 +239,7 @@ figcaption b { margin-left: 0.3em; font-weight: 400; color: var(--ink); }
   .waiting { margin: 0.8rem 0 0; }
   .lenses, .tray { justify-self: center; }
   .tray { grid-area: tray; max-width: 100%; }
+  .aside { justify-content: start; }
   .aside .slot { align-self: center; max-width: 13rem; }
 
   /* The notice goes under the dies' fields, or in the title's place while they're being carved. */
