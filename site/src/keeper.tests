@@ -1,0 +1,56 @@
+import shading { vec2 }
+import ./engraver { Tip }
+import ./world { World, first_visit, run_for }
+
+// A world whose visitor has set the obverse to 140%, and the text that it's saved as.
+fn with_saved_dies() -> (World, Text) {
+  var world = first_visit()
+  world.obey(:set(world.settings.after(:relief(:obverse, 140))))
+  (world, json.encode(SavedDies.of(world.shop.patterns())))
+}
+
+fn may_save(world: World, text: Text) -> Bool {
+  Keeper { text }.allows(world.own_dies() else panic("the visitor has made dies"), text)
+}
+
+test "dies that the apprentice was stopped from changing are still the saved pair" {
+  set_time_limit(2m)
+  (saved, text) = with_saved_dies()
+  var world = saved
+  for is_wanted in [true, false] { world.call_apprentice(is_wanted) }
+  run_for(edit world, 0.1)
+  world.obey(:set(world.settings.after(:relief(:reverse, 120))))
+  expect may_save(world, text)
+}
+
+test "his dies aren't saved when Undo comes to them by way of the visitor's" {
+  set_time_limit(2m)
+  (saved, text) = with_saved_dies()
+  var world = saved
+  world.call_apprentice(true)
+  run_for(edit world, 0.1)
+
+  // A press that misses his die is a step, and the next call puts the visitor's dies on top of it.
+  world.obey(:press(Tip { face: :obverse, at: vec2(115, 115) }))
+  world.call_apprentice(true)
+  for (relief, is_allowed) in [(140, true), (100, false), (140, true)] {
+    world.obey(:undo)
+    expect world.settings.designs[0].relief == relief and may_save(world, text) == is_allowed
+  }
+}
+
+test "an Undo from his dies to the saved pair counts, even if they look the same" {
+  set_time_limit(4m)
+  var world = first_visit()
+  world.obey(:set(world.settings.after(:relief(:obverse, 140))))
+  world.obey(:undo)
+  (mine, revision) = (copy world.shop.dies, world.own_revision)
+
+  // He comes back to those very dies when he's called again in his second lesson.
+  world.call_apprentice(true)
+  while world.shop.dies == mine { run_for(edit world, 1.0) }
+  world.call_apprentice(true)
+  while world.shop.dies != mine { run_for(edit world, 1.0) }
+  world.obey(:undo)
+  expect world.own_revision > revision and world.own_dies()?.origin == 0
+}
