@@ -581,8 +581,7 @@ pub fn World.step(edit self) {
 
 fn World.start_work(edit self) {
   proved require @shop.job == :idle
-  claim identical(@engraver.history, old @engraver.history)
-  claim @engraver.is_cutting() == old @engraver.is_cutting()
+  claim @engraver.differs_only_in_origin(old @engraver)
   claim if not identical(@shop.dies, old @shop.dies) { @engraver.origin == @ticks }
   claim if not @has_apprentice() { @engraver.origin == old @engraver.origin }
   claim @has_apprentice() == old @has_apprentice()
