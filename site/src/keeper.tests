@@ -1,11 +1,12 @@
 import shading { vec2 }
 import ./engraver { Tip }
-import ./world { World, first_visit, run_for }
+import ./world { World }
+import ./world_helpers { choose, first_visit, run_for }
 
 // A world whose visitor has set the obverse to 140%, and the text that it's saved as.
 fn with_saved_dies() -> (World, Text) {
   var world = first_visit()
-  world.obey(:set(world.settings.after(:relief(:obverse, 140))))
+  choose(edit world, :relief(:obverse, 140))
   (world, json.encode(SavedDies.of(world.shop.patterns())))
 }
 
@@ -19,7 +20,7 @@ test "dies that the apprentice was stopped from changing are still the saved pai
   var world = saved
   for is_wanted in [true, false] { world.call_apprentice(is_wanted) }
   run_for(edit world, 0.1)
-  world.obey(:set(world.settings.after(:relief(:reverse, 120))))
+  choose(edit world, :relief(:reverse, 120))
   expect may_save(world, text)
 }
 
@@ -42,7 +43,7 @@ test "his dies aren't saved when Undo comes to them by way of the visitor's" {
 test "an Undo from his dies to the saved pair counts, even if they look the same" {
   set_time_limit(4m)
   var world = first_visit()
-  world.obey(:set(world.settings.after(:relief(:obverse, 140))))
+  choose(edit world, :relief(:obverse, 140))
   world.obey(:undo)
   (mine, revision) = (copy world.shop.dies, world.own_revision)
 

@@ -1,10 +1,9 @@
 import random
 import shading { vec2 }
 import test_tabs { css, wait }
-import ./hammer { Swing }
 import ./helpers { ledger, open_dark_workshop }
-import ./settings { Choice }
-import ./world { World, do_job, first_visit, run_for }
+import ./world { World }
+import ./world_helpers { choose, choosing, do_job, first_visit, run_for }
 
 test "five quick strikes are five blows" {
   set_time_limit(2m)
@@ -52,17 +51,13 @@ test "a coin comes out the same whether its orders are given quickly or one at a
   (seed, is_struck, is_recut) = (each(1, 2), each(false, true), each(false, true))
   var quick = World(), dice = random.new(seed + (if is_struck { 10 } else { 0 }))
   if is_struck { do_job(edit quick, :strike) }
-  if is_recut {
-    var settings = quick.settings
-    settings.designs[1].relief = 120
-    quick.obey(:set(settings))
-  }
+  if is_recut { choose(edit quick, :relief(:reverse, 120)) }
 
   var slow = copy quick
   run_for(edit slow, 0.1)
   for k in 0..5 {
     order: Order = if k == seed - 1 or dice.below(4) == 0 { :anneal } else { :strike }
-    choice = Order.set(Settings { ..quick.settings, swing: Swing.all[dice.below(3)] })
+    choice = choosing(quick, :swing(Swing.all[dice.below(3)]))
     slow.obey(choice)
     do_job(edit slow, order)
     quick.obey(choice)
@@ -123,19 +118,17 @@ fn busy() -> World {
   world
 }
 
-fn choosing(choice: Choice) -> Order { :set(Settings {}.after(choice)) }
-
 test "what waits is cancelled by another blank, a change to a die, or the apprentice" {
   set_time_limit(2m)
   var world = busy()
   expect world.waiting == [:strike(:firm), :anneal, :trim]
   order = each(
     some(Order.new_blank),
-    choosing(:alloy(:gold)),
-    choosing(:tenths(10)),
-    choosing(:motif(:obverse, :star)),
-    choosing(:relief(:reverse, 30)),
-    choosing(:legend(:reverse, "")),
+    choosing(world, :alloy(:gold)),
+    choosing(world, :tenths(10)),
+    choosing(world, :motif(:obverse, :star)),
+    choosing(world, :relief(:reverse, 30)),
+    choosing(world, :legend(:reverse, "")),
     Order.press(Tip { face: :obverse, at: vec2(0, 0) }),
     Order.undo,
     Order.clear_cuts,
@@ -151,10 +144,10 @@ test "nothing else cancels it" {
   var world = busy()
   world.obey(
     each(
-      choosing(:swing(:heavy)),
-      choosing(:lens(:bare)),
-      choosing(:is_engraving(true)),
-      choosing(:tool(:gouge)),
+      choosing(world, :swing(:heavy)),
+      choosing(world, :lens(:bare)),
+      choosing(world, :is_engraving(true)),
+      choosing(world, :tool(:gouge)),
       Order.turn(1.0),
       Order.slice(0.3),
       Order.point(Tip { face: :obverse, at: vec2(0, 0) }),

@@ -3,7 +3,8 @@ import ./blank { Blank }
 import ./helpers { color_in, develop, drag, open_workshop }
 import ./settings { Choice }
 import ./turntable { Turntable }
-import ./world { World, do_rounds, first_visit, with_dies_at }
+import ./world { World }
+import ./world_helpers { choose, do_rounds, first_visit, with_dies_at }
 
 // The column and the row of each unfilled detail.
 fn unfilled(world: World, face: Face) -> List<(Int, Int)> {
@@ -23,7 +24,7 @@ test "faces that read 99% have rings under Gaps, with near neighbors sharing" {
     expect 0 < world.rings(face).size < unfilled(world, face).size / 2
   }
 
-  world.obey(:set(world.settings.after(:lens(:bare))))
+  choose(edit world, :lens(:bare))
   expect Face.all.all(face => world.rings(face).is_empty())
 }
 
@@ -89,7 +90,7 @@ test "the rings are drawn round the details, on a phone too, and turn with the c
     Choice.swing(:heavy), :alloy(:bronze), :tenths(13), :relief(:obverse, 30),
     :relief(:reverse, 30),
   ] {
-    world.obey(:set(world.settings.after(choice)))
+    choose(edit world, choice)
   }
 
   do_rounds(edit world, 3)

@@ -3,13 +3,10 @@ import shading { vec2 }
 import ./engraver { Tip }
 import ./hammer { Swing }
 import ./order { Order }
-import ./readout { Readout }
-import ./settings { Choice }
 import ./trials { try_blank }
-import ./world { World, do_job, first_visit, run_for }
-
-fn outcome(seed: u16, filled: [Int; 2], jobs: Int = 1) -> Outcome {
-  Outcome { seed, jobs: List.filled(jobs, :strike(:heavy)), readout: Readout { filled } }
+import ./world { World }
+import ./world_helpers {
+  choose, choosing, do_job, first_visit, made_up_outcome, made_up_row, run_for,
 }
 
 test "the worst has the lowest face, then the most jobs, and then comes first" {
@@ -22,13 +19,8 @@ test "the worst has the lowest face, then the most jobs, and then comes first" {
     ([[100, 100], [100, 100], [100, 100]], [8, 8, 8], 1, 3),
   )
 
-  row = Row.of(20, List.filled_by(3, k => outcome(seeds[k], faces[k], jobs[k])))
+  row = Row.of(20, List.filled_by(3, k => made_up_outcome(seeds[k], faces[k], jobs[k])))
   expect (Int(row.worst.seed), row.full_count) == (worst, full_count)
-}
-
-// A row that no trial was run for.
-pub fn made_up_row(tenths: Tenths, is_full: Bool) -> Row {
-  Row { tenths, full_count: if is_full { 3 } else { tenths % 3 }, worst: outcome(1, [0, 0]) }
 }
 
 fn search(fills: fn(Int) -> Bool) -> Sheet {
@@ -67,8 +59,6 @@ test "a stopped sheet keeps its rows and takes no more, and an ended one keeps i
   expect sheet.finding == :thinnest(8)
 }
 
-pub fn choose(edit world: World, choice: Choice) { world.obey(:set(world.settings.after(choice))) }
-
 // A first visit, on which trials are running and have given one row.
 fn searching() -> World {
   var world = first_visit()
@@ -82,9 +72,9 @@ test "other steel or another metal stops the trials, and the sheet is good once 
   var world = searching()
   world.obey(
     each(
-      Order.set(world.settings.after(:relief(:obverse, 140))),
-      :set(world.settings.after(:motif(:reverse, :ship))),
-      :set(world.settings.after(:legend(:reverse, ""))),
+      choosing(world, :relief(:obverse, 140)),
+      choosing(world, :motif(:reverse, :ship)),
+      choosing(world, :legend(:reverse, "")),
       :press(Tip { face: :reverse, at: vec2(0, 0) }),
     )
   )
@@ -106,11 +96,11 @@ test "nothing else stops them, even a change to a die that leaves its steel as i
   do_job(
     edit world,
     each(
-      Order.set(world.settings.after(:tenths(8))),
-      :set(world.settings.after(:swing(:light))),
-      :set(world.settings.after(:lens(:bare))),
-      :set(world.settings.after(:is_engraving(true))),
-      :set(world.settings.after(:legend(:obverse, "Liberty and plenty!"))),
+      choosing(world, :tenths(8)),
+      choosing(world, :swing(:light)),
+      choosing(world, :lens(:bare)),
+      choosing(world, :is_engraving(true)),
+      choosing(world, :legend(:obverse, "Liberty and plenty!")),
       :strike,
       :new_blank,
     ),
@@ -167,8 +157,8 @@ fn with_true_row(seed: u16) -> (World, Outcome) {
 
 fn random_glance(edit dice: random.Rng, world: World) -> Order {
   match dice.below(5) {
-    0 => :set(world.settings.after(:swing(Swing.all[dice.below(3)])))
-    1 => :set(world.settings.after(:is_engraving(dice.below(2) == 0)))
+    0 => choosing(world, :swing(Swing.all[dice.below(3)]))
+    1 => choosing(world, :is_engraving(dice.below(2) == 0))
     2 => :press(Tip { face: :obverse, at: vec2(115, 115) })  // This misses the die.
     3 => :let_go(0)
     else => :turn(0.3)
@@ -206,7 +196,11 @@ fn replaying() -> World {
   var world = first_visit()
   for _ in 0..3 { world.obey(:strike) }
   world.find_blank()
-  worst = Outcome { ..outcome(1, [0, 0]), jobs: [:strike(:heavy), :anneal, :strike(:heavy)] }
+  worst = Outcome {
+    ..made_up_outcome(1, [0, 0]),
+    jobs: [:strike(:heavy), :anneal, :strike(:heavy)],
+  }
+
   world.add_row(world.sheet_number, Row { tenths: 32, full_count: 3, worst })
   world.strike_row(32)
   world
@@ -235,9 +229,9 @@ test "a row's jobs are cancelled by all that cancels waiting orders" {
   var world = replaying()
   order = each(
     some(Order.new_blank),
-    Order.set(world.settings.after(:alloy(:gold))),
-    Order.set(world.settings.after(:tenths(10))),
-    Order.set(world.settings.after(:legend(:obverse, "Liberty and plenty!"))),
+    choosing(world, :alloy(:gold)),
+    choosing(world, :tenths(10)),
+    choosing(world, :legend(:obverse, "Liberty and plenty!")),
     Order.press(Tip { face: :obverse, at: vec2(0, 0) }),
     none,
   )

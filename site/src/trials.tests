@@ -2,7 +2,8 @@ import ./blank { Alloy }
 import ./die { Design }
 import ./settings { Settings }
 import ./workshop { steel_of }
-import ./world { World, follow_advice }
+import ./world { World }
+import ./world_helpers { follow_advice }
 
 test "1.7 mm of silver fills the opening dies on one blank, and falls short on the next two" {
   set_time_limit(2m)

@@ -6,8 +6,10 @@ import ./blank { Blank }
 import ./cell { Face }
 import ./engraver { Tip }
 import ./order { Order }
-import ./sheet { choose }
-import ./world { World, do_job, do_rounds, first_visit, follow_advice, run_for, with_dies_at }
+import ./world { World }
+import ./world_helpers {
+  choose, do_job, do_rounds, first_visit, follow_advice, run_for, with_dies_at,
+}
 
 fn marks(world: World, face: Face) -> List<Bool> {
   coin = world.shop.trial.coin

@@ -9,9 +9,8 @@ import ./helpers {
   begin_carving, color_in, develop, is_blue, open_dark_workshop, open_workshop, point_in,
 }
 import ./settings { Choice, Settings }
-import ./world { World, first_visit, run_for }
-
-fn choose(edit world: World, choice: Choice) { world.obey(:set(world.settings.after(choice))) }
+import ./world { World }
+import ./world_helpers { choose, first_visit, run_for }
 
 fn cut_line(edit world: World, face: Face, y: F32) {
   world.obey(:press(Tip { face, at: vec2(-20, y) }))

@@ -1,18 +1,14 @@
 import random
 import shading { vec2 }
 import ./audit
-import ./blank { Alloy, Blank }
+import ./blank { Alloy }
 import ./carving { Tool }
 import ./die { Design }
 import ./engraver { Tip }
-import ./grid
 import ./hammer { Swing }
 import ./motifs { Motif }
-
-const bare = Design { motif: :plain, legend: "" }
-
-pub fn run_for(edit world: World, seconds: F64) {
-  for _ in 0..(seconds * 60.0).to_int_clamped() { world.step() }
+import ./world_helpers {
+  bare, choose, do_job, do_rounds, field_of, follow_advice, run_for, watch_lesson, with_dies_at,
 }
 
 test "a blow that's asked for during another follows it" {
@@ -36,9 +32,8 @@ test "choosing another blank starts again at once, even in the middle of a blow"
 }
 
 test "a blank that hasn't been struck follows the dies" {
-  var world = World(), settings = Settings {}
-  settings.designs[0].motif = :plain
-  world.obey(:set(settings))
+  var world = World()
+  choose(edit world, :motif(:obverse, :plain))
   world.step()
   expect world.shop.trial.coin.cells[96 * 192 + 96].obverse == 0
 }
@@ -46,11 +41,11 @@ test "a blank that hasn't been struck follows the dies" {
 test "a half-struck coin can still be struck after a slip of the graver is undone" {
   set_time_limit(2m)
   var world = World.under_way()
-  world.obey(:set(Settings { ..world.settings, is_engraving: true }))
+  choose(edit world, :is_engraving(true))
   world.obey(:press(Tip { face: :reverse, at: vec2(50, 20) }))
   world.obey(:let_go(0))
   world.obey(:undo)
-  world.obey(:set(Settings { ..world.settings, is_engraving: false }))
+  choose(edit world, :is_engraving(false))
   expect world.words().ends_with("Strike again.")
   do_job(edit world, :strike)
   expect world.readout.blows == 4
@@ -92,23 +87,13 @@ test "the advice follows a new blank or another swing at once, even if a blow co
   var world = World(Settings { designs: [bare, bare], blank, swing: :light })
   do_job(edit world, :strike)
   expect world.advice == :weak
-  world.obey(:set(Settings { ..world.settings, swing: :heavy }))
+  choose(edit world, :swing(:heavy))
   expect world.advice == :flowing
   world.obey(:new_blank)
   expect world.advice == :fresh
   world.obey(:strike)
   run_for(edit world, 1.0)
   expect world.advice == :fresh
-}
-
-// Lets the apprentice work until he has something to say about the result.
-fn watch_lesson(edit world: World, number: Int) {
-  for _ in 0..60 * 60 {
-    if world.words() == lessons[number].outcome { return }
-    world.step()
-  }
-
-  panic("the lesson didn't end")
 }
 
 // The percentage that's unfilled of a face's details between two radii, in cells.
@@ -208,8 +193,8 @@ test "the crown that a deep portrait starves does fill behind a shallow one" {
 test "one Undo or a reload brings back a visitor's dies, even after the apprentice has carved his own" {
   set_time_limit(4m)
   var world = World(Settings { is_engraving: true })
-  world.obey(:set(world.settings.after(:relief(:obverse, 140))))
-  world.obey(:set(world.settings.after(:legend(:obverse, "FOR VALOUR"))))
+  choose(edit world, :relief(:obverse, 140))
+  choose(edit world, :legend(:obverse, "FOR VALOUR"))
   world.obey(:press(Tip { face: :obverse, at: vec2(10, 0) }))
   world.obey(:point(Tip { face: :obverse, at: vec2(40, 0) }))
   world.obey(:let_go(0))
@@ -235,7 +220,7 @@ test "striking by a key while a tool is held lifts the tool" {
 test "a coin that's being turned is let go when the dies come forward" {
   var world = World()
   world.obey(:turn(3.0))
-  world.obey(:set(Settings { is_engraving: true }))
+  choose(edit world, :is_engraving(true))
   run_for(edit world, 10.0)
   expect world.turntable.showing(:obverse).0 == :obverse
 }
@@ -321,27 +306,12 @@ test "whatever a visitor does, and whenever, the coin, the dies and the figures 
   expect world.readout.filled == [100, 100] and world.shop.dies.all(die => die.dabs.is_empty())
 }
 
-pub fn do_job(edit world: World, order: Order) {
-  world.obey(order)
-  world.step()
-  while world.shop.job != :idle { world.step() }
-}
-
-// A round is three blows and a heat.
-pub fn do_rounds(edit world: World, rounds: Int) {
-  for _ in 0..rounds {
-    for order in [Order.strike, :strike, :strike, :anneal] { do_job(edit world, order) }
-  }
-}
-
 // A newly opened page, on which a visitor has chosen a gold blank.
 fn with_gold(tenths: blank.Tenths = 24) -> World {
   var world = World.under_way()
   world.obey(:set(Settings { ..world.settings, blank: Blank { alloy: :gold, tenths } }))
   world
 }
-
-fn field_of(world: World) -> Text { (F64(world.readout.field) / 1e6).to_fixed(2) }
 
 test "34.20 g of gold stops the dies at 1.42 mm, however long it's struck and heated" {
   set_time_limit(2m)
@@ -380,7 +350,8 @@ fn engraved_volume(world: World) -> F64 {
 test "a hollow that's scooped by hand lets the dies close further, by what it holds" {
   set_time_limit(2m)
   var plain = with_gold(), scooped = with_gold()
-  scooped.obey(:set(Settings { ..scooped.settings, is_engraving: true, tool: :gouge }))
+  choose(edit scooped, :is_engraving(true))
+  choose(edit scooped, :tool(:gouge))
   scooped.obey(:press(Tip { face: :reverse, at: vec2(-55, -30) }))
   for k in 0..8 {
     scooped.obey(:point(Tip {
@@ -401,29 +372,6 @@ test "a hollow that's scooped by hand lets the dies close further, by what it ho
   expect (F64(plain.readout.field - scooped.readout.field) / 1e6 - hollow / 1111.0).abs() < 0.0001
 }
 
-// Does what the words above the bench say, and returns false if they ask for nothing more.
-pub fn follow_advice(edit world: World) -> Bool {
-  words = world.words()
-  if words.contains("Strike") {
-    before = world.readout.field
-    do_job(edit world, :strike)
-
-    // Only the first blow, which is advised before the swing is judged, may bounce off.
-    expect world.readout.field < before or world.readout.blows == 1
-  } else if words.contains("Heat it") {
-    do_job(edit world, :anneal)
-  } else if words.contains("Swing harder") {
-    do_job(edit world, :set(Settings {
-      ..world.settings,
-      swing: Swing.all[Int(world.settings.swing) + 1],
-    }))
-  } else {
-    return false
-  }
-
-  true
-}
-
 test "doing what the advice says ends in a full coin, or in advice to change the blank or the dies" (
   blank: Blank,
   swing: Swing,
@@ -442,7 +390,7 @@ test "doing what the advice says ends in a full coin, or in advice to change the
   // A blank that's too thin to give any more doesn't, to the 0.01 mm that Field shows.
   if world.advice == :thin {
     field = world.readout.field
-    world.obey(:set(Settings { ..world.settings, swing: :heavy }))
+    choose(edit world, :swing(:heavy))
     for order in [Order.anneal, :strike] { do_job(edit world, order) }
     expect field - world.readout.field < 10_000
   }
@@ -464,22 +412,6 @@ test "the advice says what to do next while one face starves the other" {
   world.step()
   expect world.advice == :starved
   expect follow_advice(edit world)
-}
-
-// A first visit, with New blank and Firm pressed.
-pub fn first_visit() -> World {
-  var world = World.under_way()
-  world.obey(:new_blank)
-  world.obey(:set(Settings { ..world.settings, swing: :firm }))
-  world
-}
-
-// One on which a blank and a depth for both dies have then been chosen, with Heavy.
-pub fn with_dies_at(relief: die.Relief, blank: Blank) -> World {
-  var world = first_visit(), settings = Settings { blank, swing: :heavy }
-  for edit design in settings.designs { design.relief = relief }
-  world.obey(:set(settings))
-  world
 }
 
 test "a coin that can go no further is sent for a thicker blank or shallower dies, if there are any" {
@@ -508,7 +440,7 @@ test "the advice stops asking for a harder swing as soon as the hardest is chose
   world.obey(:strike)
   world.step()
   expect world.words().ends_with("Swing harder.")
-  world.obey(:set(Settings { ..world.settings, swing: :heavy }))
+  choose(edit world, :swing(:heavy))
   expect world.words() == "The metal is soft, but it's too thin to give way to this swing."
 }
 
