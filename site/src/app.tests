@@ -2,9 +2,10 @@ import math { pi }
 import random
 import test_tabs { css, open_tab, role, wait }
 import ./helpers {
-  begin_carving, brightness, color_in, color_in_tray, contrast_along, count_streaks, develop,
-  differs, down_the_press, drag, is_blue, is_gold, is_leather, is_orange, is_silver, ledger,
-  open_dark_workshop, open_page, open_workshop, patch_of, pixels_in, play_rounds, point_in, press,
+  badges, begin_carving, both_full, color_in, color_in_tray, contrast_along, count_streaks, develop,
+  differs, down_the_press, drag, faces, is_blue, is_gold, is_leather, is_orange, is_silver,
+  jobs_done, ledger, open_dark_workshop, open_page, open_workshop, patch_of, pixels_in, play_rounds,
+  point_in, press, tray_labels,
 }
 
 with test_tabs
@@ -24,7 +25,7 @@ test "a blank lies on the bench, with the design that it has yet to take marked 
 test "blows fill the design and harden the metal, heat softens it, and the weights add up" {
   set_time_limit(8m)
   tab = open_workshop()
-  expect tab.texts(css("figcaption")) == ["Obverse 0% filled", "Reverse 0% filled"]
+  expect faces(tab) == "Obverse 0% filled, Reverse 0% filled"
   expect ledger(tab) == [100.0, 2.4, 18.61, 0.0, 18.61]
   expect tab.has_text(css(".words"), "Blue marks each detail")
 
@@ -37,8 +38,8 @@ test "blows fill the design and harden the metal, heat softens it, and the weigh
   press(tab, "Heat")
   expect ledger(tab) == [100.0, field, coin, rim, blank]
   press(tab, "Strike", 3)
-  expect tab.texts(css(".ledger h2")) == ["6 blows, 1 heat"]
-  expect tab.texts(css("figcaption")) == ["Obverse 100% filled", "Reverse 100% filled"]
+  expect jobs_done(tab) == "6 blows, 1 heat"
+  expect faces(tab) == both_full
   expect tab.has_text(css(".words"), "Every detail has filled")
 
   // The marks have gone, and the rim lies where there was bare leather.
@@ -58,7 +59,7 @@ test "each of the coin's figures stands beside its own name" {
   tab = open_page()
   tab.click("Stop the apprentice")
   wait(50ms)
-  expect tab.texts(css("figcaption")) == ["Obverse 70% filled", "Reverse 66% filled"]
+  expect faces(tab) == "Obverse 70% filled, Reverse 66% filled"
   expect tab.texts(css(".ledger dt")) == ["Hardness", "Field", "Coin", "Squeezed-out rim", "Blank"]
   expect tab.texts(css(".ledger dd")) == ["159%", "1.91 mm", "18.25 g", "0.28 g", "18.53 g"]
   expect tab.has_text(css(".words"), "Most of what's left is where both dies are deep")
@@ -74,8 +75,8 @@ test "the page doesn't call a new blank full because the last coin was" {
   tab.type("Obverse depth", "180")
   tab.click("Strike a new blank")
   wait(50ms)
-  expect tab.texts(css("figcaption")) == ["Obverse 0% filled", "Reverse 0% filled"]
-  expect tab.texts(css(".ledger h2")) == ["0 blows, 0 heats"]
+  expect faces(tab) == "Obverse 0% filled, Reverse 0% filled"
+  expect jobs_done(tab) == "0 blows, 0 heats"
   expect tab.has_text(css(".words"), "Blue marks each detail")
 }
 
@@ -140,7 +141,7 @@ test "a coin that's held turned over has each face's name and figure with that f
   tab.click("Stop the apprentice")
   drag(tab, ".large-obverse", (-100.0, 0.0), (93.0, 0.0))
   wait(50ms)
-  expect tab.texts(css("figcaption")) == ["Reverse 66% filled", "Obverse 70% filled"]
+  expect faces(tab) == "Reverse 66% filled, Obverse 70% filled"
 }
 
 test "however far the coin is turned, each caption names the face that's drawn with it" {
@@ -156,7 +157,7 @@ test "however far the coin is turned, each caption names the face that's drawn w
     develop(tab)
     for k, slot in [".large-obverse", ".large-reverse"] {
       has_portrait = is_blue(color_in(tab, slot, 0.0, 0.0))
-      expect tab.texts(css("figcaption"))[k].starts_with("Obverse") == has_portrait
+      expect faces(tab).split_text(", ").list()[k].starts_with("Obverse") == has_portrait
     }
   }
 }
@@ -298,7 +299,7 @@ test "Field, the slice and the edge all show the thickness at which the metal st
   play_rounds(tab, 4)
   press(tab, "Strike", 6)
   expect ledger(tab)[1..] == [1.42, 26.25, 7.95, 34.2]
-  expect tab.texts(css("figcaption")) == ["Obverse 100% filled", "Reverse 100% filled"]
+  expect faces(tab) == both_full
 
   // This slice is through the bare fields, and the colors down it are 0.142 mm apart.
   point_in(tab, ".large-obverse", 0.0, 80.0)
@@ -338,17 +339,17 @@ test "the apprentice works until a visitor does, and comes back when he's called
   set_time_limit(8m)
   tab = open_page()
   expect tab.has_text(css(".words"), "The apprentice is striking")
-  expect tab.texts(css(".ledger h2")) == ["3 blows, 0 heats"]
+  expect jobs_done(tab) == "3 blows, 0 heats"
   tab.click("Pressure")
   wait(100ms)
   expect tab.is_visible("Stop the apprentice")
 
   tab.click("Bronze")
   wait(3s)
-  expect tab.texts(css(".ledger h2")) == ["0 blows, 0 heats"]
+  expect jobs_done(tab) == "0 blows, 0 heats"
   tab.click("Watch the apprentice")
   wait(2.5s)
-  expect tab.texts(css(".ledger h2")) == ["1 blow, 0 heats"]
+  expect jobs_done(tab) == "1 blow, 0 heats"
   expect tab.attribute("Silver", "aria-pressed") == "true"
 }
 
@@ -356,11 +357,11 @@ test "a struck coin goes to the tray, and everything comes back after the GPU is
   set_time_limit(8m)
   tab = open_page()
   develop(tab)
-  expect tab.count(css(".tray li")) == 0 and is_leather(color_in_tray(tab))
+  expect tray_labels(tab) == [] and is_leather(color_in_tray(tab))
 
   tab.click("Gold")
   press(tab, "Strike")
-  expect tab.texts(css("figcaption"))[1] == "Reverse 28% filled"
+  expect faces(tab).ends_with(", Reverse 28% filled")
   tab.click("New blank")
   tab.click("Bare")
   wait(50ms)
@@ -371,7 +372,7 @@ test "a struck coin goes to the tray, and everything comes back after the GPU is
   tab.set_frame_rate(2)
   tab.set_gpu_drawing(true)
   wait(3s)
-  expect tab.texts(css(".tray li")) == ["2.4 mm, 28%", "2.4 mm, 66%"]
+  expect tray_labels(tab) == ["2.4 mm, 28%", "2.4 mm, 66%"]
   expect is_gold(color_in_tray(tab)) and is_silver(color_in_tray(tab, older: 1.0))
   expect is_gold(color_in(tab, ".large-obverse", 0.0, 0.0))
 }
@@ -385,7 +386,7 @@ test "the bench is still there after the GPU is lost and found while the tab is 
   wait(5s)
   tab.show()
   press(tab, "Strike")
-  expect tab.texts(css(".ledger h2")) == ["4 blows, 0 heats"]
+  expect jobs_done(tab) == "4 blows, 0 heats"
 }
 
 test "whenever the GPU goes, and whenever the tab is hidden, the same coin is drawn afterward" {
@@ -421,12 +422,12 @@ test "the keys strike and heat, except while lettering is being typed" {
   wait(1.5s)
   tab.press("h")
   wait(3s)
-  expect tab.texts(css(".ledger h2")) == ["1 blow, 1 heat"]
+  expect jobs_done(tab) == "1 blow, 1 heat"
 
   tab.type("Obverse lettering", "hush now")
   wait(100ms)
   expect tab.value("Obverse lettering") == "hush now"
-  expect tab.texts(css(".ledger h2")) == ["1 blow, 1 heat"]
+  expect jobs_done(tab) == "1 blow, 1 heat"
   expect tab.is_visible("Strike a new blank")
 }
 
@@ -446,10 +447,10 @@ test "wherever the focus is, but for a lettering field, each key gives its order
     // The heat begins, the other two wait behind it, and a new blank cancels them.
     for key in ["h", "s", "t"] { tab.press(key) }
     wait(34ms)
-    expect tab.texts(css(".waiting")) == ["2 orders waiting"]
+    expect badges(tab) == ["2 orders waiting"]
     tab.press("n")
     wait(34ms)
-    expect tab.count(css(".waiting .badge")) == 0 and tab.is_disabled("Undo")
+    expect badges(tab) == [] and tab.is_disabled("Undo")
   }
 
   expect tried.size == tab.count(css(controls))

@@ -1,13 +1,11 @@
-import test_tabs { BrowserTab, css, open_tab, role, wait }
+import test_tabs { css, open_tab, role, wait }
 import ./helpers {
-  both_full, faces, jobs_done, ledger, open_dark_workshop, open_workshop, press_at_once,
-  strike_until_full,
+  badges, both_full, faces, jobs_done, ledger, open_dark_workshop, open_workshop, press_at_once,
+  refusal_words, set_field, strike_until_full, tray_labels,
 }
 import ./sound { Ear, Speaker }
 
 with test_tabs
-
-fn badges(tab: BrowserTab) -> List<Text> { tab.texts(css(".waiting .badge")) }
 
 test "Trim silently moves the rim's weight to a line of its own, and a second does nothing"
     with Speaker = Ear {} {
@@ -39,12 +37,12 @@ test "Trim silently moves the rim's weight to a line of its own, and a second do
 test "an unstruck blank has nothing to trim, and doesn't go to the tray for it" {
   set_time_limit(8m)
   tab = open_workshop()
-  (words, tray) = (tab.texts(css(".words")), tab.texts(css(".tray li")))
+  (words, tray) = (tab.texts(css(".words")), tray_labels(tab))
   press_at_once(tab, ["Trim"])
   expect jobs_done(tab) == "0 blows, 0 heats" and ledger(tab) == [100.0, 2.4, 18.61, 0.0, 18.61]
   expect faces(tab) == "Obverse 0% filled, Reverse 0% filled" and tab.texts(css(".words")) == words
   press_at_once(tab, ["New blank"])
-  expect tab.texts(css(".tray li")) == tray
+  expect tray_labels(tab) == tray
 }
 
 test "a trim waits behind blows and heats, and is no step of Undo" {
@@ -61,13 +59,12 @@ test "a trim waits behind blows and heats, and is no step of Undo" {
 
 test "a trim is refused while eight orders wait, and counts as one of them" {
   set_time_limit(8m)
-  refusal = "That order was refused, since 8 are already waiting."
   tab = open_dark_workshop()
   (ninth, tenth) = each(("Strike", "Trim"), ("Trim", "Strike"))
   press_at_once(tab, List.filled(8, "Strike") + [ninth])
-  expect badges(tab) == ["8 orders waiting"] and not tab.is_visible(refusal)
+  expect badges(tab) == ["8 orders waiting"] and not tab.is_visible(refusal_words)
   press_at_once(tab, [tenth])
-  expect badges(tab) == ["8 orders waiting"] and tab.is_visible(refusal)
+  expect badges(tab) == ["8 orders waiting"] and tab.is_visible(refusal_words)
 }
 
 test "with changed dies the coin on the bench is trimmed, and Undo doesn't bring its rim back" {
@@ -115,8 +112,7 @@ test "Trim shares a row with Strike, Heat and Undo, at any width and with the sh
   tab = open_dark_workshop()
   if each(false, true) {
     tab.click("Find a blank")
-    tab.type("Obverse depth", "140")
-    wait(50ms)
+    set_field(tab, "Obverse depth", "140")
   }
 
   for width in [320, 353, 390, 545, 570, 640, 961, 1056, 1110, 1280, 1400, 1440, 1490] {

@@ -1,9 +1,9 @@
 import math { tau }
-import test_tabs { BrowserTab, css, wait }
+import test_tabs { BrowserTab, wait }
 import ./coin { sample }
 import ./helpers {
-  brightness, color_in, develop, down_the_press, has_rim_in_tray, is_blue, is_leather, ledger,
-  open_page, open_workshop, press, press_at_once, put_in_tray, strike_until_full,
+  badges, brightness, color_in, develop, down_the_press, has_rim_in_tray, is_blue, is_leather,
+  jobs_done, ledger, open_page, open_workshop, press, press_at_once, put_in_tray, strike_until_full,
 }
 
 test "only the empty cells outside the design are drawn as other than they are" {
@@ -94,10 +94,10 @@ test "a new blank cancels a trim that waits, and the coin in the tray has its ri
   tab = open_workshop()
   press_at_once(tab, ["Heavy", "Strike", "Strike", "Strike", "Strike", "Trim"])
   wait(5.5s)
-  expect tab.texts(css(".ledger h2")) == ["4 blows, 0 heats"]
-  expect tab.texts(css(".waiting")) == ["1 order waiting"]
+  expect jobs_done(tab) == "4 blows, 0 heats"
+  expect badges(tab) == ["1 order waiting"]
 
   put_in_tray(tab)
-  expect tab.count(css(".waiting .badge")) == 0 and ledger(tab)[2..] == [18.6, 0.0, 18.6]
+  expect badges(tab) == [] and ledger(tab)[2..] == [18.6, 0.0, 18.6]
   expect has_rim_in_tray(tab)
 }

@@ -1,6 +1,9 @@
-// How the page's tests open it, work it and look at its picture.
+// How the page's tests open it, work it, read it and look at its picture.
+import json
 import math { tau }
 import test_tabs { BrowserTab, TestColor, css, open_blank_tab, open_tab, wait }
+import ./die { Patterns }
+import ./saved { SavedDies }
 
 // The GPU is drawn in software, which is slow, so it only draws when a test is about to look.
 pub fn open_page() -> BrowserTab {
@@ -94,7 +97,57 @@ pub fn strike_until_full(tab: BrowserTab) {
   wait(12s)
 }
 
+pub fn set_field(tab: BrowserTab, field: Str, value: Str) {
+  tab.type(field, value)
+  wait(50ms)
+}
+
+pub fn reload(tab: BrowserTab) {
+  tab.reload()
+  wait(100ms)
+}
+
+pub fn find_blank(tab: BrowserTab) {
+  tab.click("Find a blank")
+  wait(200ms)
+}
+
 pub fn jobs_done(tab: BrowserTab) -> Text { tab.texts(css(".ledger h2")).join("") }
+
+pub fn faces(tab: BrowserTab) -> Text { tab.texts(css("figcaption")).join(", ") }
+
+pub const both_full = "Obverse 100% filled, Reverse 100% filled"
+
+pub fn ledger(tab: BrowserTab) -> List<F64> {
+  tab.texts(css(".ledger dd")).map(text => text.cut(' ').0.replace("%", "").to_float() else -1.0)
+}
+
+pub fn badges(tab: BrowserTab) -> List<Text> { tab.texts(css(".waiting .badge")) }
+pub fn tray_labels(tab: BrowserTab) -> List<Text> { tab.texts(css(".tray li")) }
+
+pub const refusal_words = "That order was refused, since 8 are already waiting."
+
+pub fn finding(tab: BrowserTab) -> Text { tab.texts(css(".finding")).join("") }
+
+pub fn answer(thickness: Str) -> Text { "The thinnest blank that fills is {thickness} mm." }
+
+// Each has the thickness, the number filled, both faces, the blows, the heats and the two weights.
+pub fn rows(tab: BrowserTab) -> List<Text> {
+  tab.texts(css(".sheet tbody td:not(:last-child)")).chunks(8).map(cells => cells.join(", "))
+}
+
+pub fn strike_this(thickness: Str) -> Text { "Strike this {thickness} mm blank" }
+
+// The obverse's lettering, and both depths.
+pub fn shown_dies(tab: BrowserTab) -> List<Text> {
+  ["Obverse lettering", "Obverse depth", "Reverse depth"].map(field => tab.value(field))
+}
+
+pub fn saved_text(tab: BrowserTab) -> Text? { tab.stored(:local, "dies") }
+
+pub fn saved_patterns(tab: BrowserTab) -> Patterns {
+  json.decode<SavedDies>(saved_text(tab) else "").patterns()
+}
 
 pub const unsaved_words = "These dies aren't saved, since that would replace your saved ones."
 
@@ -109,14 +162,6 @@ pub fn expect_no_control_under(tab: BrowserTab, selector: Str) {
       expect not box.overlaps(control)
     }
   }
-}
-
-pub fn faces(tab: BrowserTab) -> Text { tab.texts(css("figcaption")).join(", ") }
-
-pub const both_full = "Obverse 100% filled, Reverse 100% filled"
-
-pub fn ledger(tab: BrowserTab) -> List<F64> {
-  tab.texts(css(".ledger dd")).map(text => text.cut(' ').0.replace("%", "").to_float() else -1.0)
 }
 
 // The range of brightness along a short line that runs to the right.

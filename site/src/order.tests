@@ -1,7 +1,9 @@
 import random
 import shading { vec2 }
 import test_tabs { css, wait }
-import ./helpers { ledger, open_dark_workshop }
+import ./helpers {
+  badges, faces, jobs_done, ledger, open_dark_workshop, refusal_words, tray_labels,
+}
 import ./world { World }
 import ./world_helpers { choose, choosing, do_job, first_visit, run_for }
 
@@ -25,14 +27,14 @@ test "Strike, Heat and Strike within a second are all carried out" with test_tab
     wait(300ms)
   }
 
-  expect tab.texts(css(".waiting")) == ["2 orders waiting"]
+  expect badges(tab) == ["2 orders waiting"]
   wait(1s)
-  expect tab.texts(css(".waiting")) == ["1 order waiting"]
+  expect badges(tab) == ["1 order waiting"]
   wait(4s)
-  expect tab.texts(css(".waiting .badge")) == []
-  expect tab.texts(css(".ledger h2")) == ["2 blows, 1 heat"]
+  expect badges(tab) == []
+  expect jobs_done(tab) == "2 blows, 1 heat"
   expect ledger(tab)[..2] == [126.0, 2.0]
-  expect tab.texts(css("figcaption")) == ["Obverse 45% filled", "Reverse 42% filled"]
+  expect faces(tab) == "Obverse 45% filled, Reverse 42% filled"
 
   // The first of these lays a new blank, which mustn't cancel the others.
   tab.type("Obverse depth", "140")
@@ -42,8 +44,8 @@ test "Strike, Heat and Strike within a second are all carried out" with test_tab
   }
 
   wait(5s)
-  expect tab.texts(css(".ledger h2")) == ["2 blows, 1 heat"]
-  expect tab.texts(css(".tray li")) == ["2.4 mm, 42%", "2.4 mm, 66%"]
+  expect jobs_done(tab) == "2 blows, 1 heat"
+  expect tray_labels(tab) == ["2.4 mm, 42%", "2.4 mm, 66%"]
 }
 
 test "a coin comes out the same whether its orders are given quickly or one at a time" {
@@ -87,7 +89,7 @@ test "buttons that are pressed between two frames count in the order of their pr
     wait(if button == "Strike" { 1.5s } else { 50ms })
   }
 
-  expect quick.texts(css(".ledger h2")) == ["2 blows, 0 heats"]
+  expect jobs_done(quick) == "2 blows, 0 heats"
   expect ledger(quick) == ledger(slow)
 }
 
@@ -105,7 +107,7 @@ test "a key that's held down is one order" with test_tabs {
 
   tab.key_up(key)
   wait(6s)
-  expect tab.texts(css(".ledger h2")) == [jobs]
+  expect jobs_done(tab) == jobs
 }
 
 // A world in the middle of a heat, with a strike, another heat and a trim waiting.
@@ -168,22 +170,21 @@ test "a strike that's given in the middle of a stroke isn't cancelled by the res
 
 test "eight orders wait, a ninth is refused, and a new blank cancels them" with test_tabs {
   set_time_limit(8m)
-  refusal = "That order was refused, since 8 are already waiting."
   tab = open_dark_workshop()
   tab.click("Heat")
   for _ in 0..8 { tab.click("Strike") }
   wait(50ms)
-  expect tab.texts(css(".waiting")) == ["8 orders waiting"] and not tab.is_visible(refusal)
+  expect badges(tab) == ["8 orders waiting"] and not tab.is_visible(refusal_words)
 
   tab.click("Strike")
   wait(50ms)
-  expect tab.texts(css(".waiting")) == ["8 orders waiting"] and tab.is_visible(refusal)
+  expect badges(tab) == ["8 orders waiting"] and tab.is_visible(refusal_words)
   expect not tab.bounding_box(css(".toasts")).overlaps(tab.bounding_box(css(".bench > footer")))
 
   tab.click("New blank")
   wait(5s)
-  expect tab.texts(css(".waiting .badge")) == []
-  expect tab.texts(css(".ledger h2")) == ["0 blows, 0 heats"]
+  expect badges(tab) == []
+  expect jobs_done(tab) == "0 blows, 0 heats"
 }
 
 test "a refused order is never carried out, and the eight before it all are" {

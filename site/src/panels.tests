@@ -1,6 +1,8 @@
 import random
 import test_tabs { BrowserTab, css, wait }
-import ./helpers { expect_no_control_under, jobs_done, ledger, open_dark_workshop, press_at_once }
+import ./helpers {
+  expect_no_control_under, jobs_done, ledger, open_dark_workshop, press_at_once, set_field,
+}
 
 test grams {
   0    => "0.00 g"
@@ -48,8 +50,7 @@ test "a note by each lettering names what has no punch, for as long as it's ther
   }
 
   wait(100ms)
-  tab.type("Obverse lettering", "Republique d-Haiti * 1804.")
-  wait(50ms)
+  set_field(tab, "Obverse lettering", "Republique d-Haiti * 1804.")
   expect (note(tab, "obverse"), note(tab, "reverse")) == ("", "No punch for É &")
   press_at_once(tab, ["Undo"])
   expect note(tab, "obverse") == "No punch for É ' Ï"

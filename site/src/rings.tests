@@ -1,6 +1,6 @@
 import test_tabs { BrowserTab, TestColor, css, wait }
 import ./blank { Blank }
-import ./helpers { color_in, develop, drag, open_workshop }
+import ./helpers { color_in, develop, drag, faces, open_workshop }
 import ./settings { Choice }
 import ./turntable { Turntable }
 import ./world { World }
@@ -82,7 +82,7 @@ test "the rings are drawn round the details, on a phone too, and turn with the c
     wait(7.5s)
   }
 
-  expect tab.texts(css("figcaption")) == ["Obverse 99% filled", "Reverse 99% filled"]
+  expect faces(tab) == "Obverse 99% filled, Reverse 99% filled"
 
   // The same coin, to tell where its details are, and a turntable that has rocked for as long.
   var world = first_visit(), turntable = Turntable()

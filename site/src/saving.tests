@@ -3,21 +3,17 @@ import json
 import random
 import test_tabs { BrowserTab, open_blank_tab, wait }
 import ./die { Design, Pattern }
-import ./helpers { is_notice_shown, press_at_once }
+import ./helpers { is_notice_shown, press_at_once, saved_patterns, set_field, shown_dies }
 import ./saved { SavedDies }
 
 with test_tabs
 
-// The dies are told apart by the obverse's lettering and the reverse's depth.
-type Dies = (Text, Text)
-
-fn shown_dies(tab: BrowserTab) -> Dies {
-  (tab.value("Obverse lettering"), tab.value("Reverse depth"))
-}
+// The dies are told apart by what `shown_dies` reads of them.
+type Dies = List<Text>
 
 fn stored_dies(tab: BrowserTab) -> Dies {
-  patterns = json.decode<SavedDies>(tab.stored(:local, "dies") else "").patterns()
-  (patterns[0].design.legend, "{patterns[1].design.relief}")
+  patterns = saved_patterns(tab)
+  [patterns[0].design.legend, "{patterns[0].design.relief}", "{patterns[1].design.relief}"]
 }
 
 // A plain account of saving, from README.md. `source` is the saved pair that some dies came from.
@@ -68,11 +64,10 @@ fn act(tab: BrowserTab, edit model: Model, edit dice: random.Rng, turn: Int, sav
       (field, value) = if dice.below(2) == 0 {
         ("Obverse lettering", "{turn}")
       } else {
-        ("Reverse depth", if before.1 == "120" { "130" } else { "120" })
+        ("Reverse depth", if before[2] == "120" { "130" } else { "120" })
       }
 
-      tab.type(field, value)
-      wait(50ms)
+      set_field(tab, field, value)
       model.change(field, shown_dies(tab))
     }
     3 | 4 => {

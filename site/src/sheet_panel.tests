@@ -1,7 +1,8 @@
 import test_tabs { BrowserTab, becomes_true, css, wait }
 import ./helpers {
-  begin_carving, both_full, color_in_tray, faces, has_rim_in_tray, is_silver, jobs_done, ledger,
-  open_dark_workshop, open_workshop, put_in_tray,
+  answer, badges, begin_carving, both_full, color_in_tray, faces, find_blank, finding,
+  has_rim_in_tray, is_silver, jobs_done, ledger, open_dark_workshop, open_workshop, put_in_tray,
+  reload, rows, set_field, strike_this, tray_labels,
 }
 import ./sound { Ear, Speaker }
 
@@ -9,26 +10,11 @@ with test_tabs
 
 const out_of_date = "This sheet is out of date, since the bench has other dies or another metal."
 
-fn finding(tab: BrowserTab) -> Text { tab.texts(css(".finding")).join("") }
-fn answer(thickness: Str) -> Text { "The thinnest blank that fills is {thickness} mm." }
-
-// Each has the thickness, the number filled, both faces, the blows, the heats and the two weights.
-fn rows(tab: BrowserTab) -> List<Text> {
-  tab.texts(css(".sheet tbody td:not(:last-child)")).chunks(8).map(cells => cells.join(", "))
-}
-
 // A worker's job takes 10 ms in a test, so the first row comes in the second frame.
 fn start_trials(tab: BrowserTab) {
   tab.click("Find a blank")
   expect becomes_true(50ms, () => finding(tab).starts_with("Trials are running"))
 }
-
-fn find_blank(tab: BrowserTab) {
-  tab.click("Find a blank")
-  wait(200ms)
-}
-
-fn strike_this(thickness: Str) -> Text { "Strike this {thickness} mm blank" }
 
 test "the opening dies need 1.8 mm of silver, whichever blank is on the bench" {
   set_time_limit(16m)
@@ -55,9 +41,9 @@ test "Strike this ends on its row's figures each time, and every such coin goes 
   wait(50ms)
   expect tab.texts(css(".blank output")) == ["1.7 mm"]
   expect tab.attribute("Heavy", "aria-pressed") == "true"
-  expect tab.texts(css(".waiting .badge")) == ["6 blows, 2 heats left"]
+  expect badges(tab) == ["6 blows, 2 heats left"]
   wait(14s)
-  expect tab.texts(css(".waiting .badge")) == ["1 blow, 0 heats left"]
+  expect badges(tab) == ["1 blow, 0 heats left"]
   wait(2s)
   expect jobs_done(tab) == "7 blows, 2 heats"
   expect faces(tab) == "Obverse 99% filled, Reverse 100% filled"
@@ -72,8 +58,7 @@ test "Strike this ends on its row's figures each time, and every such coin goes 
 
   tab.click("New blank")
   wait(50ms)
-  expect tab.texts(css(".tray li"))
-    == ["1.8 mm, 100%", "1.8 mm, 100%", "1.7 mm, 99%", "2.4 mm, 66%"]
+  expect tray_labels(tab) == ["1.8 mm, 100%", "1.8 mm, 100%", "1.7 mm, 99%", "2.4 mm, 66%"]
 }
 
 test "trials are silent, and change nothing at the bench while it's worked" with Speaker = Ear {} {
@@ -82,13 +67,13 @@ test "trials are silent, and change nothing at the bench while it's worked" with
   start_trials(tab)
   for button in ["Strike", "Heat", "Strike"] { tab.click(button) }
   wait(20ms)
-  expect tab.texts(css(".waiting .badge")) == ["2 orders waiting"] and tab.is_disabled("Trying…")
+  expect badges(tab) == ["2 orders waiting"] and tab.is_disabled("Trying…")
   wait(6s)
   expect jobs_done(tab) == "2 blows, 1 heat" and ledger(tab)[..2] == [126.0, 2.0]
   expect faces(tab) == "Obverse 45% filled, Reverse 42% filled"
   expect Speaker.play.calls.size == 2
   expect finding(tab) == answer("1.8")
-  expect tab.texts(css(".tray li")) == ["2.4 mm, 66%"]
+  expect tray_labels(tab) == ["2.4 mm, 66%"]
   expect tab.is_disabled("Undo") and tab.stored_keys(:local).is_empty()
 
   tab.click("New blank")
@@ -106,7 +91,7 @@ test "a row's blows keep Heavy, other orders wait behind them, and a new blank c
 
   for button in [strike_this("1.9"), "Light", "Heat"] { tab.click(button) }
   wait(50ms)
-  expect tab.texts(css(".waiting .badge")) == ["8 blows, 4 heats left", "1 order waiting"]
+  expect badges(tab) == ["8 blows, 4 heats left", "1 order waiting"]
   wait(28s)
   expect jobs_done(tab) == "9 blows, 5 heats" and faces(tab) == both_full and ledger(tab)[1] == 1.09
 
@@ -115,7 +100,7 @@ test "a row's blows keep Heavy, other orders wait behind them, and a new blank c
   expect jobs_done(tab) == "2 blows, 0 heats"
   tab.click("New blank")
   wait(5s)
-  expect jobs_done(tab) == "0 blows, 0 heats" and tab.texts(css(".waiting .badge")) == []
+  expect jobs_done(tab) == "0 blows, 0 heats" and badges(tab) == []
 }
 
 test "a trim waits behind a row's jobs, leaves the sheet good, and shows in the tray" {
@@ -127,14 +112,14 @@ test "a trim waits behind a row's jobs, leaves the sheet good, and shows in the 
   tab.click(strike_this("1.8"))
   tab.press("t")
   wait(50ms)
-  expect tab.texts(css(".waiting .badge")) == ["6 blows, 2 heats left", "1 order waiting"]
+  expect badges(tab) == ["6 blows, 2 heats left", "1 order waiting"]
   wait(17s)
   expect jobs_done(tab) == "7 blows, 2 heats" and faces(tab) == both_full
   expect ledger(tab)[1..] == [1.02, 11.15, 0.0, 2.8, 13.95]
   expect finding(tab) == answer("1.8") and rows(tab) == found
 
   put_in_tray(tab)
-  expect tab.texts(css(".tray li"))[0] == "1.8 mm, 100%"
+  expect tray_labels(tab)[0] == "1.8 mm, 100%"
   expect is_silver(color_in_tray(tab)) and not has_rim_in_tray(tab)
 }
 
@@ -182,8 +167,7 @@ test "a sheet is out of date while the bench has other steel or another metal" {
     expect tab.count(css(".sheet .answer")) == if is_good { 1 } else { 0 }
   }
 
-  tab.type("Thickness", "12")
-  wait(50ms)
+  set_field(tab, "Thickness", "12")
   expect finding(tab) == answer("0.8") and tab.is_enabled(strike_this("0.8"))
 }
 
@@ -256,8 +240,7 @@ test "the sheet can be put away and brought back, and a reload forgets it" {
   tab.click("Sheet")
   find_blank(tab)
   expect finding(tab) == answer("0.8")
-  tab.reload()
-  wait(100ms)
+  reload(tab)
   expect tab.count(css(".sheet")) == 0 and not tab.is_visible("Sheet")
 }
 

@@ -1,8 +1,7 @@
 import random
 import test_tabs { BrowserTab, css, wait }
 import ./carving { Tool }
-import ./cell { Face }
-import ./helpers { jobs_done, open_dark_workshop, press_at_once }
+import ./helpers { jobs_done, open_dark_workshop, press_at_once, reload, saved_text }
 
 with test_tabs
 
@@ -55,9 +54,8 @@ test "a double tap on Carve changes no die, whatever the window and wherever it'
   tab.click("Carve the obverse die")
   tab.press_in(css(".large-obverse"), "space")
   wait(50ms)
-  tab.reload()
-  wait(100ms)
-  saved = tab.stored(:local, "dies")
+  reload(tab)
+  saved = saved_text(tab)
   expect saved is not none
 
   var dice = random.new(1)
@@ -76,7 +74,7 @@ test "a double tap on Carve changes no die, whatever the window and wherever it'
       wait(1ms * dice.below(480))
       tap_at(tab, x, y)
       wait(50ms)
-      expect tab.is_disabled("Undo") and tab.stored(:local, "dies") == saved
+      expect tab.is_disabled("Undo") and saved_text(tab) == saved
       if tab.is_visible("Done") { press_at_once(tab, ["Done"]) }
     }
   }

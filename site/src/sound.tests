@@ -1,5 +1,5 @@
-import test_tabs { css }
-import ./helpers { open_dark_workshop, press }
+import test_tabs
+import ./helpers { jobs_done, open_dark_workshop, press }
 
 pub shared data Ear {}
 
@@ -20,5 +20,5 @@ test "a blow sounds once, unless Sound is off" with test_tabs, Speaker = Ear {} 
   tab.click("Sound")
   press(tab, "Strike")
   expect Speaker.play.calls.size == 2
-  expect tab.texts(css(".ledger h2")) == ["3 blows, 0 heats"]
+  expect jobs_done(tab) == "3 blows, 0 heats"
 }

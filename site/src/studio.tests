@@ -1,17 +1,11 @@
-import json
-import test_tabs { BoundingBox, BrowserTab, open_tab, role, becomes_true, css, wait }
-import ./die { Patterns }
+import test_tabs { BoundingBox, BrowserTab, becomes_true, css, open_tab, role, wait }
 import ./helpers {
-  begin_carving, color_in, develop, drag, is_blue, is_silver, jobs_done, ledger, open_dark_workshop,
-  open_workshop, press, press_at_once, expect_no_control_under, is_notice_shown, unsaved_words,
+  badges, begin_carving, color_in, develop, drag, expect_no_control_under, is_blue, is_notice_shown,
+  is_silver, jobs_done, ledger, open_dark_workshop, open_workshop, press, press_at_once, reload,
+  saved_patterns, saved_text, set_field, shown_dies, tray_labels, unsaved_words,
 }
 
 with test_tabs
-
-fn reload(tab: BrowserTab) {
-  tab.reload()
-  wait(100ms)
-}
 
 fn design_of(tab: BrowserTab, face: Str) -> List<Text> {
   ["picture", "depth", "lettering"].map(field => tab.value("{face} {field}"))
@@ -40,8 +34,8 @@ test "a reload brings back both dies, over a new blank and with nothing else" {
   reload(tab)
   expect design_of(tab, "Obverse") == my_obverse
   expect design_of(tab, "Reverse") == ["owl", "70", "ONE CROWN * 2027"]
-  expect tab.texts(css(".ledger h2")) == ["0 blows, 0 heats"] and ledger(tab)[1] == 2.4
-  expect tab.attribute("Silver", "aria-pressed") == "true" and tab.count(css(".tray li")) == 0
+  expect jobs_done(tab) == "0 blows, 0 heats" and ledger(tab)[1] == 2.4
+  expect tab.attribute("Silver", "aria-pressed") == "true" and tray_labels(tab) == []
   expect tab.is_disabled("Undo") and tab.is_visible("Watch the apprentice")
   expect tab.count(css(".notice")) == 0
 
@@ -54,37 +48,23 @@ test "the apprentice never writes over the saved dies, and an Undo or a reload b
   set_time_limit(8m)
   tab = open_dark_workshop()
   make_dies(tab)
-  mine = tab.stored(:local, "dies")
+  mine = saved_text(tab)
   for button in ["Watch the apprentice", "Stop the apprentice", "Watch the apprentice"] {
     tab.click(button)
     wait(1s)
   }
 
-  expect design_of(tab, "Obverse") != my_obverse and tab.stored(:local, "dies") == mine
+  expect design_of(tab, "Obverse") != my_obverse and saved_text(tab) == mine
   if each(true, false) { tab.click("Undo") } else { tab.reload() }
   wait(100ms)
-  expect design_of(tab, "Obverse") == my_obverse and tab.stored(:local, "dies") == mine
+  expect design_of(tab, "Obverse") == my_obverse and saved_text(tab) == mine
   expect tab.is_visible("Watch the apprentice")
-}
-
-fn saved_patterns(tab: BrowserTab) -> Patterns {
-  json.decode<SavedDies>(tab.stored(:local, "dies") else "").patterns()
-}
-
-// The obverse's lettering, and both depths.
-fn shown_dies(tab: BrowserTab) -> List<Text> {
-  ["Obverse lettering", "Obverse depth", "Reverse depth"].map(field => tab.value(field))
-}
-
-fn set(tab: BrowserTab, field: Str, value: Str) {
-  tab.type(field, value)
-  wait(50ms)
 }
 
 // Letters the obverse MINE and cuts a line in it, and then stops the apprentice after two seconds.
 fn open_on_his_dies() -> BrowserTab {
   tab = open_dark_workshop()
-  set(tab, "Obverse lettering", "MINE")
+  set_field(tab, "Obverse lettering", "MINE")
   tab.click("Carve the obverse die")
   tab.focus(css(".large-obverse"))
   tab.key_down("space")
@@ -100,7 +80,7 @@ test "a change to the apprentice's dies can be struck, and leaves the saved ones
   set_time_limit(8m)
   tab = open_on_his_dies()
   expect not is_notice_shown(tab)
-  set(tab, "Reverse depth", "120")
+  set_field(tab, "Reverse depth", "120")
   expect tab.texts(role(:alert)).has(unsaved_words)
   press(tab, "Strike a new blank")
   expect jobs_done(tab) == "1 blow, 0 heats" and tab.value("Reverse depth") == "120"
@@ -112,12 +92,12 @@ test "a change to the apprentice's dies can be struck, and leaves the saved ones
 test "the notice stays until Undo brings back the saved pair, whose changes are saved again" {
   set_time_limit(8m)
   tab = open_on_his_dies()
-  set(tab, "Reverse depth", "120")
+  set_field(tab, "Reverse depth", "120")
   press_at_once(tab, ["Undo"])
   expect shown_dies(tab) == ["LIBERTY AND PLENTY", "100", "70"] and is_notice_shown(tab)
   press_at_once(tab, ["Undo"])
   expect shown_dies(tab) == ["MINE", "100", "70"] and not is_notice_shown(tab)
-  set(tab, "Obverse depth", "140")
+  set_field(tab, "Obverse depth", "140")
   reload(tab)
   expect shown_dies(tab) == ["MINE", "140", "70"] and saved_patterns(tab)[0].dabs.size == 17
 }
@@ -125,15 +105,15 @@ test "the notice stays until Undo brings back the saved pair, whose changes are 
 test "Save these instead makes them the saved pair, and leaves the coin, the orders and Undo alone" {
   set_time_limit(8m)
   tab = open_on_his_dies()
-  set(tab, "Reverse depth", "120")
+  set_field(tab, "Reverse depth", "120")
   wait(2s)  // His last blow ends.
   press_at_once(tab, ["Strike a new blank", "Heat", "Heat"])
   figures = ledger(tab)
   press_at_once(tab, ["Save these instead"])
   expect not is_notice_shown(tab) and saved_patterns(tab)[1].design.relief == 120
-  expect ledger(tab) == figures and tab.texts(css(".waiting")) == ["2 orders waiting"]
+  expect ledger(tab) == figures and badges(tab) == ["2 orders waiting"]
 
-  set(tab, "Obverse depth", "60")
+  set_field(tab, "Obverse depth", "60")
   if each(false, true) {
     reload(tab)
     expect shown_dies(tab) == ["LIBERTY AND PLENTY", "60", "120"]
@@ -148,11 +128,11 @@ test "Save these instead makes them the saved pair, and leaves the coin, the ord
 test "with no readable pair saved, a change to the apprentice's dies is saved with no notice" {
   set_time_limit(8m)
   tab = open_dark_workshop()
-  set(tab, "Obverse depth", "140")
+  set_field(tab, "Obverse depth", "140")
   press_at_once(tab, ["Watch the apprentice"])
   tab.store(:local, "dies", each(none, some("nonsense")))
   wait(1s)
-  set(tab, "Reverse depth", "120")
+  set_field(tab, "Reverse depth", "120")
   expect not is_notice_shown(tab)
     and saved_patterns(tab).map(die => die.design.relief) == [100, 120]
 }
@@ -160,10 +140,10 @@ test "with no readable pair saved, a change to the apprentice's dies is saved wi
 test "his dies don't become the saved pair by being changed to look like it" {
   set_time_limit(8m)
   tab = open_dark_workshop()
-  set(tab, "Obverse depth", "140")
+  set_field(tab, "Obverse depth", "140")
   press_at_once(tab, ["Watch the apprentice"])
   for (field, depth) in [("Obverse", "130"), ("Obverse", "140"), ("Reverse", "120")] {
-    set(tab, "{field} depth", depth)
+    set_field(tab, "{field} depth", depth)
     expect is_notice_shown(tab)
   }
 
@@ -177,14 +157,14 @@ test "his dies don't become the saved pair by being changed to look like it" {
 test "if storage is too full for Save these instead, the page says so and the next change is saved" {
   set_time_limit(8m)
   tab = open_on_his_dies()
-  set(tab, "Reverse depth", "120")
+  set_field(tab, "Reverse depth", "120")
   tab.set_storage_full(true)
   press_at_once(tab, ["Save these instead"])
   expect tab.texts(css(".notice")) == ["The dies couldn't be saved in this browser."]
   expect not is_notice_shown(tab) and saved_patterns(tab)[0].design.legend == "MINE"
 
   tab.set_storage_full(false)
-  set(tab, "Reverse depth", "130")
+  set_field(tab, "Reverse depth", "130")
   expect tab.count(css(".notice")) == 0 and saved_patterns(tab)[1].design.relief == 130
 }
 
@@ -195,7 +175,7 @@ test "the notice covers no control and moves no die, with the sheet open or on a
   sizes = [(1400, 860), (961, 700), (700, 900), (390, 844), (320, 568)]
   var places = List<BoundingBox>()
   for is_shown in [false, true] {
-    if is_shown { set(tab, "Reverse depth", "120") }
+    if is_shown { set_field(tab, "Reverse depth", "120") }
     var k = 0
     for button in ["Carve the obverse die", "Done"] {
       press_at_once(tab, [button])
@@ -221,7 +201,7 @@ test "on a phone, a swipe over the die of his fifth lesson leaves the saved ones
   set_time_limit(16m)
   tab = open_dark_workshop()
   tab.resize(390, 844)
-  set(tab, "Obverse lettering", "MINE")
+  set_field(tab, "Obverse lettering", "MINE")
   tab.click("Watch the apprentice")
   tab.set_frame_rate(24)
   expect becomes_true(2m, () => tab.is_visible("Done"))
@@ -246,18 +226,17 @@ test "a visitor who has changed no die finds the apprentice at his first coin ag
   tab.click("Watch the apprentice")
   wait(2s)
   reload(tab)
-  expect tab.texts(css(".ledger h2")) == ["3 blows, 0 heats"]
-  expect tab.is_visible("Stop the apprentice") and tab.stored(:local, "dies") is none
+  expect jobs_done(tab) == "3 blows, 0 heats"
+  expect tab.is_visible("Stop the apprentice") and saved_text(tab) is none
 
-  set(tab, "Reverse depth", "120")
+  set_field(tab, "Reverse depth", "120")
   expect not is_notice_shown(tab) and saved_patterns(tab)[1].design.relief == 120
 }
 
 test "an Undo is saved, and so is a stroke that hasn't ended" {
   set_time_limit(8m)
   tab = open_dark_workshop()
-  tab.type("Obverse depth", "140")
-  wait(50ms)
+  set_field(tab, "Obverse depth", "140")
   tab.click("Undo")
   wait(50ms)
   reload(tab)
@@ -281,19 +260,19 @@ fn opening_dies() -> List<Text> {
 test "a tab that another has overtaken doesn't save its dies, until the visitor says so" {
   set_time_limit(16m)
   (first, second) = (open_dark_workshop(), open_dark_workshop())
-  set(first, "Obverse lettering", "MINE")
-  set(second, "Reverse depth", "120")
+  set_field(first, "Obverse lettering", "MINE")
+  set_field(second, "Reverse depth", "120")
   press_at_once(second, ["Undo"])
   expect opening_dies() == ["MINE", "100", "70"] and is_notice_shown(second)
 
-  set(first, "Obverse depth", "140")
+  set_field(first, "Obverse depth", "140")
   expect not is_notice_shown(first) and saved_patterns(first)[0].design.relief == 140
-  set(second, "Reverse depth", "120")
+  set_field(second, "Reverse depth", "120")
   press_at_once(second, ["Save these instead"])
   expect opening_dies() == ["LIBERTY AND PLENTY", "100", "120"] and not is_notice_shown(second)
 
   expect not is_notice_shown(first)
-  set(first, "Obverse depth", "150")
+  set_field(first, "Obverse depth", "150")
   expect is_notice_shown(first)
   reload(first)
   expect shown_dies(first) == ["LIBERTY AND PLENTY", "100", "120"]
@@ -302,32 +281,32 @@ test "a tab that another has overtaken doesn't save its dies, until the visitor 
 test "an overtaken tab saves again once Undo brings back the very dies that are saved" {
   set_time_limit(16m)
   (first, second) = (open_dark_workshop(), open_dark_workshop())
-  set(first, "Obverse depth", "140")
+  set_field(first, "Obverse depth", "140")
 
   // Passing through them on the way to others doesn't count.
-  for depth in ["140", "150"] { set(second, "Obverse depth", depth) }
+  for depth in ["140", "150"] { set_field(second, "Obverse depth", depth) }
   expect is_notice_shown(second) and saved_patterns(second)[0].design.relief == 140
 
   for tab in [first, second] { press_at_once(tab, ["Undo"]) }
   expect not is_notice_shown(second)
-  set(second, "Reverse depth", "120")
+  set_field(second, "Reverse depth", "120")
   expect not is_notice_shown(second) and saved_patterns(second)[1].design.relief == 120
 }
 
 test "a tab doesn't write over a save that it never heard of, even after one of its own has failed" {
   set_time_limit(8m)
   tab = open_dark_workshop()
-  set(tab, "Obverse lettering", "MINE")
-  newer = (tab.stored(:local, "dies") else "").replace("MINE", "NEWER")
+  set_field(tab, "Obverse lettering", "MINE")
+  newer = (saved_text(tab) else "").replace("MINE", "NEWER")
   if each(false, true) {
     tab.set_storage_full(true)
-    set(tab, "Obverse depth", "140")
+    set_field(tab, "Obverse depth", "140")
     tab.set_storage_full(false)
   }
 
   tab.store(:local, "dies", newer, is_heard: false)
-  set(tab, "Reverse depth", "120")
-  expect is_notice_shown(tab) and tab.stored(:local, "dies") == newer
+  set_field(tab, "Reverse depth", "120")
+  expect is_notice_shown(tab) and saved_text(tab) == newer
   press_at_once(tab, ["Save these instead"])
   expect saved_patterns(tab)[1].design.relief == 120 and tab.count(css(".notice, .unsaved")) == 0
 }
@@ -336,15 +315,13 @@ test "a browser that won't keep the dies is told of, and the bench goes on worki
   set_time_limit(8m)
   tab = open_dark_workshop()
   tab.set_storage_full(true)
-  tab.type("Obverse depth", "140")
-  wait(50ms)
+  set_field(tab, "Obverse depth", "140")
   press(tab, "Strike")
   expect tab.texts(css(".notice")) == ["The dies couldn't be saved in this browser."]
-  expect tab.texts(css(".ledger h2")) == ["1 blow, 0 heats"]
+  expect jobs_done(tab) == "1 blow, 0 heats"
 
   tab.set_storage_full(false)
-  tab.type("Obverse depth", "150")
-  wait(50ms)
+  set_field(tab, "Obverse depth", "150")
   expect tab.count(css(".notice")) == 0
 }
 
@@ -354,10 +331,9 @@ test "saved dies that can't be read are told of, and the page opens on the appre
   tab.store(:local, "dies", each("nonsense", "\{}", "null", ""))
   reload(tab)
   expect tab.texts(css(".notice")) == ["The saved dies couldn't be read."]
-  expect tab.texts(css(".ledger h2")) == ["3 blows, 0 heats"]
+  expect jobs_done(tab) == "3 blows, 0 heats"
   expect tab.is_visible("Stop the apprentice")
 
-  tab.type("Obverse depth", "140")
-  wait(50ms)
+  set_field(tab, "Obverse depth", "140")
   expect tab.count(css(".notice")) == 0
 }
