@@ -39,19 +39,3 @@ test "his dies aren't saved when Undo comes to them by way of the visitor's" {
     expect world.settings.designs[0].relief == relief and may_save(world, text) == is_allowed
   }
 }
-
-test "an Undo from his dies to the saved pair counts, even if they look the same" {
-  set_time_limit(4m)
-  var world = first_visit()
-  choose(edit world, :relief(:obverse, 140))
-  world.obey(:undo)
-  (mine, revision) = (copy world.shop.dies, world.own_revision)
-
-  // He comes back to those very dies when he's called again in his second lesson.
-  world.call_apprentice(true)
-  while world.shop.dies == mine { run_for(edit world, 1.0) }
-  world.call_apprentice(true)
-  while world.shop.dies != mine { run_for(edit world, 1.0) }
-  world.obey(:undo)
-  expect world.own_revision > revision and world.own_dies()?.origin == 0
-}

@@ -8,9 +8,10 @@ import ./engraver { Tip }
 import ./helpers {
   begin_carving, color_in, develop, is_blue, open_dark_workshop, open_workshop, point_in,
 }
+import ./lessons { lessons }
 import ./settings { Choice, Settings }
 import ./world { World }
-import ./world_helpers { choose, first_visit, run_for }
+import ./world_helpers { choose, first_visit, run_for, watch_lesson }
 
 fn cut_line(edit world: World, face: Face, y: F32) {
   world.obey(:press(Tip { face, at: vec2(-20, y) }))
@@ -156,4 +157,39 @@ test "a gouge that's held still goes on changing the dies that are to be saved" 
   revision = world.own_revision
   run_for(edit world, 0.1)
   expect world.own_revision > revision
+}
+
+test "an Undo from his dies to the saved pair counts, even if they look the same" {
+  set_time_limit(4m)
+  var world = first_visit()
+  choose(edit world, :relief(:obverse, 140))
+  world.obey(:undo)
+  (mine, revision) = (copy world.shop.dies, world.own_revision)
+
+  // He comes back to those very dies when he's called again in his second lesson.
+  world.call_apprentice(true)
+  while world.shop.dies == mine { run_for(edit world, 1.0) }
+  world.call_apprentice(true)
+  while world.shop.dies != mine { run_for(edit world, 1.0) }
+  world.obey(:undo)
+  expect world.own_revision > revision and world.own_dies()?.origin == 0
+}
+
+test "one Undo or a reload brings back a visitor's dies, even after the apprentice has carved his own" {
+  set_time_limit(4m)
+  var world = World(Settings { is_engraving: true })
+  choose(edit world, :relief(:obverse, 140))
+  choose(edit world, :legend(:obverse, "FOR VALOUR"))
+  world.obey(:press(Tip { face: :obverse, at: vec2(10, 0) }))
+  world.obey(:point(Tip { face: :obverse, at: vec2(40, 0) }))
+  world.obey(:let_go(0))
+  dies = copy world.shop.dies
+
+  world.call_apprentice(true)
+  revision = world.own_revision
+  for number in 0..lessons.size { watch_lesson(edit world, number) }
+  expect world.own_revision == revision
+  expect world.own_dies().map(own => World.resumed(own.patterns).shop.dies) == dies
+  world.obey(:undo)
+  expect world.shop.dies == dies and not world.has_apprentice()
 }

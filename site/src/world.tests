@@ -190,25 +190,6 @@ test "the crown that a deep portrait starves does fill behind a shallow one" {
   expect unfilled_between(world, :reverse, 0, 20) == 0
 }
 
-test "one Undo or a reload brings back a visitor's dies, even after the apprentice has carved his own" {
-  set_time_limit(4m)
-  var world = World(Settings { is_engraving: true })
-  choose(edit world, :relief(:obverse, 140))
-  choose(edit world, :legend(:obverse, "FOR VALOUR"))
-  world.obey(:press(Tip { face: :obverse, at: vec2(10, 0) }))
-  world.obey(:point(Tip { face: :obverse, at: vec2(40, 0) }))
-  world.obey(:let_go(0))
-  dies = copy world.shop.dies
-
-  world.call_apprentice(true)
-  revision = world.own_revision
-  for number in 0..lessons.size { watch_lesson(edit world, number) }
-  expect world.own_revision == revision
-  expect world.own_dies().map(own => World.resumed(own.patterns).shop.dies) == dies
-  world.obey(:undo)
-  expect world.shop.dies == dies and not world.has_apprentice()
-}
-
 test "striking by a key while a tool is held lifts the tool" {
   var world = World(Settings { is_engraving: true, tool: :gouge })
   world.obey(:press(Tip { face: :obverse, at: vec2(0, 0) }))
