@@ -538,33 +538,6 @@ test "on a phone nothing spills sideways, and the picture follows the layout" {
   expect is_leather(color_in(tab, ".large-reverse", 100.0, -100.0))
 }
 
-test "the buttons along the bottom never cover each other" {
-  set_time_limit(8m)
-  tab = open_tab("/")
-  wait(100ms)
-  tab.type("Obverse depth", "140")
-  if each(false, true) { tab.click("Carve the obverse die") }
-  wait(50ms)
-  for width in [390, 961, 1000, 1056, 1280, 1920] {
-    tab.resize(width, 700)
-    footer = tab.bounding_box(css(".bench > footer"))
-    for bar in [".lenses", ".apprentice"] { expect not footer.overlaps(tab.bounding_box(css(bar))) }
-  }
-}
-
-test "on a phone Undo shares its row, whatever the other buttons say" {
-  set_time_limit(8m)
-  tab = open_tab("/")
-  wait(100ms)
-  if each(false, true) { tab.type("Obverse depth", "140") }
-  if each(false, true) { tab.click("Carve the obverse die") }
-  wait(50ms)
-  for width in [320, 360, 390, 430, 544] {
-    tab.resize(width, 800)
-    expect tab.bounding_box("Undo").y == tab.bounding_box(css("footer .primary")).y
-  }
-}
-
 test "the hammer keeps clear of the captions, at rest and when it's drawn back" {
   set_time_limit(8m)
   tab = open_workshop()

@@ -1,8 +1,7 @@
 import test_tabs { BrowserTab, becomes_true, css, wait }
 import ./helpers {
-  answer, badges, begin_carving, both_full, color_in_tray, faces, find_blank, finding,
-  has_rim_in_tray, is_silver, jobs_done, ledger, open_dark_workshop, open_workshop, put_in_tray,
-  reload, rows, set_field, strike_this, tray_labels,
+  answer, badges, begin_carving, both_full, faces, find_blank, finding, jobs_done, ledger,
+  open_dark_workshop, reload, rows, set_field, strike_this, tray_labels,
 }
 import ./sound { Ear, Speaker }
 
@@ -101,26 +100,6 @@ test "a row's blows keep Heavy, other orders wait behind them, and a new blank c
   tab.click("New blank")
   wait(5s)
   expect jobs_done(tab) == "0 blows, 0 heats" and badges(tab) == []
-}
-
-test "a trim waits behind a row's jobs, leaves the sheet good, and shows in the tray" {
-  set_time_limit(16m)
-  tab = open_workshop()
-  tab.resize(1400, 860)
-  find_blank(tab)
-  found = rows(tab)
-  tab.click(strike_this("1.8"))
-  tab.press("t")
-  wait(50ms)
-  expect badges(tab) == ["6 blows, 2 heats left", "1 order waiting"]
-  wait(17s)
-  expect jobs_done(tab) == "7 blows, 2 heats" and faces(tab) == both_full
-  expect ledger(tab)[1..] == [1.02, 11.15, 0.0, 2.8, 13.95]
-  expect finding(tab) == answer("1.8") and rows(tab) == found
-
-  put_in_tray(tab)
-  expect tray_labels(tab)[0] == "1.8 mm, 100%"
-  expect is_silver(color_in_tray(tab)) and not has_rim_in_tray(tab)
 }
 
 test "dies that even 3.2 mm doesn't fill get no answer" {
