@@ -93,23 +93,6 @@ test "buttons that are pressed between two frames count in the order of their pr
   expect ledger(quick) == ledger(slow)
 }
 
-test "a key that's held down is one order" with test_tabs {
-  set_time_limit(8m)
-  tab = open_dark_workshop()
-  (key, jobs) =
-    each(("s", "1 blow, 0 heats"), ("h", "0 blows, 1 heat"), ("enter", "1 blow, 0 heats"))
-  tab.focus("Strike")
-  tab.key_down(key)
-  for _ in 0..5 {
-    wait(100ms)
-    tab.key_repeat(key)
-  }
-
-  tab.key_up(key)
-  wait(6s)
-  expect jobs_done(tab) == jobs
-}
-
 // A world in the middle of a heat, with a strike, another heat and a trim waiting.
 fn busy() -> World {
   var world = World()

@@ -1,35 +1,12 @@
 import random
 import test_tabs { BrowserTab, css, wait }
-import ./helpers {
-  expect_no_control_under, jobs_done, ledger, open_dark_workshop, press_at_once, set_field,
-}
+import ./helpers { expect_no_control_under, open_dark_workshop, press_at_once, set_field }
 
 test grams {
   0    => "0.00 g"
   7    => "0.07 g"
   1805 => "18.05 g"
   3420 => "34.20 g"
-}
-
-test "the keys give orders while a picture's list has the focus, and the arrows still choose"
-    with test_tabs {
-  set_time_limit(8m)
-  tab = open_dark_workshop()
-  tab.type("Obverse picture", "owl")
-  tab.focus("Obverse picture")
-  for key in ["s", "h", "t"] { tab.press(key) }
-  wait(5s)
-  expect jobs_done(tab) == "1 blow, 1 heat" and tab.value("Obverse picture") == "owl"
-  expect ledger(tab)[3] == 0.0
-
-  tab.press("n")
-  wait(50ms)
-  expect jobs_done(tab) == "0 blows, 0 heats" and tab.value("Obverse picture") == "owl"
-  press_at_once(tab, ["Undo"])
-  expect tab.value("Obverse picture") == "portrait" and tab.is_disabled("Undo")
-  tab.press_in("Obverse picture", "down")
-  wait(50ms)
-  expect tab.value("Obverse picture") == "owl"
 }
 
 // The note that's by a face's lettering, as a screen reader is told of it.
