@@ -4,8 +4,8 @@ import test_tabs { css, open_tab, role, wait }
 import ./helpers {
   begin_carving, both_full, color_in, color_in_tray, contrast_along, count_streaks, develop,
   differs, down_the_press, drag, faces, is_blue, is_gold, is_leather, is_orange, is_silver,
-  jobs_done, ledger, open_page, open_workshop, patch_of, pixels_in, play_rounds, point_in, press,
-  tray_labels,
+  jobs_done, ledger, open_page, open_wide_workshop, open_workshop, patch_of, pixels_in, play_rounds,
+  point_in, press, press_at_once, tray_labels,
 }
 
 with test_tabs
@@ -357,6 +357,17 @@ test "a struck coin goes to the tray, and everything comes back after the GPU is
   expect tray_labels(tab) == ["2.4 mm, 28%", "2.4 mm, 66%"]
   expect is_gold(color_in_tray(tab)) and is_silver(color_in_tray(tab, older: 1.0))
   expect is_gold(color_in(tab, ".large-obverse", 0.0, 0.0))
+}
+
+test "a blank that's heated but never struck doesn't go to the tray" {
+  set_time_limit(8m)
+  tab = open_wide_workshop()
+  press(tab, "Heat")
+  expect jobs_done(tab) == "0 blows, 1 heat"
+  expect faces(tab) == "Obverse 0% filled, Reverse 0% filled"
+  expect ledger(tab)[..3] == [100.0, 2.4, 18.61]
+  press_at_once(tab, ["New blank"])
+  expect tray_labels(tab) == ["2.4 mm, 66%"]
 }
 
 test "the bench is still there after the GPU is lost and found while the tab is hidden" {

@@ -35,6 +35,15 @@ pub fn open_dark_workshop() -> BrowserTab {
   tab
 }
 
+// A first visit in a wide window, with no GPU and only New blank pressed.
+pub fn open_wide_workshop() -> BrowserTab {
+  tab = open_tab("/")
+  tab.resize(1400, 860)
+  wait(100ms)
+  press_at_once(tab, ["New blank"])
+  tab
+}
+
 // Brings the dies to the middle, and waits until they'll take a press.
 pub fn begin_carving(tab: BrowserTab, tool: Str) {
   tab.click("Carve the reverse die")
@@ -147,6 +156,11 @@ pub fn saved_text(tab: BrowserTab) -> Text? { tab.stored(:local, "dies") }
 
 pub fn saved_patterns(tab: BrowserTab) -> Patterns {
   json.decode<SavedDies>(saved_text(tab) else "").patterns()
+}
+
+// Whether no die has been changed yet.
+pub fn is_untouched(tab: BrowserTab) -> Bool {
+  tab.is_disabled("Undo") and tab.stored_keys(:local).is_empty()
 }
 
 pub const unsaved_words = "These dies aren't saved, since that would replace your saved ones."

@@ -2,7 +2,7 @@
 import test_tabs { css, open_tab, wait }
 import ./helpers {
   badges, color_in, develop, down_the_press, is_blue, is_silver, jobs_done, ledger,
-  open_dark_workshop, open_workshop, press_at_once,
+  open_dark_workshop, open_wide_workshop, open_workshop, press_at_once, set_field, shown_dies,
 }
 
 with test_tabs
@@ -85,6 +85,26 @@ test "a key that's held down is one order" {
   tab.key_up(key)
   wait(6s)
   expect jobs_done(tab) == jobs
+}
+
+test "Ctrl+Z that's held down is one Undo" {
+  set_time_limit(8m)
+  tab = open_wide_workshop()
+  set_field(tab, "Obverse depth", "140")
+  set_field(tab, "Reverse depth", "120")
+  tab.focus("Heavy")
+  for key in ["ctrl", "z"] { tab.key_down(key) }
+  for _ in 0..3 {
+    wait(100ms)
+    tab.key_repeat("z")
+  }
+
+  for key in ["z", "ctrl"] { tab.key_up(key) }
+  wait(50ms)
+  expect shown_dies(tab)[1..] == ["140", "70"]
+  tab.press("ctrl+z")
+  wait(50ms)
+  expect shown_dies(tab)[1..] == ["100", "70"] and tab.is_disabled("Undo")
 }
 
 test "a die can be carved with the keys alone" {

@@ -1,6 +1,8 @@
 import random
 import test_tabs { BrowserTab, css, wait }
-import ./helpers { expect_no_control_under, open_dark_workshop, press_at_once, set_field }
+import ./helpers {
+  expect_no_control_under, open_dark_workshop, open_wide_workshop, press_at_once, reload, set_field,
+}
 
 test grams {
   0    => "0.00 g"
@@ -69,5 +71,21 @@ test "the longest notes cover no control, with the sheet open or on a phone" wit
     tab.resize(width, height)
     expect tab.bounding_boxes(css(".unpunched")).all(box => box.height > 20.0)
     expect_no_control_under(tab, ".unpunched")
+  }
+}
+
+test "a lettering field takes 30 letters, and no more" with test_tabs {
+  set_time_limit(8m)
+  tab = open_wide_workshop()
+  set_field(tab, "Obverse lettering", "")
+  for letter in "ABCDEFGHIJKLMNOPQRSTUVWXYZ012345".chars {
+    tab.press_in("Obverse lettering", "{letter}")
+    wait(17ms)
+  }
+
+  for _ in 0..2 {
+    expect tab.value("Obverse lettering") == "ABCDEFGHIJKLMNOPQRSTUVWXYZ0123"
+    expect note(tab, "obverse") == ""
+    reload(tab)
   }
 }

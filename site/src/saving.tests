@@ -6,9 +6,10 @@ import test_tabs {
 }
 import ./die { Design, Pattern }
 import ./helpers {
-  badges, begin_carving, color_in, develop, drag, expect_no_control_under, is_blue, is_notice_shown,
-  is_silver, jobs_done, ledger, open_dark_workshop, open_workshop, press, press_at_once, reload,
-  saved_patterns, saved_text, set_field, shown_dies, tray_labels, unsaved_words,
+  answer, badges, begin_carving, color_in, develop, drag, expect_no_control_under, find_blank,
+  finding, is_blue, is_notice_shown, is_silver, jobs_done, ledger, open_dark_workshop,
+  open_wide_workshop, open_workshop, press, press_at_once, reload, rows, saved_patterns, saved_text,
+  set_field, shown_dies, tray_labels, unsaved_words,
 }
 import ./saved { SavedDies }
 
@@ -130,6 +131,24 @@ test "Save these instead makes them the saved pair, and leaves the coin, the ord
     expect shown_dies(tab) == ["LIBERTY AND PLENTY", "100", "70"] and not is_notice_shown(tab)
     expect saved_patterns(tab)[1].design.relief == 70
   }
+}
+
+test "dies that aren't saved can be tried, and Save these instead leaves their sheet good" {
+  set_time_limit(16m)
+  tab = open_wide_workshop()
+  set_field(tab, "Obverse lettering", "MINE")
+  tab.click("Watch the apprentice")
+  wait(2s)
+  press_at_once(tab, ["Stop the apprentice"])
+  set_field(tab, "Reverse depth", "120")
+  find_blank(tab)
+  found = rows(tab)
+  expect is_notice_shown(tab) and found.size == 6 and finding(tab) == answer("2.4")
+  expect found.has("2.3 mm, 1 of 3 filled, 99%, 99%, 8, 2, 17.83 g, 3.68 g")
+
+  press_at_once(tab, ["Save these instead"])
+  expect not is_notice_shown(tab) and rows(tab) == found and finding(tab) == answer("2.4")
+  expect tab.count(css(".sheet td button:enabled")) == 6
 }
 
 test "with no readable pair saved, a change to the apprentice's dies is saved with no notice" {

@@ -1,7 +1,8 @@
 import test_tabs { BrowserTab, becomes_true, css, wait }
 import ./helpers {
   answer, badges, begin_carving, both_full, faces, find_blank, finding, jobs_done, ledger,
-  open_dark_workshop, reload, rows, set_field, strike_this, tray_labels,
+  open_dark_workshop, open_wide_workshop, press_at_once, reload, rows, set_field, strike_this,
+  tray_labels,
 }
 import ./sound { Ear, Speaker }
 
@@ -246,4 +247,28 @@ test "at any width the sheet comes into view, covers none of the bench, and has 
   tab.resize(1000, 800)
   expect tab.texts(css(".sheet th"))[2..8]
     == ["Obverse", "Reverse", "Blows", "Heats", "Blank", "Rim"]
+}
+
+// This is README.md's example.
+test "a ship and a wreath need 1.1 mm of gold, which can be struck and trimmed" {
+  set_time_limit(16m)
+  tab = open_wide_workshop()
+  for (face, picture, depth) in [("Obverse", "ship", "120"), ("Reverse", "wreath", "60")] {
+    set_field(tab, "{face} picture", picture)
+    set_field(tab, "{face} depth", depth)
+  }
+
+  tab.click("Gold")
+  find_blank(tab)
+  expect finding(tab) == answer("1.1")
+  expect rows(tab).map(row => row.first_bytes(3)) == ["1.0", "1.1", "1.3", "1.9", "3.2"]
+  expect rows(tab)[0].starts_with("1.0 mm, 0 of 3 filled, 99%, 99%,")
+
+  tab.click(strike_this("1.1"))
+  wait(10s)
+  expect jobs_done(tab) == "4 blows, 1 heat" and faces(tab) == both_full
+  expect ledger(tab) == [133.0, 0.6, 13.26, 2.35, 15.61]
+  press_at_once(tab, ["Trim"])
+  expect jobs_done(tab) == "4 blows, 1 heat" and faces(tab) == both_full
+  expect ledger(tab) == [133.0, 0.6, 13.26, 0.0, 2.35, 15.61]
 }

@@ -1,7 +1,7 @@
 import random
 import test_tabs { BrowserTab, css, wait }
 import ./carving { Tool }
-import ./helpers { jobs_done, open_dark_workshop, press_at_once, reload, saved_text }
+import ./helpers { is_untouched, jobs_done, open_dark_workshop, press_at_once, reload, saved_text }
 
 with test_tabs
 
@@ -18,10 +18,6 @@ fn double_tap(tab: BrowserTab, button: Str, apart: Duration) {
   tap_at(tab, x, y)
   wait(apart)
   tap_at(tab, x, y)
-}
-
-fn is_untouched(tab: BrowserTab) -> Bool {
-  tab.is_disabled("Undo") and tab.stored_keys(:local).is_empty()
 }
 
 test "on a phone, a double tap on Carve cuts nothing and cancels no order, and a later tap does cut" {

@@ -1,12 +1,14 @@
 // What Undo does with the visitor's dies, and what the apprentice can't do to them.
 import random
 import shading { vec2 }
-import test_tabs { wait }
+import test_tabs { css, wait }
 import ./cell { Face }
 import ./die { Die }
 import ./engraver { Tip }
 import ./helpers {
-  begin_carving, color_in, develop, is_blue, open_dark_workshop, open_workshop, point_in,
+  begin_carving, color_in, develop, is_blue, is_untouched, jobs_done, open_dark_workshop,
+  open_wide_workshop, open_workshop, point_in, press, press_at_once, reload, saved_patterns,
+  saved_text, set_field,
 }
 import ./lessons { lessons }
 import ./settings { Choice, Settings }
@@ -192,4 +194,59 @@ test "one Undo or a reload brings back a visitor's dies, even after the apprenti
   expect world.own_dies().map(own => World.resumed(own.patterns).shop.dies) == dies
   world.obey(:undo)
   expect world.shop.dies == dies and not world.has_apprentice()
+}
+
+test "Undo takes back the last 100 steps, and what that leaves is saved" with test_tabs {
+  set_time_limit(16m)
+  tab = open_wide_workshop()
+  for number in 1..=101 {
+    set_field(
+      tab,
+      if number % 2 == 1 { "Obverse lettering" } else { "Reverse lettering" },
+      "{number}",
+    )
+  }
+
+  for _ in 0..100 {
+    expect tab.is_enabled("Undo")
+    press_at_once(tab, ["Undo"])
+  }
+
+  expect tab.is_disabled("Undo")
+  for _ in 0..2 {
+    expect tab.value("Obverse lettering") == "1"
+    expect tab.value("Reverse lettering") == "ONE CROWN * 2027"
+    reload(tab)
+  }
+}
+
+test "a blow doesn't end a run of changes to one depth, and Undo leaves its coin" with test_tabs {
+  set_time_limit(8m)
+  tab = open_wide_workshop()
+  set_field(tab, "Obverse depth", "140")
+  press(tab, "Strike")
+  set_field(tab, "Obverse depth", "160")
+  press_at_once(tab, ["Undo"])
+  expect tab.value("Obverse depth") == "100" and tab.is_disabled("Undo")
+  expect jobs_done(tab) == "1 blow, 0 heats" and tab.is_visible("Strike a new blank")
+}
+
+test "clearing the cuts is one step if there are any, and a right click makes none" with test_tabs {
+  set_time_limit(8m)
+  tab = open_wide_workshop()
+  tab.click("Carve the obverse die")
+  wait(1s)
+  tab.right_click(css(".large-obverse"))
+  wait(50ms)
+  expect is_untouched(tab)
+  press_at_once(tab, ["Clear my cuts"])
+  expect is_untouched(tab)
+
+  press_at_once(tab, ["Stars", css(".large-obverse"), css(".large-reverse")])
+  with_stars = saved_text(tab)
+  expect saved_patterns(tab).map(die => die.dabs.map(dab => dab.tool)) == [[:stars], [:stars]]
+  press_at_once(tab, ["Clear my cuts"])
+  expect saved_patterns(tab).all(die => die.dabs.is_empty())
+  press_at_once(tab, ["Undo"])
+  expect saved_text(tab) == with_stars
 }
