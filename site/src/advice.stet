@@ -4,7 +4,7 @@ import ./coin { min_opening }
 import ./die { Die, min_relief }
 import ./hammer { Swing }
 import ./readout { Readout }
-import ./workshop { Trial, is_annealed }
+import ./workshop { Piece, is_annealed }
 
 pub table Advice | remark: Str {
   fresh          | "Blue marks each detail that the metal has yet to fill. Strike the blank, or carve the dies first."
@@ -95,14 +95,14 @@ pub fn advise(readout: Readout, swing: Swing) -> Advice {
 }
 
 // The advice is true of the coin itself, and not only of the figures that it's given.
-pub proof fn is_true_of_the_coin(figures: Readout, trial: Trial, swing: Swing) {
-  require readout.is_readout_of(figures, trial)
+pub proof fn is_true_of_the_coin(figures: Readout, piece: Piece, swing: Swing) {
+  require readout.is_readout_of(figures, piece)
 
-  spec coin = trial.coin
+  spec coin = piece.coin
   spec advice = advise(figures, swing)
 
-  claim (advice == :full) == (trial.blows != 0 and not readout.has_blue(coin))
-  claim (advice == :packed) == (trial.blows != 0 and readout.has_blue(coin) and coin.is_packed())
+  claim (advice == :full) == (piece.blows != 0 and not readout.has_blue(coin))
+  claim (advice == :packed) == (piece.blows != 0 and readout.has_blue(coin) and coin.is_packed())
   claim if advice == :hard { not is_annealed(coin) }
   claim if advice is :flowing | :starved {
     not swing.is_spent_against(hammer.resistance(coin))

@@ -7,7 +7,7 @@ import ./world_helpers { field_of, run_for, watch_lesson }
 
 // The percentage that's unfilled of a face's details between two radii, in cells.
 fn unfilled_between(world: World, face: Face, inner: u8, outer: u8) -> Int {
-  coin = world.shop.trial.coin
+  coin = world.shop.piece.coin
   var details = 0, unfilled = 0
   for spot, cell in coin.cells {
     if grid.is_within(spot, inner) or not grid.is_within(spot, outer) { continue }
@@ -23,7 +23,7 @@ fn expect_lessons(edit world: World) -> List<u16> {
   var blanks = List<u16>(), starved_weight = 0
   for number, lesson in lessons {
     watch_lesson(edit world, number)
-    blanks.push(world.shop.trial.number)
+    blanks.push(world.shop.piece.number)
     match number {
       1 => {
         expect unfilled_between(world, :obverse, 58, 70) > 15

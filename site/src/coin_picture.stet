@@ -12,7 +12,7 @@ import ./maps { Maps }
 import ./relief { Surface }
 import ./rings
 import ./stress { Lens, Stress }
-import ./workshop { Trial }
+import ./workshop { Piece }
 
 const edge_slices = 14
 
@@ -33,10 +33,10 @@ pub data Look {
   time: F32 = 0,
 }
 
-pub fn Look.of(trial: Trial) -> Look {
+pub fn Look.of(piece: Piece) -> Look {
   Look {
-    color: light.color_of(trial.blank.alloy),
-    thickness: relief.millimeters(trial.coin.opening),
+    color: light.color_of(piece.blank.alloy),
+    thickness: relief.millimeters(piece.coin.opening),
   }
 }
 

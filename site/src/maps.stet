@@ -6,7 +6,7 @@ import ./coin { Coin }
 import ./cut_edge
 import ./relief
 import ./stress
-import ./workshop { Trial }
+import ./workshop { Piece }
 
 // A coin's cells, as the GPU draws them.
 pub type Metal { cells: gpu.Buffer<Cell>, has_cut_edge: Bool }
@@ -22,11 +22,11 @@ pub fn Metal.of(coin: Coin) -> Metal {
 // The lists are for the obverse and then the reverse. `steel` is that of the dies that began it.
 pub data Maps { surfaces: List<g.Texture>, steel: List<g.Texture>, stress: g.Texture }
 
-pub fn Maps.draw(edit frame: g.Frame, trial: Trial, metal: Metal, steel: List<g.Texture>) -> Maps {
+pub fn Maps.draw(edit frame: g.Frame, piece: Piece, metal: Metal, steel: List<g.Texture>) -> Maps {
   surfaces = Face.all.map(face => {
-    patches = relief.draw_patches(edit frame, metal.cells, face, trial.coin.opening)
-    relief.draw_surface(edit frame, patches, steel[Int(face)], trial, metal.has_cut_edge)
+    patches = relief.draw_patches(edit frame, metal.cells, face, piece.coin.opening)
+    relief.draw_surface(edit frame, patches, steel[Int(face)], piece, metal.has_cut_edge)
   })
 
-  Maps { surfaces, steel, stress: stress.draw(edit frame, metal.cells, trial.coin.opening) }
+  Maps { surfaces, steel, stress: stress.draw(edit frame, metal.cells, piece.coin.opening) }
 }

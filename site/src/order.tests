@@ -74,7 +74,7 @@ test "a coin comes out the same whether its orders are given quickly or one at a
 
   run_for(edit quick, 15.0)
   expect quick.readout == slow.readout
-  expect quick.shop.trial == slow.shop.trial
+  expect quick.shop.piece == slow.shop.piece
   expect quick.shop.tray.tickets() == slow.shop.tray.tickets()
 }
 

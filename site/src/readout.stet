@@ -3,7 +3,7 @@ import ./blank { is_rounded_weight, is_weight }
 import ./cell { Cell }
 import ./coin { Coin, is_percent_filled, is_percentage, metal_in_rim, metal_under_design }
 import ./hammer
-import ./workshop { Trial, is_annealed }
+import ./workshop { Piece, is_annealed }
 
 // This is deeper than the lip or the beads, in nanometers.
 const deep_cut = 180_000
@@ -26,39 +26,39 @@ pub data Readout {
   anneals: Int = 0,
 }
 
-pub fn Readout.of(trial: Trial) -> Readout {
-  claim is_readout_of(result, trial)
+pub fn Readout.of(piece: Piece) -> Readout {
+  claim is_readout_of(result, piece)
 
   Readout {
     filled: [
-      trial.coin.tally(:obverse).percent_filled(),
-      trial.coin.tally(:reverse).percent_filled(),
+      piece.coin.tally(:obverse).percent_filled(),
+      piece.coin.tally(:reverse).percent_filled(),
     ],
-    weights: weigh(trial),
-    hardness: hardness_of(trial.coin),
-    field: trial.coin.opening,
-    resistance: hammer.resistance(trial.coin),
-    is_packed: trial.coin.is_packed(),
-    is_starved: is_starved(trial.coin),
-    blows: trial.blows,
-    anneals: trial.anneals,
+    weights: weigh(piece),
+    hardness: hardness_of(piece.coin),
+    field: piece.coin.opening,
+    resistance: hammer.resistance(piece.coin),
+    is_packed: piece.coin.is_packed(),
+    is_starved: is_starved(piece.coin),
+    blows: piece.blows,
+    anneals: piece.anneals,
   }
 }
 
 // Whether every figure is this coin's own.
-pub spec fn is_readout_of(readout: Readout, trial: Trial) -> Bool {
-  coin = trial.coin
+pub spec fn is_readout_of(readout: Readout, piece: Piece) -> Bool {
+  coin = piece.coin
   is_percent_filled(readout.filled[0], coin, :obverse)
     and is_percent_filled(readout.filled[1], coin, :reverse)
     and (readout.filled == [100, 100]) == not has_blue(coin)
-    and are_weights_of(readout.weights, trial)
+    and are_weights_of(readout.weights, piece)
     and is_hardness_of(readout.hardness, coin)
     and readout.field == coin.opening
     and readout.resistance == hammer.resistance(coin)
     and readout.is_packed == coin.is_packed()
     and readout.is_starved == is_mostly_opposed(coin)
-    and readout.blows == trial.blows
-    and readout.anneals == trial.anneals
+    and readout.blows == piece.blows
+    and readout.anneals == piece.anneals
 }
 
 pub spec fn has_blue(coin: Coin) -> Bool {
@@ -68,28 +68,28 @@ pub spec fn has_blue(coin: Coin) -> Bool {
 }
 
 // The two rims take up the rounding, so that the figures add up as exactly as the metal does.
-fn weigh(trial: Trial) -> Weights {
-  claim are_weights_of(result, trial)
+fn weigh(piece: Piece) -> Weights {
+  claim are_weights_of(result, piece)
 
-  shares = trial.coin.shares()
-  coin = trial.blank.centigrams(shares.coin)
-  with_rim = trial.blank.centigrams(shares.coin + shares.rim)
-  blank = trial.blank.centigrams(trial.coin.blank_metal)
+  shares = piece.coin.shares()
+  coin = piece.blank.centigrams(shares.coin)
+  with_rim = piece.blank.centigrams(shares.coin + shares.rim)
+  blank = piece.blank.centigrams(piece.coin.blank_metal)
   Weights { coin, rim: with_rim - coin, trimmed: blank - with_rim, blank }
 }
 
 // Each is the weight of its own metal, and they add up. A coin with no rim is never shown one.
-spec fn are_weights_of(weights: Weights, trial: Trial) -> Bool {
-  (cells, alloy) = (trial.coin.cells, trial.blank.alloy)
+spec fn are_weights_of(weights: Weights, piece: Piece) -> Bool {
+  (cells, alloy) = (piece.coin.cells, piece.blank.alloy)
   is_rounded_weight(weights.coin, metal_under_design(cells), alloy)
     and is_weight(weights.rim, metal_in_rim(cells), alloy, 2)
-    and is_weight(weights.trimmed, trial.coin.trimmed_metal, alloy, 2)
-    and is_weight(weights.blank, trial.coin.blank_metal, alloy, 1)
+    and is_weight(weights.trimmed, piece.coin.trimmed_metal, alloy, 2)
+    and is_weight(weights.blank, piece.coin.blank_metal, alloy, 1)
     and weights.coin + weights.rim + weights.trimmed == weights.blank
     and weights.rim >= 0
     and weights.trimmed >= 0
     and (if metal_in_rim(cells) == 0 { weights.rim == 0 })
-    and if trial.coin.trimmed_metal == 0 { weights.trimmed == 0 }
+    and if piece.coin.trimmed_metal == 0 { weights.trimmed == 0 }
 }
 
 // Whether most of what's unfilled has a deep cut behind it.

@@ -22,7 +22,7 @@ fn read_off(cells: List<Cell>, is_trimmed: Bool = false) -> Readout {
   var coin = Coin(cells)
   coin.close(coin.opening - 1_000_000)
   if is_trimmed { coin.trim() }
-  Readout.of(Trial {
+  Readout.of(Piece {
     number: 1,
     blank: Blank { alloy: :gold },
     coin,

@@ -6,7 +6,7 @@ import ./cell { Cell, Face, Thickness, millimeter }
 import ./cut_edge
 import ./grid
 import ./plate { Plate }
-import ./workshop { Trial }
+import ./workshop { Piece }
 
 pub const dot_millimeters: F32 = F32(grid.cell_millimeters) / plate.dots_per_cell
 
@@ -64,10 +64,10 @@ pub fn draw_surface(
   edit frame: g.Frame,
   patches: g.Texture,
   steel: g.Texture,
-  trial: Trial,
+  piece: Piece,
   has_cut_edge: Bool,
 ) -> g.Texture {
-  polish = saturate(millimeters(trial.blank.thickness() - trial.coin.opening) * 12)
+  polish = saturate(millimeters(piece.blank.thickness() - piece.coin.opening) * 12)
   frame.render_to_texture(plate.side, plate.side, transparent, sampler: sampler, (edit pass) => {
     pass.fill_with_alpha(:replace, pixel => {
       surface = surface_at(

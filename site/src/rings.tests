@@ -8,7 +8,7 @@ import ./world_helpers { choose, do_rounds, first_visit, with_dies_at }
 
 // The column and the row of each unfilled detail.
 fn unfilled(world: World, face: Face) -> List<(Int, Int)> {
-  coin = world.shop.trial.coin
+  coin = world.shop.piece.coin
   List
     .filled_by(192 * 192, spot => spot)
     .filter(spot => coin.cells[spot].is_unfilled(face, coin.opening))

@@ -22,7 +22,7 @@ pub type Scene {
   metal: Metal,
   coin_revision: Int,
   steel: List<g.Texture>,
-  trial_number: u16,
+  piece_number: u16,
   dies: List<g.Texture>,
   die_revisions: [Int; 2],
   thumbnails: List<Thumbnail> = [],
@@ -30,10 +30,10 @@ pub type Scene {
 
 pub fn Scene.new(shop: Workshop) -> Scene {
   Scene {
-    metal: Metal.of(shop.trial.coin),
+    metal: Metal.of(shop.piece.coin),
     coin_revision: shop.coin_revision,
-    steel: shop.trial.steel.map(steel => relief.steel_texture(steel)),
-    trial_number: shop.trial.number,
+    steel: shop.piece.steel.map(steel => relief.steel_texture(steel)),
+    piece_number: shop.piece.number,
     dies: shop.dies.map(die => relief.steel_texture(die.steel)),
     die_revisions: shop.die_revisions,
   }
@@ -41,11 +41,11 @@ pub fn Scene.new(shop: Workshop) -> Scene {
 
 fn Scene.catch_up(edit self, shop: Workshop) {
   if replace(edit @coin_revision, shop.coin_revision) != shop.coin_revision {
-    @metal = Metal.of(shop.trial.coin)
+    @metal = Metal.of(shop.piece.coin)
   }
 
-  if replace(edit @trial_number, shop.trial.number) != shop.trial.number {
-    for k, texture in @steel { relief.redraw_steel(texture, shop.trial.steel[k]) }
+  if replace(edit @piece_number, shop.piece.number) != shop.piece.number {
+    for k, texture in @steel { relief.redraw_steel(texture, shop.piece.steel[k]) }
   }
 
   for k, revision in shop.die_revisions {
@@ -58,7 +58,7 @@ fn Scene.catch_up(edit self, shop: Workshop) {
 pub fn Scene.draw(edit self, canvas: HTMLCanvasElement, layout: Layout, world: World) {
   @catch_up(world.shop)
   var frame = g.Frame.new(canvas)
-  maps = Maps.draw(edit frame, world.shop.trial, @metal, @steel)
+  maps = Maps.draw(edit frame, world.shop.piece, @metal, @steel)
   tray_picture.catch_up(edit @thumbnails, edit frame, world.shop.tray)
   lamp = lamp_over(layout, pixel_ratio: F32(frame.width) / layout.size.x)
 
@@ -106,7 +106,7 @@ fn draw_press(edit pass: g.RenderPass, maps: Maps, slot: Slot, world: World) {
 fn look_of(world: World) -> Look {
   shop = world.shop
   Look {
-    ..Look.of(shop.trial),
+    ..Look.of(shop.piece),
     lens: world.settings.lens,
     flow: shop.flow(),
     heat: shop.glow(),

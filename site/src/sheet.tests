@@ -255,5 +255,5 @@ test "a row's blank takes the place of the next one, and no more" {
   choose(edit plain, :tenths(32))
   world.obey(:new_blank)
   plain.obey(:new_blank)
-  expect world.shop.trial == plain.shop.trial
+  expect world.shop.piece == plain.shop.piece
 }

@@ -8,7 +8,7 @@ import ./light { Lamp }
 import ./maps { Maps, Metal }
 import ./relief
 import ./tray { Tray }
-import ./workshop { Trial }
+import ./workshop { Piece }
 
 const pixels = 200
 
@@ -17,17 +17,17 @@ pub data Thumbnail { number: u16, texture: g.Texture }
 // Draws the coins that are new to the tray, and forgets those that have left it.
 pub fn catch_up(edit thumbnails: List<Thumbnail>, edit frame: g.Frame, tray: Tray) {
   thumbnails = tray.keepsakes.map(kept => {
-    known = thumbnails.first_where(thumbnail => thumbnail.number == kept.trial.number)
-    known else Thumbnail { number: kept.trial.number, texture: portray(edit frame, kept.trial) }
+    known = thumbnails.first_where(thumbnail => thumbnail.number == kept.piece.number)
+    known else Thumbnail { number: kept.piece.number, texture: portray(edit frame, kept.piece) }
   })
 }
 
-fn portray(edit frame: g.Frame, trial: Trial) -> g.Texture {
-  steel = trial.steel.map(plate => relief.steel_texture(plate))
-  maps = Maps.draw(edit frame, trial, Metal.of(trial.coin), steel)
+fn portray(edit frame: g.Frame, piece: Piece) -> g.Texture {
+  steel = piece.steel.map(plate => relief.steel_texture(plate))
+  maps = Maps.draw(edit frame, piece, Metal.of(piece.coin), steel)
   pose = Pose { center: vec2(0.5, 0.48) * pixels, radius: pixels * 0.48, yaw: -0.1 }
   lamp = Lamp { at: vec3(-700, -600, 560), reach: 1, pixel_ratio: 1 }
-  look = Look { ..Look.of(trial), lens: :gaps }
+  look = Look { ..Look.of(piece), lens: :gaps }
   g.create_texture_by_drawing(
     pixels,
     pixels,

@@ -6,7 +6,7 @@ import ./hammer { blow_ticks }
 import ./order { Request }
 import ./plate { Plate }
 import ./readout { Readout, is_readout_of }
-import ./workshop { Trial, lay, unstruck }
+import ./workshop { Piece, lay, unstruck }
 
 // `seed` gives the blank its outline and its grain, and `jobs` are all that was done to it.
 pub data Outcome { seed: u16, jobs: List<Request>, readout: Readout }
@@ -26,45 +26,45 @@ export fn try_blank(blank: Blank, steel: List<Plate>, seed: u16) -> Outcome {
   claim advise(result.readout, :heavy) is :full | :thin | :packed
 
   // The figures are those of the coin that these jobs make of this blank.
-  claim any coin: Trial {
-    coin.blank == blank
-      and coin.so_far() == result.ending(blank, steel[0], steel[1])
-      and is_readout_of(result.readout, coin)
+  claim any tried: Piece {
+    tried.blank == blank
+      and tried.so_far() == result.ending(blank, steel[0], steel[1])
+      and is_readout_of(result.readout, tried)
   }
 
-  var trial = lay(blank, steel, seed), jobs = List<Request>()
-  spec start = trial.so_far()
+  var piece = lay(blank, steel, seed), jobs = List<Request>()
+  spec start = piece.so_far()
   loop {
-    invariant trial.blank == blank and trial.so_far() == start.then(jobs)
+    invariant piece.blank == blank and piece.so_far() == start.then(jobs)
 
-    readout = Readout.of(trial)
+    readout = Readout.of(piece)
     advice = advise(readout, :heavy)
     if advice.is_final() { return Outcome { seed, jobs, readout } }
     job: Request = if advice == :hard { :anneal } else { :strike(:heavy) }
-    do_at_once(edit trial, job)
+    do_at_once(edit piece, job)
     proof one_more_job(start, jobs, job)
     jobs.push(job)
   }
 }
 
-fn do_at_once(edit trial: Trial, job: Request) {
-  claim trial.so_far() == (old trial).so_far().after(job) and trial.blank == old trial.blank
+fn do_at_once(edit piece: Piece, job: Request) {
+  claim piece.so_far() == (old piece).so_far().after(job) and piece.blank == old piece.blank
 
   match job {
     :strike(swing) => {
       for tick in 0..blow_ticks {
         // What's left of the blow always leads to the same coin.
-        invariant driven(trial.coin, swing, tick) == driven(old trial.coin, swing, 0)
+        invariant driven(piece.coin, swing, tick) == driven(old piece.coin, swing, 0)
 
-        swing.drive(edit trial.coin, tick)
+        swing.drive(edit piece.coin, tick)
       }
 
-      trial.blows += 1
+      piece.blows += 1
     }
     :anneal => {
-      trial.coin.anneal(100)
-      trial.anneals += 1
+      piece.coin.anneal(100)
+      piece.anneals += 1
     }
-    :trim => trial.coin.trim()
+    :trim => piece.coin.trim()
   }
 }

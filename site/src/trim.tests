@@ -20,7 +20,7 @@ import ./world_helpers {
 }
 
 fn marks(world: World, face: Face) -> List<Bool> {
-  coin = world.shop.trial.coin
+  coin = world.shop.piece.coin
   coin.cells.map(cell => cell.is_unfilled(face, coin.opening))
 }
 
@@ -28,7 +28,7 @@ fn marks(world: World, face: Face) -> List<Bool> {
 fn trim(edit world: World) {
   before = copy world
   world.obey(:trim)
-  audit.expect_trimmed(before.shop.trial, world.shop.trial)
+  audit.expect_trimmed(before.shop.piece, world.shop.piece)
   audit.expect_changes_noted(before.shop, world.shop)
   audit.expect_figures_fit(world)
   (was, now) = (before.readout, world.readout)
@@ -80,9 +80,9 @@ test "a detail that was cut by hand on the design's very edge stays filled" {
   trim(edit world)
   expect 0 < world.readout.weights.rim < 20 and world.readout.weights.trimmed > 200
 
-  once = copy world.shop.trial
+  once = copy world.shop.piece
   trim(edit world)
-  expect world.shop.trial == once
+  expect world.shop.piece == once
 }
 
 test "a trim waits for a blow, and an order that comes after it waits for the trim" {
@@ -103,11 +103,11 @@ test "a coin that's never trimmed comes out as it always did, to the nanometer" 
   choose(edit world, :swing(:heavy))
   do_rounds(edit world, 2)
   do_job(edit world, :strike)
-  for cell in world.shop.trial.coin.cells {
+  for cell in world.shop.piece.coin.cells {
     digest = (digest * 31 + cell.metal * 7 + cell.work) % 1_000_000_007
   }
 
-  expect (digest, world.shop.trial.coin.packed_opening) == (79_794_071, 1_418_673)
+  expect (digest, world.shop.piece.coin.packed_opening) == (79_794_071, 1_418_673)
 }
 
 test "Trim silently moves the rim's weight to a line of its own, and a second does nothing"

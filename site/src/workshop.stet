@@ -21,8 +21,9 @@ const last_hot_tick = anneal_ticks - warming_ticks
 
 pub type Job = idle | windup | blow | anneal
 
-// One blank and its history. It keeps the steel that it was laid on, since the dies may be recut.
-pub data Trial {
+// A blank and all that's been done to it, whether it's on the bench, in the tray or in a trial. It
+// keeps the steel that it was laid on, since the dies may be recut.
+pub data Piece {
   number: u16,
   blank: Blank,
   coin: Coin,
@@ -31,14 +32,14 @@ pub data Trial {
   anneals: Int = 0,
 }
 
-pub spec fn Trial.so_far(self) -> Ending { Ending { coin: @coin, blows: @blows, heats: @anneals } }
+pub spec fn Piece.so_far(self) -> Ending { Ending { coin: @coin, blows: @blows, heats: @anneals } }
 
 // `tick` counts from the start of the job. The revisions go up at each change, so that a picture
 // can tell when it's out of date. `sample` is the steel that trials were last begun on, if any
 // were.
 pub type Workshop {
   pub readonly dies: List<Die>,
-  pub readonly trial: Trial,
+  pub readonly piece: Piece,
   pub readonly tray: Tray = Tray(),
   pub readonly are_dies_changed: Bool = false,
   pub readonly sample: List<Plate> = [],
@@ -50,16 +51,16 @@ pub type Workshop {
   pub readonly die_revisions: [Int; 2] = [0, 0],
 }
   // The cells have the depths of the steel that's drawn with them.
-  claim is_laid_on_its_steel(@trial)
+  claim is_laid_on_its_steel(@piece)
   // The dies count as changed exactly when that isn't the steel on the bench.
   claim @dies.size == 2
   claim @are_dies_changed
-    != (identical(@trial.steel[0], @dies[0].steel) and identical(@trial.steel[1], @dies[1].steel))
+    != (identical(@piece.steel[0], @dies[0].steel) and identical(@piece.steel[1], @dies[1].steel))
   // They match the sample exactly when they have its steel.
   claim @do_dies_match_sample == has_steel(@dies, @sample)
   claim if @job == :blow { @tick < blow_ticks }
   // A coin that has begun to cool is as soft as it was when it was new.
-  claim if @job == :anneal and @tick > last_hot_tick { is_annealed(@trial.coin) }
+  claim if @job == :anneal and @tick > last_hot_tick { is_annealed(@piece.coin) }
 
 pub spec fn has_steel(dies: [Die], steel: [Plate]) -> Bool {
   dies.size == 2
@@ -68,10 +69,10 @@ pub spec fn has_steel(dies: [Die], steel: [Plate]) -> Bool {
     and identical(steel[1], dies[1].steel)
 }
 
-spec fn is_laid_on_its_steel(trial: Trial) -> Bool {
-  trial.steel.size == 2 and every spot in 0..grid.cell_count {
-    trial.coin.cells[spot].obverse == die.depth_over(trial.steel[0], :obverse, spot)
-      and trial.coin.cells[spot].reverse == die.depth_over(trial.steel[1], :reverse, spot)
+spec fn is_laid_on_its_steel(piece: Piece) -> Bool {
+  piece.steel.size == 2 and every spot in 0..grid.cell_count {
+    piece.coin.cells[spot].obverse == die.depth_over(piece.steel[0], :obverse, spot)
+      and piece.coin.cells[spot].reverse == die.depth_over(piece.steel[1], :reverse, spot)
   }
 }
 
@@ -97,7 +98,7 @@ pub spec fn is_work_of(job: Job, before: Coin, after: Coin) -> Bool {
 
 // Where the job that's under way will leave the coin.
 pub spec fn Workshop.ending(self) -> Ending {
-  now = @trial.so_far()
+  now = @piece.so_far()
   match @job {
     :idle => now
     :windup => now.after(:strike(@swing))
@@ -110,20 +111,20 @@ pub spec fn Workshop.ending(self) -> Ending {
 // Blanks are counted from `number`, which gives each its outline and its grain.
 pub fn Workshop.new(obverse: Design, reverse: Design, blank: Blank, number: u16 = 1) -> Workshop {
   claim result.dies[0].design == obverse and result.dies[1].design == reverse
-  claim result.trial.blank == blank and result.trial.blows == 0 and not result.are_dies_changed
+  claim result.piece.blank == blank and result.piece.blows == 0 and not result.are_dies_changed
 
   dies: List<Die> = [Die(obverse), Die(reverse)]
-  Workshop { trial: lay(blank, steel_of(dies), number), dies }
+  Workshop { piece: lay(blank, steel_of(dies), number), dies }
 }
 
 pub fn steel_of(dies: [Die]) -> List<Plate> { dies.map(die => die.steel) }
 
-pub fn lay(blank: Blank, take steel: List<Plate>, number: u16) -> Trial {
+pub fn lay(blank: Blank, take steel: List<Plate>, number: u16) -> Piece {
   require steel.size == 2
   claim is_laid_on_its_steel(result)
   claim result.blank == blank and result.blows == 0 and result.coin.trimmed_metal == 0
 
-  Trial { number, blank, coin: unstruck(blank, steel[0], steel[1], number), steel }
+  Piece { number, blank, coin: unstruck(blank, steel[0], steel[1], number), steel }
 }
 
 pub fn unstruck(blank: Blank, obverse: Plate, reverse: Plate, seed: u16) -> Coin {
@@ -132,15 +133,15 @@ pub fn unstruck(blank: Blank, obverse: Plate, reverse: Plate, seed: u16) -> Coin
 
 // With a `seed`, it has the outline and the grain of the blank of that number, in place of its own.
 pub fn Workshop.new_blank(edit self, blank: Blank, seed: u16? = none) {
-  claim @trial.blank == blank and @trial.blows == 0 and @job == :idle and not @are_dies_changed
+  claim @piece.blank == blank and @piece.blows == 0 and @job == :idle and not @are_dies_changed
   claim if seed is some(given) {
-    @trial.coin == unstruck(blank, @dies[0].steel, @dies[1].steel, given) and @trial.anneals == 0
+    @piece.coin == unstruck(blank, @dies[0].steel, @dies[1].steel, given) and @piece.anneals == 0
   }
 
-  number = @trial.number +% 1
-  next = Trial { ..lay(blank, steel_of(@dies), seed else number), number }
+  number = @piece.number +% 1
+  next = Piece { ..lay(blank, steel_of(@dies), seed else number), number }
   @begin(:idle)
-  @tray.keep(replace(edit @trial, next))
+  @tray.keep(replace(edit @piece, next))
   @are_dies_changed = false
   @coin_revision += 1
 }
@@ -149,7 +150,7 @@ pub fn Workshop.recut(edit self, face: Face, design: Design) {
   if design == @dies[Int(face)].design { return }
   @die_revisions[Int(face)] += 1
   @dies[Int(face)].recut(design)
-  @are_dies_changed = not is_steel_of(@trial.steel, @dies)
+  @are_dies_changed = not is_steel_of(@piece.steel, @dies)
   @do_dies_match_sample = is_steel_of(@sample, @dies)
 }
 
@@ -157,7 +158,7 @@ pub fn Workshop.carve(edit self, face: Face, dabs: [Dab]) {
   if dabs.is_empty() { return }
   @die_revisions[Int(face)] += 1
   @dies[Int(face)].carve_each(dabs)
-  @are_dies_changed = not is_steel_of(@trial.steel, @dies)
+  @are_dies_changed = not is_steel_of(@piece.steel, @dies)
   @do_dies_match_sample = is_steel_of(@sample, @dies)
 }
 
@@ -165,7 +166,7 @@ pub fn Workshop.replace_dabs(edit self, face: Face, dabs: List<Dab>) {
   if dabs == @dies[Int(face)].dabs { return }
   @die_revisions[Int(face)] += 1
   @dies[Int(face)].replace_dabs(dabs)
-  @are_dies_changed = not is_steel_of(@trial.steel, @dies)
+  @are_dies_changed = not is_steel_of(@piece.steel, @dies)
   @do_dies_match_sample = is_steel_of(@sample, @dies)
 }
 
@@ -214,11 +215,11 @@ pub fn Workshop.take_sample(edit self) {
 // A coin only fits the dies that began it, so new dies get a new blank.
 pub fn Workshop.strike(edit self) {
   claim if old @job == :idle { @job == :windup and not @are_dies_changed }
-  claim @trial.blank == old @trial.blank
-  claim if not old @are_dies_changed { identical(@trial, old @trial) }
+  claim @piece.blank == old @piece.blank
+  claim if not old @are_dies_changed { identical(@piece, old @piece) }
 
   if @job != :idle { return }
-  if @are_dies_changed { @new_blank(copy @trial.blank) }
+  if @are_dies_changed { @new_blank(copy @piece.blank) }
   @begin(:windup)
 }
 
@@ -228,7 +229,7 @@ pub fn Workshop.anneal(edit self) {
 
 // The same coin is on the bench, with as many blows and heats.
 pub spec fn Workshop.is_only_trimmed_since(self, before: Workshop) -> Bool {
-  @job == :idle and identical(@trial, Trial { ..before.trial, coin: trimmed(before.trial.coin) })
+  @job == :idle and identical(@piece, Piece { ..before.piece, coin: trimmed(before.piece.coin) })
 }
 
 // A trim takes no time, so the bench is still idle afterward.
@@ -236,7 +237,7 @@ pub fn Workshop.trim(edit self) {
   proved require @job == :idle
   claim @is_only_trimmed_since(old self)
 
-  @trial.coin.trim()
+  @piece.coin.trim()
   @coin_revision += 1
   @begin(:idle)
 }
@@ -245,12 +246,12 @@ fn Workshop.begin(edit self, job: Job) { (@job, @tick) = (job, 0) }
 
 pub fn Workshop.step(edit self) {
   claim @ending() == old @ending()
-  claim is_work_of(old @job, old @trial.coin, @trial.coin)
-  claim @trial.blank == old @trial.blank and @trial.blows >= old @trial.blows
-  claim if old @job == :idle { identical(@trial, old @trial) }
+  claim is_work_of(old @job, old @piece.coin, @piece.coin)
+  claim @piece.blank == old @piece.blank and @piece.blows >= old @piece.blows
+  claim if old @job == :idle { identical(@piece, old @piece) }
   claim if @job != old @job { @tick == 0 }
   claim @job is :idle or @job == old @job or (old @job, @job) == (:windup, :blow)
-  claim if old @job == :anneal and @job == :idle { is_annealed(@trial.coin) }
+  claim if old @job == :anneal and @job == :idle { is_annealed(@piece.coin) }
 
   match @job {
     :idle => @tick += 1
@@ -265,7 +266,7 @@ fn Workshop.wind_up(edit self) {
 
   @tick += 1
   if @tick < windup_ticks { return }
-  @trial.blows += 1
+  @piece.blows += 1
   @begin(:blow)
 }
 
@@ -273,7 +274,7 @@ fn Workshop.drive(edit self) {
   proved require @job == :blow
   claim @ending() == old @ending()
 
-  @swing.drive(edit @trial.coin, @tick)
+  @swing.drive(edit @piece.coin, @tick)
   @coin_revision += 1
   if @tick + 1 == blow_ticks { @begin(:idle) } else { @tick += 1 }
 }
@@ -283,14 +284,14 @@ fn Workshop.heat(edit self) {
   claim @ending() == old @ending()
 
   if warming_ticks <= @tick <= last_hot_tick {
-    @trial.coin.anneal(if @tick == last_hot_tick { 100 } else { 4 })
-    proof heat_leaves_no_trace(old @trial.coin, @trial.coin)
+    @piece.coin.anneal(if @tick == last_hot_tick { 100 } else { 4 })
+    proof heat_leaves_no_trace(old @piece.coin, @piece.coin)
     @coin_revision += 1
   }
 
   @tick += 1
   if @tick < anneal_ticks { return }
-  @trial.anneals += 1
+  @piece.anneals += 1
   @begin(:idle)
 }
 
@@ -311,9 +312,9 @@ pub fn Workshop.flow(self) -> F32 {
 
 // Skips to the end of the job.
 pub fn Workshop.finish(edit self) {
-  claim is_work_of(old @job, old @trial.coin, @trial.coin)
-  claim @trial.blank == old @trial.blank
-  claim if old @job == :anneal { is_annealed(@trial.coin) }
+  claim is_work_of(old @job, old @piece.coin, @piece.coin)
+  claim @piece.blank == old @piece.blank
+  claim if old @job == :anneal { is_annealed(@piece.coin) }
 
   while @job != :idle { @step() }
 }

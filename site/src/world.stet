@@ -52,15 +52,15 @@ pub type World {
   // The fields on the page describe the dies and the blank on the bench.
   claim @shop.dies[0].design == @settings.designs[0]
     and @shop.dies[1].design == @settings.designs[1]
-  claim @shop.trial.blank == @settings.blank
+  claim @shop.piece.blank == @settings.blank
   // The figures are the coin's own between jobs, and on every sixth tick of one.
-  claim if @shop.job == :idle or @shop.tick % 6 == 0 { is_readout_of(@readout, @shop.trial) }
+  claim if @shop.job == :idle or @shop.tick % 6 == 0 { is_readout_of(@readout, @shop.piece) }
   claim if @shop.job == :idle { @advice == advise(@readout, @settings.swing) }
   // Even while they lag, neither they nor the advice are left over from another coin.
-  claim is_weight(@readout.weights.blank, @shop.trial.coin.blank_metal, @settings.blank.alloy, 1)
+  claim is_weight(@readout.weights.blank, @shop.piece.coin.blank_metal, @settings.blank.alloy, 1)
   claim @readout.weights.coin + @readout.weights.rim + @readout.weights.trimmed
     == @readout.weights.blank
-  claim if @shop.trial.blows == 0 { @advice == :fresh }
+  claim if @shop.piece.blows == 0 { @advice == :fresh }
   claim @waiting.size <= 8
   // The apprentice never works on the only copy of a visitor's dies.
   claim @apprentice is none or @own is not :on_bench
@@ -70,7 +70,7 @@ spec fn is_carrying_out(shop: Workshop, before: Workshop, request: Request) -> B
   match request {
     :strike(swing) => shop.job == :windup and shop.swing == swing
     :anneal => shop.job == :anneal
-    :trim if before.are_dies_changed and before.trial.blows == 0 => shop.job == :idle
+    :trim if before.are_dies_changed and before.piece.blows == 0 => shop.job == :idle
     :trim => shop.is_only_trimmed_since(before)
   }
 }
@@ -100,7 +100,7 @@ spec fn World.is_undone_since(self, before: World) -> Bool {
 
 // The coin has all the metal of its blank, and no trim is on its way.
 spec fn World.is_untrimmed(self) -> Bool {
-  @shop.trial.coin.trimmed_metal == 0 and not @replay.has(:trim) and not @waiting.has(:trim)
+  @shop.piece.coin.trimmed_metal == 0 and not @replay.has(:trim) and not @waiting.has(:trim)
 }
 
 // Where the coin will be once a row's jobs are done.
@@ -130,7 +130,7 @@ spec fn World.is_sheet_kept_since(self, before: World) -> Bool {
 
 pub fn World.new(settings: Settings = Settings {}, first_blank: u16 = 1) -> World {
   shop = Workshop(settings.designs[0], settings.designs[1], settings.blank, first_blank)
-  World { readout: Readout.of(shop.trial), shop, settings }
+  World { readout: Readout.of(shop.piece), shop, settings }
 }
 
 // The world as a visitor finds it, with the apprentice three blows into his first coin.
@@ -142,7 +142,7 @@ pub fn World.under_way() -> World {
     shop.finish()
   }
 
-  readout = Readout.of(shop.trial)
+  readout = Readout.of(shop.piece)
   advice = advise(readout, settings.swing)
   World { shop, settings, readout, advice, apprentice: Apprentice.at_work() }
 }
@@ -150,13 +150,13 @@ pub fn World.under_way() -> World {
 // The world as a visitor finds it who has made dies before.
 pub fn World.resumed(patterns: Patterns) -> World {
   claim result.shop.is_cut_to(patterns) and not result.shop.are_dies_changed
-  claim result.shop.trial.blows == 0 and not result.has_apprentice()
+  claim result.shop.piece.blows == 0 and not result.has_apprentice()
 
   settings = opening_settings(patterns)
   var shop = Workshop(settings.designs[0], settings.designs[1], settings.blank)
   shop.restore(patterns)
   if shop.are_dies_changed { shop.new_blank(settings.blank) }
-  World { readout: Readout.of(shop.trial), shop, settings, own: :on_bench }
+  World { readout: Readout.of(shop.piece), shop, settings, own: :on_bench }
 }
 
 pub fn opening_settings(patterns: Patterns) -> Settings {
@@ -196,7 +196,7 @@ pub fn World.words(self) -> Text {
     return "At red heat the strained grains form afresh, and the metal is soft again."
   }
 
-  if @shop.are_dies_changed and @shop.trial.blows > 0 {
+  if @shop.are_dies_changed and @shop.piece.blows > 0 {
     return "The dies have changed, so the next blow will fall on a new blank."
   }
 
@@ -209,10 +209,10 @@ fn World.leeway(self) -> Leeway { Leeway.of(@settings.swing, @settings.blank, @s
 pub fn World.rings(self, face: Face) -> List<Spot> {
   spec is_wanted = @settings.lens == :gaps and @readout.filled[Int(face)] == 99
 
-  claim if is_wanted { rings.is_ringed(@shop.trial.coin, face, result) } else { result.is_empty() }
+  claim if is_wanted { rings.is_ringed(@shop.piece.coin, face, result) } else { result.is_empty() }
 
   if not rings.are_shown(@settings.lens, @readout.filled[Int(face)]) { return [] }
-  rings.centers(@shop.trial.coin, face)
+  rings.centers(@shop.piece.coin, face)
 }
 
 pub fn World.refuses(self, order: Order) -> Bool {
@@ -274,14 +274,14 @@ pub fn World.obey(edit self, order: Order) {
 
   if @refuses(order) { return }
   if order.is_work(@settings) { @apprentice = none }
-  (blank_number, die_revisions) = (@shop.trial.number, @shop.die_revisions)
+  (blank_number, die_revisions) = (@shop.piece.number, @shop.die_revisions)
   origin = @engraver.origin
   @carry_out(order)
 
   // An Undo may bring back other dies that look the same.
   has_other_dies = @shop.die_revisions != die_revisions or @engraver.origin != origin
   if has_other_dies { @own_the_dies() }
-  if has_other_dies or @shop.trial.number != blank_number { @cancel_jobs() }
+  if has_other_dies or @shop.piece.number != blank_number { @cancel_jobs() }
   if not @is_sheet_current() { @stop_trials() }
   prove @is_sheet_kept_since(old self)
 
@@ -343,7 +343,7 @@ pub fn World.call_apprentice(edit self, is_wanted: Bool) {
 
 // Whether the bench has the steel and the metal that the sheet is for.
 pub fn World.is_sheet_current(self) -> Bool {
-  claim result == (@sheet?.alloy == @shop.trial.blank.alloy and has_steel(@shop.dies, @shop.sample))
+  claim result == (@sheet?.alloy == @shop.piece.blank.alloy and has_steel(@shop.dies, @shop.sample))
 
   @shop.do_dies_match_sample and @sheet?.alloy == @settings.blank.alloy
 }
@@ -400,7 +400,7 @@ pub fn World.strike_row(edit self, tenths: Tenths) {
   claim if old @is_sheet_current() and (old @sheet)?.row_at(tenths) is some(row) {
     @settings.blank == Blank { ..old @settings.blank, tenths }
       and @settings.swing == :heavy
-      and @shop.trial.blows == 0
+      and @shop.piece.blows == 0
       and @shop.job == :idle
       and @replay == row.worst.jobs
       and @waiting.is_empty()
@@ -424,7 +424,7 @@ pub fn World.strike_row(edit self, tenths: Tenths) {
 
 fn World.adjust(edit self, settings: Settings) {
   claim @settings == settings
-  claim (@shop.trial.number != old @shop.trial.number) == (settings.blank != old @settings.blank)
+  claim (@shop.piece.number != old @shop.piece.number) == (settings.blank != old @settings.blank)
   claim if @shop.die_revisions == old @shop.die_revisions { identical(@shop.dies, old @shop.dies) }
   claim if @shop.job != :idle { @advice == old @advice }
 
@@ -437,7 +437,7 @@ fn World.adjust(edit self, settings: Settings) {
 fn World.carry_out(edit self, order: Order) {
   claim if old @shop.job == :idle { @shop.job == :idle }
   claim if @shop.job != :idle { @advice == old @advice }
-  claim (@shop.trial.number != old @shop.trial.number)
+  claim (@shop.piece.number != old @shop.piece.number)
     == (order is :new_blank or @settings.blank != old @settings.blank)
   claim if @shop.die_revisions == old @shop.die_revisions { identical(@shop.dies, old @shop.dies) }
   claim if order is :undo {
@@ -447,7 +447,7 @@ fn World.carry_out(edit self, order: Order) {
   }
 
   claim if @shop.die_revisions == old @shop.die_revisions
-      and @shop.trial.number == old @shop.trial.number {
+      and @shop.piece.number == old @shop.piece.number {
     identical(@shop, old @shop)
   }
 
@@ -499,7 +499,7 @@ fn within_coin(row: F32) -> F32 { row.clamp(0.08, 0.92) }
 fn World.lay_blank(edit self, blank: Blank, seed: u16? = none) {
   @shop.new_blank(blank, seed)
   @settings.blank = blank
-  @readout = Readout.of(@shop.trial)
+  @readout = Readout.of(@shop.piece)
   @advice = :fresh
 }
 
@@ -511,13 +511,13 @@ fn World.trim(edit self) {
   claim @readout.filled == was.filled
 
   @shop.trim()
-  @readout = Readout.of(@shop.trial)
+  @readout = Readout.of(@shop.piece)
   @advice = advise(@readout, @settings.swing)
 
   // The old figure and the new are each the tally of their coin, and the tallies are the same.
   prove every face: Face { @readout.filled[Int(face)] == was.filled[Int(face)] } by {
-    is_tallied(was.filled[Int(face)], old @shop.trial.coin, face)
-    is_tallied(@readout.filled[Int(face)], @shop.trial.coin, face)
+    is_tallied(was.filled[Int(face)], old @shop.piece.coin, face)
+    is_tallied(@readout.filled[Int(face)], @shop.piece.coin, face)
   }
 }
 
@@ -573,7 +573,7 @@ pub fn World.step(edit self) {
   was_busy = @shop.job != :idle
   @shop.step()
   @turntable.step(1.0 / ticks_per_second, is_coin_in_use: was_busy)
-  if was_busy and @shop.tick % 6 == 0 { @readout = Readout.of(@shop.trial) }
+  if was_busy and @shop.tick % 6 == 0 { @readout = Readout.of(@shop.piece) }
 
   // Advice waits for the end of a blow, so that it doesn't flicker.
   if @shop.job == :idle { @advice = advise(@readout, @settings.swing) }
@@ -620,7 +620,7 @@ fn World.start_work(edit self) {
   @shop.swing = if request is some(:strike(swing)) { swing } else { @settings.swing }
 
   // Changed dies get a new blank before a blow, or at once if the old one hasn't been struck.
-  if @shop.are_dies_changed and (request is some(:strike(_)) or @shop.trial.blows == 0) {
+  if @shop.are_dies_changed and (request is some(:strike(_)) or @shop.piece.blows == 0) {
     @lay_blank(copy @settings.blank)
   }
 

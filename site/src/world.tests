@@ -18,7 +18,7 @@ test "a blow that's asked for during another follows it" {
   world.obey(:strike)
   run_for(edit world, 2.0)
   expect world.readout.blows == 2 and world.shop.job == :idle
-  expect world.readout == Readout.of(world.shop.trial)
+  expect world.readout == Readout.of(world.shop.piece)
 }
 
 test "choosing another blank starts again at once, even in the middle of a blow" {
@@ -35,7 +35,7 @@ test "a blank that hasn't been struck follows the dies" {
   var world = World()
   choose(edit world, :motif(:obverse, :plain))
   world.step()
-  expect world.shop.trial.coin.cells[96 * 192 + 96].obverse == 0
+  expect world.shop.piece.coin.cells[96 * 192 + 96].obverse == 0
 }
 
 test "a half-struck coin can still be struck after a slip of the graver is undone" {
@@ -153,7 +153,7 @@ fn audited(edit world: World, order: Order? = none) {
   weights = world.readout.weights
   expect weights.coin + weights.rim + weights.trimmed == weights.blank
   expect weights.rim >= 0 and weights.trimmed >= 0
-  if world.shop.trial.blows == 0 {
+  if world.shop.piece.blows == 0 {
     expect world.readout.filled == [0, 0] and world.advice == :fresh
   }
 }
