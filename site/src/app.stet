@@ -7,7 +7,7 @@ import widgets/tooltips
 import ./bars { ApprenticeBar, HammerBar, LensBar, ToolBar }
 import ./cell { Face }
 import ./order { Order }
-import ./panels { BlankFields, Ledger, TrayList, jobs }
+import ./panels { BlankFields, Ledger, TrayList, blows_and_heats }
 import ./sheet_panel { SheetPanel }
 import ./sides { Side }
 import ./sound { Speaker, WebAudio }
@@ -71,7 +71,9 @@ view Page() {
     <p class="waiting" role="status">
       if not studio.replay.is_empty() {
         heats = studio.replay.count(job => job == :anneal)
-        <span class="badge replay">"{jobs(studio.replay.size - heats, heats)} left"</span>
+        <span class="badge replay">
+          "{blows_and_heats(studio.replay.size - heats, heats)} left"
+        </span>
       }
       if studio.orders_waiting > 0 {
         <span class="badge">"{studio.orders_waiting.with_noun("order", "orders")} waiting"</span>

@@ -136,8 +136,8 @@ pub fn expect_coin_kept(before: Workshop, after: Workshop, is_trim_due: Bool) {
   expect now.coin.cells.sum(cell => cell.metal) == was.coin.cells.sum(cell => cell.metal)
   for spot, cell in now.coin.cells {
     earlier = was.coin.cells[spot]
-    if cell.work < earlier.work { expect before.job == :anneal }
-    if cell.metal != earlier.metal { expect before.job == :blow }
+    if cell.work < earlier.work { expect before.activity == :anneal }
+    if cell.metal != earlier.metal { expect before.activity == :blow }
     if cell.metal < earlier.metal {
       overfull = max(earlier.metal - now.coin.opening - cell.obverse - cell.reverse, 0)
       expect earlier.metal - now.coin.opening + 4 * overfull > earlier.grain + earlier.work / 4096

@@ -4,16 +4,16 @@ import ./coin { Coin }
 import ./flow { is_no_softer }
 import ./grid { cell_count }
 import ./hammer { Swing, blow_ticks }
-import ./order { Request }
+import ./order { Job }
 
 pub spec data Ending { coin: Coin, blows: Int, heats: Int }
 
-pub spec fn Ending.then(self, jobs: [Request]) -> Ending {
+pub spec fn Ending.then(self, jobs: [Job]) -> Ending {
   first = jobs.first() else return self
   @after(first).then(jobs[1..])
 }
 
-pub spec fn Ending.after(self, job: Request) -> Ending {
+pub spec fn Ending.after(self, job: Job) -> Ending {
   match job {
     :strike(swing) => Ending { coin: driven(@coin, swing, 0), blows: @blows + 1, heats: @heats }
     :anneal => Ending { coin: annealed(@coin), blows: @blows, heats: @heats + 1 }
@@ -48,7 +48,7 @@ pub fn trimmed(take coin: Coin) -> Coin {
   coin
 }
 
-pub proof fn one_more_job(start: Ending, jobs: [Request], job: Request) {
+pub proof fn one_more_job(start: Ending, jobs: [Job], job: Job) {
   claim start.then(jobs + [job]) == start.then(jobs).after(job)
 
   if jobs.first() is some(first) { one_more_job(start.after(first), jobs[1..], job) }

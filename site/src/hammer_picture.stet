@@ -5,7 +5,7 @@ import shading { Quad, Rgb, Rgba, Vec2, direction, exp, noise, rgb, saturate, sm
 import ./die_picture { steel }
 import ./hammer { Swing, blow_ticks }
 import ./light { expose }
-import ./workshop { Job, windup_ticks }
+import ./workshop { Activity, windup_ticks }
 
 // These are in units of half the head's width, from the middle of its striking face.
 const wrist = vec2(11, -1.3)
@@ -21,8 +21,8 @@ table backswing(swing: Swing) -> F32 {
 }
 
 // It's drawn back slowly and falls fast, and stays on the die until the blow is nearly spent.
-pub fn lift(job: Job, tick: Size, swing: Swing) -> F32 {
-  match job {
+pub fn lift(activity: Activity, tick: Size, swing: Swing) -> F32 {
+  match activity {
     :windup => {
       progress = F32(tick) / windup_ticks
       raised = resting + (backswing(swing) - resting) * smoothstep(0, 0.65, progress)

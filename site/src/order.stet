@@ -19,8 +19,9 @@ pub type Order =
   | undo
   | clear_cuts
 
-// A blow keeps the swing that was chosen when it was asked for.
-pub type Request = strike(Swing) | anneal | trim
+// Work on the coin, which takes its turn. A blow keeps the swing that was chosen when it was asked
+// for.
+pub type Job = strike(Swing) | anneal | trim
 
 // Whether it changes the dies or the coin, and isn't only a way of looking at them.
 pub fn Order.is_work(self, before: Settings) -> Bool {

@@ -99,7 +99,7 @@ fn draw_press(edit pass: g.RenderPass, maps: Maps, slot: Slot, world: World) {
   look = look_of(world)
   press = Section(slot, look.thickness, world.slice)
   press.draw(edit pass, maps, look)
-  angle = hammer_picture.lift(world.shop.job, world.shop.tick, world.shop.swing)
+  angle = hammer_picture.lift(world.shop.activity, world.shop.tick, world.shop.swing)
   hammer_picture.draw(edit pass, press.crown(), press.scale.x * 0.035, angle)
 }
 

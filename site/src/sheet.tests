@@ -181,7 +181,7 @@ test "Strike this ends on its row's figures, whatever the bench was doing and is
   world.strike_row(32)
   expect world.settings.blank.tenths == 32 and world.settings.swing == :heavy
   expect not world.has_apprentice() and world.replay == worst.jobs
-  while not world.replay.is_empty() or world.shop.job != :idle {
+  while not world.replay.is_empty() or world.shop.activity != :idle {
     if dice.below(10) == 0 { world.obey(random_glance(edit dice, world)) }
     if dice.below(200) == 0 { world.find_blank() }
     if dice.below(200) == 0 { world.stop_trials() }

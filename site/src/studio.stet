@@ -14,7 +14,7 @@ import ./engraver { Pair }
 import ./keeper { Keeper }
 import ./layout
 import ./lessons { lessons }
-import ./order { Order, Request }
+import ./order { Order, Job }
 import ./plate { Plate }
 import ./readout { Readout }
 import ./saved { SavedDies }
@@ -66,7 +66,7 @@ pub var tickets: List<Ticket> = []
 pub var sheet: Sheet? = none
 pub var sheet_number = 0
 pub var is_sheet_current = false
-pub var replay: List<Request> = []
+pub var replay: List<Job> = []
 var inputs: List<Input> = []
 
 // The faces that show where the obverse and the reverse rest, which change as the coin turns over.

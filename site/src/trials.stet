@@ -3,13 +3,13 @@ import ./advice { advise }
 import ./blank { Blank }
 import ./ending { Ending, driven, one_more_job }
 import ./hammer { blow_ticks }
-import ./order { Request }
+import ./order { Job }
 import ./plate { Plate }
 import ./readout { Readout, is_readout_of }
 import ./workshop { Piece, lay, unstruck }
 
 // `seed` gives the blank its outline and its grain, and `jobs` are all that was done to it.
-pub data Outcome { seed: u16, jobs: List<Request>, readout: Readout }
+pub data Outcome { seed: u16, jobs: List<Job>, readout: Readout }
 
 // Where its jobs leave its blank, on this steel.
 pub spec fn Outcome.ending(self, blank: Blank, obverse: Plate, reverse: Plate) -> Ending {
@@ -32,7 +32,7 @@ export fn try_blank(blank: Blank, steel: List<Plate>, seed: u16) -> Outcome {
       and is_readout_of(result.readout, tried)
   }
 
-  var piece = lay(blank, steel, seed), jobs = List<Request>()
+  var piece = lay(blank, steel, seed), jobs = List<Job>()
   spec start = piece.so_far()
   loop {
     invariant piece.blank == blank and piece.so_far() == start.then(jobs)
@@ -40,14 +40,14 @@ export fn try_blank(blank: Blank, steel: List<Plate>, seed: u16) -> Outcome {
     readout = Readout.of(piece)
     advice = advise(readout, :heavy)
     if advice.is_final() { return Outcome { seed, jobs, readout } }
-    job: Request = if advice == :hard { :anneal } else { :strike(:heavy) }
+    job: Job = if advice == :hard { :anneal } else { :strike(:heavy) }
     do_at_once(edit piece, job)
     proof one_more_job(start, jobs, job)
     jobs.push(job)
   }
 }
 
-fn do_at_once(edit piece: Piece, job: Request) {
+fn do_at_once(edit piece: Piece, job: Job) {
   claim piece.so_far() == (old piece).so_far().after(job) and piece.blank == old piece.blank
 
   match job {

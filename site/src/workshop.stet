@@ -19,7 +19,8 @@ pub const anneal_ticks = 170
 const warming_ticks = 50
 const last_hot_tick = anneal_ticks - warming_ticks
 
-pub type Job = idle | windup | blow | anneal
+// What the hammer or the fire is doing. A blow has two parts, and a trim takes no time.
+pub type Activity = idle | windup | blow | anneal
 
 // A blank and all that's been done to it, whether it's on the bench, in the tray or in a trial. It
 // keeps the steel that it was laid on, since the dies may be recut.
@@ -34,9 +35,9 @@ pub data Piece {
 
 pub spec fn Piece.so_far(self) -> Ending { Ending { coin: @coin, blows: @blows, heats: @anneals } }
 
-// `tick` counts from the start of the job. The revisions go up at each change, so that a picture
-// can tell when it's out of date. `sample` is the steel that trials were last begun on, if any
-// were.
+// `tick` counts from the start of the activity. The revisions go up at each change, so that a
+// picture can tell when it's out of date. `sample` is the steel that trials were last begun on, if
+// any were.
 pub type Workshop {
   pub readonly dies: List<Die>,
   pub readonly piece: Piece,
@@ -45,7 +46,7 @@ pub type Workshop {
   pub readonly sample: List<Plate> = [],
   pub readonly do_dies_match_sample: Bool = false,
   pub swing: Swing = :firm,
-  pub readonly job: Job = :idle,
+  pub readonly activity: Activity = :idle,
   pub readonly tick: Size = 0,
   pub readonly coin_revision: Int = 0,
   pub readonly die_revisions: [Int; 2] = [0, 0],
@@ -58,9 +59,9 @@ pub type Workshop {
     != (identical(@piece.steel[0], @dies[0].steel) and identical(@piece.steel[1], @dies[1].steel))
   // They match the sample exactly when they have its steel.
   claim @do_dies_match_sample == has_steel(@dies, @sample)
-  claim if @job == :blow { @tick < blow_ticks }
+  claim if @activity == :blow { @tick < blow_ticks }
   // A coin that has begun to cool is as soft as it was when it was new.
-  claim if @job == :anneal and @tick > last_hot_tick { is_annealed(@piece.coin) }
+  claim if @activity == :anneal and @tick > last_hot_tick { is_annealed(@piece.coin) }
 
 pub spec fn has_steel(dies: [Die], steel: [Plate]) -> Bool {
   dies.size == 2
@@ -80,12 +81,12 @@ pub spec fn is_annealed(coin: Coin) -> Bool {
   every cell in coin.cells { cell.hardness() == cell.grain }
 }
 
-// What a job may do to the coin, in any number of ticks. Only the hammer moves metal or the dies,
-// and only the fire softens it.
-pub spec fn is_work_of(job: Job, before: Coin, after: Coin) -> Bool {
+// What an activity may do to the coin, in any number of ticks. Only the hammer moves metal or the
+// dies, and only the fire softens it.
+pub spec fn is_work_of(activity: Activity, before: Coin, after: Coin) -> Bool {
   after.blank_metal == before.blank_metal
     and after.trimmed_metal == before.trimmed_metal
-    and match job {
+    and match activity {
       :idle => after == before
       :windup | :blow =>
         after.opening <= before.opening and has_flowed(before.cells, after.cells, after.opening)
@@ -99,7 +100,7 @@ pub spec fn is_work_of(job: Job, before: Coin, after: Coin) -> Bool {
 // Where the job that's under way will leave the coin.
 pub spec fn Workshop.ending(self) -> Ending {
   now = @piece.so_far()
-  match @job {
+  match @activity {
     :idle => now
     :windup => now.after(:strike(@swing))
     :blow => Ending { ..now, coin: driven(now.coin, @swing, @tick) }
@@ -133,7 +134,7 @@ pub fn unstruck(blank: Blank, obverse: Plate, reverse: Plate, seed: u16) -> Coin
 
 // With a `seed`, it has the outline and the grain of the blank of that number, in place of its own.
 pub fn Workshop.new_blank(edit self, blank: Blank, seed: u16? = none) {
-  claim @piece.blank == blank and @piece.blows == 0 and @job == :idle and not @are_dies_changed
+  claim @piece.blank == blank and @piece.blows == 0 and @activity == :idle and not @are_dies_changed
   claim if seed is some(given) {
     @piece.coin == unstruck(blank, @dies[0].steel, @dies[1].steel, given) and @piece.anneals == 0
   }
@@ -214,27 +215,28 @@ pub fn Workshop.take_sample(edit self) {
 
 // A coin only fits the dies that began it, so new dies get a new blank.
 pub fn Workshop.strike(edit self) {
-  claim if old @job == :idle { @job == :windup and not @are_dies_changed }
+  claim if old @activity == :idle { @activity == :windup and not @are_dies_changed }
   claim @piece.blank == old @piece.blank
   claim if not old @are_dies_changed { identical(@piece, old @piece) }
 
-  if @job != :idle { return }
+  if @activity != :idle { return }
   if @are_dies_changed { @new_blank(copy @piece.blank) }
   @begin(:windup)
 }
 
 pub fn Workshop.anneal(edit self) {
-  if @job == :idle { @begin(:anneal) }
+  if @activity == :idle { @begin(:anneal) }
 }
 
 // The same coin is on the bench, with as many blows and heats.
 pub spec fn Workshop.is_only_trimmed_since(self, before: Workshop) -> Bool {
-  @job == :idle and identical(@piece, Piece { ..before.piece, coin: trimmed(before.piece.coin) })
+  @activity == :idle
+    and identical(@piece, Piece { ..before.piece, coin: trimmed(before.piece.coin) })
 }
 
 // A trim takes no time, so the bench is still idle afterward.
 pub fn Workshop.trim(edit self) {
-  proved require @job == :idle
+  proved require @activity == :idle
   claim @is_only_trimmed_since(old self)
 
   @piece.coin.trim()
@@ -242,18 +244,20 @@ pub fn Workshop.trim(edit self) {
   @begin(:idle)
 }
 
-fn Workshop.begin(edit self, job: Job) { (@job, @tick) = (job, 0) }
+fn Workshop.begin(edit self, activity: Activity) { (@activity, @tick) = (activity, 0) }
 
 pub fn Workshop.step(edit self) {
   claim @ending() == old @ending()
-  claim is_work_of(old @job, old @piece.coin, @piece.coin)
+  claim is_work_of(old @activity, old @piece.coin, @piece.coin)
   claim @piece.blank == old @piece.blank and @piece.blows >= old @piece.blows
-  claim if old @job == :idle { identical(@piece, old @piece) }
-  claim if @job != old @job { @tick == 0 }
-  claim @job is :idle or @job == old @job or (old @job, @job) == (:windup, :blow)
-  claim if old @job == :anneal and @job == :idle { is_annealed(@piece.coin) }
+  claim if old @activity == :idle { identical(@piece, old @piece) }
+  claim if @activity != old @activity { @tick == 0 }
+  claim @activity is :idle
+    or @activity == old @activity
+    or (old @activity, @activity) == (:windup, :blow)
+  claim if old @activity == :anneal and @activity == :idle { is_annealed(@piece.coin) }
 
-  match @job {
+  match @activity {
     :idle => @tick += 1
     :windup => @wind_up()
     :blow => @drive()
@@ -262,7 +266,7 @@ pub fn Workshop.step(edit self) {
 }
 
 fn Workshop.wind_up(edit self) {
-  proved require @job == :windup
+  proved require @activity == :windup
 
   @tick += 1
   if @tick < windup_ticks { return }
@@ -271,7 +275,7 @@ fn Workshop.wind_up(edit self) {
 }
 
 fn Workshop.drive(edit self) {
-  proved require @job == :blow
+  proved require @activity == :blow
   claim @ending() == old @ending()
 
   @swing.drive(edit @piece.coin, @tick)
@@ -280,7 +284,7 @@ fn Workshop.drive(edit self) {
 }
 
 fn Workshop.heat(edit self) {
-  proved require @job == :anneal
+  proved require @activity == :anneal
   claim @ending() == old @ending()
 
   if warming_ticks <= @tick <= last_hot_tick {
@@ -296,25 +300,25 @@ fn Workshop.heat(edit self) {
 }
 
 // This is true for the one tick in which the hammer meets the die.
-pub fn Workshop.is_landing(self) -> Bool { @job == :blow and @tick == 0 }
+pub fn Workshop.is_landing(self) -> Bool { @activity == :blow and @tick == 0 }
 
 // How hot the coin is, from 0.0 to 1.0.
 pub fn Workshop.glow(self) -> F32 {
-  if @job != :anneal { return 0 }
+  if @activity != :anneal { return 0 }
   min(F32(min(@tick, anneal_ticks - @tick)) / warming_ticks, 1)
 }
 
 // How far into a blow the coin is: 0.0 at each end, and 1.0 through its middle.
 pub fn Workshop.flow(self) -> F32 {
-  if @job != :blow { return 0 }
+  if @activity != :blow { return 0 }
   min(min(F32(@tick) / 4, F32(blow_ticks - @tick) / 16), 1)
 }
 
 // Skips to the end of the job.
 pub fn Workshop.finish(edit self) {
-  claim is_work_of(old @job, old @piece.coin, @piece.coin)
+  claim is_work_of(old @activity, old @piece.coin, @piece.coin)
   claim @piece.blank == old @piece.blank
-  claim if old @job == :anneal { is_annealed(@piece.coin) }
+  claim if old @activity == :anneal { is_annealed(@piece.coin) }
 
-  while @job != :idle { @step() }
+  while @activity != :idle { @step() }
 }

@@ -10,7 +10,7 @@ import ./ending { Ending }
 import ./engraver { Engraver, Pair }
 import ./grid { Spot }
 import ./lessons { lessons }
-import ./order { Order, Request }
+import ./order { Order, Job }
 import ./readout { Readout, is_readout_of }
 import ./rings
 import ./settings { Settings }
@@ -39,11 +39,11 @@ pub type World {
   pub readonly engraver: Engraver = Engraver(),
   pub readonly dies_forward: F32 = 0,
   pub readonly slice: F32 = 0.42,
-  pub readonly waiting: List<Request> = [],
+  pub readonly waiting: List<Job> = [],
   pub readonly own_revision: Int = 0,
   pub readonly sheet: Sheet? = none,
   pub readonly sheet_number: Int = 0,
-  pub readonly replay: List<Request> = [],
+  pub readonly replay: List<Job> = [],
   advice: Advice = :fresh,
   apprentice: Apprentice? = none,
   own: OwnDies = :unmade,
@@ -54,8 +54,8 @@ pub type World {
     and @shop.dies[1].design == @settings.designs[1]
   claim @shop.piece.blank == @settings.blank
   // The figures are the coin's own between jobs, and on every sixth tick of one.
-  claim if @shop.job == :idle or @shop.tick % 6 == 0 { is_readout_of(@readout, @shop.piece) }
-  claim if @shop.job == :idle { @advice == advise(@readout, @settings.swing) }
+  claim if @shop.activity == :idle or @shop.tick % 6 == 0 { is_readout_of(@readout, @shop.piece) }
+  claim if @shop.activity == :idle { @advice == advise(@readout, @settings.swing) }
   // Even while they lag, neither they nor the advice are left over from another coin.
   claim is_weight(@readout.weights.blank, @shop.piece.coin.blank_metal, @settings.blank.alloy, 1)
   claim @readout.weights.coin + @readout.weights.rim + @readout.weights.trimmed
@@ -66,17 +66,17 @@ pub type World {
   claim @apprentice is none or @own is not :on_bench
 
 // A trim is done at once. An unstruck blank has no rim, and follows the dies if they've changed.
-spec fn is_carrying_out(shop: Workshop, before: Workshop, request: Request) -> Bool {
-  match request {
-    :strike(swing) => shop.job == :windup and shop.swing == swing
-    :anneal => shop.job == :anneal
-    :trim if before.are_dies_changed and before.piece.blows == 0 => shop.job == :idle
+spec fn is_carrying_out(shop: Workshop, before: Workshop, job: Job) -> Bool {
+  match job {
+    :strike(swing) => shop.activity == :windup and shop.swing == swing
+    :anneal => shop.activity == :anneal
+    :trim if before.are_dies_changed and before.piece.blows == 0 => shop.activity == :idle
     :trim => shop.is_only_trimmed_since(before)
   }
 }
 
 // Every job that has yet to begin, in the order that they will.
-spec fn World.queue(self) -> List<Request> { @replay + @waiting }
+spec fn World.queue(self) -> List<Job> { @replay + @waiting }
 
 // A row's jobs go first, and then the oldest order.
 spec fn World.has_begun_next_since(self, before: World) -> Bool {
@@ -112,7 +112,7 @@ spec fn World.is_settled(self) -> Bool { not @has_apprentice() and not @shop.are
 // Unless a die was changed, a row's jobs will end where they would have.
 spec fn World.is_on_course_since(self, before: World) -> Bool {
   if before.is_settled()
-      and (before.replay.size > 0 or before.shop.job != :idle)
+      and (before.replay.size > 0 or before.shop.activity != :idle)
       and @own_revision == before.own_revision {
     @is_settled() and @ending() == before.ending()
   }
@@ -177,13 +177,13 @@ pub fn World.words(self) -> Text {
   claim if is_advice and result.contains("shallower") { can_be_shallower }
   claim if is_advice and result.contains("harder") { @settings.swing != :heavy }
 
-  claim if is_advice and @shop.job == :idle and not @shop.are_dies_changed {
+  claim if is_advice and @shop.activity == :idle and not @shop.are_dies_changed {
     result == advise(@readout, @settings.swing).words(@leeway())
   }
 
   // A coin that can go no further is sent for every change that might help.
   claim if is_advice
-      and @shop.job == :idle
+      and @shop.activity == :idle
       and not @shop.are_dies_changed
       and @advice is :thin | :packed {
     result.contains("thicker") == can_be_thicker
@@ -192,7 +192,7 @@ pub fn World.words(self) -> Text {
 
   if @apprentice is some(apprentice) { return apprentice.words() }
   if @settings.is_engraving { return @settings.tool.hint }
-  if @shop.job == :anneal {
+  if @shop.activity == :anneal {
     return "At red heat the strained grains form afresh, and the metal is soft again."
   }
 
@@ -221,21 +221,21 @@ pub fn World.refuses(self, order: Order) -> Bool {
 
 // The apprentice stands aside as soon as a visitor does any work.
 pub fn World.obey(edit self, order: Order) {
-  spec is_request = order is :strike | :anneal | :trim
-  spec request = match order {
-    :strike => Request.strike(old @settings.swing)
-    :anneal => Request.anneal
-    else => Request.trim
+  spec is_job = order is :strike | :anneal | :trim
+  spec job = match order {
+    :strike => Job.strike(old @settings.swing)
+    :anneal => Job.anneal
+    else => Job.trim
   }
 
-  spec queue = old @queue() + [request]
+  spec queue = old @queue() + [job]
 
-  claim if old @shop.job != :idle and @shop.job != :idle { @advice == old @advice }
+  claim if old @shop.activity != :idle and @shop.activity != :idle { @advice == old @advice }
 
   // A strike, a heat or a trim goes to the end of the queue, unless eight are waiting.
-  claim if is_request and old @waiting.size == 8 { identical(self, old self) }
-  claim if is_request and old @waiting.size < 8 {
-    if old @shop.job == :idle {
+  claim if is_job and old @waiting.size == 8 { identical(self, old self) }
+  claim if is_job and old @waiting.size < 8 {
+    if old @shop.activity == :idle {
       is_carrying_out(@shop, old @shop, queue[0])
         and @queue() == queue[1..]
         and @replay.size == max(old @replay.size - 1, 0)
@@ -245,7 +245,7 @@ pub fn World.obey(edit self, order: Order) {
   }
 
   // Only another blank or a change to a die cancels what waits.
-  claim if not is_request {
+  claim if not is_job {
     if order is :new_blank
         or @settings.blank != old @settings.blank
         or @own_revision != old @own_revision {
@@ -286,7 +286,7 @@ pub fn World.obey(edit self, order: Order) {
   prove @is_sheet_kept_since(old self)
 
   // An order to an idle bench doesn't wait, even for a tick.
-  if order is :strike | :anneal | :trim and @shop.job == :idle { @start_work() }
+  if order is :strike | :anneal | :trim and @shop.activity == :idle { @start_work() }
 }
 
 fn World.cancel_jobs(edit self) { (@replay, @waiting) = ([], []) }
@@ -401,7 +401,7 @@ pub fn World.strike_row(edit self, tenths: Tenths) {
     @settings.blank == Blank { ..old @settings.blank, tenths }
       and @settings.swing == :heavy
       and @shop.piece.blows == 0
-      and @shop.job == :idle
+      and @shop.activity == :idle
       and @replay == row.worst.jobs
       and @waiting.is_empty()
       and @is_settled()
@@ -426,17 +426,17 @@ fn World.adjust(edit self, settings: Settings) {
   claim @settings == settings
   claim (@shop.piece.number != old @shop.piece.number) == (settings.blank != old @settings.blank)
   claim if @shop.die_revisions == old @shop.die_revisions { identical(@shop.dies, old @shop.dies) }
-  claim if @shop.job != :idle { @advice == old @advice }
+  claim if @shop.activity != :idle { @advice == old @advice }
 
   @engraver.redesign(edit @shop, settings.designs)
   @settings = Settings { ..settings, blank: @settings.blank }
-  if @shop.job == :idle { @advice = advise(@readout, @settings.swing) }
+  if @shop.activity == :idle { @advice = advise(@readout, @settings.swing) }
   if settings.blank != @settings.blank { @lay_blank(settings.blank) }
 }
 
 fn World.carry_out(edit self, order: Order) {
-  claim if old @shop.job == :idle { @shop.job == :idle }
-  claim if @shop.job != :idle { @advice == old @advice }
+  claim if old @shop.activity == :idle { @shop.activity == :idle }
+  claim if @shop.activity != :idle { @advice == old @advice }
   claim (@shop.piece.number != old @shop.piece.number)
     == (order is :new_blank or @settings.blank != old @settings.blank)
   claim if @shop.die_revisions == old @shop.die_revisions { identical(@shop.dies, old @shop.dies) }
@@ -456,9 +456,9 @@ fn World.carry_out(edit self, order: Order) {
   claim if order is not :trim and old @is_untrimmed() { @is_untrimmed() }
   claim if order is :strike | :anneal | :trim { identical(@shop, old @shop) }
   claim match order {
-    :strike => @waiting == old @waiting + [Request.strike(old @settings.swing)]
-    :anneal => @waiting == old @waiting + [Request.anneal]
-    :trim => @waiting == old @waiting + [Request.trim]
+    :strike => @waiting == old @waiting + [Job.strike(old @settings.swing)]
+    :anneal => @waiting == old @waiting + [Job.anneal]
+    :trim => @waiting == old @waiting + [Job.trim]
     else => @waiting == old @waiting
   }
 
@@ -486,10 +486,10 @@ fn World.carry_out(edit self, order: Order) {
   }
 }
 
-fn World.ask_for(edit self, request: Request) {
+fn World.ask_for(edit self, job: Job) {
   require @waiting.size < max_waiting
 
-  @waiting.push(request)
+  @waiting.push(job)
   @settings.is_engraving = false
   @engraver.lift()
 }
@@ -504,7 +504,7 @@ fn World.lay_blank(edit self, blank: Blank, seed: u16? = none) {
 }
 
 fn World.trim(edit self) {
-  proved require @shop.job == :idle
+  proved require @shop.activity == :idle
   spec was = old @readout
 
   claim @readout.weights.coin == was.weights.coin and @readout.field == was.field
@@ -522,7 +522,7 @@ fn World.trim(edit self) {
 }
 
 pub fn World.step(edit self) {
-  claim if old @shop.job != :idle and @shop.job != :idle { @advice == old @advice }
+  claim if old @shop.activity != :idle and @shop.activity != :idle { @advice == old @advice }
 
   // However long the page is left to itself, Undo has just the steps that the visitor left it.
   claim identical(@engraver.history, old @engraver.history)
@@ -540,13 +540,13 @@ pub fn World.step(edit self) {
   claim if not old @has_apprentice() { @engraver.origin == old @engraver.origin }
 
   // An order only leaves the queue to be carried out, which it is once the bench is free.
-  claim if old @shop.job != :idle {
+  claim if old @shop.activity != :idle {
     @waiting == old @waiting and @replay == old @replay and @shop.swing == old @shop.swing
   }
 
-  claim if old @shop.job == :idle and not @has_apprentice() and old @queue().size > 0 {
+  claim if old @shop.activity == :idle and not @has_apprentice() and old @queue().size > 0 {
     if @engraver.is_cutting() {
-      @waiting == old @waiting and @replay == old @replay and @shop.job == :idle
+      @waiting == old @waiting and @replay == old @replay and @shop.activity == :idle
     } else {
       @has_begun_next_since(old self)
     }
@@ -566,21 +566,21 @@ pub fn World.step(edit self) {
   die_revisions = @shop.die_revisions
   @engraver.step(edit @shop)
   if @shop.die_revisions != die_revisions { @own_the_dies() }
-  if @shop.job == :idle and not @engraver.is_cutting() { @start_work() }
+  if @shop.activity == :idle and not @engraver.is_cutting() { @start_work() }
   if not @is_sheet_current() { @stop_trials() }
 
   // Reading the figures takes several looks at every cell, so it isn't done on each tick.
-  was_busy = @shop.job != :idle
+  was_busy = @shop.activity != :idle
   @shop.step()
   @turntable.step(1.0 / ticks_per_second, is_coin_in_use: was_busy)
   if was_busy and @shop.tick % 6 == 0 { @readout = Readout.of(@shop.piece) }
 
   // Advice waits for the end of a blow, so that it doesn't flicker.
-  if @shop.job == :idle { @advice = advise(@readout, @settings.swing) }
+  if @shop.activity == :idle { @advice = advise(@readout, @settings.swing) }
 }
 
 fn World.start_work(edit self) {
-  proved require @shop.job == :idle
+  proved require @shop.activity == :idle
   claim @engraver.differs_only_in_origin(old @engraver)
   claim if not identical(@shop.dies, old @shop.dies) { @engraver.origin == @ticks }
   claim if not @has_apprentice() { @engraver.origin == old @engraver.origin }
@@ -616,15 +616,15 @@ fn World.start_work(edit self) {
   }
 
   edit queue = if @replay.is_empty() { @waiting } else { @replay }
-  request = if queue.is_empty() { none } else { some(queue.remove(0)) }
-  @shop.swing = if request is some(:strike(swing)) { swing } else { @settings.swing }
+  job = if queue.is_empty() { none } else { some(queue.remove(0)) }
+  @shop.swing = if job is some(:strike(swing)) { swing } else { @settings.swing }
 
   // Changed dies get a new blank before a blow, or at once if the old one hasn't been struck.
-  if @shop.are_dies_changed and (request is some(:strike(_)) or @shop.piece.blows == 0) {
+  if @shop.are_dies_changed and (job is some(:strike(_)) or @shop.piece.blows == 0) {
     @lay_blank(copy @settings.blank)
   }
 
-  match request {
+  match job {
     some(:strike(_)) => @shop.strike()
     some(:anneal) => @shop.anneal()
     some(:trim) => @trim()

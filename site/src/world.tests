@@ -17,7 +17,7 @@ test "a blow that's asked for during another follows it" {
   run_for(edit world, 1.0)
   world.obey(:strike)
   run_for(edit world, 2.0)
-  expect world.readout.blows == 2 and world.shop.job == :idle
+  expect world.readout.blows == 2 and world.shop.activity == :idle
   expect world.readout == Readout.of(world.shop.piece)
 }
 
@@ -76,7 +76,7 @@ test "a blow on changed dies shows nothing of the last coin, even for a tick" {
   world.obey(:strike)
   world.step()
   expect (world.readout.blows, world.readout.field, world.readout.filled) == (0, 2_400_000, [0, 0])
-  while world.shop.job != :idle {
+  while world.shop.activity != :idle {
     expect world.words().starts_with("Blue marks each detail")
     world.step()
   }
@@ -148,7 +148,7 @@ fn audited(edit world: World, order: Order? = none) {
 
   if order is some(given) { world.obey(given) } else { world.step() }
   audit.expect_changes_noted(before, world.shop)
-  is_bench_free = before.job == :idle and not world.engraver.is_cutting()
+  is_bench_free = before.activity == :idle and not world.engraver.is_cutting()
   audit.expect_coin_kept(before, world.shop, is_trim_next and is_bench_free)
   weights = world.readout.weights
   expect weights.coin + weights.rim + weights.trimmed == weights.blank
@@ -178,7 +178,7 @@ test "whatever a visitor does, and whenever, the coin, the dies and the figures 
     }
 
     audit.expect_dies_fit(world)
-    if world.shop.job == :idle or world.shop.tick % 6 == 0 {
+    if world.shop.activity == :idle or world.shop.tick % 6 == 0 {
       audit.expect_figures_fit(world)
       if world.readout.blows > 0 { struck_coins_read += 1 }
       if world.readout.weights.trimmed > 0 { trimmed_coins_read += 1 }

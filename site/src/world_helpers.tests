@@ -39,7 +39,7 @@ pub fn run_for(edit world: World, seconds: F64) {
 pub fn do_job(edit world: World, order: Order) {
   world.obey(order)
   world.step()
-  while world.shop.job != :idle { world.step() }
+  while world.shop.activity != :idle { world.step() }
 }
 
 // A round is three blows and a heat.
