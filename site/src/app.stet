@@ -20,7 +20,7 @@ const config = site.Config { wasm: ["site/src/trials"] }
 
 const commands = [
   Command { id: Order.strike, label: "Strike", keys: "s" },
-  Command { id: Order.anneal, label: "Heat", keys: "h" },
+  Command { id: Order.heat, label: "Heat", keys: "h" },
   Command { id: Order.trim, label: "Trim", keys: "t" },
   Command { id: Order.new_blank, label: "New blank", keys: "n" },
   Command { id: Order.undo, label: "Undo", keys: "mod+z" },
@@ -70,7 +70,7 @@ view Page() {
     ></div>
     <p class="waiting" role="status">
       if not studio.replay.is_empty() {
-        heats = studio.replay.count(job => job == :anneal)
+        heats = studio.replay.count(job => job == :heat)
         <span class="badge replay">
           "{blows_and_heats(studio.replay.size - heats, heats)} left"
         </span>

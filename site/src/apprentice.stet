@@ -85,5 +85,5 @@ fn Apprentice.work(edit self, readout: Readout, advice: Advice) -> List<Order> {
   }
 
   @pause = between_blows
-  [if advice == :hard { :anneal } else { :strike }]
+  [if advice == :hard { :heat } else { :strike }]
 }

@@ -136,7 +136,7 @@ pub fn expect_coin_kept(before: Workshop, after: Workshop, is_trim_due: Bool) {
   expect now.coin.cells.sum(cell => cell.metal) == was.coin.cells.sum(cell => cell.metal)
   for spot, cell in now.coin.cells {
     earlier = was.coin.cells[spot]
-    if cell.work < earlier.work { expect before.activity == :anneal }
+    if cell.work < earlier.work { expect before.activity == :heat }
     if cell.metal != earlier.metal { expect before.activity == :blow }
     if cell.metal < earlier.metal {
       overfull = max(earlier.metal - now.coin.opening - cell.obverse - cell.reverse, 0)

@@ -23,7 +23,7 @@ pub view HammerBar() {
     <Icon name={icons.hammer}/>
     if studio.are_dies_changed { "Strike a new blank" } else { "Strike" }
   </button>
-  <button data-tip="Soften the metal again" data-tip-keys="H" on.click={studio.order(:anneal)}>
+  <button data-tip="Soften the metal again" data-tip-keys="H" on.click={studio.order(:heat)}>
     <Icon name={icons.flame}/>"Heat"
   </button>
   <button

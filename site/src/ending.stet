@@ -16,7 +16,7 @@ pub spec fn Ending.then(self, jobs: [Job]) -> Ending {
 pub spec fn Ending.after(self, job: Job) -> Ending {
   match job {
     :strike(swing) => Ending { coin: driven(@coin, swing, 0), blows: @blows + 1, heats: @heats }
-    :anneal => Ending { coin: annealed(@coin), blows: @blows, heats: @heats + 1 }
+    :heat => Ending { coin: annealed(@coin), blows: @blows, heats: @heats + 1 }
     :trim => Ending { ..self, coin: trimmed(@coin) }
   }
 }

@@ -29,7 +29,7 @@ pub fn lift(activity: Activity, tick: Size, swing: Swing) -> F32 {
       raised * (1 - saturate((progress - 0.72) / 0.28).powi(2))
     }
     :blow => resting * smoothstep(0.65, 1, F32(tick) / blow_ticks)
-    :idle | :anneal => resting
+    :idle | :heat => resting
   }
 }
 

@@ -6,7 +6,7 @@ import ./settings { Settings }
 pub type Order =
   | set(Settings)
   | strike
-  | anneal
+  | heat
   | trim
   | new_blank
   | slice(row: F32)
@@ -21,13 +21,13 @@ pub type Order =
 
 // Work on the coin, which takes its turn. A blow keeps the swing that was chosen when it was asked
 // for.
-pub type Job = strike(Swing) | anneal | trim
+pub type Job = strike(Swing) | heat | trim
 
 // Whether it changes the dies or the coin, and isn't only a way of looking at them.
 pub fn Order.is_work(self, before: Settings) -> Bool {
   match self {
     :set(settings) => settings != Settings { ..before, lens: settings.lens }
-    :strike | :anneal | :trim | :new_blank | :press(_) | :undo | :clear_cuts => true
+    :strike | :heat | :trim | :new_blank | :press(_) | :undo | :clear_cuts => true
     :slice(_) | :move_slice(_) | :turn(_) | :roll_over | :point(_) | :let_go(_) => false
   }
 }

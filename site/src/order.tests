@@ -58,7 +58,7 @@ test "a coin comes out the same whether its orders are given quickly or one at a
   var slow = copy quick
   run_for(edit slow, 0.1)
   for k in 0..5 {
-    order: Order = if k == seed - 1 or dice.below(4) == 0 { :anneal } else { :strike }
+    order: Order = if k == seed - 1 or dice.below(4) == 0 { :heat } else { :strike }
     choice = choosing(quick, :swing(Swing.all[dice.below(3)]))
     slow.obey(choice)
     do_job(edit slow, order)
@@ -98,7 +98,7 @@ fn busy() -> World {
   var world = World()
   world.obey(:press(Tip { face: :reverse, at: vec2(0, 0) }))
   world.obey(:let_go(0))
-  for order in [Order.anneal, :strike, :anneal, :trim] { world.obey(order) }
+  for order in [Order.heat, :strike, :heat, :trim] { world.obey(order) }
   run_for(edit world, 0.2)
   world
 }
@@ -106,7 +106,7 @@ fn busy() -> World {
 test "what waits is cancelled by another blank, a change to a die, or the apprentice" {
   set_time_limit(2m)
   var world = busy()
-  expect world.waiting == [:strike(:firm), :anneal, :trim]
+  expect world.waiting == [:strike(:firm), :heat, :trim]
   order = each(
     some(Order.new_blank),
     choosing(world, :alloy(:gold)),
@@ -139,12 +139,12 @@ test "nothing else cancels it" {
       Order.press(Tip { face: :obverse, at: vec2(115, 115) }),  // This misses the die.
     )
   )
-  expect world.waiting == [:strike(:firm), :anneal, :trim]
+  expect world.waiting == [:strike(:firm), :heat, :trim]
 }
 
 test "a strike that's given in the middle of a stroke isn't cancelled by the rest of it" {
   var world = World(Settings { is_engraving: true })
-  world.obey(:anneal)
+  world.obey(:heat)
   world.obey(:press(Tip { face: :obverse, at: vec2(0, 0) }))
   world.obey(:strike)
   world.obey(:point(Tip { face: :obverse, at: vec2(20, 0) }))
@@ -173,9 +173,9 @@ test "eight orders wait, a ninth is refused, and a new blank cancels them" with 
 test "a refused order is never carried out, and the eight before it all are" {
   set_time_limit(2m)
   var world = World()
-  world.obey(:anneal)
+  world.obey(:heat)
   for _ in 0..8 { world.obey(:strike) }
-  world.obey(each(Order.strike, :anneal, :trim))
+  world.obey(each(Order.strike, :heat, :trim))
   run_for(edit world, 20.0)
-  expect (world.readout.blows, world.readout.anneals, world.readout.weights.trimmed) == (8, 1, 0)
+  expect (world.readout.blows, world.readout.heats, world.readout.weights.trimmed) == (8, 1, 0)
 }

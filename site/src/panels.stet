@@ -117,7 +117,7 @@ pub view Ledger() {
   live readout = studio.readout
 
   <section class="ledger">
-    <h2>{blows_and_heats(@readout.blows, @readout.anneals)}</h2>
+    <h2>{blows_and_heats(@readout.blows, @readout.heats)}</h2>
     <dl>
       <div><dt>"Hardness"</dt><dd>"{@readout.hardness}%"</dd></div>
       <div><dt>"Field"</dt><dd>"{(F64(@readout.field) / millimeter).to_fixed(2)} mm"</dd></div>

@@ -23,7 +23,7 @@ pub data Readout {
   is_packed: Bool = false,
   is_starved: Bool = false,
   blows: Int = 0,
-  anneals: Int = 0,
+  heats: Int = 0,
 }
 
 pub fn Readout.of(piece: Piece) -> Readout {
@@ -41,7 +41,7 @@ pub fn Readout.of(piece: Piece) -> Readout {
     is_packed: piece.coin.is_packed(),
     is_starved: is_starved(piece.coin),
     blows: piece.blows,
-    anneals: piece.anneals,
+    heats: piece.heats,
   }
 }
 
@@ -58,7 +58,7 @@ pub spec fn is_readout_of(readout: Readout, piece: Piece) -> Bool {
     and readout.is_packed == coin.is_packed()
     and readout.is_starved == is_mostly_opposed(coin)
     and readout.blows == piece.blows
-    and readout.anneals == piece.anneals
+    and readout.heats == piece.heats
 }
 
 pub spec fn has_blue(coin: Coin) -> Bool {

@@ -28,7 +28,7 @@ fn read_off(cells: List<Cell>, is_trimmed: Bool = false) -> Readout {
     coin,
     steel: [],
     blows: 5,
-    anneals: 2,
+    heats: 2,
   })
 }
 
@@ -42,7 +42,7 @@ test "the figures for a coin that's laid by hand are those that are worked out b
   figures = read_off(cells)
   expect figures.filled == [66, 33]
   expect figures.weights == Weights { coin: 387, rim: 7, blank: 394 }
-  expect (figures.hardness, figures.field, figures.blows, figures.anneals) == (110, 1_000_000, 5, 2)
+  expect (figures.hardness, figures.field, figures.blows, figures.heats) == (110, 1_000_000, 5, 2)
   expect not figures.is_packed and not figures.is_starved
 }
 

@@ -170,7 +170,7 @@ test "Strike this ends on its row's figures, whatever the bench was doing and is
   seed = each(u16(1), 2, 3)
   (opened, worst) = with_true_row(seed)
   var world = opened, dice = random.new(seed)
-  for order in [Order.strike, :anneal, :strike] { world.obey(order) }
+  for order in [Order.strike, :heat, :strike] { world.obey(order) }
   run_for(edit world, F64(seed) * 0.7)
   if seed == 2 { world.call_apprentice(true) }
   if seed == 3 {
@@ -196,10 +196,7 @@ fn replaying() -> World {
   var world = first_visit()
   for _ in 0..3 { world.obey(:strike) }
   world.find_blank()
-  worst = Outcome {
-    ..made_up_outcome(1, [0, 0]),
-    jobs: [:strike(:heavy), :anneal, :strike(:heavy)],
-  }
+  worst = Outcome { ..made_up_outcome(1, [0, 0]), jobs: [:strike(:heavy), :heat, :strike(:heavy)] }
 
   world.add_row(world.sheet_number, Row { tenths: 32, full_count: 3, worst })
   world.strike_row(32)
@@ -211,7 +208,7 @@ test "eight orders may wait behind a row's jobs, and keep their own swing" {
   var world = replaying()
   choose(edit world, :swing(:light))
   for _ in 0..9 { world.obey(:strike) }
-  expect world.replay == [:anneal, :strike(:heavy)]
+  expect world.replay == [:heat, :strike(:heavy)]
   expect world.waiting == List.filled(8, :strike(:light))
 
   var swings = List<Swing>()
@@ -221,7 +218,7 @@ test "eight orders may wait behind a row's jobs, and keep their own swing" {
   }
 
   expect swings == List.filled(2, Swing.heavy) + List.filled(8, Swing.light)
-  expect world.readout.anneals == 1
+  expect world.readout.heats == 1
 }
 
 test "a row's jobs are cancelled by all that cancels waiting orders" {

@@ -113,7 +113,7 @@ fn Line.of(row: Row) -> Line {
     obverse: "{readout.filled[0]}%",
     reverse: "{readout.filled[1]}%",
     blows: readout.blows,
-    heats: readout.anneals,
+    heats: readout.heats,
     blank: grams(readout.weights.blank),
     rim: grams(readout.weights.rim),
   }

@@ -22,7 +22,7 @@ pub fn Outcome.is_full(self) -> Bool { @readout.filled == [100, 100] }
 export fn try_blank(blank: Blank, steel: List<Plate>, seed: u16) -> Outcome {
   require steel.size == 2
   claim result.seed == seed
-  claim every job in result.jobs { job is :strike(:heavy) | :anneal }
+  claim every job in result.jobs { job is :strike(:heavy) | :heat }
   claim advise(result.readout, :heavy) is :full | :thin | :packed
 
   // The figures are those of the coin that these jobs make of this blank.
@@ -40,7 +40,7 @@ export fn try_blank(blank: Blank, steel: List<Plate>, seed: u16) -> Outcome {
     readout = Readout.of(piece)
     advice = advise(readout, :heavy)
     if advice.is_final() { return Outcome { seed, jobs, readout } }
-    job: Job = if advice == :hard { :anneal } else { :strike(:heavy) }
+    job: Job = if advice == :hard { :heat } else { :strike(:heavy) }
     do_at_once(edit piece, job)
     proof one_more_job(start, jobs, job)
     jobs.push(job)
@@ -61,9 +61,9 @@ fn do_at_once(edit piece: Piece, job: Job) {
 
       piece.blows += 1
     }
-    :anneal => {
+    :heat => {
       piece.coin.anneal(100)
-      piece.anneals += 1
+      piece.heats += 1
     }
     :trim => piece.coin.trim()
   }

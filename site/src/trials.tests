@@ -20,7 +20,7 @@ test "a trial ends as a visitor does who follows the advice at the bench, with H
   var world = World(Settings { designs: [designs[0], designs[1]], blank, swing: :heavy }, seed)
   outcome = try_blank(blank, steel_of(world.shop.dies), seed)
   for job in outcome.jobs {
-    expect (job == :anneal) == world.words().contains("Heat it")
+    expect (job == :heat) == world.words().contains("Heat it")
     expect follow_advice(edit world)
   }
 

@@ -13,14 +13,14 @@ import ./tray { Tray }
 
 pub const ticks_per_second = 60
 pub const windup_ticks = 26
-pub const anneal_ticks = 170
+pub const heat_ticks = 170
 
 // The coin takes this long to get hot enough to soften, and as long again to cool.
 const warming_ticks = 50
-const last_hot_tick = anneal_ticks - warming_ticks
+const last_hot_tick = heat_ticks - warming_ticks
 
 // What the hammer or the fire is doing. A blow has two parts, and a trim takes no time.
-pub type Activity = idle | windup | blow | anneal
+pub type Activity = idle | windup | blow | heat
 
 // A blank and all that's been done to it, whether it's on the bench, in the tray or in a trial. It
 // keeps the steel that it was laid on, since the dies may be recut.
@@ -30,10 +30,10 @@ pub data Piece {
   coin: Coin,
   steel: List<Plate>,
   blows: Size = 0,
-  anneals: Int = 0,
+  heats: Int = 0,
 }
 
-pub spec fn Piece.so_far(self) -> Ending { Ending { coin: @coin, blows: @blows, heats: @anneals } }
+pub spec fn Piece.so_far(self) -> Ending { Ending { coin: @coin, blows: @blows, heats: @heats } }
 
 // `tick` counts from the start of the activity. The revisions go up at each change, so that a
 // picture can tell when it's out of date. `sample` is the steel that trials were last begun on, if
@@ -61,7 +61,7 @@ pub type Workshop {
   claim @do_dies_match_sample == has_steel(@dies, @sample)
   claim if @activity == :blow { @tick < blow_ticks }
   // A coin that has begun to cool is as soft as it was when it was new.
-  claim if @activity == :anneal and @tick > last_hot_tick { is_annealed(@piece.coin) }
+  claim if @activity == :heat and @tick > last_hot_tick { is_annealed(@piece.coin) }
 
 pub spec fn has_steel(dies: [Die], steel: [Plate]) -> Bool {
   dies.size == 2
@@ -90,7 +90,7 @@ pub spec fn is_work_of(activity: Activity, before: Coin, after: Coin) -> Bool {
       :idle => after == before
       :windup | :blow =>
         after.opening <= before.opening and has_flowed(before.cells, after.cells, after.opening)
-      :anneal => after.opening == before.opening and every spot in 0..grid.cell_count {
+      :heat => after.opening == before.opening and every spot in 0..grid.cell_count {
         after.cells[spot].metal == before.cells[spot].metal
           and flow.is_no_softer(after.cells[spot], before.cells[spot])
       }
@@ -104,8 +104,8 @@ pub spec fn Workshop.ending(self) -> Ending {
     :idle => now
     :windup => now.after(:strike(@swing))
     :blow => Ending { ..now, coin: driven(now.coin, @swing, @tick) }
-    :anneal if @tick > last_hot_tick => Ending { ..now, heats: now.heats + 1 }
-    :anneal => now.after(:anneal)
+    :heat if @tick > last_hot_tick => Ending { ..now, heats: now.heats + 1 }
+    :heat => now.after(:heat)
   }
 }
 
@@ -136,7 +136,7 @@ pub fn unstruck(blank: Blank, obverse: Plate, reverse: Plate, seed: u16) -> Coin
 pub fn Workshop.new_blank(edit self, blank: Blank, seed: u16? = none) {
   claim @piece.blank == blank and @piece.blows == 0 and @activity == :idle and not @are_dies_changed
   claim if seed is some(given) {
-    @piece.coin == unstruck(blank, @dies[0].steel, @dies[1].steel, given) and @piece.anneals == 0
+    @piece.coin == unstruck(blank, @dies[0].steel, @dies[1].steel, given) and @piece.heats == 0
   }
 
   number = @piece.number +% 1
@@ -224,8 +224,8 @@ pub fn Workshop.strike(edit self) {
   @begin(:windup)
 }
 
-pub fn Workshop.anneal(edit self) {
-  if @activity == :idle { @begin(:anneal) }
+pub fn Workshop.heat(edit self) {
+  if @activity == :idle { @begin(:heat) }
 }
 
 // The same coin is on the bench, with as many blows and heats.
@@ -255,13 +255,13 @@ pub fn Workshop.step(edit self) {
   claim @activity is :idle
     or @activity == old @activity
     or (old @activity, @activity) == (:windup, :blow)
-  claim if old @activity == :anneal and @activity == :idle { is_annealed(@piece.coin) }
+  claim if old @activity == :heat and @activity == :idle { is_annealed(@piece.coin) }
 
   match @activity {
     :idle => @tick += 1
     :windup => @wind_up()
     :blow => @drive()
-    :anneal => @heat()
+    :heat => @warm()
   }
 }
 
@@ -283,8 +283,8 @@ fn Workshop.drive(edit self) {
   if @tick + 1 == blow_ticks { @begin(:idle) } else { @tick += 1 }
 }
 
-fn Workshop.heat(edit self) {
-  proved require @activity == :anneal
+fn Workshop.warm(edit self) {
+  proved require @activity == :heat
   claim @ending() == old @ending()
 
   if warming_ticks <= @tick <= last_hot_tick {
@@ -294,8 +294,8 @@ fn Workshop.heat(edit self) {
   }
 
   @tick += 1
-  if @tick < anneal_ticks { return }
-  @piece.anneals += 1
+  if @tick < heat_ticks { return }
+  @piece.heats += 1
   @begin(:idle)
 }
 
@@ -304,8 +304,8 @@ pub fn Workshop.is_landing(self) -> Bool { @activity == :blow and @tick == 0 }
 
 // How hot the coin is, from 0.0 to 1.0.
 pub fn Workshop.glow(self) -> F32 {
-  if @activity != :anneal { return 0 }
-  min(F32(min(@tick, anneal_ticks - @tick)) / warming_ticks, 1)
+  if @activity != :heat { return 0 }
+  min(F32(min(@tick, heat_ticks - @tick)) / warming_ticks, 1)
 }
 
 // How far into a blow the coin is: 0.0 at each end, and 1.0 through its middle.
@@ -318,7 +318,7 @@ pub fn Workshop.flow(self) -> F32 {
 pub fn Workshop.finish(edit self) {
   claim is_work_of(old @activity, old @piece.coin, @piece.coin)
   claim @piece.blank == old @piece.blank
-  claim if old @activity == :anneal { is_annealed(@piece.coin) }
+  claim if old @activity == :heat { is_annealed(@piece.coin) }
 
   while @activity != :idle { @step() }
 }

@@ -15,7 +15,7 @@ test "a blow raises some of the design, and hardens the coin until it's annealed
   expect shop.piece.coin.cells.any(cell => cell.hardness() > cell.grain)
 
   metal = shop.piece.coin.cells.map(cell => cell.metal)
-  shop.anneal()
+  shop.heat()
   shop.finish()
   expect shop.piece.coin.cells.all(cell => cell.hardness() == cell.grain)
   expect shop.piece.coin.cells.map(cell => cell.metal) == metal
@@ -23,11 +23,11 @@ test "a blow raises some of the design, and hardens the coin until it's annealed
 
 test "a coin that's in the fire can't be struck" {
   var shop = Workshop(star, plain, Blank {})
-  shop.anneal()
+  shop.heat()
   shop.step()
   shop.strike()
   shop.finish()
-  expect (shop.piece.blows, shop.piece.anneals) == (0, 1)
+  expect (shop.piece.blows, shop.piece.heats) == (0, 1)
 }
 
 test "recutting a die leaves the coin alone, and the next blow falls on a new blank" {

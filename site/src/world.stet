@@ -69,7 +69,7 @@ pub type World {
 spec fn is_carrying_out(shop: Workshop, before: Workshop, job: Job) -> Bool {
   match job {
     :strike(swing) => shop.activity == :windup and shop.swing == swing
-    :anneal => shop.activity == :anneal
+    :heat => shop.activity == :heat
     :trim if before.are_dies_changed and before.piece.blows == 0 => shop.activity == :idle
     :trim => shop.is_only_trimmed_since(before)
   }
@@ -192,7 +192,7 @@ pub fn World.words(self) -> Text {
 
   if @apprentice is some(apprentice) { return apprentice.words() }
   if @settings.is_engraving { return @settings.tool.hint }
-  if @shop.activity == :anneal {
+  if @shop.activity == :heat {
     return "At red heat the strained grains form afresh, and the metal is soft again."
   }
 
@@ -216,15 +216,15 @@ pub fn World.rings(self, face: Face) -> List<Spot> {
 }
 
 pub fn World.refuses(self, order: Order) -> Bool {
-  order is :strike | :anneal | :trim and @waiting.size == max_waiting
+  order is :strike | :heat | :trim and @waiting.size == max_waiting
 }
 
 // The apprentice stands aside as soon as a visitor does any work.
 pub fn World.obey(edit self, order: Order) {
-  spec is_job = order is :strike | :anneal | :trim
+  spec is_job = order is :strike | :heat | :trim
   spec job = match order {
     :strike => Job.strike(old @settings.swing)
-    :anneal => Job.anneal
+    :heat => Job.heat
     else => Job.trim
   }
 
@@ -286,7 +286,7 @@ pub fn World.obey(edit self, order: Order) {
   prove @is_sheet_kept_since(old self)
 
   // An order to an idle bench doesn't wait, even for a tick.
-  if order is :strike | :anneal | :trim and @shop.activity == :idle { @start_work() }
+  if order is :strike | :heat | :trim and @shop.activity == :idle { @start_work() }
 }
 
 fn World.cancel_jobs(edit self) { (@replay, @waiting) = ([], []) }
@@ -454,10 +454,10 @@ fn World.carry_out(edit self, order: Order) {
   claim identical(@shop.sample, old @shop.sample)
   claim @sheet == old @sheet and @sheet_number == old @sheet_number
   claim if order is not :trim and old @is_untrimmed() { @is_untrimmed() }
-  claim if order is :strike | :anneal | :trim { identical(@shop, old @shop) }
+  claim if order is :strike | :heat | :trim { identical(@shop, old @shop) }
   claim match order {
     :strike => @waiting == old @waiting + [Job.strike(old @settings.swing)]
-    :anneal => @waiting == old @waiting + [Job.anneal]
+    :heat => @waiting == old @waiting + [Job.heat]
     :trim => @waiting == old @waiting + [Job.trim]
     else => @waiting == old @waiting
   }
@@ -465,7 +465,7 @@ fn World.carry_out(edit self, order: Order) {
   match order {
     :set(settings) => @adjust(settings)
     :strike => @ask_for(:strike(@settings.swing))
-    :anneal => @ask_for(:anneal)
+    :heat => @ask_for(:heat)
     :trim => @ask_for(:trim)
     :new_blank => @lay_blank(copy @settings.blank)
     :slice(row) => @slice = within_coin(row)
@@ -626,7 +626,7 @@ fn World.start_work(edit self) {
 
   match job {
     some(:strike(_)) => @shop.strike()
-    some(:anneal) => @shop.anneal()
+    some(:heat) => @shop.heat()
     some(:trim) => @trim()
     none => {}
   }

@@ -117,7 +117,7 @@ fn random_order(edit dice: random.Rng, take settings: Settings) -> Order {
   tip = Tip { face, at: vec2(F32(dice.below(300) - 150), F32(dice.below(300) - 150)) }
   match dice.below(22) {
     0..=4 => return :strike
-    5 => return :anneal
+    5 => return :heat
     6 => return :press(tip)
     7 => return :point(tip)
     8 => return :let_go(0)
@@ -142,7 +142,7 @@ fn audited(edit world: World, order: Order? = none) {
   before = copy world.shop
   is_trim_next = match order {
     none => world.waiting.first() == :trim
-    some(:strike | :anneal | :trim) if not world.waiting.is_empty() => world.waiting[0] == :trim
+    some(:strike | :heat | :trim) if not world.waiting.is_empty() => world.waiting[0] == :trim
     some(given) => given == :trim
   }
 
@@ -278,7 +278,7 @@ test "doing what the advice says ends in a full coin, or in advice to change the
   if world.advice == :thin {
     field = world.readout.field
     choose(edit world, :swing(:heavy))
-    for order in [Order.anneal, :strike] { do_job(edit world, order) }
+    for order in [Order.heat, :strike] { do_job(edit world, order) }
     expect field - world.readout.field < 10_000
   }
 }

@@ -45,7 +45,7 @@ pub fn do_job(edit world: World, order: Order) {
 // A round is three blows and a heat.
 pub fn do_rounds(edit world: World, rounds: Int) {
   for _ in 0..rounds {
-    for order in [Order.strike, :strike, :strike, :anneal] { do_job(edit world, order) }
+    for order in [Order.strike, :strike, :strike, :heat] { do_job(edit world, order) }
   }
 }
 
@@ -59,7 +59,7 @@ pub fn follow_advice(edit world: World) -> Bool {
     // Only the first blow, which is advised before the swing is judged, may bounce off.
     expect world.readout.field < before or world.readout.blows == 1
   } else if words.contains("Heat it") {
-    do_job(edit world, :anneal)
+    do_job(edit world, :heat)
   } else if words.contains("Swing harder") {
     do_job(edit world, choosing(world, :swing(Swing.all[Int(world.settings.swing) + 1])))
   } else {
