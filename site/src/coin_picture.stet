@@ -9,7 +9,7 @@ import ./fire
 import ./grid { Spot }
 import ./light { Heights, Lamp, expose, lamplight, marking_blue }
 import ./maps { Maps }
-import ./relief { Surface }
+import ./textures { Surface }
 import ./rings
 import ./stress { Lens, Stress }
 import ./workshop { Piece }
@@ -36,7 +36,7 @@ pub data Look {
 pub fn Look.of(piece: Piece) -> Look {
   Look {
     color: light.color_of(piece.blank.alloy),
-    thickness: relief.millimeters(piece.coin.opening),
+    thickness: textures.millimeters(piece.coin.opening),
   }
 }
 
@@ -54,7 +54,7 @@ fn Pose.quad(self, offset: Vec2) -> Quad {
 
 // How far the back of the coin lies from its front, in the picture.
 fn Pose.depth(self, look: Look) -> Vec2 {
-  vec2(-sin(@yaw), 0.22) * (look.thickness / relief.width * 2 * @radius)
+  vec2(-sin(@yaw), 0.22) * (look.thickness / textures.width * 2 * @radius)
 }
 
 // Turns a direction on the coin's face into one in the picture.

@@ -7,9 +7,11 @@ import ./motifs { Motif }
 import ./plate { Plate, dots_per_cell }
 
 pub const min_relief = 30
+pub const max_relief = 180
 
-// How deep a motif is cut, as a percentage of the depth that it was drawn at.
-pub type Relief = Int where min_relief <= it <= 180
+// What a die's Depth slider sets: how deep its motif is cut, as a percentage of the depth that it
+// was drawn at. Saved dies call it `relief` too. A cell's `Depth` is in nanometers.
+pub type Relief = Int where min_relief <= it <= max_relief
 
 pub data Design { motif: Motif, legend: Text, relief: Relief = 100 }
 

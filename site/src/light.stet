@@ -4,7 +4,7 @@ import graphics as g
 import shading { Rgb, Vec2, Vec3, exp, log2, rgb, saturate, smoothstep, tanh, vec2, vec3 }
 import ./blank { Alloy }
 import ./plate
-import ./relief
+import ./textures
 
 pub const lamplight = rgb(1.15, 1.06, 0.93)
 const skylight = rgb(0.7, 0.75, 0.85)
@@ -63,7 +63,7 @@ pub fn Heights.normal(self, texture: g.Texture, uv: Vec2) -> Vec3 {
   down = @at(texture, uv - vec2(0, step)) - @at(texture, uv + vec2(0, step))
 
   // The slopes are drawn steeper than they are, as an engraver's eye would see them.
-  vec3(across, down, step * relief.width * 1.1).normalize_or_zero()
+  vec3(across, down, step * textures.width * 1.1).normalize_or_zero()
 }
 
 // How much of the lamp gets past the relief, given its direction in the texture's own axes.
@@ -72,7 +72,7 @@ pub fn Heights.lit(self, texture: g.Texture, uv: Vec2, toward_lamp: Vec3) -> F32
   var lit: F32 = 1
   for k in 1..=5 {
     along = toward_lamp * (F32(k) * 0.14)
-    clearance = here + along.z * 0.9 - @at(texture, uv + along.xy() / relief.width)
+    clearance = here + along.z * 0.9 - @at(texture, uv + along.xy() / textures.width)
     lit = min(lit, smoothstep(-0.07, 0.04, clearance))
   }
 

@@ -4,7 +4,7 @@ import graphics as g
 import ./cell { Cell, Face }
 import ./coin { Coin }
 import ./cut_edge
-import ./relief
+import ./textures
 import ./stress
 import ./workshop { Piece }
 
@@ -24,8 +24,8 @@ pub data Maps { surfaces: List<g.Texture>, steel: List<g.Texture>, stress: g.Tex
 
 pub fn Maps.draw(edit frame: g.Frame, piece: Piece, metal: Metal, steel: List<g.Texture>) -> Maps {
   surfaces = Face.all.map(face => {
-    patches = relief.draw_patches(edit frame, metal.cells, face, piece.coin.opening)
-    relief.draw_surface(edit frame, patches, steel[Int(face)], piece, metal.has_cut_edge)
+    patches = textures.draw_patches(edit frame, metal.cells, face, piece.coin.opening)
+    textures.draw_surface(edit frame, patches, steel[Int(face)], piece, metal.has_cut_edge)
   })
 
   Maps { surfaces, steel, stress: stress.draw(edit frame, metal.cells, piece.coin.opening) }

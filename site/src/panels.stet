@@ -2,7 +2,7 @@
 import ./blank { Alloy, Tenths, max_tenths, min_tenths }
 import ./border
 import ./cell { Face, millimeter }
-import ./die { min_relief }
+import ./die { max_relief, min_relief }
 import ./motifs { Motif }
 import ./sheet_panel { FindBar }
 import ./studio
@@ -36,7 +36,7 @@ pub view DieFields(face: Face) {
         type="range"
         aria-label="{title_of(face)} depth"
         min={min_relief}
-        max="180"
+        max={max_relief}
         step="10"
         value={@design.relief}
         on.input={studio.choose(:relief(face, value))}

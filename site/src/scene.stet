@@ -9,7 +9,7 @@ import ./hammer_picture
 import ./layout { Layout, Slot }
 import ./light { Lamp }
 import ./maps { Maps, Metal }
-import ./relief
+import ./textures
 import ./section { Section }
 import ./streaks
 import ./tray_picture { Thumbnail }
@@ -32,9 +32,9 @@ pub fn Scene.new(shop: Workshop) -> Scene {
   Scene {
     metal: Metal.of(shop.piece.coin),
     coin_revision: shop.coin_revision,
-    steel: shop.piece.steel.map(steel => relief.steel_texture(steel)),
+    steel: shop.piece.steel.map(steel => textures.steel_texture(steel)),
     piece_number: shop.piece.number,
-    dies: shop.dies.map(die => relief.steel_texture(die.steel)),
+    dies: shop.dies.map(die => textures.steel_texture(die.steel)),
     die_revisions: shop.die_revisions,
   }
 }
@@ -45,12 +45,12 @@ fn Scene.catch_up(edit self, shop: Workshop) {
   }
 
   if replace(edit @piece_number, shop.piece.number) != shop.piece.number {
-    for k, texture in @steel { relief.redraw_steel(texture, shop.piece.steel[k]) }
+    for k, texture in @steel { textures.redraw_steel(texture, shop.piece.steel[k]) }
   }
 
   for k, revision in shop.die_revisions {
     if replace(edit @die_revisions[k], revision) != revision {
-      relief.redraw_steel(@dies[k], shop.dies[k].steel)
+      textures.redraw_steel(@dies[k], shop.dies[k].steel)
     }
   }
 }

@@ -12,7 +12,7 @@ import ./grid
 import ./layout { Slot }
 import ./light { expose, marking_blue }
 import ./maps { Maps }
-import ./relief { Surface }
+import ./textures { Surface }
 import ./stress { Stress }
 
 const die_height: F32 = 1.25

@@ -5,7 +5,7 @@ import graphics as g
 import shading { Rgb, Rgba, Vec2, rgb, rgba, smoothstep, tanh, transparent, vec2 }
 import ./cell { Cell, Face, Thickness, outflow }
 import ./grid
-import ./relief { cell_at, millimeters }
+import ./textures { cell_at, millimeters }
 
 // What the faces of the coin are colored by.
 pub table Lens | label: Str | hint: Str {

@@ -6,7 +6,7 @@ import ./coin_picture { Look, Pose }
 import ./layout { Slot }
 import ./light { Lamp }
 import ./maps { Maps, Metal }
-import ./relief
+import ./textures
 import ./tray { Tray }
 import ./workshop { Piece }
 
@@ -23,7 +23,7 @@ pub fn catch_up(edit thumbnails: List<Thumbnail>, edit frame: g.Frame, tray: Tra
 }
 
 fn portray(edit frame: g.Frame, piece: Piece) -> g.Texture {
-  steel = piece.steel.map(plate => relief.steel_texture(plate))
+  steel = piece.steel.map(plate => textures.steel_texture(plate))
   maps = Maps.draw(edit frame, piece, Metal.of(piece.coin), steel)
   pose = Pose { center: vec2(0.5, 0.48) * pixels, radius: pixels * 0.48, yaw: -0.1 }
   lamp = Lamp { at: vec3(-700, -600, 560), reach: 1, pixel_ratio: 1 }
