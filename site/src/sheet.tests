@@ -180,8 +180,8 @@ test "Strike this ends on its row's figures, whatever the bench was doing and is
 
   world.strike_row(32)
   expect world.settings.blank.tenths == 32 and world.settings.swing == :heavy
-  expect not world.has_apprentice() and world.replay == worst.jobs
-  while not world.replay.is_empty() or world.shop.activity != :idle {
+  expect not world.has_apprentice() and world.queue.replay == worst.jobs
+  while not world.queue.replay.is_empty() or world.shop.activity != :idle {
     if dice.below(10) == 0 { world.obey(random_glance(edit dice, world)) }
     if dice.below(200) == 0 { world.find_blank() }
     if dice.below(200) == 0 { world.stop_trials() }
@@ -208,8 +208,8 @@ test "eight orders may wait behind a row's jobs, and keep their own swing" {
   var world = replaying()
   choose(edit world, :swing(:light))
   for _ in 0..9 { world.obey(:strike) }
-  expect world.replay == [:heat, :strike(:heavy)]
-  expect world.waiting == List.filled(8, :strike(:light))
+  expect world.queue.replay == [:heat, :strike(:heavy)]
+  expect world.queue.waiting == List.filled(8, :strike(:light))
 
   var swings = List<Swing>()
   for _ in 0..60 * 20 {
@@ -233,9 +233,9 @@ test "a row's jobs are cancelled by all that cancels waiting orders" {
     none,
   )
 
-  expect world.replay.size == 3
+  expect world.queue.replay.size == 3
   if order is some(given) { world.obey(given) } else { world.call_apprentice(true) }
-  expect world.replay.is_empty()
+  expect world.queue.replay.is_empty()
 }
 
 test "Strike this does nothing on a sheet that's out of date, or for a row that it hasn't" {

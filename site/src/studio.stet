@@ -16,6 +16,7 @@ import ./layout
 import ./lessons { lessons }
 import ./order { Order, Job }
 import ./plate { Plate }
+import ./queue { max_waiting }
 import ./readout { Readout }
 import ./saved { SavedDies }
 import ./scene { Scene }
@@ -25,7 +26,7 @@ import ./sound
 import ./tray { Ticket }
 import ./trials { try_blank }
 import ./workshop { ticks_per_second }
-import ./world { World, max_waiting, opening_settings }
+import ./world { World, opening_settings }
 
 const tick_ms = 1000.0 / ticks_per_second
 
@@ -237,8 +238,8 @@ fn publish(world: World) {
   @are_dies_changed = world.shop.are_dies_changed
   @has_apprentice = world.has_apprentice()
   if @tickets != world.shop.tray.tickets() { @tickets = world.shop.tray.tickets() }
-  @orders_waiting = world.waiting.size
-  if @replay != world.replay { @replay = world.replay }
+  @orders_waiting = world.queue.waiting.size
+  if @replay != world.queue.replay { @replay = world.queue.replay }
   if @sheet != world.sheet { @sheet = world.sheet }
   (@sheet_number, @is_sheet_current) = (world.sheet_number, world.is_sheet_current())
   @words = world.words()

@@ -88,7 +88,7 @@ test "a detail that was cut by hand on the design's very edge stays filled" {
 test "a trim waits for a blow, and an order that comes after it waits for the trim" {
   var world = first_visit()
   for order in [Order.strike, :strike, :trim, :strike] { world.obey(order) }
-  while world.waiting.first() != :trim or world.shop.activity != :idle { world.step() }
+  while world.queue.waiting.first() != :trim or world.shop.activity != :idle { world.step() }
   rim = world.readout.weights.rim
   expect rim > 0 and world.readout.weights.trimmed == 0
 

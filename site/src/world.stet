@@ -11,6 +11,7 @@ import ./engraver { Engraver, Pair }
 import ./grid { Spot }
 import ./lessons { lessons }
 import ./order { Order, Job }
+import ./queue { Queue }
 import ./readout { Readout, is_readout_of }
 import ./rings
 import ./settings { Settings }
@@ -20,17 +21,13 @@ import ./workshop { Workshop, has_steel, ticks_per_second }
 
 const ticks_per_hour = 3600 * ticks_per_second
 
-pub const max_waiting = 8
-
 // Where the dies are that the visitor last made. They're set aside when the apprentice is called,
 // and stay so until the visitor changes a die or undoes a change.
 type OwnDies = unmade | on_bench | set_aside(Pair)
 
 // `slice` is how far down the coin its section is taken. `dies_forward` goes from 0.0 to 1.0 as the
-// dies change places with the coin. `waiting` is what was asked for while the hammer or the fire
-// was busy, with the oldest first. `own_revision` goes up whenever the visitor changes a die.
-// `sheet` is for the shop's sample of steel, and `sheet_number` goes up with each new one. `replay`
-// has the jobs of one of its rows that have yet to begin, which go ahead of all that's waiting.
+// dies change places with the coin. `own_revision` goes up whenever the visitor changes a die.
+// `sheet` is for the shop's sample of steel, and `sheet_number` goes up with each new one.
 pub type World {
   pub readonly shop: Workshop,
   pub readonly settings: Settings,
@@ -39,11 +36,10 @@ pub type World {
   pub readonly engraver: Engraver = Engraver(),
   pub readonly dies_forward: F32 = 0,
   pub readonly slice: F32 = 0.42,
-  pub readonly waiting: List<Job> = [],
+  pub readonly queue: Queue = Queue(),
   pub readonly own_revision: Int = 0,
   pub readonly sheet: Sheet? = none,
   pub readonly sheet_number: Int = 0,
-  pub readonly replay: List<Job> = [],
   advice: Advice = :fresh,
   apprentice: Apprentice? = none,
   own: OwnDies = :unmade,
@@ -61,7 +57,6 @@ pub type World {
   claim @readout.weights.coin + @readout.weights.rim + @readout.weights.trimmed
     == @readout.weights.blank
   claim if @shop.piece.blows == 0 { @advice == :fresh }
-  claim @waiting.size <= 8
   // The apprentice never works on the only copy of a visitor's dies.
   claim @apprentice is none or @own is not :on_bench
 
@@ -75,20 +70,17 @@ spec fn is_carrying_out(shop: Workshop, before: Workshop, job: Job) -> Bool {
   }
 }
 
-// Every job that has yet to begin, in the order that they will.
-spec fn World.queue(self) -> List<Job> { @replay + @waiting }
-
 // A row's jobs go first, and then the oldest order.
 spec fn World.has_begun_next_since(self, before: World) -> Bool {
-  if before.replay.first() is some(next) {
+  if before.queue.replay.first() is some(next) {
     is_carrying_out(@shop, before.shop, next)
-      and @replay == before.replay[1..]
-      and @waiting == before.waiting
+      and @queue.replay == before.queue.replay[1..]
+      and @queue.waiting == before.queue.waiting
   } else {
-    before.waiting.first() is some(next)
+    before.queue.waiting.first() is some(next)
       and is_carrying_out(@shop, before.shop, next)
-      and @replay.is_empty()
-      and @waiting == before.waiting[1..]
+      and @queue.replay.is_empty()
+      and @queue.waiting == before.queue.waiting[1..]
   }
 }
 
@@ -100,11 +92,13 @@ spec fn World.is_undone_since(self, before: World) -> Bool {
 
 // The coin has all the metal of its blank, and no trim is on its way.
 spec fn World.is_untrimmed(self) -> Bool {
-  @shop.piece.coin.trimmed_metal == 0 and not @replay.has(:trim) and not @waiting.has(:trim)
+  @shop.piece.coin.trimmed_metal == 0
+    and not @queue.replay.has(:trim)
+    and not @queue.waiting.has(:trim)
 }
 
 // Where the coin will be once a row's jobs are done.
-spec fn World.ending(self) -> Ending { @shop.ending().then(@replay) }
+spec fn World.ending(self) -> Ending { @shop.ending().then(@queue.replay) }
 
 // Nobody but the visitor is at the bench, and the next blow falls on the coin that's there.
 spec fn World.is_settled(self) -> Bool { not @has_apprentice() and not @shop.are_dies_changed }
@@ -112,7 +106,7 @@ spec fn World.is_settled(self) -> Bool { not @has_apprentice() and not @shop.are
 // Unless a die was changed, a row's jobs will end where they would have.
 spec fn World.is_on_course_since(self, before: World) -> Bool {
   if before.is_settled()
-      and (before.replay.size > 0 or before.shop.activity != :idle)
+      and (before.queue.replay.size > 0 or before.shop.activity != :idle)
       and @own_revision == before.own_revision {
     @is_settled() and @ending() == before.ending()
   }
@@ -216,7 +210,7 @@ pub fn World.rings(self, face: Face) -> List<Spot> {
 }
 
 pub fn World.refuses(self, order: Order) -> Bool {
-  order is :strike | :heat | :trim and @waiting.size == max_waiting
+  order is :strike | :heat | :trim and @queue.is_full()
 }
 
 // The apprentice stands aside as soon as a visitor does any work.
@@ -228,19 +222,19 @@ pub fn World.obey(edit self, order: Order) {
     else => Job.trim
   }
 
-  spec queue = old @queue() + [job]
+  spec queue = old @queue.jobs() + [job]
 
   claim if old @shop.activity != :idle and @shop.activity != :idle { @advice == old @advice }
 
   // A strike, a heat or a trim goes to the end of the queue, unless eight are waiting.
-  claim if is_job and old @waiting.size == 8 { identical(self, old self) }
-  claim if is_job and old @waiting.size < 8 {
+  claim if is_job and old @queue.waiting.size == 8 { identical(self, old self) }
+  claim if is_job and old @queue.waiting.size < 8 {
     if old @shop.activity == :idle {
       is_carrying_out(@shop, old @shop, queue[0])
-        and @queue() == queue[1..]
-        and @replay.size == max(old @replay.size - 1, 0)
+        and @queue.jobs() == queue[1..]
+        and @queue.replay.size == max(old @queue.replay.size - 1, 0)
     } else {
-      identical(@shop, old @shop) and @queue() == queue and @replay == old @replay
+      identical(@shop, old @shop) and @queue.jobs() == queue and @queue.replay == old @queue.replay
     }
   }
 
@@ -249,9 +243,9 @@ pub fn World.obey(edit self, order: Order) {
     if order is :new_blank
         or @settings.blank != old @settings.blank
         or @own_revision != old @own_revision {
-      @queue().is_empty()
+      @queue.jobs().is_empty()
     } else {
-      @waiting == old @waiting and @replay == old @replay
+      @queue == old @queue
     }
   }
 
@@ -281,15 +275,13 @@ pub fn World.obey(edit self, order: Order) {
   // An Undo may bring back other dies that look the same.
   has_other_dies = @shop.die_revisions != die_revisions or @engraver.origin != origin
   if has_other_dies { @own_the_dies() }
-  if has_other_dies or @shop.piece.number != blank_number { @cancel_jobs() }
+  if has_other_dies or @shop.piece.number != blank_number { @queue.cancel() }
   if not @is_sheet_current() { @stop_trials() }
   prove @is_sheet_kept_since(old self)
 
   // An order to an idle bench doesn't wait, even for a tick.
   if order is :strike | :heat | :trim and @shop.activity == :idle { @start_work() }
 }
-
-fn World.cancel_jobs(edit self) { (@replay, @waiting) = ([], []) }
 
 pub fn World.has_apprentice(self) -> Bool { @apprentice is not none }
 
@@ -327,14 +319,14 @@ pub fn World.call_apprentice(edit self, is_wanted: Bool) {
   }
 
   claim if is_wanted {
-    @queue().is_empty() and not @engraver.is_cutting()
+    @queue.jobs().is_empty() and not @engraver.is_cutting()
   } else {
-    @waiting == old @waiting and @replay == old @replay
+    @queue == old @queue
   }
 
   @apprentice = none
   if not is_wanted { return }
-  @cancel_jobs()
+  @queue.cancel()
   @engraver.lift()
   @engraver.record(@own_dies() else @pair())
   if @own == :on_bench { @own = :set_aside(@pair()) }
@@ -402,8 +394,8 @@ pub fn World.strike_row(edit self, tenths: Tenths) {
       and @settings.swing == :heavy
       and @shop.piece.blows == 0
       and @shop.activity == :idle
-      and @replay == row.worst.jobs
-      and @waiting.is_empty()
+      and @queue.replay == row.worst.jobs
+      and @queue.waiting.is_empty()
       and @is_settled()
       and @ending() == row.worst.ending(@settings.blank, @shop.sample[0], @shop.sample[1])
   } else {
@@ -419,7 +411,7 @@ pub fn World.strike_row(edit self, tenths: Tenths) {
   @lay_blank(Blank { ..@settings.blank, tenths }, seed: row.worst.seed)
   (@settings.swing, @settings.is_engraving) = (:heavy, false)
   @engraver.lift()
-  (@replay, @waiting) = (row.worst.jobs, [])
+  @queue = Queue(replay: row.worst.jobs)
 }
 
 fn World.adjust(edit self, settings: Settings) {
@@ -456,10 +448,10 @@ fn World.carry_out(edit self, order: Order) {
   claim if order is not :trim and old @is_untrimmed() { @is_untrimmed() }
   claim if order is :strike | :heat | :trim { identical(@shop, old @shop) }
   claim match order {
-    :strike => @waiting == old @waiting + [Job.strike(old @settings.swing)]
-    :heat => @waiting == old @waiting + [Job.heat]
-    :trim => @waiting == old @waiting + [Job.trim]
-    else => @waiting == old @waiting
+    :strike => @queue.waiting == old @queue.waiting + [Job.strike(old @settings.swing)]
+    :heat => @queue.waiting == old @queue.waiting + [Job.heat]
+    :trim => @queue.waiting == old @queue.waiting + [Job.trim]
+    else => @queue.waiting == old @queue.waiting
   }
 
   match order {
@@ -487,9 +479,7 @@ fn World.carry_out(edit self, order: Order) {
 }
 
 fn World.ask_for(edit self, job: Job) {
-  require @waiting.size < max_waiting
-
-  @waiting.push(job)
+  @queue.add(job)
   @settings.is_engraving = false
   @engraver.lift()
 }
@@ -540,13 +530,11 @@ pub fn World.step(edit self) {
   claim if not old @has_apprentice() { @engraver.origin == old @engraver.origin }
 
   // An order only leaves the queue to be carried out, which it is once the bench is free.
-  claim if old @shop.activity != :idle {
-    @waiting == old @waiting and @replay == old @replay and @shop.swing == old @shop.swing
-  }
+  claim if old @shop.activity != :idle { @queue == old @queue and @shop.swing == old @shop.swing }
 
-  claim if old @shop.activity == :idle and not @has_apprentice() and old @queue().size > 0 {
+  claim if old @shop.activity == :idle and not @has_apprentice() and old @queue.jobs().size > 0 {
     if @engraver.is_cutting() {
-      @waiting == old @waiting and @replay == old @replay and @shop.activity == :idle
+      @queue == old @queue and @shop.activity == :idle
     } else {
       @has_begun_next_since(old self)
     }
@@ -587,11 +575,11 @@ fn World.start_work(edit self) {
   claim @has_apprentice() == old @has_apprentice()
   claim if not @has_apprentice() { identical(@shop.dies, old @shop.dies) }
   claim if not @has_apprentice() { @is_sheet_current() == old @is_sheet_current() }
-  claim if not @has_apprentice() and old @queue().size > 0 {
+  claim if not @has_apprentice() and old @queue.jobs().size > 0 {
     @has_begun_next_since(old self) and @shop.tick == 0
   }
 
-  claim if old @is_settled() and old @replay.size > 0 {
+  claim if old @is_settled() and old @queue.replay.size > 0 {
     @is_settled() and @ending() == old @ending()
   }
 
@@ -615,8 +603,7 @@ fn World.start_work(edit self) {
     @engraver = visitors_hand
   }
 
-  edit queue = if @replay.is_empty() { @waiting } else { @replay }
-  job = if queue.is_empty() { none } else { some(queue.remove(0)) }
+  job = @queue.take_next()
   @shop.swing = if job is some(:strike(swing)) { swing } else { @settings.swing }
 
   // Changed dies get a new blank before a blow, or at once if the old one hasn't been struck.

@@ -141,8 +141,9 @@ fn random_order(edit dice: random.Rng, take settings: Settings) -> Order {
 fn audited(edit world: World, order: Order? = none) {
   before = copy world.shop
   is_trim_next = match order {
-    none => world.waiting.first() == :trim
-    some(:strike | :heat | :trim) if not world.waiting.is_empty() => world.waiting[0] == :trim
+    none => world.queue.waiting.first() == :trim
+    some(:strike | :heat | :trim) if not world.queue.waiting.is_empty() =>
+      world.queue.waiting[0] == :trim
     some(given) => given == :trim
   }
 

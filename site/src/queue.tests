@@ -1,9 +1,13 @@
 import random
 import shading { vec2 }
 import test_tabs { css, wait }
+import ./engraver { Tip }
+import ./hammer { Swing }
 import ./helpers {
   badges, faces, jobs_done, ledger, open_dark_workshop, refusal_words, tray_labels,
 }
+import ./order { Order }
+import ./settings { Settings }
 import ./world { World }
 import ./world_helpers { choose, choosing, do_job, first_visit, run_for }
 
@@ -106,7 +110,7 @@ fn busy() -> World {
 test "what waits is cancelled by another blank, a change to a die, or the apprentice" {
   set_time_limit(2m)
   var world = busy()
-  expect world.waiting == [:strike(:firm), :heat, :trim]
+  expect world.queue.waiting == [:strike(:firm), :heat, :trim]
   order = each(
     some(Order.new_blank),
     choosing(world, :alloy(:gold)),
@@ -121,7 +125,7 @@ test "what waits is cancelled by another blank, a change to a die, or the appren
   )
 
   if order is some(given) { world.obey(given) } else { world.call_apprentice(true) }
-  expect world.waiting.is_empty()
+  expect world.queue.waiting.is_empty()
 }
 
 test "nothing else cancels it" {
@@ -139,7 +143,7 @@ test "nothing else cancels it" {
       Order.press(Tip { face: :obverse, at: vec2(115, 115) }),  // This misses the die.
     )
   )
-  expect world.waiting == [:strike(:firm), :heat, :trim]
+  expect world.queue.waiting == [:strike(:firm), :heat, :trim]
 }
 
 test "a strike that's given in the middle of a stroke isn't cancelled by the rest of it" {
@@ -148,7 +152,7 @@ test "a strike that's given in the middle of a stroke isn't cancelled by the res
   world.obey(:press(Tip { face: :obverse, at: vec2(0, 0) }))
   world.obey(:strike)
   world.obey(:point(Tip { face: :obverse, at: vec2(20, 0) }))
-  expect world.waiting == [:strike(:firm)]
+  expect world.queue.waiting == [:strike(:firm)]
 }
 
 test "eight orders wait, a ninth is refused, and a new blank cancels them" with test_tabs {
