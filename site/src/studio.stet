@@ -106,8 +106,8 @@ pub fn strike_row(tenths: Tenths) {
 action run_trials(number: Int, first: Sheet, steel: List<Plate>) {
   restart if running
 
-  var search = first
-  while search.next_blank() is some(blank) {
+  var so_far = first
+  while so_far.next_blank() is some(blank) {
     answers = await all_of(seeds, seed => await worker.run(() => try_blank(blank, steel, seed)))
     if answers.has(none) {
       toasts.show("The trials couldn't be run in this browser.")
@@ -115,7 +115,7 @@ action run_trials(number: Int, first: Sheet, steel: List<Plate>) {
     }
 
     row = Row.of(blank.tenths, answers.filter_map(answer => answer))
-    search.add(row)
+    so_far.add(row)
     @inputs.push(:row(number, row))
   }
 }
@@ -165,10 +165,10 @@ pub fn play(canvas: HTMLCanvasElement) {
       (saved_revision, saved_at) = (world.own_revision, now)
     }
 
-    if not world.are_trials_running() {
+    if not world.search.is_running() {
       run_trials.stop()
-    } else if world.sheet_number != @sheet_number and world.sheet is some(fresh) {
-      run_trials(world.sheet_number, fresh, world.shop.sample)
+    } else if world.search.number != @sheet_number and world.search.sheet is some(fresh) {
+      run_trials(world.search.number, fresh, world.search.steel)
     }
 
     publish(world)
@@ -240,8 +240,8 @@ fn publish(world: World) {
   if @tickets != world.shop.tray.tickets() { @tickets = world.shop.tray.tickets() }
   @orders_waiting = world.queue.waiting.size
   if @replay != world.queue.replay { @replay = world.queue.replay }
-  if @sheet != world.sheet { @sheet = world.sheet }
-  (@sheet_number, @is_sheet_current) = (world.sheet_number, world.is_sheet_current())
+  if @sheet != world.search.sheet { @sheet = world.search.sheet }
+  (@sheet_number, @is_sheet_current) = (world.search.number, world.is_sheet_current())
   @words = world.words()
   @can_undo = world.engraver.can_undo()
 }

@@ -36,15 +36,12 @@ pub data Piece {
 pub spec fn Piece.so_far(self) -> Ending { Ending { coin: @coin, blows: @blows, heats: @heats } }
 
 // `tick` counts from the start of the activity. The revisions go up at each change, so that a
-// picture can tell when it's out of date. `sample` is the steel that trials were last begun on, if
-// any were.
+// picture or a sheet can tell when it's out of date.
 pub type Workshop {
   pub readonly dies: List<Die>,
   pub readonly piece: Piece,
   pub readonly tray: Tray = Tray(),
   pub readonly are_dies_changed: Bool = false,
-  pub readonly sample: List<Plate> = [],
-  pub readonly do_dies_match_sample: Bool = false,
   pub swing: Swing = :firm,
   pub readonly activity: Activity = :idle,
   pub readonly tick: Size = 0,
@@ -55,10 +52,7 @@ pub type Workshop {
   claim is_laid_on_its_steel(@piece)
   // The dies count as changed exactly when that isn't the steel on the bench.
   claim @dies.size == 2
-  claim @are_dies_changed
-    != (identical(@piece.steel[0], @dies[0].steel) and identical(@piece.steel[1], @dies[1].steel))
-  // They match the sample exactly when they have its steel.
-  claim @do_dies_match_sample == has_steel(@dies, @sample)
+  claim @are_dies_changed != has_steel(@dies, @piece.steel)
   claim if @activity == :blow { @tick < blow_ticks }
   // A coin that has begun to cool is as soft as it was when it was new.
   claim if @activity == :heat and @tick > last_hot_tick { is_annealed(@piece.coin) }
@@ -148,27 +142,22 @@ pub fn Workshop.new_blank(edit self, blank: Blank, seed: u16? = none) {
 }
 
 pub fn Workshop.recut(edit self, face: Face, design: Design) {
-  if design == @dies[Int(face)].design { return }
-  @die_revisions[Int(face)] += 1
-  @dies[Int(face)].recut(design)
-  @are_dies_changed = not is_steel_of(@piece.steel, @dies)
-  @do_dies_match_sample = is_steel_of(@sample, @dies)
+  if design != @dies[Int(face)].design { @change_die(face, (edit die) => die.recut(design)) }
 }
 
 pub fn Workshop.carve(edit self, face: Face, dabs: [Dab]) {
-  if dabs.is_empty() { return }
-  @die_revisions[Int(face)] += 1
-  @dies[Int(face)].carve_each(dabs)
-  @are_dies_changed = not is_steel_of(@piece.steel, @dies)
-  @do_dies_match_sample = is_steel_of(@sample, @dies)
+  if not dabs.is_empty() { @change_die(face, (edit die) => die.carve_each(dabs)) }
 }
 
 pub fn Workshop.replace_dabs(edit self, face: Face, dabs: List<Dab>) {
-  if dabs == @dies[Int(face)].dabs { return }
+  if dabs != @dies[Int(face)].dabs { @change_die(face, (edit die) => die.replace_dabs(dabs)) }
+}
+
+// This is the only code that changes a die.
+fn Workshop.change_die(edit self, face: Face, change: fn(edit Die)) {
   @die_revisions[Int(face)] += 1
-  @dies[Int(face)].replace_dabs(dabs)
+  change(edit @dies[Int(face)])
   @are_dies_changed = not is_steel_of(@piece.steel, @dies)
-  @do_dies_match_sample = is_steel_of(@sample, @dies)
 }
 
 pub fn Workshop.patterns(self) -> Patterns { [@dies[0].pattern(), @dies[1].pattern()] }
@@ -192,25 +181,11 @@ pub fn Workshop.restore(edit self, patterns: Patterns) {
 }
 
 // A cut may miss the steel or be undone, so this compares the steel itself.
-fn is_steel_of(steel: [Plate], dies: [Die]) -> Bool {
+pub fn is_steel_of(steel: [Plate], dies: [Die]) -> Bool {
   proved require dies.size == 2
   claim result == has_steel(dies, steel)
 
   steel.size == 2 and steel[0].is_same_as(dies[0].steel) and steel[1].is_same_as(dies[1].steel)
-}
-
-pub spec fn Workshop.is_only_sampled_since(self, before: Workshop) -> Bool {
-  identical(self, Workshop {
-    ..before,
-    sample: @sample,
-    do_dies_match_sample: @do_dies_match_sample,
-  })
-}
-
-pub fn Workshop.take_sample(edit self) {
-  claim has_steel(@dies, @sample) and @is_only_sampled_since(old self)
-
-  (@sample, @do_dies_match_sample) = (steel_of(@dies), true)
 }
 
 // A coin only fits the dies that began it, so new dies get a new blank.

@@ -14,6 +14,7 @@ import ./order { Order, Job }
 import ./queue { Queue }
 import ./readout { Readout, is_readout_of }
 import ./rings
+import ./search { Search }
 import ./settings { Settings }
 import ./sheet { Row, Sheet }
 import ./turntable { Turntable }
@@ -27,19 +28,17 @@ type OwnDies = unmade | on_bench | set_aside(Pair)
 
 // `slice` is how far down the coin its section is taken. `dies_forward` goes from 0.0 to 1.0 as the
 // dies change places with the coin. `own_revision` goes up whenever the visitor changes a die.
-// `sheet` is for the shop's sample of steel, and `sheet_number` goes up with each new one.
 pub type World {
   pub readonly shop: Workshop,
   pub readonly settings: Settings,
   pub readonly readout: Readout,
+  pub readonly search: Search,
   pub readonly turntable: Turntable = Turntable(),
   pub readonly engraver: Engraver = Engraver(),
   pub readonly dies_forward: F32 = 0,
   pub readonly slice: F32 = 0.42,
   pub readonly queue: Queue = Queue(),
   pub readonly own_revision: Int = 0,
-  pub readonly sheet: Sheet? = none,
-  pub readonly sheet_number: Int = 0,
   advice: Advice = :fresh,
   apprentice: Apprentice? = none,
   own: OwnDies = :unmade,
@@ -57,6 +56,7 @@ pub type World {
   claim @readout.weights.coin + @readout.weights.rim + @readout.weights.trimmed
     == @readout.weights.blank
   claim if @shop.piece.blows == 0 { @advice == :fresh }
+  claim @search.has_followed(@shop)
   // The apprentice never works on the only copy of a visitor's dies.
   claim @apprentice is none or @own is not :on_bench
 
@@ -115,16 +115,20 @@ spec fn World.is_on_course_since(self, before: World) -> Bool {
 // The sheet is for the same steel and metal, and has the same rows. Its trials have been stopped
 // exactly if the bench has others.
 spec fn World.is_sheet_kept_since(self, before: World) -> Bool {
-  identical(@shop.sample, before.shop.sample)
-    and @sheet_number == before.sheet_number
-    and @sheet?.alloy == before.sheet?.alloy
-    and @sheet?.rows == before.sheet?.rows
-    and if @is_sheet_current() { @sheet == before.sheet } else { not @are_trials_running() }
+  identical(@search.steel, before.search.steel)
+    and @search.number == before.search.number
+    and @search.sheet?.alloy == before.search.sheet?.alloy
+    and @search.sheet?.rows == before.search.sheet?.rows
+    and if @is_sheet_current() {
+      @search.sheet == before.search.sheet
+    } else {
+      not @search.is_running()
+    }
 }
 
 pub fn World.new(settings: Settings = Settings {}, first_blank: u16 = 1) -> World {
   shop = Workshop(settings.designs[0], settings.designs[1], settings.blank, first_blank)
-  World { readout: Readout.of(shop.piece), shop, settings }
+  World { readout: Readout.of(shop.piece), search: Search(shop), shop, settings }
 }
 
 // The world as a visitor finds it, with the apprentice three blows into his first coin.
@@ -138,7 +142,7 @@ pub fn World.under_way() -> World {
 
   readout = Readout.of(shop.piece)
   advice = advise(readout, settings.swing)
-  World { shop, settings, readout, advice, apprentice: Apprentice.at_work() }
+  World { search: Search(shop), shop, settings, readout, advice, apprentice: Apprentice.at_work() }
 }
 
 // The world as a visitor finds it who has made dies before.
@@ -150,7 +154,7 @@ pub fn World.resumed(patterns: Patterns) -> World {
   var shop = Workshop(settings.designs[0], settings.designs[1], settings.blank)
   shop.restore(patterns)
   if shop.are_dies_changed { shop.new_blank(settings.blank) }
-  World { readout: Readout.of(shop.piece), shop, settings, own: :on_bench }
+  World { readout: Readout.of(shop.piece), search: Search(shop), shop, settings, own: :on_bench }
 }
 
 pub fn opening_settings(patterns: Patterns) -> Settings {
@@ -276,8 +280,6 @@ pub fn World.obey(edit self, order: Order) {
   has_other_dies = @shop.die_revisions != die_revisions or @engraver.origin != origin
   if has_other_dies { @own_the_dies() }
   if has_other_dies or @shop.piece.number != blank_number { @queue.cancel() }
-  if not @is_sheet_current() { @stop_trials() }
-  prove @is_sheet_kept_since(old self)
 
   // An order to an idle bench doesn't wait, even for a tick.
   if order is :strike | :heat | :trim and @shop.activity == :idle { @start_work() }
@@ -312,7 +314,7 @@ pub fn World.own_dies(self) -> Pair? {
 // Calling him is a step of Undo. It goes back to the visitor's own dies, even if he has been called
 // before and his are still on the bench.
 pub fn World.call_apprentice(edit self, is_wanted: Bool) {
-  claim identical(@shop, old @shop) and @sheet == old @sheet
+  claim identical(@shop, old @shop) and identical(@search, old @search)
   claim identical(@own_dies(), old @own_dies()) and @own_revision == old @own_revision
   claim if is_wanted and old @own_dies() is some(own) {
     every now: Pair { identical(@engraver.undone(now), own) }
@@ -333,63 +335,57 @@ pub fn World.call_apprentice(edit self, is_wanted: Bool) {
   @apprentice = Apprentice()
 }
 
-// Whether the bench has the steel and the metal that the sheet is for.
 pub fn World.is_sheet_current(self) -> Bool {
-  claim result == (@sheet?.alloy == @shop.piece.blank.alloy and has_steel(@shop.dies, @shop.sample))
+  claim result
+    == (@search.sheet?.alloy == @shop.piece.blank.alloy and has_steel(@shop.dies, @search.steel))
 
-  @shop.do_dies_match_sample and @sheet?.alloy == @settings.blank.alloy
+  @search.is_current(@shop)
 }
 
-pub fn World.are_trials_running(self) -> Bool { @sheet is some(sheet) and sheet.is_running() }
-
-// Starts a new sheet. The caller runs its trials on the shop's sample, and brings back each row.
+// Starts a new sheet. The caller runs its trials on the search's steel, and brings back each row.
 pub fn World.find_blank(edit self) {
-  claim if old @are_trials_running() {
+  claim identical(self, World { ..old self, search: @search, apprentice: @apprentice })
+  claim if old @search.is_running() {
     identical(self, old self)
   } else {
-    @sheet == Sheet(@settings.blank.alloy)
-      and @sheet_number > old @sheet_number
+    @search.sheet == Sheet(@settings.blank.alloy)
+      and @search.number > old @search.number
       and @is_sheet_current()
       and not @has_apprentice()
   }
 
-  // Nothing of the visitor's changes.
-  claim @shop.is_only_sampled_since(old @shop)
-  claim identical(self, World {
-    ..old self,
-    shop: @shop,
-    sheet: @sheet,
-    sheet_number: @sheet_number,
-    apprentice: @apprentice,
-  })
-
-  if @are_trials_running() { return }
+  if @search.is_running() { return }
   @apprentice = none
-  @shop.take_sample()
-  @sheet = Sheet(@settings.blank.alloy)
-  @sheet_number += 1
+  @search.begin(@shop)
 }
 
-// A row may arrive after its sheet has been stopped or replaced.
 pub fn World.add_row(edit self, sheet_number: Int, row: Row) {
-  claim identical(self, World { ..old self, sheet: @sheet })
-  claim @sheet?.alloy == old @sheet?.alloy
-  claim if sheet_number != @sheet_number or not old @are_trials_running() { @sheet == old @sheet }
+  claim identical(self, World { ..old self, search: @search })
+  claim @search.sheet?.alloy == old @search.sheet?.alloy
+  claim if sheet_number != @search.number or not old @search.is_running() {
+    @search.sheet == old @search.sheet
+  }
 
-  if sheet_number == @sheet_number and edit @sheet is some(sheet) { sheet.add(row) }
+  @search.add_row(sheet_number, row)
 }
 
 pub fn World.stop_trials(edit self) {
-  claim identical(self, World { ..old self, sheet: @sheet })
-  claim @sheet?.alloy == old @sheet?.alloy and @sheet?.rows == old @sheet?.rows
-  claim if old @are_trials_running() { @sheet?.finding == :stopped } else { @sheet == old @sheet }
+  spec was = old @search.sheet
 
-  if edit @sheet is some(sheet) { sheet.stop() }
+  claim identical(self, World { ..old self, search: @search })
+  claim @search.sheet?.alloy == was?.alloy and @search.sheet?.rows == was?.rows
+  claim if old @search.is_running() {
+    @search.sheet?.finding == :stopped
+  } else {
+    @search.sheet == was
+  }
+
+  @search.stop()
 }
 
 // Takes the worst blank of a row, and plays what its trial did.
 pub fn World.strike_row(edit self, tenths: Tenths) {
-  claim if old @is_sheet_current() and (old @sheet)?.row_at(tenths) is some(row) {
+  claim if old @is_sheet_current() and (old @search.sheet)?.row_at(tenths) is some(row) {
     @settings.blank == Blank { ..old @settings.blank, tenths }
       and @settings.swing == :heavy
       and @shop.piece.blows == 0
@@ -397,16 +393,15 @@ pub fn World.strike_row(edit self, tenths: Tenths) {
       and @queue.replay == row.worst.jobs
       and @queue.waiting.is_empty()
       and @is_settled()
-      and @ending() == row.worst.ending(@settings.blank, @shop.sample[0], @shop.sample[1])
+      and @ending() == row.worst.ending(@settings.blank, @search.steel[0], @search.steel[1])
   } else {
     identical(self, old self)
   }
 
-  claim identical(@shop.dies, old @shop.dies) and identical(@shop.sample, old @shop.sample)
-  claim @sheet == old @sheet
+  claim identical(@shop.dies, old @shop.dies) and identical(@search, old @search)
 
   if not @is_sheet_current() { return }
-  row = @sheet?.row_at(tenths) else return
+  row = @search.sheet?.row_at(tenths) else return
   @apprentice = none
   @lay_blank(Blank { ..@settings.blank, tenths }, seed: row.worst.seed)
   (@settings.swing, @settings.is_engraving) = (:heavy, false)
@@ -443,8 +438,7 @@ fn World.carry_out(edit self, order: Order) {
     identical(@shop, old @shop)
   }
 
-  claim identical(@shop.sample, old @shop.sample)
-  claim @sheet == old @sheet and @sheet_number == old @sheet_number
+  claim @is_sheet_kept_since(old self)
   claim if order is not :trim and old @is_untrimmed() { @is_untrimmed() }
   claim if order is :strike | :heat | :trim { identical(@shop, old @shop) }
   claim match order {
@@ -476,6 +470,8 @@ fn World.carry_out(edit self, order: Order) {
     }
     :clear_cuts => @engraver.clear(edit @shop)
   }
+
+  @search.follow(@shop)
 }
 
 fn World.ask_for(edit self, job: Job) {
@@ -553,9 +549,9 @@ pub fn World.step(edit self) {
   if @settings.is_engraving { @turntable.release() } else { @engraver.lift() }
   die_revisions = @shop.die_revisions
   @engraver.step(edit @shop)
+  @search.follow(@shop)
   if @shop.die_revisions != die_revisions { @own_the_dies() }
   if @shop.activity == :idle and not @engraver.is_cutting() { @start_work() }
-  if not @is_sheet_current() { @stop_trials() }
 
   // Reading the figures takes several looks at every cell, so it isn't done on each tick.
   was_busy = @shop.activity != :idle
@@ -583,8 +579,7 @@ fn World.start_work(edit self) {
     @is_settled() and @ending() == old @ending()
   }
 
-  claim identical(@shop.sample, old @shop.sample)
-  claim @sheet == old @sheet and @sheet_number == old @sheet_number
+  claim @is_sheet_kept_since(old self)
   claim if old @is_untrimmed() { @is_untrimmed() }
 
   if edit @apprentice is some(apprentice) {
