@@ -7,7 +7,7 @@ import ./world_helpers { field_of, run_for, watch_lesson }
 
 // The percentage that's unfilled of a face's details between two radii, in cells.
 fn unfilled_between(world: World, face: Face, inner: u8, outer: u8) -> Int {
-  coin = world.shop.piece.coin
+  coin = world.bench.shop.piece.coin
   var details = 0, unfilled = 0
   for spot, cell in coin.cells {
     if grid.is_within(spot, inner) or not grid.is_within(spot, outer) { continue }
@@ -23,7 +23,7 @@ fn expect_lessons(edit world: World) -> List<u16> {
   var blanks = List<u16>(), starved_weight = 0
   for number, lesson in lessons {
     watch_lesson(edit world, number)
-    blanks.push(world.shop.piece.number)
+    blanks.push(world.bench.shop.piece.number)
     match number {
       1 => {
         expect unfilled_between(world, :obverse, 58, 70) > 15
@@ -31,15 +31,18 @@ fn expect_lessons(edit world: World) -> List<u16> {
       }
       2 => {
         expect unfilled_between(world, :reverse, 0, 20) > 60
-        starved_weight = world.readout.weights.blank
+        starved_weight = world.bench.readout.weights.blank
       }
       // The others fill, with blows to spare for a blank that's worse than any that's tried here.
-      else =>
-        expect world.readout.filled == [100, 100] and world.readout.blows + 2 <= lesson.most_blows
+      else => expect world.bench.readout.filled == [100, 100]
+        and world.bench.readout.blows + 2 <= lesson.most_blows
     }
 
-    if number == 3 { expect world.readout.weights.blank > 2 * starved_weight }
-    if number == 4 { expect world.shop.dies[1].dabs.size == 13 }
+    if number == 3 {
+      expect world.bench.readout.weights.blank > 2 * starved_weight
+    }
+
+    if number == 4 { expect world.bench.shop.dies[1].dabs.size == 13 }
   }
 
   blanks
@@ -48,9 +51,10 @@ fn expect_lessons(edit world: World) -> List<u16> {
 test "each lesson turns out as the apprentice says, twice over" {
   set_time_limit(8m)
   var world = World.under_way()
-  expect (world.readout.blows, field_of(world), world.readout.filled) == (3, "1.91", [70, 66])
+  expect (world.bench.readout.blows, field_of(world), world.bench.readout.filled)
+    == (3, "1.91", [70, 66])
   for _ in 0..2 { _ = expect_lessons(edit world) }
-  expect world.shop.tray.tickets().map(ticket => ticket.blank.tenths) == [30, 12, 9, 24]
+  expect world.bench.shop.tray.tickets().map(ticket => ticket.blank.tenths) == [30, 12, 9, 24]
 }
 
 // These came from weighing all 65,536 blanks, and giving the lessons on some hundreds of them.
@@ -78,7 +82,7 @@ test "the third lesson's crown is still starved where the metal stops the dies" 
   watch_lesson(edit world, 0)
   watch_lesson(edit world, 1)
   watch_lesson(edit world, 2)
-  expect world.readout.is_packed and world.readout.blows == 6
+  expect world.bench.readout.is_packed and world.bench.readout.blows == 6
   expect unfilled_between(world, :reverse, 0, 20) > 60
 
   // A visitor who takes over there isn't sent to strike it again.

@@ -26,16 +26,17 @@ pub fn expect_depths(depths: [cell.Depth], steel: Plate, face: Face) {
 
 // The coin lies on the steel that's drawn with it, which is what the page's fields describe.
 pub fn expect_dies_fit(world: World) {
-  piece = world.shop.piece
+  piece = world.bench.shop.piece
   expect_depths(piece.coin.cells.map(cell => cell.obverse), piece.steel[0], :obverse)
   expect_depths(piece.coin.cells.map(cell => cell.reverse), piece.steel[1], :reverse)
-  for k, design in world.settings.designs {
+  for k, design in world.bench.settings.designs {
     var afresh = Die(design)
-    for dab in world.shop.dies[k].dabs { afresh.carve(dab) }
-    expect world.shop.dies[k].steel == afresh.steel
+    for dab in world.bench.shop.dies[k].dabs { afresh.carve(dab) }
+    expect world.bench.shop.dies[k].steel == afresh.steel
   }
 
-  expect world.shop.are_dies_changed == (piece.steel != world.shop.dies.map(die => die.steel))
+  expect world.bench.shop.are_dies_changed
+    == (piece.steel != world.bench.shop.dies.map(die => die.steel))
 }
 
 // The gap against one die, in nanometers. `other` is the depth of the die behind it.
@@ -63,8 +64,8 @@ fn percent_within(piece: Piece, face: Face, gap: F64) -> Int {
 }
 
 pub fn expect_figures_fit(world: World) {
-  (piece, readout) = (world.shop.piece, world.readout)
-  density = [19.3, 10.5, 8.8][Int(world.settings.blank.alloy)]
+  (piece, readout) = (world.bench.shop.piece, world.bench.readout)
+  density = [19.3, 10.5, 8.8][Int(world.bench.settings.blank.alloy)]
   var coin = 0.0, rim = 0.0, space = 0.0
   for spot, cell in piece.coin.cells {
     centigrams = F64(cell.metal) / 1e6 * 0.04 * density / 10.0
@@ -84,7 +85,7 @@ pub fn expect_figures_fit(world: World) {
   expect space >= F64(piece.coin.cells.sum(cell => cell.metal)) and readout.field >= 400_000
 
   // A blank is a disc of about 30.6 mm, and as thick as it was asked to be.
-  disc = pi * 15.3 * 15.3 * F64(world.settings.blank.tenths) / 10.0 * density / 10.0
+  disc = pi * 15.3 * 15.3 * F64(world.bench.settings.blank.tenths) / 10.0 * density / 10.0
   expect 0.97 < F64(weights.blank) / disc < 1.03
 
   // A gap is a whole number of nanometers, so one that's within 1 of the limit may go either way.

@@ -1,9 +1,11 @@
 // The hand that changes the dies, and remembers how to take its changes back.
 import shading { Vec2 }
 import extra/undo
-import ./carving { Dab, Stroke, Tool }
+import ./bench { Bench }
+import ./carving { Dab, Stroke }
 import ./cell { Face }
 import ./die { Design, Patterns }
+import ./settings { Settings }
 import ./workshop { Workshop }
 
 const ticks_per_dig = 3
@@ -56,16 +58,18 @@ pub fn Engraver.record(edit self, take before: Pair) {
   @last_fields = []
 }
 
-// Changes in a row to one field are one step.
-pub fn Engraver.redesign(edit self, edit shop: Workshop, designs: [Design; 2]) {
-  fields =
-    Face.all.flat_map(face => changed_fields(face, shop.dies[Int(face)].design, designs[Int(face)]))
+// Changes in a row to one of a die's fields are one step.
+pub fn Engraver.adjust(edit self, edit bench: Bench, settings: Settings) {
+  fields = Face.all.flat_map(face => {
+    changed_fields(face, bench.settings.designs[Int(face)], settings.designs[Int(face)])
+  })
+
   if not fields.is_empty() and fields != @last_fields {
-    @record(@pair(shop))
+    @record(@pair(bench.shop))
     @last_fields = fields
   }
 
-  for face in Face.all { shop.recut(face, designs[Int(face)]) }
+  bench.adjust(settings)
 }
 
 fn changed_fields(face: Face, before: Design, after: Design) -> List<Field> {
@@ -77,29 +81,31 @@ fn changed_fields(face: Face, before: Design, after: Design) -> List<Field> {
 }
 
 // A tool that misses the die leaves no cut, so there's none to clear.
-fn cut(edit shop: Workshop, face: Face, dabs: [Dab]) {
-  claim if shop.die_revisions == old shop.die_revisions { identical(shop.dies, old shop.dies) }
+fn cut(edit bench: Bench, face: Face, dabs: [Dab]) {
+  claim if bench.shop.die_revisions == old bench.shop.die_revisions {
+    identical(bench.shop.dies, old bench.shop.dies)
+  }
 
-  shop.carve(face, dabs.filter(dab => dab.is_on_die()))
+  bench.carve(face, dabs.filter(dab => dab.is_on_die()))
 }
 
 // A stroke belongs to the pointer that began it, until that one lets go.
 fn Engraver.ignores(self, pointer: Int) -> Bool { @is_cutting() and @tip?.pointer != pointer }
 
-pub fn Engraver.press(edit self, edit shop: Workshop, tool: Tool, tip: Tip) {
+pub fn Engraver.press(edit self, edit bench: Bench, tip: Tip) {
   if @ignores(tip.pointer) { return }
-  @record(@pair(shop))
-  stroke = Stroke(tool, tip.at)
-  cut(edit shop, tip.face, [stroke.dab()])
+  @record(@pair(bench.shop))
+  stroke = Stroke(bench.settings.tool, tip.at)
+  cut(edit bench, tip.face, [stroke.dab()])
   (@tip, @stroke, @ticks_held) = (tip, stroke, 0)
 }
 
 // A stroke stays on the die that it began on.
-pub fn Engraver.move_to(edit self, edit shop: Workshop, tip: Tip) {
+pub fn Engraver.move_to(edit self, edit bench: Bench, tip: Tip) {
   if @ignores(tip.pointer) { return }
   if edit @stroke is some(stroke) {
     if @tip?.face != tip.face { return }
-    cut(edit shop, tip.face, stroke.move_to(tip.at))
+    cut(edit bench, tip.face, stroke.move_to(tip.at))
   }
 
   @tip = tip
@@ -111,35 +117,39 @@ pub fn Engraver.let_go(edit self, pointer: Int) {
 
 pub fn Engraver.lift(edit self) { (@tip, @stroke) = (none, none) }
 
-pub fn Engraver.step(edit self, edit shop: Workshop) {
-  claim if not old @is_cutting() { identical(shop, old shop) }
+pub fn Engraver.step(edit self, edit bench: Bench) {
+  claim if not old @is_cutting() { identical(bench, old bench) }
   claim @is_cutting() == old @is_cutting()
 
   (some(stroke), some(tip)) = (@stroke, @tip) else return
   @ticks_held += 1
   if stroke.dab().tool.digs and @ticks_held % ticks_per_dig == 0 {
-    cut(edit shop, tip.face, [stroke.dab()])
+    cut(edit bench, tip.face, [stroke.dab()])
   }
 }
 
-pub fn Engraver.undo(edit self, edit shop: Workshop) {
-  spec undone = (old self).undone(old @pair(shop))
+pub fn Engraver.undo(edit self, edit bench: Bench) {
+  spec undone = (old self).undone(old @pair(bench.shop))
 
-  claim shop.is_cut_to(undone.patterns) and @origin == undone.origin
-  claim if shop.die_revisions == old shop.die_revisions { identical(shop.dies, old shop.dies) }
+  claim bench.shop.is_cut_to(undone.patterns) and @origin == undone.origin
+  claim if bench.shop.die_revisions == old bench.shop.die_revisions {
+    identical(bench.shop.dies, old bench.shop.dies)
+  }
 
   (@stroke, @last_fields) = (none, [])
-  var pair = @pair(shop)
+  var pair = @pair(bench.shop)
   @history.undo(edit pair)
-  shop.restore(pair.patterns)
+  bench.restore(pair.patterns)
   @origin = pair.origin
 }
 
 // Removes every cut that was made by hand. That can be undone too.
-pub fn Engraver.clear(edit self, edit shop: Workshop) {
-  claim if shop.die_revisions == old shop.die_revisions { identical(shop.dies, old shop.dies) }
+pub fn Engraver.clear(edit self, edit bench: Bench) {
+  claim if bench.shop.die_revisions == old bench.shop.die_revisions {
+    identical(bench.shop.dies, old bench.shop.dies)
+  }
 
-  if shop.dies.all(die => die.dabs.is_empty()) { return }
-  @record(@pair(shop))
-  for face in Face.all { shop.replace_dabs(face, []) }
+  if bench.shop.dies.all(die => die.dabs.is_empty()) { return }
+  @record(@pair(bench.shop))
+  bench.clear_cuts()
 }

@@ -7,7 +7,7 @@ import ./world_helpers { choose, first_visit, run_for }
 fn with_saved_dies() -> (World, Text) {
   var world = first_visit()
   choose(edit world, :relief(:obverse, 140))
-  (world, json.encode(SavedDies.of(world.shop.patterns())))
+  (world, json.encode(SavedDies.of(world.bench.shop.patterns())))
 }
 
 fn may_save(world: World, text: Text) -> Bool {
@@ -36,6 +36,6 @@ test "his dies aren't saved when Undo comes to them by way of the visitor's" {
   world.call_apprentice(true)
   for (relief, is_allowed) in [(140, true), (100, false), (140, true)] {
     world.obey(:undo)
-    expect world.settings.designs[0].relief == relief and may_save(world, text) == is_allowed
+    expect world.bench.settings.designs[0].relief == relief and may_save(world, text) == is_allowed
   }
 }

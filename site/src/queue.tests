@@ -7,9 +7,20 @@ import ./helpers {
   badges, faces, jobs_done, ledger, open_dark_workshop, refusal_words, tray_labels,
 }
 import ./order { Order }
+import ./readout { Readout }
 import ./settings { Settings }
 import ./world { World }
 import ./world_helpers { choose, choosing, do_job, first_visit, run_for }
+
+test "a blow that's asked for during another follows it" {
+  var world = World()
+  world.obey(:strike)
+  run_for(edit world, 1.0)
+  world.obey(:strike)
+  run_for(edit world, 2.0)
+  expect world.bench.readout.blows == 2 and world.bench.shop.activity == :idle
+  expect world.bench.readout == Readout.of(world.bench.shop.piece)
+}
 
 test "five quick strikes are five blows" {
   set_time_limit(2m)
@@ -20,7 +31,7 @@ test "five quick strikes are five blows" {
   }
 
   run_for(edit world, 8.0)
-  expect world.readout.blows == 5
+  expect world.bench.readout.blows == 5
 }
 
 test "Strike, Heat and Strike within a second are all carried out" with test_tabs {
@@ -77,9 +88,9 @@ test "a coin comes out the same whether its orders are given quickly or one at a
   }
 
   run_for(edit quick, 15.0)
-  expect quick.readout == slow.readout
-  expect quick.shop.piece == slow.shop.piece
-  expect quick.shop.tray.tickets() == slow.shop.tray.tickets()
+  expect quick.bench.readout == slow.bench.readout
+  expect quick.bench.shop.piece == slow.bench.shop.piece
+  expect quick.bench.shop.tray.tickets() == slow.bench.shop.tray.tickets()
 }
 
 test "buttons that are pressed between two frames count in the order of their pressing"
@@ -181,5 +192,6 @@ test "a refused order is never carried out, and the eight before it all are" {
   for _ in 0..8 { world.obey(:strike) }
   world.obey(each(Order.strike, :heat, :trim))
   run_for(edit world, 20.0)
-  expect (world.readout.blows, world.readout.heats, world.readout.weights.trimmed) == (8, 1, 0)
+  expect (world.bench.readout.blows, world.bench.readout.heats, world.bench.readout.weights.trimmed)
+    == (8, 1, 0)
 }

@@ -8,7 +8,7 @@ import ./world_helpers { choose, do_rounds, first_visit, with_dies_at }
 
 // The column and the row of each unfilled detail.
 fn unfilled(world: World, face: Face) -> List<(Int, Int)> {
-  coin = world.shop.piece.coin
+  coin = world.bench.shop.piece.coin
   List
     .filled_by(192 * 192, spot => spot)
     .filter(spot => coin.cells[spot].is_unfilled(face, coin.opening))
@@ -19,13 +19,13 @@ test "faces that read 99% have rings under Gaps, with near neighbors sharing" {
   set_time_limit(2m)
   var world = with_dies_at(30, Blank { alloy: :bronze, tenths: 13 })
   do_rounds(edit world, 3)
-  expect world.readout.filled == [99, 99]
+  expect world.bench.readout.filled == [99, 99]
   for face in Face.all {
-    expect 0 < world.rings(face).size < unfilled(world, face).size / 2
+    expect 0 < world.bench.rings(face).size < unfilled(world, face).size / 2
   }
 
   choose(edit world, :lens(:bare))
-  expect Face.all.all(face => world.rings(face).is_empty())
+  expect Face.all.all(face => world.bench.rings(face).is_empty())
 }
 
 test "a face that reads less than 99%, or 100%, has none" {
@@ -34,7 +34,8 @@ test "a face that reads less than 99%, or 100%, has none" {
   var world = with_dies_at(30, Blank { alloy: :gold, tenths })
   do_rounds(edit world, 4)
   for face in Face.all {
-    expect least <= world.readout.filled[Int(face)] <= most and world.rings(face).is_empty()
+    expect least <= world.bench.readout.filled[Int(face)] <= most
+      and world.bench.rings(face).is_empty()
   }
 }
 

@@ -56,10 +56,10 @@ fn Scene.catch_up(edit self, shop: Workshop) {
 }
 
 pub fn Scene.draw(edit self, canvas: HTMLCanvasElement, layout: Layout, world: World) {
-  @catch_up(world.shop)
+  @catch_up(world.bench.shop)
   var frame = g.Frame.new(canvas)
-  maps = Maps.draw(edit frame, world.shop.piece, @metal, @steel)
-  tray_picture.catch_up(edit @thumbnails, edit frame, world.shop.tray)
+  maps = Maps.draw(edit frame, world.bench.shop.piece, @metal, @steel)
+  tray_picture.catch_up(edit @thumbnails, edit frame, world.bench.shop.tray)
   lamp = lamp_over(layout, pixel_ratio: F32(frame.width) / layout.size.x)
 
   frame.render_to_screen(black, (edit pass) => {
@@ -76,8 +76,10 @@ fn Scene.draw_dies(self, edit pass: g.RenderPass, layout: Layout, world: World, 
   for k, depths in @dies {
     slot = layout.small[k].mix(layout.large[k], smoothstep(0, 1, world.dies_forward))
     die_picture.draw(edit pass, depths, slot, lamp)
-    if world.settings.is_engraving and world.engraver.tip is some(tip) and Int(tip.face) == k {
-      die_picture.draw_tool(edit pass, slot, tip.at, world.settings.tool)
+    if world.bench.settings.is_engraving
+        and world.engraver.tip is some(tip)
+        and Int(tip.face) == k {
+      die_picture.draw_tool(edit pass, slot, tip.at, world.bench.settings.tool)
     }
   }
 }
@@ -90,7 +92,7 @@ fn draw_coin(edit pass: g.RenderPass, maps: Maps, layout: Layout, world: World, 
     pose = Pose { center: slot.center, radius: slot.radius(), yaw, roll: world.turntable.roll() }
     coin_picture.draw(edit pass, maps, face, pose, look, lamp)
     if look.flow > 0 { streaks.draw(edit pass, maps.stress, face, pose, look) }
-    coin_picture.draw_rings(edit pass, world.rings(face), face, pose, look)
+    coin_picture.draw_rings(edit pass, world.bench.rings(face), face, pose, look)
     section.draw_ticks(edit pass, pose, world.slice)
   }
 }
@@ -99,15 +101,16 @@ fn draw_press(edit pass: g.RenderPass, maps: Maps, slot: Slot, world: World) {
   look = look_of(world)
   press = Section(slot, look.thickness, world.slice)
   press.draw(edit pass, maps, look)
-  angle = hammer_picture.lift(world.shop.activity, world.shop.tick, world.shop.swing)
+  angle =
+    hammer_picture.lift(world.bench.shop.activity, world.bench.shop.tick, world.bench.shop.swing)
   hammer_picture.draw(edit pass, press.crown(), press.scale.x * 0.035, angle)
 }
 
 fn look_of(world: World) -> Look {
-  shop = world.shop
+  shop = world.bench.shop
   Look {
     ..Look.of(shop.piece),
-    lens: world.settings.lens,
+    lens: world.bench.settings.lens,
     flow: shop.flow(),
     heat: shop.glow(),
     time: world.seconds(),

@@ -132,16 +132,16 @@ test "Strike this ends on its row's figures, whatever the bench was doing and is
   }
 
   world.strike_row(32)
-  expect world.settings.blank.tenths == 32 and world.settings.swing == :heavy
+  expect world.bench.settings.blank.tenths == 32 and world.bench.settings.swing == :heavy
   expect not world.has_apprentice() and world.queue.replay == worst.jobs
-  while not world.queue.replay.is_empty() or world.shop.activity != :idle {
+  while not world.queue.replay.is_empty() or world.bench.shop.activity != :idle {
     if dice.below(10) == 0 { world.obey(random_glance(edit dice, world)) }
     if dice.below(200) == 0 { world.find_blank() }
     if dice.below(200) == 0 { world.stop_trials() }
     world.step()
   }
 
-  expect world.readout == worst.readout
+  expect world.bench.readout == worst.readout
 }
 
 // A world that's about to play two blows and a heat, having had orders of its own.
@@ -167,11 +167,11 @@ test "eight orders may wait behind a row's jobs, and keep their own swing" {
   var swings = List<Swing>()
   for _ in 0..60 * 20 {
     world.step()
-    if world.shop.is_landing() { swings.push(world.shop.swing) }
+    if world.bench.shop.is_landing() { swings.push(world.bench.shop.swing) }
   }
 
   expect swings == List.filled(2, Swing.heavy) + List.filled(8, Swing.light)
-  expect world.readout.heats == 1
+  expect world.bench.readout.heats == 1
 }
 
 test "a row's jobs are cancelled by all that cancels waiting orders" {
@@ -205,5 +205,5 @@ test "a row's blank takes the place of the next one, and no more" {
   choose(edit plain, :tenths(32))
   world.obey(:new_blank)
   plain.obey(:new_blank)
-  expect world.shop.piece == plain.shop.piece
+  expect world.bench.shop.piece == plain.bench.shop.piece
 }

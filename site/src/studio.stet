@@ -7,6 +7,7 @@ import page { Storage }
 import storage
 import worker
 import widgets/toasts
+import ./bench { opening_settings }
 import ./blank { Tenths }
 import ./cell { Face }
 import ./die { Pattern }
@@ -26,7 +27,7 @@ import ./sound
 import ./tray { Ticket }
 import ./trials { try_blank }
 import ./workshop { ticks_per_second }
-import ./world { World, opening_settings }
+import ./world { World }
 
 const tick_ms = 1000.0 / ticks_per_second
 
@@ -153,7 +154,7 @@ pub fn play(canvas: HTMLCanvasElement) {
     pass_input(edit world, edit keeper)
     while unspent >= tick_ms {
       world.step()
-      if world.shop.is_landing() { sound.clang(world.readout.hardness) }
+      if world.bench.shop.is_landing() { sound.clang(world.bench.readout.hardness) }
       unspent -= tick_ms
     }
 
@@ -213,9 +214,9 @@ fn pass_input(edit world: World, edit keeper: Keeper) {
       :save_instead => save(edit keeper, world.adopt_dies())
       :choice(choice) => {
         // Recutting a die is slow, so a value is skipped if the next input replaces it.
-        chosen = world.settings.after(choice)
+        chosen = world.bench.settings.after(choice)
         is_replaced = given.get(k + 1) is some(:choice(next))
-          and chosen.after(next) == world.settings.after(next)
+          and chosen.after(next) == world.bench.settings.after(next)
         if not is_replaced { world.obey(:set(chosen)) }
       }
     }
@@ -231,13 +232,13 @@ action say_refused() {
 }
 
 fn publish(world: World) {
-  if @settings != world.settings { @settings = world.settings }
-  if @readout != world.readout { @readout = world.readout }
+  if @settings != world.bench.settings { @settings = world.bench.settings }
+  if @readout != world.bench.readout { @readout = world.bench.readout }
   showing_now = [world.turntable.showing(:obverse).0, world.turntable.showing(:reverse).0]
   if @showing != showing_now { @showing = showing_now }
-  @are_dies_changed = world.shop.are_dies_changed
+  @are_dies_changed = world.bench.shop.are_dies_changed
   @has_apprentice = world.has_apprentice()
-  if @tickets != world.shop.tray.tickets() { @tickets = world.shop.tray.tickets() }
+  if @tickets != world.bench.shop.tray.tickets() { @tickets = world.bench.shop.tray.tickets() }
   @orders_waiting = world.queue.waiting.size
   if @replay != world.queue.replay { @replay = world.queue.replay }
   if @sheet != world.search.sheet { @sheet = world.search.sheet }
@@ -247,7 +248,7 @@ fn publish(world: World) {
 }
 
 fn draw(edit scene: Scene?, canvas: HTMLCanvasElement, world: World) {
-  if scene is none { scene = Scene(world.shop) }
+  if scene is none { scene = Scene(world.bench.shop) }
   graphics.resize_to_display(canvas)
   if edit scene is some(shown) and layout.measure() is some(slots) {
     shown.draw(canvas, slots, world)

@@ -7,7 +7,7 @@ import ./world_helpers { follow_advice }
 
 test "1.7 mm of silver fills the opening dies on one blank, and falls short on the next two" {
   set_time_limit(2m)
-  steel = steel_of(World().shop.dies)
+  steel = steel_of(World().bench.shop.dies)
   outcomes = [u16(1), 2, 3].map(seed => try_blank(Blank { tenths: 17 }, steel, seed))
   expect outcomes.map(outcome => outcome.is_full()) == [true, false, false]
 }
@@ -18,12 +18,12 @@ test "a trial ends as a visitor does who follows the advice at the bench, with H
   (blank, seed) = (Blank { alloy, tenths }, u16(tenths))
   designs = Settings {}.designs.map(design => Design { ..design, relief })
   var world = World(Settings { designs: [designs[0], designs[1]], blank, swing: :heavy }, seed)
-  outcome = try_blank(blank, steel_of(world.shop.dies), seed)
+  outcome = try_blank(blank, steel_of(world.bench.shop.dies), seed)
   for job in outcome.jobs {
     expect (job == :heat) == world.words().contains("Heat it")
     expect follow_advice(edit world)
   }
 
   expect not follow_advice(edit world)
-  expect outcome.readout == world.readout
+  expect outcome.readout == world.bench.readout
 }

@@ -20,7 +20,7 @@ import ./world_helpers {
 }
 
 fn marks(world: World, face: Face) -> List<Bool> {
-  coin = world.shop.piece.coin
+  coin = world.bench.shop.piece.coin
   coin.cells.map(cell => cell.is_unfilled(face, coin.opening))
 }
 
@@ -28,10 +28,10 @@ fn marks(world: World, face: Face) -> List<Bool> {
 fn trim(edit world: World) {
   before = copy world
   world.obey(:trim)
-  audit.expect_trimmed(before.shop.piece, world.shop.piece)
-  audit.expect_changes_noted(before.shop, world.shop)
+  audit.expect_trimmed(before.bench.shop.piece, world.bench.shop.piece)
+  audit.expect_changes_noted(before.bench.shop, world.bench.shop)
   audit.expect_figures_fit(world)
-  (was, now) = (before.readout, world.readout)
+  (was, now) = (before.bench.readout, world.bench.readout)
   expect (now.weights.coin, now.field, now.filled) == (was.weights.coin, was.field, was.filled)
   for face in Face.all { expect marks(world, face) == marks(before, face) }
 }
@@ -41,13 +41,13 @@ test "deep dies that have stalled fill their coin, if it's trimmed whenever they
   var world = with_dies_at(180, Blank { tenths: 32 }), trims = 0
   loop {
     while follow_advice(edit world) {}
-    if world.readout.filled == [100, 100] { break }
+    if world.bench.readout.filled == [100, 100] { break }
     expect world.words().starts_with("The dies can close no further")
-    expect world.readout.weights.rim > 100 and trims < 5
+    expect world.bench.readout.weights.rim > 100 and trims < 5
 
     trim(edit world)
     trims += 1
-    expect world.readout.weights.rim == 0
+    expect world.bench.readout.weights.rim == 0
     expect not world.words().starts_with("The dies can close no further")
   }
 
@@ -62,7 +62,7 @@ test "a coin can be struck and trimmed until the dies reach their stop, and afte
     trim(edit world)
   }
 
-  expect world.readout.field == 400_000 and world.readout.weights.rim == 0
+  expect world.bench.readout.field == 400_000 and world.bench.readout.weights.rim == 0
 }
 
 test "a detail that was cut by hand on the design's very edge stays filled" {
@@ -76,25 +76,25 @@ test "a detail that was cut by hand on the design's very edge stays filled" {
   }
 
   do_rounds(edit world, 2)
-  expect world.readout.filled == [100, 100]
+  expect world.bench.readout.filled == [100, 100]
   trim(edit world)
-  expect 0 < world.readout.weights.rim < 20 and world.readout.weights.trimmed > 200
+  expect 0 < world.bench.readout.weights.rim < 20 and world.bench.readout.weights.trimmed > 200
 
-  once = copy world.shop.piece
+  once = copy world.bench.shop.piece
   trim(edit world)
-  expect world.shop.piece == once
+  expect world.bench.shop.piece == once
 }
 
 test "a trim waits for a blow, and an order that comes after it waits for the trim" {
   var world = first_visit()
   for order in [Order.strike, :strike, :trim, :strike] { world.obey(order) }
-  while world.queue.waiting.first() != :trim or world.shop.activity != :idle { world.step() }
-  rim = world.readout.weights.rim
-  expect rim > 0 and world.readout.weights.trimmed == 0
+  while world.queue.waiting.first() != :trim or world.bench.shop.activity != :idle { world.step() }
+  rim = world.bench.readout.weights.rim
+  expect rim > 0 and world.bench.readout.weights.trimmed == 0
 
   run_for(edit world, 2.0)
-  expect world.readout.blows == 3
-  expect world.readout.weights.trimmed == rim and world.readout.weights.rim > 0
+  expect world.bench.readout.blows == 3
+  expect world.bench.readout.weights.trimmed == rim and world.bench.readout.weights.rim > 0
 }
 
 // The figure comes from the program as it was before it could trim.
@@ -103,11 +103,11 @@ test "a coin that's never trimmed comes out as it always did, to the nanometer" 
   choose(edit world, :swing(:heavy))
   do_rounds(edit world, 2)
   do_job(edit world, :strike)
-  for cell in world.shop.piece.coin.cells {
+  for cell in world.bench.shop.piece.coin.cells {
     digest = (digest * 31 + cell.metal * 7 + cell.work) % 1_000_000_007
   }
 
-  expect (digest, world.shop.piece.coin.packed_opening) == (79_794_071, 1_418_673)
+  expect (digest, world.bench.shop.piece.coin.packed_opening) == (79_794_071, 1_418_673)
 }
 
 test "Trim silently moves the rim's weight to a line of its own, and a second does nothing"

@@ -26,13 +26,13 @@ test "one Undo brings back a depth and lettering that the apprentice replaced" {
   var world = first_visit()
   choose(edit world, :relief(:obverse, 140))
   choose(edit world, :legend(:obverse, "FOR VALOUR"))
-  designs = copy world.settings.designs
+  designs = copy world.bench.settings.designs
 
   world.call_apprentice(true)
   run_for(edit world, 2.0)
-  expect world.settings.designs != designs
+  expect world.bench.settings.designs != designs
   world.obey(:undo)
-  expect world.settings.designs == designs
+  expect world.bench.settings.designs == designs
 }
 
 // A plain account of Undo, from README.md. `made` is the dies as the visitor last made them, and
@@ -58,12 +58,12 @@ test "whatever a visitor and the apprentice do, each Undo brings back just the d
   set_time_limit(8m)
   var dice = random.new(each(1, 2, 3, 4)), world = first_visit(), model = Model {}, field = 0
   for turn in 0..60 {
-    before = copy world.shop.dies
+    before = copy world.bench.shop.dies
     match dice.below(12) {
       0..=3 => {
         if dice.below(2) == 0 { field = dice.below(6) }
         choose(edit world, random_choice(edit dice, field))
-        if world.shop.dies != before { model.add(before, field) }
+        if world.bench.shop.dies != before { model.add(before, field) }
       }
       4 => {
         cut_line(edit world, Face.all[dice.below(2)], F32(turn))
@@ -71,7 +71,7 @@ test "whatever a visitor and the apprentice do, each Undo brings back just the d
       }
       5 => {
         world.obey(:clear_cuts)
-        if world.shop.dies != before { model.add(before, none) }
+        if world.bench.shop.dies != before { model.add(before, none) }
       }
       6 | 7 => {
         world.call_apprentice(true)
@@ -84,15 +84,16 @@ test "whatever a visitor and the apprentice do, each Undo brings back just the d
       else => {
         world.obey(:undo)
         model.field = none
-        expect world.shop.dies == (model.steps.pop() else before) and not world.has_apprentice()
+        expect world.bench.shop.dies == (model.steps.pop() else before)
+          and not world.has_apprentice()
       }
     }
 
-    if world.shop.dies != before { model.made = world.shop.dies }
+    if world.bench.shop.dies != before { model.made = world.bench.shop.dies }
     expect world.own_dies()?.patterns
       == model.made.map(dies => [dies[0].pattern(), dies[1].pattern()])
     expect world.engraver.can_undo() == not model.steps.is_empty()
-    expect world.settings.designs[..] == world.shop.dies.map(die => die.design)
+    expect world.bench.settings.designs[..] == world.bench.shop.dies.map(die => die.design)
   }
 }
 
@@ -100,15 +101,15 @@ test "calling him a second time doesn't put his dies in place of the visitor's" 
   set_time_limit(2m)
   var world = first_visit()
   cut_line(edit world, :reverse, 0)
-  mine = copy world.shop.dies
+  mine = copy world.bench.shop.dies
   for is_wanted in [true, false, true] {
     world.call_apprentice(is_wanted)
     run_for(edit world, 0.1)
   }
 
-  expect world.shop.dies != mine
+  expect world.bench.shop.dies != mine
   world.obey(:undo)
-  expect world.shop.dies == mine
+  expect world.bench.shop.dies == mine
 }
 
 test "Undo takes back lettering, a star and a drag of the depth, each as one step" with test_tabs {
@@ -166,13 +167,13 @@ test "an Undo from his dies to the saved pair counts, even if they look the same
   var world = first_visit()
   choose(edit world, :relief(:obverse, 140))
   world.obey(:undo)
-  (mine, revision) = (copy world.shop.dies, world.own_revision)
+  (mine, revision) = (copy world.bench.shop.dies, world.own_revision)
 
   // He comes back to those very dies when he's called again in his second lesson.
   world.call_apprentice(true)
-  while world.shop.dies == mine { run_for(edit world, 1.0) }
+  while world.bench.shop.dies == mine { run_for(edit world, 1.0) }
   world.call_apprentice(true)
-  while world.shop.dies != mine { run_for(edit world, 1.0) }
+  while world.bench.shop.dies != mine { run_for(edit world, 1.0) }
   world.obey(:undo)
   expect world.own_revision > revision and world.own_dies()?.origin == 0
 }
@@ -185,15 +186,15 @@ test "one Undo or a reload brings back a visitor's dies, even after the apprenti
   world.obey(:press(Tip { face: :obverse, at: vec2(10, 0) }))
   world.obey(:point(Tip { face: :obverse, at: vec2(40, 0) }))
   world.obey(:let_go(0))
-  dies = copy world.shop.dies
+  dies = copy world.bench.shop.dies
 
   world.call_apprentice(true)
   revision = world.own_revision
   for number in 0..lessons.size { watch_lesson(edit world, number) }
   expect world.own_revision == revision
-  expect world.own_dies().map(own => World.resumed(own.patterns).shop.dies) == dies
+  expect world.own_dies().map(own => World.resumed(own.patterns).bench.shop.dies) == dies
   world.obey(:undo)
-  expect world.shop.dies == dies and not world.has_apprentice()
+  expect world.bench.shop.dies == dies and not world.has_apprentice()
 }
 
 test "Undo takes back the last 100 steps, and what that leaves is saved" with test_tabs {

@@ -188,15 +188,13 @@ pub fn is_steel_of(steel: [Plate], dies: [Die]) -> Bool {
   steel.size == 2 and steel[0].is_same_as(dies[0].steel) and steel[1].is_same_as(dies[1].steel)
 }
 
-// A coin only fits the dies that began it, so new dies get a new blank.
+// A coin only fits the dies that began it, so dies that have changed need a new blank first.
 pub fn Workshop.strike(edit self) {
+  proved require not @are_dies_changed
   claim if old @activity == :idle { @activity == :windup and not @are_dies_changed }
-  claim @piece.blank == old @piece.blank
-  claim if not old @are_dies_changed { identical(@piece, old @piece) }
+  claim identical(@piece, old @piece)
 
-  if @activity != :idle { return }
-  if @are_dies_changed { @new_blank(copy @piece.blank) }
-  @begin(:windup)
+  if @activity == :idle { @begin(:windup) }
 }
 
 pub fn Workshop.heat(edit self) {

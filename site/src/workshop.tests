@@ -29,14 +29,3 @@ test "a coin that's in the fire can't be struck" {
   shop.finish()
   expect (shop.piece.blows, shop.piece.heats) == (0, 1)
 }
-
-test "recutting a die leaves the coin alone, and the next blow falls on a new blank" {
-  var shop = struck()
-  before = copy shop.piece
-  shop.recut(:reverse, star)
-  expect shop.piece == before
-
-  shop.strike()
-  expect (shop.piece.number, shop.piece.blows) == (2, 0)
-  expect shop.piece.coin.tally(:reverse).details > before.coin.tally(:reverse).details
-}

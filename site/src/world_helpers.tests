@@ -29,7 +29,7 @@ pub fn with_dies_at(relief: die.Relief, blank: Blank) -> World {
   world
 }
 
-pub fn choosing(world: World, choice: Choice) -> Order { :set(world.settings.after(choice)) }
+pub fn choosing(world: World, choice: Choice) -> Order { :set(world.bench.settings.after(choice)) }
 pub fn choose(edit world: World, choice: Choice) { world.obey(choosing(world, choice)) }
 
 pub fn run_for(edit world: World, seconds: F64) {
@@ -39,7 +39,7 @@ pub fn run_for(edit world: World, seconds: F64) {
 pub fn do_job(edit world: World, order: Order) {
   world.obey(order)
   world.step()
-  while world.shop.activity != :idle { world.step() }
+  while world.bench.shop.activity != :idle { world.step() }
 }
 
 // A round is three blows and a heat.
@@ -53,15 +53,15 @@ pub fn do_rounds(edit world: World, rounds: Int) {
 pub fn follow_advice(edit world: World) -> Bool {
   words = world.words()
   if words.contains("Strike") {
-    before = world.readout.field
+    before = world.bench.readout.field
     do_job(edit world, :strike)
 
     // Only the first blow, which is advised before the swing is judged, may bounce off.
-    expect world.readout.field < before or world.readout.blows == 1
+    expect world.bench.readout.field < before or world.bench.readout.blows == 1
   } else if words.contains("Heat it") {
     do_job(edit world, :heat)
   } else if words.contains("Swing harder") {
-    do_job(edit world, choosing(world, :swing(Swing.all[Int(world.settings.swing) + 1])))
+    do_job(edit world, choosing(world, :swing(Swing.all[Int(world.bench.settings.swing) + 1])))
   } else {
     return false
   }
@@ -79,7 +79,7 @@ pub fn watch_lesson(edit world: World, number: Int) {
   panic("the lesson didn't end")
 }
 
-pub fn field_of(world: World) -> Text { (F64(world.readout.field) / 1e6).to_fixed(2) }
+pub fn field_of(world: World) -> Text { (F64(world.bench.readout.field) / 1e6).to_fixed(2) }
 
 pub fn made_up_outcome(seed: u16, filled: [Int; 2], jobs: Int = 1) -> Outcome {
   Outcome { seed, jobs: List.filled(jobs, :strike(:heavy)), readout: Readout { filled } }
