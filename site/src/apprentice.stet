@@ -1,13 +1,13 @@
-// The apprentice, who works through the lessons until a visitor takes over. He can only give the
-// orders that a visitor could.
+// The apprentice, who works through the lessons until a visitor takes over. He works at the bench
+// itself, and not through the visitor's Engraver, so nothing that he does is a step of Undo.
 import math { pi, tau }
 import shading { Vec2, direction }
-import ./advice { Advice }
-import ./engraver { Tip }
+import ./bench { Bench }
+import ./carving { Dab }
 import ./lessons { Lesson, lessons }
-import ./order { Order }
-import ./readout { Readout }
+import ./order { Job }
 import ./settings { Settings }
+import ./turntable { Turntable }
 
 const ring_stars = 12
 
@@ -33,57 +33,59 @@ pub fn Apprentice.words(self) -> Text {
   if @stage == :admiring { @lesson().outcome } else { @lesson().plan }
 }
 
-// Call this on each tick in which the hammer and the fire are idle.
-pub fn Apprentice.act(
-  edit self,
-  settings: Settings,
-  readout: Readout,
-  advice: Advice,
-) -> List<Order> {
-  claim not result.has(:trim)
+// Call this on each tick in which the hammer and the fire are idle. It returns the job that he
+// wants begun, if there is one.
+pub fn Apprentice.act(edit self, edit bench: Bench, edit turntable: Turntable) -> Job? {
+  claim result != :trim
 
   @pause -= 1
-  if @pause > 0 { return [] }
+  if @pause > 0 { return none }
   match @stage {
-    :preparing => @prepare(settings)
-    :punching(star) => @punch(star)
-    :working => @work(readout, advice)
+    :preparing => @prepare(edit bench)
+    :punching(star) => @punch(edit bench, star)
+    :working => return @work(edit bench, edit turntable)
     :admiring => {
       @number = (@number + 1) % lessons.size
-      @prepare(settings)
+      @prepare(edit bench)
     }
   }
+
+  none
 }
 
-fn Apprentice.prepare(edit self, before: Settings) -> List<Order> {
+fn Apprentice.prepare(edit self, edit bench: Bench) {
   lesson = @lesson()
   @stage = if lesson.has_stars { :punching(0) } else { :working }
   @pause = to_read
   settings = Settings {
     ..lesson.settings,
-    lens: before.lens,
+    lens: bench.settings.lens,
     is_engraving: lesson.has_stars,
     tool: :stars,
   }
 
-  [:clear_cuts, :set(settings), :new_blank]
+  bench.clear_cuts()
+  bench.adjust(settings)
+  bench.new_blank()
 }
 
 // The last star goes in the middle.
-fn Apprentice.punch(edit self, star: Int) -> List<Order> {
+fn Apprentice.punch(edit self, edit bench: Bench, star: Int) {
   is_last = star == ring_stars
   at = if is_last { Vec2.zero() } else { direction(F32(star) * tau / ring_stars - pi / 2) * 48 }
   @stage = if is_last { :working } else { :punching(star + 1) }
   @pause = if is_last { to_read } else { between_stars }
-  [:press(Tip { face: :reverse, at }), :let_go(0)]
+  bench.carve(:reverse, [Dab { tool: :stars, at }])
 }
 
-fn Apprentice.work(edit self, readout: Readout, advice: Advice) -> List<Order> {
-  if advice.is_final() or readout.blows >= @lesson().most_blows {
+fn Apprentice.work(edit self, edit bench: Bench, edit turntable: Turntable) -> Job? {
+  if bench.advice.is_final() or bench.readout.blows >= @lesson().most_blows {
     (@stage, @pause) = (:admiring, to_admire)
-    return [:roll_over]
+    turntable.roll_over()
+    return none
   }
 
   @pause = between_blows
-  [if advice == :hard { :heat } else { :strike }]
+  bench.stop_engraving()
+  if bench.advice == :hard { :heat } else { :strike(bench.settings.swing) }
 }

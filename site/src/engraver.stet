@@ -41,10 +41,6 @@ pub fn Engraver.pair(self, shop: Workshop) -> Pair {
   Pair { patterns: shop.patterns(), origin: @origin }
 }
 
-pub spec fn Engraver.differs_only_in_origin(self, other: Engraver) -> Bool {
-  identical(self, Engraver { ..other, origin: @origin })
-}
-
 pub fn Engraver.new() -> Engraver { Engraver {} }
 
 pub fn Engraver.is_cutting(self) -> Bool { @stroke is not none }

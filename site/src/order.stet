@@ -1,4 +1,4 @@
-// Something that a visitor, or the apprentice, asks of the world.
+// Something that a visitor asks of the world.
 import ./engraver { Tip }
 import ./hammer { Swing }
 import ./settings { Settings }
@@ -12,7 +12,6 @@ pub type Order =
   | slice(row: F32)
   | move_slice(rows: F32)
   | turn(radians: F32)
-  | roll_over
   | press(Tip)
   | point(Tip)
   | let_go(pointer: Int)
@@ -28,6 +27,6 @@ pub fn Order.is_work(self, before: Settings) -> Bool {
   match self {
     :set(settings) => settings != Settings { ..before, lens: settings.lens }
     :strike | :heat | :trim | :new_blank | :press(_) | :undo | :clear_cuts => true
-    :slice(_) | :move_slice(_) | :turn(_) | :roll_over | :point(_) | :let_go(_) => false
+    :slice(_) | :move_slice(_) | :turn(_) | :point(_) | :let_go(_) => false
   }
 }

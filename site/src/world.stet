@@ -38,6 +38,8 @@ pub type World {
   claim @search.has_followed(@bench.shop)
   // The apprentice never works on the only copy of a visitor's dies.
   claim @apprentice is none or @own is not :on_bench
+  // Nor does any job of theirs wait while he works.
+  claim @apprentice is none or @queue.jobs().is_empty()
 
 // A row's jobs go first, and then the oldest order.
 spec fn World.has_begun_next_since(self, before: World) -> Bool {
@@ -197,7 +199,7 @@ pub fn World.obey(edit self, order: Order) {
   if has_other_dies or @bench.shop.piece.number != blank_number { @queue.cancel() }
 
   // An order to an idle bench doesn't wait, even for a tick.
-  if order is :strike | :heat | :trim and @bench.is_idle() { @start_work() }
+  if order is :strike | :heat | :trim and @bench.is_idle() { @bench.begin(@queue.take_next()) }
 }
 
 pub fn World.has_apprentice(self) -> Bool { @apprentice is not none }
@@ -363,7 +365,6 @@ fn World.carry_out(edit self, order: Order) {
     :slice(row) => @slice = within_coin(row)
     :move_slice(rows) => @slice = within_coin(@slice + rows)
     :turn(radians) => @turntable.drag(radians)
-    :roll_over => @turntable.roll_over()
     :press(tip) => @engraver.press(edit @bench, tip)
     :point(tip) => @engraver.move_to(edit @bench, tip)
     :let_go(pointer) => {
@@ -433,45 +434,21 @@ pub fn World.step(edit self) {
   @engraver.step(edit @bench)
   @search.follow(@bench.shop)
   if @bench.shop.die_revisions != die_revisions { @own_the_dies() }
-  if @bench.is_idle() and not @engraver.is_cutting() { @start_work() }
+  if @bench.is_idle() and not @engraver.is_cutting() {
+    if @has_apprentice() { @let_apprentice_work() } else { @bench.begin(@queue.take_next()) }
+  }
+
   @turntable.step(1.0 / ticks_per_second, is_coin_in_use: not @bench.is_idle())
   @bench.step()
 }
 
-fn World.start_work(edit self) {
+fn World.let_apprentice_work(edit self) {
   proved require @bench.is_idle()
-  claim @engraver.differs_only_in_origin(old @engraver)
-  claim if not identical(@bench.shop.dies, old @bench.shop.dies) { @engraver.origin == @ticks }
-  claim if not @has_apprentice() { @engraver.origin == old @engraver.origin }
-  claim @has_apprentice() == old @has_apprentice()
-  claim if not @has_apprentice() { identical(@bench.shop.dies, old @bench.shop.dies) }
-  claim if not @has_apprentice() { @is_sheet_current() == old @is_sheet_current() }
-  claim if not @has_apprentice() and old @queue.jobs().size > 0 {
-    @has_begun_next_since(old self) and @bench.shop.tick == 0
-  }
 
-  claim if old @is_settled() and old @queue.replay.size > 0 {
-    @is_settled() and @ending() == old @ending()
-  }
-
-  claim @is_sheet_kept_since(old self)
-  claim if old @is_untrimmed() { @is_untrimmed() }
-
-  if edit @apprentice is some(apprentice) {
-    orders = apprentice.act(@bench.settings, @bench.readout, @bench.advice)
-
-    // He has a hand of his own, so that his changes don't crowd the visitor's out of Undo.
-    var visitors_hand = replace(edit @engraver, Engraver())
-    for order in orders {
-      invariant identical(@bench.shop.dies, old @bench.shop.dies) or visitors_hand.origin == @ticks
-
-      die_revisions = @bench.shop.die_revisions
-      @carry_out(order)
-      if @bench.shop.die_revisions != die_revisions { visitors_hand.origin = @ticks }
-    }
-
-    @engraver = visitors_hand
-  }
-
-  @bench.begin(@queue.take_next())
+  edit apprentice = @apprentice else return
+  die_revisions = @bench.shop.die_revisions
+  job = apprentice.act(edit @bench, edit @turntable)
+  if @bench.shop.die_revisions != die_revisions { @engraver.origin = @ticks }
+  @search.follow(@bench.shop)
+  @bench.begin(job)
 }
