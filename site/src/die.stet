@@ -18,7 +18,7 @@ pub data Design { motif: Motif, legend: Text, relief: Relief = 100 }
 // All that it takes to make a die again.
 pub data Pattern { design: Design, dabs: List<Dab> = [] }
 
-// These are for the obverse and then the reverse.
+// What both dies look like, with the obverse first. This is all that's saved of them.
 pub type Patterns = [Pattern; 2]
 
 // `dabs` are the cuts that were made by hand, on top of the design. `drawing` is the motif alone,

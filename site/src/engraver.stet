@@ -4,9 +4,9 @@ import extra/undo
 import ./bench { Bench }
 import ./carving { Dab, Stroke }
 import ./cell { Face }
-import ./die { Design, Patterns }
+import ./die { Design }
+import ./keeper { Custody, TracedPatterns }
 import ./settings { Settings }
-import ./workshop { Workshop }
 
 const ticks_per_dig = 3
 
@@ -15,30 +15,21 @@ pub data Tip { face: Face, at: Vec2, pointer: Int = 0 }
 
 type Field = picture(Face) | depth(Face) | lettering(Face)
 
-// Both dies. `origin` is the tick at which the apprentice last changed them, or 0 if he never has.
-// The visitor's changes keep it, so it tells which pairs were made from which.
-pub data Pair { patterns: Patterns, origin: Int }
-
-// `origin` is that of the dies on the bench. `last_fields` are those that the newest step changed.
+// `last_fields` are those that the newest step changed.
 pub type Engraver {
-  pub origin: Int = 0,
   pub readonly tip: Tip? = none,
   stroke: Stroke? = none,
   ticks_held: Int = 0,
-  pub readonly history: undo.History<Pair> = undo.History.new(max_steps: 100),
+  pub readonly history: undo.History<TracedPatterns> = undo.History.new(max_steps: 100),
   last_fields: List<Field> = [],
 }
   claim @history.max_steps == 100
 
 // The dies that Undo would put in place of these.
-pub fn Engraver.undone(self, take pair: Pair) -> Pair {
+pub fn Engraver.undone(self, take dies: TracedPatterns) -> TracedPatterns {
   var history = @history
-  history.undo(edit pair)
-  pair
-}
-
-pub fn Engraver.pair(self, shop: Workshop) -> Pair {
-  Pair { patterns: shop.patterns(), origin: @origin }
+  history.undo(edit dies)
+  dies
 }
 
 pub fn Engraver.new() -> Engraver { Engraver {} }
@@ -47,21 +38,21 @@ pub fn Engraver.is_cutting(self) -> Bool { @stroke is not none }
 pub fn Engraver.can_undo(self) -> Bool { @history.can_undo() }
 
 // Adds a step, which Undo will take back by restoring `before`.
-pub fn Engraver.record(edit self, take before: Pair) {
-  claim every now: Pair { identical(@undone(now), old before) }
+pub fn Engraver.record(edit self, take before: TracedPatterns) {
+  claim every now: TracedPatterns { identical(@undone(now), old before) }
 
   @history.record(before)
   @last_fields = []
 }
 
 // Changes in a row to one of a die's fields are one step.
-pub fn Engraver.adjust(edit self, edit bench: Bench, settings: Settings) {
+pub fn Engraver.adjust(edit self, edit bench: Bench, custody: Custody, settings: Settings) {
   fields = Face.all.flat_map(face => {
     changed_fields(face, bench.settings.designs[Int(face)], settings.designs[Int(face)])
   })
 
   if not fields.is_empty() and fields != @last_fields {
-    @record(@pair(bench.shop))
+    @record(custody.trace(bench.shop))
     @last_fields = fields
   }
 
@@ -88,9 +79,9 @@ fn cut(edit bench: Bench, face: Face, dabs: [Dab]) {
 // A stroke belongs to the pointer that began it, until that one lets go.
 fn Engraver.ignores(self, pointer: Int) -> Bool { @is_cutting() and @tip?.pointer != pointer }
 
-pub fn Engraver.press(edit self, edit bench: Bench, tip: Tip) {
+pub fn Engraver.press(edit self, edit bench: Bench, custody: Custody, tip: Tip) {
   if @ignores(tip.pointer) { return }
-  @record(@pair(bench.shop))
+  @record(custody.trace(bench.shop))
   stroke = Stroke(bench.settings.tool, tip.at)
   cut(edit bench, tip.face, [stroke.dab()])
   (@tip, @stroke, @ticks_held) = (tip, stroke, 0)
@@ -124,28 +115,28 @@ pub fn Engraver.step(edit self, edit bench: Bench) {
   }
 }
 
-pub fn Engraver.undo(edit self, edit bench: Bench) {
-  spec undone = (old self).undone(old @pair(bench.shop))
+pub fn Engraver.undo(edit self, edit bench: Bench, edit custody: Custody) {
+  spec undone = (old self).undone(old custody.trace(bench.shop))
 
-  claim bench.shop.is_cut_to(undone.patterns) and @origin == undone.origin
+  claim bench.shop.is_cut_to(undone.patterns) and custody.lineage == undone.lineage
   claim if bench.shop.die_revisions == old bench.shop.die_revisions {
     identical(bench.shop.dies, old bench.shop.dies)
   }
 
   (@stroke, @last_fields) = (none, [])
-  var pair = @pair(bench.shop)
-  @history.undo(edit pair)
-  bench.restore(pair.patterns)
-  @origin = pair.origin
+  var dies = custody.trace(bench.shop)
+  @history.undo(edit dies)
+  bench.restore(dies.patterns)
+  custody.return_to(dies.lineage)
 }
 
 // Removes every cut that was made by hand. That can be undone too.
-pub fn Engraver.clear(edit self, edit bench: Bench) {
+pub fn Engraver.clear(edit self, edit bench: Bench, custody: Custody) {
   claim if bench.shop.die_revisions == old bench.shop.die_revisions {
     identical(bench.shop.dies, old bench.shop.dies)
   }
 
   if bench.shop.dies.all(die => die.dabs.is_empty()) { return }
-  @record(@pair(bench.shop))
+  @record(custody.trace(bench.shop))
   bench.clear_cuts()
 }

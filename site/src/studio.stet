@@ -11,8 +11,7 @@ import ./bench { opening_settings }
 import ./blank { Tenths }
 import ./cell { Face }
 import ./die { Pattern }
-import ./engraver { Pair }
-import ./keeper { Keeper }
+import ./keeper { Keeper, TracedPatterns }
 import ./layout
 import ./lessons { lessons }
 import ./order { Order, Job }
@@ -144,7 +143,7 @@ pub fn play(canvas: HTMLCanvasElement) {
   @saved_dies.read_again()
   var keeper = Keeper { text: stored_text() }
   var world = @saved_dies.found.map(dies => World.resumed(dies.patterns())) else World.under_way()
-  var scene: Scene? = none, saved_revision = world.own_revision, saved_at = last_frame
+  var scene: Scene? = none, saved_revision = world.custody.revision, saved_at = last_frame
   loop {
     now = await Window.next_frame()
 
@@ -159,11 +158,11 @@ pub fn play(canvas: HTMLCanvasElement) {
     }
 
     if not world.engraver.is_cutting() or now - saved_at >= stroke_saving_ms {
-      if world.own_revision != saved_revision and world.own_dies() is some(dies) {
+      if world.custody.revision != saved_revision and world.own_dies() is some(dies) {
         save_if_allowed(edit keeper, dies)
       }
 
-      (saved_revision, saved_at) = (world.own_revision, now)
+      (saved_revision, saved_at) = (world.custody.revision, now)
     }
 
     if not world.search.is_running() {
@@ -182,7 +181,7 @@ pub fn play(canvas: HTMLCanvasElement) {
 // browser.
 fn stored_text() -> Text? { Storage.get(:local, dies_key) }
 
-fn save_if_allowed(edit keeper: Keeper, dies: Pair) {
+fn save_if_allowed(edit keeper: Keeper, dies: TracedPatterns) {
   if keeper.allows(dies, stored_text()) {
     save(edit keeper, dies)
   } else {
@@ -190,9 +189,9 @@ fn save_if_allowed(edit keeper: Keeper, dies: Pair) {
   }
 }
 
-fn save(edit keeper: Keeper, dies: Pair) {
+fn save(edit keeper: Keeper, dies: TracedPatterns) {
   @saved_dies.set(SavedDies.of(dies.patterns))
-  keeper = Keeper { text: stored_text(), origin: dies.origin }
+  keeper = Keeper { text: stored_text(), lineage: dies.lineage }
   @are_dies_unsaved = false
 }
 
@@ -211,7 +210,10 @@ fn pass_input(edit world: World, edit keeper: Keeper) {
       :stop_trials => world.stop_trials()
       :row(number, row) => world.add_row(number, row)
       :strike_row(tenths) => world.strike_row(tenths)
-      :save_instead => save(edit keeper, world.adopt_dies())
+      :save_instead => {
+        world.adopt_dies()
+        if world.own_dies() is some(dies) { save(edit keeper, dies) }
+      }
       :choice(choice) => {
         // Recutting a die is slow, so a value is skipped if the next input replaces it.
         chosen = world.bench.settings.after(choice)

@@ -157,9 +157,9 @@ test "a choice that's made straight after Undo doesn't bring back what was undon
 test "a gouge that's held still goes on changing the dies that are to be saved" {
   var world = World(Settings { is_engraving: true, tool: :gouge })
   world.obey(:press(Tip { face: :obverse, at: vec2(0, 0) }))
-  revision = world.own_revision
+  revision = world.custody.revision
   run_for(edit world, 0.1)
-  expect world.own_revision > revision
+  expect world.custody.revision > revision
 }
 
 test "an Undo from his dies to the saved pair counts, even if they look the same" {
@@ -167,7 +167,7 @@ test "an Undo from his dies to the saved pair counts, even if they look the same
   var world = first_visit()
   choose(edit world, :relief(:obverse, 140))
   world.obey(:undo)
-  (mine, revision) = (copy world.bench.shop.dies, world.own_revision)
+  (mine, revision) = (copy world.bench.shop.dies, world.custody.revision)
 
   // He comes back to those very dies when he's called again in his second lesson.
   world.call_apprentice(true)
@@ -175,7 +175,7 @@ test "an Undo from his dies to the saved pair counts, even if they look the same
   world.call_apprentice(true)
   while world.bench.shop.dies != mine { run_for(edit world, 1.0) }
   world.obey(:undo)
-  expect world.own_revision > revision and world.own_dies()?.origin == 0
+  expect world.custody.revision > revision and world.own_dies()?.lineage == 0
 }
 
 test "one Undo or a reload brings back a visitor's dies, even after the apprentice has carved his own" {
@@ -189,9 +189,9 @@ test "one Undo or a reload brings back a visitor's dies, even after the apprenti
   dies = copy world.bench.shop.dies
 
   world.call_apprentice(true)
-  revision = world.own_revision
+  revision = world.custody.revision
   for number in 0..lessons.size { watch_lesson(edit world, number) }
-  expect world.own_revision == revision
+  expect world.custody.revision == revision
   expect world.own_dies().map(own => World.resumed(own.patterns).bench.shop.dies) == dies
   world.obey(:undo)
   expect world.bench.shop.dies == dies and not world.has_apprentice()

@@ -5,7 +5,8 @@ import ./bench { Bench }
 import ./blank { Blank, Tenths }
 import ./die { Patterns }
 import ./ending { Ending }
-import ./engraver { Engraver, Pair }
+import ./engraver { Engraver }
+import ./keeper { Custody, TracedPatterns }
 import ./order { Job, Order }
 import ./queue { Queue }
 import ./search { Search }
@@ -16,12 +17,8 @@ import ./workshop { has_steel, ticks_per_second }
 
 const ticks_per_hour = 3600 * ticks_per_second
 
-// Where the dies are that the visitor last made. They're set aside when the apprentice is called,
-// and stay so until the visitor changes a die or undoes a change.
-type OwnDies = unmade | on_bench | set_aside(Pair)
-
 // `slice` is how far down the coin its section is taken. `dies_forward` goes from 0.0 to 1.0 as the
-// dies change places with the coin. `own_revision` goes up whenever the visitor changes a die.
+// dies change places with the coin.
 pub type World {
   pub readonly bench: Bench,
   pub readonly search: Search,
@@ -30,14 +27,13 @@ pub type World {
   pub readonly dies_forward: F32 = 0,
   pub readonly slice: F32 = 0.42,
   pub readonly queue: Queue = Queue(),
-  pub readonly own_revision: Int = 0,
+  pub readonly custody: Custody = Custody(),
   apprentice: Apprentice? = none,
-  own: OwnDies = :unmade,
   ticks: Int = 0,
 }
   claim @search.has_followed(@bench.shop)
   // The apprentice never works on the only copy of a visitor's dies.
-  claim @apprentice is none or @own is not :on_bench
+  claim @apprentice is none or @custody.own is not :on_bench
   // Nor does any job of theirs wait while he works.
   claim @apprentice is none or @queue.jobs().is_empty()
 
@@ -55,10 +51,10 @@ spec fn World.has_begun_next_since(self, before: World) -> Bool {
   }
 }
 
-// The dies are those of Undo's newest step, and have the origin that they had then.
+// The dies are those of Undo's newest step, and have the lineage that they had then.
 spec fn World.is_undone_since(self, before: World) -> Bool {
-  undone = before.engraver.undone(before.pair())
-  @bench.shop.is_cut_to(undone.patterns) and @engraver.origin == undone.origin
+  undone = before.engraver.undone(before.custody.trace(before.bench.shop))
+  @bench.shop.is_cut_to(undone.patterns) and @custody.lineage == undone.lineage
 }
 
 // The coin has all the metal of its blank, and no trim is on its way.
@@ -80,7 +76,7 @@ spec fn World.is_settled(self) -> Bool {
 spec fn World.is_on_course_since(self, before: World) -> Bool {
   if before.is_settled()
       and (before.queue.replay.size > 0 or not before.bench.is_idle())
-      and @own_revision == before.own_revision {
+      and @custody.revision == before.custody.revision {
     @is_settled() and @ending() == before.ending()
   }
 }
@@ -113,7 +109,9 @@ pub fn World.resumed(patterns: Patterns) -> World {
   claim result.bench.shop.is_cut_to(patterns) and not result.bench.shop.are_dies_changed
   claim result.bench.shop.piece.blows == 0 and not result.has_apprentice()
 
-  World { ..World.at(Bench.resumed(patterns)), own: :on_bench }
+  var world = World.at(Bench.resumed(patterns))
+  world.adopt_dies()
+  world
 }
 
 fn World.at(take bench: Bench) -> World { World { search: Search(bench.shop), bench } }
@@ -163,7 +161,7 @@ pub fn World.obey(edit self, order: Order) {
   claim if not is_job {
     if order is :new_blank
         or @bench.settings.blank != old @bench.settings.blank
-        or @own_revision != old @own_revision {
+        or @custody.revision != old @custody.revision {
       @queue.jobs().is_empty()
     } else {
       @queue == old @queue
@@ -179,23 +177,23 @@ pub fn World.obey(edit self, order: Order) {
   claim if order is :undo {
     @is_undone_since(old self) and not @has_apprentice()
   } else {
-    @engraver.origin == old @engraver.origin
+    @custody.lineage == old @custody.lineage
   }
 
   // No change to a die goes unnoticed, and the changed dies are the visitor's own.
   claim if not identical(@bench.shop.dies, old @bench.shop.dies) {
-    @own_revision > old @own_revision and @own is :on_bench
+    @custody.revision > old @custody.revision and @custody.own is :on_bench
   }
 
   if @refuses(order) { return }
   if order.is_work(@bench.settings) { @apprentice = none }
   (blank_number, die_revisions) = (@bench.shop.piece.number, @bench.shop.die_revisions)
-  origin = @engraver.origin
+  lineage = @custody.lineage
   @carry_out(order)
 
   // An Undo may bring back other dies that look the same.
-  has_other_dies = @bench.shop.die_revisions != die_revisions or @engraver.origin != origin
-  if has_other_dies { @own_the_dies() }
+  has_other_dies = @bench.shop.die_revisions != die_revisions or @custody.lineage != lineage
+  if has_other_dies { @note_change() }
   if has_other_dies or @bench.shop.piece.number != blank_number { @queue.cancel() }
 
   // An order to an idle bench doesn't wait, even for a tick.
@@ -204,37 +202,31 @@ pub fn World.obey(edit self, order: Order) {
 
 pub fn World.has_apprentice(self) -> Bool { @apprentice is not none }
 
-fn World.own_the_dies(edit self) {
-  (@apprentice, @own) = (none, :on_bench)
-  @own_revision += 1
+pub fn World.own_dies(self) -> TracedPatterns? { @custody.own_dies(@bench.shop) }
+
+// Makes the dies on the bench the visitor's own, just as they are.
+pub fn World.adopt_dies(edit self) {
+  claim identical(self, World { ..old self, apprentice: none, custody: @custody })
+  claim @custody.own is :on_bench and @custody.revision == old @custody.revision
+  claim @own_dies() is some(own) and identical(own, old @custody.trace(@bench.shop))
+
+  @apprentice = none
+  @custody.adopt()
 }
 
-// Makes the dies on the bench the visitor's own, just as they are, and returns them.
-pub fn World.adopt_dies(edit self) -> Pair {
-  claim identical(self, World { ..old self, apprentice: none, own: :on_bench })
-  claim identical(result, @pair())
-
-  (@apprentice, @own) = (none, :on_bench)
-  @pair()
-}
-
-fn World.pair(self) -> Pair { @engraver.pair(@bench.shop) }
-
-pub fn World.own_dies(self) -> Pair? {
-  match @own {
-    :unmade => none
-    :on_bench => @pair()
-    :set_aside(pair) => pair
-  }
+// The visitor has changed a die, which makes both their own.
+fn World.note_change(edit self) {
+  @adopt_dies()
+  @custody.count_change()
 }
 
 // Calling him is a step of Undo. It goes back to the visitor's own dies, even if he has been called
 // before and his are still on the bench.
 pub fn World.call_apprentice(edit self, is_wanted: Bool) {
   claim identical(@bench.shop, old @bench.shop) and identical(@search, old @search)
-  claim identical(@own_dies(), old @own_dies()) and @own_revision == old @own_revision
+  claim identical(@own_dies(), old @own_dies()) and @custody.revision == old @custody.revision
   claim if is_wanted and old @own_dies() is some(own) {
-    every now: Pair { identical(@engraver.undone(now), own) }
+    every now: TracedPatterns { identical(@engraver.undone(now), own) }
   }
 
   claim if is_wanted {
@@ -247,8 +239,8 @@ pub fn World.call_apprentice(edit self, is_wanted: Bool) {
   if not is_wanted { return }
   @queue.cancel()
   @engraver.lift()
-  @engraver.record(@own_dies() else @pair())
-  if @own == :on_bench { @own = :set_aside(@pair()) }
+  @engraver.record(@own_dies() else @custody.trace(@bench.shop))
+  @custody.set_aside(@bench.shop)
   @apprentice = Apprentice()
 }
 
@@ -338,7 +330,7 @@ fn World.carry_out(edit self, order: Order) {
   claim if order is :undo {
     @is_undone_since(old self)
   } else {
-    @engraver.origin == old @engraver.origin
+    @custody.lineage == old @custody.lineage
   }
 
   claim if @bench.shop.die_revisions == old @bench.shop.die_revisions
@@ -357,7 +349,7 @@ fn World.carry_out(edit self, order: Order) {
   }
 
   match order {
-    :set(settings) => @engraver.adjust(edit @bench, settings)
+    :set(settings) => @engraver.adjust(edit @bench, @custody, settings)
     :strike => @ask_for(:strike(@bench.settings.swing))
     :heat => @ask_for(:heat)
     :trim => @ask_for(:trim)
@@ -365,14 +357,14 @@ fn World.carry_out(edit self, order: Order) {
     :slice(row) => @slice = within_coin(row)
     :move_slice(rows) => @slice = within_coin(@slice + rows)
     :turn(radians) => @turntable.drag(radians)
-    :press(tip) => @engraver.press(edit @bench, tip)
+    :press(tip) => @engraver.press(edit @bench, @custody, tip)
     :point(tip) => @engraver.move_to(edit @bench, tip)
     :let_go(pointer) => {
       @turntable.release()
       @engraver.let_go(pointer)
     }
-    :undo => @engraver.undo(edit @bench)
-    :clear_cuts => @engraver.clear(edit @bench)
+    :undo => @engraver.undo(edit @bench, edit @custody)
+    :clear_cuts => @engraver.clear(edit @bench, @custody)
   }
 
   @search.follow(@bench.shop)
@@ -394,16 +386,16 @@ pub fn World.step(edit self) {
 
   // The visitor's own dies only change under a tool that he's holding down.
   claim if not old @engraver.is_cutting() {
-    identical(@own_dies(), old @own_dies()) and @own_revision == old @own_revision
+    identical(@own_dies(), old @own_dies()) and @custody.revision == old @custody.revision
   }
 
   // Dies that the apprentice has changed never pass for those that were there before.
-  claim if @own_revision == old @own_revision
+  claim if @custody.revision == old @custody.revision
       and not identical(@bench.shop.dies, old @bench.shop.dies) {
-    @engraver.origin == @ticks and @ticks > old @ticks
+    @custody.lineage == @custody.newest_lineage > old @custody.newest_lineage
   }
 
-  claim if not old @has_apprentice() { @engraver.origin == old @engraver.origin }
+  claim if not old @has_apprentice() { @custody.lineage == old @custody.lineage }
 
   // An order only leaves the queue to be carried out, which it is once the bench is free.
   claim if not old @bench.is_idle() {
@@ -433,7 +425,7 @@ pub fn World.step(edit self) {
   die_revisions = @bench.shop.die_revisions
   @engraver.step(edit @bench)
   @search.follow(@bench.shop)
-  if @bench.shop.die_revisions != die_revisions { @own_the_dies() }
+  if @bench.shop.die_revisions != die_revisions { @note_change() }
   if @bench.is_idle() and not @engraver.is_cutting() {
     if @has_apprentice() { @let_apprentice_work() } else { @bench.begin(@queue.take_next()) }
   }
@@ -448,7 +440,7 @@ fn World.let_apprentice_work(edit self) {
   edit apprentice = @apprentice else return
   die_revisions = @bench.shop.die_revisions
   job = apprentice.act(edit @bench, edit @turntable)
-  if @bench.shop.die_revisions != die_revisions { @engraver.origin = @ticks }
+  if @bench.shop.die_revisions != die_revisions { @custody.begin_lineage() }
   @search.follow(@bench.shop)
   @bench.begin(job)
 }
