@@ -8,6 +8,7 @@ import ./bars { ApprenticeBar, HammerBar, LensBar, ToolBar }
 import ./cell { Face }
 import ./order { Order }
 import ./panels { BlankFields, Ledger, TrayList, blows_and_heats }
+import ./saving
 import ./sheet_panel { SheetPanel }
 import ./sides { Side }
 import ./sound { Speaker, WebAudio }
@@ -48,12 +49,12 @@ view Page() {
         <p class="words" role="status">{studio.words}</p>
       }
     </header>
-    if studio.has_saving_failed {
+    if saving.has_failed {
       <p class="notice" role="alert">"The dies couldn't be saved in this browser."</p>
-    } else if studio.are_saved_dies_unreadable {
+    } else if saving.is_unreadable {
       <p class="notice" role="alert">"The saved dies couldn't be read."</p>
     }
-    if studio.are_dies_unsaved and not studio.has_apprentice {
+    if saving.are_dies_unsaved and not studio.has_apprentice {
       <div class="unsaved">
         <p role="alert">"These dies aren't saved, since that would replace your saved ones."</p>
         <button class="small" on.click={studio.save_instead()}>"Save these instead"</button>

@@ -1,6 +1,6 @@
 // Whether a change to the dies is saved. The whole rule is here, in two halves. The World's Custody
 // knows which dies are the visitor's and where they came from. A tab's Keeper knows what's saved,
-// and which dies may replace that without the visitor's say.
+// and which dies may replace that without the visitor's say. saving.stet does what they decide.
 import json
 import ./die { Patterns }
 import ./saved { SavedDies }
@@ -59,9 +59,21 @@ pub fn Custody.begin_lineage(edit self) {
 
 pub fn Custody.return_to(edit self, lineage: Int) { @lineage = lineage }
 
+// Saving takes a moment, so a stroke that's under way is only saved this often.
+const stroke_saving_ms = 1000.0
+
 // The saved pair as one tab knows it. `text` is what the browser had when the tab opened or last
-// saved, and `lineage` is that of the dies on its bench then.
-pub data Keeper { text: Text?, lineage: Int = 0 }
+// saved, and `lineage` is that of the dies on its bench then. `revision` is what the Custody's was
+// at `looked_at`, when the tab last looked for a change.
+pub data Keeper { text: Text?, lineage: Int = 0, revision: Int = 0, looked_at: F64 = 0.0 }
+
+// Whether there's a change to save now. It finds each only once, so one that's refused or fails
+// isn't tried again until the next.
+pub fn Keeper.finds_change(edit self, custody: Custody, is_cutting: Bool, now: F64) -> Bool {
+  if is_cutting and now - @looked_at < stroke_saving_ms { return false }
+  @looked_at = now
+  replace(edit @revision, custody.revision) != custody.revision
+}
 
 // Whether these dies came from the saved pair, through changes and Undos, or there's none to lose.
 // `stored` is the text that the browser has now.

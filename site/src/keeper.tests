@@ -39,3 +39,14 @@ test "his dies aren't saved when Undo comes to them by way of the visitor's" {
     expect world.bench.settings.designs[0].relief == relief and may_save(world, text) == is_allowed
   }
 }
+
+test "a change is found once, and no more than once a second during a stroke" {
+  var keeper = Keeper { text: none }, custody = Custody()
+  expect not keeper.finds_change(custody, false, 500.0)
+  custody.count_change()
+  expect not keeper.finds_change(custody, true, 1499.0)
+  expect keeper.finds_change(custody, true, 1500.0)
+  expect not keeper.finds_change(custody, false, 1501.0)
+  custody.count_change()
+  expect keeper.finds_change(custody, false, 1502.0)
+}

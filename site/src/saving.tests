@@ -4,14 +4,13 @@ import random
 import test_tabs {
   BoundingBox, BrowserTab, becomes_true, css, open_blank_tab, open_tab, role, wait,
 }
-import ./die { Design, Pattern }
+import ./die { Design }
 import ./helpers {
   answer, badges, begin_carving, color_in, develop, drag, expect_no_control_under, find_blank,
   finding, is_blue, is_notice_shown, is_silver, jobs_done, ledger, open_dark_workshop,
   open_wide_workshop, open_workshop, press, press_at_once, reload, rows, saved_patterns, saved_text,
   set_field, shown_dies, tray_labels, unsaved_words,
 }
-import ./saved { SavedDies }
 
 with test_tabs
 
@@ -274,8 +273,7 @@ test "an Undo is saved, and so is a stroke that hasn't ended" {
   expect saved_patterns(tab)[1].dabs.size == 101
 }
 
-// What a new tab opens on.
-fn opening_dies() -> List<Text> {
+fn dies_in_new_tab() -> List<Text> {
   tab = open_tab("/")
   wait(100ms)
   dies = shown_dies(tab)
@@ -289,13 +287,13 @@ test "a tab that another has overtaken doesn't save its dies, until the visitor 
   set_field(first, "Obverse lettering", "MINE")
   set_field(second, "Reverse depth", "120")
   press_at_once(second, ["Undo"])
-  expect opening_dies() == ["MINE", "100", "70"] and is_notice_shown(second)
+  expect dies_in_new_tab() == ["MINE", "100", "70"] and is_notice_shown(second)
 
   set_field(first, "Obverse depth", "140")
   expect not is_notice_shown(first) and saved_patterns(first)[0].design.relief == 140
   set_field(second, "Reverse depth", "120")
   press_at_once(second, ["Save these instead"])
-  expect opening_dies() == ["LIBERTY AND PLENTY", "100", "120"] and not is_notice_shown(second)
+  expect dies_in_new_tab() == ["LIBERTY AND PLENTY", "100", "120"] and not is_notice_shown(second)
 
   expect not is_notice_shown(first)
   set_field(first, "Obverse depth", "150")

@@ -3,22 +3,18 @@
 import browser
 import gpu
 import graphics
-import page { Storage }
-import storage
 import worker
 import widgets/toasts
 import ./bench { opening_settings }
 import ./blank { Tenths }
 import ./cell { Face }
-import ./die { Pattern }
-import ./keeper { Keeper, TracedPatterns }
+import ./keeper { Keeper }
 import ./layout
-import ./lessons { lessons }
 import ./order { Order, Job }
 import ./plate { Plate }
 import ./queue { max_waiting }
 import ./readout { Readout }
-import ./saved { SavedDies }
+import ./saving
 import ./scene { Scene }
 import ./settings { Choice }
 import ./sheet { Row, Sheet, seeds }
@@ -40,26 +36,11 @@ type Input =
   | strike_row(Tenths)
   | save_instead
 
-// Saving takes a moment, so a stroke that's under way is only saved this often.
-const stroke_saving_ms = 1000.0
-
-const first_dies = SavedDies.of([
-  Pattern { design: lessons[0].settings.designs[0] },
-  Pattern { design: lessons[0].settings.designs[1] },
-])
-
-const dies_key = "dies"
-
-live saved_dies = storage.slot(dies_key, first_dies, shows_notice: false)
-pub live has_saving_failed = @saved_dies.has_failed
-pub live are_saved_dies_unreadable = @saved_dies.is_unreadable
-
 pub var has_gpu: Bool? = none
-pub var settings = opening_settings(@saved_dies.value.patterns())
-pub var has_apprentice = @saved_dies.found is none
+pub var settings = opening_settings(saving.opening_dies())
+pub var has_apprentice = not saving.has_dies
 pub var readout = Readout {}
 pub var are_dies_changed = false
-pub var are_dies_unsaved = false
 pub var can_undo = false
 pub var orders_waiting = 0
 pub var words = ""
@@ -139,11 +120,8 @@ pub fn play(canvas: HTMLCanvasElement) {
   var last_frame = await Window.next_frame(), unspent = tick_ms / 2.0
   await sleep(1ms)
 
-  // Another tab may have saved since this one was opened, and the two have to agree.
-  @saved_dies.read_again()
-  var keeper = Keeper { text: stored_text() }
-  var world = @saved_dies.found.map(dies => World.resumed(dies.patterns())) else World.under_way()
-  var scene: Scene? = none, saved_revision = world.custody.revision, saved_at = last_frame
+  var (world, keeper) = saving.open_world(last_frame)
+  var scene: Scene? = none
   loop {
     now = await Window.next_frame()
 
@@ -157,14 +135,7 @@ pub fn play(canvas: HTMLCanvasElement) {
       unspent -= tick_ms
     }
 
-    if not world.engraver.is_cutting() or now - saved_at >= stroke_saving_ms {
-      if world.custody.revision != saved_revision and world.own_dies() is some(dies) {
-        save_if_allowed(edit keeper, dies)
-      }
-
-      (saved_revision, saved_at) = (world.custody.revision, now)
-    }
-
+    saving.save_changes(edit keeper, world, now)
     if not world.search.is_running() {
       run_trials.stop()
     } else if world.search.number != @sheet_number and world.search.sheet is some(fresh) {
@@ -177,43 +148,21 @@ pub fn play(canvas: HTMLCanvasElement) {
   }
 }
 
-// After a save has failed, the slot has the dies that the browser doesn't, so this asks the
-// browser.
-fn stored_text() -> Text? { Storage.get(:local, dies_key) }
-
-fn save_if_allowed(edit keeper: Keeper, dies: TracedPatterns) {
-  if keeper.allows(dies, stored_text()) {
-    save(edit keeper, dies)
-  } else {
-    @are_dies_unsaved = true
-  }
-}
-
-fn save(edit keeper: Keeper, dies: TracedPatterns) {
-  @saved_dies.set(SavedDies.of(dies.patterns))
-  keeper = Keeper { text: stored_text(), lineage: dies.lineage }
-  @are_dies_unsaved = false
-}
-
 fn pass_input(edit world: World, edit keeper: Keeper) {
   given = replace(edit @inputs, [])
   for k, input in given {
     match input {
       :order(next) if world.refuses(next) => say_refused()
-      :order(:undo) => {
-        world.obey(:undo)
-        if world.own_dies() is some(dies) { keeper.follow_undo(dies, stored_text()) }
+      :order(next) => {
+        world.obey(next)
+        saving.follow_order(edit keeper, world, next)
       }
-      :order(next) => world.obey(next)
       :apprentice(is_wanted) => world.call_apprentice(is_wanted)
       :find_blank => world.find_blank()
       :stop_trials => world.stop_trials()
       :row(number, row) => world.add_row(number, row)
       :strike_row(tenths) => world.strike_row(tenths)
-      :save_instead => {
-        world.adopt_dies()
-        if world.own_dies() is some(dies) { save(edit keeper, dies) }
-      }
+      :save_instead => saving.save_instead(edit keeper, edit world)
       :choice(choice) => {
         // Recutting a die is slow, so a value is skipped if the next input replaces it.
         chosen = world.bench.settings.after(choice)
