@@ -11,20 +11,19 @@ import ./cell { Face }
 import ./keeper { Keeper }
 import ./layout
 import ./order { Order, Job }
+import ./pace { Pace }
 import ./plate { Plate }
 import ./queue { max_waiting }
 import ./readout { Readout }
 import ./saving
 import ./scene { Scene }
+import ./search { Search }
 import ./settings { Choice }
 import ./sheet { Row, Sheet, seeds }
 import ./sound
 import ./tray { Ticket }
 import ./trials { try_blank }
-import ./workshop { ticks_per_second }
 import ./world { World }
-
-const tick_ms = 1000.0 / ticks_per_second
 
 type Input =
   | order(Order)
@@ -114,37 +113,21 @@ task find_gpu {
   }
 }
 
-// The world lives on the CPU, so only its scene has to be made again after the GPU is lost.
 pub fn play(canvas: HTMLCanvasElement) {
   // Cutting the first dies takes a moment, so the page is shown before that begins.
-  var last_frame = await Window.next_frame(), unspent = tick_ms / 2.0
+  first_frame = await Window.next_frame()
   await sleep(1ms)
 
-  var (world, keeper) = saving.open_world(last_frame)
-  var scene: Scene? = none
+  var (world, keeper) = saving.open_world(first_frame)
+  var pace = Pace(first_frame), scene: Scene? = none
   loop {
     now = await Window.next_frame()
-
-    // A slow machine plays in slow motion, since catching up would only make it slower.
-    unspent = min(unspent + now - last_frame, 2.5 * tick_ms)
-    last_frame = now
     pass_input(edit world, edit keeper)
-    while unspent >= tick_ms {
-      world.step()
-      if world.bench.shop.is_landing() { sound.clang(world.bench.readout.hardness) }
-      unspent -= tick_ms
-    }
-
+    for _ in 0..pace.ticks_for_frame(now) { step_aloud(edit world) }
     saving.save_changes(edit keeper, world, now)
-    if not world.search.is_running() {
-      run_trials.stop()
-    } else if world.search.number != @sheet_number and world.search.sheet is some(fresh) {
-      run_trials(world.search.number, fresh, world.search.steel)
-    }
-
+    start_or_stop_trials(world.search)
     publish(world)
-    if replace(edit @is_scene_lost, false) { scene = none }
-    if @has_gpu == true { draw(edit scene, canvas, world) }
+    draw(edit scene, canvas, world)
   }
 }
 
@@ -182,23 +165,45 @@ action say_refused() {
   await sleep(4s)
 }
 
-fn publish(world: World) {
-  if @settings != world.bench.settings { @settings = world.bench.settings }
-  if @readout != world.bench.readout { @readout = world.bench.readout }
-  showing_now = [world.turntable.showing(:obverse).0, world.turntable.showing(:reverse).0]
-  if @showing != showing_now { @showing = showing_now }
-  @are_dies_changed = world.bench.shop.are_dies_changed
-  @has_apprentice = world.has_apprentice()
-  if @tickets != world.bench.shop.tray.tickets() { @tickets = world.bench.shop.tray.tickets() }
-  @orders_waiting = world.queue.waiting.size
-  if @replay != world.queue.replay { @replay = world.queue.replay }
-  if @sheet != world.search.sheet { @sheet = world.search.sheet }
-  (@sheet_number, @is_sheet_current) = (world.search.number, world.is_sheet_current())
-  @words = world.words()
-  @can_undo = world.engraver.can_undo()
+fn step_aloud(edit world: World) {
+  world.step()
+  if world.bench.shop.is_landing() { sound.clang(world.bench.readout.hardness) }
 }
 
+// A sheet is new until `publish` has shown its number.
+fn start_or_stop_trials(search: Search) {
+  if not search.is_running() {
+    run_trials.stop()
+  } else if search.number != @sheet_number and search.sheet is some(fresh) {
+    run_trials(search.number, fresh, search.steel)
+  }
+}
+
+fn publish(world: World) {
+  // A number, a Bool or a text that's set to what it was draws nothing again.
+  @are_dies_changed = world.bench.shop.are_dies_changed
+  @orders_waiting = world.queue.waiting.size
+  (@sheet_number, @is_sheet_current) = (world.search.number, world.is_sheet_current())
+  @has_apprentice = world.has_apprentice()
+  @words = world.words()
+  @can_undo = world.engraver.can_undo()
+
+  // A new copy of a record or a list may count as a change, which would draw its views again on
+  // every frame. So these are compared first.
+  tickets_now = world.bench.shop.tray.tickets()
+  showing_now = [world.turntable.showing(:obverse).0, world.turntable.showing(:reverse).0]
+  if @settings != world.bench.settings { @settings = world.bench.settings }
+  if @readout != world.bench.readout { @readout = world.bench.readout }
+  if @tickets != tickets_now { @tickets = tickets_now }
+  if @showing != showing_now { @showing = showing_now }
+  if @replay != world.queue.replay { @replay = world.queue.replay }
+  if @sheet != world.search.sheet { @sheet = world.search.sheet }
+}
+
+// The world lives on the CPU, so only its scene has to be made again after the GPU is lost.
 fn draw(edit scene: Scene?, canvas: HTMLCanvasElement, world: World) {
+  if replace(edit @is_scene_lost, false) { scene = none }
+  if @has_gpu != true { return }
   if scene is none { scene = Scene(world.bench.shop) }
   graphics.resize_to_display(canvas)
   if edit scene is some(shown) and layout.measure() is some(slots) {
