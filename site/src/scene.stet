@@ -74,7 +74,7 @@ pub fn Scene.draw(edit self, canvas: HTMLCanvasElement, layout: Layout, world: W
 
 fn Scene.draw_dies(self, edit pass: g.RenderPass, layout: Layout, world: World, lamp: Lamp) {
   for k, depths in @dies {
-    slot = layout.small[k].mix(layout.large[k], smoothstep(0, 1, world.dies_forward))
+    slot = layout.small[k].mix(layout.large[k], smoothstep(0, 1, world.viewpoint.dies_forward))
     die_picture.draw(edit pass, depths, slot, lamp)
     if world.bench.settings.is_engraving
         and world.engraver.tip is some(tip)
@@ -87,19 +87,25 @@ fn Scene.draw_dies(self, edit pass: g.RenderPass, layout: Layout, world: World, 
 fn draw_coin(edit pass: g.RenderPass, maps: Maps, layout: Layout, world: World, lamp: Lamp) {
   look = look_of(world)
   for k, home in Face.all {
-    slot = layout.large[k].mix(layout.small[k], smoothstep(0, 1, world.dies_forward))
-    (face, yaw) = world.turntable.showing(home)
-    pose = Pose { center: slot.center, radius: slot.radius(), yaw, roll: world.turntable.roll() }
+    slot = layout.large[k].mix(layout.small[k], smoothstep(0, 1, world.viewpoint.dies_forward))
+    (face, yaw) = world.viewpoint.turntable.showing(home)
+    pose = Pose {
+      center: slot.center,
+      radius: slot.radius(),
+      yaw,
+      roll: world.viewpoint.turntable.roll(),
+    }
+
     coin_picture.draw(edit pass, maps, face, pose, look, lamp)
     if look.flow > 0 { streaks.draw(edit pass, maps.stress, face, pose, look) }
     coin_picture.draw_rings(edit pass, world.bench.rings(face), face, pose, look)
-    section.draw_ticks(edit pass, pose, world.slice)
+    section.draw_ticks(edit pass, pose, world.viewpoint.slice)
   }
 }
 
 fn draw_press(edit pass: g.RenderPass, maps: Maps, slot: Slot, world: World) {
   look = look_of(world)
-  press = Section(slot, look.thickness, world.slice)
+  press = Section(slot, look.thickness, world.viewpoint.slice)
   press.draw(edit pass, maps, look)
   angle =
     hammer_picture.lift(world.bench.shop.activity, world.bench.shop.tick, world.bench.shop.swing)
@@ -113,7 +119,7 @@ fn look_of(world: World) -> Look {
     lens: world.bench.settings.lens,
     flow: shop.flow(),
     heat: shop.glow(),
-    time: world.seconds(),
+    time: world.viewpoint.seconds(),
   }
 }
 

@@ -191,7 +191,10 @@ fn publish(world: World) {
   // A new copy of a record or a list may count as a change, which would draw its views again on
   // every frame. So these are compared first.
   tickets_now = world.bench.shop.tray.tickets()
-  showing_now = [world.turntable.showing(:obverse).0, world.turntable.showing(:reverse).0]
+  showing_now = [
+    world.viewpoint.turntable.showing(:obverse).0,
+    world.viewpoint.turntable.showing(:reverse).0,
+  ]
   if @settings != world.bench.settings { @settings = world.bench.settings }
   if @readout != world.bench.readout { @readout = world.bench.readout }
   if @tickets != tickets_now { @tickets = tickets_now }

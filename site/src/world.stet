@@ -1,5 +1,4 @@
 // The workshop as a visitor meets it: what they've asked for, and what they're shown.
-import shading { saturate }
 import ./apprentice { Apprentice }
 import ./bench { Bench }
 import ./blank { Blank, Tenths }
@@ -12,24 +11,17 @@ import ./queue { Queue }
 import ./search { Search }
 import ./settings { Settings }
 import ./sheet { Row, Sheet }
-import ./turntable { Turntable }
-import ./workshop { has_steel, ticks_per_second }
+import ./viewpoint { Viewpoint }
+import ./workshop { has_steel }
 
-const ticks_per_hour = 3600 * ticks_per_second
-
-// `slice` is how far down the coin its section is taken. `dies_forward` goes from 0.0 to 1.0 as the
-// dies change places with the coin.
 pub type World {
   pub readonly bench: Bench,
   pub readonly search: Search,
-  pub readonly turntable: Turntable = Turntable(),
+  pub readonly viewpoint: Viewpoint = Viewpoint(),
   pub readonly engraver: Engraver = Engraver(),
-  pub readonly dies_forward: F32 = 0,
-  pub readonly slice: F32 = 0.42,
   pub readonly queue: Queue = Queue(),
   pub readonly custody: Custody = Custody(),
   apprentice: Apprentice? = none,
-  ticks: Int = 0,
 }
   claim @search.has_followed(@bench.shop)
   // The apprentice never works on the only copy of a visitor's dies.
@@ -122,9 +114,6 @@ pub fn World.words(self) -> Text {
 
   if @apprentice is some(apprentice) { apprentice.words() } else { @bench.words() }
 }
-
-// This starts again each hour, since a shader can't count far.
-pub fn World.seconds(self) -> F32 { F32(@ticks % ticks_per_hour) / ticks_per_second }
 
 pub fn World.refuses(self, order: Order) -> Bool {
   order is :strike | :heat | :trim and @queue.is_full()
@@ -354,13 +343,13 @@ fn World.carry_out(edit self, order: Order) {
     :heat => @ask_for(:heat)
     :trim => @ask_for(:trim)
     :new_blank => @bench.new_blank()
-    :slice(row) => @slice = within_coin(row)
-    :move_slice(rows) => @slice = within_coin(@slice + rows)
-    :turn(radians) => @turntable.drag(radians)
+    :slice(row) => @viewpoint.slice_at(row)
+    :move_slice(rows) => @viewpoint.slice_at(@viewpoint.slice + rows)
+    :turn(radians) => @viewpoint.turntable.drag(radians)
     :press(tip) => @engraver.press(edit @bench, @custody, tip)
     :point(tip) => @engraver.move_to(edit @bench, tip)
     :let_go(pointer) => {
-      @turntable.release()
+      @viewpoint.turntable.release()
       @engraver.let_go(pointer)
     }
     :undo => @engraver.undo(edit @bench, edit @custody)
@@ -375,8 +364,6 @@ fn World.ask_for(edit self, job: Job) {
   @bench.stop_engraving()
   @engraver.lift()
 }
-
-fn within_coin(row: F32) -> F32 { row.clamp(0.08, 0.92) }
 
 pub fn World.step(edit self) {
   claim if not old @bench.is_idle() and not @bench.is_idle() { @bench.advice == old @bench.advice }
@@ -416,12 +403,10 @@ pub fn World.step(edit self) {
   // Nothing is trimmed unless the visitor asks, whatever the apprentice does.
   claim if old @is_untrimmed() { @is_untrimmed() }
 
-  @ticks += 1
-  @dies_forward =
-    saturate(@dies_forward + (if @bench.settings.is_engraving { 0.04 } else { -0.04 }))
+  @viewpoint.slide_dies(@bench.settings.is_engraving)
 
   // Whatever has left the middle of the bench can't hear that the pointer has let go of it.
-  if @bench.settings.is_engraving { @turntable.release() } else { @engraver.lift() }
+  if @bench.settings.is_engraving { @viewpoint.turntable.release() } else { @engraver.lift() }
   die_revisions = @bench.shop.die_revisions
   @engraver.step(edit @bench)
   @search.follow(@bench.shop)
@@ -430,7 +415,7 @@ pub fn World.step(edit self) {
     if @has_apprentice() { @let_apprentice_work() } else { @bench.begin(@queue.take_next()) }
   }
 
-  @turntable.step(1.0 / ticks_per_second, is_coin_in_use: not @bench.is_idle())
+  @viewpoint.step(is_coin_in_use: not @bench.is_idle())
   @bench.step()
 }
 
@@ -439,7 +424,7 @@ fn World.let_apprentice_work(edit self) {
 
   edit apprentice = @apprentice else return
   die_revisions = @bench.shop.die_revisions
-  job = apprentice.act(edit @bench, edit @turntable)
+  job = apprentice.act(edit @bench, edit @viewpoint.turntable)
   if @bench.shop.die_revisions != die_revisions { @custody.begin_lineage() }
   @search.follow(@bench.shop)
   @bench.begin(job)

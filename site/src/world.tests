@@ -22,7 +22,7 @@ test "a coin that's being turned is let go when the dies come forward" {
   world.obey(:turn(3.0))
   choose(edit world, :is_engraving(true))
   run_for(edit world, 10.0)
-  expect world.turntable.showing(:obverse).0 == :obverse
+  expect world.viewpoint.turntable.showing(:obverse).0 == :obverse
 }
 
 fn random_order(edit dice: random.Rng, take settings: Settings) -> Order {
