@@ -37,6 +37,7 @@ pub fn Apprentice.words(self) -> Text {
 // wants begun, if there is one.
 pub fn Apprentice.act(edit self, edit bench: Bench, edit turntable: Turntable) -> Job? {
   claim result != :trim
+  claim bench.is_only_set_up_since(old bench)
 
   @pause -= 1
   if @pause > 0 { return none }
@@ -54,6 +55,8 @@ pub fn Apprentice.act(edit self, edit bench: Bench, edit turntable: Turntable) -
 }
 
 fn Apprentice.prepare(edit self, edit bench: Bench) {
+  claim bench.is_only_set_up_since(old bench)
+
   lesson = @lesson()
   @stage = if lesson.has_stars { :punching(0) } else { :working }
   @pause = to_read

@@ -118,11 +118,26 @@ pub fn Bench.rings(self, face: Face) -> List<Spot> {
   rings.centers(@shop.piece.coin, face)
 }
 
+// Its dies may have been changed or a new blank taken, and their numbers tell of either. But no job
+// has begun or moved on.
+pub spec fn Bench.is_only_set_up_since(self, before: Bench) -> Bool {
+  (was, now) = (before.shop, @shop)
+  now.counts_changes_since(was)
+    and (if (now.die_revisions, now.piece.number) == (was.die_revisions, was.piece.number) {
+      identical(now, was)
+    })
+    and (if not @is_idle() { not before.is_idle() and @advice == before.advice })
+    and if was.piece.coin.trimmed_metal == 0 { now.piece.coin.trimmed_metal == 0 }
+}
+
 // Recuts a die whose design has changed, and takes a new blank if another has been chosen.
 pub fn Bench.adjust(edit self, settings: Settings) {
   claim @settings == settings
+  claim (@shop.piece.number != old @shop.piece.number) == (settings.blank != old @settings.blank)
+  claim @is_only_set_up_since(old self)
 
-  for face in Face.all { @shop.recut(face, settings.designs[Int(face)]) }
+  @shop.recut(:obverse, settings.designs[0])
+  @shop.recut(:reverse, settings.designs[1])
   @settings = Settings { ..settings, blank: @settings.blank }
   if @shop.activity == :idle { @advice = advise(@readout, @settings.swing) }
   if settings.blank != @settings.blank { @lay_blank(settings.blank) }
@@ -130,13 +145,21 @@ pub fn Bench.adjust(edit self, settings: Settings) {
 
 pub fn Bench.stop_engraving(edit self) { @settings.is_engraving = false }
 
-pub fn Bench.carve(edit self, face: Face, dabs: [Dab]) { @shop.carve(face, dabs) }
+pub fn Bench.carve(edit self, face: Face, dabs: [Dab]) {
+  claim @is_only_set_up_since(old self)
+
+  @shop.carve(face, dabs)
+}
 
 pub fn Bench.clear_cuts(edit self) {
+  claim @is_only_set_up_since(old self)
+
   for face in Face.all { @shop.replace_dabs(face, []) }
 }
 
 pub fn Bench.restore(edit self, patterns: Patterns) {
+  claim @is_only_set_up_since(old self)
+
   @shop.restore(patterns)
   @settings.designs = [@shop.dies[0].design, @shop.dies[1].design]
 }
@@ -151,6 +174,8 @@ pub fn Bench.lay_tried_blank(edit self, tenths: Tenths, seed: u16) {
 }
 
 fn Bench.lay_blank(edit self, blank: Blank, seed: u16? = none) {
+  claim @shop.piece.number == old @shop.piece.number +% 1
+
   @shop.new_blank(blank, seed)
   @settings.blank = blank
   @readout = Readout.of(@shop.piece)
@@ -170,6 +195,21 @@ pub spec fn Bench.has_begun(self, job: Job, before: Bench) -> Bool {
 // Call this whenever the bench is free, with the next job if there is one.
 pub fn Bench.begin(edit self, job: Job?) {
   proved require @is_idle()
+  claim identical(@shop.dies, old @shop.dies) and @shop.die_revisions == old @shop.die_revisions
+  claim @settings == old @settings
+  claim if job != :trim and old @shop.piece.coin.trimmed_metal == 0 {
+    @shop.piece.coin.trimmed_metal == 0
+  }
+
+  claim if job is some(given) {
+    @has_begun(given, old self) and @shop.tick == 0
+  } else {
+    @is_idle()
+  }
+
+  claim if not old @shop.are_dies_changed and job is some(given) {
+    not @shop.are_dies_changed and @shop.ending() == (old @shop).ending().after(given)
+  }
 
   @shop.swing = if job is some(:strike(swing)) { swing } else { @settings.swing }
 
@@ -203,6 +243,15 @@ fn Bench.trim(edit self) {
 }
 
 pub fn Bench.step(edit self) {
+  claim @shop.ending() == (old @shop).ending()
+  claim if old @is_idle() { @is_idle() and identical(@shop.piece, old @shop.piece) }
+  claim if old @shop.activity is :windup | :heat and old @shop.tick == 0 {
+    @shop.activity == old @shop.activity
+  }
+
+  claim @shop.piece.coin.trimmed_metal == old @shop.piece.coin.trimmed_metal
+  claim if not @is_idle() { @advice == old @advice }
+
   was_busy = not @is_idle()
   @shop.step()
   if was_busy and @shop.tick % ticks_per_reading == 0 { @readout = Readout.of(@shop.piece) }

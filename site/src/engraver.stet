@@ -69,9 +69,7 @@ fn changed_fields(face: Face, before: Design, after: Design) -> List<Field> {
 
 // A tool that misses the die leaves no cut, so there's none to clear.
 fn cut(edit bench: Bench, face: Face, dabs: [Dab]) {
-  claim if bench.shop.die_revisions == old bench.shop.die_revisions {
-    identical(bench.shop.dies, old bench.shop.dies)
-  }
+  claim bench.is_only_set_up_since(old bench)
 
   bench.carve(face, dabs.filter(dab => dab.is_on_die()))
 }
@@ -105,7 +103,8 @@ pub fn Engraver.let_go(edit self, pointer: Int) {
 pub fn Engraver.lift(edit self) { (@tip, @stroke) = (none, none) }
 
 pub fn Engraver.step(edit self, edit bench: Bench) {
-  claim if not old @is_cutting() { identical(bench, old bench) }
+  claim bench.is_only_set_up_since(old bench)
+  claim if not old @is_cutting() { identical(bench, old bench) and identical(self, old self) }
   claim @is_cutting() == old @is_cutting()
 
   (some(stroke), some(tip)) = (@stroke, @tip) else return
@@ -119,9 +118,7 @@ pub fn Engraver.undo(edit self, edit bench: Bench, edit custody: Custody) {
   spec undone = (old self).undone(old custody.trace(bench.shop))
 
   claim bench.shop.is_cut_to(undone.patterns) and custody.lineage == undone.lineage
-  claim if bench.shop.die_revisions == old bench.shop.die_revisions {
-    identical(bench.shop.dies, old bench.shop.dies)
-  }
+  claim bench.is_only_set_up_since(old bench)
 
   (@stroke, @last_fields) = (none, [])
   var dies = custody.trace(bench.shop)
@@ -132,9 +129,7 @@ pub fn Engraver.undo(edit self, edit bench: Bench, edit custody: Custody) {
 
 // Removes every cut that was made by hand. That can be undone too.
 pub fn Engraver.clear(edit self, edit bench: Bench, custody: Custody) {
-  claim if bench.shop.die_revisions == old bench.shop.die_revisions {
-    identical(bench.shop.dies, old bench.shop.dies)
-  }
+  claim bench.is_only_set_up_since(old bench)
 
   if bench.shop.dies.all(die => die.dabs.is_empty()) { return }
   @record(custody.trace(bench.shop))

@@ -22,6 +22,8 @@ pub type Order =
 // for.
 pub type Job = strike(Swing) | heat | trim
 
+pub fn Order.is_job(self) -> Bool { self is :strike | :heat | :trim }
+
 // Whether it changes the dies or the coin, and isn't only a way of looking at them.
 pub fn Order.is_work(self, before: Settings) -> Bool {
   match self {

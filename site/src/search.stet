@@ -33,6 +33,12 @@ pub spec fn Search.has_followed(self, shop: Workshop) -> Bool {
 
 // Call this after anything that may have changed a die or the metal.
 pub fn Search.follow(edit self, shop: Workshop) {
+  proved require if @die_revisions == shop.die_revisions {
+    @is_steel_on_bench == has_steel(shop.dies, @steel)
+  }
+
+  claim @has_followed(shop)
+
   if @die_revisions != shop.die_revisions {
     (@die_revisions, @is_steel_on_bench) = (shop.die_revisions, is_steel_of(@steel, shop.dies))
   }

@@ -141,7 +141,15 @@ pub fn Workshop.new_blank(edit self, blank: Blank, seed: u16? = none) {
   @coin_revision += 1
 }
 
+// No die has changed unless its revision has gone up.
+pub spec fn Workshop.counts_changes_since(self, before: Workshop) -> Bool {
+  (was, now) = (before.die_revisions, @die_revisions)
+  now[0] >= was[0] and now[1] >= was[1] and if now == was { identical(@dies, before.dies) }
+}
+
 pub fn Workshop.recut(edit self, face: Face, design: Design) {
+  claim identical(@piece, old @piece)
+
   if design != @dies[Int(face)].design { @change_die(face, (edit die) => die.recut(design)) }
 }
 
@@ -172,7 +180,7 @@ pub spec fn Workshop.is_cut_to(self, patterns: Patterns) -> Bool {
 
 pub fn Workshop.restore(edit self, patterns: Patterns) {
   claim @is_cut_to(patterns)
-  claim if @die_revisions == old @die_revisions { identical(@dies, old @dies) }
+  claim @counts_changes_since(old self)
 
   @recut(:obverse, patterns[0].design)
   @replace_dabs(:obverse, patterns[0].dabs)

@@ -1,7 +1,7 @@
 import random
 import shading { vec2 }
 import ./audit
-import ./blank { Alloy }
+import ./blank { Alloy, Blank }
 import ./carving { Tool }
 import ./cell { Face }
 import ./engraver { Tip }
