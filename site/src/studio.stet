@@ -10,7 +10,7 @@ import ./blank { Tenths }
 import ./cell { Face }
 import ./keeper { Keeper }
 import ./layout
-import ./order { Order, Job }
+import ./order { Job, Order }
 import ./pace { Pace }
 import ./plate { Plate }
 import ./queue { max_waiting }
@@ -135,11 +135,7 @@ fn pass_input(edit world: World, edit keeper: Keeper) {
   given = replace(edit @inputs, [])
   for k, input in given {
     match input {
-      :order(next) if world.refuses(next) => say_refused()
-      :order(next) => {
-        world.obey(next)
-        saving.follow_order(edit keeper, world, next)
-      }
+      :order(next) => pass_order(edit world, edit keeper, next)
       :apprentice(is_wanted) => world.call_apprentice(is_wanted)
       :find_blank => world.find_blank()
       :stop_trials => world.stop_trials()
@@ -151,10 +147,16 @@ fn pass_input(edit world: World, edit keeper: Keeper) {
         chosen = world.bench.settings.after(choice)
         is_replaced = given.get(k + 1) is some(:choice(next))
           and chosen.after(next) == world.bench.settings.after(next)
-        if not is_replaced { world.obey(:set(chosen)) }
+        if not is_replaced { pass_order(edit world, edit keeper, :set(chosen)) }
       }
     }
   }
+}
+
+fn pass_order(edit world: World, edit keeper: Keeper, next: Order) {
+  if world.refuses(next) { return say_refused() }
+  world.obey(next)
+  saving.follow_order(edit keeper, world, next)
 }
 
 // One toast does for a run of refusals, since a stack of them would hide the bench.
