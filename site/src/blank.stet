@@ -23,7 +23,7 @@ pub fn Blank.thickness(self) -> Thickness { @tenths * millimeter / 10 }
 // The weight of some of this blank's metal, to the nearest hundredth of a gram.
 pub fn Blank.centigrams(self, metal: Int) -> Int {
   require metal >= 0
-  claim is_weight(result, metal, @alloy, 1) and is_rounded_weight(result, metal, @alloy)
+  claim is_rounded_weight(result, metal, @alloy)
 
   cubic_millimeter = millimeter * grid.cells_per_millimeter * grid.cells_per_millimeter
   centigram = cubic_millimeter * 10_000

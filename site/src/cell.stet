@@ -83,7 +83,8 @@ pub inline fn outflow(from: Cell, to: Cell, opening: Thickness, is_diagonal: Boo
   claim if result > 0 and to.is_tight(opening) { from.is_tight(opening) }
   claim if is_crowded and drop > 2 * from.hardness() + 10 and to.metal < max_metal { result > 0 }
 
-  // A blow never empties a detail that has filled, or digs a hole below the fields of the dies.
+  // A cell with no gap at all never gets one, though a gap that's too small to mark may grow. And
+  // no hole is dug below the fields of the dies.
   claim if from.is_tight(opening) { from.metal - result >= from.room(opening) }
   claim if result > 0 { from.metal - result >= opening }
   claim to.metal + result <= max_metal

@@ -21,7 +21,7 @@ test "metal that has risen into a hollow doesn't run back into a tight cell" {
   expect outflow(hollow, Cell { metal: opening }, opening, false) == 0
 }
 
-test "a full detail only gives up what it has no room for" {
+test "a detail with no gap only gives up what it has no room for" {
   full = Cell { metal: opening + 300_010, obverse: 300_000 }
   expect outflow(full, Cell {}, opening, false) == 10
 }

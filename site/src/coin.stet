@@ -145,7 +145,7 @@ spec fn is_at_rest(cells: [Cell], opening: Thickness) -> Bool {
   every cell in cells { cell.pressure(opening) <= cell.hardness() }
 }
 
-// A cell that has filled stays full.
+// A cell with no gap at all stays so. One whose gap is only too small to mark may still lose metal.
 spec fn stays_full(before: [Cell], after: [Cell], opening: Thickness) -> Bool {
   before.size == after.size and every spot in 0..before.size {
     if before[spot].is_tight(opening) { after[spot].is_tight(opening) }

@@ -26,6 +26,9 @@ pub spec fn driven(coin: Coin, swing: Swing, tick: Size) -> Coin {
   if tick >= blow_ticks { coin } else { driven(ticked(coin, swing, tick), swing, tick + 1) }
 }
 
+// A claim can't call a method that edits a coin. So `ticked`, `annealed` and `trimmed` each call
+// one on a copy, and return that. Only claims use them, and they can rely on a result since none
+// panics.
 pub fn ticked(take coin: Coin, swing: Swing, tick: Size) -> Coin {
   require tick < blow_ticks
   claim never panics
