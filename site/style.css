@@ -139,18 +139,40 @@ figcaption b { margin-left: 0.3em; font-weight: 400; color: var(--ink); }
 .lenses { grid-area: lenses; align-self: end; justify-self: end; }
 .lenses button { padding-inline: 0.5rem; }
 
-.bench > footer { grid-area: footer; display: flex; flex-wrap: wrap; justify-content: center; gap: 0.6rem; padding-top: 0.6rem; }
-.bench .primary { min-width: 9rem; }
+/* The bottom buttons. Every rule that fits them to their room is in here. */
+.bench > footer {
+  grid-area: footer;
+  display: flex;
+  flex-wrap: wrap;
+  justify-content: center;
+  gap: 0.6rem;
+  padding: 0;
 
-/* To stay on one row, the buttons for striking close up, and then do without their icons. */
-.bench > footer:has(.trim) { container: striking / inline-size; }
+  /* To stay on one row, the buttons for striking close up, and then do without their icons. */
+  &:has(.trim) { container: striking / inline-size; }
 
-@container striking (width < 38rem) {
-  .bench > footer button { padding-inline: 0.5rem; }
-}
+  @container striking (width < 38rem) {
+    button { padding-inline: 0.5rem; }
+    @container striking (width < 34rem) { button:not(.undo) svg { display: none; } }
+  }
 
-@container striking (width < 34rem) {
-  .bench > footer button:not(.undo) svg { display: none; }
+  /* In a wide window they make way for the lenses, which may be wider than their column. */
+  @media (width > 60rem) {
+    margin-right: max(16rem - var(--side-width), 0rem);
+    padding-top: 0.6rem;
+    .primary { min-width: 9rem; }
+
+    /* Undo loses its word where the bench is cramped, as it is again once the sheet lies beside it. */
+    @media (width < 66rem) { gap: 0.4rem; .undo span { display: none; } }
+    @media (80rem <= width < 90rem) { :has(> .sheet) > & { gap: 0.4rem; .undo span { display: none; } } }
+  }
+
+  /* On a phone the swings or the tools take one row, and Undo shares the next. */
+  @media (width <= 34rem) {
+    .segmented { flex-basis: 100%; }
+    button { flex: 1 1 auto; }
+    @media (width <= 22rem) { .undo span { display: none; } }
+  }
 }
 
 /* The sheet never covers the bench. It goes below it, or beside it where there's room. */
@@ -193,22 +215,6 @@ figcaption b { margin-left: 0.3em; font-weight: 400; color: var(--ink); }
   .sheet { position: fixed; inset: 0 0 0 auto; min-height: 0; width: var(--sheet-width); overflow-y: auto; border-left: 1px solid var(--hairline); }
 }
 
-/* The lenses may be wider than their column, and the footer makes way for them. */
-@media (width > 60rem) {
-  .bench > footer { margin-right: max(16rem - var(--side-width), 0rem); }
-}
-
-@media (60rem < width < 66rem) {
-  .bench > footer { gap: 0.4rem; }
-  .undo span { display: none; }
-}
-
-/* The sheet leaves the bench that narrow in a wider window. */
-@media (80rem <= width < 90rem) {
-  .bench:has(.sheet) > footer { gap: 0.4rem; }
-  .bench:has(.sheet) .undo span { display: none; }
-}
-
 /* A narrow window keeps the coin and the hammer in view, and scrolls to the rest. */
 @media (max-width: 60rem) {
   .bench {
@@ -233,8 +239,6 @@ figcaption b { margin-left: 0.3em; font-weight: 400; color: var(--ink); }
 
   .bench > header { display: block; margin: 0; }
   .bench > header p { min-height: 3.8em; margin-top: 0.3rem; font-size: 1.05rem; }
-  .bench > footer { padding: 0; }
-  .bench .primary { min-width: 0; }
   .section { margin-top: 1.5rem; }
   .waiting { margin: 0.8rem 0 0; }
   .lenses, .tray { justify-self: center; }
@@ -250,10 +254,6 @@ figcaption b { margin-left: 0.3em; font-weight: 400; color: var(--ink); }
 }
 
 @media (max-width: 34rem) {
-  /* The swings or the tools take one row, and Undo shares the next. */
-  .bench > footer .segmented { flex-basis: 100%; }
-  .bench > footer button { flex: 1 1 auto; }
-
   /* A finger needs a larger die to carve, so on a phone they go one above the other. */
   .bench:has(.engraving) {
     grid-template-areas:
@@ -272,8 +272,4 @@ figcaption b { margin-left: 0.3em; font-weight: 400; color: var(--ink); }
 
   .bench:has(.engraving) .section { height: 9.5rem; }
   .large.engraving { align-self: center; width: 80%; }
-}
-
-@media (max-width: 22rem) {
-  .undo span { display: none; }
 }
