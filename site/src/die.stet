@@ -78,7 +78,7 @@ spec fn carved(steel: Plate, dabs: [Dab]) -> Plate {
   with_cut(carved(steel, dabs[..dabs.size - 1]), last)
 }
 
-// A claim can't call `Dab.cut`, which edits the steel, so `carved` has this cut a copy.
+// `carved` can't call `Dab.cut`, which edits the steel. So this makes the cut in a copy.
 fn with_cut(take steel: Plate, dab: Dab) -> Plate {
   claim never panics
 

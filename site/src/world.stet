@@ -15,6 +15,8 @@ import ./sheet { Row, Sheet }
 import ./viewpoint { Viewpoint }
 import ./workshop { has_steel }
 
+// `engraver` is the visitor's hand, with Undo's steps, and `custody` says whose the dies are.
+// `search` has the sheet of Find a blank.
 pub type World {
   pub readonly bench: Bench,
   pub readonly queue: Queue = Queue(),
@@ -24,6 +26,7 @@ pub type World {
   pub readonly viewpoint: Viewpoint = Viewpoint(),
   apprentice: Apprentice? = none,
 }
+  // The search has taken in every change to the dies and the metal.
   claim @search.has_followed(@bench.shop)
   // The apprentice never works on the only copy of a visitor's dies.
   claim @apprentice is none or @custody.own is not :on_bench
@@ -141,6 +144,7 @@ pub fn World.step(edit self) {
   @bench.step()
 }
 
+// A gouge or a filler goes on working while it's held still.
 fn World.let_tool_dig(edit self) {
   claim @bench.is_only_set_up_since(old @bench) and promises.keeps_sheet(old self, self)
   claim if not old @engraver.is_cutting() { identical(self, old self) }
